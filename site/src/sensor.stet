@@ -1,0 +1,108 @@
+// One sensor's log, and what it does and doesn't vouch for. Times are seconds since 1970.
+import json { Json }
+
+pub const minute = 60
+pub const hour = 3600
+pub const day = 86_400
+
+// The range ends with the year 9998, so that a time near any reading still has a date.
+pub type Second = Int where 0 <= it < 253_370_764_800
+
+pub table Kind | label: Str {
+  motion       | "Motion"
+  door         | "Door"
+  brightness   | "Brightness"
+  unused       | "Not used"
+}
+
+// The value is in lux, or is 0 for no motion or a shut door. It's none if the sensor was offline.
+pub data Reading { at: Second, value: Int? }
+
+pub type Sensor {
+  pub readonly name: Text,
+  pub room: Text,
+  pub kind: Kind,
+  // The longest silence, in seconds, that still means that nothing changed.
+  pub patience: Int,
+  pub readonly readings: List<Reading> = [],
+}
+  claim every i in 1..@readings.size { @readings[i - 1].at <= @readings[i].at }
+
+pub Sensor is Json
+
+// A span includes its first second, and not its last.
+pub data Span { from: Int, to: Int }
+
+// A door can stay shut all day, while the other sensors usually check in every hour or so.
+fn usual_patience(kind: Kind) -> Int {
+  if kind == :door { day } else { 2 * hour }
+}
+
+pub fn Sensor.new(name: Str, room: Str, kind: Kind) -> Sensor {
+  Sensor { name, room, kind, patience: usual_patience(kind) }
+}
+
+// Whether a line with this value and the very next line enclose the span, and are close together.
+pub spec fn vouches(sensor: Sensor, from: Int, to: Int, value: Int) -> Bool {
+  any i in 1..sensor.readings.size {
+    sensor.readings[i - 1].value == value
+      and sensor.readings[i - 1].at <= from
+      and to <= sensor.readings[i].at
+      and sensor.readings[i].at - sensor.readings[i - 1].at <= sensor.patience
+  }
+}
+
+// What the sensor read during a span that has no line inside it. In a gap, this is none.
+pub fn Sensor.value_over(self, from: Int, to: Int) -> Int? {
+  claim if result is some(value) { vouches(self, from, to, value) }
+
+  next = @readings.partition_point(reading => reading.at <= from)
+  if next == 0 or next == @readings.size { return none }
+  (earlier, later) = (@readings[next - 1], @readings[next])
+  if to > later.at or later.at - earlier.at > @patience { return none }
+  earlier.value
+}
+
+// The gaps between the first line and the last. All of a long silence is a gap, since nobody knows
+// how early in it the sensor stopped.
+pub fn Sensor.gaps(self) -> List<Span> {
+  var gaps = List<Span>()
+  for i in 1..@readings.size {
+    (from, to) = (@readings[i - 1].at, @readings[i].at)
+    if @readings[i - 1].value is none or to - from > @patience { add_span(edit gaps, from, to) }
+  }
+
+  gaps
+}
+
+// Adds a span after the others, and joins it to the last one if they touch.
+pub fn add_span(edit spans: List<Span>, from: Int, to: Int) {
+  if from >= to { return }
+  if spans.last()?.to == from {
+    spans[spans.size - 1].to = to
+  } else {
+    spans.push(Span { from, to })
+  }
+}
+
+// The seconds at which motion was reported or the door was opened. A door that reports that it's
+// still open hasn't been opened again.
+pub fn Sensor.triggers(self) -> List<Int> {
+  var triggers = List<Int>(), was_on = false
+  for reading in @readings {
+    is_on = (reading.value else continue) != 0
+    if is_on and (@kind == :motion or (@kind == :door and not was_on)) { triggers.push(reading.at) }
+    was_on = is_on
+  }
+
+  triggers
+}
+
+// New lines replace the old ones of the same second, so a log that's pasted twice counts once.
+pub fn Sensor.with_readings(self, added: [Reading]) -> Sensor {
+  seconds = Set.of(added.map(reading => reading.at))
+  var readings = @readings.filter(reading => not seconds.has(reading.at))
+  readings.extend(added)
+  readings.sort_by(reading => reading.at)
+  Sensor { ..self, readings }
+}

@@ -1,0 +1,33 @@
+import ./fixtures { logged, offline }
+
+test "a line holds until the next one, if that comes soon enough" {
+  sensor = logged(:motion, [(100, 0), (700, 1), (1301, 0)], patience: 600)
+  expect sensor.value_over(100, 700) == 0
+  expect sensor.value_over(700, 701) is none
+  expect sensor.gaps() == [Span { from: 700, to: 1301 }]
+}
+
+test "nothing is known before the first line or after the last" {
+  sensor = logged(:motion, [(100, 0), (200, 0)])
+  expect sensor.value_over(99, 100) is none
+  expect sensor.value_over(200, 201) is none
+  expect logged(:motion, []).value_over(0, 1) is none
+}
+
+test "being offline is a gap, however short, and gaps that touch are one" {
+  sensor = logged(:motion, [(0, 0), (10, offline), (12, offline), (15, 0), (20, 0)])
+  expect sensor.value_over(10, 12) is none
+  expect sensor.gaps() == [Span { from: 10, to: 15 }]
+}
+
+test "a door triggers when it opens, and not while it stays open" {
+  lines = [(0, 0), (10, 1), (20, 1), (25, offline), (28, 1), (30, 0), (40, 1)]
+  expect logged(:door, lines).triggers() == [10, 40]
+  expect logged(:motion, lines).triggers() == [10, 20, 28, 40]
+  expect logged(:brightness, lines).triggers().is_empty()
+}
+
+test "adding the same lines again changes nothing" (readings: List<Reading>) {
+  once = logged(:motion, [(5, 1)]).with_readings(readings)
+  expect once.with_readings(readings) == once
+}

@@ -1,0 +1,120 @@
+// Merges a room's sensors into one history, which says so wherever it doesn't know.
+import ./sensor { Sensor, Span, add_span, vouches }
+
+pub type Activity = active | still | unknown
+
+// A span during which no sensor of the room reported anything new.
+pub data Stretch { from: Int, to: Int, activity: Activity, lux: Int?, has_gap: Bool }
+
+pub type Timeline { pub readonly stretches: List<Stretch> }
+  claim every stretch in @stretches { stretch.from < stretch.to }
+  claim every i in 1..@stretches.size { @stretches[i - 1].to == @stretches[i].from }
+
+// What it takes to call a room still: it has a motion sensor, each of those vouches that nothing
+// moved, and no door's log has a gap.
+spec fn is_shown_still(sensors: [Sensor], from: Int, to: Int) -> Bool {
+  (any sensor in sensors { sensor.kind == :motion })
+    and (every sensor in sensors { is_shown_quiet(sensor, from, to) })
+}
+
+spec fn is_shown_quiet(sensor: Sensor, from: Int, to: Int) -> Bool {
+  match sensor.kind {
+    :motion => vouches(sensor, from, to, 0)
+    :door => any value: Int { vouches(sensor, from, to, value) }
+    else => true
+  }
+}
+
+pub fn Timeline.new(sensors: [Sensor]) -> Timeline {
+  // A gap in a log is never taken for an empty room.
+  claim every stretch in result.stretches {
+    if stretch.activity == :still { is_shown_still(sensors, stretch.from, stretch.to) }
+  }
+
+  triggers = Set.of(sensors.flat_map(sensor => sensor.triggers()))
+  changes = times_of_change(sensors, triggers)
+  var stretches = List<Stretch>()
+  for to in changes {
+    from = stretches.last()?.to else changes[0]
+    if from < to {
+      stretches.push(stretch_of(sensors, from, to, triggers.has(from)))
+    }
+  }
+
+  Timeline { stretches }
+}
+
+// A trigger lasts for a second, even if the sensor's next line has the same time.
+fn times_of_change(sensors: [Sensor], triggers: Set<Int>) -> List<Int> {
+  var times = List<Int>()
+  for sensor in sensors {
+    if sensor.kind == :unused { continue }
+    for reading in sensor.readings { times.push(reading.at) }
+  }
+
+  for at in triggers { times.push(at + 1) }
+  times.sorted()
+}
+
+fn stretch_of(sensors: [Sensor], from: Int, to: Int, is_triggered: Bool) -> Stretch {
+  activity = if is_triggered { Activity.active } else { activity_over(sensors, from, to) }
+  has_gap = sensors.any(sensor => sensor.kind != :unused and sensor.value_over(from, to) is none)
+  Stretch { from, to, activity, lux: lux_over(sensors, from, to), has_gap }
+}
+
+fn activity_over(sensors: [Sensor], from: Int, to: Int) -> Activity {
+  claim if result == :still { is_shown_still(sensors, from, to) }
+
+  is_watched = sensors.any(sensor => sensor.kind == :motion)
+  if is_watched and sensors.all(sensor => is_quiet(sensor, from, to)) { return :still }
+  if sensors.any(sensor => sees_motion(sensor, from, to)) { :active } else { :unknown }
+}
+
+fn is_quiet(sensor: Sensor, from: Int, to: Int) -> Bool {
+  match sensor.kind {
+    :motion => sensor.value_over(from, to) == 0
+    :door => sensor.value_over(from, to) is not none
+    :brightness | :unused => true
+  }
+}
+
+fn sees_motion(sensor: Sensor, from: Int, to: Int) -> Bool {
+  sensor.kind == :motion and sensor.value_over(from, to) is some(value) and value != 0
+}
+
+// A room with several brightness sensors is as dark as the darkest of them.
+fn lux_over(sensors: [Sensor], from: Int, to: Int) -> Int? {
+  var darkest: Int? = none
+  for sensor in sensors {
+    if sensor.kind != :brightness { continue }
+    lux = try sensor.value_over(from, to)
+    darkest = min(lux, darkest else lux)
+  }
+
+  darkest
+}
+
+// The position of the stretch that has this second, or none if the logs don't reach it.
+pub fn Timeline.position_of(self, at: Int) -> Size? {
+  claim if result is some(i) {
+    i < @stretches.size and @stretches[i].from <= at < @stretches[i].to
+  }
+
+  i = @stretches.partition_point(stretch => stretch.to <= at)
+  if i < @stretches.size and @stretches[i].from <= at { i } else { none }
+}
+
+pub fn Timeline.extent(self) -> Span? {
+  Span { from: try @stretches.first()?.from, to: try @stretches.last()?.to }
+}
+
+// The stretches that overlap a window, cut to fit it.
+pub fn Timeline.within(self, window: Span) -> List<Stretch> {
+  first = @stretches.partition_point(stretch => stretch.to <= window.from)
+  end = @stretches.partition_point(stretch => stretch.from < window.to)
+  @stretches[first..end].map(stretch => Stretch {
+    ..stretch,
+    from: max(stretch.from, window.from),
+    to: min(stretch.to, window.to),
+  })
+}

@@ -1,0 +1,49 @@
+import ./fixtures { logged, offline }
+
+fn activities(sensors: [Sensor]) -> Text {
+  Timeline(sensors).stretches.map(it => "{it.from}-{it.to} {it.activity.name}").join(", ")
+}
+
+test "an offline motion sensor leaves the room unknown, and not still" {
+  motion = logged(:motion, [(0, 1), (5, 0), (10, offline), (20, 0), (30, 0)])
+  expect activities([motion]) == "0-1 active, 1-5 active, 5-10 still, 10-20 unknown, 20-30 still"
+}
+
+test "one sensor's motion counts during another's gap, but its stillness doesn't" {
+  sensors = [logged(:motion, [(0, 1), (5, 0), (20, 0)]), logged(:motion, [(10, 0), (20, 0)])]
+  expect activities(sensors) == "0-1 active, 1-5 active, 5-10 unknown, 10-20 still"
+}
+
+test "a door is active as it opens, and its gap leaves the room unknown" {
+  door = logged(:door, [(0, 0), (5, 1), (10, offline), (20, 0)])
+  expect activities([logged(:motion, [(0, 0), (20, 0)]), door])
+    == "0-5 still, 5-6 active, 6-10 still, 10-20 unknown"
+}
+
+test "a room with no motion sensor is never still" {
+  expect activities([logged(:door, [(0, 0), (9, 0)])]) == "0-9 unknown"
+}
+
+test "motion that starts and stops in one second isn't lost" {
+  expect activities([logged(:motion, [(0, 0), (5, 1), (5, 0), (9, 0)])])
+    == "0-5 still, 5-6 active, 6-9 still"
+}
+
+test "a sensor that isn't used changes nothing" {
+  motion = logged(:motion, [(10, 0), (20, 0)])
+  expect Timeline([motion, logged(:unused, [(0, 1), (15, offline)])]) == Timeline([motion])
+}
+
+test "the darkest sensor counts, and a gap in either hides the brightness" {
+  desk = logged(:brightness, [(0, 40), (10, 5), (30, 5)])
+  window = logged(:brightness, [(0, 20), (20, offline), (30, 1)])
+  expect Timeline([desk, window]).stretches.map(it => it.lux) == [some(20), some(5), none]
+}
+
+test "a window cuts the stretches at its edges" {
+  timeline = Timeline([logged(:motion, [(0, 0), (10, 0), (20, 0), (30, 0)])])
+  expect timeline.within(Span { from: 5, to: 20 }).map(it => (it.from, it.to))
+    == [(5, 10), (10, 20)]
+  expect timeline.within(Span { from: 30, to: 40 }).is_empty()
+  expect timeline.position_of(10) == 1 and timeline.position_of(30) is none
+}

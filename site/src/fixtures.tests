@@ -1,4 +1,5 @@
-// Short ways to write the logs that tests use.
+// Short ways to write the logs that tests use, and a slow replay to compare with.
+import ./lamp { Light, Setting }
 import ./sensor { Kind, Reading, Sensor, day }
 
 pub const offline = -1
@@ -10,4 +11,50 @@ pub fn logged(kind: Kind, lines: [(Int, Int)], patience: Int = day) -> Sensor {
   var sensor = Sensor(kind.name, "Study", kind)
   sensor.patience = patience
   sensor.with_readings(readings)
+}
+
+pub type Wait = Int where 1 <= it <= 7
+pub type State = Int where offline <= it <= 1
+pub type Lux = Int where offline <= it <= 3
+
+// What both of a room's sensors report, and how long after their last reports.
+pub data Step { wait: Wait, motion: State, lux: Lux }
+
+const step_patience = 6
+
+// A motion sensor and then a brightness sensor.
+pub fn sensors_of(steps: [Step]) -> List<Sensor> {
+  var motion = List<(Int, Int)>(), lux = List<(Int, Int)>(), at = 0
+  for step in steps {
+    at += step.wait
+    motion.push((at, step.motion))
+    lux.push((at, step.lux))
+  }
+
+  [logged(:motion, motion, step_patience), logged(:brightness, lux, step_patience)]
+}
+
+pub fn plain_value(sensor: Sensor, at: Int) -> Int? {
+  earlier = try sensor.readings.last_where(reading => reading.at <= at)
+  later = try sensor.readings.first_where(reading => reading.at > at)
+  if later.at - earlier.at <= step_patience { earlier.value } else { none }
+}
+
+// The light at each second from 0, for the sensors of `sensors_of`. It runs two countdowns: one
+// fills the gaps with a bright, empty room, and the other with a dark, busy one.
+pub fn plain_light(sensors: [Sensor], setting: Setting) -> List<Light> {
+  lines = sensors[0].readings
+  var lights = List<Light>(), least = 0, most = 0
+  for at in 0..(lines.last()?.at else 0) {
+    is_reported = lines.has(Reading { at, value: 1 })
+    motion = if is_reported { some(1) } else { plain_value(sensors[0], at) }
+    (lux, threshold) = (plain_value(sensors[1], at), setting.threshold else 1000)
+    if motion == 1 and ((lux else 999) < threshold or least > 0) { least = setting.timeout + 1 }
+    if motion != 0 and ((lux else 0) < threshold or most > 0) { most = setting.timeout + 1 }
+    lights.push(if least > 0 { :on } else if most > 0 { :unknown } else { :off })
+    least -= 1
+    most -= 1
+  }
+
+  lights
 }

@@ -1,5 +1,5 @@
 // Merges a room's sensors into one history, which says so wherever it doesn't know.
-import ./sensor { Sensor, Span, add_span, vouches }
+import ./sensor { Sensor, Span, vouches }
 
 pub type Activity = active | still | unknown
 

@@ -40,21 +40,27 @@ pub fn plain_value(sensor: Sensor, at: Int) -> Int? {
   if later.at - earlier.at <= step_patience { earlier.value } else { none }
 }
 
-// The light at each second from 0, for the sensors of `sensors_of`. It runs two countdowns: one
-// fills the gaps with a bright, empty room, and the other with a dark, busy one.
 pub fn plain_light(sensors: [Sensor], setting: Setting) -> List<Light> {
+  plain_timers(sensors, setting).map(((least, most)) => {
+    if least > 0 { Light.on } else if most > 0 { Light.unknown } else { Light.off }
+  })
+}
+
+// Two countdowns at each second from 0, for the sensors of `sensors_of`. One fills the gaps with a
+// bright, empty room, and the other with a dark, busy one.
+pub fn plain_timers(sensors: [Sensor], setting: Setting) -> List<(Int, Int)> {
   lines = sensors[0].readings
-  var lights = List<Light>(), least = 0, most = 0
+  var timers = List<(Int, Int)>(), least = 0, most = 0
   for at in 0..(lines.last()?.at else 0) {
     is_reported = lines.has(Reading { at, value: 1 })
     motion = if is_reported { some(1) } else { plain_value(sensors[0], at) }
     (lux, threshold) = (plain_value(sensors[1], at), setting.threshold else 1000)
     if motion == 1 and ((lux else 999) < threshold or least > 0) { least = setting.timeout + 1 }
     if motion != 0 and ((lux else 0) < threshold or most > 0) { most = setting.timeout + 1 }
-    lights.push(if least > 0 { :on } else if most > 0 { :unknown } else { :off })
+    timers.push((max(least, 0), max(most, 0)))
     least -= 1
     most -= 1
   }
 
-  lights
+  timers
 }

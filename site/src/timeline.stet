@@ -104,6 +104,8 @@ pub fn Timeline.position_of(self, at: Int) -> Size? {
   if i < @stretches.size and @stretches[i].from <= at { i } else { none }
 }
 
+pub fn Timeline.has_brightness(self) -> Bool { @stretches.any(stretch => stretch.lux is not none) }
+
 pub fn Timeline.extent(self) -> Span? {
   Span { from: try @stretches.first()?.from, to: try @stretches.last()?.to }
 }

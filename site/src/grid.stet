@@ -1,0 +1,90 @@
+// The settings that are tried, and how long each would have kept the light on.
+import ./advice { Choice, Grid }
+import ./lamp { Lamp, Setting, Timeout }
+import ./sensor { day, minute }
+import ./timeline { Stretch, Timeline }
+
+const usual_minutes = [1, 2, 3, 5, 7, 10, 15, 20, 30, 45]
+const usual_thresholds = [5, 10, 20, 40, 70, 120, 200]
+
+// Both axes include the setting in use, so the advice is never worse than changing nothing.
+fn timeouts(current: Setting) -> List<Timeout> {
+  var all: List<Timeout> = [current.timeout]
+  for minutes in usual_minutes {
+    if minutes * minute != current.timeout { all.push(minutes * minute) }
+  }
+
+  all.sorted()
+}
+
+fn thresholds(current: Setting) -> List<Int?> {
+  var all: List<Int> = usual_thresholds.filter(lux => lux != current.threshold)
+  if current.threshold is some(lux) { all.push(lux) }
+  all.sorted().map(lux => some(lux)) + [none]
+}
+
+// Row by row, with a row for each threshold and a column for each timeout.
+fn settings_around(current: Setting) -> List<Setting> {
+  thresholds(current).flat_map(threshold => {
+    timeouts(current).map(timeout => Setting { timeout, threshold })
+  })
+}
+
+// The lit seconds of each setting are out of the same `counted_seconds`.
+pub data Costs { grid: Grid, counted_seconds: Int }
+
+// Without any brightness in the logs, no threshold can be replayed, so only timeouts are tried.
+pub fn measure(timeline: Timeline, current: Setting) -> Costs {
+  settings = settings_around(current)
+  if timeline.has_brightness() { return measure_each(timeline, settings, current) }
+  timeouts_only = settings.filter(setting => setting.threshold is none)
+  measure_each(timeline, timeouts_only, Setting { ..current, threshold: none })
+}
+
+// A gap is left out of the count, and so is the time after it until every setting's timer is known
+// again. Counting that time as unlit would treat the gap as an empty room.
+fn measure_each(timeline: Timeline, settings: [Setting], current: Setting) -> Costs {
+  var grid =
+    settings.map(setting => Choice { setting, lit_seconds: 0, is_current: setting == current })
+
+  start = timeline.extent()?.from else 0
+  var lamps = grid.map(choice => Lamp(choice.setting, start)), counted_seconds = 0
+  for stretch in timeline.stretches {
+    for i, choice in grid { lamps[i].advance(choice.setting, stretch) }
+    if stretch.has_gap or stretch.activity == :unknown { continue }
+    from = end_of_doubt(lamps, stretch)
+    counted_seconds += stretch.to - from
+    for i, lamp in lamps {
+      grid[i].lit_seconds += lamp.surely_until.clamp(from, stretch.to) - from
+    }
+  }
+
+  Costs { grid, counted_seconds }
+}
+
+fn end_of_doubt(lamps: [Lamp], stretch: Stretch) -> Int {
+  var end = stretch.from
+  for lamp in lamps {
+    if lamp.surely_until < lamp.maybe_until { end = max(end, lamp.maybe_until) }
+  }
+
+  min(end, stretch.to)
+}
+
+// Turns lit seconds into minutes a day, to the nearest minute. It's none if nothing was counted.
+pub fn Costs.minutes_a_day(self, choice: Choice) -> Int? {
+  if @counted_seconds == 0 { return none }
+  (choice.lit_seconds * (day / minute) + @counted_seconds / 2) / @counted_seconds
+}
+
+// The columns of the grid, from the shortest.
+pub fn Costs.timeouts(self) -> List<Timeout> { timeouts(@current().setting) }
+
+pub fn Costs.current(self) -> Choice {
+  @grid.first_where(choice => choice.is_current) else panic("the grid has the setting in use")
+}
+
+// How many more minutes a day a choice is lit than the setting in use. A saving is negative.
+pub fn Costs.extra_minutes(self, choice: Choice) -> Int? {
+  (try @minutes_a_day(choice)) - (try @minutes_a_day(@current()))
+}

@@ -1,0 +1,47 @@
+import ./fixtures { Step, logged, offline, plain_timers, plain_value, sensors_of }
+
+const one_minute = Setting { timeout: 60, threshold: none }
+
+test "an unusual setting in use adds a row and a column" {
+  expect settings_around(one_minute).size == 10 * 8
+  odd = Setting { timeout: 240, threshold: 33 }
+  expect settings_around(odd).size == 11 * 9
+  expect settings_around(odd).count(setting => setting == odd) == 1
+}
+
+test "a gap doesn't water down the hours a day" {
+  // The first 45 minutes are in doubt, which leaves an hour with one minute of motion.
+  lines = [(0, 0), (3000, 1), (3060, 0), (6300, offline), (each(6301, 50_000), 0)]
+  costs = measure(Timeline([logged(:motion, lines)]), one_minute)
+  expect costs.counted_seconds == 3600
+  expect costs.minutes_a_day(costs.current()) == 2 * 24
+  longest = costs.grid[9]
+  expect costs.extra_minutes(longest) == 44 * 24
+}
+
+test "with no logs, there are no hours to give" {
+  costs = measure(Timeline([]), one_minute)
+  expect costs.extra_minutes(costs.grid[0]) is none
+}
+
+test "the hours match a count of each second" (steps: List<Step>) {
+  sensors = sensors_of(steps)
+  settings = [Setting { timeout: 2, threshold: 2 }, Setting { timeout: 5, threshold: none }]
+  (short, long) = (plain_timers(sensors, settings[0]), plain_timers(sensors, settings[1]))
+  counted = List.filled_by(short.size, at => at).filter(at => {
+    short[at].0 == short[at].1
+      and long[at].0 == long[at].1
+      and sensors.all(it => plain_value(it, at) is not none)
+  })
+
+  costs = measure_each(Timeline(sensors), settings, settings[0])
+  expect costs.counted_seconds == counted.size
+  expect costs.grid[0].lit_seconds == counted.count(at => short[at].0 > 0)
+  expect costs.grid[1].lit_seconds == counted.count(at => long[at].0 > 0)
+}
+
+test "a room with no brightness sensor only tries the timeouts" {
+  costs =
+    measure(Timeline([logged(:motion, [(0, 0), (9, 0)])]), Setting { timeout: 60, threshold: 20 })
+  expect costs.grid.size == 10 and costs.current().setting == one_minute
+}

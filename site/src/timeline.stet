@@ -1,5 +1,5 @@
 // Merges a room's sensors into one history, which says so wherever it doesn't know.
-import ./sensor { Sensor, Span, vouches }
+import ./sensor { Sensor, Span, add_span, vouches }
 
 pub type Activity = active | still | unknown
 
@@ -102,6 +102,28 @@ pub fn Timeline.position_of(self, at: Int) -> Size? {
 
   i = @stretches.partition_point(stretch => stretch.to <= at)
   if i < @stretches.size and @stretches[i].from <= at { i } else { none }
+}
+
+pub fn Timeline.stretch_at(self, at: Int) -> Stretch? { @stretches[try @position_of(at)] }
+
+// The whole span around a second during which the activity stayed the same.
+pub fn Timeline.run_at(self, at: Int) -> Span? {
+  var first = try @position_of(at)
+  var last = first
+  activity = @stretches[first].activity
+  while first > 0 and @stretches[first - 1].activity == activity { first -= 1 }
+  while @stretches.get(last + 1)?.activity == activity { last += 1 }
+  Span { from: @stretches[first].from, to: @stretches[last].to }
+}
+
+// The spans of the stretches that pass a test, with neighbors joined.
+pub fn spans_where(stretches: [Stretch], passes: fn(Stretch) -> Bool) -> List<Span> {
+  var spans = List<Span>()
+  for stretch in stretches {
+    if passes(stretch) { add_span(edit spans, stretch.from, stretch.to) }
+  }
+
+  spans
 }
 
 pub fn Timeline.has_brightness(self) -> Bool { @stretches.any(stretch => stretch.lux is not none) }

@@ -1,0 +1,50 @@
+// Puts a room's questions in order, and says how far the questioning has come.
+import ./moments { Question }
+import ./verdict { Verdict }
+
+// It's `stuck` when the only moments that could tell the leaders apart have been skipped.
+pub type Stage = nothing_to_ask | narrowing | stuck | settled
+
+pub data Queue { stage: Stage, waiting: List<Question> }
+
+// `lags` says how many more verdicts each setting breaks than the best. The leaders have 0.
+pub fn Queue.new(questions: [Question], verdicts: [Verdict], lags: [Int]) -> Queue {
+  answers = Map.of(verdicts, verdict => (Int(verdict.at), verdict.answer))
+  waiting = questions.filter(it => not answers.has(it.at)).sorted_by(it => urgency(it, lags))
+  stage: Stage = if questions.is_empty() {
+    :nothing_to_ask
+  } else if waiting.any(it => dissent(it, lags, 0) > 0 or it.occasion == :stray) {
+    :narrowing
+  } else if questions.any(it => answers.get(it.at) == :skipped and dissent(it, lags, 0) > 0) {
+    :stuck
+  } else {
+    :settled
+  }
+
+  Queue { stage, waiting }
+}
+
+// The question that splits the leaders most evenly comes first. When they all agree, a stray is
+// next, and then the questions that could give the runners-up another chance.
+fn urgency(question: Question, lags: [Int]) -> (Int, Bool, Int, Bool, Int) {
+  split = dissent(question, lags, 0)
+  wider_split = if split > 0 { 0 } else { dissent(question, lags, 1) }
+  (-split, question.occasion != :stray, -wider_split, question.occasion == :hush, -question.at)
+}
+
+// The size of the smaller side, among the settings that lag by no more than `most_lag`.
+fn dissent(question: Question, lags: [Int], most_lag: Int) -> Int {
+  (lit, unlit) = sides(question, lags, most_lag)
+  min(lit, unlit)
+}
+
+// How many of those settings have the light on, and how many have it off.
+pub fn sides(question: Question, lags: [Int], most_lag: Int = 0) -> (Int, Int) {
+  var lit = 0, unlit = 0
+  for i, lag in lags {
+    if lag > most_lag { continue }
+    if question.is_lit[i] { lit += 1 } else { unlit += 1 }
+  }
+
+  (lit, unlit)
+}

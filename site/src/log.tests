@@ -1,0 +1,65 @@
+// This is 2027-01-05 21:00:00 in UTC.
+const nine = 1_799_182_800
+
+fn in_utc(text: Str) -> Log { read_log(text, _ => 0) }
+
+fn values(text: Str) -> List<Int?> {
+  in_utc(text).sensors[0].readings.map(reading => reading.value)
+}
+
+test "the same reading can be written in many ways" {
+  log = in_utc(
+    each(
+      "2027-01-05 21:00:00, study, motion, on",
+      "2027-01-05 21:00 Study Motion detected",
+      "2027-01-05;21:00:00;study/pir;1",
+      "1799182800.25\tmotion study\tTRUE",
+      "1799182800123,\"study occupancy\",on\r\n",
+      "\u{feff}entity_id,state,last_changed\nbinary_sensor.study_motion,on,2027-01-05T21:00:00.412Z,,",
+      "# From the attic\n\nstudy_motion,2027-01-05T22:00:00+01:00,on",
+    )
+  )
+
+  expect log.problems.is_empty()
+  expect log.sensors.map(it => "{it.room} {it.kind.name}") == ["Study motion"]
+  expect log.sensors[0].readings == [Reading { at: nine, value: 1 }]
+}
+
+test "only a time with no offset is read in the local zone" {
+  log = read_log("2027-01-05 23:00,a,1\n2027-01-05T21:00:05Z,a,0", _ => 7200)
+  expect log.sensors[0].readings.map(reading => Int(reading.at)) == [nine, nine + 5]
+}
+
+test "brightness may have a unit or a fraction" {
+  written = each(" hall lux 19.9", " hall lux 19 lx", ";hall lux;19,5", ",hall lux,19 lux")
+  expect values("2027-01-05 21:00{written}") == [some(19)]
+}
+
+test "a value that's missing or can't be read starts a gap" {
+  expect values("1799182800,hall motion,{each("unavailable", "", "0ff", "-1", "nan", "1e99")}")
+    == [none]
+  expect values("1799182800\thall motion\t") == [none]
+}
+
+test "each line that can't be read is reported by its number" {
+  log = in_utc("5/1/27 21:00,a,on\n\n1799182800,on\n1799182800,a,dim\n1969-01-01 00:00,a,on\n\"a,b")
+  expect log.problems.map(it => "{it.line_number} {it.fault.name}")
+    == ["1 no_time", "3 no_sensor", "4 odd_value", "5 no_time", "6 no_time"]
+}
+
+test "a log that runs backward keeps its order within a second" {
+  expect values("1799182809,a,off\n1799182809,a,on\n1799182800,a,off")
+    == [some(0), some(1), some(0)]
+}
+
+test "a name tells the room and the kind" {
+  names = [
+    "sensor.living_room_motion_sensor_light_level", "sensor.hall_motion_battery", "door", "sun.sun",
+    "île pir",
+  ]
+
+  expect names.map(identify).map(it => "{it.room} {it.kind.name}")
+    == ["Living room brightness", "Hall unused", "Home door", "Sun sun unused", "île motion"]
+}
+
+test "no text makes it panic" (text: Text) { _ = in_utc("{text}\n1799182800,{text},{text}") }

@@ -1,0 +1,83 @@
+// Reads one line of a pasted log, which has a time, a sensor's name and a value.
+import csv
+import zone
+
+// A time with no offset is `on_wall`, in seconds as if the wall clock showed UTC.
+pub type Stamp = exact(Int) | on_wall(Int)
+pub type Value = known(Int) | offline | unreadable
+pub data Entry { stamp: Stamp, sensor: Text, value: Value }
+pub type Line = entry(Entry) | heading | no_time | no_sensor
+
+const time_headings = ["time", "timestamp", "date", "datetime", "last_changed", "last_updated"]
+
+pub fn read_line(line: Str) -> Line {
+  cells = join_date_and_time(cells_of(line))
+  for i, cell in cells {
+    stamp = read_stamp(cell) else continue
+
+    // Home Assistant puts the time third, and may have other columns after it.
+    var rest: List<Text> = if i >= 2 { copy cells[..i] } else { cells[..i] + cells[i + 1..] }
+    if rest is [_, .., number, "lx" | "lux"] and number.to_float() is not none { _ = rest.pop() }
+    value = rest.pop() else return :no_sensor
+    sensor = rest.join(" ")
+    if sensor.is_blank() { return :no_sensor }
+    return :entry(Entry { stamp, sensor, value: read_value(value) })
+  }
+
+  if cells.any(cell => time_headings.has(cell.lower_ascii())) { :heading } else { :no_time }
+}
+
+// Each line chooses its own separator, since logs from several sources may be pasted together.
+fn cells_of(line: Str) -> List<Text> {
+  separators: [csv.Separator; 3] = ['\t', ';', ',']
+  separator = separators.first_where(it => line.has(it)) else return line.words().map(it => "{it}")
+  rows = csv.rows(line, separator) catch _ { return [] }
+  rows.flat_map(row => row.map(cell => "{cell.trim()}"))
+}
+
+fn join_date_and_time(take cells: List<Text>) -> List<Text> {
+  for i in 1..cells.size {
+    if cells[i - 1].size != "2027-01-05".size { continue }
+    joined = "{cells[i - 1]} {cells[i]}"
+    if read_stamp(joined) is none { continue }
+    cells[i - 1] = joined
+    _ = cells.remove(i)
+    break
+  }
+
+  cells
+}
+
+fn read_stamp(cell: Str) -> Stamp? {
+  (whole, _) = cell.cut('.')
+  if whole.parse_digits(10) is some(count) {
+    return match whole.size {
+      10 => :exact(count)
+      13 => :exact(count / 1000)
+      else => none
+    }
+  }
+
+  if not cell.has(':') { return none }
+  parsed = try zone.parse_iso8601(cell)
+  local = parsed.local_time()
+  seconds = local.date.at(local.time).ms().floor_div(1000)
+  if parsed.offset is some(offset) { :exact(seconds - offset) } else { :on_wall(seconds) }
+}
+
+fn read_value(cell: Str) -> Value {
+  word = cell.lower_ascii()
+  match word {
+    "on" | "true" | "open" | "opened" | "detected" | "active" | "occupied" => :known(1)
+    "off" | "false" | "closed" | "shut" | "clear" | "inactive" | "unoccupied" => :known(0)
+    "" | "unavailable" | "unknown" | "offline" | "none" | "null" => :offline
+    else => if read_number(word) is some(number) { :known(number) } else { :unreadable }
+  }
+}
+
+// Rounding down loses nothing, since every threshold is a whole number.
+fn read_number(word: Str) -> Int? {
+  digits = word.strip_suffix("lx") else word.strip_suffix("lux") else word
+  number = try digits.trim().replace(",", ".").to_float()
+  if number >= 0.0 { number.floor().to_int() } else { none }
+}

@@ -3,8 +3,8 @@ import ./lamp { Setting }
 import ./timeline { Timeline }
 import ./verdict { Outcome, Verdict, breaks }
 
-// One cell of the grid.
-pub data Choice { setting: Setting, lit_seconds: Int, is_current: Bool = false }
+// One cell of the grid. `changes` is how many of its two numbers differ from those in use.
+pub data Choice { setting: Setting, lit_seconds: Int, changes: Int = 2 }
 pub type Grid = List<Choice> where not it.is_empty()
 
 pub data Score { choice: Choice, broken: Int, unchecked: Int }
@@ -70,10 +70,11 @@ fn weigh(timeline: Timeline, grid: Grid, wishes: [Verdict]) -> Advice {
   Advice { best, broken, unchecked: having(:unchecked, timeline, best.setting, wishes), scores }
 }
 
-// A tie goes to the setting that surely keeps the most, then to the one in use, and then to the
-// one that burns least.
-fn rank(score: Score) -> (Int, Int, Bool, Int) {
-  (score.broken, score.unchecked, not score.choice.is_current, score.choice.lit_seconds)
+// A tie goes to the setting that surely keeps the most, then to the one in use, then to the one
+// that burns least, and then to the one that changes least.
+fn rank(score: Score) -> (Int, Int, Bool, Int, Int) {
+  choice = score.choice
+  (score.broken, score.unchecked, choice.changes > 0, choice.lit_seconds, choice.changes)
 }
 
 fn having(

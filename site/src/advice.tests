@@ -11,7 +11,7 @@ fn grid(current: Int = 0) -> Grid {
   [300, 60, 120].map(timeout => Choice {
     setting: Setting { timeout, threshold: none },
     lit_seconds: timeout,
-    is_current: timeout == current,
+    changes: if timeout == current { 0 } else { 1 },
   })
 }
 

@@ -44,8 +44,13 @@ pub fn measure(timeline: Timeline, current: Setting) -> Costs {
 // A gap is left out of the count, and so is the time after it until every setting's timer is known
 // again. Counting that time as unlit would treat the gap as an empty room.
 fn measure_each(timeline: Timeline, settings: [Setting], current: Setting) -> Costs {
-  var grid =
-    settings.map(setting => Choice { setting, lit_seconds: 0, is_current: setting == current })
+  var grid = settings.map(setting => Choice {
+    setting,
+    lit_seconds: 0,
+    changes: [setting.timeout != current.timeout, setting.threshold != current.threshold].count(
+      it => it
+    ),
+  })
 
   start = timeline.extent()?.from else 0
   var lamps = grid.map(choice => Lamp(choice.setting, start)), counted_seconds = 0
@@ -81,7 +86,7 @@ pub fn Costs.minutes_a_day(self, choice: Choice) -> Int? {
 pub fn Costs.timeouts(self) -> List<Timeout> { timeouts(@current().setting) }
 
 pub fn Costs.current(self) -> Choice {
-  @grid.first_where(choice => choice.is_current) else panic("the grid has the setting in use")
+  @grid.first_where(choice => choice.changes == 0) else panic("the grid has the setting in use")
 }
 
 // How many more minutes a day a choice is lit than the setting in use. A saving is negative.

@@ -1,0 +1,29 @@
+// Shows times as the wall clock of this device would have.
+import locale
+import time
+import ./sensor { day, hour, minute }
+
+fn moment(at: Int) -> Moment {
+  Moment.checked_from_ms(at * 1000) else panic("a log's times are within the calendar")
+}
+
+// How far the wall clock is ahead of UTC when it shows a time.
+pub fn offset_on_wall(wall: Int) -> Int {
+  shown = moment(wall)
+  real = locale.moment_at(time.date(shown), time.time_of_day(shown)) else shown
+  wall - real.ms() / 1000
+}
+
+pub fn on_wall(at: Int) -> Int { at + (locale.utc_offset(moment(at)) else 0s).ms() / 1000 }
+
+pub fn time_of_day(at: Int) -> Text {
+  seconds = on_wall(at).floor_mod(day)
+  "{(seconds / hour).zero_pad(2)}:{(seconds % hour / minute).zero_pad(2)}"
+}
+
+pub fn date(at: Int) -> Text {
+  weekday = locale.moment_date(moment(at), :short_weekday)
+  "{weekday} {locale.moment_date(moment(at), :month_and_day)}"
+}
+
+pub fn date_and_time(at: Int) -> Text { "{date(at)}, {time_of_day(at)}" }

@@ -1,0 +1,104 @@
+// Takes logs that are pasted, chosen or dropped, and shows what it made of them before adding them.
+import icons { Icon }
+import uploads
+import widgets/toasts
+import ./clock
+import ./home
+import ./log { Log, read_log }
+
+const example = """
+  2027-01-05 21:14:03, study, motion, on
+  2027-01-05 21:14:31, study, motion, off
+  2027-01-05 21:15:00, study, lux, 12
+  2027-01-05 21:40:12, study, door, open
+  """
+
+const problems_shown = 5
+
+data Attachment { key name: Text, log: Log }
+
+pub view PasteForm(on.add) {
+  var text = ""
+  var attachments = List<Attachment>()
+  live pasted = read_log(@text, clock.offset_on_wall)
+  live found = @pasted.sensors + @attachments.flat_map(attachment => attachment.log.sensors)
+
+  action attach(file: File) {
+    queue if running
+
+    name = Files.name(file)
+    contents =
+      await Files.read_text(file) else return toasts.show("{name} isn't a text file.", kind: :error)
+
+    @attachments.retain(other => other.name != name)
+    @attachments.push(Attachment { name, log: read_log(contents, clock.offset_on_wall) })
+  }
+
+  fn add() {
+    if @found.is_empty() { return }
+    home.add_logs(@found)
+    @text = ""
+    @attachments = []
+    on.add()
+  }
+
+  <form class="paste" on.submit={add()}>
+    <uploads.DropZone on.files={for file in value { attach(file) }}>
+      <label>
+        "Sensor logs"
+        <textarea placeholder={example} spellcheck="false" wrap="off" value={edit @text}></textarea>
+      </label>
+    </uploads.DropZone>
+    <small class="muted">
+      "Each line needs a time, a sensor and a value. Home Assistant's history CSV has that form. "
+      "Nothing leaves this browser."
+    </small>
+    if not @text.is_blank() { <Findings source="Pasted" log={@pasted}/> }
+    for attachment in @attachments {
+      <Findings source={attachment.name} log={attachment.log}>
+        <button
+          type="button"
+          class="link"
+          aria-label="Leave out {attachment.name}"
+          on.click={@attachments.retain(other => other.name != attachment.name)}
+        >
+          "Leave out"
+        </button>
+      </Findings>
+    }
+    <div class="row">
+      <button class.primary={not @found.is_empty()} disabled={@found.is_empty() or attach.running}>
+        if home.is_sample { "Replace the sample with these" } else { "Add these logs" }
+      </button>
+      <uploads.FileButton class="ghost" on.files={for file in value { attach(file) }}>
+        <Icon name={icons.file_up}/>
+        "Choose files"
+      </uploads.FileButton>
+    </div>
+  </form>
+}
+
+view Findings(source: Str, log: Log, children: view()) {
+  readings = log.sensors.sum(sensor => sensor.readings.size).with_noun("reading", "readings")
+
+  <div class="findings">
+    <p class="row">
+      <span role="status">
+        "{source}: {readings} from {log.sensors.size.with_noun("sensor", "sensors")}."
+      </span>
+      children()
+    </p>
+    if not log.problems.is_empty() {
+      <ul class="problems warning">
+        for problem in log.problems[..min(log.problems.size, problems_shown)] {
+          <li>"Line {problem.line_number} {problem.fault.advice}: " <code>{problem.text}</code></li>
+        }
+        if log.problems.size > problems_shown {
+          <li>
+            "And {(log.problems.size - problems_shown).with_noun("more line", "more lines")}."
+          </li>
+        }
+      </ul>
+    }
+  </div>
+}

@@ -1,0 +1,42 @@
+// Puts together all that the page knows about a room.
+import ./advice { Advice, advise }
+import ./grid { Costs, measure }
+import ./lamp { Setting }
+import ./moments { Question, find_questions }
+import ./queue { Queue }
+import ./sensor { Sensor, minute }
+import ./timeline { Timeline }
+import ./verdict { Answer, Verdict }
+
+// What a room is taken to be set to, until its owner says otherwise.
+pub const assumed_setting = Setting { timeout: 2 * minute, threshold: 40 }
+
+// The slow part, which doesn't depend on any verdict.
+pub data Study { timeline: Timeline, costs: Costs, questions: List<Question> }
+
+pub fn Study.new(sensors: [Sensor], current: Setting) -> Study {
+  timeline = Timeline(sensors)
+  costs = measure(timeline, current)
+  Study { questions: find_questions(timeline, costs), timeline, costs }
+}
+
+pub data Room {
+  key name: Text,
+  study: Frozen<Study>,
+  verdicts: List<Verdict>,
+  advice: Advice,
+  queue: Queue,
+}
+
+pub fn Room.new(name: Str, study: Frozen<Study>, verdicts: [Verdict]) -> Room {
+  advice = advise(study.timeline, study.costs.grid, verdicts)
+  Room { name, study, verdicts, queue: Queue(study.questions, verdicts, advice.lags()), advice }
+}
+
+pub fn Room.verdict_count(self) -> Int { @verdicts.count(verdict => verdict.answer != :skipped) }
+
+pub fn Room.leader_count(self) -> Int { @advice.lags().count(lag => lag == 0) }
+
+pub fn Room.answer_at(self, at: Int) -> Answer? {
+  @verdicts.first_where(verdict => verdict.at == at)?.answer
+}

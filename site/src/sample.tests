@@ -1,0 +1,43 @@
+import ./lamp { Setting, light_at }
+import ./log { read_log }
+import ./room { Room, Study, assumed_setting }
+import ./verdict { Verdict, set_answer }
+
+fn study_of(name: Str) -> Frozen<Study> {
+  log = read_log(log_text(), _ => 0)
+  expect log.problems.is_empty()
+  Frozen.of(Study(log.sensors.filter(sensor => sensor.room == name), assumed_setting))
+}
+
+// Answers until the room is settled.
+fn interview(study: Frozen<Study>, wants_light: fn(Int) -> Bool) -> Room {
+  var verdicts = List<Verdict>()
+  loop {
+    so_far = Room("", study, verdicts)
+    if so_far.queue.stage != :narrowing { return so_far }
+    at = so_far.queue.waiting[0].at
+    set_answer(edit verdicts, at, if wants_light(at) { :on } else { :off })
+  }
+}
+
+fn ask_walter(name: Str) -> Room {
+  interview(study_of(name), at => diary(name, at)?.wants_light == true)
+}
+
+test "a few questions find the setting that someone has in mind" {
+  study = study_of("Study")
+  wanted = Setting { timeout: each(1, 7, 45) * minute, threshold: each(some(40), some(200), none) }
+  settled = interview(study, at => light_at(study.timeline, wanted, at) == :on)
+  expect settled.advice.best.setting == wanted and settled.verdicts.size <= 9
+}
+
+test "the study's light outlasts Walter's longest stillness, of 19 minutes" {
+  expect ask_walter("Study").advice.best.setting.timeout == 20 * minute
+}
+
+test "no setting keeps the hall dark for the cat" {
+  hall = ask_walter("Hall")
+  [cat] = hall.advice.broken else panic("one verdict is broken")
+  expect diary("Hall", cat.at)?.text == "Fast asleep. That was the cat."
+  expect hall.advice.reason_for(cat, hall.study.timeline, hall.verdicts) == :impossible
+}

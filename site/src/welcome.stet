@@ -1,0 +1,46 @@
+// The first screen, for a home that has no logs yet.
+import ./home
+import ./paste_form { PasteForm }
+import ./scene { Scene }
+import ./sensor { hour, minute }
+
+pub view Welcome(on.sample, on.add) {
+  <div class="hero">
+    <div class="stack">
+      <h1>"It goes out while you read. " <em>"It comes on for the cat."</em></h1>
+      <p class="lead">
+        "Answer a few yes-or-no questions about moments in your own sensor logs, and find the "
+        "motion timeout and darkness threshold that suit each room."
+      </p>
+      <div>
+        <button
+          class="primary"
+          on.click={
+            home.load_sample()
+            on.sample()
+          }
+        >
+          "Try a sample week"
+        </button>
+      </div>
+    </div>
+    <Scene wall_time={3 * hour + 10 * minute} lux={0} has_cat={true}/>
+  </div>
+  <div class="start">
+    <div class="card"><PasteForm on.add={on.add()}/></div>
+    <ol>
+      <li>
+        <b>"Paste your logs."</b>
+        "Motion, doors and brightness are replayed under a grid of settings."
+      </li>
+      <li>
+        <b>"Give your verdicts."</b>
+        "Where the settings disagree most, say if the light should have been on."
+      </li>
+      <li>
+        <b>"Take the settings."</b>
+        "See what they cost in lit hours, and which wishes none can grant."
+      </li>
+    </ol>
+  </div>
+}

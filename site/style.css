@@ -26,3 +26,17 @@
 
 .title { display: flex; gap: 0.5rem; align-items: center; font: 600 1.3rem var(--font-heading); }
 .title svg { color: var(--lamplight); }
+
+.with-aside {
+  display: grid;
+  grid-template-columns: minmax(0, 1fr) 22rem;
+  gap: 1.25rem;
+  align-items: start;
+}
+
+@media (max-width: 62rem) {
+  .with-aside { grid-template-columns: minmax(0, 1fr); }
+}
+
+.rooms button { padding-inline: 1rem; border-radius: 2rem; }
+.rooms [aria-pressed="true"] { border-color: var(--lamplight); color: var(--lamplight); }

@@ -1,15 +1,61 @@
 import icons { Icon }
 import site
+import widgets/shortcuts { Command }
+import widgets/tabs
 import widgets/toasts
+import widgets/tooltips
+import ./answers
 import ./home
+import ./nav { Screen }
+import ./questions_screen { QuestionsScreen }
+import ./room_bar { RoomBar }
+import ./verdict { Answer }
 import ./welcome { Welcome }
 
 const config = site.Config { base: "./" }
 
+type Shortcut = answer(Answer) | undo
+
+const commands: List<Command<Shortcut>> = [
+  Command { id: :answer(:on), label: "Yes, on", keys: "y" },
+  Command { id: :answer(:off), label: "No, off", keys: "n" },
+  Command { id: :answer(:skipped), label: "Skip", keys: "s" },
+  Command { id: :undo, label: "Undo", keys: "mod+z" },
+]
+
+// A key only acts on what's on the screen.
+fn run(shortcut: Shortcut) {
+  room = home.chosen_room?.name else return
+  showing = match nav.screen {
+    :questions => questions_screen.asking
+  }
+
+  match shortcut {
+    :answer(answer) => if showing is some(at) { answers.give(room, at, answer) }
+    :undo => answers.undo_last()
+  }
+}
+
 view Page() {
-  <div class="page dark">
+  var listener = shortcuts.Listener()
+
+  <div
+    class="page dark"
+    on.keydown={if not event.repeat and @listener.press(event, commands) is some(id) { run(id) }}
+  >
     <header class="masthead">
       <span class="title"><Icon name={icons.lamp_floor}/>"Was the Light Right"</span>
+      if not home.sensors.is_empty() {
+        <tabs.Tabs
+          id="screens"
+          aria-label="Screens"
+          items={Screen.all}
+          selected={nav.screen}
+          on.select={nav.show(value)}
+        >
+          view label(screen) { {screen.label} }
+        </tabs.Tabs>
+      }
     </header>
     <main class="screen">
       if home.is_loading {
@@ -17,9 +63,22 @@ view Page() {
       } else if home.sensors.is_empty() {
         <Welcome/>
       } else {
-        <p>{home.sensors.size.with_noun("sensor", "sensors")}</p>
+        <tabs.Panel id="screens" class="screen"><CurrentScreen/></tabs.Panel>
       }
     </main>
     <toasts.ToastList/>
+    <tooltips.Tooltips/>
   </div>
+}
+
+view CurrentScreen() {
+  match (nav.screen, home.chosen_room) {
+    (_, none) => <p class="empty">
+      "No room has a motion sensor yet. Say which sensor is which under Logs."
+    </p>
+    (:questions, some(room)) => {
+      <RoomBar/>
+      <QuestionsScreen room={room}/>
+    }
+  }
 }

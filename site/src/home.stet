@@ -1,7 +1,10 @@
 // What's saved about the home, and the rooms that are worked out from it.
 import storage
+import ./answers
 import ./clock
 import ./log { read_log }
+import ./nav
+import ./room { Room, Study, assumed_setting }
 import ./sample
 import ./sensor { Sensor }
 
@@ -14,6 +17,18 @@ pub live is_sample = @saved_is_sample.value
 pub live sensors =
   @saved_sensors.all.values().sorted_by(it => (it.room[..], Int(it.kind), it.name[..]))
 
+// A room can only be replayed if it has a motion sensor.
+live room_names = Map.of(@sensors.filter(it => it.kind == :motion), it => (it.room, true)).keys()
+
+live studies = @room_names.map(name => {
+  (name, Frozen.of(Study(@sensors.filter(it => it.room == name), assumed_setting)))
+})
+
+pub live rooms =
+  @studies.map(((name, study)) => Room(name, study, answers.by_room.get(name) else []))
+
+pub live chosen_room: Room? = @rooms.first_where(it => it.name == nav.room_name) else @rooms.first()
+
 pub fn add_logs(added: [Sensor]) {
   if @is_sample { forget_everything() }
   for sensor in added {
@@ -25,9 +40,12 @@ pub fn add_logs(added: [Sensor]) {
 pub fn load_sample() {
   add_logs(read_log(sample.log_text(), clock.offset_on_wall).sensors)
   @saved_is_sample.set(true)
+  nav.choose_room("Study")
+  nav.show(:questions)
 }
 
 pub fn forget_everything() {
   for name in @saved_sensors.all.keys() { @saved_sensors.remove(name) }
   @saved_is_sample.set(false)
+  answers.forget_all()
 }

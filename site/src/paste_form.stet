@@ -17,7 +17,7 @@ const problems_shown = 5
 
 data Attachment { key name: Text, log: Log }
 
-pub view PasteForm(on.add) {
+pub view PasteForm() {
   var text = ""
   var attachments = List<Attachment>()
   live pasted = read_log(@text, clock.offset_on_wall)
@@ -39,7 +39,6 @@ pub view PasteForm(on.add) {
     home.add_logs(@found)
     @text = ""
     @attachments = []
-    on.add()
   }
 
   <form class="paste" on.submit={add()}>

@@ -4,7 +4,9 @@ import ./sensor { day, hour }
 // The eye sees brightness by its logarithm, and 400 lux looks like full day indoors.
 pub fn daylight(lux: Int) -> F64 { (F64(max(lux, 1)).ln() / 400.0.ln()).clamp(0.0, 1.0) }
 
-pub view Scene(wall_time: Int, lux: Int, has_cat: Bool = false) {
+// If the brightness isn't known, the blind is down.
+pub view Scene(wall_time: Int, lux: Int?, has_cat: Bool = false) {
+  brightness = lux.map(daylight) else 0.3
   seconds = F64(wall_time.floor_mod(day / 2))
 
   <svg class="scene" viewBox="0 0 320 240" aria-hidden="true">
@@ -12,14 +14,9 @@ pub view Scene(wall_time: Int, lux: Int, has_cat: Bool = false) {
     <rect y="196" width="320" height="44" fill="#7a6253"/>
     <rect y="190" width="320" height="7" fill="#b9bac4"/>
     <Furniture/>
-    <rect
-      class="gloom"
-      width="320"
-      height="240"
-      fill="#0b1026"
-      opacity={0.76 - 0.7 * daylight(lux)}
-    />
-    <Pane daylight={daylight(lux)}/>
+    <rect class="gloom" width="320" height="240" fill="#0b1026" opacity={0.76 - 0.7 * brightness}/>
+    <Pane daylight={brightness}/>
+    if lux is none { <rect x="20" y="28" width="92" height="112" fill="#6b7089"/> }
     <g transform="translate(148 52)" stroke="#20243a" stroke-linecap="round">
       <circle r="19" fill="#d9d4c5" stroke-width="3"/>
       <path

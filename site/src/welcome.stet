@@ -4,7 +4,7 @@ import ./paste_form { PasteForm }
 import ./scene { Scene }
 import ./sensor { hour, minute }
 
-pub view Welcome(on.sample, on.add) {
+pub view Welcome() {
   <div class="hero">
     <div class="stack">
       <h1>"It goes out while you read. " <em>"It comes on for the cat."</em></h1>
@@ -13,21 +13,13 @@ pub view Welcome(on.sample, on.add) {
         "motion timeout and darkness threshold that suit each room."
       </p>
       <div>
-        <button
-          class="primary"
-          on.click={
-            home.load_sample()
-            on.sample()
-          }
-        >
-          "Try a sample week"
-        </button>
+        <button class="primary" on.click={home.load_sample()}>"Try a sample week"</button>
       </div>
     </div>
     <Scene wall_time={3 * hour + 10 * minute} lux={0} has_cat={true}/>
   </div>
   <div class="start">
-    <div class="card"><PasteForm on.add={on.add()}/></div>
+    <div class="card"><PasteForm/></div>
     <ol>
       <li>
         <b>"Paste your logs."</b>

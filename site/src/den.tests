@@ -1,0 +1,33 @@
+// An evening in a den, which the page tests share. Its figures can be worked out by hand.
+import test_tabs { BrowserTab, open_tab }
+
+// The first 45 minutes are in doubt, so six hours count. Someone sits still from 19:01 to 19:13,
+// and the cat comes by at 22:00.
+pub const den_log = """
+  2027-01-05 17:15, den motion, off
+  2027-01-05 19:00, den motion, on
+  2027-01-05 19:01, den motion, off
+  2027-01-05 19:13, den motion, on
+  2027-01-05 19:14, den motion, off
+  2027-01-05 21:00, den motion, off
+  2027-01-05 22:00, den motion, on
+  2027-01-05 22:01, den motion, off
+  2027-01-06 00:00, den motion, off
+  2027-01-05 17:15, den lux, 400
+  2027-01-05 19:00, den lux, 1
+  2027-01-05 21:00, den lux, 1
+  2027-01-05 22:30, den lux, 1
+  2027-01-06 00:00, den lux, 1
+  """
+
+pub fn open_den(more_lines: Str = "") -> BrowserTab {
+  tab = open_tab("/")
+  tab.type("Sensor logs", "{den_log}\n{more_lines}")
+  tab.click("Add these logs")
+  tab.click("Questions")
+  tab
+}
+
+pub fn press_each(tab: BrowserTab, keys: Str) {
+  for key in keys.words() { tab.press(key) }
+}

@@ -1,0 +1,116 @@
+// The queue of moments, beside the settings that are still in the running.
+import icons { Icon }
+import ./answers
+import ./bulb_grid { BulbGrid }
+import ./clock
+import ./home
+import ./moments { Question }
+import ./nav
+import ./question_card { QuestionCard }
+import ./queue { sides }
+import ./room { Room }
+import ./words
+
+const queue_shown = 4
+
+// The rooms whose owner asked for more questions than it took to settle them.
+var going_on = Set<Text>()
+
+// The moment that's being asked about, if any.
+pub live asking: Int? = if home.chosen_room is some(room)
+    and (room.queue.stage == :narrowing or @going_on.has(room.name)) {
+  room.queue.waiting.first()?.at
+} else {
+  none
+}
+
+pub view QuestionsScreen(room: Room) {
+  <div class="with-aside">
+    if @asking is some(at) { <QuestionCard room={room} at={at}/> } else { <Pause room={room}/> }
+    <aside class="stack">
+      <Standings room={room}/>
+      if @asking is not none { <Upcoming room={room}/> }
+    </aside>
+  </div>
+}
+
+view Standings(room: Room) {
+  <section class="card stack">
+    <h2 class="running">
+      "{room.leader_count()} of {room.advice.scores.size} settings in the lead"
+    </h2>
+    <BulbGrid room={room}/>
+    <p class="standing">
+      if room.verdict_count() == 0 {
+        "Each bulb is a setting. Your verdicts dim the ones that get it wrong."
+      } else {
+        "Best so far: " <b>{words.setting(room.advice.best.setting)}</b>
+        ". It breaks {room.advice.broken.size} of {words.verdicts(room.verdict_count())}."
+      }
+    </p>
+  </section>
+}
+
+view Upcoming(room: Room) {
+  waiting = room.queue.waiting
+
+  <section class="card stack">
+    <h2>"The queue"</h2>
+    <ol class="upcoming">
+      for question in waiting[..min(waiting.size, queue_shown)] {
+        <li>"{clock.date_and_time(question.at)} " <span>{split_of(question, room)}</span></li>
+      }
+    </ol>
+    <small class="muted">
+      "It's sorted again after each verdict, by how evenly the leaders split."
+    </small>
+  </section>
+}
+
+fn split_of(question: Question, room: Room) -> Text {
+  (lit, unlit) = sides(question, room.advice.lags())
+  if lit > 0 and unlit > 0 { "{lit} on, {unlit} off" } else { "a double check" }
+}
+
+view Pause(room: Room) {
+  <section class="card pause">
+    <Icon name={if room.queue.stage == :settled { icons.lightbulb } else { icons.lightbulb_off }}/>
+    <div class="stack" role="status"><Progress room={room}/></div>
+    <div class="row">
+      if home.rooms.first_where(other => other.queue.stage == :narrowing) is some(next) {
+        <button class="primary" on.click={nav.choose_room(next.name)}>
+          "Next room: {next.name}"
+        </button>
+      }
+      if not room.queue.waiting.is_empty() {
+        <button on.click={@going_on.add(room.name)}>"Ask me more"</button>
+      }
+      if room.verdicts.size > room.verdict_count() {
+        <button on.click={answers.forget_skips(room.name)}>"Bring back skipped moments"</button>
+      }
+    </div>
+  </section>
+}
+
+view Progress(room: Room) {
+  match room.queue.stage {
+    :nothing_to_ask => {
+      <h2>"Nothing to ask yet"</h2>
+      <p>
+        "Outside the gaps in this room's logs, no moment was found where the settings disagree. "
+        "Add a longer log, or check its sensors under Logs."
+      </p>
+    }
+    :stuck => {
+      <h2>"Only skipped moments can decide"</h2>
+      <p>"A skip counts for nothing, so {room.leader_count()} settings are still level."</p>
+    }
+    :narrowing | :settled => {
+      <h2>"Settled on {words.setting(room.advice.best.setting)}"</h2>
+      <p>
+        "After {words.verdicts(room.verdict_count())}, nothing in the queue divides the leaders. "
+        "If you weren't sure of an answer, more questions can outvote it."
+      </p>
+    }
+  }
+}

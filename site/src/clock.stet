@@ -1,7 +1,9 @@
 // Shows times as the wall clock of this device would have.
 import locale
 import time
-import ./sensor { day, hour, minute }
+import ./sensor { Span, day, hour, minute }
+
+const quarter = 15 * minute
 
 fn moment(at: Int) -> Moment {
   Moment.checked_from_ms(at * 1000) else panic("a log's times are within the calendar")
@@ -27,3 +29,14 @@ pub fn date(at: Int) -> Text {
 }
 
 pub fn date_and_time(at: Int) -> Text { "{date(at)}, {time_of_day(at)}" }
+
+// The times inside a window when the wall clock shows a multiple of `interval`, which is a whole
+// number of quarter hours.
+pub fn round_times(window: Span, interval: Int) -> List<Int> {
+  var times = List<Int>()
+  for at in (window.from.floor_div(quarter) + 1) * quarter..window.to by quarter {
+    if on_wall(at) % interval == 0 { times.push(at) }
+  }
+
+  times
+}

@@ -1,5 +1,5 @@
 // An evening in a den, which the page tests share. Its figures can be worked out by hand.
-import test_tabs { BrowserTab, open_tab }
+import test_tabs { BrowserTab, css, open_tab }
 
 // The first 45 minutes are in doubt, so six hours count. Someone sits still from 19:01 to 19:13,
 // and the cat comes by at 22:00.
@@ -30,4 +30,13 @@ pub fn open_den(more_lines: Str = "") -> BrowserTab {
 
 pub fn press_each(tab: BrowserTab, keys: Str) {
   for key in keys.words() { tab.press(key) }
+}
+
+// Where each bar of a chart starts and how long it is, in seconds.
+pub fn bars(tab: BrowserTab, selector: Str) -> List<Text> {
+  (_, kind) = selector.cut_last(' ')
+  List.filled_by(tab.count(css(selector)), i => {
+    bar = css("{selector}:nth-child({i + 1} of {kind else "*"})")
+    "{tab.attribute(bar, "x") else ""}+{tab.attribute(bar, "width") else ""}"
+  })
 }

@@ -51,7 +51,10 @@ pub fn plain_light(sensors: [Sensor], setting: Setting) -> List<Light> {
 pub fn plain_timers(sensors: [Sensor], setting: Setting) -> List<(Int, Int)> {
   lines = sensors[0].readings
   var timers = List<(Int, Int)>(), least = 0, most = 0
-  for at in 0..(lines.last()?.at else 0) {
+  last = lines.last() else return []
+
+  // Motion that's reported by the very last line still counts for its own second.
+  for at in 0..(if last.value == 1 { last.at + 1 } else { last.at }) {
     is_reported = lines.has(Reading { at, value: 1 })
     motion = if is_reported { some(1) } else { plain_value(sensors[0], at) }
     (lux, threshold) = (plain_value(sensors[1], at), setting.threshold else 1000)

@@ -54,8 +54,14 @@ pub fn light_at(timeline: Timeline, setting: Setting, at: Int) -> Light {
     }
   }
 
+  lamp = lamp_at(timeline, setting, at) else return :unknown
+  lamp.light(at)
+}
+
+// The lamp once it has been through the stretch that has this second.
+pub fn lamp_at(timeline: Timeline, setting: Setting, at: Int) -> Lamp? {
   stretches = timeline.stretches
-  last = timeline.position_of(at) else return :unknown
+  last = try timeline.position_of(at)
   first = start_of_replay(stretches, setting, last)
   var lamp = Lamp(setting, stretches[first].from)
   for i in first..last {
@@ -71,7 +77,7 @@ pub fn light_at(timeline: Timeline, setting: Setting, at: Int) -> Light {
 
   proof through_stretch(setting, stretches[last], at + 1)
   lamp.advance(setting, stretches[last])
-  lamp.light(at)
+  lamp
 }
 
 // A replay needn't go back past a whole timeout of stillness, or past activity in the dark, since

@@ -2,15 +2,20 @@
 import icons { Icon }
 import widgets/shortcuts
 import ./answers
+import ./chart { Chart }
 import ./clock
 import ./home
 import ./room { Room }
 import ./sample
 import ./scene { Scene }
+import ./sensor { Span, minute }
 import ./verdict { Answer }
 import ./words
 
-pub view QuestionCard(room: Room, at: Int, children: view()) {
+// How much of the logs is drawn on each side of the moment.
+const context = 50 * minute
+
+pub view QuestionCard(room: Room, at: Int) {
   timeline = room.study.timeline
 
   <section class="card stack question" class.lit={room.answer_at(at) == :on} aria-label="Question">
@@ -38,7 +43,7 @@ pub view QuestionCard(room: Room, at: Int, children: view()) {
         "Skip" <shortcuts.KeyCaps keys="s"/>
       </AnswerButton>
     </div>
-    children()
+    <Chart room={room} window={Span { from: at - context, to: at + context }} at={at}/>
   </section>
 }
 

@@ -1,0 +1,101 @@
+// Draws a window of a room's logs as lanes. In each lane, x is the seconds since the window began.
+import ./clock
+import ./home
+import ./room { Room }
+import ./scene { daylight }
+import ./sensor { Span, hour, minute }
+import ./timeline { Timeline }
+import ./traces { Trace }
+
+pub view Chart(room: Room, window: Span, at: Int) {
+  timeline = room.study.timeline
+
+  <figure class="chart" aria-label="The logs from {clock.date_and_time(window.from)}">
+    <Lane label="Activity" window={window} at={at} class="activity">
+      <Bars lane={traces.activity(timeline, window)} window={window}/>
+    </Lane>
+    <DoorLane room={room.name} window={window} at={at}/>
+    if home.rooms.size > 1 {
+      <Lane label="Other rooms" window={window} at={at} class="elsewhere">
+        for other in home.rooms if other.name != room.name {
+          <Bars lane={traces.activity(other.study.timeline, window)} window={window}/>
+        }
+      </Lane>
+    }
+    <BrightnessLane timeline={timeline} window={window} at={at}/>
+    <Lane label="Light, as set" window={window} at={at} class="as-set">
+      <Bars
+        lane={traces.light(timeline, room.study.costs.current().setting, window)}
+        window={window}
+      />
+    </Lane>
+    <Ticks window={window}/>
+  </figure>
+}
+
+view Lane(label: Str, window: Span, at: Int, children: view(), ...svg) {
+  <span class="lane-label">{label}</span>
+  <svg viewBox="0 0 {window.to - window.from} 1" preserveAspectRatio="none" aria-hidden="true" ...>
+    children()
+    <line class="now" x1={at - window.from} x2={at - window.from} y1="0" y2="1"/>
+  </svg>
+}
+
+view Bars(lane: Trace, window: Span) {
+  for gap in lane.gaps key gap.from {
+    <rect class="gap" x={gap.from - window.from} width={gap.to - gap.from} height="1"/>
+  }
+  for mark in lane.marks key mark.from {
+    <rect
+      class="mark"
+      x={mark.from - window.from}
+      width={mark.to - mark.from}
+      y="0.18"
+      height="0.64"
+    />
+  }
+}
+
+view DoorLane(room: Str, window: Span, at: Int) {
+  live doors = home.sensors.filter(sensor => sensor.room == room and sensor.kind == :door)
+
+  if @doors.is_empty() { return }
+  <Lane label="Door opens" window={window} at={at} class="door">
+    for door in @doors key door.name {
+      <Bars lane={traces.openings(door, window)} window={window}/>
+    }
+  </Lane>
+}
+
+view BrightnessLane(timeline: Timeline, window: Span, at: Int) {
+  <Lane label="Brightness" window={window} at={at} class="brightness">
+    <Bars
+      lane={Trace { marks: [], gaps: traces.brightness_gaps(timeline, window) }}
+      window={window}
+    />
+    for stretch in timeline.within(window) key stretch.from {
+      height = 0.08 + 0.92 * daylight(stretch.lux else continue)
+      <rect
+        class="level"
+        x={stretch.from - window.from}
+        width={stretch.to - stretch.from}
+        y={1.0 - height}
+        height={height}
+      />
+    }
+  </Lane>
+}
+
+view Ticks(window: Span) {
+  length = window.to - window.from
+  interval = if length > 6 * hour { 4 * hour } else { 30 * minute }
+
+  <span class="lane-label legend">"Unknown"</span>
+  <div class="ticks">
+    for at in clock.round_times(window, interval) {
+      <span style.left="{100.0 * F64(at - window.from) / F64(length)}%">
+        {clock.time_of_day(at)}
+      </span>
+    }
+  </div>
+}

@@ -8,6 +8,9 @@
   --radius: 10px;
   --background: light-dark(#fff, #0e1220);
   --card: light-dark(#fff, #171c2e);
+  --secondary: light-dark(#eef0f5, #252b42);
+  --muted: light-dark(#eef0f5, #20263b);
+  --border: light-dark(#d9dce5, #2a3049);
   --well: light-dark(#eef0f5, #0c101c);
   --lamplight: light-dark(#946200, #ffc857);
 }

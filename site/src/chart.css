@@ -10,6 +10,7 @@
 }
 
 svg { display: block; width: 100%; height: 1.5rem; border-radius: 4px; background: var(--well); }
+svg * { vector-effect: non-scaling-stroke; }
 
 .activity { color: #6fd3c3; }
 .door { color: #c9a7ff; }
@@ -18,10 +19,10 @@ svg { display: block; width: 100%; height: 1.5rem; border-radius: 4px; backgroun
 .as-set { color: #b08f4a; }
 
 /* The stroke keeps a burst of a few seconds from being too thin to see. */
-.mark { fill: currentColor; stroke: currentColor; vector-effect: non-scaling-stroke; }
-.gap { fill: var(--unknown); stroke: var(--unknown); opacity: 0.5; vector-effect: non-scaling-stroke; }
+.mark { fill: currentColor; stroke: currentColor; stroke-width: 2; }
+.gap { fill: var(--unknown); stroke: var(--unknown); opacity: 0.5; }
 .level { fill: currentColor; shape-rendering: crispEdges; }
-.now { stroke: var(--foreground); stroke-width: 2; vector-effect: non-scaling-stroke; }
+.now { stroke: var(--foreground); }
 
 .ticks { position: relative; height: 1.4rem; }
 .ticks span { position: absolute; translate: -50% 0; }

@@ -11,7 +11,7 @@
 }
 
 .moment .stack { --gap: 0.6rem; }
-h2 { font-size: 1.7rem; line-height: 1.2; }
+h2 { font: 600 1.9rem/1.2 var(--font-heading); }
 .when { color: var(--lamplight); font-size: 1.05rem; font-weight: 600; }
 
 .diary { padding-left: 0.8rem; border-left: 2px solid var(--lamplight); }

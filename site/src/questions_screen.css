@@ -15,6 +15,6 @@
 }
 
 .pause > :global(svg) { width: 3.5rem; height: 3.5rem; color: var(--lamplight); }
-.pause h2 { font-size: 1.9rem; }
+.pause h2 { font: 600 2rem/1.2 var(--font-heading); }
 .pause p { max-width: 32rem; margin-inline: auto; color: var(--muted-foreground); }
 .pause .row { justify-content: center; }

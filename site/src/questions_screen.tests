@@ -15,8 +15,8 @@ test "the first question splits the grid in half, and a verdict dims the wrong h
   expect tab.texts(css(".upcoming li")) == [
     "Tue Jan 5, 19:09 40 on, 40 off",
     "Tue Jan 5, 22:09 40 on, 40 off",
+    "Tue Jan 5, 19:51 8 on, 72 off",
     "Tue Jan 5, 19:22 40 on, 40 off",
-    "Tue Jan 5, 19:12 32 on, 48 off",
   ]
 
   tab.click("Yes, on")

@@ -1,6 +1,9 @@
 // Puts a room's questions in order, and says how far the questioning has come.
 import ./moments { Question }
+import ./sensor { minute }
 import ./verdict { Verdict }
+
+const nearness = 30 * minute
 
 // It's `stuck` when the only moments that could tell the leaders apart have been skipped.
 pub type Stage = nothing_to_ask | narrowing | stuck | settled
@@ -21,7 +24,24 @@ pub fn Queue.new(questions: [Question], verdicts: [Verdict], lags: [Int]) -> Que
     :settled
   }
 
-  Queue { stage, waiting }
+  skipped = verdicts.filter(verdict => verdict.answer == :skipped).map(verdict => Int(verdict.at))
+  Queue { stage, waiting: spread_out(waiting, skipped) }
+}
+
+// Someone who can't remember a moment won't remember the minute after it either. So a question goes
+// to the back if it's near one that was skipped, or near one that's ahead of it.
+fn spread_out(questions: [Question], take covered: List<Int>) -> List<Question> {
+  var front = List<Question>(), back = List<Question>()
+  for question in questions {
+    if covered.any(at => (at - question.at).abs() < nearness) {
+      back.push(question)
+    } else {
+      front.push(question)
+      covered.push(question.at)
+    }
+  }
+
+  front + back
 }
 
 // The question that splits the leaders most evenly comes first. When they all agree, a stray is

@@ -8,6 +8,7 @@ import ./answers
 import ./home
 import ./nav { Screen }
 import ./questions_screen { QuestionsScreen }
+import ./results_screen { ResultsScreen }
 import ./room_bar { RoomBar }
 import ./verdict { Answer }
 import ./welcome { Welcome }
@@ -28,6 +29,7 @@ fn run(shortcut: Shortcut) {
   room = home.chosen_room?.name else return
   showing = match nav.screen {
     :questions => questions_screen.asking
+    :results => return
   }
 
   match shortcut {
@@ -76,6 +78,7 @@ view CurrentScreen() {
     (_, none) => <p class="empty">
       "No room has a motion sensor yet. Say which sensor is which under Logs."
     </p>
+    (:results, _) => <ResultsScreen/>
     (:questions, some(room)) => {
       <RoomBar/>
       <QuestionsScreen room={room}/>

@@ -20,7 +20,7 @@ pub view BulbGrid(room: Room) {
       <span role="columnheader"></span>
       for timeout in timeouts {
         <span role="columnheader">
-          if timeout % minute == 0 { "{timeout / minute}" } else { "{timeout}s" }
+          if timeout % minute == 0 { "{timeout / minute}" } else { "{F64(timeout) / F64(minute)}" }
         </span>
       }
     </div>

@@ -2,6 +2,7 @@
 import storage
 import ./answers
 import ./clock
+import ./lamp { Setting }
 import ./log { read_log }
 import ./nav
 import ./room { Room, Study, assumed_setting }
@@ -9,6 +10,7 @@ import ./sample
 import ./sensor { Sensor }
 
 live saved_sensors = storage.records<Sensor>("sensors")
+live saved_settings = storage.slot("settings", Map<Text, Setting>(), area: :unsent)
 live saved_is_sample = storage.slot("is-sample", false, area: :unsent)
 
 pub live is_loading = @saved_sensors.is_loading
@@ -21,7 +23,8 @@ pub live sensors =
 live room_names = Map.of(@sensors.filter(it => it.kind == :motion), it => (it.room, true)).keys()
 
 live studies = @room_names.map(name => {
-  (name, Frozen.of(Study(@sensors.filter(it => it.room == name), assumed_setting)))
+  current = @saved_settings.value.get(name) else assumed_setting
+  (name, Frozen.of(Study(@sensors.filter(it => it.room == name), current)))
 })
 
 pub live rooms =
@@ -37,15 +40,19 @@ pub fn add_logs(added: [Sensor]) {
   }
 }
 
+pub fn has_setting(room: Str) -> Bool { @saved_settings.value.has(room) }
+
+pub fn set_current(room: Str, setting: Setting) { @saved_settings.change(it => it[room] = setting) }
+
 pub fn load_sample() {
   add_logs(read_log(sample.log_text(), clock.offset_on_wall).sensors)
   @saved_is_sample.set(true)
-  nav.choose_room("Study")
-  nav.show(:questions)
+  nav.ask_about("Study")
 }
 
 pub fn forget_everything() {
   for name in @saved_sensors.all.keys() { @saved_sensors.remove(name) }
   @saved_is_sample.set(false)
+  @saved_settings.set(Map())
   answers.forget_all()
 }

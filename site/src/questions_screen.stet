@@ -81,6 +81,9 @@ view Pause(room: Room) {
         <button class="primary" on.click={nav.choose_room(next.name)}>
           "Next room: {next.name}"
         </button>
+        <button on.click={nav.show(:results)}>"See the results"</button>
+      } else {
+        <button class="primary" on.click={nav.show(:results)}>"See the results"</button>
       }
       if not room.queue.waiting.is_empty() {
         <button on.click={@going_on.add(room.name)}>"Ask me more"</button>

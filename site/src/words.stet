@@ -5,8 +5,12 @@ import ./timeline { Timeline }
 
 // Beyond ten minutes, the seconds are dropped.
 pub fn length(seconds: Int) -> Text {
+  if seconds >= 10 * minute { minutes(seconds / minute) } else { exact_length(seconds) }
+}
+
+pub fn exact_length(seconds: Int) -> Text {
   (whole, rest) = (seconds / minute, seconds % minute)
-  if rest == 0 or whole >= 10 { return minutes(whole) }
+  if rest == 0 { return minutes(whole) }
   if whole == 0 { "{rest} s" } else { "{whole} min {rest} s" }
 }
 
@@ -20,7 +24,7 @@ pub fn darkness(threshold: Int?) -> Text {
   if threshold is some(lux) { "below {lux} lux" } else { "at any brightness" }
 }
 
-pub fn setting(it: Setting) -> Text { "{length(it.timeout)}, {darkness(it.threshold)}" }
+pub fn setting(it: Setting) -> Text { "{exact_length(it.timeout)}, {darkness(it.threshold)}" }
 
 pub fn verdicts(count: Int) -> Text { count.with_noun("verdict", "verdicts") }
 

@@ -1,0 +1,72 @@
+// The sentences of a room's result, which both the screen and the downloaded report use.
+import ./clock
+import ./room { Room }
+import ./verdict { Verdict }
+import ./words
+
+pub fn cost(room: Room) -> Text {
+  extra = room.study.costs.extra_minutes(room.advice.best) else return "Unknown"
+  if extra == 0 { return "None" }
+  "{if extra > 0 { "+" } else { "−" }}{words.minutes(extra.abs())} a day"
+}
+
+pub fn basis(room: Room) -> Text {
+  counted = room.study.costs.counted_seconds
+  logged = room.study.timeline.extent().map(span => span.to - span.from) else 0
+  "Measured over {words.length(counted)} of logs. That leaves out {words.length(logged - counted)}"
+    + " that a gap, or the start of the logs, puts in doubt."
+}
+
+pub fn tally(room: Room) -> Text {
+  kept = room.verdict_count() - room.advice.broken.size - room.advice.unchecked.size
+  "It keeps {kept} of your {words.verdicts(room.verdict_count())}, and no setting breaks fewer."
+}
+
+pub data Regret { key at: Int, wish: Text, why: Text }
+
+// Every verdict that the recommended setting breaks, and then those that can't be checked.
+pub fn regrets(room: Room) -> List<Regret> {
+  in_doubt = "It can't be checked, because of a gap in the logs."
+  room.advice.broken.map(it => Regret { at: it.at, wish: wish(it), why: why_broken(it, room) })
+    + room.advice.unchecked.map(it => Regret { at: it.at, wish: wish(it), why: in_doubt })
+}
+
+fn wish(verdict: Verdict) -> Text {
+  "Light {verdict.answer.name}, {clock.date_and_time(verdict.at)}"
+}
+
+fn why_broken(verdict: Verdict, room: Room) -> Text {
+  match room.advice.reason_for(verdict, room.study.timeline, room.verdicts) {
+    :impossible => "No setting satisfies this. {remedy(verdict, room)}"
+    :clashes(rival) => "No setting satisfies both this and “{wish(rival)}”."
+    :outweighed => "Any setting that keeps this breaks another verdict instead."
+  }
+}
+
+fn remedy(verdict: Verdict, room: Room) -> Str {
+  if verdict.answer == :on {
+    return "The sensor had seen nobody for too long, so try moving it."
+  }
+
+  if not room.study.timeline.has_brightness() {
+    return "The sensor saw activity, and there is no brightness log to tell day from night."
+  }
+
+  "The sensor saw activity in the dark. If that was a pet, try aiming it higher."
+}
+
+pub fn text_of(rooms: [Room]) -> Text {
+  rooms.map(room => lines_of(room).join("\n  ") + "\n").join("\n")
+}
+
+fn lines_of(room: Room) -> List<Text> {
+  if room.verdict_count() == 0 { return ["{room.name}: no verdicts yet"] }
+  caveat = if room.queue.stage == :settled { "" } else { " (not settled yet)" }
+  [
+    "{room.name}: {words.setting(room.advice.best.setting)}{caveat}",
+    "Compared with: {words.setting(room.study.costs.current().setting)}",
+    "Extra lit time: {cost(room)}",
+    basis(room),
+    tally(room),
+  ] + regrets(room).map(regret => "- {regret.wish}. {regret.why}")
+}

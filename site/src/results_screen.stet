@@ -1,0 +1,94 @@
+// The setting for each room, what it costs, and the wishes that it doesn't grant.
+import browser
+import icons { Icon }
+import ./advice { Choice }
+import ./grid { Costs }
+import ./home
+import ./nav
+import ./report
+import ./room { Room }
+import ./setting_form { CurrentSetting }
+import ./words
+
+pub view ResultsScreen() {
+  <header class="row">
+    <h1>"What to set"</h1>
+    <button
+      class="end"
+      on.click={Files.download(File([report.text_of(home.rooms)], "light-settings.txt"))}
+    >
+      <Icon name={icons.download}/>
+      "Download the report"
+    </button>
+  </header>
+  for room in home.rooms { <RoomResult room={room}/> }
+}
+
+view RoomResult(room: Room) {
+  <section class="card stack result" aria-label={room.name}>
+    <header class="row">
+      <h2>{room.name}</h2>
+      if room.queue.stage == :settled and room.verdict_count() > 0 {
+        <span class="badge success">"Settled"</span>
+      } else {
+        <span class="badge warning">"Not settled yet"</span>
+        <button
+          class="end"
+          aria-label="Answer questions about {room.name}"
+          on.click={nav.ask_about(room.name)}
+        >
+          "Answer questions"
+        </button>
+      }
+    </header>
+    if room.verdict_count() == 0 {
+      <p>"There's nothing to recommend until you've given a verdict."</p>
+      <CurrentSetting room={room}/>
+    } else {
+      <div class="halves">
+        <Recommendation room={room}/>
+        <Wishes room={room}/>
+      </div>
+    }
+  </section>
+}
+
+view Recommendation(room: Room) {
+  (best, costs) = (room.advice.best, room.study.costs)
+  longest = max(best.lit_seconds, costs.current().lit_seconds)
+
+  <div class="stack">
+    <dl class="figures">
+      <div><dt>"Motion timeout"</dt><dd>{words.exact_length(best.setting.timeout)}</dd></div>
+      <div><dt>"Comes on"</dt><dd>{words.darkness(best.setting.threshold)}</dd></div>
+      <div><dt>"Extra lit time"</dt><dd>{report.cost(room)}</dd></div>
+    </dl>
+    <LitBar label="As set now" costs={costs} choice={costs.current()} longest={longest}/>
+    <LitBar label="Recommended" costs={costs} choice={best} longest={longest} class="advised"/>
+    <small class="muted">{report.basis(room)}</small>
+    <CurrentSetting room={room}/>
+  </div>
+}
+
+view LitBar(label: Str, costs: Costs, choice: Choice, longest: Int, ...div) {
+  minutes = costs.minutes_a_day(choice) else return
+  <div class="lit-bar" ...>
+    <span>"{label} "</span>
+    <i style.width="{100 * choice.lit_seconds / max(longest, 1)}%"></i>
+    <span>"{words.minutes(minutes)} a day"</span>
+  </div>
+}
+
+view Wishes(room: Room) {
+  <div class="stack wishes">
+    <h3>{report.tally(room)}</h3>
+    <ul class="regrets">
+      for regret in report.regrets(room) {
+        <li>
+          <b>"{regret.wish}. "</b>
+          <p>{regret.why}</p>
+        </li>
+      }
+    </ul>
+  </div>
+}

@@ -1,0 +1,72 @@
+import test_tabs { BrowserTab, css }
+import ./den { open_den, press_each }
+
+with test_tabs
+
+fn settled_den() -> BrowserTab {
+  tab = open_den()
+  press_each(tab, "y n y n n")
+  tab.click("See the results")
+  tab
+}
+
+// Of the six hours that count, 2 minutes lights 3 + 3 + 3, and 15 minutes lights 29 + 16.
+test "the result has the setting, its cost and each verdict that it breaks" {
+  tab = settled_den()
+  expect tab.texts(css("dd")) == ["15 min", "below 40 lux", "+2 h 24 min a day"]
+  expect tab.texts(css(".lit-bar")) == ["As set now 36 min a day", "Recommended 3 h a day"]
+  expect tab.attribute(css(".lit-bar:not(.advised) i"), "style") == "width: 20%;"
+  expect tab.is_visible("It keeps 4 of your 5 verdicts, and no setting breaks fewer.")
+  expect tab.texts(css(".regrets li")) == [
+    "Light off, Tue Jan 5, 22:00. No setting satisfies this. The sensor saw activity in the dark."
+      + " If that was a pet, try aiming it higher.",
+  ]
+}
+
+test "the report says the same as the screen" {
+  tab = settled_den()
+  tab.click("Download the report")
+  expect tab.downloads()[0].text().lines() == [
+    "Den: 15 min, below 40 lux",
+    "  Compared with: 2 min, below 40 lux",
+    "  Extra lit time: +2 h 24 min a day",
+    "  Measured over 6 h of logs. That leaves out 45 min that a gap, or the start of the logs, puts in doubt.",
+    "  It keeps 4 of your 5 verdicts, and no setting breaks fewer.",
+    "  - {tab.texts(css(".regrets li"))[0]}",
+  ]
+}
+
+test "a longer timeout in use turns the cost into a saving" {
+  tab = settled_den()
+  tab.click("Change what Den is set to")
+  tab.type("Timeout in minutes", "25.5")
+  tab.type("Threshold in lux", "")
+  tab.click("Save")
+  tab.reload()
+  tab.click("Results")
+  expect tab.texts(css(".current")) == ["It's set now to 25 min 30 s, at any brightness. Change"]
+  expect tab.texts(css("dd")) == ["15 min", "at any brightness", "−1 h 24 min a day"]
+}
+
+test "a setting that's wrong or canceled isn't saved" {
+  tab = settled_den()
+  tab.click("Change what Den is set to")
+  (field, typed) =
+    each(("Timeout in minutes", ""), ("Timeout in minutes", "0"), ("Threshold in lux", "dim"))
+  tab.type(field, typed)
+  tab.click("Save")
+  tab.click("Cancel")
+  expect tab.texts(css(".current")) == ["It's assumed to be set now to 2 min, below 40 lux. Change"]
+}
+
+test "skips alone get no recommendation, and keys give no verdicts here" {
+  tab = open_den()
+  tab.press("s")
+  tab.click("Results")
+  tab.press("y")
+  expect tab.is_visible("There's nothing to recommend until you've given a verdict.")
+  tab.click("Answer questions about Den")
+  tab.press("y")
+  tab.click("Results")
+  expect tab.is_visible("Not settled yet") and tab.texts(css("dd"))[0] == "10 min"
+}

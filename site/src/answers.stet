@@ -38,6 +38,17 @@ pub fn undo_last() {
   nav.choose_room(step.room)
 }
 
+// Where both rooms have answered for a moment, the room that stays keeps its answer.
+pub fn move_all(from: Str, to: Str) {
+  @saved.change(rooms => {
+    var merged = rooms.swap_remove(from) else []
+    for verdict in rooms.get(to) else [] { set_answer(edit merged, verdict.at, verdict.answer) }
+    rooms[to] = merged
+  })
+
+  @history.clear()
+}
+
 pub fn forget_all() {
   @saved.set(Map())
   @history.clear()

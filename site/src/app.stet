@@ -1,11 +1,13 @@
 import icons { Icon }
 import site
+import widgets/dialog
 import widgets/shortcuts { Command }
 import widgets/tabs
 import widgets/toasts
 import widgets/tooltips
 import ./answers
 import ./home
+import ./logs_screen { LogsScreen }
 import ./nav { Screen }
 import ./questions_screen { QuestionsScreen }
 import ./results_screen { ResultsScreen }
@@ -29,7 +31,7 @@ fn run(shortcut: Shortcut) {
   room = home.chosen_room?.name else return
   showing = match nav.screen {
     :questions => questions_screen.asking
-    :results => return
+    :results | :logs => return
   }
 
   match shortcut {
@@ -68,6 +70,7 @@ view Page() {
         <tabs.Panel id="screens" class="screen"><CurrentScreen/></tabs.Panel>
       }
     </main>
+    <dialog.ConfirmDialog/>
     <toasts.ToastList/>
     <tooltips.Tooltips/>
   </div>
@@ -75,6 +78,7 @@ view Page() {
 
 view CurrentScreen() {
   match (nav.screen, home.chosen_room) {
+    (:logs, _) => <LogsScreen/>
     (_, none) => <p class="empty">
       "No room has a motion sensor yet. Say which sensor is which under Logs."
     </p>

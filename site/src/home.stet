@@ -7,7 +7,7 @@ import ./log { read_log }
 import ./nav
 import ./room { Room, Study, assumed_setting }
 import ./sample
-import ./sensor { Sensor }
+import ./sensor { Kind, Sensor }
 
 live saved_sensors = storage.records<Sensor>("sensors")
 live saved_settings = storage.slot("settings", Map<Text, Setting>(), area: :unsent)
@@ -38,6 +38,36 @@ pub fn add_logs(added: [Sensor]) {
     merged = @saved_sensors.all.get(sensor.name).map(known => known.with_readings(sensor.readings))
     @saved_sensors.set(sensor.name, merged else sensor)
   }
+}
+
+pub fn set_kind(name: Str, kind: Kind) { @saved_sensors.change(name, it => it.kind = kind) }
+
+pub fn set_patience(name: Str, seconds: Int) {
+  @saved_sensors.change(name, it => it.patience = seconds)
+}
+
+// Moving a room's last motion sensor is how a room is renamed, so its verdicts go along.
+pub fn move_sensor(name: Str, typed: Str) {
+  from = @saved_sensors.all.get(name)?.room else return
+  if typed.is_blank() { return }
+  neighbor =
+    @sensors.first_where(it => it.name != name and it.room.equals_no_case_ascii(typed.trim()))
+  to: Text = neighbor?.room else typed.trim()
+  was_a_room = @room_names.has(from)
+  @saved_sensors.change(name, it => it.room = to)
+  if not was_a_room or @room_names.has(from) { return }
+  answers.move_all(from, to)
+  @saved_settings.change(settings => {
+    if settings.swap_remove(from) is some(setting) and not settings.has(to) {
+      settings[to] = setting
+    }
+  })
+}
+
+// With the last sensor gone, nothing may be left to leak into the next logs.
+pub fn remove_sensor(name: Str) {
+  @saved_sensors.remove(name)
+  if @sensors.is_empty() { forget_everything() }
 }
 
 pub fn has_setting(room: Str) -> Bool { @saved_settings.value.has(room) }

@@ -2,6 +2,7 @@
 pub table Screen | label: Str {
   questions      | "Questions"
   results        | "Results"
+  logs           | "Logs"
 }
 
 pub var screen = Screen.questions

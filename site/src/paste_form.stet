@@ -5,6 +5,7 @@ import widgets/toasts
 import ./clock
 import ./home
 import ./log { Log, read_log }
+import ./nav
 
 const example = """
   2027-01-05 21:14:03, study, motion, on
@@ -39,6 +40,7 @@ pub view PasteForm() {
     home.add_logs(@found)
     @text = ""
     @attachments = []
+    nav.show(:logs)
   }
 
   <form class="paste" on.submit={add()}>

@@ -1,0 +1,92 @@
+import test_tabs { BrowserTab, css, open_tab }
+import ./den { den_log, open_den }
+
+with test_tabs
+
+fn judged_den() -> BrowserTab {
+  tab = open_den()
+  tab.press("y")
+  tab.click("Logs")
+  tab
+}
+
+fn move_to(tab: BrowserTab, name: Str, room: Str) {
+  tab.type("Room of {name}", room)
+  tab.press("enter")
+}
+
+test "a log that's pasted again counts once, and keeps its verdicts" {
+  tab = judged_den()
+  tab.type("Sensor logs", "{den_log}\n2027-01-06 05:00, den lux, 2")
+  tab.click("Add these logs")
+  expect tab.texts(css(".coverage"))
+    == ["9 readings, Tue Jan 5 to Wed Jan 6", "6 readings, Tue Jan 5 to Wed Jan 6"]
+  expect tab.texts(css(".gaps")) == ["None", "5 h in 1 gap"] and tab.value("Sensor logs") == ""
+  tab.click("Go to the questions")
+  expect tab.is_visible("40 of 80 settings in the lead")
+}
+
+test "a verdict that falls into a new gap is listed as one that can't be checked" {
+  tab = judged_den()
+  tab.type("Sensor logs", "2027-01-05 19:00, den motion, unavailable")
+  tab.click("Add these logs")
+  tab.click("Results")
+  expect tab.is_visible("It keeps 0 of your 1 verdict, and no setting breaks fewer.")
+  expect tab.texts(css(".regrets li"))
+    == ["Light on, Tue Jan 5, 19:09. It can't be checked, because of a gap in the logs."]
+}
+
+test "allowing a shorter silence opens gaps" {
+  tab = judged_den()
+  tab.type("Longest silence of den motion", "5 min")
+  expect tab.texts(css(".gaps")) == ["6 h 42 min in 4 gaps", "None"]
+  tab.click("Questions")
+  expect tab.is_visible("Nothing to ask yet")
+}
+
+test "verdicts follow a room that's renamed, however its new name is typed" {
+  tab = judged_den()
+  move_to(tab, "den motion", " ")
+  expect tab.value("Room of den motion") == "Den"
+  move_to(tab, "den motion", "Snug")
+  move_to(tab, "den lux", " snug ")
+  tab.click("Questions")
+  expect tab.has_text(css(".when"), "Snug") and tab.is_visible("40 of 80 settings in the lead")
+}
+
+test "a home with no motion sensor is told what's missing" {
+  tab = judged_den()
+  tab.type("Kind of den motion", "Not used")
+  tab.click("Questions")
+  expect tab.has_text(css(".empty"), "No room has a motion sensor yet.")
+}
+
+test "without a brightness sensor, only the timeouts are tried" {
+  tab = judged_den()
+  tab.click("Remove den lux")
+  tab.click("Remove")
+  tab.click("Questions")
+  expect tab.is_visible("5 of 10 settings in the lead")
+}
+
+test "starting over asks first, and erases the verdicts too" {
+  tab = judged_den()
+  tab.click("Start over")
+  tab.press("escape")
+  expect tab.count(css(".coverage")) == 2
+  tab.click("Start over")
+  tab.click("Erase")
+  expect open_den().is_visible("80 of 80 settings in the lead")
+}
+
+test "real logs replace the sample and its verdicts" {
+  tab = open_tab("/")
+  tab.click("Try a sample week")
+  tab.press("y")
+  tab.click("Logs")
+  tab.type("Sensor logs", den_log.replace("den", "study"))
+  tab.click("Replace the sample with these")
+  expect tab.count(css(".coverage")) == 2
+  tab.click("Results")
+  expect tab.is_visible("There's nothing to recommend until you've given a verdict.")
+}

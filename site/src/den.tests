@@ -24,7 +24,6 @@ pub fn open_den(more_lines: Str = "") -> BrowserTab {
   tab = open_tab("/")
   tab.type("Sensor logs", "{den_log}\n{more_lines}")
   tab.click("Add these logs")
-  tab.click("Questions")
   tab
 }
 

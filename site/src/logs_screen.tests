@@ -1,6 +1,7 @@
 import test_tabs { BrowserTab, css, open_tab }
 import ./den { den_log, open_den }
 
+// The table needs a real browser, which can be slow to start, so these tests get more time.
 with test_tabs
 
 fn judged_den() -> BrowserTab {
@@ -16,6 +17,7 @@ fn move_to(tab: BrowserTab, name: Str, room: Str) {
 }
 
 test "a log that's pasted again counts once, and keeps its verdicts" {
+  set_time_limit(120s)
   tab = judged_den()
   tab.type("Sensor logs", "{den_log}\n2027-01-06 05:00, den lux, 2")
   tab.click("Add these logs")
@@ -27,6 +29,7 @@ test "a log that's pasted again counts once, and keeps its verdicts" {
 }
 
 test "a verdict that falls into a new gap is listed as one that can't be checked" {
+  set_time_limit(120s)
   tab = judged_den()
   tab.type("Sensor logs", "2027-01-05 19:00, den motion, unavailable")
   tab.click("Add these logs")
@@ -37,6 +40,7 @@ test "a verdict that falls into a new gap is listed as one that can't be checked
 }
 
 test "allowing a shorter silence opens gaps" {
+  set_time_limit(120s)
   tab = judged_den()
   tab.type("Longest silence of den motion", "5 min")
   expect tab.texts(css(".gaps")) == ["6 h 42 min in 4 gaps", "None"]
@@ -45,6 +49,7 @@ test "allowing a shorter silence opens gaps" {
 }
 
 test "verdicts follow a room that's renamed, however its new name is typed" {
+  set_time_limit(120s)
   tab = judged_den()
   move_to(tab, "den motion", " ")
   expect tab.value("Room of den motion") == "Den"
@@ -55,6 +60,7 @@ test "verdicts follow a room that's renamed, however its new name is typed" {
 }
 
 test "a home with no motion sensor is told what's missing" {
+  set_time_limit(120s)
   tab = judged_den()
   tab.type("Kind of den motion", "Not used")
   tab.click("Questions")
@@ -62,6 +68,7 @@ test "a home with no motion sensor is told what's missing" {
 }
 
 test "without a brightness sensor, only the timeouts are tried" {
+  set_time_limit(120s)
   tab = judged_den()
   tab.click("Remove den lux")
   tab.click("Remove")
@@ -70,6 +77,7 @@ test "without a brightness sensor, only the timeouts are tried" {
 }
 
 test "starting over asks first, and erases the verdicts too" {
+  set_time_limit(120s)
   tab = judged_den()
   tab.click("Start over")
   tab.press("escape")
@@ -80,6 +88,7 @@ test "starting over asks first, and erases the verdicts too" {
 }
 
 test "real logs replace the sample and its verdicts" {
+  set_time_limit(120s)
   tab = open_tab("/")
   tab.click("Try a sample week")
   tab.press("y")
@@ -89,4 +98,10 @@ test "real logs replace the sample and its verdicts" {
   expect tab.count(css(".coverage")) == 2
   tab.click("Results")
   expect tab.is_visible("There's nothing to recommend until you've given a verdict.")
+}
+
+test "logs with a sensor that wasn't recognized are shown before any question" {
+  set_time_limit(120s)
+  tab = open_den("2027-01-05 19:00, gadget, on")
+  expect tab.value("Kind of gadget") == "unused"
 }

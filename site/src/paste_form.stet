@@ -5,7 +5,6 @@ import widgets/toasts
 import ./clock
 import ./home
 import ./log { Log, read_log }
-import ./nav
 
 const example = """
   2027-01-05 21:14:03, study, motion, on
@@ -18,7 +17,7 @@ const problems_shown = 5
 
 data Attachment { key name: Text, log: Log }
 
-pub view PasteForm() {
+pub view PasteForm(on.add) {
   var text = ""
   var attachments = List<Attachment>()
   live pasted = read_log(@text, clock.offset_on_wall)
@@ -40,7 +39,7 @@ pub view PasteForm() {
     home.add_logs(@found)
     @text = ""
     @attachments = []
-    nav.show(:logs)
+    on.add()
   }
 
   <form class="paste" on.submit={add()}>

@@ -25,6 +25,7 @@ test "text with no readings can't be added" {
 }
 
 test "a dropped file is read, and can be left out again" {
+  set_time_limit(120s)
   tab = open_tab("/")
   tab.add_file("den.csv", "text/csv", "1799182800,den lux,4".bytes)
   tab.add_file("cat.jpg", "image/jpeg", [255, 216, 255])

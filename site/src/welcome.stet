@@ -1,8 +1,15 @@
 // The first screen, for a home that has no logs yet.
 import ./home
+import ./nav
 import ./paste_form { PasteForm }
 import ./scene { Scene }
 import ./sensor { hour, minute }
+
+// Logs that have gaps, or a sensor that wasn't recognized, deserve a look before any question.
+fn begin() {
+  is_plain = home.sensors.all(sensor => sensor.kind != :unused and sensor.gaps().is_empty())
+  nav.show(if is_plain { :questions } else { :logs })
+}
 
 pub view Welcome() {
   <div class="hero">
@@ -19,7 +26,7 @@ pub view Welcome() {
     <Scene wall_time={3 * hour + 10 * minute} lux={0} has_cat={true}/>
   </div>
   <div class="start">
-    <div class="card"><PasteForm/></div>
+    <div class="card"><PasteForm on.add={begin()}/></div>
     <ol>
       <li>
         <b>"Paste your logs."</b>

@@ -10,6 +10,7 @@ import ./home
 import ./logs_screen { LogsScreen }
 import ./nav { Screen }
 import ./questions_screen { QuestionsScreen }
+import ./replay_screen { ReplayScreen }
 import ./results_screen { ResultsScreen }
 import ./room_bar { RoomBar }
 import ./verdict { Answer }
@@ -28,14 +29,15 @@ const commands: List<Command<Shortcut>> = [
 
 // A key only acts on what's on the screen.
 fn run(shortcut: Shortcut) {
-  room = home.chosen_room?.name else return
+  room = home.chosen_room else return
   showing = match nav.screen {
     :questions => questions_screen.asking
+    :replay => nav.replayed_moment(room)
     :results | :logs => return
   }
 
   match shortcut {
-    :answer(answer) => if showing is some(at) { answers.give(room, at, answer) }
+    :answer(answer) => if showing is some(at) { answers.give(room.name, at, answer) }
     :undo => answers.undo_last()
   }
 }
@@ -83,6 +85,10 @@ view CurrentScreen() {
       "No room has a motion sensor yet. Say which sensor is which under Logs."
     </p>
     (:results, _) => <ResultsScreen/>
+    (:replay, some(room)) => {
+      <RoomBar/>
+      <ReplayScreen room={room}/>
+    }
     (:questions, some(room)) => {
       <RoomBar/>
       <QuestionsScreen room={room}/>

@@ -1,4 +1,5 @@
 .chart {
+  position: relative;
   --unknown: #a8586e;
   display: grid;
   grid-template-columns: 6rem minmax(0, 1fr);
@@ -17,6 +18,7 @@ svg * { vector-effect: non-scaling-stroke; }
 .elsewhere { color: #8590b5; }
 .brightness { height: 2.4rem; color: #5f8fc9; }
 .as-set { color: #b08f4a; }
+.advised { color: #ffc857; }
 
 /* The stroke keeps a burst of a few seconds from being too thin to see. */
 .mark { fill: currentColor; stroke: currentColor; stroke-width: 2; }
@@ -37,3 +39,5 @@ svg * { vector-effect: non-scaling-stroke; }
   background: var(--unknown);
   opacity: 0.5;
 }
+
+.picker { position: absolute; inset: 0; grid-column: 2 / 3; cursor: crosshair; }

@@ -1,13 +1,15 @@
 // Draws a window of a room's logs as lanes. In each lane, x is the seconds since the window began.
 import ./clock
 import ./home
+import ./nav
 import ./room { Room }
 import ./scene { daylight }
 import ./sensor { Span, hour, minute }
 import ./timeline { Timeline }
 import ./traces { Trace }
 
-pub view Chart(room: Room, window: Span, at: Int) {
+// Only a replay shows the recommended setting, which would sway the answer to a question.
+pub view Chart(room: Room, window: Span, at: Int, is_replay: Bool) {
   timeline = room.study.timeline
 
   <figure class="chart" aria-label="The logs from {clock.date_and_time(window.from)}">
@@ -29,8 +31,25 @@ pub view Chart(room: Room, window: Span, at: Int) {
         window={window}
       />
     </Lane>
+    if is_replay and room.verdict_count() > 0 {
+      <Lane label="Recommended" window={window} at={at} class="advised">
+        <Bars lane={traces.light(timeline, room.advice.best.setting, window)} window={window}/>
+      </Lane>
+    }
+    if is_replay {
+      <div
+        class="picker"
+        aria-hidden="true"
+        on.click={nav.pick(room, time_at(event.x / event.width, window))}
+      ></div>
+    }
     <Ticks window={window}/>
   </figure>
+}
+
+fn time_at(share: F64, window: Span) -> Int {
+  length = window.to - window.from
+  window.from + (share * F64(length)).to_int_clamped(0, length - 1)
 }
 
 view Lane(label: Str, window: Span, at: Int, children: view(), ...svg) {

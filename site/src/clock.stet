@@ -18,6 +18,8 @@ pub fn offset_on_wall(wall: Int) -> Int {
 
 pub fn on_wall(at: Int) -> Int { at + (locale.utc_offset(moment(at)) else 0s).ms() / 1000 }
 
+pub fn from_wall(wall: Int) -> Int { wall - offset_on_wall(wall) }
+
 pub fn time_of_day(at: Int) -> Text {
   seconds = on_wall(at).floor_mod(day)
   "{(seconds / hour).zero_pad(2)}:{(seconds % hour / minute).zero_pad(2)}"
@@ -39,4 +41,10 @@ pub fn round_times(window: Span, interval: Int) -> List<Int> {
   }
 
   times
+}
+
+// From midnight to midnight, which isn't 24 hours when the clocks change.
+pub fn day_around(at: Int) -> Span {
+  midnight = on_wall(at).floor_div(day) * day
+  Span { from: from_wall(midnight), to: from_wall(midnight + day) }
 }

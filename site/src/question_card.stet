@@ -15,7 +15,7 @@ import ./words
 // How much of the logs is drawn on each side of the moment.
 const context = 50 * minute
 
-pub view QuestionCard(room: Room, at: Int) {
+pub view QuestionCard(room: Room, at: Int, is_replay: Bool = false) {
   timeline = room.study.timeline
 
   <section class="card stack question" class.lit={room.answer_at(at) == :on} aria-label="Question">
@@ -43,7 +43,12 @@ pub view QuestionCard(room: Room, at: Int) {
         "Skip" <shortcuts.KeyCaps keys="s"/>
       </AnswerButton>
     </div>
-    <Chart room={room} window={Span { from: at - context, to: at + context }} at={at}/>
+    <Chart
+      room={room}
+      window={Span { from: at - context, to: at + context }}
+      at={at}
+      is_replay={is_replay}
+    />
   </section>
 }
 

@@ -85,7 +85,8 @@ view Wishes(room: Room) {
     <ul class="regrets">
       for regret in report.regrets(room) {
         <li>
-          <b>"{regret.wish}. "</b>
+          <button class="link" on.click={nav.replay(room.name, regret.at)}>{regret.wish}</button>
+          ". "
           <p>{regret.why}</p>
         </li>
       }

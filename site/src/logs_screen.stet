@@ -93,7 +93,7 @@ pub view LogsScreen() {
 
 view SensorTable() {
   live columns = [
-    data_table.column("name", "Sensor"),
+    data_table.column("name", "Sensor", width: 340, cell_class: "wrap"),
     data_table.column("room", "Room"),
     data_table.column("kind", "Kind"),
     data_table.column("patience", "Longest silence"),

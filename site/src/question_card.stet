@@ -9,6 +9,7 @@ import ./room { Room }
 import ./sample
 import ./scene { Scene }
 import ./sensor { Span, minute }
+import ./setting_form { CurrentSetting }
 import ./verdict { Answer }
 import ./words
 
@@ -17,17 +18,22 @@ const context = 50 * minute
 
 pub view QuestionCard(room: Room, at: Int, is_replay: Bool = false) {
   timeline = room.study.timeline
+  diary = if home.is_sample { sample.diary(room.name, clock.on_wall(at)) } else { none }
 
   <section class="card stack question" class.lit={room.answer_at(at) == :on} aria-label="Question">
     <div class="moment">
-      <Scene wall_time={clock.on_wall(at)} lux={timeline.stretch_at(at)?.lux}/>
+      <Scene
+        wall_time={clock.on_wall(at)}
+        lux={timeline.stretch_at(at)?.lux}
+        has_cat={diary?.is_cat == true}
+      />
       <div class="stack" aria-live="polite">
         <hgroup>
           <p class="when">"{room.name} · {clock.date_and_time(at)}"</p>
           <h2>"Should the light have been on?"</h2>
         </hgroup>
         <p class="circumstances">{words.circumstances(timeline, at)}</p>
-        if home.is_sample and sample.diary(room.name, clock.on_wall(at)) is some(entry) {
+        if diary is some(entry) {
           <p class="diary"><small>"From Walter's diary "</small> <q>{entry.text}</q></p>
         }
       </div>
@@ -49,6 +55,7 @@ pub view QuestionCard(room: Room, at: Int, is_replay: Bool = false) {
       at={at}
       is_replay={is_replay}
     />
+    <CurrentSetting room={room}/>
   </section>
 }
 

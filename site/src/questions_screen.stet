@@ -48,6 +48,9 @@ view Standings(room: Room) {
         ". It breaks {room.advice.broken.size} of {words.verdicts(room.verdict_count())}."
       }
     </p>
+    if @asking is not none and room.queue.stage == :settled {
+      <button on.click={@going_on.swap_remove(room.name)}>"That's enough questions"</button>
+    }
   </section>
 }
 

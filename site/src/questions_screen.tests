@@ -46,6 +46,8 @@ test "a room settles, takes no more keys, and asks more only if it's told to" {
   expect standing(tab) == settled
   tab.click("Ask me more")
   expect tab.is_visible("Should the light have been on?")
+  tab.click("That's enough questions")
+  expect tab.is_visible("See the results")
 }
 
 test "skipping everything decides nothing" {

@@ -4,8 +4,13 @@ import ./room { Room }
 import ./verdict { Verdict }
 import ./words
 
-pub fn cost(room: Room) -> Text {
-  extra = room.study.costs.extra_minutes(room.advice.best) else return "Unknown"
+// The extra lit time of some rooms together.
+pub fn cost(rooms: [Room]) -> Text {
+  var extra = 0
+  for room in rooms {
+    extra += (room.study.costs.extra_minutes(room.advice.best) else return "Unknown")
+  }
+
   if extra == 0 { return "None" }
   "{if extra > 0 { "+" } else { "−" }}{words.minutes(extra.abs())} a day"
 }
@@ -22,6 +27,12 @@ pub fn tally(room: Room) -> Text {
   "It keeps {kept} of your {words.verdicts(room.verdict_count())}, and no setting breaks fewer."
 }
 
+pub fn tally_as_set(room: Room) -> Text {
+  score = room.advice.scores.first_where(it => it.choice == room.study.costs.current())
+    else panic("every choice has a score")
+  "As it's set now, the light breaks {words.verdicts(score.broken)}."
+}
+
 pub data Regret { key at: Int, wish: Text, why: Text }
 
 // Every verdict that the recommended setting breaks, and then those that can't be checked.
@@ -31,7 +42,7 @@ pub fn regrets(room: Room) -> List<Regret> {
     + room.advice.unchecked.map(it => Regret { at: it.at, wish: wish(it), why: in_doubt })
 }
 
-fn wish(verdict: Verdict) -> Text {
+pub fn wish(verdict: Verdict) -> Text {
   "Light {verdict.answer.name}, {clock.date_and_time(verdict.at)}"
 }
 
@@ -65,7 +76,7 @@ fn lines_of(room: Room) -> List<Text> {
   [
     "{room.name}: {words.setting(room.advice.best.setting)}{caveat}",
     "Compared with: {words.setting(room.study.costs.current().setting)}",
-    "Extra lit time: {cost(room)}",
+    "Extra lit time: {cost([room])}",
     basis(room),
     tally(room),
   ] + regrets(room).map(regret => "- {regret.wish}. {regret.why}")

@@ -1,3 +1,4 @@
+.result > header { margin: 0; }
 h2 { font: 600 1.6rem var(--font-heading); }
 
 .halves { display: grid; grid-template-columns: minmax(0, 3fr) minmax(0, 2fr); gap: 1.5rem 2.5rem; }
@@ -14,6 +15,13 @@ h2 { font: 600 1.6rem var(--font-heading); }
 .lit-bar.advised i { background: var(--lamplight); }
 
 .wishes { padding: 1rem; border-radius: var(--radius); background: var(--well); }
+.wishes h3 { text-wrap: wrap; }
+
+.pips { display: flex; flex-wrap: wrap; gap: 0.35rem; }
+.pips span { display: flex; padding: 0.5rem; border-radius: 50%; background: var(--secondary); }
+.pips .pip-kept { color: var(--lamplight); }
+.pips .pip-broken { background: #e0788f; color: #1b0a10; }
+
 .regrets { display: grid; gap: 0.75rem; margin: 0; padding: 0; list-style: none; }
 .regrets li { padding-left: 0.75rem; border-left: 2px solid #e0788f; }
 .regrets p { color: var(--muted-foreground); }

@@ -11,8 +11,15 @@ import ./setting_form { CurrentSetting }
 import ./words
 
 pub view ResultsScreen() {
+  judged = home.rooms.filter(room => room.verdict_count() > 0)
+
   <header class="row">
-    <h1>"What to set"</h1>
+    <hgroup>
+      <h1>"What to set"</h1>
+      if judged.size > 1 {
+        <p class="total">"Extra lit time over {judged.size} rooms: {report.cost(judged)}"</p>
+      }
+    </hgroup>
     <button
       class="end"
       on.click={Files.download(File([report.text_of(home.rooms)], "light-settings.txt"))}
@@ -61,7 +68,7 @@ view Recommendation(room: Room) {
     <dl class="figures">
       <div><dt>"Motion timeout"</dt><dd>{words.exact_length(best.setting.timeout)}</dd></div>
       <div><dt>"Comes on"</dt><dd>{words.darkness(best.setting.threshold)}</dd></div>
-      <div><dt>"Extra lit time"</dt><dd>{report.cost(room)}</dd></div>
+      <div><dt>"Extra lit time"</dt><dd>{report.cost([room])}</dd></div>
     </dl>
     <LitBar label="As set now" costs={costs} choice={costs.current()} longest={longest}/>
     <LitBar label="Recommended" costs={costs} choice={best} longest={longest} class="advised"/>
@@ -81,7 +88,16 @@ view LitBar(label: Str, costs: Costs, choice: Choice, longest: Int, ...div) {
 
 view Wishes(room: Room) {
   <div class="stack wishes">
+    <div class="pips" aria-hidden="true">
+      for verdict in room.verdicts if verdict.answer != :skipped {
+        outcome = verdict.outcome(room.study.timeline, room.advice.best.setting)
+        <span class="pip-{outcome.name}" data-tip="{report.wish(verdict)}: {outcome.name}">
+          <Icon name={if verdict.answer == :on { icons.lightbulb } else { icons.moon }}/>
+        </span>
+      }
+    </div>
     <h3>{report.tally(room)}</h3>
+    <p class="muted">{report.tally_as_set(room)}</p>
     <ul class="regrets">
       for regret in report.regrets(room) {
         <li>

@@ -1,5 +1,5 @@
 import test_tabs { BrowserTab, css }
-import ./den { open_den, press_each }
+import ./den { den_log, open_den, press_each }
 
 with test_tabs
 
@@ -17,6 +17,8 @@ test "the result has the setting, its cost and each verdict that it breaks" {
   expect tab.texts(css(".lit-bar")) == ["As set now 36 min a day", "Recommended 3 h a day"]
   expect tab.attribute(css(".lit-bar:not(.advised) i"), "style") == "width: 20%;"
   expect tab.is_visible("It keeps 4 of your 5 verdicts, and no setting breaks fewer.")
+  expect tab.is_visible("As it's set now, the light breaks 3 verdicts.")
+  expect tab.count(css(".pip-kept")) == 4 and tab.count(css(".pip-broken")) == 1
   expect tab.texts(css(".regrets li")) == [
     "Light off, Tue Jan 5, 22:00. No setting satisfies this. The sensor saw activity in the dark."
       + " If that was a pet, try aiming it higher.",
@@ -44,7 +46,8 @@ test "a longer timeout in use turns the cost into a saving" {
   tab.click("Save")
   tab.reload()
   tab.click("Results")
-  expect tab.texts(css(".current")) == ["It's set now to 25 min 30 s, at any brightness. Change"]
+  expect tab.texts(css(".current"))
+    == ["The light is set now to 25 min 30 s, at any brightness. Change"]
   expect tab.texts(css("dd")) == ["15 min", "at any brightness", "−1 h 24 min a day"]
 }
 
@@ -56,7 +59,8 @@ test "a setting that's wrong or canceled isn't saved" {
   tab.type(field, typed)
   tab.click("Save")
   tab.click("Cancel")
-  expect tab.texts(css(".current")) == ["It's assumed to be set now to 2 min, below 40 lux. Change"]
+  expect tab.texts(css(".current"))
+    == ["The light is assumed to be set to 2 min, below 40 lux. Change"]
 }
 
 test "skips alone get no recommendation, and keys give no verdicts here" {
@@ -69,4 +73,14 @@ test "skips alone get no recommendation, and keys give no verdicts here" {
   tab.press("y")
   tab.click("Results")
   expect tab.is_visible("Not settled yet") and tab.texts(css("dd"))[0] == "10 min"
+}
+
+// A 10-minute timeout lights the loft for 3 × 11 minutes in six hours, which is 96 more a day.
+test "the total adds up the rooms that have verdicts" {
+  tab = open_den("{den_log.replace("den", "loft")}\n{den_log.replace("den", "shed")}")
+  press_each(tab, "y n y n n")
+  tab.click("Next room: Loft")
+  tab.press("y")
+  tab.click("Results")
+  expect tab.texts(css(".total")) == ["Extra lit time over 2 rooms: +4 h a day"]
 }

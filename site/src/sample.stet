@@ -62,7 +62,7 @@ fn lux_at(place: Place, at: Int) -> Int {
   (place.noon_lux * clearness[(at - start) / day % days] * height).to_int_clamped(1, 1000)
 }
 
-pub data DiaryEntry { text: Text, wants_light: Bool }
+pub data DiaryEntry { text: Text, wants_light: Bool, is_cat: Bool = false }
 
 pub fn diary(room: Str, at: Int) -> DiaryEntry? {
   place = try Place.from_name(room.lower_ascii())
@@ -80,7 +80,7 @@ pub fn diary(room: Str, at: Int) -> DiaryEntry? {
     "I'd left the {place.name} by then."
   }
 
-  DiaryEntry { text, wants_light: false }
+  DiaryEntry { text, wants_light: false, is_cat }
 }
 
 data Line { at: Int, place: Place, kind: Text, value: Text }

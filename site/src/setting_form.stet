@@ -15,8 +15,12 @@ pub view CurrentSetting(room: Room) {
 
   current = room.study.costs.current().setting
 
-  <p class="current">
-    if home.has_setting(room.name) { "It's set now to " } else { "It's assumed to be set now to " }
+  <p class="current muted">
+    if home.has_setting(room.name) {
+      "The light is set now to "
+    } else {
+      "The light is assumed to be set to "
+    }
     "{words.setting(current)}. "
     <button
       class="link"

@@ -11,7 +11,7 @@ fn moment(at: Int) -> Moment {
 
 // How far the wall clock is ahead of UTC when it shows a time.
 pub fn offset_on_wall(wall: Int) -> Int {
-  shown = moment(wall)
+  shown = Moment.checked_from_ms(wall * 1000) else return 0
   real = locale.moment_at(time.date(shown), time.time_of_day(shown)) else shown
   wall - real.ms() / 1000
 }

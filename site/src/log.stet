@@ -1,6 +1,6 @@
 // Turns pasted logs into sensors, and guesses from each one's name what and where it is.
 import ./log_line { read_line }
-import ./sensor { Kind, Reading, Second, Sensor, minute }
+import ./sensor { Kind, Reading, Second, Sensor, hour, minute }
 
 pub table Fault | advice: Str {
   no_time       | "has no time such as 2027-01-05 21:14:00, so it's left out"
@@ -47,13 +47,22 @@ fn add_line(
 
   at = Second.of(match entry.stamp {
     :exact(second) => second
-    :on_wall(wall) => wall - offset_at(wall)
+    :on_wall(wall) => {
+      // The hour before the clocks go back comes twice, and a log that steps back is on its second.
+      first_time = wall - offset_at(wall)
+      is_repeat = readings.get(entry.sensor) is some(earlier) and steps_back(earlier, first_time)
+      if is_repeat { max(first_time, wall - offset_at(wall + hour)) } else { first_time }
+    }
   }) else return :no_time
 
   // Dropping a line that can't be read would let the line before it speak for that time.
   value = if entry.value is :known(number) { some(number) } else { none }
   readings.get_or_insert(entry.sensor, []).push(Reading { at, value })
   if entry.value == :unreadable { :odd_value } else { none }
+}
+
+fn steps_back(earlier: [Reading], at: Int) -> Bool {
+  earlier is [first, .., last] and first.at <= at < last.at
 }
 
 // A log that has its newest line first is turned round, to keep the order within each second.

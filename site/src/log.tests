@@ -63,3 +63,9 @@ test "a name tells the room and the kind" {
 }
 
 test "no text makes it panic" (text: Text) { _ = in_utc("{text}\n1799182800,{text},{text}") }
+
+test "the hour that repeats when the clocks go back isn't folded onto itself" {
+  text = ["19:50", "20:50", "20:10", "20:55", "21:05"].map(it => "2027-01-05 {it},a,on").join("\n")
+  log = read_log(text, wall => if wall < nine { hour } else { 0 })
+  expect log.sensors[0].readings.map(it => (it.at - nine) / minute) == [-130, -70, -50, -5, 5]
+}

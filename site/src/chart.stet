@@ -39,7 +39,7 @@ pub view Chart(room: Room, window: Span, at: Int, is_replay: Bool) {
     if is_replay {
       <div
         class="picker"
-        aria-hidden="true"
+        role="presentation"
         on.click={nav.pick(room, time_at(event.x / event.width, window))}
       ></div>
     }

@@ -50,9 +50,11 @@ pub fn set_patience(name: Str, seconds: Int) {
 pub fn move_sensor(name: Str, typed: Str) {
   from = @saved_sensors.all.get(name)?.room else return
   if typed.is_blank() { return }
-  neighbor =
-    @sensors.first_where(it => it.name != name and it.room.equals_no_case_ascii(typed.trim()))
-  to: Text = neighbor?.room else typed.trim()
+  var to: Text = typed.trim()
+  for other in @sensors {
+    if other.name != name and other.room.equals_no_case_ascii(to) { to = other.room }
+  }
+
   was_a_room = @room_names.has(from)
   @saved_sensors.change(name, it => it.room = to)
   if not was_a_room or @room_names.has(from) { return }

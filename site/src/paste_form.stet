@@ -17,9 +17,11 @@ const problems_shown = 5
 
 data Attachment { key name: Text, log: Log }
 
+// These are outside the view, so that they outlast a look at another screen.
+var text = ""
+var attachments = List<Attachment>()
+
 pub view PasteForm(on.add) {
-  var text = ""
-  var attachments = List<Attachment>()
   live pasted = read_log(@text, clock.offset_on_wall)
   live found = @pasted.sensors + @attachments.flat_map(attachment => attachment.log.sensors)
 

@@ -1,0 +1,39 @@
+import test_tabs { css, open_tab }
+import ./den { open_den }
+
+with test_tabs
+
+test "every screen fits a phone" {
+  set_time_limit(120s)
+  tab = open_tab("/")
+  tab.resize(360, 740)
+  expect not tab.overflows_horizontally(css("html"))
+  for step in ["Try a sample week", "Yes, on", "Replay", "Results", "Logs"] {
+    tab.click(step)
+    expect not tab.overflows_horizontally(css("html"))
+  }
+}
+
+test "logs that are half pasted outlast a look at another screen" {
+  set_time_limit(120s)
+  tab = open_den()
+  tab.click("Logs")
+  tab.type("Sensor logs", "2027-01-06 01:00, den")
+  tab.click("Results")
+  tab.click("Logs")
+  expect tab.value("Sensor logs") == "2027-01-06 01:00, den"
+}
+
+test "a key gives no verdict while a dialog covers the question" {
+  tab = open_den()
+  tab.click("Change what Den is set to")
+  tab.press_in("Cancel", "y")
+  tab.click("Cancel")
+  expect tab.is_visible("80 of 80 settings in the lead")
+}
+
+test "clicking and typing at random breaks nothing" {
+  set_time_limit(240s)
+  extremes = "1970-01-01 00:00, attic motion, on\n9998-12-31 23:59:59, den motion, on"
+  open_den(each("", extremes)).run_random_steps(80)
+}

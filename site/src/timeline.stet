@@ -31,6 +31,15 @@ pub fn Timeline.new(sensors: [Sensor]) -> Timeline {
     if stretch.activity == :still { is_shown_still(sensors, stretch.from, stretch.to) }
   }
 
+  // Nor does a brightness carry on into a gap.
+  claim every stretch in result.stretches {
+    every sensor in sensors {
+      if sensor.kind == :brightness and stretch.lux is not none {
+        any lux: Int { vouches(sensor, stretch.from, stretch.to, lux) }
+      }
+    }
+  }
+
   triggers = Set.of(sensors.flat_map(sensor => sensor.triggers()))
   changes = times_of_change(sensors, triggers)
   var stretches = List<Stretch>()

@@ -11,6 +11,7 @@
   --secondary: light-dark(#eef0f5, #252b42);
   --accent: light-dark(#eef0f5, #303754);
   --muted: light-dark(#eef0f5, #20263b);
+  --input: light-dark(#7d8294, #8189a8);
   --border: light-dark(#d9dce5, #2a3049);
   --well: light-dark(#eef0f5, #0c101c);
   --lamplight: light-dark(#946200, #ffc857);

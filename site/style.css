@@ -9,7 +9,7 @@
   --background: light-dark(#fff, #0e1220);
   --card: light-dark(#fff, #171c2e);
   --secondary: light-dark(#eef0f5, #252b42);
-  --accent: light-dark(#eef0f5, #303754);
+  --accent: light-dark(#eef0f5, #252b42);
   --muted: light-dark(#eef0f5, #20263b);
   --input: light-dark(#7d8294, #8189a8);
   --border: light-dark(#d9dce5, #2a3049);

@@ -48,15 +48,21 @@ test "allowing a shorter silence opens gaps" {
   expect tab.is_visible("Nothing to ask yet")
 }
 
-test "verdicts follow a room that's renamed, however its new name is typed" {
+test "verdicts and the setting follow a room that's renamed, however its new name is typed" {
   set_time_limit(120s)
   tab = judged_den()
+  tab.click("Results")
+  tab.click("Change what Den is set to")
+  tab.type("Timeout in minutes", "5")
+  tab.click("Save")
+  tab.click("Logs")
   move_to(tab, "den motion", " ")
   expect tab.value("Room of den motion") == "Den"
   move_to(tab, "den motion", "Snug")
   move_to(tab, "den lux", " snug ")
   tab.click("Questions")
   expect tab.has_text(css(".when"), "Snug") and tab.is_visible("40 of 80 settings in the lead")
+  expect tab.texts(css(".current")) == ["The light is set now to 5 min, below 40 lux. Change"]
 }
 
 test "a home with no motion sensor is told what's missing" {

@@ -42,6 +42,8 @@ test "a room settles, takes no more keys, and asks more only if it's told to" {
   press_each(tab, "y n y n n")
   expect tab.is_visible("Settled on 15 min, below 40 lux")
   settled = standing(tab)
+  expect settled[1] == "Best so far: 15 min, below 40 lux. It breaks 1 of 5 verdicts."
+  expect settled[0] == "8 of 80 settings in the lead" and tab.count(css(".leader")) == 8
   tab.press("y")
   expect standing(tab) == settled
   tab.click("Ask me more")
@@ -58,6 +60,14 @@ test "skipping everything decides nothing" {
   expect tab.is_visible("A skip counts for nothing, so 80 settings are still level.")
   tab.click("Bring back skipped moments")
   expect tab.is_visible("Den · Tue Jan 5, 19:09")
+}
+
+test "bringing back the skipped moments keeps the verdicts" {
+  tab = open_den()
+  tab.press("y")
+  while tab.is_visible("Skip") { tab.press("s") }
+  tab.click("Bring back skipped moments")
+  expect tab.is_visible("40 of 80 settings in the lead")
 }
 
 test "a double click gives one verdict, which Undo takes back" {

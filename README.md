@@ -63,6 +63,7 @@ Times are ISO 8601, or Unix seconds or milliseconds. One with no offset is in th
 
 - That the replay says "unknown" no more than it must, the lit hours, and the light's lane in the
   chart. These are compared with a slow replay of each second, on generated logs.
+- That the motion, door openings and lux which the replay is given are those in the logs.
 - Reading the logs, laying out the grid, choosing and ordering the questions, breaking ties, and
   finding two wishes that clash. Questions come from a few recent moments of each sort, and not
   from every second.

@@ -26,6 +26,8 @@ pub fn advise(timeline: Timeline, grid: Grid, verdicts: [Verdict]) -> Advice {
   // Every verdict that it breaks is listed, and no other.
   claim result.broken == verdicts.filter(verdict => breaks(timeline, result.best.setting, verdict))
 
+  // Every setting of the grid has a score, and no other.
+  claim result.scores.map(score => score.choice) == grid
   // Nobody is left in the dark, or lit against their wish, if some setting would have spared them.
   claim every other in grid {
     if (every verdict in verdicts { not breaks(timeline, other.setting, verdict) }) {
@@ -49,11 +51,17 @@ proof fn skips_are_unbroken(timeline: Timeline, verdicts: [Verdict]) {
       == verdicts.filter(it => breaks(timeline, setting, it))
   }
 
+  claim every setting: Setting {
+    verdicts.filter(it => it.answer != :skipped).filter(it => breaks(timeline, setting, it)).size
+      == verdicts.count(it => breaks(timeline, setting, it))
+  }
+
   if verdicts.size > 0 { skips_are_unbroken(timeline, verdicts[..verdicts.size - 1]) }
 }
 
 fn weigh(timeline: Timeline, grid: Grid, wishes: [Verdict]) -> Advice {
   claim grid.has(result.best)
+  claim result.scores.map(score => score.choice) == grid
   claim result.broken == wishes.filter(it => breaks(timeline, result.best.setting, it))
   claim every other in grid {
     result.broken.size <= wishes.filter(it => breaks(timeline, other.setting, it)).size

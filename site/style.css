@@ -8,6 +8,7 @@
   --radius: 10px;
   --background: light-dark(#fff, #0e1220);
   --card: light-dark(#fff, #171c2e);
+  --popover: light-dark(#fff, #171c2e);
   --secondary: light-dark(#eef0f5, #252b42);
   --accent: light-dark(#eef0f5, #252b42);
   --muted: light-dark(#eef0f5, #20263b);

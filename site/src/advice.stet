@@ -28,6 +28,7 @@ pub fn advise(timeline: Timeline, grid: Grid, verdicts: [Verdict]) -> Advice {
 
   // Every setting of the grid has a score, and no other.
   claim result.scores.map(score => score.choice) == grid
+
   // Nobody is left in the dark, or lit against their wish, if some setting would have spared them.
   claim every other in grid {
     if (every verdict in verdicts { not breaks(timeline, other.setting, verdict) }) {

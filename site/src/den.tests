@@ -1,4 +1,4 @@
-// An evening in a den, which the page tests share. Its figures can be worked out by hand.
+// An evening in a den and a loft, which the page tests share. Its figures can be worked out by hand.
 import test_tabs { BrowserTab, css, open_tab }
 
 // The first 45 minutes are in doubt, so six hours count. Someone sits still from 19:01 to 19:13,
@@ -20,9 +20,19 @@ pub const den_log = """
   2027-01-06 00:00, den lux, 1
   """
 
-pub fn open_den(more_lines: Str = "") -> BrowserTab {
+// Three hours, of which the first 45 minutes are in doubt.
+pub const loft_log = """
+  2027-01-05 17:00, loft motion, off
+  2027-01-05 18:00, loft motion, on
+  2027-01-05 18:01, loft motion, off
+  2027-01-05 20:00, loft motion, off
+  """
+
+pub fn open_den(more_lines: Str = "") -> BrowserTab { open_logs("{den_log}\n{more_lines}") }
+
+pub fn open_logs(text: Str) -> BrowserTab {
   tab = open_tab("/")
-  tab.type("Sensor logs", "{den_log}\n{more_lines}")
+  tab.type("Sensor logs", text)
   tab.click("Add these logs")
   tab
 }

@@ -1,5 +1,5 @@
 import test_tabs { BrowserTab, css, open_tab }
-import ./den { den_log, open_den }
+import ./den { den_log, loft_log, open_den, open_logs }
 
 // The table needs a real browser, which can be slow to start, so these tests get more time.
 with test_tabs
@@ -110,4 +110,12 @@ test "logs with a sensor that wasn't recognized are shown before any question" {
   set_time_limit(120s)
   tab = open_den("2027-01-05 19:00, gadget, on")
   expect tab.value("Kind of gadget") == "unused"
+}
+
+test "a sensor whose log stops early has a gap" {
+  set_time_limit(120s)
+  door = "2027-01-05 17:00, loft door, closed\n2027-01-05 18:30, loft door, closed"
+  tab = open_logs("{loft_log}\n{door}")
+  tab.click("Logs")
+  expect tab.texts(css(".gaps")) == ["None", "1 h 30 min in 1 gap"]
 }

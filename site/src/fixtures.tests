@@ -1,6 +1,6 @@
 // Short ways to write the logs that tests use, and a slow replay to compare with.
 import ./lamp { Light, Setting }
-import ./sensor { Kind, Reading, Sensor, day }
+import ./sensor { Kind, Reading, Sensor, day, hour }
 
 pub const offline = -1
 
@@ -34,10 +34,34 @@ pub fn sensors_of(steps: [Step]) -> List<Sensor> {
   [logged(:motion, motion, step_patience), logged(:brightness, lux, step_patience)]
 }
 
+pub type Hour = Int where 0 <= it <= 80
+
+pub table Limit | seconds: Int {
+  two_hours | 2 * hour
+  one_day | day
+  three_days | 3 * day
+}
+
+// A sensor of any kind, whose lines are on the hour and needn't start or stop when the others do.
+pub data Sketch { kind: Kind, limit: Limit, line: (Hour, State), more_lines: List<(Hour, State)> }
+
+pub fn Sketch.sensor(self) -> Sensor {
+  lines = (@more_lines + [@line]).map(((at, value)) => (at * hour, Int(value)))
+  logged(@kind, lines, @limit.seconds)
+}
+
+// The start of each hour from the first line of the sensors in use to their last.
+pub fn plain_hours(sensors: [Sensor]) -> List<Int> {
+  lines = sensors.filter(it => it.kind != :unused).flat_map(it => it.readings)
+  List.filled_by(80, i => i * hour).filter(at => {
+    lines.any(line => line.at <= at) and lines.any(line => line.at > at)
+  })
+}
+
 pub fn plain_value(sensor: Sensor, at: Int) -> Int? {
   earlier = try sensor.readings.last_where(reading => reading.at <= at)
   later = try sensor.readings.first_where(reading => reading.at > at)
-  if later.at - earlier.at <= step_patience { earlier.value } else { none }
+  if later.at - earlier.at <= sensor.patience { earlier.value } else { none }
 }
 
 pub fn plain_light(sensors: [Sensor], setting: Setting) -> List<Light> {

@@ -22,6 +22,8 @@ data SensorRow is fields.Fields {
   gap_seconds: Int,
 }
 
+fn rows_of(sensors: [Sensor]) -> List<SensorRow> { sensors.map(row_of) }
+
 fn row_of(sensor: Sensor) -> SensorRow {
   gaps = sensor.gaps()
   var coverage = sensor.readings.size.with_noun("reading", "readings")
@@ -100,8 +102,7 @@ view SensorTable() {
     data_table.column("gap_seconds", "Gaps"),
     data_table.actions_column("Actions"),
   ]
-  live table =
-    data_table.table(home.sensors.map(row_of), row => row.name, @columns, is_paged: false)
+  live table = data_table.table(rows_of(home.sensors), row => row.name, @columns, is_paged: false)
 
   <data_table.Table table={@table} label="Sensors">
     view cell(row, field) { <SensorCell row={row} field={field}/> }

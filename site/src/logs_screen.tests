@@ -1,5 +1,6 @@
 import test_tabs { BrowserTab, css, open_tab }
 import ./den { den_log, loft_log, open_den, open_logs }
+import ./fixtures { Sketch, plain_hours, plain_value }
 
 // The table needs a real browser, which can be slow to start, so these tests get more time.
 with test_tabs
@@ -118,4 +119,23 @@ test "a sensor whose log stops early has a gap" {
   tab = open_logs("{loft_log}\n{door}")
   tab.click("Logs")
   expect tab.texts(css(".gaps")) == ["None", "1 h 30 min in 1 gap"]
+}
+
+test "the gaps are just the hours of a room that a sensor doesn't vouch for" (
+  sketches: List<(Sketch, Bool)>,
+) {
+  sensors = sketches.map(((sketch, is_in_hall)) => {
+    var sensor = sketch.sensor()
+    if is_in_hall { sensor.room = "Hall" }
+    sensor
+  })
+
+  for i, row in rows_of(sensors) {
+    sensor = sensors[i]
+    if sensor.kind == :unused { continue }
+    hours = plain_hours(sensors.filter(other => other.room == sensor.room))
+    missing = hours.filter(at => plain_value(sensor, at) is none)
+    expect row.gap_seconds == missing.size * hour
+    expect row.gap_count == missing.count(at => not missing.has(at - hour))
+  }
 }

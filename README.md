@@ -37,6 +37,8 @@ Times are ISO 8601, or Unix seconds or milliseconds. One with no offset is in th
   timeouts are tried.
 - A gap is the time before a sensor's first line, after its last, after a value that's unavailable
   or unreadable, or in a silence of over 2 hours (24 for a door), unless you choose another limit.
+  Logs counts a sensor's gaps from its room's first line to the last, and gaps that touch are one.
+  A sensor that isn't used is no part of its room.
 - A verdict that a gap leaves in doubt is neither kept nor broken, and is listed as unchecked.
 - A tie goes to the setting with the fewest unchecked verdicts, then to the one in use, then to the
   one that burns least, and then to the one that changes least.

@@ -7,7 +7,7 @@ import ./clock
 import ./home
 import ./nav
 import ./paste_form { PasteForm }
-import ./sensor { Kind, Sensor, day, hour, minute }
+import ./sensor { Kind, Sensor, Span, day, hour, minute }
 import ./words
 
 const patiences = [5 * minute, 15 * minute, hour, 2 * hour, 6 * hour, 12 * hour, day, 3 * day]
@@ -22,10 +22,11 @@ data SensorRow is fields.Fields {
   gap_seconds: Int,
 }
 
-fn rows_of(sensors: [Sensor]) -> List<SensorRow> { sensors.map(row_of) }
+fn rows_of(sensors: [Sensor]) -> List<SensorRow> {
+  sensors.map(sensor => row_of(sensor, sensor.gaps_in_room(sensors)))
+}
 
-fn row_of(sensor: Sensor) -> SensorRow {
-  gaps = sensor.gaps()
+fn row_of(sensor: Sensor, gaps: [Span]) -> SensorRow {
   var coverage = sensor.readings.size.with_noun("reading", "readings")
   if sensor.readings is [first, .., last] {
     coverage.add(", {clock.date(first.at)} to {clock.date(last.at)}")

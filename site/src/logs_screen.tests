@@ -24,7 +24,8 @@ test "a log that's pasted again counts once, and keeps its verdicts" {
   tab.click("Add these logs")
   expect tab.texts(css(".coverage"))
     == ["9 readings, Tue Jan 5 to Wed Jan 6", "6 readings, Tue Jan 5 to Wed Jan 6"]
-  expect tab.texts(css(".gaps")) == ["None", "5 h in 1 gap"] and tab.value("Sensor logs") == ""
+  expect tab.texts(css(".gaps")) == ["5 h in 1 gap", "5 h in 1 gap"]
+  expect tab.value("Sensor logs") == ""
   tab.click("Go to the questions")
   expect tab.is_visible("40 of 80 settings in the lead")
 }
@@ -138,4 +139,12 @@ test "the gaps are just the hours of a room that a sensor doesn't vouch for" (
     expect row.gap_seconds == missing.size * hour
     expect row.gap_count == missing.count(at => not missing.has(at - hour))
   }
+}
+
+test "a log that only starts late and stops early still goes straight to the questions" {
+  set_time_limit(120s)
+  tab = open_den("2027-01-05 17:20, den door, closed\n2027-01-05 23:50, den door, closed")
+  expect tab.is_visible("Should the light have been on?")
+  tab.click("Logs")
+  expect tab.texts(css(".gaps")) == ["None", "15 min in 2 gaps", "None"]
 }

@@ -63,9 +63,32 @@ pub fn Sensor.value_over(self, from: Int, to: Int) -> Int? {
   earlier.value
 }
 
-// The gaps between the first line and the last. All of a long silence is a gap, since nobody knows
-// how early in it the sensor stopped.
-pub fn Sensor.gaps(self) -> List<Span> {
+// Every gap from the first line of the sensor's room to the last. `sensors` may have those of other
+// rooms too. One that isn't used is no part of its room.
+pub fn Sensor.gaps_in_room(self, sensors: [Sensor]) -> List<Span> {
+  if @kind == :unused { return @gaps_between_lines() }
+  own = @extent() else return []
+  var from = own.from, to = own.to
+  for other in sensors {
+    if other.room != @room or other.kind == :unused { continue }
+    extent = other.extent() else continue
+    from = min(from, extent.from)
+    to = max(to, extent.to)
+  }
+
+  var gaps = List<Span>()
+  add_span(edit gaps, from, own.from)
+  for gap in @gaps_between_lines() { add_span(edit gaps, gap.from, gap.to) }
+  add_span(edit gaps, own.to, to)
+  gaps
+}
+
+fn Sensor.extent(self) -> Span? {
+  Span { from: try @readings.first()?.at, to: try @readings.last()?.at }
+}
+
+// All of a long silence is a gap, since nobody knows how early in it the sensor stopped.
+pub fn Sensor.gaps_between_lines(self) -> List<Span> {
   var gaps = List<Span>()
   for i in 1..@readings.size {
     (from, to) = (@readings[i - 1].at, @readings[i].at)

@@ -4,7 +4,7 @@ test "a line holds until the next one, if that comes soon enough" {
   sensor = logged(:motion, [(100, 0), (700, 1), (1301, 0)], patience: 600)
   expect sensor.value_over(100, 700) == 0
   expect sensor.value_over(700, 701) is none
-  expect sensor.gaps() == [Span { from: 700, to: 1301 }]
+  expect sensor.gaps_between_lines() == [Span { from: 700, to: 1301 }]
 }
 
 test "nothing is known before the first line or after the last" {
@@ -17,7 +17,7 @@ test "nothing is known before the first line or after the last" {
 test "being offline is a gap, however short, and gaps that touch are one" {
   sensor = logged(:motion, [(0, 0), (10, offline), (12, offline), (15, 0), (20, 0)])
   expect sensor.value_over(10, 12) is none
-  expect sensor.gaps() == [Span { from: 10, to: 15 }]
+  expect sensor.gaps_between_lines() == [Span { from: 10, to: 15 }]
 }
 
 test "a door triggers when it opens, and not while it stays open" {
@@ -30,4 +30,10 @@ test "a door triggers when it opens, and not while it stays open" {
 test "adding the same lines again changes nothing" (readings: List<Reading>) {
   once = logged(:motion, [(5, 1)]).with_readings(readings)
   expect once.with_readings(readings) == once
+}
+
+test "a sensor that isn't used neither gets gaps from its room nor gives it any" {
+  sensors = [logged(:motion, [(0, 0), (20, 0)]), logged(:unused, [(10, offline), (30, 0)])]
+  expect sensors[0].gaps_in_room(sensors).is_empty()
+  expect sensors[1].gaps_in_room(sensors) == [Span { from: 10, to: 30 }]
 }

@@ -1,4 +1,4 @@
-// An evening in a den and a loft, which the page tests share. Its figures can be worked out by hand.
+// An evening in a den and a loft, which the page tests share. The figures can be found by hand.
 import test_tabs { BrowserTab, css, open_tab }
 
 // The first 45 minutes are in doubt, so six hours count. Someone sits still from 19:01 to 19:13,

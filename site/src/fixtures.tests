@@ -37,9 +37,9 @@ pub fn sensors_of(steps: [Step]) -> List<Sensor> {
 pub type Hour = Int where 0 <= it <= 80
 
 pub table Limit | seconds: Int {
-  two_hours | 2 * hour
-  one_day | day
-  three_days | 3 * day
+  two_hours     | 2 * hour
+  one_day       | day
+  three_days    | 3 * day
 }
 
 // A sensor of any kind, whose lines are on the hour and needn't start or stop when the others do.

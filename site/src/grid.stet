@@ -30,8 +30,9 @@ fn settings_around(current: Setting) -> List<Setting> {
   })
 }
 
-// The lit seconds of each setting are out of the same `counted_seconds`.
-pub data Costs { grid: Grid, counted_seconds: Int }
+// The lit seconds of each setting are out of the same `counted_seconds`, which are those of the
+// room's `logged_seconds` that can be used.
+pub data Costs { grid: Grid, counted_seconds: Int, logged_seconds: Int }
 
 // Without any brightness in the logs, no threshold can be replayed, so only timeouts are tried.
 pub fn measure(timeline: Timeline, current: Setting) -> Costs {
@@ -64,7 +65,7 @@ fn measure_each(timeline: Timeline, settings: [Setting], current: Setting) -> Co
     }
   }
 
-  Costs { grid, counted_seconds }
+  Costs { grid, counted_seconds, logged_seconds: timeline.logged_seconds }
 }
 
 fn end_of_doubt(lamps: [Lamp], stretch: Stretch) -> Int {
@@ -78,8 +79,22 @@ fn end_of_doubt(lamps: [Lamp], stretch: Stretch) -> Int {
 
 // Turns lit seconds into minutes a day, to the nearest minute. It's none if nothing was counted.
 pub fn Costs.minutes_a_day(self, choice: Choice) -> Int? {
+  claim (result is none) == (@counted_seconds == 0 or 4 * @counted_seconds < 3 * @logged_seconds)
+
   if @counted_seconds == 0 { return none }
   (choice.lit_seconds * (day / minute) + @counted_seconds / 2) / @counted_seconds
+}
+
+// However long the light burned `unseen`, in the time that wasn't counted, a figure that's given is
+// within six hours a day of the truth, and a minute for rounding.
+pub proof fn hours_are_never_far_out(costs: Costs, choice: Choice, unseen: Int) {
+  require 0 <= choice.lit_seconds <= costs.counted_seconds
+  require 0 <= unseen <= costs.logged_seconds - costs.counted_seconds
+  claim if costs.minutes_a_day(choice) is some(minutes) {
+    (minutes - 361) * costs.logged_seconds
+      <= (choice.lit_seconds + unseen) * 24 * 60
+      <= (minutes + 361) * costs.logged_seconds
+  }
 }
 
 // The columns of the grid, from the shortest.
@@ -91,5 +106,7 @@ pub fn Costs.current(self) -> Choice {
 
 // How many more minutes a day a choice is lit than the setting in use. A saving is negative.
 pub fn Costs.extra_minutes(self, choice: Choice) -> Int? {
+  claim (result is none) == (@minutes_a_day(choice) is none)
+
   (try @minutes_a_day(choice)) - (try @minutes_a_day(@current()))
 }

@@ -1,4 +1,4 @@
-import ./fixtures { Step, logged, offline, plain_timers, plain_value, sensors_of }
+import ./fixtures { Sketch, Step, logged, offline, plain_timers, plain_value, sensors_of }
 
 const one_minute = Setting { timeout: 60, threshold: none }
 
@@ -44,4 +44,11 @@ test "a room with no brightness sensor only tries the timeouts" {
   costs =
     measure(Timeline([logged(:motion, [(0, 0), (9, 0)])]), Setting { timeout: 60, threshold: 20 })
   expect costs.grid.size == 10 and costs.current().setting == one_minute
+}
+
+test "no more is lit than was counted, and no more is counted than was logged" (
+  sketches: List<Sketch>,
+) {
+  costs = measure(Timeline(sketches.map(sketch => sketch.sensor())), one_minute)
+  expect costs.grid.all(it => 0 <= it.lit_seconds <= costs.counted_seconds <= costs.logged_seconds)
 }

@@ -20,13 +20,17 @@ pub fn Study.new(sensors: [Sensor], current: Setting) -> Study {
   Study { questions: find_questions(timeline, costs), timeline, costs }
 }
 
-pub data Room {
-  key name: Text,
-  study: Frozen<Study>,
-  verdicts: List<Verdict>,
-  advice: Advice,
-  queue: Queue,
+pub type Room {
+  pub readonly key name: Text,
+  pub readonly study: Frozen<Study>,
+  pub readonly verdicts: List<Verdict>,
+  pub readonly advice: Advice,
+  pub readonly queue: Queue,
 }
+  // No room is settled on less than three quarters of its logged time.
+  claim if @queue.stage == :settled {
+    4 * @study.costs.counted_seconds >= 3 * @study.costs.logged_seconds
+  }
 
 pub fn Room.new(name: Str, study: Frozen<Study>, verdicts: [Verdict]) -> Room {
   advice = advise(study.timeline, study.costs.grid, verdicts)

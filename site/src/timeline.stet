@@ -1,12 +1,12 @@
 // Merges a room's sensors into one history, which says so wherever it doesn't know.
-import ./sensor { Sensor, Span, add_span, vouches }
+import ./sensor { Sensor, Span, add_span, day, vouches }
 
 pub type Activity = active | still | unknown
 
 // A span during which no sensor of the room reported anything new.
 pub data Stretch { from: Int, to: Int, activity: Activity, lux: Int?, has_gap: Bool }
 
-pub type Timeline { pub readonly stretches: List<Stretch> }
+pub type Timeline { pub readonly stretches: List<Stretch>, pub readonly logged_seconds: Int }
   claim every stretch in @stretches { stretch.from < stretch.to }
   claim every i in 1..@stretches.size { @stretches[i - 1].to == @stretches[i].from }
 
@@ -50,25 +50,47 @@ pub fn Timeline.new(sensors: [Sensor]) -> Timeline {
     }
   }
 
-  Timeline { stretches }
+  Timeline { stretches, logged_seconds: logged_seconds_of(sensors) }
 }
 
-// A trigger lasts for a second, even if the sensor's next line has the same time.
-fn times_of_change(sensors: [Sensor], triggers: Set<Int>) -> List<Int> {
+// From the first line to the last, less any gap of over a day in which no sensor has a line, such
+// as the one between two logs that were taken a month apart.
+fn logged_seconds_of(sensors: [Sensor]) -> Int {
+  times = times_of_lines(sensors).sorted()
+  var total = 0
+  for i in 1..times.size {
+    (from, to) = (times[i - 1], times[i])
+    if to - from <= day or not has_gap_over(sensors, from, to) { total += to - from }
+  }
+
+  total
+}
+
+fn times_of_lines(sensors: [Sensor]) -> List<Int> {
   var times = List<Int>()
   for sensor in sensors {
     if sensor.kind == :unused { continue }
     for reading in sensor.readings { times.push(reading.at) }
   }
 
+  times
+}
+
+// A trigger lasts for a second, even if the sensor's next line has the same time.
+fn times_of_change(sensors: [Sensor], triggers: Set<Int>) -> List<Int> {
+  var times = times_of_lines(sensors)
   for at in triggers { times.push(at + 1) }
   times.sorted()
 }
 
 fn stretch_of(sensors: [Sensor], from: Int, to: Int, is_triggered: Bool) -> Stretch {
   activity = if is_triggered { Activity.active } else { activity_over(sensors, from, to) }
-  has_gap = sensors.any(sensor => sensor.kind != :unused and sensor.value_over(from, to) is none)
+  has_gap = has_gap_over(sensors, from, to)
   Stretch { from, to, activity, lux: lux_over(sensors, from, to), has_gap }
+}
+
+fn has_gap_over(sensors: [Sensor], from: Int, to: Int) -> Bool {
+  sensors.any(sensor => sensor.kind != :unused and sensor.value_over(from, to) is none)
 }
 
 fn activity_over(sensors: [Sensor], from: Int, to: Int) -> Activity {

@@ -8,7 +8,8 @@ import ./sensor { hour, minute }
 // Logs that have gaps, or a sensor that wasn't recognized, deserve a look before any question.
 // Sensors seldom start and stop together, so the gaps at their ends don't count here.
 fn begin() {
-  is_plain = home.sensors.all(sensor => sensor.kind != :unused and sensor.gaps_between_lines().is_empty())
+  is_plain =
+    home.sensors.all(sensor => sensor.kind != :unused and sensor.gaps_between_lines().is_empty())
   nav.show(if is_plain { :questions } else { :logs })
 }
 

@@ -42,9 +42,13 @@ Times are ISO 8601, or Unix seconds or milliseconds. One with no offset is in th
 - A verdict that a gap leaves in doubt is neither kept nor broken, and is listed as unchecked.
 - A tie goes to the setting with the fewest unchecked verdicts, then to the one in use, then to the
   one that burns least, and then to the one that changes least.
-- Lit time is per 24 hours of logs, leaving out each gap and the doubt that follows it. So if the
-  gaps are mostly at night, as when a sensor that only reports changes has too short a limit, the
-  figure runs high.
+- Lit time is per 24 hours of logs, leaving out each gap and the doubt that follows it.
+- A room is *patchy* when its lit time is measured over less than three quarters of its logged time.
+  It still gets questions and a recommendation, but it's never called settled, and gets no hours a
+  day. Hours can still run high above three quarters, if the gaps are mostly when the room is empty,
+  as when a sensor that only reports changes has too short a limit.
+- Logged time runs from the room's first line to its last, less any gap of over 24 hours in which
+  none of its sensors has a line. A silence that all their limits allow isn't a gap, so it stays in.
 - Brightness is taken as it was logged. If a sensor can see the lamp, the replay sees that too.
 
 ## Its rules
@@ -60,11 +64,16 @@ Times are ISO 8601, or Unix seconds or milliseconds. One with no offset is in th
   motion sensors vouches for that and no door has a gap (`Timeline.new`). When a verdict is judged,
   the light is only called on or off if it would have been so whatever happened in the gaps
   (`light_at`, against the second-by-second definition in truth.stet).
+- A patchy room is never settled (`Room`) and gets no hours a day, while any other room gets them if
+  some of its time can be used (`Costs.minutes_a_day`). However the light burned in the logged time
+  that's left out, a setting's hours are out by at most 6 h 1 min a day (`hours_are_never_far_out`).
+  These rest on the counts of logged, usable and lit time, which are only tested.
 
 **Only tested:**
 
 - That the replay says "unknown" no more than it must, the lit hours, and the light's lane in the
   chart. These are compared with a slow replay of each second, on generated logs.
+- Logged time and each sensor's gaps, which are compared with a count of each hour.
 - That the motion, door openings and lux which the replay is given are those in the logs.
 - Reading the logs, laying out the grid, choosing and ordering the questions, breaking ties, and
   finding two wishes that clash. Questions come from a few recent moments of each sort, and not

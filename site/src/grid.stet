@@ -77,11 +77,14 @@ fn end_of_doubt(lamps: [Lamp], stretch: Stretch) -> Int {
   min(end, stretch.to)
 }
 
-// Turns lit seconds into minutes a day, to the nearest minute. It's none if nothing was counted.
+// Whether too little of the logs can be used to speak for the rest.
+pub fn Costs.is_patchy(self) -> Bool { 4 * @counted_seconds < 3 * @logged_seconds }
+
+// Turns lit seconds into minutes a day, to the nearest minute. It's none if too little was counted.
 pub fn Costs.minutes_a_day(self, choice: Choice) -> Int? {
   claim (result is none) == (@counted_seconds == 0 or 4 * @counted_seconds < 3 * @logged_seconds)
 
-  if @counted_seconds == 0 { return none }
+  if @counted_seconds == 0 or @is_patchy() { return none }
   (choice.lit_seconds * (day / minute) + @counted_seconds / 2) / @counted_seconds
 }
 

@@ -10,13 +10,21 @@ test "an unusual setting in use adds a row and a column" {
 }
 
 test "a gap doesn't water down the hours a day" {
-  // The first 45 minutes are in doubt, which leaves an hour with one minute of motion.
-  lines = [(0, 0), (3000, 1), (3060, 0), (6300, offline), (each(6301, 50_000), 0)]
+  // The first 45 minutes are in doubt, which leaves 12 hours with one minute of motion.
+  lines = [(0, 0), (3000, 1), (3060, 0), (45_900, offline), (each(45_901, 57_600, 200_000), 0)]
   costs = measure(Timeline([logged(:motion, lines)]), one_minute)
-  expect costs.counted_seconds == 3600
-  expect costs.minutes_a_day(costs.current()) == 2 * 24
+  expect costs.counted_seconds == 43_200
+  expect costs.minutes_a_day(costs.current()) == 2 * 2
   longest = costs.grid[9]
-  expect costs.extra_minutes(longest) == 44 * 24
+  expect costs.extra_minutes(longest) == 44 * 2
+}
+
+test "under three quarters of the logged time gives no hours a day" {
+  (offline_at, end) = each((6300, 6301), (6300, 50_000), (45_900, 57_601))
+  lines = [(0, 0), (3000, 1), (3060, 0), (offline_at, offline), (end, 0)]
+  costs = measure(Timeline([logged(:motion, lines)]), one_minute)
+  expect costs.counted_seconds == offline_at - 2700 and costs.is_patchy()
+  expect costs.minutes_a_day(costs.current()) is none and costs.extra_minutes(costs.grid[9]) is none
 }
 
 test "with no logs, there are no hours to give" {

@@ -48,7 +48,7 @@ view Standings(room: Room) {
         ". It breaks {room.advice.broken.size} of {words.verdicts(room.verdict_count())}."
       }
     </p>
-    if @asking is not none and room.queue.stage == :settled {
+    if @asking is not none and room.queue.stage is :unsure | :settled {
       <button on.click={@going_on.swap_remove(room.name)}>"That's enough questions"</button>
     }
   </section>
@@ -110,6 +110,13 @@ view Progress(room: Room) {
     :stuck => {
       <h2>"Only skipped moments can decide"</h2>
       <p>"A skip counts for nothing, so {room.leader_count()} settings are still level."</p>
+    }
+    :unsure => {
+      <h2>"These logs are too patchy to be sure"</h2>
+      <p>
+        "After {words.verdicts(room.verdict_count())}, nothing in the queue divides the leaders. "
+        "But the time that can't be used may hide moments that would."
+      </p>
     }
     :narrowing | :settled => {
       <h2>"Settled on {words.setting(room.advice.best.setting)}"</h2>

@@ -5,13 +5,19 @@ import ./verdict { Verdict }
 
 const nearness = 30 * minute
 
-// It's `stuck` when the only moments that could tell the leaders apart have been skipped.
-pub type Stage = nothing_to_ask | narrowing | stuck | settled
+// It's `stuck` when the only moments that could tell the leaders apart have been skipped. It's
+// `unsure` when no question divides them, but the logs are too patchy for that to settle anything.
+pub type Stage = nothing_to_ask | narrowing | stuck | unsure | settled
 
 pub data Queue { stage: Stage, waiting: List<Question> }
 
 // `lags` says how many more verdicts each setting breaks than the best. The leaders have 0.
-pub fn Queue.new(questions: [Question], verdicts: [Verdict], lags: [Int]) -> Queue {
+pub fn Queue.new(
+  questions: [Question],
+  verdicts: [Verdict],
+  lags: [Int],
+  is_patchy: Bool = false,
+) -> Queue {
   answers = Map.of(verdicts, verdict => (Int(verdict.at), verdict.answer))
   waiting = questions.filter(it => not answers.has(it.at)).sorted_by(it => urgency(it, lags))
   stage: Stage = if questions.is_empty() {
@@ -20,6 +26,8 @@ pub fn Queue.new(questions: [Question], verdicts: [Verdict], lags: [Int]) -> Que
     :narrowing
   } else if questions.any(it => answers.get(it.at) == :skipped and dissent(it, lags, 0) > 0) {
     :stuck
+  } else if is_patchy {
+    :unsure
   } else {
     :settled
   }

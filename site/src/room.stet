@@ -34,8 +34,11 @@ pub type Room {
 
 pub fn Room.new(name: Str, study: Frozen<Study>, verdicts: [Verdict]) -> Room {
   advice = advise(study.timeline, study.costs.grid, verdicts)
-  Room { name, study, verdicts, queue: Queue(study.questions, verdicts, advice.lags()), advice }
+  queue = Queue(study.questions, verdicts, advice.lags(), is_patchy: study.costs.is_patchy())
+  Room { name, study, verdicts, queue, advice }
 }
+
+pub fn Room.is_patchy(self) -> Bool { @study.costs.is_patchy() }
 
 pub fn Room.verdict_count(self) -> Int { @verdicts.count(verdict => verdict.answer != :skipped) }
 

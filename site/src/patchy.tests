@@ -1,6 +1,6 @@
 // What the screens and the report say about a room when too little of its logs can be used.
 import test_tabs { BrowserTab, css }
-import ./den { open_den, open_logs, press_each }
+import ./den { loft_log, open_den, open_logs, press_each }
 
 // Logs and Replay need a real browser, which can be slow to start, so these tests get more time.
 with test_tabs
@@ -20,6 +20,15 @@ fn judge_den(tab: BrowserTab) {
   tab.click("Questions")
   tab.click(css(".rooms button", text: "Den"))
   press_each(tab, "y y")
+}
+
+fn judge_loft(tab: BrowserTab) {
+  tab.click("Replay")
+  tab.click(css(".rooms button", text: "Loft"))
+  tab.type("Time", "18:05")
+  tab.press("enter")
+  tab.click("Yes, on")
+  tab.click("Results")
 }
 
 fn report_of(tab: BrowserTab) -> List<Text> {
@@ -54,4 +63,23 @@ test "a patchy room asks more questions if it's told to, and stops again" {
   expect tab.is_visible("These logs are too patchy to be sure")
   expect tab.texts(css(".standing"))
     == ["Best so far: 15 min, below 40 lux. It breaks 1 of 5 verdicts."]
+}
+
+test "the total leaves out a patchy room, and says so" {
+  set_time_limit(120s)
+  tab = open_logs("{changes_log}\n{loft_log}")
+  judge_den(tab)
+  judge_loft(tab)
+  expect tab.texts(css(".total")) == [
+    "Extra lit time over 1 room: +32 min a day. That leaves out Den, whose logs are too patchy.",
+  ]
+}
+
+test "a total that leaves out every room is unknown, and not nothing" {
+  set_time_limit(120s)
+  tab = open_logs("{changes_log}\n{loft_log.replace("20:00", "19:59")}")
+  judge_den(tab)
+  judge_loft(tab)
+  expect tab.texts(css(".total"))
+    == ["Extra lit time: Unknown. That leaves out Den and Loft, whose logs are too patchy."]
 }

@@ -15,6 +15,20 @@ pub fn cost(rooms: [Room]) -> Text {
   "{if extra > 0 { "+" } else { "−" }}{words.minutes(extra.abs())} a day"
 }
 
+// The extra lit time of the rooms that have verdicts, apart from the patchy ones.
+pub fn total(rooms: [Room]) -> Text {
+  counted = rooms.filter(room => room.verdict_count() > 0 and not room.is_patchy())
+  sum = if counted.is_empty() {
+    "Extra lit time: Unknown"
+  } else {
+    "Extra lit time over {counted.size.with_noun("room", "rooms")}: {cost(counted)}"
+  }
+
+  patchy = rooms.filter(room => room.is_patchy()).map(room => room.name)
+  if patchy.is_empty() { return sum }
+  "{sum}. That leaves out {words.listed(patchy)}, whose logs are too patchy."
+}
+
 pub fn basis(room: Room) -> Text {
   counted = room.study.costs.counted_seconds
   logged = room.study.timeline.extent().map(span => span.to - span.from) else 0

@@ -11,14 +11,12 @@ import ./setting_form { CurrentSetting }
 import ./words
 
 pub view ResultsScreen() {
-  judged = home.rooms.filter(room => room.verdict_count() > 0)
+  judged_count = home.rooms.count(room => room.verdict_count() > 0)
 
   <header class="row">
     <hgroup>
       <h1>"What to set"</h1>
-      if judged.size > 1 {
-        <p class="total">"Extra lit time over {judged.size} rooms: {report.cost(judged)}"</p>
-      }
+      if judged_count > 1 { <p class="total">{report.total(home.rooms)}</p> }
     </hgroup>
     <button
       class="end"

@@ -28,6 +28,11 @@ pub fn setting(it: Setting) -> Text { "{exact_length(it.timeout)}, {darkness(it.
 
 pub fn verdicts(count: Int) -> Text { count.with_noun("verdict", "verdicts") }
 
+pub fn listed(names: [Text]) -> Text {
+  [_, .., last] = names else return names.join("")
+  "{names[..names.size - 1].join(", ")} and {last}"
+}
+
 // What the sensors say about a moment.
 pub fn circumstances(timeline: Timeline, at: Int) -> Text {
   (some(stretch), some(run)) =

@@ -20,6 +20,10 @@ Press **Try a sample week**, which comes with its owner's diary, or paste or dro
   what the light is set to now, or the page assumes 2 minutes and 40 lux.
 - **Logs.** Correct a sensor's room or kind, and say how long it may be silent.
 
+If too little of a room's logs can be used, Questions, Results, Logs and the report say how much, and
+name the sensors that have gaps. First logs with such a *patchy* room open on Logs, and the total
+leaves the room out.
+
 A line needs a time, a sensor and a value, with commas, semicolons, tabs or spaces between them.
 
     2027-01-05 21:14:03, study, motion, on

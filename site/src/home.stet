@@ -30,6 +30,8 @@ live studies = @room_names.map(name => {
 pub live rooms =
   @studies.map(((name, study)) => Room(name, study, answers.by_room.get(name) else []))
 
+pub live has_patchy_room = @rooms.any(it => it.is_patchy())
+
 pub live chosen_room: Room? = @rooms.first_where(it => it.name == nav.room_name) else @rooms.first()
 
 pub fn add_logs(added: [Sensor]) {

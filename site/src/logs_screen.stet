@@ -7,6 +7,7 @@ import ./clock
 import ./home
 import ./nav
 import ./paste_form { PasteForm }
+import ./patchy_notice { PatchyNotice }
 import ./sensor { Kind, Sensor, Span, day, hour, minute }
 import ./words
 
@@ -80,6 +81,7 @@ pub view LogsScreen() {
     <button class="ghost end" on.click={start_over()}>"Start over"</button>
     <button class="primary" on.click={nav.show(:questions)}>"Go to the questions"</button>
   </header>
+  for room in home.rooms { <PatchyNotice room={room}/> }
   <p class="muted">
     "Check each one's room and kind, which were guessed from its name. A sensor that was offline, "
     "or silent for too long, has a gap, and a gap is never taken for an empty room. If a sensor "

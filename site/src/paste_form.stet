@@ -42,6 +42,9 @@ pub view PasteForm(on.add) {
     @text = ""
     @attachments = []
     on.add()
+
+    // The notice is at the top of Logs, and this form may be a long way down.
+    if home.has_patchy_room { Window.scroll("html", 0, 0) }
   }
 
   <form class="paste" on.submit={add()}>

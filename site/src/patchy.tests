@@ -1,5 +1,5 @@
 // What the screens and the report say about a room when too little of its logs can be used.
-import test_tabs { BrowserTab, css }
+import test_tabs { BrowserTab, css, open_tab }
 import ./den { loft_log, open_den, open_logs, press_each }
 
 // Logs and Replay need a real browser, which can be slow to start, so these tests get more time.
@@ -37,6 +37,13 @@ fn report_of(tab: BrowserTab) -> List<Text> {
   tab.downloads()[0].text().lines().map(line => "{line.trim()}")
 }
 
+fn headlines(tab: BrowserTab) -> List<Text> { tab.texts(css(".patchy strong")) }
+
+const den_headline = "Den has patchy logs: 15 min of 24 h 45 min can be used."
+
+const consequence =
+  "That's under three quarters, so the lit time is unknown and the setting may be wrong."
+
 test "a sliver of the logs isn't passed off as the whole day" {
   set_time_limit(120s)
   tab = open_logs(changes_log)
@@ -50,6 +57,7 @@ test "a sliver of the logs isn't passed off as the whole day" {
   report = report_of(tab)
   expect report[0] == "Den: 15 min, at any brightness (not settled yet)"
   expect report.has("Extra lit time: Unknown") and not report.any(line => line.contains("a day"))
+  expect report.has("{den_headline} {consequence} There are gaps in binary_sensor.den_motion.")
 }
 
 test "a patchy room asks more questions if it's told to, and stops again" {
@@ -82,4 +90,55 @@ test "a total that leaves out every room is unknown, and not nothing" {
   judge_loft(tab)
   expect tab.texts(css(".total"))
     == ["Extra lit time: Unknown. That leaves out Den and Loft, whose logs are too patchy."]
+}
+
+test "the notice is in sight on a phone, and in the report, before any verdict" {
+  set_time_limit(120s)
+  tab = open_tab("/")
+  tab.resize(360, 740)
+  tab.type("Sensor logs", changes_log)
+  tab.click("Add these logs")
+  expect tab.is_visible("Your sensors") and tab.bounding_box(css(".patchy")).y >= 0.0
+  detail = "{consequence} There are gaps in binary_sensor.den_motion."
+  for screen in ["Questions", "Results", "Logs"] {
+    tab.click(screen)
+    expect headlines(tab) == [den_headline] and tab.is_visible(detail)
+    box = tab.bounding_box(css(".patchy"))
+    expect box.y >= 0.0 and box.y + box.height <= 740.0
+    expect not tab.overflows_horizontally(css("html"))
+  }
+
+  expect report_of(tab) == ["Den: no verdicts yet", "{den_headline} {detail}"]
+}
+
+test "just three quarters isn't patchy, and nor are two such logs a month apart" {
+  set_time_limit(120s)
+  tab = open_logs("{loft_log}\n{each("", loft_log.replace("-01-", "-02-"))}")
+  judge_loft(tab)
+  expect headlines(tab).is_empty()
+  expect tab.texts(css("dd")) == ["5 min", "at any brightness", "+32 min a day"]
+}
+
+test "a log that's a minute shorter is patchy, though it has no gaps" {
+  set_time_limit(120s)
+  tab = open_logs(loft_log.replace("20:00", "19:59"))
+  expect tab.texts(css(".gaps")) == ["None"]
+  judge_loft(tab)
+  expect tab.texts(css("dd")) == ["5 min", "at any brightness", "Unknown"]
+  expect tab.texts(css(".patchy .stack > *")) == [
+    "Loft has patchy logs: 2 h 14 min of 2 h 59 min can be used.",
+    "{consequence} No sensor has a gap, but the start of the logs is always in doubt, so add a longer log.",
+  ]
+}
+
+test "the notice names only the sensors that are used and have gaps" {
+  set_time_limit(120s)
+  door = "2027-01-05 17:00, loft door, closed\n2027-01-05 18:30, loft door, closed"
+  battery = "2027-01-05 09:00, loft battery, 80\n2027-01-05 23:00, loft battery, 79"
+  tab = open_logs("{loft_log}\n{door}\n{each("", battery)}")
+  expect tab.is_visible("Your sensors")
+  expect tab.texts(css(".patchy .stack > *")) == [
+    "Loft has patchy logs: 45 min of 3 h can be used.",
+    "{consequence} There are gaps in loft door.",
+  ]
 }

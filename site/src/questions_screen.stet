@@ -6,6 +6,7 @@ import ./clock
 import ./home
 import ./moments { Question }
 import ./nav
+import ./patchy_notice { PatchyNotice }
 import ./question_card { QuestionCard }
 import ./queue { sides }
 import ./room { Room }
@@ -25,6 +26,7 @@ pub live asking: Int? = if home.chosen_room is some(room)
 }
 
 pub view QuestionsScreen(room: Room) {
+  <PatchyNotice room={room}/>
   <div class="with-aside">
     if @asking is some(at) { <QuestionCard room={room} at={at}/> } else { <Pause room={room}/> }
     <aside class="stack">

@@ -29,6 +29,26 @@ pub fn total(rooms: [Room]) -> Text {
   "{sum}. That leaves out {words.listed(patchy)}, whose logs are too patchy."
 }
 
+pub data Warning { headline: Text, detail: Text }
+
+// Only a patchy room has one.
+pub fn warning(room: Room) -> Warning? {
+  if not room.is_patchy() { return none }
+  (costs, names) = (room.study.costs, room.study.sensors_with_gaps)
+  usable = "{words.length(costs.counted_seconds)} of {words.length(costs.logged_seconds)}"
+  cause = if names.is_empty() {
+    "No sensor has a gap, but the start of the logs is always in doubt, so add a longer log."
+  } else {
+    "There are gaps in {words.listed(names)}."
+  }
+
+  Warning {
+    headline: "{room.name} has patchy logs: {usable} can be used.",
+    detail: "That's under three quarters, so the lit time is unknown and the setting may be wrong."
+      + " {cause}",
+  }
+}
+
 pub fn basis(room: Room) -> Text {
   counted = room.study.costs.counted_seconds
   logged = room.study.timeline.extent().map(span => span.to - span.from) else 0
@@ -85,13 +105,18 @@ pub fn text_of(rooms: [Room]) -> Text {
 }
 
 fn lines_of(room: Room) -> List<Text> {
-  if room.verdict_count() == 0 { return ["{room.name}: no verdicts yet"] }
+  notice = warning(room).map(it => "{it.headline} {it.detail}")
+  if room.verdict_count() == 0 {
+    heading = "{room.name}: no verdicts yet"
+    return if notice is some(line) { [heading, line] } else { [heading] }
+  }
+
   caveat = if room.queue.stage == :settled { "" } else { " (not settled yet)" }
   [
     "{room.name}: {words.setting(room.advice.best.setting)}{caveat}",
     "Compared with: {words.setting(room.study.costs.current().setting)}",
     "Extra lit time: {cost([room])}",
-    basis(room),
+    notice else basis(room),
     tally(room),
   ] + regrets(room).map(regret => "- {regret.wish}. {regret.why}")
 }

@@ -5,6 +5,7 @@ import ./advice { Choice }
 import ./grid { Costs }
 import ./home
 import ./nav
+import ./patchy_notice { PatchyNotice }
 import ./report
 import ./room { Room }
 import ./setting_form { CurrentSetting }
@@ -46,6 +47,7 @@ view RoomResult(room: Room) {
         </button>
       }
     </header>
+    <PatchyNotice room={room}/>
     if room.verdict_count() == 0 {
       <p>"There's nothing to recommend until you've given a verdict."</p>
       <CurrentSetting room={room}/>
@@ -70,7 +72,7 @@ view Recommendation(room: Room) {
     </dl>
     <LitBar label="As set now" costs={costs} choice={costs.current()} longest={longest}/>
     <LitBar label="Recommended" costs={costs} choice={best} longest={longest} class="advised"/>
-    <small class="muted">{report.basis(room)}</small>
+    if not room.is_patchy() { <small class="muted">{report.basis(room)}</small> }
     <CurrentSetting room={room}/>
   </div>
 }

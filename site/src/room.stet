@@ -12,12 +12,23 @@ import ./verdict { Answer, Verdict }
 pub const assumed_setting = Setting { timeout: 2 * minute, threshold: 40 }
 
 // The slow part, which doesn't depend on any verdict.
-pub data Study { timeline: Timeline, costs: Costs, questions: List<Question> }
+pub data Study {
+  timeline: Timeline,
+  costs: Costs,
+  questions: List<Question>,
+  sensors_with_gaps: List<Text>,
+}
 
 pub fn Study.new(sensors: [Sensor], current: Setting) -> Study {
   timeline = Timeline(sensors)
   costs = measure(timeline, current)
-  Study { questions: find_questions(timeline, costs), timeline, costs }
+  with_gaps = sensors.filter(it => it.kind != :unused and not it.gaps_in_room(sensors).is_empty())
+  Study {
+    questions: find_questions(timeline, costs),
+    timeline,
+    costs,
+    sensors_with_gaps: with_gaps.map(sensor => sensor.name),
+  }
 }
 
 pub type Room {

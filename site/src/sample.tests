@@ -41,3 +41,7 @@ test "no setting keeps the hall dark for the cat" {
   expect diary("Hall", cat.at)?.text == "Fast asleep. That was the cat."
   expect hall.advice.reason_for(cat, hall.study.timeline, hall.verdicts) == :impossible
 }
+
+test "no room of the sample is patchy" {
+  expect not study_of(each("Hall", "Kitchen", "Study")).costs.is_patchy()
+}

@@ -6,11 +6,11 @@ import ./scene { Scene }
 import ./sensor { hour, minute }
 
 // Logs that have gaps, or a sensor that wasn't recognized, deserve a look before any question.
-// Sensors seldom start and stop together, so the gaps at their ends don't count here.
+// Sensors seldom start and stop together, so gaps at their ends only count if a room is patchy.
 fn begin() {
   is_plain =
     home.sensors.all(sensor => sensor.kind != :unused and sensor.gaps_between_lines().is_empty())
-  nav.show(if is_plain { :questions } else { :logs })
+  nav.show(if is_plain and not home.has_patchy_room { :questions } else { :logs })
 }
 
 pub view Welcome() {

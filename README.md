@@ -22,7 +22,9 @@ Press **Try a sample week**, which comes with its owner's diary, or paste or dro
 
 If too little of a room's logs can be used, Questions, Results, Logs and the report say how much, and
 name the sensors that have gaps. First logs with such a *patchy* room open on Logs, and the total
-leaves the room out.
+leaves the room out. If a longest silence of 24 h would close one of those gaps, even in part, the
+notice has the button **These sensors only report changes**. It raises each shorter limit of the
+room's sensors in use to 24 h, and Logs can put them back. No limit is ever raised unasked.
 
 A line needs a time, a sensor and a value, with commas, semicolons, tabs or spaces between them.
 
@@ -72,6 +74,8 @@ Times are ISO 8601, or Unix seconds or milliseconds. One with no offset is in th
   some of its time can be used (`Costs.minutes_a_day`). However the light burned in the logged time
   that's left out, a setting's hours are out by at most 6 h 1 min a day (`hours_are_never_far_out`).
   These rest on the counts of logged, usable and lit time, which are only tested.
+- The notice's button changes nothing of a sensor but its limit, and only raises that to 24 h, if
+  the sensor is in use (`Sensor.allow_silent_day`). That it keeps to its own room is only tested.
 
 **Only tested:**
 

@@ -48,6 +48,12 @@ pub fn set_patience(name: Str, seconds: Int) {
   @saved_sensors.change(name, it => it.patience = seconds)
 }
 
+pub fn allow_silent_day(room: Str) {
+  for name in @sensors.filter(it => it.room == room).map(it => it.name) {
+    @saved_sensors.change(name, it => it.allow_silent_day())
+  }
+}
+
 // Moving a room's last motion sensor is how a room is renamed, so its verdicts go along.
 pub fn move_sensor(name: Str, typed: Str) {
   from = @saved_sensors.all.get(name)?.room else return

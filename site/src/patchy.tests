@@ -37,8 +37,13 @@ fn report_of(tab: BrowserTab) -> List<Text> {
   tab.downloads()[0].text().lines().map(line => "{line.trim()}")
 }
 
+fn limit_in_hours(tab: BrowserTab, name: Str) -> Int? {
+  (try tab.value("Longest silence of {name}").to_int()) / 3600
+}
+
 fn headlines(tab: BrowserTab) -> List<Text> { tab.texts(css(".patchy strong")) }
 
+const offer = "These sensors only report changes"
 const den_headline = "Den has patchy logs: 15 min of 24 h 45 min can be used."
 
 const consequence =
@@ -81,6 +86,10 @@ test "the total leaves out a patchy room, and says so" {
   expect tab.texts(css(".total")) == [
     "Extra lit time over 1 room: +32 min a day. That leaves out Den, whose logs are too patchy.",
   ]
+  tab.click(offer)
+  expect tab.texts(css(".total")) == ["Extra lit time over 2 rooms: +55 min a day"]
+  tab.click("Logs")
+  expect limit_in_hours(tab, "loft motion") == 2
 }
 
 test "a total that leaves out every room is unknown, and not nothing" {
@@ -102,7 +111,11 @@ test "the notice is in sight on a phone, and in the report, before any verdict" 
   detail = "{consequence} There are gaps in binary_sensor.den_motion."
   for screen in ["Questions", "Results", "Logs"] {
     tab.click(screen)
-    expect headlines(tab) == [den_headline] and tab.is_visible(detail)
+    expect headlines(tab) == [den_headline] and tab.is_visible(detail) and tab.is_visible(offer)
+    expect tab.has_text(
+      css(".patchy"),
+      "raises each longest silence in Den that's under 24 h to 24 h",
+    )
     box = tab.bounding_box(css(".patchy"))
     expect box.y >= 0.0 and box.y + box.height <= 740.0
     expect not tab.overflows_horizontally(css("html"))
@@ -129,6 +142,7 @@ test "a log that's a minute shorter is patchy, though it has no gaps" {
     "Loft has patchy logs: 2 h 14 min of 2 h 59 min can be used.",
     "{consequence} No sensor has a gap, but the start of the logs is always in doubt, so add a longer log.",
   ]
+  expect not tab.is_visible(offer)
 }
 
 test "the notice names only the sensors that are used and have gaps" {
@@ -141,4 +155,53 @@ test "the notice names only the sensors that are used and have gaps" {
     "Loft has patchy logs: 45 min of 3 h can be used.",
     "{consequence} There are gaps in loft door.",
   ]
+  expect not tab.is_visible(offer)
+}
+
+test "the button gives the true cost, which lasts until the limit is put back" {
+  set_time_limit(120s)
+  tab = open_logs(changes_log)
+  judge_den(tab)
+  tab.click("Results")
+  while_patchy = tab.screen()
+  tab.click(offer)
+  for _ in 0..2 {
+    tab.click("Results")
+    expect headlines(tab).is_empty()
+    expect tab.is_visible("It keeps 2 of your 2 verdicts, and no setting breaks fewer.")
+    expect tab.texts(css("dd")) == ["15 min", "at any brightness", "+23 min a day"]
+    expect tab.texts(css(".lit-bar")) == ["As set now 7 min a day", "Recommended 30 min a day"]
+    tab.reload()
+  }
+
+  tab.click("Logs")
+  tab.type("Longest silence of binary_sensor.den_motion", "2 h")
+  tab.click("Results")
+  expect tab.screen() == while_patchy
+}
+
+test "the button doesn't close the gap of a sensor that was unavailable" {
+  set_time_limit(120s)
+  tab = open_logs("{changes_log}\nbinary_sensor.den_motion,unavailable,2027-01-05T06:00:00Z")
+  tab.click(offer)
+  expect headlines(tab) == ["Den has patchy logs: 11 h of 24 h 45 min can be used."]
+  expect not tab.is_visible(offer) and tab.texts(css(".gaps")) == ["13 h in 1 gap"]
+}
+
+test "the button raises each short limit that its room uses, and no other" {
+  set_time_limit(120s)
+  others = ["den lux", "den door", "den battery"]
+  lines = others.map(name => "2027-01-05 19:00, {name}, 0").join("\n")
+  tab = open_logs("{changes_log}\n{lines}")
+  tab.type("Longest silence of den door", "72 h")
+  tab.click(offer)
+  expect limit_in_hours(tab, "binary_sensor.den_motion") == 24
+  expect others.map(name => limit_in_hours(tab, name)) == [some(24), some(72), some(2)]
+}
+
+test "a double click doesn't raise the next room's limits" {
+  set_time_limit(120s)
+  tab = open_logs("{changes_log}\n{changes_log.replace("den", "gym")}")
+  tab.double_click(css(`[aria-label="Patchy logs in Den"] button`))
+  expect headlines(tab) == [den_headline.replace("Den", "Gym")]
 }

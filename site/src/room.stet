@@ -17,6 +17,7 @@ pub data Study {
   costs: Costs,
   questions: List<Question>,
   sensors_with_gaps: List<Text>,
+  needs_silent_day: Bool,
 }
 
 pub fn Study.new(sensors: [Sensor], current: Setting) -> Study {
@@ -28,6 +29,7 @@ pub fn Study.new(sensors: [Sensor], current: Setting) -> Study {
     timeline,
     costs,
     sensors_with_gaps: with_gaps.map(sensor => sensor.name),
+    needs_silent_day: with_gaps.any(sensor => sensor.needs_silent_day()),
   }
 }
 

@@ -98,6 +98,21 @@ pub fn Sensor.gaps_between_lines(self) -> List<Span> {
   gaps
 }
 
+// A sensor that only reports changes can be silent all day, and still be working.
+pub fn Sensor.allow_silent_day(edit self) {
+  claim identical(self, Sensor { ..old self, patience: @patience })
+  claim @patience == (if @kind == :unused { old @patience } else { max(old @patience, 24 * hour) })
+
+  if @kind != :unused and @patience < day { @patience = day }
+}
+
+// Whether allowing that would close a gap, or a part of one.
+pub fn Sensor.needs_silent_day(self) -> Bool {
+  var allowed = copy self
+  allowed.allow_silent_day()
+  allowed.gaps_between_lines() != @gaps_between_lines()
+}
+
 // Adds a span after the others, and joins it to the last one if they touch.
 pub fn add_span(edit spans: List<Span>, from: Int, to: Int) {
   if from >= to { return }

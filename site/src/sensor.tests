@@ -37,3 +37,15 @@ test "a sensor that isn't used neither gets gaps from its room nor gives it any"
   expect sensors[0].gaps_in_room(sensors).is_empty()
   expect sensors[1].gaps_in_room(sensors) == [Span { from: 10, to: 30 }]
 }
+
+test "a silent day is only needed for a silence that it would cover" {
+  (lines, is_needed) = each(
+    ([(0, 0), (day, 0), (day + 1, 0)], true),
+    ([(0, 0), (3 * hour, offline), (4 * hour, 0)], true),
+    ([(0, 0), (day + 1, 0), (day + 2, 0)], false),
+    ([(0, 0), (2 * hour, offline), (day, 0)], false),
+  )
+
+  expect logged(:motion, lines, patience: 2 * hour).needs_silent_day() == is_needed
+  expect not logged(:unused, lines, patience: 2 * hour).needs_silent_day()
+}

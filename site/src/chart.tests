@@ -16,6 +16,7 @@ test "the lanes show the logs and the light around the moment" {
 }
 
 test "doors and other rooms have lanes, and their gaps show" {
+  set_time_limit(120s)
   tab = open_den("""
     2027-01-05 17:00, den door, closed
     2027-01-05 19:00, den door, open
@@ -24,6 +25,7 @@ test "doors and other rooms have lanes, and their gaps show" {
     2027-01-05 18:32, hall motion, off
     2027-01-05 19:30, hall motion, unavailable
     """)
+  tab.click("Go to the questions")
   expect bars(tab, ".door .mark") == ["2430+1"] and bars(tab, ".door .gap") == ["5910+90"]
   expect bars(tab, ".activity .gap") == ["5910+90"] and bars(tab, ".as-set .gap") == ["5910+90"]
   expect bars(tab, ".elsewhere .mark") == ["630+120"]

@@ -1,6 +1,7 @@
 // Short ways to write the logs that tests use, and a slow replay to compare with.
 import ./lamp { Light, Setting }
 import ./sensor { Kind, Reading, Sensor, day, hour }
+import ./timeline { Activity }
 
 pub const offline = -1
 
@@ -32,6 +33,41 @@ pub fn sensors_of(steps: [Step]) -> List<Sensor> {
   }
 
   [logged(:motion, motion, step_patience), logged(:brightness, lux, step_patience)]
+}
+
+pub type Tick = Int where 0 <= it <= 40
+pub type Patience = Int where 3 <= it <= 20
+
+// A burst of lines in one second, of which `first` is written first.
+pub data Burst { at: Tick, first: Lux?, last: Lux }
+
+// A sensor's own log. A `steady` one runs from the first tick to the last and may be silent for all
+// of that, since a room with several sensors would otherwise be nearly all gaps.
+pub type Manner = steady | steady_and_silent | fitful(Patience)
+pub data Track { manner: Manner, bursts: List<Burst> }
+
+fn Track.sensor(self, kind: Kind) -> Sensor {
+  lines = @bursts.flat_map(burst => {
+    [burst.first, burst.last].filter_map(value => (Int(burst.at), Int(try value)))
+  })
+
+  match @manner {
+    :steady => logged(kind, [(0, 0)] + lines + [(40, 0)])
+    :steady_and_silent => logged(kind, [(0, 0), (40, 0)] + lines.filter(line => line.1 != offline))
+    :fitful(patience) => logged(kind, lines, patience)
+  }
+}
+
+pub type Others = List<(Kind, Track)> where it.size <= 3
+
+// A room whose sensors each report when they like. Any kind can be missing or come twice, apart
+// from the motion sensor that makes it a room.
+pub data Layout { motion: Track, door: Track?, brightness: Track?, others: Others }
+
+pub fn Layout.sensors(self) -> List<Sensor> {
+  usual = [(Kind.door, @door), (Kind.motion, @motion), (Kind.brightness, @brightness)]
+  usual.filter_map(((kind, track)) => track?.sensor(kind))
+    + @others.map(((kind, track)) => track.sensor(kind))
 }
 
 pub type Hour = Int where 0 <= it <= 80
@@ -70,20 +106,59 @@ pub fn plain_light(sensors: [Sensor], setting: Setting) -> List<Light> {
   })
 }
 
-// Two countdowns at each second from 0, for the sensors of `sensors_of`. One fills the gaps with a
-// bright, empty room, and the other with a dark, busy one.
-pub fn plain_timers(sensors: [Sensor], setting: Setting) -> List<(Int, Int)> {
-  lines = sensors[0].readings
-  var timers = List<(Int, Int)>(), least = 0, most = 0
-  last = lines.last() else return []
+// Motion that's reported counts for its own second, whatever the next line says. So does a door
+// that's reported open, unless the last that was known of it was that it's open.
+fn plain_event(sensor: Sensor, at: Int) -> Bool {
+  List.filled_by(sensor.readings.size, i => i).any(i => {
+    line = sensor.readings[i]
+    was_open = (sensor.readings[..i].filter_map(it => it.value).last() else 0) > 0
+    line.at == at
+      and (line.value else 0) > 0
+      and (sensor.kind == :motion or (sensor.kind == :door and not was_open))
+  })
+}
 
-  // Motion that's reported by the very last line still counts for its own second.
-  for at in 0..(if last.value == 1 { last.at + 1 } else { last.at }) {
-    is_reported = lines.has(Reading { at, value: 1 })
-    motion = if is_reported { some(1) } else { plain_value(sensors[0], at) }
-    (lux, threshold) = (plain_value(sensors[1], at), setting.threshold else 1000)
-    if motion == 1 and ((lux else 999) < threshold or least > 0) { least = setting.timeout + 1 }
-    if motion != 0 and ((lux else 0) < threshold or most > 0) { most = setting.timeout + 1 }
+fn plain_values(sensors: [Sensor], kind: Kind, at: Int) -> List<Int?> {
+  sensors.filter(it => it.kind == kind).map(it => plain_value(it, at))
+}
+
+pub fn plain_activity(sensors: [Sensor], at: Int) -> Activity {
+  (motion, doors) = (plain_values(sensors, :motion, at), plain_values(sensors, :door, at))
+  if sensors.any(it => plain_event(it, at)) or motion.any(it => (it else 0) > 0) { return :active }
+  if motion.is_empty() or motion.has(none) or doors.has(none) { :unknown } else { :still }
+}
+
+pub fn plain_lux(sensors: [Sensor], at: Int) -> Int? {
+  values = plain_values(sensors, :brightness, at)
+  if values.has(none) { none } else { values.filter_map(it => it).min() }
+}
+
+pub fn plain_gap(sensors: [Sensor], at: Int) -> Bool {
+  sensors.any(it => it.kind != :unused and plain_value(it, at) is none)
+}
+
+// Each second from the first line of the sensors in use to their last. That one is included only
+// if something happened in it.
+pub fn plain_seconds(sensors: [Sensor]) -> List<Int> {
+  times = sensors.filter(it => it.kind != :unused).flat_map(it => it.readings).map(it => Int(it.at))
+  (some(first), some(last)) = (times.min(), times.max()) else return []
+  end = if plain_activity(sensors, last) == :active { last + 1 } else { last }
+  List.filled_by(end - first, i => first + i)
+}
+
+// Two countdowns at each second from 0. One fills the gaps with a bright, empty room, and the other
+// with a dark, busy one. The time before the logs is a gap like any other.
+pub fn plain_timers(sensors: [Sensor], setting: Setting) -> List<(Int, Int)> {
+  var timers = List<(Int, Int)>(), least = 0, most = setting.timeout
+  last = plain_seconds(sensors).last() else return []
+  threshold = setting.threshold else 1000
+  for at in 0..=last {
+    (activity, lux) = (plain_activity(sensors, at), plain_lux(sensors, at))
+    if activity == :active and ((lux else 999) < threshold or least > 0) {
+      least = setting.timeout + 1
+    }
+
+    if activity != :still and ((lux else 0) < threshold or most > 0) { most = setting.timeout + 1 }
     timers.push((max(least, 0), max(most, 0)))
     least -= 1
     most -= 1

@@ -1,4 +1,4 @@
-import ./fixtures { Sketch, Step, logged, offline, plain_timers, plain_value, sensors_of }
+import ./fixtures { Layout, Sketch, Step, logged, offline, plain_gap, plain_timers, sensors_of }
 
 const one_minute = Setting { timeout: 60, threshold: none }
 
@@ -32,14 +32,12 @@ test "with no logs, there are no hours to give" {
   expect costs.extra_minutes(costs.grid[0]) is none
 }
 
-test "the hours match a count of each second" (steps: List<Step>) {
-  sensors = sensors_of(steps)
+test "the hours match a count of each second" (steps: List<Step>, layout: Layout) {
+  sensors = each(sensors_of(steps), layout.sensors())
   settings = [Setting { timeout: 2, threshold: 2 }, Setting { timeout: 5, threshold: none }]
   (short, long) = (plain_timers(sensors, settings[0]), plain_timers(sensors, settings[1]))
   counted = List.filled_by(short.size, at => at).filter(at => {
-    short[at].0 == short[at].1
-      and long[at].0 == long[at].1
-      and sensors.all(it => plain_value(it, at) is not none)
+    short[at].0 == short[at].1 and long[at].0 == long[at].1 and not plain_gap(sensors, at)
   })
 
   costs = measure_each(Timeline(sensors), settings, settings[0])

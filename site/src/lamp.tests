@@ -1,4 +1,4 @@
-import ./fixtures { Step, logged, offline, plain_light, sensors_of }
+import ./fixtures { Layout, Step, logged, offline, plain_light, sensors_of }
 
 const usual = Setting { timeout: 60, threshold: 20 }
 
@@ -30,8 +30,8 @@ test "the light is unknown in a gap and for a timeout after it, as it is when th
   expect [60, 199, 460].all(at => light_at(timeline, usual, at) == :off)
 }
 
-test "the replay matches one that takes a second at a time" (steps: List<Step>) {
-  sensors = sensors_of(steps)
+test "the replay matches one that takes a second at a time" (steps: List<Step>, layout: Layout) {
+  sensors = each(sensors_of(steps), layout.sensors())
   timeline = Timeline(sensors)
   setting = Setting { timeout: 4, threshold: each(some(2), none) }
   for at, expected in plain_light(sensors, setting) {

@@ -1,4 +1,7 @@
-import ./fixtures { Sketch, logged, offline, plain_hours, plain_value }
+import ./fixtures {
+  Layout, Sketch, logged, offline, plain_activity, plain_gap, plain_hours, plain_lux, plain_seconds,
+  plain_value,
+}
 import ./sensor { hour }
 
 fn activities(sensors: [Sensor]) -> Text {
@@ -39,6 +42,17 @@ test "the darkest sensor counts, and a gap in either hides the brightness" {
   desk = logged(:brightness, [(0, 40), (10, 5), (30, 5)])
   window = logged(:brightness, [(0, 20), (20, offline), (30, 1)])
   expect Timeline([desk, window]).stretches.map(it => it.lux) == [some(20), some(5), none]
+}
+
+test "the timeline says of each second what the logs do" (layout: Layout) {
+  sensors = layout.sensors()
+  seconds = Timeline(sensors).stretches.flat_map(it => {
+    List.filled_by(it.to - it.from, i => (it.from + i, it.activity, it.lux, it.has_gap))
+  })
+
+  expect seconds == plain_seconds(sensors).map(at => {
+    (at, plain_activity(sensors, at), plain_lux(sensors, at), plain_gap(sensors, at))
+  })
 }
 
 test "a window cuts the stretches at its edges" {

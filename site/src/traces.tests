@@ -1,14 +1,33 @@
-import ./fixtures { Step, plain_light, sensors_of }
+import ./fixtures { Layout, Step, plain_activity, plain_gap, plain_light, plain_lux, sensors_of }
 
 fn covers(spans: [Span], at: Int) -> Bool { spans.any(span => span.from <= at < span.to) }
 
-test "the light's lane matches a replay of each second" (steps: List<Step>, start: u8) {
-  sensors = sensors_of(steps)
+test "the light's lane matches a replay of each second" (
+  steps: List<Step>,
+  layout: Layout,
+  start: u8,
+) {
+  sensors = each(sensors_of(steps), layout.sensors())
   setting = Setting { timeout: 4, threshold: 2 }
   window = Span { from: start % 20, to: start % 20 + 30 }
   (lane, expected) = (light(Timeline(sensors), setting, window), plain_light(sensors, setting))
   for at in window.from..window.to {
     expect covers(lane.marks, at) == (expected.get(at) == :on)
     expect covers(lane.gaps, at) == ((expected.get(at) else :unknown) == :unknown)
+  }
+}
+
+test "the sensors' lanes show every gap, and all that happened" (layout: Layout, start: u8) {
+  sensors = layout.sensors()
+  (timeline, window) = (Timeline(sensors), Span { from: start % 20 - 2, to: start % 20 + 28 })
+  (lane, unlit) = (activity(timeline, window), brightness_gaps(timeline, window))
+  for at in window.from..window.to {
+    expect covers(lane.marks, at) == (plain_activity(sensors, at) == :active)
+    expect covers(lane.gaps, at) == (plain_activity(sensors, at) == :unknown)
+    expect covers(unlit, at) == (plain_lux(sensors, at) is none)
+    for door in sensors.filter(it => it.kind == :door) {
+      expect covers(openings(door, window).marks, at) == (plain_activity([door], at) == :active)
+      expect covers(openings(door, window).gaps, at) == plain_gap([door], at)
+    }
   }
 }

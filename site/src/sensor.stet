@@ -1,5 +1,6 @@
 // One sensor's log, and what it does and doesn't vouch for. Times are seconds since 1970.
 import json { Json }
+import ./evidence { ends_open, has_event_at, has_line_inside, is_event, value_at }
 
 pub const minute = 60
 pub const hour = 3600
@@ -55,6 +56,9 @@ pub spec fn vouches(sensor: Sensor, from: Int, to: Int, value: Int) -> Bool {
 // What the sensor read during a span that has no line inside it. In a gap, this is none.
 pub fn Sensor.value_over(self, from: Int, to: Int) -> Int? {
   claim if result is some(value) { vouches(self, from, to, value) }
+  claim if not has_line_inside(self, from, to) {
+    every at in from..to { result == value_at(self, at) }
+  }
 
   next = @readings.partition_point(reading => reading.at <= from)
   if next == 0 or next == @readings.size { return none }
@@ -126,8 +130,16 @@ pub fn add_span(edit spans: List<Span>, from: Int, to: Int) {
 // The seconds at which motion was reported or the door was opened. A door that reports that it's
 // still open hasn't been opened again.
 pub fn Sensor.triggers(self) -> List<Int> {
+  claim every at: Int { result.has(at) == has_event_at(self, at) }
+
   var triggers = List<Int>(), was_on = false
-  for reading in @readings {
+  for i, reading in @readings {
+    invariant was_on == ends_open(@readings[..i])
+    invariant every at in triggers { has_event_at(self, at) }
+    invariant every j in 0..i {
+      if is_event(self, j) { triggers.has(@readings[j].at) }
+    }
+
     is_on = (reading.value else continue) != 0
     if is_on and (@kind == :motion or (@kind == :door and not was_on)) { triggers.push(reading.at) }
     was_on = is_on
@@ -138,6 +150,11 @@ pub fn Sensor.triggers(self) -> List<Int> {
 
 // New lines replace the old ones of the same second, so a log that's pasted twice counts once.
 pub fn Sensor.with_readings(self, added: [Reading]) -> Sensor {
+  claim every line: Reading {
+    result.readings.has(line)
+      == (added.has(line) or (@readings.has(line) and every other in added { other.at != line.at }))
+  }
+
   seconds = Set.of(added.map(reading => reading.at))
   var readings = @readings.filter(reading => not seconds.has(reading.at))
   readings.extend(added)

@@ -1,6 +1,7 @@
 // What the logs say about one second, in the plainest terms. None of this is run. It's here so that
 // the code that works a span at a time can claim to agree with it at every second.
 import ./sensor { Reading, Sensor }
+import ./timeline { Activity }
 
 // A line holds until the very next one, if that comes soon enough. In a gap, this is none.
 pub spec fn value_at(sensor: Sensor, at: Int) -> Int? {
@@ -31,4 +32,52 @@ pub spec fn is_event(sensor: Sensor, line: Int) -> Bool {
 
 pub spec fn has_event_at(sensor: Sensor, at: Int) -> Bool {
   any i, line in sensor.readings { line.at == at and is_event(sensor, i) }
+}
+
+pub spec fn has_gap_at(sensors: [Sensor], at: Int) -> Bool {
+  any sensor in sensors { sensor.kind != :unused and value_at(sensor, at) is none }
+}
+
+pub spec fn is_triggered_at(sensors: [Sensor], at: Int) -> Bool {
+  any sensor in sensors { has_event_at(sensor, at) }
+}
+
+// One sensor is enough to show activity, but it takes all the motion sensors and doors to show
+// none.
+pub spec fn activity_at(sensors: [Sensor], at: Int) -> Activity {
+  is_moving = any sensor in sensors { sensor.kind == :motion and is_on(value_at(sensor, at)) }
+  is_watched = (any sensor in sensors { sensor.kind == :motion }) and every sensor in sensors {
+    if sensor.kind is :motion | :door { value_at(sensor, at) is not none }
+  }
+
+  if is_moving or is_triggered_at(sensors, at) { return :active }
+  if is_watched { :still } else { :unknown }
+}
+
+// The brightness is that of the darkest sensor. It's none if there isn't one, or any has a gap.
+pub spec fn is_lux_at(sensors: [Sensor], at: Int, lux: Int?) -> Bool {
+  if lux is some(darkest) {
+    (any sensor in sensors {
+      sensor.kind == :brightness and value_at(sensor, at) == darkest
+    })
+      and every sensor in sensors {
+        if sensor.kind == :brightness { value_at(sensor, at) is some(other) and darkest <= other }
+      }
+  } else {
+    (every sensor in sensors { sensor.kind != :brightness })
+      or any sensor in sensors { sensor.kind == :brightness and value_at(sensor, at) is none }
+  }
+}
+
+pub spec fn has_line_at(sensors: [Sensor], at: Int) -> Bool {
+  any sensor in sensors {
+    sensor.kind != :unused and any line in sensor.readings { line.at == at }
+  }
+}
+
+// The logs run from their first line to their last, whose own second counts if it has an event.
+pub spec fn logs_reach(sensors: [Sensor], at: Int) -> Bool {
+  is_triggered_at(sensors, at)
+    or ((any first: Int { first <= at and has_line_at(sensors, first) })
+      and (any last: Int { at < last and has_line_at(sensors, last) }))
 }

@@ -1,5 +1,11 @@
 // Merges a room's sensors into one history, which says so wherever it doesn't know.
+import ./evidence {
+  activity_at, has_gap_at, has_line_at, has_line_inside, is_lux_at, is_triggered_at, logs_reach,
+  value_at,
+}
 import ./sensor { Sensor, Span, add_span, day, vouches }
+
+part proofs/timeline
 
 pub type Activity = active | still | unknown
 
@@ -25,7 +31,35 @@ spec fn is_shown_quiet(sensor: Sensor, from: Int, to: Int) -> Bool {
   }
 }
 
+// Whether a stretch says just what the logs do, at each of its seconds.
+pub spec fn is_faithful(stretch: Stretch, sensors: [Sensor]) -> Bool {
+  opaque
+
+  every at in stretch.from..stretch.to {
+    stretch.activity == activity_at(sensors, at)
+      and stretch.has_gap == has_gap_at(sensors, at)
+      and is_lux_at(sensors, at, stretch.lux)
+  }
+}
+
+pub spec fn Timeline.start(self) -> Int { @stretches.first()?.from else 0 }
+pub spec fn Timeline.end(self) -> Int { @stretches.last()?.to else 0 }
+
+// Whether no sensor in use has a line strictly inside a span.
+spec fn is_between_lines(sensors: [Sensor], from: Int, to: Int) -> Bool {
+  every sensor in sensors {
+    sensor.kind == :unused or not has_line_inside(sensor, from, to)
+  }
+}
+
 pub fn Timeline.new(sensors: [Sensor]) -> Timeline {
+  // It has every second that the logs reach and no other, and says of each just what they do.
+  claim every at: Int {
+    (result.start() <= at < result.end()) == logs_reach(sensors, at)
+  }
+
+  claim every stretch in result.stretches { is_faithful(stretch, sensors) }
+
   // A gap in a log is never taken for an empty room.
   claim every stretch in result.stretches {
     if stretch.activity == :still { is_shown_still(sensors, stretch.from, stretch.to) }
@@ -43,9 +77,18 @@ pub fn Timeline.new(sensors: [Sensor]) -> Timeline {
   triggers = Set.of(sensors.flat_map(sensor => sensor.triggers()))
   changes = times_of_change(sensors, triggers)
   var stretches = List<Stretch>()
-  for to in changes {
+  prove every at: Int { triggers.has(at) == is_triggered_at(sensors, at) }
+  for i, to in changes {
+    invariant every stretch in stretches { is_faithful(stretch, sensors) }
+    invariant if stretches.size > 0 { stretches[0].from == changes[0] }
+    invariant if i > 0 { (stretches.last()?.to else changes[0]) == changes[i - 1] }
+    invariant if i == 0 { stretches.size == 0 }
+
     from = stretches.last()?.to else changes[0]
     if from < to {
+      prove from == changes[i - 1]
+      prove every at in changes { at <= from or to <= at }
+      proof nothing_happens_between(sensors, triggers, changes, from, to)
       stretches.push(stretch_of(sensors, from, to, triggers.has(from)))
     }
   }
@@ -67,6 +110,8 @@ fn logged_seconds_of(sensors: [Sensor]) -> Int {
 }
 
 fn times_of_lines(sensors: [Sensor]) -> List<Int> {
+  claim every at: Int { result.has(at) == has_line_at(sensors, at) }
+
   var times = List<Int>()
   for sensor in sensors {
     if sensor.kind == :unused { continue }
@@ -78,23 +123,53 @@ fn times_of_lines(sensors: [Sensor]) -> List<Int> {
 
 // A trigger lasts for a second, even if the sensor's next line has the same time.
 fn times_of_change(sensors: [Sensor], triggers: Set<Int>) -> List<Int> {
+  claim every i in 0..result.size {
+    every j in i..result.size { result[i] <= result[j] }
+  }
+
+  claim every at in result {
+    has_line_at(sensors, at) or any trigger in triggers { trigger + 1 == at }
+  }
+
+  claim every at: Int {
+    if has_line_at(sensors, at) { result.has(at) }
+  }
+
+  claim every trigger in triggers {
+    any at in result { at == trigger + 1 }
+  }
+
   var times = times_of_lines(sensors)
   for at in triggers { times.push(at + 1) }
   times.sorted()
 }
 
 fn stretch_of(sensors: [Sensor], from: Int, to: Int, is_triggered: Bool) -> Stretch {
+  claim if is_between_lines(sensors, from, to)
+      and (every at in from..to { is_triggered == is_triggered_at(sensors, at) }) {
+    is_faithful(result, sensors)
+  }
+
   activity = if is_triggered { Activity.active } else { activity_over(sensors, from, to) }
   has_gap = has_gap_over(sensors, from, to)
   Stretch { from, to, activity, lux: lux_over(sensors, from, to), has_gap }
 }
 
 fn has_gap_over(sensors: [Sensor], from: Int, to: Int) -> Bool {
+  claim if is_between_lines(sensors, from, to) {
+    every at in from..to { result == has_gap_at(sensors, at) }
+  }
+
   sensors.any(sensor => sensor.kind != :unused and sensor.value_over(from, to) is none)
 }
 
 fn activity_over(sensors: [Sensor], from: Int, to: Int) -> Activity {
   claim if result == :still { is_shown_still(sensors, from, to) }
+  claim if is_between_lines(sensors, from, to) {
+    every at in from..to {
+      is_triggered_at(sensors, at) or result == activity_at(sensors, at)
+    }
+  }
 
   is_watched = sensors.any(sensor => sensor.kind == :motion)
   if is_watched and sensors.all(sensor => is_quiet(sensor, from, to)) { return :still }
@@ -115,6 +190,16 @@ fn sees_motion(sensor: Sensor, from: Int, to: Int) -> Bool {
 
 // A room with several brightness sensors is as dark as the darkest of them.
 fn lux_over(sensors: [Sensor], from: Int, to: Int) -> Int? {
+  claim if is_between_lines(sensors, from, to) {
+    every at in from..to { is_lux_at(sensors, at, result) }
+  }
+
+  claim every sensor in sensors {
+    if sensor.kind == :brightness and result is not none {
+      any lux: Int { vouches(sensor, from, to, lux) }
+    }
+  }
+
   var darkest: Int? = none
   for sensor in sensors {
     if sensor.kind != :brightness { continue }

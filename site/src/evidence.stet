@@ -1,6 +1,6 @@
 // What the logs say about one second, in the plainest terms. None of this is run. It's here so that
 // the code that works a span at a time can claim to agree with it at every second.
-import ./sensor { Reading, Sensor }
+import ./sensor { Reading, Sensor, day }
 import ./timeline { Activity }
 
 // A line holds until the very next one, if that comes soon enough. In a gap, this is none.
@@ -80,4 +80,22 @@ pub spec fn logs_reach(sensors: [Sensor], at: Int) -> Bool {
   is_triggered_at(sensors, at)
     or ((any first: Int { first <= at and has_line_at(sensors, first) })
       and (any last: Int { at < last and has_line_at(sensors, last) }))
+}
+
+// A second is logged if it's between two lines, unless it's in a gap and they're over a day apart.
+pub spec fn is_logged_at(sensors: [Sensor], at: Int) -> Bool {
+  any earlier: Int {
+    has_line_at(sensors, earlier) and any later: Int {
+      has_line_at(sensors, later)
+        and earlier <= at < later
+        and (later - earlier <= day or not has_gap_at(sensors, at))
+    }
+  }
+}
+
+// Every line is earlier than this, since its time is a `Second`.
+pub const calendar_end = 253_370_764_800
+
+pub spec fn logged_before(sensors: [Sensor], end: Int) -> Int {
+  range_list(0, end).count(at => is_logged_at(sensors, at))
 }

@@ -1,7 +1,7 @@
 // Merges a room's sensors into one history, which says so wherever it doesn't know.
 import ./evidence {
-  activity_at, has_gap_at, has_line_at, has_line_inside, is_lux_at, is_triggered_at, logs_reach,
-  value_at,
+  activity_at, calendar_end, has_gap_at, has_line_at, has_line_inside, is_logged_at, is_lux_at,
+  is_triggered_at, logged_before, logs_reach, value_at,
 }
 import ./sensor { Sensor, Span, add_span, day, vouches }
 
@@ -15,6 +15,11 @@ pub data Stretch { from: Int, to: Int, activity: Activity, lux: Int?, has_gap: B
 pub type Timeline { pub readonly stretches: List<Stretch>, pub readonly logged_seconds: Int }
   claim every stretch in @stretches { stretch.from < stretch.to }
   claim every i in 1..@stretches.size { @stretches[i - 1].to == @stretches[i].from }
+  claim gapless_seconds(@stretches) <= @logged_seconds
+
+pub spec fn gapless_seconds(stretches: [Stretch]) -> Int {
+  stretches.sum(stretch => if stretch.has_gap { 0 } else { stretch.to - stretch.from })
+}
 
 // What it takes to call a room still: it has a motion sensor, each of those vouches that nothing
 // moved, and no door's log has a gap.
@@ -59,6 +64,7 @@ pub fn Timeline.new(sensors: [Sensor]) -> Timeline {
   }
 
   claim every stretch in result.stretches { is_faithful(stretch, sensors) }
+  claim result.logged_seconds == logged_before(sensors, calendar_end)
 
   // A gap in a log is never taken for an empty room.
   claim every stretch in result.stretches {
@@ -93,16 +99,26 @@ pub fn Timeline.new(sensors: [Sensor]) -> Timeline {
     }
   }
 
+  proof gapless_time_is_logged(stretches, sensors, calendar_end)
   Timeline { stretches, logged_seconds: logged_seconds_of(sensors) }
 }
 
 // From the first line to the last, less any gap of over a day in which no sensor has a line, such
 // as the one between two logs that were taken a month apart.
 fn logged_seconds_of(sensors: [Sensor]) -> Int {
+  claim result == logged_before(sensors, calendar_end)
+
   times = times_of_lines(sensors).sorted()
+  prove every at: Int { times.has(at) == has_line_at(sensors, at) }
+  proof logged_evenly(sensors, 0, times.first() else 0, false)
+  proof logged_evenly(sensors, times.last() else 0, calendar_end, false)
   var total = 0
   for i in 1..times.size {
+    invariant total == logged_before(sensors, times.get(i - 1) else 0)
+
     (from, to) = (times[i - 1], times[i])
+    prove every at in times { at <= from or to <= at }
+    proof logged_between_lines(sensors, from, to, to - from <= day or not has_gap_at(sensors, from))
     if to - from <= day or not has_gap_over(sensors, from, to) { total += to - from }
   }
 

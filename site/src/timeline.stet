@@ -232,6 +232,8 @@ pub fn Timeline.position_of(self, at: Int) -> Size? {
     i < @stretches.size and @stretches[i].from <= at < @stretches[i].to
   }
 
+  claim (result is none) == not (@start() <= at < @end())
+
   i = @stretches.partition_point(stretch => stretch.to <= at)
   if i < @stretches.size and @stretches[i].from <= at { i } else { none }
 }

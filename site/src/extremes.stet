@@ -1,7 +1,9 @@
 // The light at each second under the two extreme ways to fill the gaps. Where they agree, the gaps
 // don't matter. None of this is run: it's what the replay and the lit hours claim to equal.
+import ./evidence { activity_at, is_lux_at }
 import ./lamp { Light, Setting }
-import ./timeline { Stretch, Timeline }
+import ./sensor { Sensor }
+import ./timeline { Stretch, Timeline, is_faithful }
 
 part proofs/extremes
 

@@ -1,7 +1,9 @@
 // What a person said about a moment, and whether a setting does as they wished.
 import json { Json }
+import ./evidence { activity_at, is_lux_at, logs_reach }
+import ./extremes { lit_by_activity, out_after_stillness }
 import ./lamp { Light, Setting, light_at }
-import ./sensor { Second }
+import ./sensor { Second, Sensor }
 import ./timeline { Timeline }
 
 pub type Answer = on | off | skipped
@@ -27,6 +29,35 @@ pub fn Verdict.outcome(self, timeline: Timeline, setting: Setting) -> Outcome {
 pub spec fn breaks(timeline: Timeline, setting: Setting, verdict: Verdict) -> Bool {
   light = light_at(timeline, setting, verdict.at)
   (verdict.answer == :on and light == :off) or (verdict.answer == :off and light == :on)
+}
+
+// A light that came on for the cat is never let off: activity in the dark breaks a wish for none.
+pub proof fn activity_breaks_off(sensors: [Sensor], setting: Setting, at: Second, lux: Int?) {
+  require logs_reach(sensors, at)
+    and activity_at(sensors, at) == :active
+    and is_lux_at(sensors, at, lux)
+  require setting.threshold is none
+    or (lux is some(known) and setting.threshold is some(limit) and known < limit)
+  claim if Timeline(sensors) returns timeline {
+    breaks(timeline, setting, Verdict { at, answer: :off })
+  }
+
+  if Timeline(sensors) returns timeline { lit_by_activity(sensors, timeline, setting, at, lux) }
+}
+
+// Nor is one that went out on a reader: a whole timeout of stillness breaks a wish for light.
+pub proof fn stillness_breaks_on(sensors: [Sensor], setting: Setting, at: Second) {
+  require every second in at - setting.timeout..=at {
+    logs_reach(sensors, second) and activity_at(sensors, second) == :still
+  }
+
+  claim if Timeline(sensors) returns timeline {
+    breaks(timeline, setting, Verdict { at, answer: :on })
+  }
+
+  if Timeline(sensors) returns timeline {
+    out_after_stillness(sensors, timeline, setting, at - setting.timeout, at + 1)
+  }
 }
 
 // A moment has one answer at most. Passing none takes it back.

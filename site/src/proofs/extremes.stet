@@ -47,3 +47,54 @@ pub proof fn timers_through(timeline: Timeline, setting: Setting, i: Int, at: In
   prove stretch_over(timeline, at - 1) == timeline.stretches[i]
   if at - 1 > timeline.stretches[i].from { timers_through(timeline, setting, i, at - 1) }
 }
+
+proof fn stretch_follows_logs(sensors: [Sensor], timeline: Timeline, at: Int) {
+  require every stretch in timeline.stretches { is_faithful(stretch, sensors) }
+  require timeline.start() <= at < timeline.end()
+  claim stretch_over(timeline, at) is some(stretch)
+    and stretch.activity == activity_at(sensors, at)
+    and is_lux_at(sensors, at, stretch.lux)
+
+  prove every n in 1..=timeline.stretches.size {
+    if at < timeline.stretches[n - 1].to {
+      any stretch in timeline.stretches { stretch.from <= at < stretch.to }
+    }
+  }
+}
+
+pub proof fn lit_by_activity(
+  sensors: [Sensor],
+  timeline: Timeline,
+  setting: Setting,
+  at: Int,
+  lux: Int?,
+) {
+  require every stretch in timeline.stretches { is_faithful(stretch, sensors) }
+  require timeline.start() <= at < timeline.end()
+  require activity_at(sensors, at) == :active
+    and is_lux_at(sensors, at, lux)
+    and setting.is_surely_dark(lux)
+  claim light_between_extremes(timeline, setting, at) == :on
+
+  stretch_follows_logs(sensors, timeline, at)
+}
+
+pub proof fn out_after_stillness(
+  sensors: [Sensor],
+  timeline: Timeline,
+  setting: Setting,
+  from: Int,
+  to: Int,
+) {
+  require every stretch in timeline.stretches { is_faithful(stretch, sensors) }
+  require timeline.start() <= from <= to <= timeline.end()
+  require every at in from..to { activity_at(sensors, at) == :still }
+  decreases to - from
+  claim timer(timeline, setting, :empty, to) <= from + setting.timeout
+  claim timer(timeline, setting, :busy, to) <= from + setting.timeout
+
+  if from < to {
+    stretch_follows_logs(sensors, timeline, to - 1)
+    out_after_stillness(sensors, timeline, setting, from, to - 1)
+  }
+}

@@ -10,7 +10,7 @@ part proofs/extremes
 // Every gap held either a bright, empty room or a dark, busy one. So did the time before the logs.
 pub type Filling = empty | busy
 
-spec fn stretch_over(timeline: Timeline, at: Int) -> Stretch? {
+pub spec fn stretch_over(timeline: Timeline, at: Int) -> Stretch? {
   timeline.stretches.first_where(stretch => stretch.from <= at < stretch.to)
 }
 

@@ -2,7 +2,11 @@
 import ./advice { Choice, Grid }
 import ./lamp { Lamp, Setting, Timeout }
 import ./sensor { day, minute }
-import ./timeline { Stretch, Timeline }
+import ./timeline { Stretch, Timeline, gapless_seconds }
+import ./usable {
+  all_timers_through, are_lamps_at, boundary, counts_through, is_in_doubt, is_lamp_at, lit_before,
+  usable_before,
+}
 
 const usual_minutes = [1, 2, 3, 5, 7, 10, 15, 20, 30, 45]
 const usual_thresholds = [5, 10, 20, 40, 70, 120, 200]
@@ -32,10 +36,31 @@ fn settings_around(current: Setting) -> List<Setting> {
 
 // The lit seconds of each setting are out of the same `counted_seconds`, which are those of the
 // room's `logged_seconds` that can be used.
-pub data Costs { grid: Grid, counted_seconds: Int, logged_seconds: Int }
+pub type Costs {
+  pub readonly grid: Grid,
+  pub readonly counted_seconds: Int,
+  pub readonly logged_seconds: Int,
+}
+  claim every choice in @grid { 0 <= choice.lit_seconds <= @counted_seconds }
+  claim @counted_seconds <= @logged_seconds
+
+// Whether each of the counts is what a count of the timeline's seconds, one by one, comes to.
+pub spec fn Costs.are_counted_from(self, timeline: Timeline) -> Bool {
+  settings = @grid.map(choice => choice.setting)
+  @logged_seconds == timeline.logged_seconds
+    and @counted_seconds == usable_before(timeline, settings, timeline.end())
+    and every choice in @grid {
+      choice.lit_seconds == lit_before(timeline, settings, choice.setting, timeline.end())
+    }
+}
 
 // Without any brightness in the logs, no threshold can be replayed, so only timeouts are tried.
 pub fn measure(timeline: Timeline, current: Setting) -> Costs {
+  claim result.are_counted_from(timeline)
+
+  // No gap is ever counted, as an empty room or as anything else.
+  claim result.counted_seconds <= gapless_seconds(timeline.stretches)
+
   settings = settings_around(current)
   if timeline.has_brightness() { return measure_each(timeline, settings, current) }
   timeouts_only = settings.filter(setting => setting.threshold is none)
@@ -45,6 +70,10 @@ pub fn measure(timeline: Timeline, current: Setting) -> Costs {
 // A gap is left out of the count, and so is the time after it until every setting's timer is known
 // again. Counting that time as unlit would treat the gap as an empty room.
 fn measure_each(timeline: Timeline, settings: [Setting], current: Setting) -> Costs {
+  claim result.grid.map(choice => choice.setting) == settings
+  claim result.are_counted_from(timeline)
+  claim result.counted_seconds <= gapless_seconds(timeline.stretches)
+
   var grid = settings.map(setting => Choice {
     setting,
     lit_seconds: 0,
@@ -55,20 +84,56 @@ fn measure_each(timeline: Timeline, settings: [Setting], current: Setting) -> Co
 
   start = timeline.extent()?.from else 0
   var lamps = grid.map(choice => Lamp(choice.setting, start)), counted_seconds = 0
-  for stretch in timeline.stretches {
-    for i, choice in grid { lamps[i].advance(choice.setting, stretch) }
-    if stretch.has_gap or stretch.activity == :unknown { continue }
+  for n, stretch in timeline.stretches {
+    invariant are_lamps_at(lamps, timeline, settings, boundary(timeline, n))
+    invariant counted_seconds == usable_before(timeline, settings, boundary(timeline, n))
+    invariant counted_seconds <= gapless_seconds(timeline.stretches[..n])
+    invariant grid.size == settings.size and every i, choice in grid {
+      choice.setting == settings[i]
+        and choice.lit_seconds == lit_before(timeline, settings, settings[i], boundary(timeline, n))
+        and 0 <= choice.lit_seconds <= counted_seconds
+    }
+
+    prove boundary(timeline, n) == stretch.from
+    proof all_timers_through(timeline, settings, n)
+    for i, choice in grid {
+      invariant lamps.size == settings.size and every j, lamp in lamps {
+        is_lamp_at(lamp, timeline, settings[j], if j < i { stretch.to } else { stretch.from })
+      }
+
+      lamps[i].advance(choice.setting, stretch)
+    }
+
+    if stretch.has_gap or stretch.activity == :unknown {
+      proof counts_through(timeline, settings, lamps, n, stretch.to, stretch.to)
+      continue
+    }
+
     from = end_of_doubt(lamps, stretch)
+    proof counts_through(timeline, settings, lamps, n, from, stretch.to)
     counted_seconds += stretch.to - from
+    spec earlier = grid
     for i, lamp in lamps {
+      invariant grid.size == earlier.size and every j, choice in grid {
+        choice.setting == earlier[j].setting
+          and choice.changes == earlier[j].changes
+          and choice.lit_seconds
+            == earlier[j].lit_seconds
+              + (if j < i { max(min(lamps[j].surely_until, stretch.to) - from, 0) } else { 0 })
+      }
+
       grid[i].lit_seconds += lamp.surely_until.clamp(from, stretch.to) - from
     }
   }
 
+  prove grid.map(choice => choice.setting) == settings
   Costs { grid, counted_seconds, logged_seconds: timeline.logged_seconds }
 }
 
 fn end_of_doubt(lamps: [Lamp], stretch: Stretch) -> Int {
+  claim if stretch.from <= stretch.to { stretch.from <= result <= stretch.to }
+  claim every at in stretch.from..stretch.to { (at < result) == is_in_doubt(lamps, at) }
+
   var end = stretch.from
   for lamp in lamps {
     if lamp.surely_until < lamp.maybe_until { end = max(end, lamp.maybe_until) }
@@ -91,7 +156,7 @@ pub fn Costs.minutes_a_day(self, choice: Choice) -> Int? {
 // However long the light burned `unseen`, in the time that wasn't counted, a figure that's given is
 // within six hours a day of the truth, and a minute for rounding.
 pub proof fn hours_are_never_far_out(costs: Costs, choice: Choice, unseen: Int) {
-  require 0 <= choice.lit_seconds <= costs.counted_seconds
+  require costs.grid.has(choice)
   require 0 <= unseen <= costs.logged_seconds - costs.counted_seconds
   claim if costs.minutes_a_day(choice) is some(minutes) {
     (minutes - 361) * costs.logged_seconds

@@ -11,10 +11,45 @@ import ./usable {
 const usual_minutes = [1, 2, 3, 5, 7, 10, 15, 20, 30, 45]
 const usual_thresholds = [5, 10, 20, 40, 70, 120, 200]
 
+// The grid as README.md gives it. The numbers are written again on purpose, to check those above.
+pub spec fn is_in_grid(setting: Setting, current: Setting, timeline: Timeline) -> Bool {
+  is_listed_timeout(setting.timeout, current)
+    and if is_ever_measured(timeline) {
+      is_listed_threshold(setting.threshold, current)
+    } else {
+      setting.threshold is none
+    }
+}
+
+spec fn is_listed_timeout(seconds: Int, current: Setting) -> Bool {
+  seconds == current.timeout
+    or seconds is 60 | 120 | 180 | 300 | 420 | 600 | 900 | 1200 | 1800 | 2700
+}
+
+spec fn is_listed_threshold(lux: Int?, current: Setting) -> Bool {
+  lux == current.threshold or lux is none | some(5 | 10 | 20 | 40 | 70 | 120 | 200)
+}
+
+spec fn is_ever_measured(timeline: Timeline) -> Bool {
+  any stretch in timeline.stretches { stretch.lux is not none }
+}
+
+pub spec fn as_replayed(current: Setting, timeline: Timeline) -> Setting {
+  if is_ever_measured(timeline) { current } else { Setting { ..current, threshold: none } }
+}
+
 // Both axes include the setting in use, so the advice is never worse than changing nothing.
 fn timeouts(current: Setting) -> List<Timeout> {
+  claim every timeout: Timeout { result.has(timeout) == is_listed_timeout(timeout, current) }
+
   var all: List<Timeout> = [current.timeout]
-  for minutes in usual_minutes {
+  for i, minutes in usual_minutes {
+    invariant all.has(current.timeout)
+    invariant every timeout in all { is_listed_timeout(timeout, current) }
+    invariant every j in 0..i {
+      any timeout in all { timeout == usual_minutes[j] * 60 }
+    }
+
     if minutes * minute != current.timeout { all.push(minutes * minute) }
   }
 
@@ -22,13 +57,30 @@ fn timeouts(current: Setting) -> List<Timeout> {
 }
 
 fn thresholds(current: Setting) -> List<Int?> {
+  claim every lux: Int? { result.has(lux) == is_listed_threshold(lux, current) }
+
   var all: List<Int> = usual_thresholds.filter(lux => lux != current.threshold)
   if current.threshold is some(lux) { all.push(lux) }
-  all.sorted().map(lux => some(lux)) + [none]
+  all.sort()
+  prove every lux in all { is_listed_threshold(some(lux), current) }
+  prove all.has(5)
+    and all.has(10)
+    and all.has(20)
+    and all.has(40)
+    and all.has(70)
+    and all.has(120)
+    and all.has(200)
+  all.map(lux => some(lux)) + [none]
 }
 
 // Row by row, with a row for each threshold and a column for each timeout.
 fn settings_around(current: Setting) -> List<Setting> {
+  claim every setting: Setting {
+    result.has(setting)
+      == (is_listed_timeout(setting.timeout, current)
+        and is_listed_threshold(setting.threshold, current))
+  }
+
   thresholds(current).flat_map(threshold => {
     timeouts(current).map(timeout => Setting { timeout, threshold })
   })
@@ -56,6 +108,15 @@ pub spec fn Costs.are_counted_from(self, timeline: Timeline) -> Bool {
 
 // Without any brightness in the logs, no threshold can be replayed, so only timeouts are tried.
 pub fn measure(timeline: Timeline, current: Setting) -> Costs {
+  claim every setting: Setting {
+    (any choice in result.grid { choice.setting == setting })
+      == is_in_grid(setting, current, timeline)
+  }
+
+  claim every choice in result.grid {
+    (choice.changes == 0) == (choice.setting == as_replayed(current, timeline))
+  }
+
   claim result.are_counted_from(timeline)
 
   // No gap is ever counted, as an empty room or as anything else.
@@ -71,6 +132,7 @@ pub fn measure(timeline: Timeline, current: Setting) -> Costs {
 // again. Counting that time as unlit would treat the gap as an empty room.
 fn measure_each(timeline: Timeline, settings: [Setting], current: Setting) -> Costs {
   claim result.grid.map(choice => choice.setting) == settings
+  claim every choice in result.grid { (choice.changes == 0) == (choice.setting == current) }
   claim result.are_counted_from(timeline)
   claim result.counted_seconds <= gapless_seconds(timeline.stretches)
 
@@ -90,6 +152,7 @@ fn measure_each(timeline: Timeline, settings: [Setting], current: Setting) -> Co
     invariant counted_seconds <= gapless_seconds(timeline.stretches[..n])
     invariant grid.size == settings.size and every i, choice in grid {
       choice.setting == settings[i]
+        and (choice.changes == 0) == (choice.setting == current)
         and choice.lit_seconds == lit_before(timeline, settings, settings[i], boundary(timeline, n))
         and 0 <= choice.lit_seconds <= counted_seconds
     }
@@ -148,6 +211,11 @@ pub fn Costs.is_patchy(self) -> Bool { 4 * @counted_seconds < 3 * @logged_second
 // Turns lit seconds into minutes a day, to the nearest minute. It's none if too little was counted.
 pub fn Costs.minutes_a_day(self, choice: Choice) -> Int? {
   claim (result is none) == (@counted_seconds == 0 or 4 * @counted_seconds < 3 * @logged_seconds)
+  claim if result is some(minutes) and choice.lit_seconds >= 0 {
+    -@counted_seconds
+      <= 2 * (minutes * @counted_seconds - choice.lit_seconds * 24 * 60)
+      <= @counted_seconds
+  }
 
   if @counted_seconds == 0 or @is_patchy() { return none }
   (choice.lit_seconds * (day / minute) + @counted_seconds / 2) / @counted_seconds
@@ -169,6 +237,8 @@ pub proof fn hours_are_never_far_out(costs: Costs, choice: Choice, unseen: Int) 
 pub fn Costs.timeouts(self) -> List<Timeout> { timeouts(@current().setting) }
 
 pub fn Costs.current(self) -> Choice {
+  claim @grid.has(result) and result.changes == 0
+
   @grid.first_where(choice => choice.changes == 0) else panic("the grid has the setting in use")
 }
 

@@ -9,6 +9,20 @@ test "an unusual setting in use adds a row and a column" {
   expect settings_around(odd).count(setting => setting == odd) == 1
 }
 
+test "each setting comes once, row by row, with both axes in order" (current: Setting) {
+  lux = logged(:brightness, [(0, 5), (9, 5)])
+  costs = measure(Timeline([logged(:motion, [(0, 0), (9, 0)]), lux]), current)
+  places = costs.grid.map(
+    it => (it.setting.threshold is none, it.setting.threshold else 0, Int(it.setting.timeout))
+  )
+  for i in 1..places.size { expect places[i - 1] < places[i] }
+  for row in costs.grid.chunks(costs.timeouts().size) {
+    expect row.map(it => it.setting.timeout) == costs.timeouts()
+  }
+
+  expect costs.current().setting == current
+}
+
 test "a gap doesn't water down the hours a day" {
   // The first 45 minutes are in doubt, which leaves 12 hours with one minute of motion.
   lines = [(0, 0), (3000, 1), (3060, 0), (45_900, offline), (each(45_901, 57_600, 200_000), 0)]

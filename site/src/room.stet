@@ -1,12 +1,12 @@
 // Puts together all that the page knows about a room.
 import ./advice { Advice, advise }
-import ./grid { Costs, measure }
+import ./grid { Costs, as_replayed, is_in_grid, measure }
 import ./lamp { Setting }
 import ./moments { Question, find_questions }
 import ./queue { Queue }
 import ./sensor { Sensor, minute }
 import ./timeline { Timeline }
-import ./verdict { Answer, Verdict }
+import ./verdict { Answer, Verdict, breaks }
 
 // What a room is taken to be set to, until its owner says otherwise.
 pub const assumed_setting = Setting { timeout: 2 * minute, threshold: 40 }
@@ -21,6 +21,9 @@ pub data Study {
 }
 
 pub fn Study.new(sensors: [Sensor], current: Setting) -> Study {
+  claim result.timeline == Timeline(sensors)
+  claim result.costs == measure(result.timeline, current)
+
   timeline = Timeline(sensors)
   costs = measure(timeline, current)
   with_gaps = sensors.filter(it => it.kind != :unused and not it.gaps_in_room(sensors).is_empty())
@@ -46,9 +49,28 @@ pub type Room {
   }
 
 pub fn Room.new(name: Str, study: Frozen<Study>, verdicts: [Verdict]) -> Room {
+  claim result.name == name and result.study == study and result.verdicts == verdicts
+  claim result.advice == advise(study.timeline, study.costs.grid, verdicts)
+
   advice = advise(study.timeline, study.costs.grid, verdicts)
   queue = Queue(study.questions, verdicts, advice.lags(), is_patchy: study.costs.is_patchy())
   Room { name, study, verdicts, queue, advice }
+}
+
+// No setting that README.md lists does better than the advice, and nor does changing nothing.
+pub proof fn no_listed_setting_does_better(
+  timeline: Timeline,
+  current: Setting,
+  verdicts: [Verdict],
+  other: Setting,
+) {
+  require is_in_grid(other, current, timeline) or other == as_replayed(current, timeline)
+  claim if measure(timeline, current) returns costs {
+    if advise(timeline, costs.grid, verdicts) returns advice {
+      is_in_grid(advice.best.setting, current, timeline)
+        and advice.broken.size <= verdicts.count(verdict => breaks(timeline, other, verdict))
+    }
+  }
 }
 
 pub fn Room.is_patchy(self) -> Bool { @study.costs.is_patchy() }

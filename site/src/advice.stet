@@ -1,7 +1,9 @@
 // Chooses the setting to recommend, and explains the verdicts that it breaks.
 import ./lamp { Setting }
 import ./timeline { Timeline }
-import ./verdict { Outcome, Verdict, breaks }
+import ./verdict { Outcome, Verdict, breaks, keeps, leaves_unchecked }
+
+part proofs/advice
 
 // One cell of the grid. `changes` is how many of its two numbers differ from those in use.
 pub data Choice { setting: Setting, lit_seconds: Int, changes: Int = 2 }
@@ -16,6 +18,14 @@ pub data Advice {
   scores: List<Score>,
 }
 
+// The order that README.md gives for settings that break equally many verdicts.
+spec fn wins_tie(a: Choice, a_unchecked: Int, b: Choice, b_unchecked: Int) -> Bool {
+  if a_unchecked != b_unchecked { return a_unchecked < b_unchecked }
+  if (a.changes > 0) != (b.changes > 0) { return b.changes > 0 }
+  if a.lit_seconds != b.lit_seconds { return a.lit_seconds < b.lit_seconds }
+  a.changes < b.changes
+}
+
 pub fn advise(timeline: Timeline, grid: Grid, verdicts: [Verdict]) -> Advice {
   // The recommended setting breaks no more verdicts than any other in the grid.
   claim grid.has(result.best)
@@ -26,8 +36,22 @@ pub fn advise(timeline: Timeline, grid: Grid, verdicts: [Verdict]) -> Advice {
   // Every verdict that it breaks is listed, and no other.
   claim result.broken == verdicts.filter(verdict => breaks(timeline, result.best.setting, verdict))
 
-  // Every setting of the grid has a score, and no other.
+  // So is every verdict that a gap leaves in doubt.
+  claim result.unchecked
+    == verdicts.filter(verdict => leaves_unchecked(timeline, result.best.setting, verdict))
+
+  // Every setting of the grid has its true score, and no other has one.
   claim result.scores.map(score => score.choice) == grid
+  claim every score in result.scores {
+    score.broken == verdicts.count(verdict => breaks(timeline, score.choice.setting, verdict))
+      and score.unchecked
+        == verdicts.count(verdict => leaves_unchecked(timeline, score.choice.setting, verdict))
+  }
+
+  claim every score in result.scores {
+    score.broken > result.broken.size
+      or not wins_tie(score.choice, score.unchecked, result.best, result.unchecked.size)
+  }
 
   // Nobody is left in the dark, or lit against their wish, if some setting would have spared them.
   claim every other in grid {
@@ -46,26 +70,24 @@ pub proof fn skips_count_for_nothing(timeline: Timeline, grid: Grid, a: [Verdict
   claim advise(timeline, grid, a) == advise(timeline, grid, b)
 }
 
-proof fn skips_are_unbroken(timeline: Timeline, verdicts: [Verdict]) {
-  claim every setting: Setting {
-    verdicts.filter(it => it.answer != :skipped).filter(it => breaks(timeline, setting, it))
-      == verdicts.filter(it => breaks(timeline, setting, it))
-  }
-
-  claim every setting: Setting {
-    verdicts.filter(it => it.answer != :skipped).filter(it => breaks(timeline, setting, it)).size
-      == verdicts.count(it => breaks(timeline, setting, it))
-  }
-
-  if verdicts.size > 0 { skips_are_unbroken(timeline, verdicts[..verdicts.size - 1]) }
-}
-
 fn weigh(timeline: Timeline, grid: Grid, wishes: [Verdict]) -> Advice {
   claim grid.has(result.best)
   claim result.scores.map(score => score.choice) == grid
   claim result.broken == wishes.filter(it => breaks(timeline, result.best.setting, it))
   claim every other in grid {
     result.broken.size <= wishes.filter(it => breaks(timeline, other.setting, it)).size
+  }
+
+  claim result.unchecked == wishes.filter(it => leaves_unchecked(timeline, result.best.setting, it))
+  claim every score in result.scores {
+    score.broken == wishes.filter(it => breaks(timeline, score.choice.setting, it)).size
+      and score.unchecked
+        == wishes.filter(it => leaves_unchecked(timeline, score.choice.setting, it)).size
+  }
+
+  claim every score in result.scores {
+    score.broken > result.broken.size
+      or not wins_tie(score.choice, score.unchecked, result.best, result.unchecked.size)
   }
 
   scores = grid.map(choice => Score {
@@ -93,6 +115,9 @@ fn having(
   wishes: [Verdict],
 ) -> List<Verdict> {
   claim if outcome == :broken { result == wishes.filter(it => breaks(timeline, setting, it)) }
+  claim if outcome == :unchecked {
+    result == wishes.filter(it => leaves_unchecked(timeline, setting, it))
+  }
 
   wishes.filter(wish => wish.outcome(timeline, setting) == outcome)
 }
@@ -104,9 +129,19 @@ pub fn Advice.lags(self) -> List<Int> { @scores.map(score => score.broken - @bro
 // setting breaks either it or one that's kept. Otherwise keeping it would break various others.
 pub type Reason = impossible | clashes(Verdict) | outweighed
 
+spec fn Advice.is_clash(self, broken: Verdict, rival: Verdict, timeline: Timeline) -> Bool {
+  keeps(timeline, @best.setting, rival) and every score in @scores {
+    breaks(timeline, score.choice.setting, broken) or breaks(timeline, score.choice.setting, rival)
+  }
+}
+
 pub fn Advice.reason_for(self, broken: Verdict, timeline: Timeline, verdicts: [Verdict]) -> Reason {
   claim (result == :impossible)
     == (every score in @scores { breaks(timeline, score.choice.setting, broken) })
+  claim if result is :clashes(rival) { verdicts.has(rival) and @is_clash(broken, rival, timeline) }
+  claim if result == :outweighed {
+    every rival in verdicts { not @is_clash(broken, rival, timeline) }
+  }
 
   settings = @scores.map(score => score.choice.setting)
   hopes = settings.filter(setting => broken.outcome(timeline, setting) != :broken)

@@ -22,13 +22,26 @@ table outcome_of(answer: Answer, light: Light) -> Outcome {
 }
 
 pub fn Verdict.outcome(self, timeline: Timeline, setting: Setting) -> Outcome {
+  claim (result == :kept) == keeps(timeline, setting, self)
+  claim (result == :broken) == breaks(timeline, setting, self)
+  claim (result == :unchecked) == leaves_unchecked(timeline, setting, self)
+
   outcome_of(@answer, light_at(timeline, setting, @at))
 }
 
-// The claims use this, so that they don't rest on the table above.
+// The claims use these three, so that they don't rest on the table above.
 pub spec fn breaks(timeline: Timeline, setting: Setting, verdict: Verdict) -> Bool {
   light = light_at(timeline, setting, verdict.at)
   (verdict.answer == :on and light == :off) or (verdict.answer == :off and light == :on)
+}
+
+pub spec fn keeps(timeline: Timeline, setting: Setting, verdict: Verdict) -> Bool {
+  light = light_at(timeline, setting, verdict.at)
+  (verdict.answer == :on and light == :on) or (verdict.answer == :off and light == :off)
+}
+
+pub spec fn leaves_unchecked(timeline: Timeline, setting: Setting, verdict: Verdict) -> Bool {
+  verdict.answer != :skipped and light_at(timeline, setting, verdict.at) == :unknown
 }
 
 // A light that came on for the cat is never let off: activity in the dark breaks a wish for none.

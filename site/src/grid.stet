@@ -95,6 +95,7 @@ pub type Costs {
 }
   claim every choice in @grid { 0 <= choice.lit_seconds <= @counted_seconds }
   claim @counted_seconds <= @logged_seconds
+  claim any choice in @grid { choice.changes == 0 }
 
 // Whether each of the counts is what a count of the timeline's seconds, one by one, comes to.
 pub spec fn Costs.are_counted_from(self, timeline: Timeline) -> Bool {
@@ -131,6 +132,7 @@ pub fn measure(timeline: Timeline, current: Setting) -> Costs {
 // A gap is left out of the count, and so is the time after it until every setting's timer is known
 // again. Counting that time as unlit would treat the gap as an empty room.
 fn measure_each(timeline: Timeline, settings: [Setting], current: Setting) -> Costs {
+  proved require settings.has(current)
   claim result.grid.map(choice => choice.setting) == settings
   claim every choice in result.grid { (choice.changes == 0) == (choice.setting == current) }
   claim result.are_counted_from(timeline)
@@ -245,6 +247,9 @@ pub fn Costs.current(self) -> Choice {
 // How many more minutes a day a choice is lit than the setting in use. A saving is negative.
 pub fn Costs.extra_minutes(self, choice: Choice) -> Int? {
   claim (result is none) == (@minutes_a_day(choice) is none)
+  claim if result is some(extra) and @minutes_a_day(@current()) is some(now) {
+    @minutes_a_day(choice) == now + extra
+  }
 
   (try @minutes_a_day(choice)) - (try @minutes_a_day(@current()))
 }

@@ -1,32 +1,23 @@
 // The sentences of a room's result, which both the screen and the downloaded report use.
 import ./clock
-import ./room { Room }
+import ./room { Room, differ_only_in_skips, skips_change_no_count }
+import ./total { Total }
 import ./verdict { Verdict }
 import ./words
 
-// The extra lit time of some rooms together.
-pub fn cost(rooms: [Room]) -> Text {
-  var extra = 0
-  for room in rooms {
-    extra += (room.study.costs.extra_minutes(room.advice.best) else return "Unknown")
-  }
+pub fn cost(room: Room) -> Text { extra_time(room.extra_minutes()) }
 
+fn extra_time(minutes: Int?) -> Text {
+  extra = minutes else return "Unknown"
   if extra == 0 { return "None" }
   "{if extra > 0 { "+" } else { "−" }}{words.minutes(extra.abs())} a day"
 }
 
-// The extra lit time of the rooms that have verdicts, apart from the patchy ones.
-pub fn total(rooms: [Room]) -> Text {
-  counted = rooms.filter(room => room.verdict_count() > 0 and not room.is_patchy())
-  sum = if counted.is_empty() {
-    "Extra lit time: Unknown"
-  } else {
-    "Extra lit time over {counted.size.with_noun("room", "rooms")}: {cost(counted)}"
-  }
-
-  patchy = rooms.filter(room => room.is_patchy()).map(room => room.name)
-  if patchy.is_empty() { return sum }
-  "{sum}. That leaves out {words.listed(patchy)}, whose logs are too patchy."
+pub fn sum_up(it: Total) -> Text {
+  over = if it.room_count == 0 { "" } else { " over {it.room_count.with_noun("room", "rooms")}" }
+  sum = "Extra lit time{over}: {extra_time(it.extra_minutes)}"
+  if it.patchy_rooms.is_empty() { return sum }
+  "{sum}. That leaves out {words.listed(it.patchy_rooms)}, whose logs are too patchy."
 }
 
 pub data Warning { headline: Text, detail: Text }
@@ -57,14 +48,19 @@ pub fn basis(room: Room) -> Text {
 }
 
 pub fn tally(room: Room) -> Text {
-  kept = room.verdict_count() - room.advice.broken.size - room.advice.unchecked.size
-  "It keeps {kept} of your {words.verdicts(room.verdict_count())}, and no setting breaks fewer."
+  given = words.verdicts(room.verdict_count())
+  "It keeps {room.kept_count()} of your {given}, and no setting breaks fewer."
 }
 
 pub fn tally_as_set(room: Room) -> Text {
-  score = room.advice.scores.first_where(it => it.choice == room.study.costs.current())
-    else panic("every choice has a score")
-  "As it's set now, the light breaks {words.verdicts(score.broken)}."
+  "As it's set now, the light breaks {words.verdicts(room.broken_as_set())}."
+}
+
+pub proof fn skips_change_no_sentence(a: Room, b: Room) {
+  require differ_only_in_skips(a, b)
+  claim tally(a) == tally(b) and tally_as_set(a) == tally_as_set(b)
+
+  skips_change_no_count(a, b)
 }
 
 pub data Regret { key at: Int, wish: Text, why: Text }
@@ -115,7 +111,7 @@ fn lines_of(room: Room) -> List<Text> {
   [
     "{room.name}: {words.setting(room.advice.best.setting)}{caveat}",
     "Compared with: {words.setting(room.study.costs.current().setting)}",
-    "Extra lit time: {cost([room])}",
+    "Extra lit time: {cost(room)}",
     notice else basis(room),
     tally(room),
   ] + regrets(room).map(regret => "- {regret.wish}. {regret.why}")

@@ -9,15 +9,14 @@ import ./patchy_notice { PatchyNotice }
 import ./report
 import ./room { Room }
 import ./setting_form { CurrentSetting }
+import ./total { Total, has_total }
 import ./words
 
 pub view ResultsScreen() {
-  judged_count = home.rooms.count(room => room.verdict_count() > 0)
-
   <header class="row">
     <hgroup>
       <h1>"What to set"</h1>
-      if judged_count > 1 { <p class="total">{report.total(home.rooms)}</p> }
+      if has_total(home.rooms) { <p class="total">{report.sum_up(Total(home.rooms))}</p> }
     </hgroup>
     <button
       class="end"
@@ -68,7 +67,7 @@ view Recommendation(room: Room) {
     <dl class="figures">
       <div><dt>"Motion timeout"</dt><dd>{words.exact_length(best.setting.timeout)}</dd></div>
       <div><dt>"Comes on"</dt><dd>{words.darkness(best.setting.threshold)}</dd></div>
-      <div><dt>"Extra lit time"</dt><dd>{report.cost([room])}</dd></div>
+      <div><dt>"Extra lit time"</dt><dd>{report.cost(room)}</dd></div>
     </dl>
     <LitBar label="As set now" costs={costs} choice={costs.current()} longest={longest}/>
     <LitBar label="Recommended" costs={costs} choice={best} longest={longest} class="advised"/>

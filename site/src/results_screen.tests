@@ -84,3 +84,29 @@ test "the total adds up the rooms that have verdicts" {
   tab.click("Results")
   expect tab.texts(css(".total")) == ["Extra lit time over 2 rooms: +4 h a day"]
 }
+
+fn screen_and_report(tab: BrowserTab) -> (Text, Text?) {
+  tab.click("Results")
+  tab.click("Download the report")
+  (tab.screen(), tab.downloads().last()?.text())
+}
+
+test "skips change nothing in the results, their total or the report" {
+  set_time_limit(120s)
+  tab = open_den("{den_log.replace("den", "loft")}\n{den_log.replace("den", "shed")}")
+  press_each(tab, "y n y n n")
+  tab.click("Next room: Loft")
+  is_loft_judged = each(false, true)
+  if is_loft_judged { tab.press("y") }
+  without_skips = screen_and_report(tab)
+  tab.click("Questions")
+  for name in ["Loft", "Shed", "Den"] {
+    tab.click(css(".rooms button", text: name))
+    if name == "Den" { tab.click("Ask me more") }
+    tab.click("Skip")
+  }
+
+  expect screen_and_report(tab) == without_skips
+  expect tab.count(css(".total")) == (if is_loft_judged { 1 } else { 0 })
+  expect tab.count(css(".pips > span")) == (if is_loft_judged { 6 } else { 5 })
+}

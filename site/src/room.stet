@@ -1,12 +1,12 @@
 // Puts together all that the page knows about a room.
-import ./advice { Advice, advise }
+import ./advice { Advice, advise, skips_count_for_nothing }
 import ./grid { Costs, as_replayed, is_in_grid, measure }
 import ./lamp { Setting }
 import ./moments { Question, find_questions }
 import ./queue { Queue }
 import ./sensor { Sensor, minute }
 import ./timeline { Timeline }
-import ./verdict { Answer, Verdict, breaks }
+import ./verdict { Answer, Verdict, breaks, each_counts_once, keeps }
 
 // What a room is taken to be set to, until its owner says otherwise.
 pub const assumed_setting = Setting { timeout: 2 * minute, threshold: 40 }
@@ -48,9 +48,12 @@ pub type Room {
     4 * @study.costs.counted_seconds >= 3 * @study.costs.logged_seconds
   }
 
+  // Its advice is about its own verdicts, and is never left over from earlier ones.
+  claim advise(@study.timeline, @study.costs.grid, @verdicts) returns _
+  claim @advice == advise(@study.timeline, @study.costs.grid, @verdicts)
+
 pub fn Room.new(name: Str, study: Frozen<Study>, verdicts: [Verdict]) -> Room {
   claim result.name == name and result.study == study and result.verdicts == verdicts
-  claim result.advice == advise(study.timeline, study.costs.grid, verdicts)
 
   advice = advise(study.timeline, study.costs.grid, verdicts)
   queue = Queue(study.questions, verdicts, advice.lags(), is_patchy: study.costs.is_patchy())
@@ -75,10 +78,61 @@ pub proof fn no_listed_setting_does_better(
 
 pub fn Room.is_patchy(self) -> Bool { @study.costs.is_patchy() }
 
-pub fn Room.verdict_count(self) -> Int { @verdicts.count(verdict => verdict.answer != :skipped) }
+pub spec fn Room.is_judged(self) -> Bool {
+  any verdict in @verdicts { verdict.answer is :on | :off }
+}
+
+pub fn Room.verdict_count(self) -> Int {
+  claim result == @verdicts.count(verdict => verdict.answer is :on | :off)
+  claim (result > 0) == @is_judged()
+
+  @verdicts.count(verdict => verdict.answer != :skipped)
+}
+
+// How many verdicts the recommended setting surely keeps.
+pub fn Room.kept_count(self) -> Int {
+  claim result == @verdicts.count(verdict => keeps(@study.timeline, @advice.best.setting, verdict))
+
+  proof each_counts_once(@study.timeline, @advice.best.setting, @verdicts)
+  @verdict_count() - @advice.broken.size - @advice.unchecked.size
+}
+
+// How many verdicts the setting in use breaks.
+pub fn Room.broken_as_set(self) -> Int {
+  claim result
+    == @verdicts.count(verdict => breaks(@study.timeline, @study.costs.current().setting, verdict))
+
+  current = @study.costs.current()
+  @advice.scores.first_where(it => it.choice == current)?.broken
+    else panic("every choice has a score")
+}
+
+pub fn Room.extra_minutes(self) -> Int? { @study.costs.extra_minutes(@advice.best) }
 
 pub fn Room.leader_count(self) -> Int { @advice.lags().count(lag => lag == 0) }
 
 pub fn Room.answer_at(self, at: Int) -> Answer? {
   @verdicts.first_where(verdict => verdict.at == at)?.answer
+}
+
+pub spec fn differ_only_in_skips(a: Room, b: Room) -> Bool {
+  a.name == b.name
+    and a.study == b.study
+    and a.verdicts.filter(it => it.answer != :skipped)
+      == b.verdicts.filter(it => it.answer != :skipped)
+}
+
+// Skips change neither a room's advice, nor any count of its verdicts.
+pub proof fn skips_change_no_count(a: Room, b: Room) {
+  require differ_only_in_skips(a, b)
+  claim a.advice == b.advice and a.is_judged() == b.is_judged()
+  claim a.verdict_count() == b.verdict_count() and a.kept_count() == b.kept_count()
+  claim a.broken_as_set() == b.broken_as_set() and a.leader_count() == b.leader_count()
+
+  prove a.verdicts.count(it => it.answer != :skipped)
+    == a.verdicts.filter(it => it.answer != :skipped).size
+  prove b.verdicts.count(it => it.answer != :skipped)
+    == b.verdicts.filter(it => it.answer != :skipped).size
+
+  skips_count_for_nothing(a.study.timeline, a.study.costs.grid, a.verdicts, b.verdicts)
 }

@@ -44,6 +44,18 @@ pub spec fn leaves_unchecked(timeline: Timeline, setting: Setting, verdict: Verd
   verdict.answer != :skipped and light_at(timeline, setting, verdict.at) == :unknown
 }
 
+// Each yes or no is kept, broken or unchecked, and only one of those.
+pub proof fn each_counts_once(timeline: Timeline, setting: Setting, verdicts: [Verdict]) {
+  claim verdicts.count(it => it.answer is :on | :off)
+    == verdicts.count(it => keeps(timeline, setting, it))
+      + verdicts.filter(it => breaks(timeline, setting, it)).size
+      + verdicts.filter(it => leaves_unchecked(timeline, setting, it)).size
+
+  if verdicts.size > 0 {
+    each_counts_once(timeline, setting, verdicts[..verdicts.size - 1])
+  }
+}
+
 // A light that came on for the cat is never let off: activity in the dark breaks a wish for none.
 pub proof fn activity_breaks_off(sensors: [Sensor], setting: Setting, at: Second, lux: Int?) {
   require logs_reach(sensors, at)

@@ -1,5 +1,5 @@
 import ./fixtures { logged, offline }
-import ./verdict { Answer, set_answer }
+import ./verdict { Answer, merged, set_answer }
 
 // Motion ends at 1000, 2000 and 3000, and the sensor is offline from 4000 to 5000.
 fn room() -> Timeline {
@@ -67,4 +67,11 @@ test "a second answer replaces the first" {
   expect verdicts == [said(5, :off), said(9, :on)]
   set_answer(edit verdicts, 9, none)
   expect verdicts == [said(5, :off)]
+}
+
+test "of two rooms' answers for a moment, the staying room's wins unless it's a skip" {
+  moved = [said(1, :on), said(2, :on), said(3, :skipped), said(5, :skipped)]
+  staying = [said(1, :off), said(2, :skipped), said(3, :off), said(4, :skipped)]
+  expect merged(moved, staying)
+    == [said(1, :off), said(2, :on), said(3, :off), said(4, :skipped), said(5, :skipped)]
 }

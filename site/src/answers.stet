@@ -2,7 +2,7 @@
 import storage
 import extra/undo
 import ./nav
-import ./verdict { Answer, Verdict, set_answer }
+import ./verdict { Answer, Verdict, merged, set_answer }
 
 // A step has the room that it changed, so that Undo can show it.
 data Step { room: Text, verdicts: Map<Text, List<Verdict>> }
@@ -38,12 +38,10 @@ pub fn undo_last() {
   nav.choose_room(step.room)
 }
 
-// Where both rooms have answered for a moment, the room that stays keeps its answer.
 pub fn move_all(from: Str, to: Str) {
   @saved.change(rooms => {
-    var merged = rooms.swap_remove(from) else []
-    for verdict in rooms.get(to) else [] { set_answer(edit merged, verdict.at, verdict.answer) }
-    rooms[to] = merged
+    moved = rooms.swap_remove(from) else []
+    rooms[to] = merged(moved, rooms.get(to) else [])
   })
 
   @history.clear()

@@ -67,6 +67,19 @@ test "verdicts and the setting follow a room that's renamed, however its new nam
   expect tab.texts(css(".current")) == ["The light is set now to 5 min, below 40 lux. Change"]
 }
 
+test "when two rooms become one, a skip doesn't erase the other's verdict" {
+  set_time_limit(120s)
+  tab = open_den(den_log.replace("den", "loft"))
+  tab.press("y")
+  tab.click("Loft")
+  tab.press("s")
+  tab.click("Logs")
+  move_to(tab, "den motion", "Loft")
+  tab.click("Questions")
+  expect tab.texts(css(".standing"))
+    == ["Best so far: 10 min, below 40 lux. It breaks 0 of 1 verdict."]
+}
+
 test "a home with no motion sensor is told what's missing" {
   set_time_limit(120s)
   tab = judged_den()

@@ -87,7 +87,42 @@ pub proof fn stillness_breaks_on(sensors: [Sensor], setting: Setting, at: Second
 
 // A moment has one answer at most. Passing none takes it back.
 pub fn set_answer(edit verdicts: List<Verdict>, at: Second, answer: Answer?) {
+  claim every verdict: Verdict {
+    verdicts.has(verdict)
+      == (if verdict.at == at { verdict.answer == answer } else { (old verdicts).has(verdict) })
+  }
+
+  claim verdicts.count(verdict => verdict.at == at) <= 1
+
   verdicts.retain(verdict => verdict.at != at)
   if answer is some(given) { verdicts.push(Verdict { at, answer: given }) }
   verdicts.sort_by(verdict => verdict.at)
+}
+
+// The verdicts of two rooms that become one. Where both have answered for a moment, the room that
+// stays keeps its answer, unless that's a skip.
+pub fn merged(moved: [Verdict], staying: [Verdict]) -> List<Verdict> {
+  claim every verdict in result { moved.has(verdict) or staying.has(verdict) }
+
+  // A yes or a no is only ever lost to another, from the room that stays.
+  claim every verdict in moved { is_spared(verdict, result, staying) }
+  claim every verdict in staying { is_spared(verdict, result, staying) }
+
+  var all: List<Verdict> = moved
+  for i, verdict in staying {
+    invariant every it in all { moved.has(it) or staying.has(it) }
+    invariant every it in moved { is_spared(it, all, staying) }
+    invariant every it in staying[..i] { is_spared(it, all, staying) }
+
+    if verdict.answer == :skipped and all.any(it => it.at == verdict.at) { continue }
+    set_answer(edit all, verdict.at, verdict.answer)
+  }
+
+  all
+}
+
+spec fn is_spared(verdict: Verdict, all: [Verdict], staying: [Verdict]) -> Bool {
+  verdict.answer == :skipped or all.has(verdict) or any rival in staying {
+    rival.at == verdict.at and rival.answer != :skipped and all.has(rival)
+  }
 }

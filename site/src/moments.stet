@@ -1,4 +1,5 @@
 // Finds the moments of a room's logs that are worth asking about.
+import ./extremes { light_between_extremes }
 import ./grid { Costs }
 import ./lamp { Timeout, light_at }
 import ./sensor { Span, minute }
@@ -20,7 +21,21 @@ pub data Question { key at: Int, occasion: Occasion, is_lit: List<Bool> }
 // `timeouts_past` is how many of the grid's timeouts have run out since the last activity.
 data Candidate { at: Int, occasion: Occasion, timeouts_past: Int = 0 }
 
+// Whether a question is outside the gaps, and has each setting's light just as it surely was.
+spec fn is_fair(question: Question, timeline: Timeline, costs: Costs) -> Bool {
+  (any stretch in timeline.stretches {
+    stretch.from <= question.at < stretch.to and not stretch.has_gap
+  })
+    and question.is_lit.size == costs.grid.size
+    and every i, choice in costs.grid {
+      light_between_extremes(timeline, choice.setting, question.at)
+        == (if question.is_lit[i] { :on } else { :off })
+    }
+}
+
 pub fn find_questions(timeline: Timeline, costs: Costs) -> List<Question> {
+  claim every question in result { is_fair(question, timeline, costs) }
+
   end = timeline.extent()?.to else return []
   bursts = spans_where(timeline.stretches, stretch => stretch.activity == :active)
   timeouts = costs.timeouts()
@@ -59,6 +74,8 @@ fn candidates_after(burst: Span, pause_end: Int, timeouts: [Timeout]) -> List<Ca
 
 // Nobody is asked about a moment in a gap, or one where a gap leaves some setting's light in doubt.
 fn question_for(candidate: Candidate, timeline: Timeline, costs: Costs) -> Question? {
+  claim if result is some(question) { is_fair(question, timeline, costs) }
+
   at = candidate.at
   if (try timeline.stretch_at(at)).has_gap { return none }
   lights = costs.grid.map(choice => light_at(timeline, choice.setting, at))
@@ -67,6 +84,8 @@ fn question_for(candidate: Candidate, timeline: Timeline, costs: Costs) -> Quest
 }
 
 fn loneliest_stray(bursts: [Span], timeline: Timeline, costs: Costs) -> Question? {
+  claim if result is some(question) { is_fair(question, timeline, costs) }
+
   var loneliest: Question? = none, longest_quiet = quiet_around_stray
   for burst in bursts {
     at = burst.from

@@ -11,6 +11,15 @@ pub type Stage = nothing_to_ask | narrowing | stuck | unsure | settled
 
 pub data Queue { stage: Stage, waiting: List<Question> }
 
+spec fn has_leader_with(question: Question, lags: [Int], is_lit: Bool, most_lag: Int) -> Bool {
+  any i, lag in lags { lag <= most_lag and question.is_lit.get(i) == is_lit }
+}
+
+spec fn divides(question: Question, lags: [Int], most_lag: Int) -> Bool {
+  has_leader_with(question, lags, true, most_lag)
+    and has_leader_with(question, lags, false, most_lag)
+}
+
 // `lags` says how many more verdicts each setting breaks than the best. The leaders have 0.
 pub fn Queue.new(
   questions: [Question],
@@ -18,6 +27,15 @@ pub fn Queue.new(
   lags: [Int],
   is_patchy: Bool = false,
 ) -> Queue {
+  // A skip settles nothing: each question that divides the leaders needs a yes or a no.
+  claim if result.stage is :settled | :unsure {
+    every question in questions {
+      if divides(question, lags, 0) {
+        any verdict in verdicts { verdict.at == question.at and verdict.answer is :on | :off }
+      }
+    }
+  }
+
   answers = Map.of(verdicts, verdict => (Int(verdict.at), verdict.answer))
   waiting = questions.filter(it => not answers.has(it.at)).sorted_by(it => urgency(it, lags))
   stage: Stage = if questions.is_empty() {
@@ -62,12 +80,17 @@ fn urgency(question: Question, lags: [Int]) -> (Int, Bool, Int, Bool, Int) {
 
 // The size of the smaller side, among the settings that lag by no more than `most_lag`.
 fn dissent(question: Question, lags: [Int], most_lag: Int) -> Int {
+  claim (result > 0) == divides(question, lags, most_lag)
+
   (lit, unlit) = sides(question, lags, most_lag)
   min(lit, unlit)
 }
 
 // How many of those settings have the light on, and how many have it off.
 pub fn sides(question: Question, lags: [Int], most_lag: Int = 0) -> (Int, Int) {
+  claim (result.0 > 0) == has_leader_with(question, lags, true, most_lag)
+  claim (result.1 > 0) == has_leader_with(question, lags, false, most_lag)
+
   var lit = 0, unlit = 0
   for i, lag in lags {
     if lag > most_lag { continue }

@@ -57,3 +57,27 @@ test "a click or an arrow picks the nearest moment that's logged" {
   tab.click("Day after")
   expect tab.is_visible("Den · Wed Jan 6, 00:59")
 }
+
+// The gap is from 23:00 to 23:10, and nobody moves between 19:14 and the cat's visit at 22:00.
+test "the results and the report list every verdict that's broken or unchecked, and no skip" {
+  set_time_limit(120s)
+  tab = open_den("2027-01-05 23:00, den motion, unavailable\n2027-01-05 23:10, den motion, off")
+  tab.click("Replay")
+  for time_of_day in ["23:05", "21:30", "19:09"] { judge(tab, time_of_day, "Yes, on") }
+  for time_of_day in ["23:06", "22:00"] { judge(tab, time_of_day, "No, off") }
+  for time_of_day in ["23:07", "21:31"] { judge(tab, time_of_day, "Skip") }
+  tab.click("Results")
+  listed: List<Text> = [
+    "Light on, Tue Jan 5, 21:30. No setting satisfies this. The sensor had seen nobody for too long, so try moving it.",
+    "Light off, Tue Jan 5, 22:00. No setting satisfies this. The sensor saw activity in the dark. If that was a pet, try aiming it higher.",
+    "Light on, Tue Jan 5, 23:05. It can't be checked, because of a gap in the logs.",
+    "Light off, Tue Jan 5, 23:06. It can't be checked, because of a gap in the logs.",
+  ]
+
+  tally = "It keeps 1 of your 5 verdicts, and no setting breaks fewer."
+  expect tab.texts(css(".regrets li")) == listed
+  expect tab.is_visible(tally) and tab.is_visible("As it's set now, the light breaks 3 verdicts.")
+  tab.click("Download the report")
+  expect tab.downloads()[0].text().lines()[4..].map(line => "{line.trim()}")
+    == [tally] + listed.map(line => "- {line}")
+}

@@ -67,9 +67,20 @@ pub data Regret { key at: Int, wish: Text, why: Text }
 
 // Every verdict that the recommended setting breaks, and then those that can't be checked.
 pub fn regrets(room: Room) -> List<Regret> {
+  spec listed = room.advice.broken + room.advice.unchecked
+  claim result.size == listed.size and every i, verdict in listed { result[i].at == verdict.at }
+
   in_doubt = "It can't be checked, because of a gap in the logs."
-  room.advice.broken.map(it => Regret { at: it.at, wish: wish(it), why: why_broken(it, room) })
-    + room.advice.unchecked.map(it => Regret { at: it.at, wish: wish(it), why: in_doubt })
+  var all = List<Regret>()
+  for it in room.advice.broken {
+    all.push(Regret { at: it.at, wish: wish(it), why: why_broken(it, room) })
+  }
+
+  for it in room.advice.unchecked {
+    all.push(Regret { at: it.at, wish: wish(it), why: in_doubt })
+  }
+
+  all
 }
 
 pub fn wish(verdict: Verdict) -> Text {

@@ -53,6 +53,9 @@ fn timeouts(current: Setting) -> List<Timeout> {
     if minutes * minute != current.timeout { all.push(minutes * minute) }
   }
 
+  // Naming each one spares the prover a long search.
+  prove all.has(60) and all.has(120) and all.has(180) and all.has(300) and all.has(420)
+  prove all.has(600) and all.has(900) and all.has(1200) and all.has(1800) and all.has(2700)
   all.sorted()
 }
 
@@ -63,13 +66,8 @@ fn thresholds(current: Setting) -> List<Int?> {
   if current.threshold is some(lux) { all.push(lux) }
   all.sort()
   prove every lux in all { is_listed_threshold(some(lux), current) }
-  prove all.has(5)
-    and all.has(10)
-    and all.has(20)
-    and all.has(40)
-    and all.has(70)
-    and all.has(120)
-    and all.has(200)
+  prove all.has(5) and all.has(10) and all.has(20) and all.has(40)
+  prove all.has(70) and all.has(120) and all.has(200)
   all.map(lux => some(lux)) + [none]
 }
 
@@ -149,6 +147,7 @@ fn measure_each(timeline: Timeline, settings: [Setting], current: Setting) -> Co
   start = timeline.extent()?.from else 0
   var lamps = grid.map(choice => Lamp(choice.setting, start)), counted_seconds = 0
   for n, stretch in timeline.stretches {
+    // The lamps have the two extremes' timers, and the counts are right as far as this stretch.
     invariant are_lamps_at(lamps, timeline, settings, boundary(timeline, n))
     invariant counted_seconds == usable_before(timeline, settings, boundary(timeline, n))
     invariant counted_seconds <= gapless_seconds(timeline.stretches[..n])
@@ -159,7 +158,6 @@ fn measure_each(timeline: Timeline, settings: [Setting], current: Setting) -> Co
         and 0 <= choice.lit_seconds <= counted_seconds
     }
 
-    prove boundary(timeline, n) == stretch.from
     proof all_timers_through(timeline, settings, n)
     for i, choice in grid {
       invariant lamps.size == settings.size and every j, lamp in lamps {
@@ -177,21 +175,11 @@ fn measure_each(timeline: Timeline, settings: [Setting], current: Setting) -> Co
     from = end_of_doubt(lamps, stretch)
     proof counts_through(timeline, settings, lamps, n, from, stretch.to)
     counted_seconds += stretch.to - from
-    spec earlier = grid
     for i, lamp in lamps {
-      invariant grid.size == earlier.size and every j, choice in grid {
-        choice.setting == earlier[j].setting
-          and choice.changes == earlier[j].changes
-          and choice.lit_seconds
-            == earlier[j].lit_seconds
-              + (if j < i { max(min(lamps[j].surely_until, stretch.to) - from, 0) } else { 0 })
-      }
-
       grid[i].lit_seconds += lamp.surely_until.clamp(from, stretch.to) - from
     }
   }
 
-  prove grid.map(choice => choice.setting) == settings
   Costs { grid, counted_seconds, logged_seconds: timeline.logged_seconds }
 }
 

@@ -135,7 +135,6 @@ fn start_of_replay(stretches: [Stretch], setting: Setting, last: Size) -> Size {
   var stillness = 0
   for i in reverse 0..last {
     invariant stays_still(stretches, i, last, stretches[i].from + stillness)
-    invariant every j in i..=last { stretches[i].from <= stretches[j].from }
 
     stretch = stretches[i]
     stillness = if stretch.activity == :still { stillness + stretch.to - stretch.from } else { 0 }

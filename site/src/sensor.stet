@@ -135,10 +135,6 @@ pub fn Sensor.triggers(self) -> List<Int> {
   var triggers = List<Int>(), was_on = false
   for i, reading in @readings {
     invariant was_on == ends_open(@readings[..i])
-    invariant every at in triggers { has_event_at(self, at) }
-    invariant every j in 0..i {
-      if is_event(self, j) { triggers.has(@readings[j].at) }
-    }
 
     is_on = (reading.value else continue) != 0
     if is_on and (@kind == :motion or (@kind == :door and not was_on)) { triggers.push(reading.at) }

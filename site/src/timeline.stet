@@ -117,7 +117,6 @@ fn logged_seconds_of(sensors: [Sensor]) -> Int {
     invariant total == logged_before(sensors, times.get(i - 1) else 0)
 
     (from, to) = (times[i - 1], times[i])
-    prove every at in times { at <= from or to <= at }
     proof logged_between_lines(sensors, from, to, to - from <= day or not has_gap_at(sensors, from))
     if to - from <= day or not has_gap_over(sensors, from, to) { total += to - from }
   }

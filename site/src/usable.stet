@@ -1,8 +1,7 @@
 // Which seconds the lit hours are measured over. None of this is run: it's what `measure` claims
 // to have counted.
 import ./extremes {
-  busy_lasts_longer, light_between_extremes, stretch_over, stretches_are_in_order, timer,
-  timer_within, timers_through,
+  busy_lasts_longer, light_between_extremes, stretch_over, timer, timer_within, timers_through,
 }
 import ./lamp { Lamp, Setting, light_at }
 import ./timeline { Stretch, Timeline }
@@ -43,6 +42,5 @@ pub proof fn doubt_is_never_counted(
   require settings.has(setting) and is_usable(timeline, settings, at)
   claim light_at(timeline, setting, at) != :unknown
 
-  stretches_are_in_order(timeline)
   busy_lasts_longer(timeline, setting, at + 1)
 }

@@ -109,11 +109,7 @@ pub fn merged(moved: [Verdict], staying: [Verdict]) -> List<Verdict> {
   claim every verdict in staying { is_spared(verdict, result, staying) }
 
   var all: List<Verdict> = moved
-  for i, verdict in staying {
-    invariant every it in all { moved.has(it) or staying.has(it) }
-    invariant every it in moved { is_spared(it, all, staying) }
-    invariant every it in staying[..i] { is_spared(it, all, staying) }
-
+  for verdict in staying {
     if verdict.answer == :skipped and all.any(it => it.at == verdict.at) { continue }
     set_answer(edit all, verdict.at, verdict.answer)
   }

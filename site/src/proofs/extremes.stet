@@ -43,8 +43,8 @@ pub proof fn timers_through(timeline: Timeline, setting: Setting, i: Int, at: In
   claim timer(timeline, setting, :busy, at)
     == timer_within(timeline, setting, :busy, timeline.stretches[i], at)
 
-  stretches_are_in_order(timeline)
   prove stretch_over(timeline, at - 1) == timeline.stretches[i]
+
   if at - 1 > timeline.stretches[i].from { timers_through(timeline, setting, i, at - 1) }
 }
 

@@ -37,13 +37,6 @@ proof fn logged_evenly(sensors: [Sensor], from: Int, to: Int, is_logged: Bool) {
   if from < to { logged_evenly(sensors, from, to - 1, is_logged) }
 }
 
-proof fn logged_time_grows(sensors: [Sensor], from: Int, to: Int) {
-  require 0 <= from <= to
-  claim logged_before(sensors, from) <= logged_before(sensors, to)
-
-  range_list_join(0, from, to)
-}
-
 // The time between two neighboring lines is either all logged, or all left out.
 proof fn logged_between_lines(sensors: [Sensor], from: Int, to: Int, is_logged: Bool) {
   require from <= to and has_line_at(sensors, from) and has_line_at(sensors, to)
@@ -78,8 +71,6 @@ proof fn gapless_time_is_logged(stretches: [Stretch], sensors: [Sensor], end: In
 
   if stretches.last() is some(last) {
     gapless_time_is_logged(stretches[..stretches.size - 1], sensors, last.from)
-    logged_time_grows(sensors, last.from, last.to)
-    logged_time_grows(sensors, last.to, end)
     if not last.has_gap {
       prove every at in last.from..last.to { is_logged_at(sensors, at) } by {
         gapless_second_is_logged(sensors, at)

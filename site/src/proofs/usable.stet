@@ -31,7 +31,6 @@ proof fn lamp_tells_second(timeline: Timeline, setting: Setting, lamp: Lamp, n: 
     == not (lamp.surely_until < lamp.maybe_until and at < lamp.maybe_until)
   claim (light_between_extremes(timeline, setting, at) == :on) == (at < lamp.surely_until)
 
-  stretches_are_in_order(timeline)
   timers_through(timeline, setting, n, at + 1)
   timers_through(timeline, setting, n, timeline.stretches[n].to)
   busy_lasts_longer(timeline, setting, timeline.stretches[n].from)
@@ -70,19 +69,6 @@ pub proof fn counts_through(
   if end > start {
     counts_through(timeline, settings, lamps, n, from, end - 1)
     second_counts(timeline, settings, lamps, n, from, end - 1)
-    counts_step(timeline, settings, end - 1)
-  }
-}
-
-proof fn counts_step(timeline: Timeline, settings: [Setting], at: Int) {
-  require timeline.start() <= at
-
-  spec step = if is_usable(timeline, settings, at) { 1 } else { 0 }
-  claim usable_before(timeline, settings, at + 1) == usable_before(timeline, settings, at) + step
-  claim every setting in settings {
-    lit_before(timeline, settings, setting, at + 1)
-      == lit_before(timeline, settings, setting, at)
-        + (if light_between_extremes(timeline, setting, at) == :on { step } else { 0 })
   }
 }
 
@@ -104,8 +90,6 @@ proof fn second_counts(
     (light_between_extremes(timeline, setting, at) == :on) == (at < lamps[i].surely_until)
   }
 
-  stretches_are_in_order(timeline)
-  prove stretch_over(timeline, at) == timeline.stretches[n]
   prove every i, lamp in lamps {
     is_timer_known(timeline, settings[i], at)
         == not (lamp.surely_until < lamp.maybe_until and at < lamp.maybe_until)

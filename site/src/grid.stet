@@ -38,6 +38,10 @@ pub spec fn as_replayed(current: Setting, timeline: Timeline) -> Setting {
   if is_ever_measured(timeline) { current } else { Setting { ..current, threshold: none } }
 }
 
+spec fn differences(a: Setting, b: Setting) -> Int {
+  Int(a.timeout != b.timeout) + Int(a.threshold != b.threshold)
+}
+
 // Both axes include the setting in use, so the advice is never worse than changing nothing.
 fn timeouts(current: Setting) -> List<Timeout> {
   claim every timeout: Timeout { result.has(timeout) == is_listed_timeout(timeout, current) }
@@ -114,6 +118,7 @@ pub fn measure(timeline: Timeline, current: Setting) -> Costs {
 
   claim every choice in result.grid {
     (choice.changes == 0) == (choice.setting == as_replayed(current, timeline))
+      and choice.changes == differences(choice.setting, as_replayed(current, timeline))
   }
 
   claim result.are_counted_from(timeline)
@@ -132,7 +137,7 @@ pub fn measure(timeline: Timeline, current: Setting) -> Costs {
 fn measure_each(timeline: Timeline, settings: [Setting], current: Setting) -> Costs {
   proved require settings.has(current)
   claim result.grid.map(choice => choice.setting) == settings
-  claim every choice in result.grid { (choice.changes == 0) == (choice.setting == current) }
+  claim every choice in result.grid { choice.changes == differences(choice.setting, current) }
   claim result.are_counted_from(timeline)
   claim result.counted_seconds <= gapless_seconds(timeline.stretches)
 
@@ -153,7 +158,7 @@ fn measure_each(timeline: Timeline, settings: [Setting], current: Setting) -> Co
     invariant counted_seconds <= gapless_seconds(timeline.stretches[..n])
     invariant grid.size == settings.size and every i, choice in grid {
       choice.setting == settings[i]
-        and (choice.changes == 0) == (choice.setting == current)
+        and choice.changes == differences(choice.setting, current)
         and choice.lit_seconds == lit_before(timeline, settings, settings[i], boundary(timeline, n))
         and 0 <= choice.lit_seconds <= counted_seconds
     }

@@ -27,6 +27,10 @@ test "a door triggers when it opens, and not while it stays open" {
   expect logged(:brightness, lines).triggers().is_empty()
 }
 
+test "a door that's first seen open, or is open after a gap that it was shut before, opens then" {
+  expect logged(:door, [(5, 1), (10, 0), (15, offline), (90, 1)]).triggers() == [5, 90]
+}
+
 test "adding the same lines again changes nothing" (readings: List<Reading>) {
   once = logged(:motion, [(5, 1)]).with_readings(readings)
   expect once.with_readings(readings) == once

@@ -6,8 +6,16 @@ disagree most, and recommends a setting for each room. It has no server, and kee
 your browser. It's written in Stet, whose pages are experimental.
 
     stet run --watch    # serves it at http://127.0.0.1:8080
+    stet prove          # proves the rules below
     stet test           # needs Node 22.15 or later, and Chromium
     stet release        # writes the site to site/dist
+
+## An open question
+
+Should a door count as opened at a line that says "open" just after a gap, or at its very first
+line? It does today, unless it was last known to be open, since that's when a controller would hear
+of it. But the door may really have been opened earlier, so a verdict in the timeout that follows
+could be called kept or broken on a guess. The proofs below take this reading of a line as given.
 
 ## Using it
 
@@ -38,14 +46,18 @@ Times are ISO 8601, or Unix seconds or milliseconds. One with no offset is in th
 
 - The light comes on at motion, or when a door opens, if the room is below the threshold. Further
   activity keeps it on at any brightness, and it goes off one timeout after the last.
-- The grid has ten timeouts from 1 to 45 minutes, seven thresholds from 5 to 200 lux and "any
-  brightness". The setting in use adds its own row and column. With no brightness log, only the
-  timeouts are tried.
+- A line holds until the sensor's next. Motion that's reported counts for at least its own second,
+  and so does a door's opening. A room with several brightness sensors is as dark as the darkest.
+- The grid has timeouts of 1, 2, 3, 5, 7, 10, 15, 20, 30 and 45 minutes, and thresholds of 5, 10,
+  20, 40, 70, 120 and 200 lux and "any brightness". The setting in use adds its own row and column.
+  If the room's brightness is never known, only the timeouts are tried, at any brightness.
 - A gap is the time before a sensor's first line, after its last, after a value that's unavailable
   or unreadable, or in a silence of over 2 hours (24 for a door), unless you choose another limit.
   Logs counts a sensor's gaps from its room's first line to the last, and gaps that touch are one.
   A sensor that isn't used is no part of its room.
 - A verdict that a gap leaves in doubt is neither kept nor broken, and is listed as unchecked.
+- A skip is no verdict, and only takes its question out of the queue. When two rooms become one and
+  both have answered for a moment, the room that stays keeps its answer, unless that's a skip.
 - A tie goes to the setting with the fewest unchecked verdicts, then to the one in use, then to the
   one that burns least, and then to the one that changes least.
 - Lit time is per 24 hours of logs, leaving out each gap and the doubt that follows it.
@@ -59,41 +71,67 @@ Times are ISO 8601, or Unix seconds or milliseconds. One with no offset is in th
 
 ## Its rules
 
-**Proved,** for all logs and verdicts:
+**Proved,** from a room's sensors and verdicts up to the numbers and lists that the screens are
+given. A proof says nothing about a call that panics, as on an overflow.
 
-- The recommended setting breaks no more verdicts than any other in the grid, and the list of those
-  that it breaks has all of them and no others (`advise`). A single wish is called impossible just
-  when every setting in the grid breaks it (`Advice.reason_for`).
-- Skipped moments count for nothing: they change neither the recommendation, its lists nor any
-  setting's score (`skips_count_for_nothing`).
+- The recommended setting breaks no more verdicts than any other in the grid, and ties go as above
+  (`advise`). The grid has just the settings above, with the one in use (`measure`), so none of
+  those does better (`no_listed_setting_does_better`).
+- The lists of broken and of unchecked verdicts have all of them and no others (`advise`,
+  `regrets`). A single wish is called impossible just when every setting in the grid breaks it.
+  Otherwise it's said to clash just when some kept wish can't be had with it (`Advice.reason_for`).
+- The counts of verdicts given, kept, broken by each setting and broken as it's set now are right
+  (`Room`). The total adds up just the rooms that have a yes or a no and aren't patchy (`Total`).
+- Skipped moments count for nothing. They change neither the recommendation, its lists, any
+  setting's score, those counts nor the total (`skips_count_for_nothing`, `skips_change_no_count`,
+  `skips_change_no_total`). A room isn't settled while a question that divides its leading settings
+  lacks a yes or a no (`Queue.new`), and no skip erases a verdict when rooms become one (`merged`).
+- The replay is given every second of the logs, with just the activity, brightness and gaps that
+  the lines give it (`Timeline.new`, against evidence.stet).
 - A gap is never treated as an empty room. A room is only called still while every one of its
   motion sensors vouches for that and no door has a gap (`Timeline.new`). When a verdict is judged,
   the light is only called on or off if it would have been so whatever happened in the gaps
-  (`light_at`, against the second-by-second definition in truth.stet).
-- A patchy room is never settled (`Room`) and gets no hours a day, while any other room gets them if
-  some of its time can be used (`Costs.minutes_a_day`). However the light burned in the logged time
-  that's left out, a setting's hours are out by at most 6 h 1 min a day (`hours_are_never_far_out`).
-  These rest on the counts of logged, usable and lit time, which are only tested.
+  (`light_at` and `gaps_never_decide`, against truth.stet). No question is about a moment in a gap,
+  or one where some setting's light is in doubt (`find_questions`).
+- Nor is a gap an excuse. Within the logs, the light is only called unknown where it would be on if
+  the gaps had been dark and busy, and off if they'd been bright and empty (`light_at`, against
+  extremes.stet). So activity in the dark always breaks a "no", and a whole timeout of stillness
+  always breaks a "yes" (`activity_breaks_off`, `stillness_breaks_on`).
+- Logged, usable and lit time are what a count of each second comes to. Usable time has no gap, and
+  no second at which a setting's light is in doubt (`measure`, against usable.stet).
+- A patchy room is never settled (`Room`) and gets no hours a day, while any other room gets them,
+  to the nearest minute, if some of its time can be used (`Costs.minutes_a_day`). However the light
+  burned in the logged time that's left out, a setting's hours are out by at most 6 h 1 min a day
+  (`hours_are_never_far_out`).
+- Lines that are added to a sensor only replace those of the same second (`Sensor.with_readings`).
 - The notice's button changes nothing of a sensor but its limit, and only raises that to 24 h, if
   the sensor is in use (`Sensor.allow_silent_day`). That it keeps to its own room is only tested.
 
 **Only tested:**
 
-- That the replay says "unknown" no more than it must, the lit hours, and the light's lane in the
-  chart. These are compared with a slow replay of each second, on generated logs.
-- Logged time and each sensor's gaps, which are compared with a count of each hour.
-- That the motion, door openings and lux which the replay is given are those in the logs.
-- Reading the logs, laying out the grid, choosing and ordering the questions, breaking ties, and
-  finding two wishes that clash. Questions come from a few recent moments of each sort, and not
-  from every second.
-- Saving, and all that the screens and the report show, including that they show the proved list.
-  The Home Assistant format was tried on made-up files, and not on a real export.
+- Reading the logs' text into sensors, and the order of a sensor's lines within one second. The Home
+  Assistant format was tried on made-up files, and not on a real export.
+- That each room is given its own sensors, verdicts and setting in use, and all saving and Undo.
+- Which moments are asked about and in what order, which settings count as leading, and that a room
+  ever does get settled. Questions come from a few recent moments of each sort, and not from every
+  second.
+- The chart's lanes, which are compared with a slow replay of each second. Its generated logs have
+  doors, several sensors of a kind that report at their own times, and several lines in a second.
+  The same replay checks the timeline, the light and the lit hours, apart from their proofs.
+- Each sensor's gaps under Logs, which are compared with a count of each hour.
+- The order of the grid's rows and columns, all the wording, and that the screens and the report
+  show the proved numbers and lists.
+
+**Checked as it runs:** that a saved sensor's lines are in order, and that times and timeouts are in
+range, when they're read back. So is any index or sum that isn't proved safe.
 
 ## The code
 
 In site/src, the rules have no vars or views: `log_line`, `log`, `sensor`, `timeline`, `lamp`,
-`truth`, `verdict`, `grid`, `advice`, `moments`, `queue`, `room` and `traces`. The state is in
-`home`, `answers` and `nav`. The rest is wording, the sample and the views.
+`verdict`, `grid`, `advice`, `moments`, `queue`, `room`, `total` and `traces`. They're proved against
+`evidence`, `truth`, `extremes` and `usable`, which go second by second and never run, and the
+longer lemmas are in site/src/proofs. The state is in `home`, `answers` and `nav`. The rest is
+wording, the sample and the views.
 
 It uses Stet's look, icons, tabs, dialog, toasts, tooltips, shortcuts, uploads, data_table and undo.
 It leaves three parts that might have fit. The grid of bulbs isn't a data_table, since it's a

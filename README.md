@@ -128,9 +128,9 @@ range, when they're read back. So is any index or sum that isn't proved safe.
 ## The code
 
 In site/src, the rules have no vars or views: `log_line`, `log`, `sensor`, `timeline`, `lamp`,
-`verdict`, `grid`, `advice`, `moments`, `queue`, `room`, `total` and `traces`. They're proved against
-`evidence`, `truth`, `extremes` and `usable`, which go second by second and never run, and the
-longer lemmas are in site/src/proofs. The state is in `home`, `answers` and `nav`. The rest is
+`verdict`, `grid`, `advice`, `moments`, `queue`, `room`, `total` and `traces`. They're proved
+against `evidence`, `truth`, `extremes` and `usable`, which go second by second and never run, and
+the longer lemmas are in site/src/proofs. The state is in `home`, `answers` and `nav`. The rest is
 wording, the sample and the views.
 
 It uses Stet's look, icons, tabs, dialog, toasts, tooltips, shortcuts, uploads, data_table and undo.

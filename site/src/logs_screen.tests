@@ -50,6 +50,15 @@ test "allowing a shorter silence opens gaps" {
   expect tab.is_visible("Nothing to ask yet")
 }
 
+test "a motion sensor that was taken for a door doesn't keep a door's day of silence" {
+  set_time_limit(120s)
+  tab = open_logs("2027-01-05 01:00, pir by door, off\n2027-01-05 23:00, pir by door, off")
+  tab.click("Logs")
+  expect tab.value("Kind of pir by door") == "door" and tab.texts(css(".gaps")) == ["None"]
+  tab.type("Kind of pir by door", "Motion")
+  expect tab.texts(css(".gaps")) == ["22 h in 1 gap"]
+}
+
 test "verdicts and the setting follow a room that's renamed, however its new name is typed" {
   set_time_limit(120s)
   tab = judged_den()

@@ -42,7 +42,7 @@ pub fn add_logs(added: [Sensor]) {
   }
 }
 
-pub fn set_kind(name: Str, kind: Kind) { @saved_sensors.change(name, it => it.kind = kind) }
+pub fn set_kind(name: Str, kind: Kind) { @saved_sensors.change(name, it => it.set_kind(kind)) }
 
 pub fn set_patience(name: Str, seconds: Int) {
   @saved_sensors.change(name, it => it.patience = seconds)

@@ -22,7 +22,7 @@ pub data Reading { at: Second, value: Int? }
 pub type Sensor {
   pub readonly name: Text,
   pub room: Text,
-  pub kind: Kind,
+  pub readonly kind: Kind,
   // The longest silence, in seconds, that still means that nothing changed.
   pub patience: Int,
   pub readonly readings: List<Reading> = [],
@@ -41,6 +41,16 @@ fn usual_patience(kind: Kind) -> Int {
 
 pub fn Sensor.new(name: Str, room: Str, kind: Kind) -> Sensor {
   Sensor { name, room, kind, patience: usual_patience(kind) }
+}
+
+pub fn Sensor.set_kind(edit self, kind: Kind) {
+  claim identical(self, Sensor { ..old self, kind, patience: @patience })
+
+  // Only a door gets a day of silence unasked. No other limit changes, and none is ever raised.
+  spec had_usual_limit = old @kind == :door and old @patience == 24 * hour
+  claim @patience == (if had_usual_limit and kind != :door { 2 * hour } else { old @patience })
+
+  @kind = kind
 }
 
 // Whether a line with this value and the very next line enclose the span, and are close together.

@@ -54,7 +54,8 @@ Times are ISO 8601, or Unix seconds or milliseconds. One with no offset is in th
 - A gap is the time before a sensor's first line, after its last, after a value that's unavailable
   or unreadable, or in a silence of over 2 hours (24 for a door), unless you choose another limit.
   Logs counts a sensor's gaps from its room's first line to the last, and gaps that touch are one.
-  A sensor that isn't used is no part of its room.
+  A sensor that isn't used is no part of its room. A door with a limit of 24 hours goes back to 2 if
+  you make it another kind, and a sensor that you make a door keeps its limit.
 - A verdict that a gap leaves in doubt is neither kept nor broken, and is listed as unchecked.
 - A skip is no verdict, and only takes its question out of the queue. When two rooms become one and
   both have answered for a moment, the room that stays keeps its answer, unless that's a skip.
@@ -106,6 +107,8 @@ given. A proof says nothing about a call that panics, as on an overflow.
 - Lines that are added to a sensor only replace those of the same second (`Sensor.with_readings`).
 - The notice's button changes nothing of a sensor but its limit, and only raises that to 24 h, if
   the sensor is in use (`Sensor.allow_silent_day`). That it keeps to its own room is only tested.
+- Correcting a sensor's kind changes its limit only as above, and never raises it
+  (`Sensor.set_kind`).
 
 **Only tested:**
 

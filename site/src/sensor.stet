@@ -50,6 +50,7 @@ pub fn Sensor.set_kind(edit self, kind: Kind) {
   spec had_usual_limit = old @kind == :door and old @patience == 24 * hour
   claim @patience == (if had_usual_limit and kind != :door { 2 * hour } else { old @patience })
 
+  if @patience == usual_patience(@kind) { @patience = min(@patience, usual_patience(kind)) }
   @kind = kind
 }
 

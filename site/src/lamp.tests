@@ -30,6 +30,14 @@ test "the light is unknown in a gap and for a timeout after it, as it is when th
   expect [60, 199, 460].all(at => light_at(timeline, usual, at) == :off)
 }
 
+test "a door that's found open may have been opened earlier, so it doesn't surely light the room" {
+  earlier: List<(Int, Int)> = each([], [(0, 0), (200, offline)], [(0, 0)])
+  door = logged(:door, earlier + [(400, 1), (600, 1)], patience: 300)
+  timeline =
+    Timeline([logged(:motion, [(0, 0), (600, 0)]), logged(:brightness, [(0, 5), (600, 5)]), door])
+  expect [400, 460, 461].map(at => light_at(timeline, usual, at)) == [:unknown, :unknown, :off]
+}
+
 test "the replay matches one that takes a second at a time" (steps: List<Step>, layout: Layout) {
   sensors = each(sensors_of(steps), layout.sensors())
   timeline = Timeline(sensors)

@@ -22,7 +22,7 @@ pub spec fn ends_open(lines: [Reading]) -> Bool {
   if last.value is none { ends_open(lines[..lines.size - 1]) } else { is_on(last.value) }
 }
 
-// Whether a line reports motion, or that a door has been opened.
+// Whether a line reports motion, or that a door has been opened by then.
 pub spec fn is_event(sensor: Sensor, line: Int) -> Bool {
   0 <= line < sensor.readings.size
     and is_on(sensor.readings[line].value)
@@ -34,12 +34,30 @@ pub spec fn has_event_at(sensor: Sensor, at: Int) -> Bool {
   any i, line in sensor.readings { line.at == at and is_event(sensor, i) }
 }
 
+// A door is only seen to open if the line before vouches that it was shut until then. Otherwise it
+// may have been opened at any time in the gap.
+pub spec fn is_sure_event(sensor: Sensor, line: Int) -> Bool {
+  is_event(sensor, line)
+    and (sensor.kind == :motion
+      or (line > 0
+        and sensor.readings[line - 1].value == 0
+        and sensor.readings[line].at - sensor.readings[line - 1].at <= sensor.patience))
+}
+
+pub spec fn has_sure_event_at(sensor: Sensor, at: Int) -> Bool {
+  any i, line in sensor.readings { line.at == at and is_sure_event(sensor, i) }
+}
+
 pub spec fn has_gap_at(sensors: [Sensor], at: Int) -> Bool {
   any sensor in sensors { sensor.kind != :unused and value_at(sensor, at) is none }
 }
 
 pub spec fn is_triggered_at(sensors: [Sensor], at: Int) -> Bool {
   any sensor in sensors { has_event_at(sensor, at) }
+}
+
+pub spec fn is_surely_triggered_at(sensors: [Sensor], at: Int) -> Bool {
+  any sensor in sensors { has_sure_event_at(sensor, at) }
 }
 
 // One sensor is enough to show activity, but it takes all the motion sensors and doors to show
@@ -50,8 +68,8 @@ pub spec fn activity_at(sensors: [Sensor], at: Int) -> Activity {
     if sensor.kind is :motion | :door { value_at(sensor, at) is not none }
   }
 
-  if is_moving or is_triggered_at(sensors, at) { return :active }
-  if is_watched { :still } else { :unknown }
+  if is_moving or is_surely_triggered_at(sensors, at) { return :active }
+  if is_watched and not is_triggered_at(sensors, at) { :still } else { :unknown }
 }
 
 // The brightness is that of the darkest sensor. It's none if there isn't one, or any has a gap.

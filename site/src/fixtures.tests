@@ -118,13 +118,24 @@ fn plain_event(sensor: Sensor, at: Int) -> Bool {
   })
 }
 
+// Whether a motion sensor reports motion in this second, or a door goes from shut to open in it.
+fn plain_sure_event(sensor: Sensor, at: Int) -> Bool {
+  values = [plain_value(sensor, at - 1)]
+    + sensor.readings.filter(line => line.at == at).map(line => line.value)
+  List.filled_by(values.size - 1, i => (values[i], values[i + 1] else 0)).any(((was, now)) => {
+    now > 0 and (sensor.kind == :motion or (sensor.kind == :door and was == 0))
+  })
+}
+
 fn plain_values(sensors: [Sensor], kind: Kind, at: Int) -> List<Int?> {
   sensors.filter(it => it.kind == kind).map(it => plain_value(it, at))
 }
 
 pub fn plain_activity(sensors: [Sensor], at: Int) -> Activity {
   (motion, doors) = (plain_values(sensors, :motion, at), plain_values(sensors, :door, at))
-  if sensors.any(it => plain_event(it, at)) or motion.any(it => (it else 0) > 0) { return :active }
+  is_moving = motion.any(it => (it else 0) > 0)
+  if is_moving or sensors.any(it => plain_sure_event(it, at)) { return :active }
+  if sensors.any(it => plain_event(it, at)) { return :unknown }
   if motion.is_empty() or motion.has(none) or doors.has(none) { :unknown } else { :still }
 }
 
@@ -138,11 +149,11 @@ pub fn plain_gap(sensors: [Sensor], at: Int) -> Bool {
 }
 
 // Each second from the first line of the sensors in use to their last. That one is included only
-// if something happened in it.
+// if something may have happened in it.
 pub fn plain_seconds(sensors: [Sensor]) -> List<Int> {
   times = sensors.filter(it => it.kind != :unused).flat_map(it => it.readings).map(it => Int(it.at))
   (some(first), some(last)) = (times.min(), times.max()) else return []
-  end = if plain_activity(sensors, last) == :active { last + 1 } else { last }
+  end = if sensors.any(it => plain_event(it, last)) { last + 1 } else { last }
   List.filled_by(end - first, i => first + i)
 }
 

@@ -10,13 +10,6 @@ your browser. It's written in Stet, whose pages are experimental.
     stet test           # needs Node 22.15 or later, and Chromium
     stet release        # writes the site to site/dist
 
-## An open question
-
-Should a door count as opened at a line that says "open" just after a gap, or at its very first
-line? It does today, unless it was last known to be open, since that's when a controller would hear
-of it. But the door may really have been opened earlier, so a verdict in the timeout that follows
-could be called kept or broken on a guess. The proofs below take this reading of a line as given.
-
 ## Using it
 
 Press **Try a sample week**, which comes with its owner's diary, or paste or drop your own logs.
@@ -48,6 +41,8 @@ Times are ISO 8601, or Unix seconds or milliseconds. One with no offset is in th
   activity keeps it on at any brightness, and it goes off one timeout after the last.
 - A line holds until the sensor's next. Motion that's reported counts for at least its own second,
   and so does a door's opening. A room with several brightness sensors is as dark as the darkest.
+- A door only surely opens where it's seen to go from shut to open. If it's open on its first line,
+  or after a gap, it may have been opened earlier, so the timeout that follows is in doubt.
 - The grid has timeouts of 1, 2, 3, 5, 7, 10, 15, 20, 30 and 45 minutes, and thresholds of 5, 10,
   20, 40, 70, 120 and 200 lux and "any brightness". The setting in use adds its own row and column.
   If the room's brightness is never known, only the timeouts are tried, at any brightness.

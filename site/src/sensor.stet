@@ -1,6 +1,8 @@
 // One sensor's log, and what it does and doesn't vouch for. Times are seconds since 1970.
 import json { Json }
-import ./evidence { ends_open, has_event_at, has_line_inside, is_event, value_at }
+import ./evidence {
+  ends_open, has_event_at, has_line_inside, has_sure_event_at, is_event, value_at,
+}
 
 pub const minute = 60
 pub const hour = 3600
@@ -138,8 +140,8 @@ pub fn add_span(edit spans: List<Span>, from: Int, to: Int) {
   }
 }
 
-// The seconds at which motion was reported or the door was opened. A door that reports that it's
-// still open hasn't been opened again.
+// The seconds at which motion was reported or the door may have been opened. A door that reports
+// that it's still open hasn't been opened again.
 pub fn Sensor.triggers(self) -> List<Int> {
   claim every at: Int { result.has(at) == has_event_at(self, at) }
 
@@ -153,6 +155,21 @@ pub fn Sensor.triggers(self) -> List<Int> {
   }
 
   triggers
+}
+
+// Those that no gap puts in doubt. A door that's open after one may have been opened during it.
+pub fn Sensor.sure_triggers(self) -> List<Int> {
+  claim every at: Int { result.has(at) == has_sure_event_at(self, at) }
+
+  if @kind != :door { return @triggers() }
+  var openings = List<Int>()
+  for i in 1..@readings.size {
+    (earlier, later) = (@readings[i - 1], @readings[i])
+    is_opening = earlier.value == 0 and (later.value else 0) != 0
+    if is_opening and later.at - earlier.at <= @patience { openings.push(later.at) }
+  }
+
+  openings
 }
 
 // New lines replace the old ones of the same second, so a log that's pasted twice counts once.

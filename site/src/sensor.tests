@@ -27,8 +27,9 @@ test "a door triggers when it opens, and not while it stays open" {
   expect logged(:brightness, lines).triggers().is_empty()
 }
 
-test "a door that's first seen open, or is open after a gap that it was shut before, opens then" {
-  expect logged(:door, [(5, 1), (10, 0), (15, offline), (90, 1)]).triggers() == [5, 90]
+test "a door that's first seen open, or is open after a gap, only may have opened then" {
+  door = logged(:door, [(5, 1), (10, 0), (15, offline), (90, 1), (95, 0), (99, 1)])
+  expect door.triggers() == [5, 90, 99] and door.sure_triggers() == [99]
 }
 
 test "adding the same lines again changes nothing" (readings: List<Reading>) {

@@ -1,7 +1,7 @@
 // Merges a room's sensors into one history, which says so wherever it doesn't know.
 import ./evidence {
   activity_at, calendar_end, has_gap_at, has_line_at, has_line_inside, is_logged_at, is_lux_at,
-  is_triggered_at, logged_before, logs_reach, value_at,
+  is_surely_triggered_at, is_triggered_at, logged_before, logs_reach, value_at,
 }
 import ./sensor { Sensor, Span, add_span, day, vouches }
 
@@ -33,6 +33,16 @@ spec fn is_shown_quiet(sensor: Sensor, from: Int, to: Int) -> Bool {
     :motion => vouches(sensor, from, to, 0)
     :door => any value: Int { vouches(sensor, from, to, value) }
     else => true
+  }
+}
+
+spec fn is_lux_vouched_for(stretch: Stretch, sensors: [Sensor]) -> Bool {
+  opaque
+
+  every sensor in sensors {
+    if sensor.kind == :brightness and stretch.lux is not none {
+      any lux: Int { vouches(sensor, stretch.from, stretch.to, lux) }
+    }
   }
 }
 
@@ -72,20 +82,18 @@ pub fn Timeline.new(sensors: [Sensor]) -> Timeline {
   }
 
   // Nor does a brightness carry on into a gap.
-  claim every stretch in result.stretches {
-    every sensor in sensors {
-      if sensor.kind == :brightness and stretch.lux is not none {
-        any lux: Int { vouches(sensor, stretch.from, stretch.to, lux) }
-      }
-    }
-  }
+  claim every stretch in result.stretches { is_lux_vouched_for(stretch, sensors) }
 
-  triggers = Set.of(sensors.flat_map(sensor => sensor.triggers()))
+  triggers = triggers_of(sensors)
+  sure_triggers = sure_triggers_of(sensors)
   changes = times_of_change(sensors, triggers)
   var stretches = List<Stretch>()
-  prove every at: Int { triggers.has(at) == is_triggered_at(sensors, at) }
+  prove every at in changes { 0 <= at <= calendar_end }
   for i, to in changes {
     invariant every stretch in stretches { is_faithful(stretch, sensors) }
+    invariant every stretch in stretches { is_lux_vouched_for(stretch, sensors) }
+    invariant every stretch in stretches { 0 <= stretch.from < stretch.to <= calendar_end }
+    invariant every j in 1..stretches.size { stretches[j - 1].to == stretches[j].from }
     invariant if stretches.size > 0 { stretches[0].from == changes[0] }
     invariant if i > 0 { (stretches.last()?.to else changes[0]) == changes[i - 1] }
     invariant if i == 0 { stretches.size == 0 }
@@ -95,12 +103,24 @@ pub fn Timeline.new(sensors: [Sensor]) -> Timeline {
       prove from == changes[i - 1]
       prove every at in changes { at <= from or to <= at }
       proof nothing_happens_between(sensors, triggers, changes, from, to)
-      stretches.push(stretch_of(sensors, from, to, triggers.has(from)))
+      stretches.push(stretch_of(sensors, from, to, triggers.has(from), sure_triggers.has(from)))
     }
   }
 
   proof gapless_time_is_logged(stretches, sensors, calendar_end)
   Timeline { stretches, logged_seconds: logged_seconds_of(sensors) }
+}
+
+fn triggers_of(sensors: [Sensor]) -> Set<Int> {
+  claim every at: Int { result.has(at) == is_triggered_at(sensors, at) }
+
+  Set.of(sensors.flat_map(sensor => sensor.triggers()))
+}
+
+fn sure_triggers_of(sensors: [Sensor]) -> Set<Int> {
+  claim every at: Int { result.has(at) == is_surely_triggered_at(sensors, at) }
+
+  Set.of(sensors.flat_map(sensor => sensor.sure_triggers()))
 }
 
 // From the first line to the last, less any gap of over a day in which no sensor has a line, such
@@ -159,13 +179,16 @@ fn times_of_change(sensors: [Sensor], triggers: Set<Int>) -> List<Int> {
   times.sorted()
 }
 
-fn stretch_of(sensors: [Sensor], from: Int, to: Int, is_triggered: Bool) -> Stretch {
+fn stretch_of(sensors: [Sensor], from: Int, to: Int, is_triggered: Bool, is_sure: Bool) -> Stretch {
   claim if is_between_lines(sensors, from, to)
-      and (every at in from..to { is_triggered == is_triggered_at(sensors, at) }) {
+      and (every at in from..to { is_triggered == is_triggered_at(sensors, at) })
+      and (every at in from..to { is_sure == is_surely_triggered_at(sensors, at) }) {
     is_faithful(result, sensors)
   }
 
-  activity = if is_triggered { Activity.active } else { activity_over(sensors, from, to) }
+  claim is_lux_vouched_for(result, sensors)
+
+  activity = if is_sure { Activity.active } else { activity_over(sensors, from, to, is_triggered) }
   has_gap = has_gap_over(sensors, from, to)
   Stretch { from, to, activity, lux: lux_over(sensors, from, to), has_gap }
 }
@@ -178,16 +201,19 @@ fn has_gap_over(sensors: [Sensor], from: Int, to: Int) -> Bool {
   sensors.any(sensor => sensor.kind != :unused and sensor.value_over(from, to) is none)
 }
 
-fn activity_over(sensors: [Sensor], from: Int, to: Int) -> Activity {
+fn activity_over(sensors: [Sensor], from: Int, to: Int, is_triggered: Bool) -> Activity {
   claim if result == :still { is_shown_still(sensors, from, to) }
   claim if is_between_lines(sensors, from, to) {
     every at in from..to {
-      is_triggered_at(sensors, at) or result == activity_at(sensors, at)
+      if is_triggered == is_triggered_at(sensors, at) and not is_surely_triggered_at(sensors, at) {
+        result == activity_at(sensors, at)
+      }
     }
   }
 
   is_watched = sensors.any(sensor => sensor.kind == :motion)
-  if is_watched and sensors.all(sensor => is_quiet(sensor, from, to)) { return :still }
+  is_all_quiet = not is_triggered and sensors.all(sensor => is_quiet(sensor, from, to))
+  if is_watched and is_all_quiet { return :still }
   if sensors.any(sensor => sees_motion(sensor, from, to)) { :active } else { :unknown }
 }
 

@@ -21,6 +21,9 @@ proof fn nothing_happens_between(
   require every at in changes { at <= from or to <= at }
   claim is_between_lines(sensors, from, to)
   claim every at in from..to { triggers.has(from) == is_triggered_at(sensors, at) }
+  claim every at in from..to {
+    is_surely_triggered_at(sensors, from) == is_surely_triggered_at(sensors, at)
+  }
 
   prove every sensor in sensors {
     every line in sensor.readings { sensor.kind == :unused or has_line_at(sensors, line.at) }

@@ -110,3 +110,13 @@ test "skips change nothing in the results, their total or the report" {
   expect tab.count(css(".total")) == (if is_loft_judged { 1 } else { 0 })
   expect tab.count(css(".pips > span")) == (if is_loft_judged { 6 } else { 5 })
 }
+
+test "skipping the cat's visit doesn't change whether the room is called settled" {
+  tab = open_den()
+  press_each(tab, "y n y n")
+  unanswered = screen_and_report(tab)
+  tab.click("Questions")
+  expect tab.is_visible("Den · Tue Jan 5, 22:00")
+  tab.press("s")
+  expect screen_and_report(tab) == unanswered
+}

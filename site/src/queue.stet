@@ -20,6 +20,16 @@ spec fn divides(question: Question, lags: [Int], most_lag: Int) -> Bool {
     and has_leader_with(question, lags, false, most_lag)
 }
 
+// Whether there's something to decide, and each question that divides the leaders has a yes or a
+// no. A stray lights every setting, so it decides nothing.
+pub spec fn is_decided(questions: [Question], verdicts: [Verdict], lags: [Int]) -> Bool {
+  (any question in questions { question.occasion != :stray }) and every question in questions {
+    if divides(question, lags, 0) {
+      any verdict in verdicts { verdict.at == question.at and verdict.answer is :on | :off }
+    }
+  }
+}
+
 // `lags` says how many more verdicts each setting breaks than the best. The leaders have 0.
 pub fn Queue.new(
   questions: [Question],
@@ -27,14 +37,8 @@ pub fn Queue.new(
   lags: [Int],
   is_patchy: Bool = false,
 ) -> Queue {
-  // A skip settles nothing: each question that divides the leaders needs a yes or a no.
-  claim if result.stage is :settled | :unsure {
-    every question in questions {
-      if divides(question, lags, 0) {
-        any verdict in verdicts { verdict.at == question.at and verdict.answer is :on | :off }
-      }
-    }
-  }
+  claim (result.stage == :settled) == (is_decided(questions, verdicts, lags) and not is_patchy)
+  claim (result.stage == :unsure) == (is_decided(questions, verdicts, lags) and is_patchy)
 
   answers = Map.of(verdicts, verdict => (Int(verdict.at), verdict.answer))
   waiting = questions.filter(it => not answers.has(it.at)).sorted_by(it => urgency(it, lags))

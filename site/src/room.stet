@@ -3,7 +3,7 @@ import ./advice { Advice, advise, skips_count_for_nothing }
 import ./grid { Costs, as_replayed, is_in_grid, measure }
 import ./lamp { Setting }
 import ./moments { Question, find_questions }
-import ./queue { Queue }
+import ./queue { Queue, is_decided }
 import ./sensor { Sensor, minute }
 import ./timeline { Timeline }
 import ./verdict { Answer, Verdict, breaks, each_counts_once, keeps }
@@ -47,6 +47,10 @@ pub type Room {
   claim if @queue.stage == :settled {
     4 * @study.costs.counted_seconds >= 3 * @study.costs.logged_seconds
   }
+
+  // Otherwise it's settled just when its own verdicts decide between its leading settings.
+  claim (@queue.stage == :settled)
+    == (is_decided(@study.questions, @verdicts, @advice.lags()) and not @study.costs.is_patchy())
 
   // Its advice is about its own verdicts, and is never left over from earlier ones.
   claim advise(@study.timeline, @study.costs.grid, @verdicts) returns _
@@ -135,4 +139,12 @@ pub proof fn skips_change_no_count(a: Room, b: Room) {
     == b.verdicts.filter(it => it.answer != :skipped).size
 
   skips_count_for_nothing(a.study.timeline, a.study.costs.grid, a.verdicts, b.verdicts)
+}
+
+// Nor do they change whether it's called settled.
+pub proof fn skips_settle_no_room(a: Room, b: Room) {
+  require differ_only_in_skips(a, b)
+  claim (a.queue.stage == :settled) == (b.queue.stage == :settled)
+
+  skips_change_no_count(a, b)
 }

@@ -54,6 +54,7 @@ Times are ISO 8601, or Unix seconds or milliseconds. One with no offset is in th
 - A verdict that a gap leaves in doubt is neither kept nor broken, and is listed as unchecked.
 - A skip is no verdict, and only takes its question out of the queue. When two rooms become one and
   both have answered for a moment, the room that stays keeps its answer, unless that's a skip.
+- A lone flicker of activity in the dark, such as the cat's, is asked about even in a settled room.
 - A tie goes to the setting with the fewest unchecked verdicts, then to the one in use, then to the
   one that burns least, and then to the one that changes least.
 - Lit time is per 24 hours of logs, leaving out each gap and the doubt that follows it.
@@ -80,8 +81,10 @@ given. A proof says nothing about a call that panics, as on an overflow.
   (`Room`). The total adds up just the rooms that have a yes or a no and aren't patchy (`Total`).
 - Skipped moments count for nothing. They change neither the recommendation, its lists, any
   setting's score, those counts nor the total (`skips_count_for_nothing`, `skips_change_no_count`,
-  `skips_change_no_total`). A room isn't settled while a question that divides its leading settings
-  lacks a yes or a no (`Queue.new`), and no skip erases a verdict when rooms become one (`merged`).
+  `skips_change_no_total`), nor whether a room is settled (`skips_settle_no_room`). No skip erases a
+  verdict when rooms become one (`merged`).
+- A room that has something to decide, and isn't patchy, is settled just when every question that
+  divides its leading settings has a yes or a no (`Room`).
 - The replay is given every second of the logs, with just the activity, brightness and gaps that
   the lines give it (`Timeline.new`, against evidence.stet).
 - A gap is never treated as an empty room. A room is only called still while every one of its

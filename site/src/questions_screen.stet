@@ -19,7 +19,7 @@ var going_on = Set<Text>()
 
 // The moment that's being asked about, if any.
 pub live asking: Int? = if home.chosen_room is some(room)
-    and (room.queue.stage == :narrowing or @going_on.has(room.name)) {
+    and (room.queue.is_asking() or @going_on.has(room.name)) {
   room.queue.waiting.first()?.at
 } else {
   none
@@ -50,7 +50,7 @@ view Standings(room: Room) {
         ". It breaks {room.advice.broken.size} of {words.verdicts(room.verdict_count())}."
       }
     </p>
-    if @asking is not none and room.queue.stage is :unsure | :settled {
+    if @asking is not none and not room.queue.is_asking() {
       <button on.click={@going_on.swap_remove(room.name)}>"That's enough questions"</button>
     }
   </section>
@@ -82,7 +82,7 @@ view Pause(room: Room) {
     <Icon name={if room.queue.stage == :settled { icons.lightbulb } else { icons.lightbulb_off }}/>
     <div class="stack" role="status"><Progress room={room}/></div>
     <div class="row">
-      if home.rooms.first_where(other => other.queue.stage == :narrowing) is some(next) {
+      if home.rooms.first_where(other => other.queue.is_asking()) is some(next) {
         <button class="primary" on.click={nav.choose_room(next.name)}>
           "Next room: {next.name}"
         </button>

@@ -11,6 +11,12 @@ pub type Stage = nothing_to_ask | narrowing | stuck | unsure | settled
 
 pub data Queue { stage: Stage, waiting: List<Question> }
 
+// A stray is asked about even in a room that's settled, since it may be a wish that no setting
+// satisfies.
+pub fn Queue.is_asking(self) -> Bool {
+  @stage == :narrowing or @waiting.any(question => question.occasion == :stray)
+}
+
 spec fn has_leader_with(question: Question, lags: [Int], is_lit: Bool, most_lag: Int) -> Bool {
   any i, lag in lags { lag <= most_lag and question.is_lit.get(i) == is_lit }
 }
@@ -40,13 +46,13 @@ pub fn Queue.new(
   claim (result.stage == :settled) == (is_decided(questions, verdicts, lags) and not is_patchy)
   claim (result.stage == :unsure) == (is_decided(questions, verdicts, lags) and is_patchy)
 
-  answers = Map.of(verdicts, verdict => (Int(verdict.at), verdict.answer))
-  waiting = questions.filter(it => not answers.has(it.at)).sorted_by(it => urgency(it, lags))
-  stage: Stage = if questions.is_empty() {
+  answered = Set.of(verdicts.map(it => Int(it.at)))
+  waiting = questions.filter(it => not answered.has(it.at)).sorted_by(it => urgency(it, lags))
+  stage: Stage = if questions.all(it => it.occasion == :stray) {
     :nothing_to_ask
-  } else if waiting.any(it => dissent(it, lags, 0) > 0 or it.occasion == :stray) {
+  } else if waiting.any(it => dissent(it, lags, 0) > 0) {
     :narrowing
-  } else if questions.any(it => answers.get(it.at) == :skipped and dissent(it, lags, 0) > 0) {
+  } else if questions.any(it => dissent(it, lags, 0) > 0 and not is_judged(it, verdicts)) {
     :stuck
   } else if is_patchy {
     :unsure
@@ -56,6 +62,10 @@ pub fn Queue.new(
 
   skipped = verdicts.filter(verdict => verdict.answer == :skipped).map(verdict => Int(verdict.at))
   Queue { stage, waiting: spread_out(waiting, skipped) }
+}
+
+fn is_judged(question: Question, verdicts: [Verdict]) -> Bool {
+  verdicts.any(verdict => verdict.at == question.at and verdict.answer != :skipped)
 }
 
 // Someone who can't remember a moment won't remember the minute after it either. So a question goes

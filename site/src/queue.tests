@@ -1,5 +1,6 @@
 import ./moments { Occasion }
 import ./sensor { hour }
+import ./verdict { Answer }
 
 // Times are in hours. Each letter of `lights` is a setting, which is lit if it's a "y".
 fn asked(at: Int, lights: Str, occasion: Occasion = :lull) -> Question {
@@ -30,4 +31,15 @@ test "a skip isn't followed by a moment just after it" {
   questions = [Question { ..asked(1, "yynn"), at: hour + minute }, asked(2, "ynnn")]
   expect order(Queue(questions, [], [0, 0, 0, 0])) == [1, 2]
   expect order(Queue(questions, [Verdict { at: hour, answer: :skipped }], [0, 0, 0, 0])) == [2, 1]
+}
+
+test "a stray is asked about until it's answered or skipped, and has no say in the stage" {
+  (others, stage) =
+    each<(List<Question>, Stage)>(([asked(1, "yyn")], :settled), ([], :nothing_to_ask))
+  questions = others + [asked(2, "yyy", :stray)]
+  unasked = Queue(questions, [], [0, 0, 1])
+  expect unasked.stage == stage and unasked.is_asking() and order(unasked)[0] == 2
+  answer = each(Answer.off, Answer.skipped)
+  answered = Queue(questions, [Verdict { at: 2 * hour, answer }], [0, 0, 1])
+  expect answered.stage == stage and not answered.is_asking()
 }

@@ -9,12 +9,12 @@ fn study_of(name: Str) -> Frozen<Study> {
   Frozen.of(Study(log.sensors.filter(sensor => sensor.room == name), assumed_setting))
 }
 
-// Answers until the room is settled.
+// Answers until the page stops asking.
 fn interview(study: Frozen<Study>, wants_light: fn(Int) -> Bool) -> Room {
   var verdicts = List<Verdict>()
   loop {
     so_far = Room("", study, verdicts)
-    if so_far.queue.stage != :narrowing { return so_far }
+    if not so_far.queue.is_asking() { return so_far }
     at = so_far.queue.waiting[0].at
     set_answer(edit verdicts, at, if wants_light(at) { :on } else { :off })
   }
@@ -29,6 +29,7 @@ test "a few questions find the setting that someone has in mind" {
   wanted = Setting { timeout: each(1, 7, 45) * minute, threshold: each(some(40), some(200), none) }
   settled = interview(study, at => light_at(study.timeline, wanted, at) == :on)
   expect settled.advice.best.setting == wanted and settled.verdicts.size <= 9
+  expect settled.queue.stage == :settled
 }
 
 test "the study's light outlasts Walter's longest stillness, of 19 minutes" {

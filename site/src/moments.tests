@@ -1,9 +1,13 @@
 import ./fixtures { logged, offline }
 import ./grid { measure }
 import ./lamp { Setting }
+import ./sensor { day }
 
 fn questions_of(motion: [(Int, Int)], lux: Int = 0) -> List<Question> {
-  timeline = Timeline([logged(:motion, motion), logged(:brightness, [(0, lux), (80_000, lux)])])
+  questions_in(Timeline([logged(:motion, motion), logged(:brightness, [(0, lux), (80_000, lux)])]))
+}
+
+fn questions_in(timeline: Timeline) -> List<Question> {
   find_questions(timeline, measure(timeline, Setting { timeout: 60, threshold: 20 }))
 }
 
@@ -34,4 +38,18 @@ test "a lone flicker in the dark is asked about, unless it's only a gap that mak
 test "of many moments that are alike, the latest are kept" {
   bursts = List.filled_by(9, i => 5000 + i * 110).flat_map(at => [(at, 1), (at + 10, 0)])
   expect questions_of([(0, 0)] + bursts).map(it => it.at) == [5860, 5750, 5640, 5530]
+}
+
+test "someone who's seen all through the dusk is asked about each threshold that it passes" {
+  motion = logged(:motion, [(0, 0), (10_000, 1), (16_000, 0)])
+  lux = logged(:brightness, [(0, 300), (11_000, 150), (12_000, 50), (13_000, 15), (16_000, 1)])
+  expect questions_in(Timeline([motion, lux])).map(it => (it.at, it.is_lit.count(is_lit => is_lit)))
+    == [(10_000, 10), (11_000, 20), (12_000, 40), (13_000, 60)]
+}
+
+// The logs never tell whether a long timeout with a low threshold had the light on.
+test "a month that's never dark, nor still for long, takes no time to search" {
+  motion = List.filled_by(30 * day / 200, i => (i * 200, 1 - i % 2))
+  lux = List.filled_by(31, i => (i * day, 8))
+  expect questions_in(Timeline([logged(:motion, motion), logged(:brightness, lux)])).is_empty()
 }

@@ -1,6 +1,6 @@
-import ./fixtures { logged, offline }
+import ./fixtures { State, logged, offline }
 import ./grid { measure }
-import ./lamp { Setting }
+import ./lamp { Setting, light_at }
 import ./sensor { day }
 
 fn questions_of(motion: [(Int, Int)], lux: Int = 0) -> List<Question> {
@@ -48,8 +48,39 @@ test "someone who's seen all through the dusk is asked about each threshold that
 }
 
 // The logs never tell whether a long timeout with a low threshold had the light on.
-test "a month that's never dark, nor still for long, takes no time to search" {
-  motion = List.filled_by(30 * day / 200, i => (i * 200, 1 - i % 2))
-  lux = List.filled_by(31, i => (i * day, 8))
+test "months that are never dark, nor still for long, take no time to search" {
+  (days, period, level) = each((30, 400, 8), (365, 2400, 8), (365, 2400, 300))
+  motion =
+    List.filled_by(days * day / period, i => i * period).flat_map(at => [(at, 1), (at + 60, 0)])
+  lux = List.filled_by(days + 1, i => (i * day, level))
   expect questions_in(Timeline([logged(:motion, motion), logged(:brightness, lux)])).is_empty()
+}
+
+const beat = 30
+const levels = [offline, 1, 8, 30, 150, 300]
+
+type Beats = Int where 1 <= it <= 100
+type Level = Int where 0 <= it < 6
+type Evening = List<(Beats, State, Level)> where it.size <= 12
+
+// Every line and timeout is a whole number of beats, so nothing changes in between.
+test "each way in which the settings ever disagree has a question" (evening: Evening) {
+  var motion: List<(Int, Int)> = [(0, 0)], lux: List<(Int, Int)> = [(0, 300)], at = 90 * beat
+  for (beats, state, level) in evening {
+    motion.push((at, state))
+    lux.push((at, levels[level]))
+    at += beats * beat
+  }
+
+  timeline = Timeline([logged(:motion, motion + [(at, 0)]), logged(:brightness, lux + [(at, 1)])])
+  grid = measure(timeline, Setting { timeout: 60, threshold: 20 }).grid
+  questions = questions_in(timeline)
+  for second in 0..at by beat {
+    lights = grid.map(choice => light_at(timeline, choice.setting, second))
+    if timeline.stretch_at(second)?.has_gap == true or lights.has(:unknown) { continue }
+    is_lit = lights.map(light => light == :on)
+    if is_lit.has(true) and is_lit.has(false) { expect questions.any(it => it.is_lit == is_lit) }
+  }
+
+  expect Set.of(questions.map(it => it.at)).size == questions.size
 }

@@ -113,9 +113,9 @@ given. A proof says nothing about a call that panics, as on an overflow.
 - Reading the logs' text into sensors, and the order of a sensor's lines within one second. The Home
   Assistant format was tried on made-up files, and not on a real export.
 - That each room is given its own sensors, verdicts and setting in use, and all saving and Undo.
-- Which moments are asked about and in what order, which settings count as leading, and that a room
-  ever does get settled. Questions come from a few recent moments of each sort, and not from every
-  second.
+- That each way in which the settings surely disagree outside the gaps has a question, which is
+  compared with a replay of generated evenings. Only a few recent moments of each way are asked.
+- The order of the questions, and which settings count as leading.
 - The chart's lanes, which are compared with a slow replay of each second. Its generated logs have
   doors, several sensors of a kind that report at their own times, and several lines in a second.
   The same replay checks the timeline, the light and the lit hours, apart from their proofs.

@@ -1,8 +1,8 @@
 // Finds the moments of a room's logs that are worth asking about.
 import ./extremes { light_between_extremes }
 import ./grid { Costs }
-import ./lamp { Timeout, light_at }
-import ./sensor { Span, minute }
+import ./lamp { Lamp, Light, light_at }
+import ./sensor { Span, add_span, minute }
 import ./timeline { Timeline, spans_where }
 
 // Moments that are alike tell the settings apart in the same way, so a few of each will do.
@@ -18,8 +18,7 @@ pub type Occasion = movement | lull | hush | stray
 // `is_lit` has an entry for each setting of the grid.
 pub data Question { key at: Int, occasion: Occasion, is_lit: List<Bool> }
 
-// `timeouts_past` is how many of the grid's timeouts have run out since the last activity.
-data Candidate { at: Int, occasion: Occasion, timeouts_past: Int = 0 }
+data Candidate { at: Int, occasion: Occasion }
 
 // Whether a question is outside the gaps, and has each setting's light just as it surely was.
 spec fn is_fair(question: Question, timeline: Timeline, costs: Costs) -> Bool {
@@ -36,41 +35,71 @@ spec fn is_fair(question: Question, timeline: Timeline, costs: Costs) -> Bool {
 pub fn find_questions(timeline: Timeline, costs: Costs) -> List<Question> {
   claim every question in result { is_fair(question, timeline, costs) }
 
-  end = timeline.extent()?.to else return []
-  bursts = spans_where(timeline.stretches, stretch => stretch.activity == :active)
-  timeouts = costs.timeouts()
-  var questions = List<Question>(), found = Map<(Occasion, Int, Int), Int>()
+  longest_timeout = costs.timeouts().max() else panic("the grid has a column")
+  var questions = List<Question>()
+  for _, spans in disputes(timeline, costs) {
+    var found = Map<Occasion, Int>()
 
-  // The latest moments are taken first, since they're the easiest to remember.
-  for i, burst in reverse bursts {
-    lux = timeline.stretch_at(burst.from)?.lux
-    darkness = costs.grid.count(choice => choice.setting.is_surely_dark(lux))
-    for candidate in candidates_after(burst, bursts.get(i + 1)?.from else end, timeouts) {
-      edit alike = found.get_or_insert((candidate.occasion, candidate.timeouts_past, darkness), 0)
+    // The latest moments are taken first, since they're the easiest to remember.
+    for span in reverse spans {
+      candidate = candidate_in(span, timeline, longest_timeout)
+      edit alike = found.get_or_insert(candidate.occasion, 0)
       if alike == most_alike { continue }
-      question = question_for(candidate, timeline, costs) else continue
       alike += 1
-      if question.is_lit.has(true) and question.is_lit.has(false) { questions.push(question) }
+      questions.push(
+        question_for(candidate, timeline, costs) else panic("a dispute is in no doubt")
+      )
     }
   }
 
-  if loneliest_stray(bursts, timeline, costs) is some(stray) { questions.push(stray) }
+  if loneliest_stray(timeline, costs) is some(stray) { questions.push(stray) }
   questions
 }
 
-// The start of a burst, and a moment between each two timeouts of the pause that follows it.
-fn candidates_after(burst: Span, pause_end: Int, timeouts: [Timeout]) -> List<Candidate> {
-  pause = pause_end - burst.to
-  occasion: Occasion = if timeouts.any(timeout => pause < timeout) { :lull } else { :hush }
-  var candidates: List<Candidate> = [Candidate { at: burst.from, occasion: :movement }]
-  for past in 1..timeouts.size {
-    if pause <= timeouts[past - 1] { break }
-    at = burst.to + (timeouts[past - 1] + min(timeouts[past], pause)) / 2
-    candidates.push(Candidate { at, occasion, timeouts_past: past })
+// Each way in which the settings' lights surely differ, with the spans outside the gaps when they
+// do.
+fn disputes(timeline: Timeline, costs: Costs) -> Map<List<Light>, List<Span>> {
+  start = timeline.extent()?.from else 0
+  var lamps = costs.grid.map(choice => Lamp(choice.setting, start))
+  var spans = Map<List<Light>, List<Span>>()
+  for stretch in timeline.stretches {
+    for i, choice in costs.grid { lamps[i].advance(choice.setting, stretch) }
+    if stretch.has_gap { continue }
+    var from = stretch.from
+    while from < stretch.to {
+      lights = lamps.map(lamp => lamp.light(from))
+      to = next_change(lamps, from, stretch.to)
+      if lights.has(:on) and lights.has(:off) and not lights.has(:unknown) {
+        add_span(edit spans.get_or_insert(lights, []), from, to)
+      }
+
+      from = to
+    }
   }
 
-  candidates
+  spans
 }
+
+// When the next timer runs out, or `end` if that's sooner.
+fn next_change(lamps: [Lamp], after: Int, end: Int) -> Int {
+  var next = end
+  for lamp in lamps {
+    if lamp.surely_until > after { next = min(next, lamp.surely_until) }
+    if lamp.maybe_until > after { next = min(next, lamp.maybe_until) }
+  }
+
+  next
+}
+
+// The start of a dispute that begins with activity, or else its middle.
+fn candidate_in(span: Span, timeline: Timeline, longest_timeout: Int) -> Candidate {
+  if is_active(span.from, timeline) { return Candidate { at: span.from, occasion: :movement } }
+  pause = timeline.run_at(span.from) else panic("a dispute is within the logs")
+  is_lull = pause.to - pause.from < longest_timeout and is_active(pause.to, timeline)
+  Candidate { at: (span.from + span.to) / 2, occasion: if is_lull { :lull } else { :hush } }
+}
+
+fn is_active(at: Int, timeline: Timeline) -> Bool { timeline.stretch_at(at)?.activity == :active }
 
 // Nobody is asked about a moment in a gap, or one where a gap leaves some setting's light in doubt.
 fn question_for(candidate: Candidate, timeline: Timeline, costs: Costs) -> Question? {
@@ -83,17 +112,17 @@ fn question_for(candidate: Candidate, timeline: Timeline, costs: Costs) -> Quest
   Question { at, occasion: candidate.occasion, is_lit: lights.map(light => light == :on) }
 }
 
-fn loneliest_stray(bursts: [Span], timeline: Timeline, costs: Costs) -> Question? {
+fn loneliest_stray(timeline: Timeline, costs: Costs) -> Question? {
   claim if result is some(question) { is_fair(question, timeline, costs) }
 
   var loneliest: Question? = none, longest_quiet = quiet_around_stray
-  for burst in bursts {
+  for burst in spans_where(timeline.stretches, stretch => stretch.activity == :active) {
     at = burst.from
     quiet = min(stillness_at(at - 1, timeline), stillness_at(burst.to, timeline))
     if quiet < longest_quiet or burst.to - at > longest_stray { continue }
-    question = question_for(Candidate { at, occasion: :stray }, timeline, costs) else continue
-    if question.is_lit.has(false) { continue }
-    loneliest = question
+    lux = timeline.stretch_at(at)?.lux
+    if not costs.grid.all(choice => choice.setting.is_surely_dark(lux)) { continue }
+    loneliest = question_for(Candidate { at, occasion: :stray }, timeline, costs) else continue
     longest_quiet = quiet
   }
 

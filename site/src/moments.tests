@@ -26,7 +26,7 @@ test "motion at dusk is a question, since the thresholds disagree" {
 
 test "nothing is asked in a gap, or while it leaves a light in doubt" {
   motion = [(0, 0), (4990, 1), (5000, 0), (5100, offline), (5500, 0), (5550, 0)]
-  expect questions_of(motion).map(it => it.at) == [5090]
+  expect questions_of(motion).map(it => it.at) == [5080]
 }
 
 test "a lone flicker in the dark is asked about, unless it's only a gap that makes it look lone" {

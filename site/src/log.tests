@@ -69,3 +69,15 @@ test "the hour that repeats when the clocks go back isn't folded onto itself" {
   log = read_log(text, wall => if wall < nine { hour } else { 0 })
   expect log.sensors[0].readings.map(it => (it.at - nine) / minute) == [-130, -70, -50, -5, 5]
 }
+
+test "nor is the repeated hour folded in a log that runs backward" {
+  text = ["21:05", "20:55", "20:10", "20:50", "19:50"].map(it => "2027-01-05 {it},a,on").join("\n")
+  log = read_log(text, wall => if wall < nine { hour } else { 0 })
+  expect log.sensors[0].readings.map(it => (it.at - nine) / minute) == [-130, -70, -50, -5, 5]
+}
+
+test "pasting the later day first doesn't leave the motion on" {
+  evening = "2027-01-05 21:00,a,on\n2027-01-05 21:00,a,off\n2027-01-05 22:00,a,off"
+  expect values("{evening.replace("-05", "-06")}\n{evening}")
+    == [some(1), some(0), some(0), some(1), some(0), some(0)]
+}

@@ -1,3 +1,5 @@
+import time
+
 // This is 2027-01-05 21:00:00 in UTC.
 const nine = 1_799_182_800
 
@@ -80,4 +82,30 @@ test "pasting the later day first doesn't leave the motion on" {
   evening = "2027-01-05 21:00,a,on\n2027-01-05 21:00,a,off\n2027-01-05 22:00,a,off"
   expect values("{evening.replace("-05", "-06")}\n{evening}")
     == [some(1), some(0), some(0), some(1), some(0), some(0)]
+}
+
+type Stride = Int where 0 <= it <= 3
+type Days = List<List<(Stride, Bool)>> where 1 <= it.size <= 3
+
+// The clocks go back during the first day's log. Each line is some tens of minutes after the last.
+test "a log reads the same forward or backward, and with its days in either order" (days: Days) {
+  var readings = List<Reading>(), pieces = List<List<Text>>()
+  is_backward = each(false, true)
+  for date, strides in days {
+    var at = nine + date * 48 * hour - 3 * hour, lines = List<Text>()
+    for (stride, is_on) in [(0, false), (3, true)]
+        + strides[..min(strides.size, 40)]
+        + [(1, false)] {
+      at += stride * 10 * minute
+      readings.push(Reading { at, value: if is_on { 1 } else { 0 } })
+      wall = Moment.checked_from_ms(1000 * (if at < nine - hour { at + hour } else { at }))
+      lines.push("{time.format(wall else panic("it's in 2027"))[..19]},a,{is_on}")
+    }
+
+    pieces.push(if is_backward { lines.reversed() } else { lines })
+  }
+
+  if each(false, true) { pieces.reverse() }
+  text = pieces.map(lines => lines.join("\n")).join("\n")
+  expect read_log(text, wall => if wall < nine { hour } else { 0 }).sensors[0].readings == readings
 }

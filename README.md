@@ -33,7 +33,8 @@ A line needs a time, a sensor and a value, with commas, semicolons, tabs or spac
     binary_sensor.study_door,off,2027-01-05T21:15:00.000Z
     1799183760 study lux 12.5
 
-Times are ISO 8601, or Unix seconds or milliseconds. One with no offset is in the device's zone.
+Times are ISO 8601, or Unix seconds or milliseconds. One with no offset is in the device's zone. A
+log may run forward or backward, which is told from most of a sensor's lines.
 
 ## How it decides
 

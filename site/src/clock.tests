@@ -10,3 +10,15 @@ test "times are shown on the device's clock" with test_tabs {
   tab.click("Add these logs")
   expect tab.texts(css(".when")) == ["Den · Tue Jan 5, {shown}"]
 }
+
+// The sensor is offline from the second 01:10, which is an hour before 02:10.
+test "the hour that repeats is found in the device's zone" with test_tabs {
+  set_time_limit(120s)
+  lines = ["02:10, pir, off", "01:10, pir, unavailable", "01:50, pir, off", "00:50, pir, off"]
+  tab = open_blank_tab()
+  tab.set_time_zone("America/New_York")
+  tab.visit("/")
+  tab.type("Sensor logs", lines.map(line => "2026-11-01 {line}").join("\n"))
+  tab.click("Add these logs")
+  expect tab.texts(css(".gaps")) == ["1 h in 1 gap"]
+}

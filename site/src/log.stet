@@ -11,16 +11,20 @@ pub table Fault | advice: Str {
 pub data Problem { key line_number: Int, text: Text, fault: Fault }
 pub data Log { sensors: List<Sensor>, problems: List<Problem> }
 
+// A line's time, and the later one that it may mean in the hour that repeats when the clocks go
+// back.
+data Written { at: Second, or_later: Second, value: Int? }
+
 // Clocks only change on the quarter hour, so one offset does for all of it.
 const offset_period = 15 * minute
 
 // `offset_at` gives how many seconds the wall clock is ahead of UTC when it shows a time.
 pub fn read_log(text: Str, offset_at: fn(Int) -> Int) -> Log {
-  var readings = Map<Text, List<Reading>>(), problems = List<Problem>(), offsets = Map<Int, Int>()
+  var written = Map<Text, List<Written>>(), problems = List<Problem>(), offsets = Map<Int, Int>()
   for index, untrimmed in text.lines() {
     line = (untrimmed.strip_prefix("\u{feff}") else untrimmed).trim_start()
     if line.is_blank() or line.starts_with("#") { continue }
-    fault = add_line(edit readings, line, wall => {
+    fault = add_line(edit written, line, wall => {
       period = wall.floor_div(offset_period)
       offset = offsets.get(period) else offset_at(wall)
       offsets[period] = offset
@@ -30,11 +34,11 @@ pub fn read_log(text: Str, offset_at: fn(Int) -> Int) -> Log {
     problems.push(Problem { line_number: index + 1, text: line.first_bytes(80), fault })
   }
 
-  Log { sensors: readings.map((name, lines) => sensor_of(name, lines)), problems }
+  Log { sensors: written.map((name, lines) => sensor_of(name, lines)), problems }
 }
 
 fn add_line(
-  edit readings: Map<Text, List<Reading>>,
+  edit written: Map<Text, List<Written>>,
   line: Str,
   offset_at: fn(Int) -> Int,
 ) -> Fault? {
@@ -45,35 +49,45 @@ fn add_line(
     :no_sensor => return :no_sensor
   }
 
-  at = Second.of(match entry.stamp {
-    :exact(second) => second
-    :on_wall(wall) => {
-      // The hour before the clocks go back comes twice, and a log that steps back is on its second.
-      first_time = wall - offset_at(wall)
-      is_repeat = readings.get(entry.sensor) is some(earlier) and steps_back(earlier, first_time)
-      if is_repeat { max(first_time, wall - offset_at(wall + hour)) } else { first_time }
-    }
-  }) else return :no_time
+  (first, second) = match entry.stamp {
+    :exact(time) => (time, time)
+    :on_wall(wall) => (wall - offset_at(wall), wall - offset_at(wall + hour))
+  }
+
+  (some(at), some(or_later)) =
+    (Second.of(first), Second.of(max(first, second))) else return :no_time
 
   // Dropping a line that can't be read would let the line before it speak for that time.
   value = if entry.value is :known(number) { some(number) } else { none }
-  readings.get_or_insert(entry.sensor, []).push(Reading { at, value })
+  written.get_or_insert(entry.sensor, []).push(Written { at, or_later, value })
   if entry.value == :unreadable { :odd_value } else { none }
 }
 
-fn steps_back(earlier: [Reading], at: Int) -> Bool {
-  earlier is [first, .., last] and first.at <= at < last.at
+// A log that has its newest line first is turned round, to keep the order within each second.
+fn sensor_of(name: Str, take lines: List<Written>) -> Sensor {
+  if runs_backward(lines) { lines.reverse() }
+  var readings = List<Reading>()
+  for line in lines {
+    // A log that steps back within the repeated hour is on its second time through.
+    is_repeat = readings.last() is some(last) and line.at < last.at <= line.or_later
+    readings.push(Reading {
+      at: if is_repeat { line.or_later } else { line.at },
+      value: line.value,
+    })
+  }
+
+  identify(name).with_readings(readings)
 }
 
-// A log that has its newest line first is turned round, to keep the order within each second.
-fn sensor_of(name: Str, readings: [Reading]) -> Sensor {
-  sensor = identify(name)
-  is_newest_first = readings is [first, .., last] and first.at > last.at
-  if is_newest_first {
-    sensor.with_readings(readings.reversed())
-  } else {
-    sensor.with_readings(readings)
+// It goes by most of the steps, since several logs may have been pasted in any order.
+fn runs_backward(lines: [Written]) -> Bool {
+  var forward = 0, backward = 0
+  for i in 1..lines.size {
+    if lines[i].at > lines[i - 1].at { forward += 1 }
+    if lines[i].at < lines[i - 1].at { backward += 1 }
   }
+
+  backward > forward
 }
 
 fn kind_of(word: Str) -> Kind? {

@@ -35,3 +35,15 @@ test "a dropped file is read, and can be left out again" {
   tab.click("Leave out den.csv")
   expect tab.is_disabled("Add these logs")
 }
+
+test "two files of the same name, from different folders, are both read" {
+  set_time_limit(120s)
+  tab = open_tab("/")
+  for room in ["den", "loft"] {
+    tab.add_file("history.csv", "text/csv", "1799182800,{room} motion,on".bytes)
+    tab.drop_files("Sensor logs", ["history.csv"])
+  }
+
+  tab.click("Add these logs")
+  expect tab.texts(css(".rooms button")) == ["Den", "Loft"]
+}

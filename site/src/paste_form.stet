@@ -17,6 +17,17 @@ const problems_shown = 5
 
 data Attachment { key name: Text, log: Log }
 
+fn add_file(edit files: List<Attachment>, name: Str, log: Log) {
+  // No file takes the place of another, and each has a name of its own to be left out by.
+  claim files.size == (old files).size + 1 and files[..files.size - 1] == old files
+  claim files.last() is some(added)
+    and added.log == log
+    and every other in old files { other.name != added.name }
+
+  files.retain(other => other.name != name)
+  files.push(Attachment { name, log })
+}
+
 // These are outside the view, so that they outlast a look at another screen.
 var text = ""
 var attachments = List<Attachment>()
@@ -32,8 +43,7 @@ pub view PasteForm(on.add) {
     contents =
       await Files.read_text(file) else return toasts.show("{name} isn't a text file.", kind: :error)
 
-    @attachments.retain(other => other.name != name)
-    @attachments.push(Attachment { name, log: read_log(contents, clock.offset_on_wall) })
+    add_file(edit @attachments, name, read_log(contents, clock.offset_on_wall))
   }
 
   fn add() {

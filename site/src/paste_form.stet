@@ -24,8 +24,13 @@ fn add_file(edit files: List<Attachment>, name: Str, log: Log) {
     and added.log == log
     and every other in old files { other.name != added.name }
 
-  files.retain(other => other.name != name)
-  files.push(Attachment { name, log })
+  var label: Text = name, count = 1
+  while files.any(other => other.name == label) {
+    count += 1
+    label = "{name} ({count})"
+  }
+
+  files.push(Attachment { name: label, log })
 }
 
 // These are outside the view, so that they outlast a look at another screen.

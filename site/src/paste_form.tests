@@ -44,6 +44,7 @@ test "two files of the same name, from different folders, are both read" {
     tab.drop_files("Sensor logs", ["history.csv"])
   }
 
+  expect tab.is_visible("history.csv (2): 1 reading from 1 sensor.")
   tab.click("Add these logs")
   expect tab.texts(css(".rooms button")) == ["Den", "Loft"]
 }

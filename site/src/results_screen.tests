@@ -120,3 +120,21 @@ test "skipping the cat's visit doesn't change whether the room is called settled
   tab.press("s")
   expect screen_and_report(tab) == unanswered
 }
+
+test "changing the timeout while there's no brightness keeps the threshold that was given" {
+  set_time_limit(120s)
+  tab = open_den()
+  tab.click("Change what Den is set to")
+  tab.type("Threshold in lux", "25")
+  tab.click("Save")
+  tab.click("Logs")
+  tab.type("Kind of den lux", "Not used")
+  tab.click("Results")
+  tab.click("Change what Den is set to")
+  tab.type("Timeout in minutes", "5")
+  tab.click("Save")
+  tab.click("Logs")
+  tab.type("Kind of den lux", "Brightness")
+  tab.click("Results")
+  expect tab.texts(css(".current")) == ["The light is set now to 5 min, below 25 lux. Change"]
+}

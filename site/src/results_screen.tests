@@ -1,5 +1,7 @@
+import json
 import test_tabs { BrowserTab, css }
-import ./den { den_log, open_den, press_each }
+import ./den { den_log, loft_log, open_den, open_logs, press_each }
+import ./lamp { Setting }
 
 with test_tabs
 
@@ -137,4 +139,16 @@ test "changing the timeout while there's no brightness keeps the threshold that 
   tab.type("Kind of den lux", "Brightness")
   tab.click("Results")
   expect tab.texts(css(".current")) == ["The light is set now to 5 min, below 25 lux. Change"]
+}
+
+test "saving the dialog as it opens changes nothing, whatever sensors the room has" {
+  set_time_limit(120s)
+  tab = open_logs(each(den_log.replace("den", "loft"), loft_log))
+  (timeout, threshold) = each((6, some(1)), (1530, none), (86_400, some(25)))
+  saved = json.encode(Map.of(["Loft"], name => (name, Setting { timeout, threshold })))
+  tab.click("Results")
+  tab.store(:unsent, "settings", saved)
+  tab.click("Change what Loft is set to")
+  tab.click("Save")
+  expect tab.stored(:unsent, "settings") == saved and not tab.is_visible("Save")
 }

@@ -23,8 +23,7 @@ pub live sensors =
 live room_names = Map.of(@sensors.filter(it => it.kind == :motion), it => (it.room, true)).keys()
 
 live studies = @room_names.map(name => {
-  current = @saved_settings.value.get(name) else assumed_setting
-  (name, Frozen.of(Study(@sensors.filter(it => it.room == name), current)))
+  (name, Frozen.of(Study(@sensors.filter(it => it.room == name), setting_of(name))))
 })
 
 pub live rooms =
@@ -81,6 +80,9 @@ pub fn remove_sensor(name: Str) {
 }
 
 pub fn has_setting(room: Str) -> Bool { @saved_settings.value.has(room) }
+
+// It has its threshold even while the room has no brightness to replay that with.
+pub fn setting_of(room: Str) -> Setting { @saved_settings.value.get(room) else assumed_setting }
 
 pub fn set_current(room: Str, setting: Setting) { @saved_settings.change(it => it[room] = setting) }
 

@@ -31,7 +31,7 @@ pub view CurrentSetting(room: Room) {
     </button>
   </p>
   if @is_editing {
-    <SettingDialog room={room} current={current} on.close={@is_editing = false}/>
+    <SettingDialog room={room} current={home.setting_of(room.name)} on.close={@is_editing = false}/>
   }
 }
 

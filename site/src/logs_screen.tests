@@ -89,6 +89,24 @@ test "when two rooms become one, a skip doesn't erase the other's verdict" {
     == ["Best so far: 10 min, below 40 lux. It breaks 0 of 1 verdict."]
 }
 
+fn results(tab: BrowserTab) -> Text {
+  tab.click("Results")
+  shown = tab.screen()
+  tab.click("Logs")
+  shown
+}
+
+test "a room's verdicts aren't given to another without asking" {
+  set_time_limit(120s)
+  tab = open_den(loft_log)
+  tab.press("y")
+  before = results(tab)
+  move_to(tab, "den motion", "Loft")
+  if tab.is_visible("Cancel") { tab.click("Cancel") }
+  move_to(tab, "den motion", "Den")
+  expect results(tab) == before
+}
+
 test "a home with no motion sensor is told what's missing" {
   set_time_limit(120s)
   tab = judged_den()

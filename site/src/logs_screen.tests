@@ -107,6 +107,37 @@ test "a room's verdicts aren't given to another without asking" {
   expect results(tab) == before
 }
 
+type Work = verdict | setting
+
+fn do_work(tab: BrowserTab, room: Str, work: Work) {
+  tab.click("Questions")
+  tab.click(css(".rooms button", text: room))
+  if work == :verdict { return tab.press("y") }
+  tab.click("Change what {room} is set to")
+  tab.click("Save")
+}
+
+// A loft with no motion sensor isn't shown, but its verdicts are still saved.
+test "a move asks first, unless moving back would undo it" {
+  set_time_limit(120s)
+  (work, to, loft_kind, is_asked) = each(
+    (Work.verdict, "Snug", "Motion", false),
+    (Work.setting, " loft ", "Motion", true),
+    (Work.verdict, "Loft", "Not used", true),
+  )
+
+  tab = open_den(loft_log)
+  do_work(tab, "Loft", :verdict)
+  do_work(tab, "Den", work)
+  tab.click("Logs")
+  tab.type("Kind of loft motion", loft_kind)
+  before = results(tab)
+  move_to(tab, "den motion", to)
+  expect tab.is_visible("Cancel") == is_asked
+  if is_asked { tab.click("Cancel") } else { move_to(tab, "den motion", "Den") }
+  expect tab.value("Room of den motion") == "Den" and results(tab) == before
+}
+
 test "a home with no motion sensor is told what's missing" {
   set_time_limit(120s)
   tab = judged_den()

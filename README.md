@@ -19,7 +19,8 @@ Press **Try a sample week**, which comes with its owner's diary, or paste or dro
 - **Replay.** See a whole day under the old setting and the new, and judge any moment of it.
 - **Results.** Get each room's setting, its extra lit time, and the wishes that it can't grant. Say
   what the light is set to now, or the page assumes 2 minutes and 40 lux.
-- **Logs.** Correct a sensor's room or kind, and say how long it may be silent.
+- **Logs.** Correct a sensor's room or kind, and say how long it may be silent. A room's verdicts
+  follow its last motion sensor, and you're asked first if that would mix up two rooms.
 
 If too little of a room's logs can be used, Questions, Results, Logs and the report say how much, and
 name the sensors that have gaps. First logs with such a *patchy* room open on Logs, and the total

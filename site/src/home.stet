@@ -54,17 +54,32 @@ pub fn allow_silent_day(room: Str) {
 }
 
 // Moving a room's last motion sensor is how a room is renamed, so its verdicts go along.
-pub fn move_sensor(name: Str, typed: Str) {
-  from = @saved_sensors.all.get(name)?.room else return
-  if typed.is_blank() { return }
-  var to: Text = typed.trim()
-  for other in @sensors {
-    if other.name != name and other.room.equals_no_case_ascii(to) { to = other.room }
-  }
+pub data Move { from: Text, to: Text, is_whole_room: Bool }
 
-  was_a_room = @room_names.has(from)
+pub fn plan_move(name: Str, typed: Str) -> Move? {
+  sensor = try @saved_sensors.all.get(name)
+  if typed.is_blank() { return none }
+  others = @sensors.filter(it => it.name != name)
+  to = others.last_where(it => it.room.equals_no_case_ascii(typed.trim()))?.room else typed.trim()
+  is_last =
+    sensor.kind == :motion and not others.any(it => it.kind == :motion and it.room == sensor.room)
+  Move { from: sensor.room, to, is_whole_room: is_last and to != sensor.room }
+}
+
+// Whether it would mix up two rooms' verdicts or settings, so that moving back wouldn't undo it.
+pub fn is_merger(move: Move) -> Bool {
+  move.is_whole_room
+    and if @room_names.has(move.to) { has_work(move.from) } else { has_work(move.to) }
+}
+
+fn has_work(room: Str) -> Bool {
+  has_setting(room) or not (answers.by_room.get(room) else []).is_empty()
+}
+
+pub fn move_sensor(name: Str, typed: Str) {
+  Move { from, to, is_whole_room } = plan_move(name, typed) else return
   @saved_sensors.change(name, it => it.room = to)
-  if not was_a_room or @room_names.has(from) { return }
+  if not is_whole_room { return }
   answers.move_all(from, to)
   @saved_settings.change(settings => {
     if settings.swap_remove(from) is some(setting) and not settings.has(to) {

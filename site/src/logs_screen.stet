@@ -44,6 +44,25 @@ fn row_of(sensor: Sensor, gaps: [Span]) -> SensorRow {
   }
 }
 
+action move(name: Text, typed: Text) {
+  skip if running
+
+  plan = home.plan_move(name, typed) else return
+  if home.is_merger(plan) {
+    is_agreed = await dialog.confirm(
+      "Make {plan.from} part of {plan.to}?",
+      detail: "Their verdicts are put together, and can't be parted again."
+        + " Where the two differ, {plan.to} keeps its verdict and its setting.",
+      accept: "Join them",
+      is_destructive: true,
+    )
+
+    if not is_agreed { return }
+  }
+
+  home.move_sensor(name, typed)
+}
+
 action remove(name: Text) {
   skip if running
 
@@ -117,11 +136,7 @@ view SensorCell(row: SensorRow, field: Str) {
 
   match field {
     "name" => <div><div>{name}</div><small class="muted coverage">{row.coverage}</small></div>
-    "room" => <input
-      aria-label="Room of {name}"
-      value={row.room}
-      on.change={home.move_sensor(name, value)}
-    />
+    "room" => <input aria-label="Room of {name}" value={row.room} on.change={move(name, value)}/>
     "kind" => <select
       aria-label="Kind of {name}"
       value={row.kind}

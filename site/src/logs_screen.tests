@@ -84,6 +84,7 @@ test "when two rooms become one, a skip doesn't erase the other's verdict" {
   tab.press("s")
   tab.click("Logs")
   move_to(tab, "den motion", "Loft")
+  tab.click("Join them")
   tab.click("Questions")
   expect tab.texts(css(".standing"))
     == ["Best so far: 10 min, below 40 lux. It breaks 0 of 1 verdict."]
@@ -102,8 +103,8 @@ test "a room's verdicts aren't given to another without asking" {
   tab.press("y")
   before = results(tab)
   move_to(tab, "den motion", "Loft")
-  if tab.is_visible("Cancel") { tab.click("Cancel") }
-  move_to(tab, "den motion", "Den")
+  expect tab.is_visible("Make Den part of Loft?")
+  tab.click("Cancel")
   expect results(tab) == before
 }
 

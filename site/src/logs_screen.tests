@@ -180,6 +180,22 @@ test "real logs replace the sample and its verdicts" {
   expect tab.is_visible("There's nothing to recommend until you've given a verdict.")
 }
 
+test "real logs aren't taken for the sample after a save that failed" {
+  set_time_limit(120s)
+  tab = open_tab("/")
+  tab.click("Try a sample week")
+  tab.click("Logs")
+  tab.set_storage_full(true)
+  tab.type("Sensor logs", den_log)
+  tab.click("Replace the sample with these")
+  tab.set_storage_full(false)
+  tab.type("Longest silence of den lux", "6 h")
+  tab.reload()
+  tab.click("Logs")
+  expect tab.count(css(".coverage")) == 2
+  expect tab.texts(css(".paste .row > button:first-child")) == ["Add these logs"]
+}
+
 test "logs with a sensor that wasn't recognized are shown before any question" {
   set_time_limit(120s)
   tab = open_den("2027-01-05 19:00, gadget, on")

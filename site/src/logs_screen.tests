@@ -196,6 +196,18 @@ test "real logs aren't taken for the sample after a save that failed" {
   expect tab.texts(css(".paste .row > button:first-child")) == ["Add these logs"]
 }
 
+test "adding logs erases none but the sample's, whatever flag was saved" {
+  set_time_limit(120s)
+  tab = open_logs(den_log.replace("den", each("den", "study")))
+  tab.press("y")
+  tab.store(:unsent, "is-sample", "true")
+  tab.click("Logs")
+  tab.type("Sensor logs", loft_log)
+  tab.click(css(".paste .primary"))
+  expect tab.count(css(".coverage")) == 3
+  expect results(tab).contains("It keeps 1 of your 1 verdict")
+}
+
 test "logs with a sensor that wasn't recognized are shown before any question" {
   set_time_limit(120s)
   tab = open_den("2027-01-05 19:00, gadget, on")

@@ -14,7 +14,10 @@ live saved_settings = storage.slot("settings", Map<Text, Setting>(), area: :unse
 live saved_is_sample = storage.slot("is-sample", false, area: :unsent)
 
 pub live is_loading = @saved_sensors.is_loading
-pub live is_sample = @saved_is_sample.value
+
+// The flag is saved apart from the sensors, so it may be out of date. It's never enough by itself,
+// since new logs erase the sample.
+pub live is_sample = @saved_is_sample.value and sample.has_all(@sensors)
 
 pub live sensors =
   @saved_sensors.all.values().sorted_by(it => (it.room[..], Int(it.kind), it.name[..]))

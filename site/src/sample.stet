@@ -2,7 +2,8 @@
 // so it comes with his diary. All its times are on the wall clock.
 import random { Rng }
 import time
-import ./sensor { Span, day, hour, minute }
+import ./log { read_log }
+import ./sensor { Sensor, Span, day, hour, minute }
 
 // This is Monday, 9 November 2026.
 const start = 20_766 * day
@@ -102,6 +103,17 @@ pub fn log_text() -> Text {
 
   text
 }
+
+// Whether each of these logs is one of the sample's. Their times depend on the zone they were read
+// in.
+pub fn has_all(sensors: [Sensor]) -> Bool {
+  own = read_log(log_text(), _ => 0).sensors
+  sensors.all(
+    sensor => own.any(it => it.name == sensor.name and values_of(it) == values_of(sensor))
+  )
+}
+
+fn values_of(sensor: Sensor) -> List<Int?> { sensor.readings.map(reading => reading.value) }
 
 fn motion_lines(place: Place, edit rng: Rng) -> List<Line> {
   var bursts = prowls_in(place), reports = List<(Int, Text)>()

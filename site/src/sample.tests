@@ -1,5 +1,4 @@
 import ./lamp { Setting, light_at }
-import ./log { read_log }
 import ./room { Room, Study, assumed_setting }
 import ./verdict { Verdict, set_answer }
 

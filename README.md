@@ -10,6 +10,24 @@ your browser. It's written in Stet, whose pages are experimental.
     stet test           # needs Node 22.15 or later, and Chromium
     stet release        # writes the site to site/dist
 
+## Open questions
+
+1. **Should a room that's seldom used count as patchy?** Logged time leaves out gaps of over 24
+   hours, so that two logs a month apart aren't patchy. But take a guest room whose sensor only
+   reports changes, and that's used for 14 minutes every third day. It has nothing else left, so
+   it's called settled, at 24 h a day, with no notice. Those gaps could be left out only between
+   logs that are each some hours long.
+2. **Should the time between two pasted logs always be a gap?** Today it's a silence like any other.
+   So with a limit of 24 h, the 18 hours between two evenings' logs are taken for an empty room.
+   Calling it a gap would also cut up a log of changes that's pasted a day at a time.
+3. **Should a line whose time can't be read start a gap?** Today it's reported and left out, so the
+   line before it speaks for that time, even if the lost one said "on".
+4. **Should one dark sensor be enough while another has a gap?** Today the room's brightness is then
+   unknown, and a verdict may be listed as unchecked though the working sensor would settle it.
+5. **Should other loggers' habits be read, or warned of?** Today "1,200" lux is 1.2, a motion of 0.7
+   is none, and `contact: true` is an open door, though some loggers mean a shut one. A sensor that
+   never says "off" is in motion from each line to the next. None of these gets a warning.
+
 ## Using it
 
 Press **Try a sample week**, which comes with its owner's diary, or paste or drop your own logs.
@@ -42,7 +60,8 @@ log may run forward or backward, which is told from most of a sensor's lines.
 - The light comes on at motion, or when a door opens, if the room is below the threshold. Further
   activity keeps it on at any brightness, and it goes off one timeout after the last.
 - A line holds until the sensor's next. Motion that's reported counts for at least its own second,
-  and so does a door's opening. A room with several brightness sensors is as dark as the darkest.
+  and so does a door's opening. A room with several brightness sensors is as dark as the darkest,
+  and a gap in any of them hides its brightness.
 - A door only surely opens where it's seen to go from shut to open. If it's open on its first line,
   or after a gap, it may have been opened earlier, so the timeout that follows is in doubt.
 - The grid has timeouts of 1, 2, 3, 5, 7, 10, 15, 20, 30 and 45 minutes, and thresholds of 5, 10,
@@ -96,15 +115,18 @@ given. A proof says nothing about a call that panics, as on an overflow.
   or one where some setting's light is in doubt (`find_questions`).
 - Nor is a gap an excuse. Within the logs, the light is only called unknown where it would be on if
   the gaps had been dark and busy, and off if they'd been bright and empty (`light_at`, against
-  extremes.stet). So activity in the dark always breaks a "no", and a whole timeout of stillness
-  always breaks a "yes" (`activity_breaks_off`, `stillness_breaks_on`).
+  extremes.stet). Here a gap in one brightness sensor counts as a gap in all the room's. So activity
+  always breaks a "no" if the room is known to be dark, and a whole timeout of stillness always
+  breaks a "yes" (`activity_breaks_off`, `stillness_breaks_on`).
 - Logged, usable and lit time are what a count of each second comes to. Usable time has no gap, and
   no second at which a setting's light is in doubt (`measure`, against usable.stet).
 - A patchy room is never settled (`Room`) and gets no hours a day, while any other room gets them,
   to the nearest minute, if some of its time can be used (`Costs.minutes_a_day`). However the light
   burned in the logged time that's left out, a setting's hours are out by at most 6 h 1 min a day
-  (`hours_are_never_far_out`).
+  (`hours_are_never_far_out`). That's of the logged time alone, which may be little of the whole
+  (see question 1).
 - Lines that are added to a sensor only replace those of the same second (`Sensor.with_readings`).
+  No chosen file takes the place of another (`add_file`).
 - The notice's button changes nothing of a sensor but its limit, and only raises that to 24 h, if
   the sensor is in use (`Sensor.allow_silent_day`). That it keeps to its own room is only tested.
 - Correcting a sensor's kind changes its limit only as above, and never raises it
@@ -112,7 +134,8 @@ given. A proof says nothing about a call that panics, as on an overflow.
 
 **Only tested:**
 
-- Reading the logs' text into sensors, and the order of a sensor's lines within one second. The Home
+- Reading the logs' text into sensors, and the order of a sensor's lines within one second. The hour
+  that repeats when the clocks go back is only noticed if a sensor's own times step back. The Home
   Assistant format was tried on made-up files, and not on a real export.
 - That each room is given its own sensors, verdicts and setting in use, and all saving and Undo.
 - That each way in which the settings surely disagree outside the gaps has a question, which is
@@ -126,7 +149,9 @@ given. A proof says nothing about a call that panics, as on an overflow.
   show the proved numbers and lists.
 
 **Checked as it runs:** that a saved sensor's lines are in order, and that times and timeouts are in
-range, when they're read back. So is any index or sum that isn't proved safe.
+range, when they're read back. So is any index or sum that isn't proved safe. The search for
+questions isn't proved, so each moment that it finds is checked against the proved replay, which is
+what keeps the questions out of the gaps.
 
 ## The code
 

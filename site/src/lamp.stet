@@ -74,7 +74,7 @@ pub fn light_at(timeline: Timeline, setting: Setting, at: Int) -> Light {
     }
   }
 
-  // And it's only called unknown if the gaps do leave it open.
+  // And it's only called unknown if the timeline's gaps do leave it open.
   claim result == light_between_extremes(timeline, setting, at)
 
   lamp = lamp_at(timeline, setting, at) else return :unknown

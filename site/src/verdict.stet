@@ -56,7 +56,7 @@ pub proof fn each_counts_once(timeline: Timeline, setting: Setting, verdicts: [V
   }
 }
 
-// A light that came on for the cat is never let off: activity in the dark breaks a wish for none.
+// A light that came on for the cat isn't let off: activity in known darkness breaks a "no".
 pub proof fn activity_breaks_off(sensors: [Sensor], setting: Setting, at: Second, lux: Int?) {
   require logs_reach(sensors, at)
     and activity_at(sensors, at) == :active

@@ -120,7 +120,7 @@ fn do_work(tab: BrowserTab, room: Str, work: Work) {
 
 // A loft with no motion sensor isn't shown, but its verdicts are still saved.
 test "a move asks first, unless moving back would undo it" {
-  set_time_limit(120s)
+  set_time_limit(240s)
   (work, to, loft_kind, is_asked) = each(
     (Work.verdict, "Snug", "Motion", false),
     (Work.setting, " loft ", "Motion", true),

@@ -41,6 +41,13 @@ pub fn press_each(tab: BrowserTab, keys: Str) {
   for key in keys.words() { tab.press(key) }
 }
 
+// Gives a verdict on the day that Replay is showing.
+pub fn judge(tab: BrowserTab, time_of_day: Str, button: Str) {
+  tab.type("Time", time_of_day)
+  tab.press("enter")
+  tab.click(button)
+}
+
 // Where each bar of a chart starts and how long it is, in seconds.
 pub fn bars(tab: BrowserTab, selector: Str) -> List<Text> {
   (_, kind) = selector.cut_last(' ')

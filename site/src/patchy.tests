@@ -1,6 +1,6 @@
 // What the screens and the report say about a room when too little of its logs can be used.
 import test_tabs { BrowserTab, css, open_tab }
-import ./den { loft_log, open_den, open_logs, press_each }
+import ./den { judge, loft_log, open_den, open_logs, press_each }
 
 // Logs and Replay need a real browser, which can be slow to start, so these tests get more time.
 with test_tabs
@@ -25,9 +25,7 @@ fn judge_den(tab: BrowserTab) {
 fn judge_loft(tab: BrowserTab) {
   tab.click("Replay")
   tab.click(css(".rooms button", text: "Loft"))
-  tab.type("Time", "18:05")
-  tab.press("enter")
-  tab.click("Yes, on")
+  judge(tab, "18:05", "Yes, on")
   tab.click("Results")
 }
 
@@ -204,4 +202,35 @@ test "a double click doesn't raise the next room's limits" {
   tab = open_logs("{changes_log}\n{changes_log.replace("den", "gym")}")
   tab.double_click(css(`[aria-label="Patchy logs in Den"] button`))
   expect headlines(tab) == [den_headline.replace("Den", "Gym")]
+}
+
+// A guest room that's used for 14 minutes every third day.
+fn guest_log() -> Text {
+  visit = """
+    2027-01-05 19:00, den motion, on
+    2027-01-05 19:01, den motion, off
+    2027-01-05 19:13, den motion, on
+    2027-01-05 19:14, den motion, off
+    """
+
+  ["-05", "-08", "-11"].map(date => visit.replace("-05", date)).join("\n")
+}
+
+test "a room that's seldom used isn't said to burn all day" {
+  set_time_limit(120s)
+  tab = open_logs(guest_log())
+  tab.click("Replay")
+  for _ in 0..6 { tab.click("Day before") }
+  judge(tab, "19:12", "Yes, on")
+  tab.click("Results")
+  expect tab.texts(css(".badge, dd"))
+    == ["Not settled yet", "15 min", "at any brightness", "Unknown"]
+  expect headlines(tab) == ["Den has patchy logs: 42 min of 48 h 42 min can be used."]
+  expect not tab.is_visible(offer) and not tab.screen().contains("a day")
+  tab.click("Logs")
+  tab.type("Longest silence of den motion", "72 h")
+  tab.click("Results")
+  expect headlines(tab).is_empty()
+  expect tab.texts(css("dd")) == ["15 min", "at any brightness", "+9 min a day"]
+  expect tab.texts(css(".lit-bar")) == ["As set now 3 min a day", "Recommended 12 min a day"]
 }

@@ -1,14 +1,8 @@
-import test_tabs { BrowserTab, css }
-import ./den { bars, open_den }
+import test_tabs { css }
+import ./den { bars, judge, open_den }
 
 // The table needs a real browser, which can be slow to start, so these tests get more time.
 with test_tabs
-
-fn judge(tab: BrowserTab, time_of_day: Str, button: Str) {
-  tab.type("Time", time_of_day)
-  tab.press("enter")
-  tab.click(button)
-}
 
 test "the day shows the light under both settings, and what the logs don't reach" {
   set_time_limit(120s)

@@ -1,7 +1,8 @@
 // The settings that are tried, and how long each would have kept the light on.
 import ./advice { Choice, Grid }
+import ./evidence { has_line_at }
 import ./lamp { Lamp, Setting, Timeout }
-import ./sensor { day, minute }
+import ./sensor { Sensor, day, minute }
 import ./timeline { Stretch, Timeline, gapless_seconds }
 import ./usable {
   all_timers_through, are_lamps_at, boundary, counts_through, is_in_doubt, is_lamp_at, lit_before,
@@ -225,6 +226,15 @@ pub proof fn hours_are_never_far_out(costs: Costs, choice: Choice, unseen: Int) 
     (minutes - 361) * costs.logged_seconds
       <= (choice.lit_seconds + unseen) * 24 * 60
       <= (minutes + 361) * costs.logged_seconds
+  }
+}
+
+// A sliver of the logs never speaks for the day, however logged time is counted. Hours a day rest
+// on at least 18 hours, or on three quarters of the time between any two lines.
+pub proof fn hours_need_most_of_a_day(sensors: [Sensor], current: Setting, first: Int, last: Int) {
+  require has_line_at(sensors, first) and has_line_at(sensors, last)
+  claim if measure(Timeline(sensors), current) returns costs {
+    costs.is_patchy() or 4 * costs.counted_seconds >= 3 * min(last - first, day)
   }
 }
 

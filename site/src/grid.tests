@@ -1,4 +1,5 @@
 import ./fixtures { Layout, Sketch, Step, logged, offline, plain_gap, plain_timers, sensors_of }
+import ./sensor { hour }
 
 const one_minute = Setting { timeout: 60, threshold: none }
 
@@ -71,4 +72,20 @@ test "no more is lit than was counted, and no more is counted than was logged" (
 ) {
   costs = measure(Timeline(sketches.map(sketch => sketch.sensor())), one_minute)
   expect costs.grid.all(it => 0 <= it.lit_seconds <= costs.counted_seconds <= costs.logged_seconds)
+}
+
+test "a patchy room stays patchy when a gap between its logs gets longer" (
+  earlier: Sketch,
+  later: Sketch,
+) {
+  lines = earlier.sensor().readings.map(it => (Int(it.at), it.value else offline))
+  end = lines[lines.size - 1].0
+  more_lines = later.sensor().readings.map(it => (Int(it.at), it.value else offline))
+  var was_patchy = false
+  for wait in [3 * hour, day, day + 1, 30 * day] {
+    moved = more_lines.map(((at, value)) => (at - more_lines[0].0 + end + wait, value))
+    costs = measure(Timeline([logged(:motion, lines + moved, patience: 2 * hour)]), one_minute)
+    expect costs.is_patchy() or not was_patchy
+    was_patchy = costs.is_patchy()
+  }
 }

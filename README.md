@@ -12,19 +12,14 @@ your browser. It's written in Stet, whose pages are experimental.
 
 ## Open questions
 
-1. **Should a room that's seldom used count as patchy?** Logged time leaves out gaps of over 24
-   hours, so that two logs a month apart aren't patchy. But take a guest room whose sensor only
-   reports changes, and that's used for 14 minutes every third day. It has nothing else left, so
-   it's called settled, at 24 h a day, with no notice. Those gaps could be left out only between
-   logs that are each some hours long.
-2. **Should the time between two pasted logs always be a gap?** Today it's a silence like any other.
+1. **Should the time between two pasted logs always be a gap?** Today it's a silence like any other.
    So with a limit of 24 h, the 18 hours between two evenings' logs are taken for an empty room.
    Calling it a gap would also cut up a log of changes that's pasted a day at a time.
-3. **Should a line whose time can't be read start a gap?** Today it's reported and left out, so the
+2. **Should a line whose time can't be read start a gap?** Today it's reported and left out, so the
    line before it speaks for that time, even if the lost one said "on".
-4. **Should one dark sensor be enough while another has a gap?** Today the room's brightness is then
+3. **Should one dark sensor be enough while another has a gap?** Today the room's brightness is then
    unknown, and a verdict may be listed as unchecked though the working sensor would settle it.
-5. **Should other loggers' habits be read, or warned of?** Today "1,200" lux is 1.2, a motion of 0.7
+4. **Should other loggers' habits be read, or warned of?** Today "1,200" lux is 1.2, a motion of 0.7
    is none, and `contact: true` is an open door, though some loggers mean a shut one. A sensor that
    never says "off" is in motion from each line to the next. None of these gets a warning.
 
@@ -83,8 +78,9 @@ log may run forward or backward, which is told from most of a sensor's lines.
   It still gets questions and a recommendation, but it's never called settled, and gets no hours a
   day. Hours can still run high above three quarters, if the gaps are mostly when the room is empty,
   as when a sensor that only reports changes has too short a limit.
-- Logged time runs from the room's first line to its last, less any gap of over 24 hours in which
-  none of its sensors has a line. A silence that all their limits allow isn't a gap, so it stays in.
+- Logged time runs from the room's first line to its last. A gap of over 24 hours in which none of
+  its sensors has a line counts as 24 hours. A silence that all their limits allow isn't a gap, so
+  it counts in full.
 - Brightness is taken as it was logged. If a sensor can see the lamp, the replay sees that too.
 
 ## Its rules
@@ -123,8 +119,9 @@ given. A proof says nothing about a call that panics, as on an overflow.
 - A patchy room is never settled (`Room`) and gets no hours a day, while any other room gets them,
   to the nearest minute, if some of its time can be used (`Costs.minutes_a_day`). However the light
   burned in the logged time that's left out, a setting's hours are out by at most 6 h 1 min a day
-  (`hours_are_never_far_out`). That's of the logged time alone, which may be little of the whole
-  (see question 1).
+  (`hours_are_never_far_out`). That's of the logged time, which has only a day of a longer gap.
+- A room that gets hours a day has at least 18 hours that can be used, or three quarters of all the
+  time from its first line to its last (`hours_need_most_of_a_day`).
 - Lines that are added to a sensor only replace those of the same second (`Sensor.with_readings`).
   No chosen file takes the place of another (`add_file`).
 - The notice's button changes nothing of a sensor but its limit, and only raises that to 24 h, if

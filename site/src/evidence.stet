@@ -100,13 +100,13 @@ pub spec fn logs_reach(sensors: [Sensor], at: Int) -> Bool {
       and (any last: Int { at < last and has_line_at(sensors, last) }))
 }
 
-// A second is logged if it's between two lines, unless it's in a gap and they're over a day apart.
+// A second is logged if it's between two lines, unless it's in a gap, a day or more after any line.
 pub spec fn is_logged_at(sensors: [Sensor], at: Int) -> Bool {
   any earlier: Int {
     has_line_at(sensors, earlier) and any later: Int {
       has_line_at(sensors, later)
         and earlier <= at < later
-        and (later - earlier <= day or not has_gap_at(sensors, at))
+        and (at - earlier < day or not has_gap_at(sensors, at))
     }
   }
 }

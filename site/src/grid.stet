@@ -3,7 +3,7 @@ import ./advice { Choice, Grid }
 import ./evidence { has_line_at }
 import ./lamp { Lamp, Setting, Timeout }
 import ./sensor { Sensor, day, minute }
-import ./timeline { Stretch, Timeline, gapless_seconds }
+import ./timeline { Stretch, Timeline, first_day_is_logged, gapless_seconds }
 import ./usable {
   all_timers_through, are_lamps_at, boundary, counts_through, is_in_doubt, is_lamp_at, lit_before,
   usable_before,
@@ -236,6 +236,8 @@ pub proof fn hours_need_most_of_a_day(sensors: [Sensor], current: Setting, first
   claim if measure(Timeline(sensors), current) returns costs {
     costs.is_patchy() or 4 * costs.counted_seconds >= 3 * min(last - first, day)
   }
+
+  first_day_is_logged(sensors, first, last)
 }
 
 // The columns of the grid, from the shortest.

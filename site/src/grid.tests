@@ -26,7 +26,7 @@ test "each setting comes once, row by row, with both axes in order" (current: Se
 
 test "a gap doesn't water down the hours a day" {
   // The first 45 minutes are in doubt, which leaves 12 hours with one minute of motion.
-  lines = [(0, 0), (3000, 1), (3060, 0), (45_900, offline), (each(45_901, 57_600, 200_000), 0)]
+  lines = [(0, 0), (3000, 1), (3060, 0), (45_900, offline), (each(45_901, 57_600), 0)]
   costs = measure(Timeline([logged(:motion, lines)]), one_minute)
   expect costs.counted_seconds == 43_200
   expect costs.minutes_a_day(costs.current()) == 2 * 2
@@ -34,12 +34,27 @@ test "a gap doesn't water down the hours a day" {
   expect costs.extra_minutes(longest) == 44 * 2
 }
 
+test "nor does a gap of a month, after logs that are long enough" {
+  // That leaves four days, with seven minutes of motion.
+  end = 2700 + 4 * day
+  lines = [(0, 0), (3000, 1), (3420, 0), (2 * day, 0), (end, offline), (end + 30 * day, 0)]
+  costs = measure(Timeline([logged(:motion, lines, patience: 3 * day)]), one_minute)
+  expect costs.minutes_a_day(costs.current()) == 2
+}
+
 test "under three quarters of the logged time gives no hours a day" {
-  (offline_at, end) = each((6300, 6301), (6300, 50_000), (45_900, 57_601))
+  (offline_at, end) = each((6300, 6301), (6300, 50_000), (45_900, 57_601), (45_900, 200_000))
   lines = [(0, 0), (3000, 1), (3060, 0), (offline_at, offline), (end, 0)]
   costs = measure(Timeline([logged(:motion, lines)]), one_minute)
   expect costs.counted_seconds == offline_at - 2700 and costs.is_patchy()
   expect costs.minutes_a_day(costs.current()) is none and costs.extra_minutes(costs.grid[9]) is none
+}
+
+test "two long logs aren't patchy, though they're over a week apart" {
+  lines = [0, 10 * day].flat_map(start => List.filled_by(49, i => (start + i * hour, 0)))
+  costs = measure(Timeline([logged(:motion, lines, patience: 2 * hour)]), one_minute)
+  expect costs.counted_seconds == 94 * hour + 30 * minute and costs.logged_seconds == 120 * hour
+  expect not costs.is_patchy()
 }
 
 test "with no logs, there are no hours to give" {

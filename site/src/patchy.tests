@@ -122,12 +122,18 @@ test "the notice is in sight on a phone, and in the report, before any verdict" 
   expect report_of(tab) == ["Den: no verdicts yet", "{den_headline} {detail}"]
 }
 
-test "just three quarters isn't patchy, and nor are two such logs a month apart" {
+test "just three quarters isn't patchy" {
   set_time_limit(120s)
-  tab = open_logs("{loft_log}\n{each("", loft_log.replace("-01-", "-02-"))}")
+  tab = open_logs(loft_log)
   judge_loft(tab)
   expect headlines(tab).is_empty()
   expect tab.texts(css("dd")) == ["5 min", "at any brightness", "+32 min a day"]
+}
+
+test "two such logs a month apart are patchy, since the month counts as a day" {
+  set_time_limit(120s)
+  tab = open_logs("{loft_log}\n{loft_log.replace("-01-", "-02-")}")
+  expect headlines(tab) == ["Loft has patchy logs: 4 h 30 min of 30 h can be used."]
 }
 
 test "a log that's a minute shorter is patchy, though it has no gaps" {

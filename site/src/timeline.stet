@@ -123,8 +123,8 @@ fn sure_triggers_of(sensors: [Sensor]) -> Set<Int> {
   Set.of(sensors.flat_map(sensor => sensor.sure_triggers()))
 }
 
-// From the first line to the last, less any gap of over a day in which no sensor has a line, such
-// as the one between two logs that were taken a month apart.
+// From the first line to the last. A gap of over a day in which no sensor has a line, such as the
+// one between two logs that were taken a month apart, counts as one day.
 fn logged_seconds_of(sensors: [Sensor]) -> Int {
   claim result == logged_before(sensors, calendar_end)
 
@@ -137,8 +137,8 @@ fn logged_seconds_of(sensors: [Sensor]) -> Int {
     invariant total == logged_before(sensors, times.get(i - 1) else 0)
 
     (from, to) = (times[i - 1], times[i])
-    proof logged_between_lines(sensors, from, to, to - from <= day or not has_gap_at(sensors, from))
-    if to - from <= day or not has_gap_over(sensors, from, to) { total += to - from }
+    proof logged_between_lines(sensors, from, to)
+    total += if to - from > day and has_gap_over(sensors, from, to) { day } else { to - from }
   }
 
   total

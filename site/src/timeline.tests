@@ -63,9 +63,9 @@ test "a window cuts the stretches at its edges" {
   expect timeline.position_of(10) == 1 and timeline.position_of(30) is none
 }
 
-test "logged time leaves out a gap of over a day, but not a silence that the limits allow" {
+test "logged time has one day of a longer gap, and all of a silence that the limits allow" {
   lines = [(0, 0), (10, 1), (10 + day, 1), (11 + 2 * day, 0), (20 + 2 * day, 1)]
-  expect Timeline([logged(:motion, lines, patience: hour)]).logged_seconds == day + 19
+  expect Timeline([logged(:motion, lines, patience: hour)]).logged_seconds == 2 * day + 19
   expect Timeline([logged(:motion, lines, patience: 3 * day)]).logged_seconds == 2 * day + 20
 }
 
@@ -74,9 +74,8 @@ test "logged time matches a count of each hour" (sketches: List<Sketch>) {
   used = sensors.filter(sensor => sensor.kind != :unused)
   times = used.flat_map(sensor => sensor.readings.map(reading => Int(reading.at)))
   hours = plain_hours(sensors).count(at => {
-    silence =
-      (times.filter(it => it > at).min() else at) - (times.filter(it => it <= at).max() else at)
-    not (silence > day and used.any(sensor => plain_value(sensor, at) is none))
+    silent_for = at - (times.filter(it => it <= at).max() else at)
+    not (silent_for >= day and used.any(sensor => plain_value(sensor, at) is none))
   })
 
   expect Timeline(sensors).logged_seconds == hours * hour

@@ -40,17 +40,16 @@ proof fn logged_evenly(sensors: [Sensor], from: Int, to: Int, is_logged: Bool) {
   if from < to { logged_evenly(sensors, from, to - 1, is_logged) }
 }
 
-// The time between two neighboring lines is either all logged, or all left out.
-proof fn logged_between_lines(sensors: [Sensor], from: Int, to: Int, is_logged: Bool) {
+// The time between two neighboring lines is all logged, unless it's a gap of over a day.
+proof fn logged_between_lines(sensors: [Sensor], from: Int, to: Int) {
   require from <= to and has_line_at(sensors, from) and has_line_at(sensors, to)
   require every at: Int {
     if has_line_at(sensors, at) { at <= from or to <= at }
   }
 
-  require is_logged == (to - from <= day or not has_gap_at(sensors, from))
+  spec end = if has_gap_at(sensors, from) { min(to, from + day) } else { to }
   claim is_between_lines(sensors, from, to)
-  claim logged_before(sensors, to)
-    == logged_before(sensors, from) + (if is_logged { to - from } else { 0 })
+  claim logged_before(sensors, to) == logged_before(sensors, from) + end - from
 
   prove every sensor in sensors {
     every line in sensor.readings { sensor.kind == :unused or has_line_at(sensors, line.at) }
@@ -59,7 +58,26 @@ proof fn logged_between_lines(sensors: [Sensor], from: Int, to: Int, is_logged: 
   prove is_between_lines(sensors, from, to)
   prove every at in from..to { has_gap_at(sensors, at) == has_gap_over(sensors, from, to) }
 
-  logged_evenly(sensors, from, to, is_logged)
+  logged_evenly(sensors, from, end, true)
+  logged_evenly(sensors, end, to, false)
+}
+
+pub proof fn first_day_is_logged(sensors: [Sensor], first: Int, last: Int) {
+  require has_line_at(sensors, first) and has_line_at(sensors, last)
+  claim logged_before(sensors, calendar_end) >= min(last - first, day)
+
+  if first < last {
+    logged_evenly(sensors, first, min(last, first + day), true)
+    logged_time_grows(sensors, min(last, first + day), calendar_end)
+  }
+}
+
+proof fn logged_time_grows(sensors: [Sensor], from: Int, to: Int) {
+  require 0 <= from <= to
+  decreases to - from
+  claim logged_before(sensors, from) <= logged_before(sensors, to)
+
+  if from < to { logged_time_grows(sensors, from, to - 1) }
 }
 
 proof fn gapless_time_is_logged(stretches: [Stretch], sensors: [Sensor], end: Int) {

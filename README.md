@@ -39,7 +39,9 @@ If too little of a room's logs can be used, Questions, Results, Logs and the rep
 name the sensors that have gaps. First logs with such a *patchy* room open on Logs, and the total
 leaves the room out. If a longest silence of 24 h would close one of those gaps, even in part, the
 notice has the button **These sensors only report changes**. It raises each shorter limit of the
-room's sensors in use to 24 h, and Logs can put them back. No limit is ever raised unasked.
+room's sensors in use to 24 h, and Logs can put them back. The notice warns that hours cut out of a
+log would then count as an empty room. If it has no button, but a limit of 72 h would close a gap,
+it says that Logs offers that. No limit is ever raised unasked.
 
 A line needs a time, a sensor and a value, with commas, semicolons, tabs or spaces between them.
 

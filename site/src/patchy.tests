@@ -42,6 +42,8 @@ fn limit_in_hours(tab: BrowserTab, name: Str) -> Int? {
 fn headlines(tab: BrowserTab) -> List<Text> { tab.texts(css(".patchy strong")) }
 
 const offer = "These sensors only report changes"
+const warning = "Any hours that were cut out of a log would then count as an empty room."
+const hint = "If the room is seldom used, Logs offers a 72 h limit for a sensor's longest silence."
 const den_headline = "Den has patchy logs: 15 min of 24 h 45 min can be used."
 
 const consequence =
@@ -114,6 +116,7 @@ test "the notice is in sight on a phone, and in the report, before any verdict" 
       css(".patchy"),
       "raises each longest silence in Den that's under 24 h to 24 h",
     )
+    expect tab.has_text(css(".patchy"), warning)
     box = tab.bounding_box(css(".patchy"))
     expect box.y >= 0.0 and box.y + box.height <= 740.0
     expect not tab.overflows_horizontally(css("html"))
@@ -134,6 +137,7 @@ test "two such logs a month apart are patchy, since the month counts as a day" {
   set_time_limit(120s)
   tab = open_logs("{loft_log}\n{loft_log.replace("-01-", "-02-")}")
   expect headlines(tab) == ["Loft has patchy logs: 4 h 30 min of 30 h can be used."]
+  expect not tab.is_visible(offer) and not tab.is_visible(hint)
 }
 
 test "a log that's a minute shorter is patchy, though it has no gaps" {
@@ -233,10 +237,19 @@ test "a room that's seldom used isn't said to burn all day" {
     == ["Not settled yet", "15 min", "at any brightness", "Unknown"]
   expect headlines(tab) == ["Den has patchy logs: 42 min of 48 h 42 min can be used."]
   expect not tab.is_visible(offer) and not tab.screen().contains("a day")
+  expect tab.is_visible(hint)
   tab.click("Logs")
   tab.type("Longest silence of den motion", "72 h")
   tab.click("Results")
   expect headlines(tab).is_empty()
   expect tab.texts(css("dd")) == ["15 min", "at any brightness", "+9 min a day"]
   expect tab.texts(css(".lit-bar")) == ["As set now 3 min a day", "Recommended 12 min a day"]
+}
+
+test "the 72 h limit is only mentioned once the button has nothing left to do" {
+  set_time_limit(120s)
+  tab = open_logs("{guest_log()}\n2027-01-11 23:00, den motion, off")
+  expect not tab.is_visible(hint)
+  tab.click(offer)
+  expect tab.is_visible(hint) and not tab.is_visible(offer)
 }

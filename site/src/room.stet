@@ -4,7 +4,7 @@ import ./grid { Costs, as_replayed, is_in_grid, measure }
 import ./lamp { Setting }
 import ./moments { Question, find_questions }
 import ./queue { Queue, is_decided }
-import ./sensor { Sensor, minute }
+import ./sensor { Sensor, day, minute }
 import ./timeline { Timeline }
 import ./verdict { Answer, Verdict, breaks, each_counts_once, keeps }
 
@@ -18,6 +18,7 @@ pub data Study {
   questions: List<Question>,
   sensors_with_gaps: List<Text>,
   needs_silent_day: Bool,
+  needs_three_silent_days: Bool,
 }
 
 pub fn Study.new(sensors: [Sensor], current: Setting) -> Study {
@@ -32,7 +33,8 @@ pub fn Study.new(sensors: [Sensor], current: Setting) -> Study {
     timeline,
     costs,
     sensors_with_gaps: with_gaps.map(sensor => sensor.name),
-    needs_silent_day: with_gaps.any(sensor => sensor.needs_silent_day()),
+    needs_silent_day: with_gaps.any(sensor => sensor.needs_silence_of(day)),
+    needs_three_silent_days: with_gaps.any(sensor => sensor.needs_silence_of(3 * day)),
   }
 }
 

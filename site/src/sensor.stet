@@ -123,11 +123,10 @@ pub fn Sensor.allow_silent_day(edit self) {
   if @kind != :unused and @patience < day { @patience = day }
 }
 
-// Whether allowing that would close a gap, or a part of one.
-pub fn Sensor.needs_silent_day(self) -> Bool {
-  var allowed = copy self
-  allowed.allow_silent_day()
-  allowed.gaps_between_lines() != @gaps_between_lines()
+// Whether allowing so long a silence would close a gap of a sensor in use, or a part of one.
+pub fn Sensor.needs_silence_of(self, seconds: Int) -> Bool {
+  allowed = Sensor { ..self, patience: max(@patience, seconds) }
+  @kind != :unused and allowed.gaps_between_lines() != @gaps_between_lines()
 }
 
 // Adds a span after the others, and joins it to the last one if they touch.

@@ -43,6 +43,17 @@ test "a sensor that isn't used neither gets gaps from its room nor gives it any"
   expect sensors[1].gaps_in_room(sensors) == [Span { from: 10, to: 30 }]
 }
 
+test "72 hours are only needed for a silence that they would cover" {
+  (lines, is_needed) = each(
+    ([(0, 0), (3 * day, 0)], true),
+    ([(0, 0), (3 * day + 1, 0)], false),
+    ([(0, offline), (2 * day, 0)], false),
+  )
+
+  expect logged(:motion, lines).needs_silence_of(3 * day) == is_needed
+  expect not logged(:motion, lines, patience: 3 * day).needs_silence_of(each(day, 3 * day))
+}
+
 test "a silent day is only needed for a silence that it would cover" {
   (lines, is_needed) = each(
     ([(0, 0), (day, 0), (day + 1, 0)], true),
@@ -51,6 +62,6 @@ test "a silent day is only needed for a silence that it would cover" {
     ([(0, 0), (2 * hour, offline), (day, 0)], false),
   )
 
-  expect logged(:motion, lines, patience: 2 * hour).needs_silent_day() == is_needed
-  expect not logged(:unused, lines, patience: 2 * hour).needs_silent_day()
+  expect logged(:motion, lines, patience: 2 * hour).needs_silence_of(day) == is_needed
+  expect not logged(:unused, lines, patience: 2 * hour).needs_silence_of(day)
 }

@@ -48,6 +48,12 @@ pub fn judge(tab: BrowserTab, time_of_day: Str, button: Str) {
   tab.click(button)
 }
 
+// The recommended timeout, threshold and cost, and then each verdict that's broken or unchecked.
+pub fn advice_shown(tab: BrowserTab) -> List<Text> {
+  tab.click("Results")
+  tab.texts(css("dd, .regrets li"))
+}
+
 // Where each bar of a chart starts and how long it is, in seconds.
 pub fn bars(tab: BrowserTab, selector: Str) -> List<Text> {
   (_, kind) = selector.cut_last(' ')

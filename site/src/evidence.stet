@@ -60,10 +60,17 @@ pub spec fn is_surely_triggered_at(sensors: [Sensor], at: Int) -> Bool {
   any sensor in sensors { has_sure_event_at(sensor, at) }
 }
 
+pub spec fn ever_says_off(sensor: Sensor) -> Bool {
+  any line in sensor.readings { line.value == 0 }
+}
+
 // One sensor is enough to show activity, but it takes all the motion sensors and doors to show
-// none.
+// none. Motion only outlasts its own second if the sensor is one that says when it ends.
 pub spec fn activity_at(sensors: [Sensor], at: Int) -> Activity {
-  is_moving = any sensor in sensors { sensor.kind == :motion and is_on(value_at(sensor, at)) }
+  is_moving = any sensor in sensors {
+    sensor.kind == :motion and ever_says_off(sensor) and is_on(value_at(sensor, at))
+  }
+
   is_watched = (any sensor in sensors { sensor.kind == :motion }) and every sensor in sensors {
     if sensor.kind is :motion | :door { value_at(sensor, at) is not none }
   }

@@ -43,7 +43,7 @@ pub data Burst { at: Tick, first: Lux?, last: Lux }
 
 // A sensor's own log. A `steady` one runs from the first tick to the last and may be silent for all
 // of that, since a room with several sensors would otherwise be nearly all gaps.
-pub type Manner = steady | steady_and_silent | fitful(Patience)
+pub type Manner = steady | steady_and_silent | fitful(Patience) | never_off(Patience)
 pub data Track { manner: Manner, bursts: List<Burst> }
 
 fn Track.sensor(self, kind: Kind) -> Sensor {
@@ -55,6 +55,8 @@ fn Track.sensor(self, kind: Kind) -> Sensor {
     :steady => logged(kind, [(0, 0)] + lines + [(40, 0)])
     :steady_and_silent => logged(kind, [(0, 0), (40, 0)] + lines.filter(line => line.1 != offline))
     :fitful(patience) => logged(kind, lines, patience)
+    :never_off(patience) =>
+      logged(kind, [(0, 1)] + lines.filter(line => line.1 != 0) + [(40, 1)], patience)
   }
 }
 
@@ -133,7 +135,8 @@ fn plain_values(sensors: [Sensor], kind: Kind, at: Int) -> List<Int?> {
 
 pub fn plain_activity(sensors: [Sensor], at: Int) -> Activity {
   (motion, doors) = (plain_values(sensors, :motion, at), plain_values(sensors, :door, at))
-  is_moving = motion.any(it => (it else 0) > 0)
+  with_off = sensors.filter(sensor => sensor.readings.any(line => line.value == 0))
+  is_moving = plain_values(with_off, :motion, at).any(it => (it else 0) > 0)
   if is_moving or sensors.any(it => plain_sure_event(it, at)) { return :active }
   if sensors.any(it => plain_event(it, at)) { return :unknown }
   if motion.is_empty() or motion.has(none) or doors.has(none) { :unknown } else { :still }

@@ -2,7 +2,7 @@ import ./fixtures {
   Layout, Sketch, logged, offline, plain_activity, plain_gap, plain_hours, plain_lux, plain_seconds,
   plain_value,
 }
-import ./sensor { hour }
+import ./sensor { Reading, hour }
 
 fn activities(sensors: [Sensor]) -> Text {
   Timeline(sensors).stretches.map(it => "{it.from}-{it.to} {it.activity.name}").join(", ")
@@ -53,6 +53,18 @@ test "the timeline says of each second what the logs do" (layout: Layout) {
   expect seconds == plain_seconds(sensors).map(at => {
     (at, plain_activity(sensors, at), plain_lux(sensors, at), plain_gap(sensors, at))
   })
+}
+
+test "a sensor that never says off reads as if it said so after each movement" (layout: Layout) {
+  sensors = layout.sensors()
+  spelled_out = sensors.map(sensor => {
+    if sensor.kind != :motion or sensor.readings.any(line => line.value == 0) { return copy sensor }
+    sensor.with_readings(sensor.readings.flat_map(line => {
+      [line, Reading { ..line, value: line.value.map(_ => 0) }]
+    }))
+  })
+
+  expect Timeline(sensors) == Timeline(spelled_out)
 }
 
 test "a window cuts the stretches at its edges" {

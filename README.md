@@ -20,8 +20,7 @@ your browser. It's written in Stet, whose pages are experimental.
 3. **Should one dark sensor be enough while another has a gap?** Today the room's brightness is then
    unknown, and a verdict may be listed as unchecked though the working sensor would settle it.
 4. **Should other loggers' habits be read, or warned of?** Today "1,200" lux is 1.2, a motion of 0.7
-   is none, and `contact: true` is an open door, though some loggers mean a shut one. A sensor that
-   never says "off" is in motion from each line to the next. None of these gets a warning.
+   is none, and `contact: true` is an open door, though some loggers mean a shut one. None of these gets a warning.
 
 ## Using it
 
@@ -59,6 +58,10 @@ log may run forward or backward, which is told from most of a sensor's lines.
 - A line holds until the sensor's next. Motion that's reported counts for at least its own second,
   and so does a door's opening. A room with several brightness sensors is as dark as the darkest,
   and a gap in any of them hides its brightness.
+- If a motion sensor has no "off" line, in any wording, each line of motion counts for its own
+  second, and then means stillness until its next line. Its limit and "unavailable" make gaps as
+  usual, and Logs says that it's read this way. One "off" among its saved lines brings back the
+  usual reading, for all of them.
 - A door only surely opens where it's seen to go from shut to open. If it's open on its first line,
   or after a gap, it may have been opened earlier, so the timeout that follows is in doubt.
 - The grid has timeouts of 1, 2, 3, 5, 7, 10, 15, 20, 30 and 45 minutes, and thresholds of 5, 10,

@@ -5,6 +5,8 @@ import ./den { advice_shown, judge, open_logs }
 // Logs and Replay need a real browser, which can be slow to start, so these tests get more time.
 with test_tabs
 
+const unchecked = "It can't be checked, because of a gap in the logs."
+
 // A line for each movement, and none that says "off".
 const movements_log = """
   2027-01-05 17:00, den motion, detected
@@ -28,4 +30,26 @@ test "a sensor that never says off isn't in motion between its lines" {
   expect advice_shown(tab) == ["15 min", "at any brightness", "+4 h 54 min a day"]
   expect tab.is_visible("It keeps 2 of your 2 verdicts, and no setting breaks fewer.")
   expect tab.texts(css(".lit-bar")) == ["As set now 48 min a day", "Recommended 5 h 42 min a day"]
+}
+
+test "Logs says how such a sensor is read, until one line says off" {
+  set_time_limit(120s)
+  tab = judged_movements(movements_log)
+  tab.click("Logs")
+  expect tab.texts(css(".never-off")) == [
+    "It never says “off”, so each line of motion counts for one second, and then means stillness.",
+  ]
+  tab.type("Sensor logs", "2027-01-05 21:01, den motion, off")
+  tab.click("Add these logs")
+  expect tab.count(css(".never-off")) == 0
+  expect advice_shown(tab)[3].starts_with("Light off, Tue Jan 5, 19:00. No setting satisfies this.")
+}
+
+test "too long a silence of such a sensor is a gap, and not an empty room" {
+  set_time_limit(120s)
+  tab = judged_movements(movements_log.replace("21:00", "21:31"))
+  judge(tab, "20:30", "No, off")
+  expect advice_shown(tab)
+    == ["15 min", "at any brightness", "Unknown", "Light off, Tue Jan 5, 20:30. {unchecked}"]
+  expect tab.is_visible("Den has patchy logs: 2 h 30 min of 4 h 31 min can be used.")
 }

@@ -19,6 +19,7 @@ data SensorRow is fields.Fields {
   kind: Kind,
   patience: Int,
   coverage: Text,
+  never_says_off: Bool,
   gap_count: Int,
   gap_seconds: Int,
 }
@@ -39,6 +40,7 @@ fn row_of(sensor: Sensor, gaps: [Span]) -> SensorRow {
     kind: sensor.kind,
     patience: sensor.patience,
     coverage,
+    never_says_off: sensor.kind == :motion and not sensor.has_lasting_motion(),
     gap_count: gaps.size,
     gap_seconds: gaps.sum(gap => gap.to - gap.from),
   }
@@ -135,7 +137,15 @@ view SensorCell(row: SensorRow, field: Str) {
   name = row.name
 
   match field {
-    "name" => <div><div>{name}</div><small class="muted coverage">{row.coverage}</small></div>
+    "name" => <div>
+      <div>{name}</div>
+      <small class="muted coverage">{row.coverage}</small>
+      if row.never_says_off {
+        <div class="never-off">
+          <small>"It never says “off”, so each line of motion counts for one second, and then means stillness."</small>
+        </div>
+      }
+    </div>
     "room" => <input aria-label="Room of {name}" value={row.room} on.change={move(name, value)}/>
     "kind" => <select
       aria-label="Kind of {name}"

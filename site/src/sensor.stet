@@ -1,7 +1,7 @@
 // One sensor's log, and what it does and doesn't vouch for. Times are seconds since 1970.
 import json { Json }
 import ./evidence {
-  ends_open, has_event_at, has_line_inside, has_sure_event_at, is_event, value_at,
+  ends_open, ever_says_off, has_event_at, has_line_inside, has_sure_event_at, is_event, value_at,
 }
 
 pub const minute = 60
@@ -54,6 +54,14 @@ pub fn Sensor.set_kind(edit self, kind: Kind) {
 
   if @patience == usual_patience(@kind) { @patience = min(@patience, usual_patience(kind)) }
   @kind = kind
+}
+
+// Whether a line of motion means motion until the next line. If the sensor never says "off", each
+// counts for its own second, and then means stillness.
+pub fn Sensor.has_lasting_motion(self) -> Bool {
+  claim result == (@kind == :motion and ever_says_off(self))
+
+  @kind == :motion and @readings.any(reading => reading.value == 0)
 }
 
 // Whether a line with this value and the very next line enclose the span, and are close together.

@@ -1,7 +1,7 @@
 // Merges a room's sensors into one history, which says so wherever it doesn't know.
 import ./evidence {
-  activity_at, calendar_end, has_gap_at, has_line_at, has_line_inside, is_logged_at, is_lux_at,
-  is_surely_triggered_at, is_triggered_at, logged_before, logs_reach, value_at,
+  activity_at, calendar_end, ever_says_off, has_gap_at, has_line_at, has_line_inside, is_logged_at,
+  is_lux_at, is_surely_triggered_at, is_triggered_at, logged_before, logs_reach, value_at,
 }
 import ./sensor { Sensor, Span, add_span, day, vouches }
 
@@ -22,7 +22,7 @@ pub spec fn gapless_seconds(stretches: [Stretch]) -> Int {
 }
 
 // What it takes to call a room still: it has a motion sensor, each of those vouches that nothing
-// moved, and no door's log has a gap.
+// moved, and no door's log has a gap. One that never says "off" vouches by having no gap.
 spec fn is_shown_still(sensors: [Sensor], from: Int, to: Int) -> Bool {
   (any sensor in sensors { sensor.kind == :motion })
     and (every sensor in sensors { is_shown_quiet(sensor, from, to) })
@@ -30,8 +30,8 @@ spec fn is_shown_still(sensors: [Sensor], from: Int, to: Int) -> Bool {
 
 spec fn is_shown_quiet(sensor: Sensor, from: Int, to: Int) -> Bool {
   match sensor.kind {
-    :motion => vouches(sensor, from, to, 0)
-    :door => any value: Int { vouches(sensor, from, to, value) }
+    :motion if ever_says_off(sensor) => vouches(sensor, from, to, 0)
+    :motion | :door => any value: Int { vouches(sensor, from, to, value) }
     else => true
   }
 }
@@ -87,6 +87,7 @@ pub fn Timeline.new(sensors: [Sensor]) -> Timeline {
   triggers = triggers_of(sensors)
   sure_triggers = sure_triggers_of(sensors)
   changes = times_of_change(sensors, triggers)
+  lasting = with_lasting_motion(sensors)
   var stretches = List<Stretch>()
   prove every at in changes { 0 <= at <= calendar_end }
   for i, to in changes {
@@ -103,7 +104,8 @@ pub fn Timeline.new(sensors: [Sensor]) -> Timeline {
       prove from == changes[i - 1]
       prove every at in changes { at <= from or to <= at }
       proof nothing_happens_between(sensors, triggers, changes, from, to)
-      stretches.push(stretch_of(sensors, from, to, triggers.has(from), sure_triggers.has(from)))
+      (is_triggered, is_sure) = (triggers.has(from), sure_triggers.has(from))
+      stretches.push(stretch_of(sensors, lasting, from, to, is_triggered, is_sure))
     }
   }
 
@@ -121,6 +123,20 @@ fn sure_triggers_of(sensors: [Sensor]) -> Set<Int> {
   claim every at: Int { result.has(at) == is_surely_triggered_at(sensors, at) }
 
   Set.of(sensors.flat_map(sensor => sensor.sure_triggers()))
+}
+
+// It takes a whole log to tell, so these are found once, and not for each stretch.
+fn with_lasting_motion(sensors: [Sensor]) -> List<Sensor> {
+  claim are_lasting(result, sensors)
+
+  sensors.filter(sensor => sensor.has_lasting_motion())
+}
+
+spec fn are_lasting(lasting: [Sensor], sensors: [Sensor]) -> Bool {
+  (every it in lasting { sensors.has(it) and it.kind == :motion and ever_says_off(it) })
+    and every it in sensors {
+      if it.kind == :motion and ever_says_off(it) { lasting.has(it) }
+    }
 }
 
 // From the first line to the last. A gap of over a day in which no sensor has a line, such as the
@@ -179,7 +195,15 @@ fn times_of_change(sensors: [Sensor], triggers: Set<Int>) -> List<Int> {
   times.sorted()
 }
 
-fn stretch_of(sensors: [Sensor], from: Int, to: Int, is_triggered: Bool, is_sure: Bool) -> Stretch {
+fn stretch_of(
+  sensors: [Sensor],
+  lasting: [Sensor],
+  from: Int,
+  to: Int,
+  is_triggered: Bool,
+  is_sure: Bool,
+) -> Stretch {
+  proved require are_lasting(lasting, sensors)
   claim if is_between_lines(sensors, from, to)
       and (every at in from..to { is_triggered == is_triggered_at(sensors, at) })
       and (every at in from..to { is_sure == is_surely_triggered_at(sensors, at) }) {
@@ -188,7 +212,12 @@ fn stretch_of(sensors: [Sensor], from: Int, to: Int, is_triggered: Bool, is_sure
 
   claim is_lux_vouched_for(result, sensors)
 
-  activity = if is_sure { Activity.active } else { activity_over(sensors, from, to, is_triggered) }
+  activity = if is_sure {
+    Activity.active
+  } else {
+    activity_over(sensors, lasting, from, to, is_triggered)
+  }
+
   has_gap = has_gap_over(sensors, from, to)
   Stretch { from, to, activity, lux: lux_over(sensors, from, to), has_gap }
 }
@@ -201,7 +230,14 @@ fn has_gap_over(sensors: [Sensor], from: Int, to: Int) -> Bool {
   sensors.any(sensor => sensor.kind != :unused and sensor.value_over(from, to) is none)
 }
 
-fn activity_over(sensors: [Sensor], from: Int, to: Int, is_triggered: Bool) -> Activity {
+fn activity_over(
+  sensors: [Sensor],
+  lasting: [Sensor],
+  from: Int,
+  to: Int,
+  is_triggered: Bool,
+) -> Activity {
+  proved require are_lasting(lasting, sensors)
   claim if result == :still { is_shown_still(sensors, from, to) }
   claim if is_between_lines(sensors, from, to) {
     every at in from..to {
@@ -211,22 +247,15 @@ fn activity_over(sensors: [Sensor], from: Int, to: Int, is_triggered: Bool) -> A
     }
   }
 
-  is_watched = sensors.any(sensor => sensor.kind == :motion)
-  is_all_quiet = not is_triggered and sensors.all(sensor => is_quiet(sensor, from, to))
-  if is_watched and is_all_quiet { return :still }
-  if sensors.any(sensor => sees_motion(sensor, from, to)) { :active } else { :unknown }
-}
-
-fn is_quiet(sensor: Sensor, from: Int, to: Int) -> Bool {
-  match sensor.kind {
-    :motion => sensor.value_over(from, to) == 0
-    :door => sensor.value_over(from, to) is not none
-    :brightness | :unused => true
+  if lasting.any(sensor => sensor.value_over(from, to) is some(value) and value != 0) {
+    return :active
   }
-}
 
-fn sees_motion(sensor: Sensor, from: Int, to: Int) -> Bool {
-  sensor.kind == :motion and sensor.value_over(from, to) is some(value) and value != 0
+  is_watched = sensors.any(sensor => sensor.kind == :motion) and sensors.all(sensor => {
+    sensor.kind is :brightness | :unused or sensor.value_over(from, to) is not none
+  })
+
+  if is_watched and not is_triggered { :still } else { :unknown }
 }
 
 // A room with several brightness sensors is as dark as the darkest of them.

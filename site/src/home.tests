@@ -1,6 +1,6 @@
 // Logs from loggers with other habits, from the paste box to the results.
 import test_tabs { BrowserTab, css }
-import ./den { advice_shown, judge, open_logs }
+import ./den { advice_shown, judge, loft_log, open_logs }
 
 // Logs and Replay need a real browser, which can be slow to start, so these tests get more time.
 with test_tabs
@@ -16,10 +16,22 @@ const movements_log = """
   2027-01-05 21:00, den motion, detected
   """
 
-fn judged_movements(text: Str) -> BrowserTab {
+fn den_visit() -> Text { loft_log.replace("loft", "den") }
+
+fn judged_at(text: Str, time_of_day: Str, button: Str) -> BrowserTab {
   tab = open_logs(text)
   tab.click("Replay")
-  judge(tab, "18:11", "Yes, on")
+  judge(tab, time_of_day, button)
+  tab
+}
+
+fn gaps_shown(tab: BrowserTab) -> List<Text> {
+  tab.click("Logs")
+  tab.texts(css(".gaps"))
+}
+
+fn judged_movements(text: Str) -> BrowserTab {
+  tab = judged_at(text, "18:11", "Yes, on")
   judge(tab, "19:00", "No, off")
   tab
 }
@@ -52,4 +64,19 @@ test "too long a silence of such a sensor is a gap, and not an empty room" {
   expect advice_shown(tab)
     == ["15 min", "at any brightness", "Unknown", "Light off, Tue Jan 5, 20:30. {unchecked}"]
   expect tab.is_visible("Den has patchy logs: 2 h 30 min of 4 h 31 min can be used.")
+}
+
+test "an empty cell at the end of a line isn't part of the sensor's name" {
+  set_time_limit(120s)
+  text = den_visit().replace("den motion", "den, motion").replace("\n", ",\n") + ","
+  tab = open_logs(text)
+  expect gaps_shown(tab) == ["None"] and tab.value("Kind of den motion") == "motion"
+  expect tab.texts(css(".coverage")) == ["4 readings, Tue Jan 5 to Tue Jan 5"]
+  tab.click("Replay")
+  judge(tab, "18:05", "Yes, on")
+  expect advice_shown(tab) == ["5 min", "at any brightness", "+32 min a day"]
+  tab.click("Logs")
+  tab.type("Sensor logs", "2027-01-05 19:00, den, motion{each(", unavailable,", ",", ",,")}")
+  tab.click("Add these logs")
+  expect gaps_shown(tab) == ["1 h in 1 gap"]
 }

@@ -1,0 +1,41 @@
+// Lines that are put together from their parts, and have to be read back as those parts.
+
+table Separator | mark: Str {
+  comma         | ","
+  padded_comma  | " , "
+  semicolon     | ";"
+  tab           | "\t"
+}
+
+table Name    | cells: List<Text> {
+  one_cell    | ["den lux"]
+  two_cells   | ["den", "motion"]
+  with_number | ["bedroom", "2", "lux"]
+  with_on     | ["door", "on", "landing"]
+}
+
+table Written | cells: List<Text> | value: Value {
+  word        | ["ON"]            | :known(1)
+  zero        | ["0"]             | :known(0)
+  with_unit   | ["19 lx"]         | :known(19)
+  unit_apart  | ["19", "lx"]      | :known(19)
+  unavailable | ["unavailable"]   | :offline
+  empty       | [""]              | :offline
+}
+
+type Few = Int where 0 <= it <= 3
+
+const time_cell = "2027-01-05 21:00"
+const stamp = Stamp.on_wall(1_799_182_800)
+
+test "empty cells at a line's end change neither its sensor nor its value" (
+  separator: Separator,
+  name: Name,
+  written: Written,
+  empties: Few,
+) {
+  time_cells: List<Text> = if each(false, true) { [time_cell] } else { ["2027-01-05", "21:00"] }
+  cells = each(time_cells + name.cells + written.cells, name.cells + written.cells + time_cells)
+  expect read_line(cells.join(separator.mark) + separator.mark.repeat(empties))
+    == :entry(Entry { stamp, sensor: name.cells.join(" "), value: written.value })
+}

@@ -51,6 +51,11 @@ A line needs a time, a sensor and a value, with commas, semicolons, tabs or spac
 Times are ISO 8601, or Unix seconds or milliseconds. One with no offset is in the device's zone. A
 log may run forward or backward, which is told from most of a sensor's lines.
 
+- Empty cells at a line's end are ignored if the last filled one is a value that can be read,
+  "unavailable" and its like included. A number and its unit may be two cells, as in `12, lx,`.
+  Otherwise the value is empty, and starts a gap for the sensor that the filled cells name. So in
+  `den, motion, 2,` the 2 is the value, even if it was meant as part of the name.
+
 ## How it decides
 
 - The light comes on at motion, or when a door opens, if the room is below the threshold. Further

@@ -102,7 +102,7 @@ fn kind_of(word: Str) -> Kind? {
 
 // In "sensor.hall_motion_illuminance", the room comes before the first word that names a kind, and
 // the last such word is the kind.
-fn identify(name: Str) -> Sensor {
+pub fn identify(name: Str) -> Sensor {
   words = words_of(name)
   kinds = words.filter_map(word => kind_of(word))
   first = words.find_where(word => kind_of(word) is not none) else words.size

@@ -1,6 +1,7 @@
 // Reads one line of a pasted log, which has a time, a sensor's name and a value.
 import csv
 import zone
+import ./log { identify }
 
 // A time with no offset is `on_wall`, in seconds as if the wall clock showed UTC.
 pub type Stamp = exact(Int) | on_wall(Int)
@@ -17,7 +18,8 @@ pub fn read_line(line: Str) -> Line {
 
     // Home Assistant puts the time third, and may have other columns after it.
     var rest: List<Text> = if i >= 2 { copy cells[..i] } else { cells[..i] + cells[i + 1..] }
-    if rest is [_, .., number, "lx" | "lux"] and number.to_float() is not none { _ = rest.pop() }
+    if i < 2 and rest.last() == "" { drop_padding(edit rest, after: i) }
+    if ends_in_unit(rest) { _ = rest.pop() }
     value = rest.pop() else return :no_sensor
     sensor = rest.join(" ")
     if sensor.is_blank() { return :no_sensor }
@@ -25,6 +27,26 @@ pub fn read_line(line: Str) -> Line {
   }
 
   if cells.any(cell => time_headings.has(cell.lower_ascii())) { :heading } else { :no_time }
+}
+
+// Drops the empty cells at a line's end. If no value comes before them, one stays as the value.
+// The first `after` cells were ahead of the time.
+fn drop_padding(edit cells: List<Text>, after: Int) {
+  filled = cells.find_last_where(cell => not cell.is_empty()) else return
+  has_value = filled >= after and ends_in_value(cells[..filled + 1])
+  cells.truncate(if has_value { filled + 1 } else { filled + 2 })
+}
+
+fn ends_in_value(cells: [Text]) -> Bool {
+  last = cells[cells.size - 1]
+  if not ends_in_unit(cells) { return read_value(last) != :unreadable }
+
+  // In "bedroom, 2, lux," it's no unit, since the sensor would have no kind without it.
+  last == "lx" or identify(cells[..cells.size - 2].join(" ")).kind == :brightness
+}
+
+fn ends_in_unit(cells: [Text]) -> Bool {
+  cells is [_, .., number, "lx" | "lux"] and number.to_float() is not none
 }
 
 // Each line chooses its own separator, since logs from several sources may be pasted together.

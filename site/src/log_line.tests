@@ -39,3 +39,15 @@ test "empty cells at a line's end change neither its sensor nor its value" (
   expect read_line(cells.join(separator.mark) + separator.mark.repeat(empties))
     == :entry(Entry { stamp, sensor: name.cells.join(" "), value: written.value })
 }
+
+test "the last filled cell is part of the name, unless it's a value that can be read" {
+  (rest, sensor, value) = each(
+    ("den, motion, 0ff,", "den motion 0ff", Value.offline),
+    ("den, lux, 19, lux,", "den lux", Value.known(19)),
+    ("bedroom, 2, lux,", "bedroom 2 lux", Value.offline),
+  )
+
+  expect read_line("{time_cell}, {rest}") == :entry(Entry { stamp, sensor, value })
+  expect read_line("7, {time_cell},,") == :entry(Entry { stamp, sensor: "7", value: :offline })
+  expect read_line("{time_cell},{each("on,", ",", "")}") == :no_sensor
+}

@@ -1,5 +1,5 @@
 // Logs from loggers with other habits, from the paste box to the results.
-import test_tabs { BrowserTab, css }
+import test_tabs { BrowserTab, css, open_tab }
 import ./den { advice_shown, judge, loft_log, open_logs }
 
 // Logs and Replay need a real browser, which can be slow to start, so these tests get more time.
@@ -17,6 +17,12 @@ const movements_log = """
   """
 
 fn den_visit() -> Text { loft_log.replace("loft", "den") }
+
+fn paste(text: Str) -> BrowserTab {
+  tab = open_tab("/")
+  tab.type("Sensor logs", text)
+  tab
+}
 
 fn judged_at(text: Str, time_of_day: Str, button: Str) -> BrowserTab {
   tab = open_logs(text)
@@ -79,4 +85,31 @@ test "an empty cell at the end of a line isn't part of the sensor's name" {
   tab.type("Sensor logs", "2027-01-05 19:00, den, motion{each(", unavailable,", ",", ",,")}")
   tab.click("Add these logs")
   expect gaps_shown(tab) == ["1 h in 1 gap"]
+}
+
+fn visit_at(lux: Str) -> Text {
+  lines = [("17:00", "900"), ("17:59", lux), ("18:30", "900"), ("20:00", "900")]
+  "{den_visit()}\n{lines.map(((at, value)) => "2027-01-05 {at};den lux;{value}").join("\n")}"
+}
+
+test "1,200 lux isn't read as dark" {
+  set_time_limit(120s)
+  tab = paste(visit_at("1,200"))
+  expect tab.texts(css(".problems li"))
+    == ["Line 6 has a value that can't be read, so it starts a gap: 2027-01-05 17:59;den lux;1,200"]
+  tab.click("Add these logs")
+  expect gaps_shown(tab) == ["None", "31 min in 1 gap"]
+  tab.click("Replay")
+  judge(tab, "18:00", "No, off")
+  expect advice_shown(tab)[3..] == ["Light off, Tue Jan 5, 18:00. {unchecked}"]
+}
+
+test "12,5 lux is still twelve and a half" {
+  set_time_limit(120s)
+  tab = paste(visit_at("12,5"))
+  expect tab.is_visible("Pasted: 8 readings from 2 sensors.") and tab.count(css(".problems")) == 0
+  tab.click("Add these logs")
+  tab.click("Replay")
+  judge(tab, "18:00", "No, off")
+  expect advice_shown(tab)[..2] == ["2 min", "below 5 lux"]
 }

@@ -37,6 +37,35 @@ test "brightness may have a unit or a fraction" {
   expect values("2027-01-05 21:00{written}") == [some(19)]
 }
 
+type Places = Int where 1 <= it <= 5
+
+test "a number is read as written, or reported if its comma could mean either thing" (
+  whole: u16,
+  rest: u32,
+  places: Places,
+) {
+  mark = each(",", ".")
+  number = "{whole}{mark}{Int(rest).zero_pad(places)[..places]}"
+  line = each(
+    "1799182800;den lux;{number}",
+    "1799182800\tden lux\t{number} lx\t",
+    "1799182800,den lux,\"{number}\",",
+    "den lux;{number};1799182800",
+  )
+
+  log = in_utc(line)
+  is_unclear = mark == "," and places == 3
+  expect log.sensors.map(it => it.name) == ["den lux"]
+  expect values(line) == [if is_unclear { none } else { some(Int(whole)) }]
+  expect log.problems.map(it => it.fault) == (if is_unclear { [:odd_value] } else { [] })
+}
+
+test "a number that could mean either thing starts a gap, even with its unit in the next cell" {
+  log = in_utc("1799182800;den lux;1,200;lx{each("", ";")}")
+  expect log.sensors.map(it => it.name) == ["den lux"] and log.problems.size == 1
+  expect log.sensors[0].readings == [Reading { at: nine, value: none }]
+}
+
 test "a value that's missing or can't be read starts a gap" {
   expect values("1799182800,hall motion,{each("unavailable", "", "0ff", "-1", "nan", "1e99")}")
     == [none]

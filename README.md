@@ -19,7 +19,7 @@ your browser. It's written in Stet, whose pages are experimental.
    line before it speaks for that time, even if the lost one said "on".
 3. **Should one dark sensor be enough while another has a gap?** Today the room's brightness is then
    unknown, and a verdict may be listed as unchecked though the working sensor would settle it.
-4. **Should other loggers' habits be read, or warned of?** Today "1,200" lux is 1.2, a motion of 0.7
+4. **Should other loggers' habits be read, or warned of?** Today a motion of 0.7
    is none, and `contact: true` is an open door, though some loggers mean a shut one. None of these gets a warning.
 
 ## Using it
@@ -55,6 +55,9 @@ log may run forward or backward, which is told from most of a sensor's lines.
   "unavailable" and its like included. A number and its unit may be two cells, as in `12, lx,`.
   Otherwise the value is empty, and starts a gap for the sensor that the filled cells name. So in
   `den, motion, 2,` the 2 is the value, even if it was meant as part of the name.
+- "12,5" and "1.200" are decimals. A number with a comma and then exactly three digits, such as
+  "1,200", could mean either thing, so it's reported and starts a gap, with or without empty cells
+  after it. Where commas part the cells, a number that has one needs quotes.
 
 ## How it decides
 

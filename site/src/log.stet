@@ -60,7 +60,7 @@ fn add_line(
   // Dropping a line that can't be read would let the line before it speak for that time.
   value = if entry.value is :known(number) { some(number) } else { none }
   written.get_or_insert(entry.sensor, []).push(Written { at, or_later, value })
-  if entry.value == :unreadable { :odd_value } else { none }
+  if entry.value is :ambiguous | :unreadable { :odd_value } else { none }
 }
 
 // A log that has its newest line first is turned round, to keep the order within each second.

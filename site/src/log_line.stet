@@ -5,7 +5,9 @@ import ./log { identify }
 
 // A time with no offset is `on_wall`, in seconds as if the wall clock showed UTC.
 pub type Stamp = exact(Int) | on_wall(Int)
-pub type Value = known(Int) | offline | unreadable
+
+// An `ambiguous` value is a number such as "1,200", whose comma may mark thousands or decimals.
+pub type Value = known(Int) | offline | ambiguous | unreadable
 pub data Entry { stamp: Stamp, sensor: Text, value: Value }
 pub type Line = entry(Entry) | heading | no_time | no_sensor
 
@@ -46,7 +48,7 @@ fn ends_in_value(cells: [Text]) -> Bool {
 }
 
 fn ends_in_unit(cells: [Text]) -> Bool {
-  cells is [_, .., number, "lx" | "lux"] and number.to_float() is not none
+  cells is [_, .., number, "lx" | "lux"] and (number.to_float() is not none or read_number(number) == :ambiguous)
 }
 
 // Each line chooses its own separator, since logs from several sources may be pasted together.
@@ -93,13 +95,17 @@ fn read_value(cell: Str) -> Value {
     "on" | "true" | "open" | "opened" | "detected" | "active" | "occupied" => :known(1)
     "off" | "false" | "closed" | "shut" | "clear" | "inactive" | "unoccupied" => :known(0)
     "" | "unavailable" | "unknown" | "offline" | "none" | "null" => :offline
-    else => if read_number(word) is some(number) { :known(number) } else { :unreadable }
+    else => read_number(word)
   }
 }
 
 // Rounding down loses nothing, since every threshold is a whole number.
-fn read_number(word: Str) -> Int? {
-  digits = word.strip_suffix("lx") else word.strip_suffix("lux") else word
-  number = try digits.trim().replace(",", ".").to_float()
-  if number >= 0.0 { number.floor().to_int() } else { none }
+fn read_number(word: Str) -> Value {
+  digits = (word.strip_suffix("lx") else word.strip_suffix("lux") else word).trim()
+  number = digits.replace(",", ".").to_float() else return :unreadable
+  if digits.cut(',') is (_, some(rest)) and rest.size == 3 and rest.parse_digits(10) is not none {
+    return :ambiguous
+  }
+
+  if number >= 0.0 and number.floor().to_int() is some(whole) { :known(whole) } else { :unreadable }
 }

@@ -113,3 +113,27 @@ test "12,5 lux is still twelve and a half" {
   judge(tab, "18:00", "No, off")
   expect advice_shown(tab)[..2] == ["2 min", "below 5 lux"]
 }
+
+fn unsure_visit() -> Text { den_visit().replace(", off", ", 0").replace(", on", ", 0.7") }
+
+test "motion of 0.7 isn't taken for an empty room" {
+  set_time_limit(120s)
+  tab = judged_at(unsure_visit(), "18:02", "Yes, on")
+  expect gaps_shown(tab) == ["1 min in 1 gap"]
+  expect advice_shown(tab)[3..] == ["Light on, Tue Jan 5, 18:02. {unchecked}"]
+}
+
+test "0.7 is a gap for as long as its sensor is called Motion, even after a reload" {
+  set_time_limit(120s)
+  tab = open_logs(unsure_visit().replace("den motion", "den lux"))
+  expect gaps_shown(tab) == ["None"]
+  tab.type("Kind of den lux", "Motion")
+  expect gaps_shown(tab) == ["1 min in 1 gap"]
+  tab.reload()
+  tab.click("Replay")
+  judge(tab, "18:02", "Yes, on")
+  expect advice_shown(tab)[3..] == ["Light on, Tue Jan 5, 18:02. {unchecked}"]
+  expect gaps_shown(tab) == ["1 min in 1 gap"]
+  tab.type("Kind of den lux", "Brightness")
+  expect gaps_shown(tab) == ["None"]
+}

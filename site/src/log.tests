@@ -1,4 +1,6 @@
+import json
 import time
+import ./timeline { Timeline }
 
 // This is 2027-01-05 21:00:00 in UTC.
 const nine = 1_799_182_800
@@ -137,4 +139,37 @@ test "a log reads the same forward or backward, and with its days in either orde
   if each(false, true) { pieces.reverse() }
   text = pieces.map(lines => lines.join("\n")).join("\n")
   expect read_log(text, wall => if wall < nine { hour } else { 0 }).sensors[0].readings == readings
+}
+
+type Permille = Int where 1 <= it <= 999
+type Said = zero | one | unavailable | fraction(Permille)
+
+// The sensor is pasted as one kind, saved, read back and made another.
+fn corrected(lines: [Said], from: Kind, to: Kind, spell: fn(Permille) -> Text) -> Sensor {
+  var text = "{nine},den {from.name},1"
+  for i, said in lines {
+    value: Text = match said {
+      :zero => "0"
+      :one => "1"
+      :unavailable => "unavailable"
+      :fraction(permille) => spell(permille)
+    }
+
+    text.add("\n{nine + i * 3 / 2},den {from.name},{value}")
+  }
+
+  var sensor = json.decode<Sensor>(json.encode(in_utc(text).sensors[0]))
+  sensor.set_kind(to)
+  sensor
+}
+
+test "a number between 0 and 1 is a gap for motion or a door, and is otherwise rounded down" (
+  lines: List<Said>,
+  from: Kind,
+  to: Kind,
+) {
+  sensor = corrected(lines, from, to, permille => "0.{permille.zero_pad(3)}")
+  meant = corrected(lines, from, to, _ => if to is :motion | :door { "unavailable" } else { "0" })
+  expect Timeline([sensor]) == Timeline([meant])
+  expect sensor.gaps_between_lines() == meant.gaps_between_lines()
 }

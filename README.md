@@ -19,8 +19,7 @@ your browser. It's written in Stet, whose pages are experimental.
    line before it speaks for that time, even if the lost one said "on".
 3. **Should one dark sensor be enough while another has a gap?** Today the room's brightness is then
    unknown, and a verdict may be listed as unchecked though the working sensor would settle it.
-4. **Should other loggers' habits be read, or warned of?** Today a motion of 0.7
-   is none, and `contact: true` is an open door, though some loggers mean a shut one. None of these gets a warning.
+4. **Should other loggers' habits be read, or warned of?** Today `contact: true` is an open door, though some loggers mean a shut one. None of these gets a warning.
 
 ## Using it
 
@@ -58,6 +57,8 @@ log may run forward or backward, which is told from most of a sensor's lines.
 - "12,5" and "1.200" are decimals. A number with a comma and then exactly three digits, such as
   "1,200", could mean either thing, so it's reported and starts a gap, with or without empty cells
   after it. Where commas part the cells, a number that has one needs quotes.
+- For a motion sensor or a door, a number above 0 and below 1 starts a gap, also if the sensor is
+  given that kind later. As a brightness it's rounded down, like any other.
 
 ## How it decides
 

@@ -1,13 +1,18 @@
 // What the logs say about one second, in the plainest terms. None of this is run. It's here so that
 // the code that works a span at a time can claim to agree with it at every second.
-import ./sensor { Reading, Sensor, day }
+import ./sensor { Kind, Reading, Sensor, day }
 import ./timeline { Activity }
+
+// For a motion sensor or a door, a number above 0 and below 1 says nothing.
+pub spec fn value_of(line: Reading, kind: Kind) -> Int? {
+  if kind is :brightness | :unused or not line.is_fraction { line.value } else { none }
+}
 
 // A line holds until the very next one, if that comes soon enough. In a gap, this is none.
 pub spec fn value_at(sensor: Sensor, at: Int) -> Int? {
   earlier = try sensor.readings.last_where(line => line.at <= at)
   later = try sensor.readings.first_where(line => line.at > at)
-  if later.at - earlier.at <= sensor.patience { earlier.value } else { none }
+  if later.at - earlier.at <= sensor.patience { value_of(earlier, sensor.kind) } else { none }
 }
 
 pub spec fn has_line_inside(sensor: Sensor, from: Int, to: Int) -> Bool {
@@ -17,17 +22,18 @@ pub spec fn has_line_inside(sensor: Sensor, from: Int, to: Int) -> Bool {
 spec fn is_on(value: Int?) -> Bool { value is not none and value != 0 }
 
 // Whether the last of these lines that has a value says that the door is open.
-pub spec fn ends_open(lines: [Reading]) -> Bool {
+pub spec fn ends_open(lines: [Reading], kind: Kind) -> Bool {
   last = lines.last() else return false
-  if last.value is none { ends_open(lines[..lines.size - 1]) } else { is_on(last.value) }
+  value = value_of(last, kind)
+  if value is none { ends_open(lines[..lines.size - 1], kind) } else { is_on(value) }
 }
 
 // Whether a line reports motion, or that a door has been opened by then.
 pub spec fn is_event(sensor: Sensor, line: Int) -> Bool {
   0 <= line < sensor.readings.size
-    and is_on(sensor.readings[line].value)
+    and is_on(value_of(sensor.readings[line], sensor.kind))
     and (sensor.kind == :motion
-      or (sensor.kind == :door and not ends_open(sensor.readings[..line])))
+      or (sensor.kind == :door and not ends_open(sensor.readings[..line], sensor.kind)))
 }
 
 pub spec fn has_event_at(sensor: Sensor, at: Int) -> Bool {
@@ -40,7 +46,7 @@ pub spec fn is_sure_event(sensor: Sensor, line: Int) -> Bool {
   is_event(sensor, line)
     and (sensor.kind == :motion
       or (line > 0
-        and sensor.readings[line - 1].value == 0
+        and value_of(sensor.readings[line - 1], sensor.kind) == 0
         and sensor.readings[line].at - sensor.readings[line - 1].at <= sensor.patience))
 }
 
@@ -61,7 +67,7 @@ pub spec fn is_surely_triggered_at(sensors: [Sensor], at: Int) -> Bool {
 }
 
 pub spec fn ever_says_off(sensor: Sensor) -> Bool {
-  any line in sensor.readings { line.value == 0 }
+  any line in sensor.readings { value_of(line, sensor.kind) == 0 }
 }
 
 // One sensor is enough to show activity, but it takes all the motion sensors and doors to show

@@ -5,10 +5,17 @@ import ./timeline { Activity }
 
 pub const offline = -1
 
+// This stands for a number above 0 and below 1.
+const fraction = -2
+
 // A sensor whose lines are each a second and a value.
 pub fn logged(kind: Kind, lines: [(Int, Int)], patience: Int = day) -> Sensor {
-  readings =
-    lines.map(((at, value)) => Reading { at, value: if value != offline { value } else { none } })
+  readings = lines.map(((at, value)) => Reading {
+    at,
+    value: if value != offline { max(value, 0) } else { none },
+    is_fraction: value == fraction,
+  })
+
   var sensor = Sensor(kind.name, "Study", kind)
   sensor.patience = patience
   sensor.with_readings(readings)
@@ -16,7 +23,7 @@ pub fn logged(kind: Kind, lines: [(Int, Int)], patience: Int = day) -> Sensor {
 
 pub type Wait = Int where 1 <= it <= 7
 pub type State = Int where offline <= it <= 1
-pub type Lux = Int where offline <= it <= 3
+pub type Lux = Int where fraction <= it <= 3
 
 // What both of a room's sensors report, and how long after their last reports.
 pub data Step { wait: Wait, motion: State, lux: Lux }
@@ -96,10 +103,15 @@ pub fn plain_hours(sensors: [Sensor]) -> List<Int> {
   })
 }
 
+fn plain_line(sensor: Sensor, line: Reading) -> Int? {
+  if not line.is_fraction { return line.value }
+  if sensor.kind == :motion or sensor.kind == :door { none } else { 0 }
+}
+
 pub fn plain_value(sensor: Sensor, at: Int) -> Int? {
   earlier = try sensor.readings.last_where(reading => reading.at <= at)
   later = try sensor.readings.first_where(reading => reading.at > at)
-  if later.at - earlier.at <= sensor.patience { earlier.value } else { none }
+  if later.at - earlier.at <= sensor.patience { plain_line(sensor, earlier) } else { none }
 }
 
 pub fn plain_light(sensors: [Sensor], setting: Setting) -> List<Light> {
@@ -113,9 +125,9 @@ pub fn plain_light(sensors: [Sensor], setting: Setting) -> List<Light> {
 fn plain_event(sensor: Sensor, at: Int) -> Bool {
   List.filled_by(sensor.readings.size, i => i).any(i => {
     line = sensor.readings[i]
-    was_open = (sensor.readings[..i].filter_map(it => it.value).last() else 0) > 0
+    was_open = (sensor.readings[..i].filter_map(it => plain_line(sensor, it)).last() else 0) > 0
     line.at == at
-      and (line.value else 0) > 0
+      and (plain_line(sensor, line) else 0) > 0
       and (sensor.kind == :motion or (sensor.kind == :door and not was_open))
   })
 }
@@ -123,7 +135,7 @@ fn plain_event(sensor: Sensor, at: Int) -> Bool {
 // Whether a motion sensor reports motion in this second, or a door goes from shut to open in it.
 fn plain_sure_event(sensor: Sensor, at: Int) -> Bool {
   values = [plain_value(sensor, at - 1)]
-    + sensor.readings.filter(line => line.at == at).map(line => line.value)
+    + sensor.readings.filter(line => line.at == at).map(line => plain_line(sensor, line))
   List.filled_by(values.size - 1, i => (values[i], values[i + 1] else 0)).any(((was, now)) => {
     now > 0 and (sensor.kind == :motion or (sensor.kind == :door and was == 0))
   })
@@ -135,7 +147,7 @@ fn plain_values(sensors: [Sensor], kind: Kind, at: Int) -> List<Int?> {
 
 pub fn plain_activity(sensors: [Sensor], at: Int) -> Activity {
   (motion, doors) = (plain_values(sensors, :motion, at), plain_values(sensors, :door, at))
-  with_off = sensors.filter(sensor => sensor.readings.any(line => line.value == 0))
+  with_off = sensors.filter(sensor => sensor.readings.any(line => plain_line(sensor, line) == 0))
   is_moving = plain_values(with_off, :motion, at).any(it => (it else 0) > 0)
   if is_moving or sensors.any(it => plain_sure_event(it, at)) { return :active }
   if sensors.any(it => plain_event(it, at)) { return :unknown }

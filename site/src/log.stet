@@ -13,7 +13,7 @@ pub data Log { sensors: List<Sensor>, problems: List<Problem> }
 
 // A line's time, and the later one that it may mean in the hour that repeats when the clocks go
 // back.
-data Written { at: Second, or_later: Second, value: Int? }
+data Written { at: Second, or_later: Second, value: Int?, is_fraction: Bool }
 
 // Clocks only change on the quarter hour, so one offset does for all of it.
 const offset_period = 15 * minute
@@ -58,8 +58,14 @@ fn add_line(
     (Second.of(first), Second.of(max(first, second))) else return :no_time
 
   // Dropping a line that can't be read would let the line before it speak for that time.
-  value = if entry.value is :known(number) { some(number) } else { none }
-  written.get_or_insert(entry.sensor, []).push(Written { at, or_later, value })
+  value: Int? = match entry.value {
+    :known(number) => number
+    :fraction => 0
+    :offline | :ambiguous | :unreadable => none
+  }
+
+  is_fraction = entry.value == :fraction
+  written.get_or_insert(entry.sensor, []).push(Written { at, or_later, value, is_fraction })
   if entry.value is :ambiguous | :unreadable { :odd_value } else { none }
 }
 
@@ -73,6 +79,7 @@ fn sensor_of(name: Str, take lines: List<Written>) -> Sensor {
     readings.push(Reading {
       at: if is_repeat { line.or_later } else { line.at },
       value: line.value,
+      is_fraction: line.is_fraction,
     })
   }
 

@@ -6,8 +6,9 @@ import ./log { identify }
 // A time with no offset is `on_wall`, in seconds as if the wall clock showed UTC.
 pub type Stamp = exact(Int) | on_wall(Int)
 
-// An `ambiguous` value is a number such as "1,200", whose comma may mark thousands or decimals.
-pub type Value = known(Int) | offline | ambiguous | unreadable
+// A `fraction` is above 0 and below 1. An `ambiguous` value is a number such as "1,200", whose comma
+// may mark thousands or decimals.
+pub type Value = known(Int) | fraction | offline | ambiguous | unreadable
 pub data Entry { stamp: Stamp, sensor: Text, value: Value }
 pub type Line = entry(Entry) | heading | no_time | no_sensor
 
@@ -99,7 +100,7 @@ fn read_value(cell: Str) -> Value {
   }
 }
 
-// Rounding down loses nothing, since every threshold is a whole number.
+// Above 1, rounding down loses nothing, since every threshold is a whole number.
 fn read_number(word: Str) -> Value {
   digits = (word.strip_suffix("lx") else word.strip_suffix("lux") else word).trim()
   number = digits.replace(",", ".").to_float() else return :unreadable
@@ -107,5 +108,6 @@ fn read_number(word: Str) -> Value {
     return :ambiguous
   }
 
+  if 0.0 < number < 1.0 { return :fraction }
   if number >= 0.0 and number.floor().to_int() is some(whole) { :known(whole) } else { :unreadable }
 }

@@ -1,7 +1,7 @@
 // One sensor's log, and what it does and doesn't vouch for. Times are seconds since 1970.
 import json { Json }
 import ./evidence {
-  ends_open, ever_says_off, has_event_at, has_line_inside, has_sure_event_at, is_event, value_at,
+  ends_open, ever_says_off, has_event_at, has_line_inside, has_sure_event_at, is_event, value_at, value_of,
 }
 
 pub const minute = 60
@@ -19,7 +19,16 @@ pub table Kind | label: Str {
 }
 
 // The value is in lux, or is 0 for no motion or a shut door. It's none if the sensor was offline.
-pub data Reading { at: Second, value: Int? }
+// A number above 0 and below 1 is a 0 that `is_fraction`, whose meaning depends on the sensor's kind.
+pub data Reading { at: Second, value: Int?, is_fraction: Bool = false }
+pub Reading is Json { omits_defaults = true }
+
+// A fraction is dark as a brightness, but is neither yes nor no for motion or a door.
+fn Reading.value_as(self, kind: Kind) -> Int? {
+  claim result == value_of(self, kind)
+
+  if @is_fraction and kind is :motion | :door { none } else { @value }
+}
 
 pub type Sensor {
   pub readonly name: Text,
@@ -61,13 +70,13 @@ pub fn Sensor.set_kind(edit self, kind: Kind) {
 pub fn Sensor.has_lasting_motion(self) -> Bool {
   claim result == (@kind == :motion and ever_says_off(self))
 
-  @kind == :motion and @readings.any(reading => reading.value == 0)
+  @kind == :motion and @readings.any(reading => reading.value_as(@kind) == 0)
 }
 
 // Whether a line with this value and the very next line enclose the span, and are close together.
 pub spec fn vouches(sensor: Sensor, from: Int, to: Int, value: Int) -> Bool {
   any i in 1..sensor.readings.size {
-    sensor.readings[i - 1].value == value
+    value_of(sensor.readings[i - 1], sensor.kind) == value
       and sensor.readings[i - 1].at <= from
       and to <= sensor.readings[i].at
       and sensor.readings[i].at - sensor.readings[i - 1].at <= sensor.patience
@@ -85,7 +94,7 @@ pub fn Sensor.value_over(self, from: Int, to: Int) -> Int? {
   if next == 0 or next == @readings.size { return none }
   (earlier, later) = (@readings[next - 1], @readings[next])
   if to > later.at or later.at - earlier.at > @patience { return none }
-  earlier.value
+  earlier.value_as(@kind)
 }
 
 // Every gap from the first line of the sensor's room to the last. `sensors` may have those of other
@@ -117,7 +126,7 @@ pub fn Sensor.gaps_between_lines(self) -> List<Span> {
   var gaps = List<Span>()
   for i in 1..@readings.size {
     (from, to) = (@readings[i - 1].at, @readings[i].at)
-    if @readings[i - 1].value is none or to - from > @patience { add_span(edit gaps, from, to) }
+    if @readings[i - 1].value_as(@kind) is none or to - from > @patience { add_span(edit gaps, from, to) }
   }
 
   gaps
@@ -154,9 +163,9 @@ pub fn Sensor.triggers(self) -> List<Int> {
 
   var triggers = List<Int>(), was_on = false
   for i, reading in @readings {
-    invariant was_on == ends_open(@readings[..i])
+    invariant was_on == ends_open(@readings[..i], @kind)
 
-    is_on = (reading.value else continue) != 0
+    is_on = (reading.value_as(@kind) else continue) != 0
     if is_on and (@kind == :motion or (@kind == :door and not was_on)) { triggers.push(reading.at) }
     was_on = is_on
   }
@@ -172,7 +181,7 @@ pub fn Sensor.sure_triggers(self) -> List<Int> {
   var openings = List<Int>()
   for i in 1..@readings.size {
     (earlier, later) = (@readings[i - 1], @readings[i])
-    is_opening = earlier.value == 0 and (later.value else 0) != 0
+    is_opening = earlier.value_as(@kind) == 0 and (later.value_as(@kind) else 0) != 0
     if is_opening and later.at - earlier.at <= @patience { openings.push(later.at) }
   }
 

@@ -1,3 +1,4 @@
+import json
 import ./fixtures { logged, offline }
 
 test "a line holds until the next one, if that comes soon enough" {
@@ -64,4 +65,12 @@ test "a silent day is only needed for a silence that it would cover" {
 
   expect logged(:motion, lines, patience: 2 * hour).needs_silence_of(day) == is_needed
   expect not logged(:unused, lines, patience: 2 * hour).needs_silence_of(day)
+}
+
+test "a sensor that was saved before fractions were kept still opens, and is saved the same" {
+  saved = `{"name":"motion","room":"Study","kind":"motion","patience":7200,`
+    + `"readings":[{"at":5,"value":0},{"at":9}]}`
+  sensor = json.decode<Sensor>(saved)
+  expect sensor == logged(:motion, [(5, 0), (9, offline)], patience: 2 * hour)
+  expect json.encode(sensor) == saved
 }

@@ -58,7 +58,8 @@ test "the timeline says of each second what the logs do" (layout: Layout) {
 test "a sensor that never says off reads as if it said so after each movement" (layout: Layout) {
   sensors = layout.sensors()
   spelled_out = sensors.map(sensor => {
-    if sensor.kind != :motion or sensor.readings.any(line => line.value == 0) { return copy sensor }
+    says_off = sensor.readings.any(line => line.value == 0 and not line.is_fraction)
+    if sensor.kind != :motion or says_off { return copy sensor }
     sensor.with_readings(sensor.readings.flat_map(line => {
       [line, Reading { ..line, value: line.value.map(_ => 0) }]
     }))

@@ -137,3 +137,13 @@ test "0.7 is a gap for as long as its sensor is called Motion, even after a relo
   tab.type("Kind of den lux", "Brightness")
   expect gaps_shown(tab) == ["None"]
 }
+
+test "PM doesn't end up in a sensor's name" {
+  lines = ["2027-01-05 09:14:03 PM den motion on", "2027-01-05, 09:15:03, am, den motion, off"]
+  tab = paste("{den_visit()}\n{lines[0]}\n{lines[1]}")
+  expect tab.texts(css(".problems li")) == [
+    "Line 5 has no time such as 2027-01-05 21:14:00, so it's left out: {lines[0]}",
+    "Line 6 has no time such as 2027-01-05 21:14:00, so it's left out: {lines[1]}",
+  ]
+  expect tab.is_visible("Pasted: 4 readings from 1 sensor.")
+}

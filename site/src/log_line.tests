@@ -51,3 +51,35 @@ test "the last filled cell is part of the name, unless it's a value that can be 
   expect read_line("7, {time_cell},,") == :entry(Entry { stamp, sensor: "7", value: :offline })
   expect read_line("{time_cell},{each("on,", ",", "")}") == :no_sensor
 }
+
+table Half | mark: Str {
+  upper    | "PM"
+  lower    | "am"
+  mixed    | "Pm"
+  dotted   | "a.m."
+}
+
+// With no separator, the line has only spaces. Otherwise there may still be one beside the mark.
+test "a time that's followed by AM or PM is never read, wherever it is in the line" (
+  separator: Separator?,
+  half: Half,
+  name: Name,
+) {
+  mark = separator?.mark else " "
+  clock_time =
+    "2027-01-05{each(mark, " ", "T")}09:14:03{each(mark, " ", "", mark.repeat(2))}{half.mark}"
+  sensor = name.cells.join(mark)
+  line = each(
+    "{clock_time}{each(mark, " ")}{sensor}{mark}on",
+    "{sensor}{mark}{clock_time}{mark}on",
+    "{sensor}{mark}on{mark}{clock_time}",
+  )
+
+  expect read_line(line) == :no_time
+}
+
+test "a name that only has those letters in it is read as usual" {
+  sensor = each("amber motion", "pm25", "pam motion", "den pm")
+  expect read_line(each("{time_cell} {sensor} on", "{time_cell}, {sensor}, on"))
+    == :entry(Entry { stamp, sensor, value: :known(1) })
+}

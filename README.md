@@ -50,6 +50,8 @@ A line needs a time, a sensor and a value, with commas, semicolons, tabs or spac
 Times are ISO 8601, or Unix seconds or milliseconds. One with no offset is in the device's zone. A
 log may run forward or backward, which is told from most of a sensor's lines.
 
+- Times are on the 24-hour clock. A line whose time is followed by the word AM or PM, in either case
+  and with or without dots, is reported as having no time, and left out.
 - Empty cells at a line's end are ignored if the last filled one is a value that can be read,
   "unavailable" and its like included. A number and its unit may be two cells, as in `12, lx,`.
   Otherwise the value is empty, and starts a gap for the sensor that the filled cells name. So in

@@ -6,8 +6,8 @@ import ./log { identify }
 // A time with no offset is `on_wall`, in seconds as if the wall clock showed UTC.
 pub type Stamp = exact(Int) | on_wall(Int)
 
-// A `fraction` is above 0 and below 1. An `ambiguous` value is a number such as "1,200", whose comma
-// may mark thousands or decimals.
+// A `fraction` is above 0 and below 1. An `ambiguous` value is a number such as "1,200", whose
+// comma may mark thousands or decimals.
 pub type Value = known(Int) | fraction | offline | ambiguous | unreadable
 pub data Entry { stamp: Stamp, sensor: Text, value: Value }
 pub type Line = entry(Entry) | heading | no_time | no_sensor
@@ -18,6 +18,7 @@ pub fn read_line(line: Str) -> Line {
   cells = join_date_and_time(cells_of(line))
   for i, cell in cells {
     stamp = read_stamp(cell) else continue
+    if starts_with_am_or_pm(cells[i + 1..]) { return :no_time }
 
     // Home Assistant puts the time third, and may have other columns after it.
     var rest: List<Text> = if i >= 2 { copy cells[..i] } else { cells[..i] + cells[i + 1..] }
@@ -30,6 +31,12 @@ pub fn read_line(line: Str) -> Line {
   }
 
   if cells.any(cell => time_headings.has(cell.lower_ascii())) { :heading } else { :no_time }
+}
+
+fn starts_with_am_or_pm(cells: [Text]) -> Bool {
+  next = cells.first_where(cell => not cell.is_empty()) else return false
+  (word, _) = next.cut(' ')
+  word.lower_ascii() is "am" | "pm" | "a.m." | "p.m."
 }
 
 // Drops the empty cells at a line's end. If no value comes before them, one stays as the value.
@@ -49,7 +56,8 @@ fn ends_in_value(cells: [Text]) -> Bool {
 }
 
 fn ends_in_unit(cells: [Text]) -> Bool {
-  cells is [_, .., number, "lx" | "lux"] and (number.to_float() is not none or read_number(number) == :ambiguous)
+  cells is [_, .., number, "lx" | "lux"]
+    and (number.to_float() is not none or read_number(number) == :ambiguous)
 }
 
 // Each line chooses its own separator, since logs from several sources may be pasted together.

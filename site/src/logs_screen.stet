@@ -142,7 +142,9 @@ view SensorCell(row: SensorRow, field: Str) {
       <small class="muted coverage">{row.coverage}</small>
       if row.never_says_off {
         <div class="never-off">
-          <small>"It never says “off”, so each line of motion counts for one second, and then means stillness."</small>
+          <small>
+            "It never says “off”, so each line of motion counts for one second, and then means stillness."
+          </small>
         </div>
       }
     </div>

@@ -13,7 +13,9 @@ pub view PatchyNotice(room: Room) {
       if room.study.needs_silent_day {
         <Offer room={room.name}/>
       } else if room.study.needs_three_silent_days {
-        <p>"If the room is seldom used, Logs offers a 72 h limit for a sensor's longest silence."</p>
+        <p>
+          "If the room is seldom used, Logs offers a 72 h limit for a sensor's longest silence."
+        </p>
       }
     </div>
   </div>

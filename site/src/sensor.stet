@@ -1,7 +1,8 @@
 // One sensor's log, and what it does and doesn't vouch for. Times are seconds since 1970.
 import json { Json }
 import ./evidence {
-  ends_open, ever_says_off, has_event_at, has_line_inside, has_sure_event_at, is_event, value_at, value_of,
+  ends_open, ever_says_off, has_event_at, has_line_inside, has_sure_event_at, is_event, value_at,
+  value_of,
 }
 
 pub const minute = 60
@@ -19,7 +20,8 @@ pub table Kind | label: Str {
 }
 
 // The value is in lux, or is 0 for no motion or a shut door. It's none if the sensor was offline.
-// A number above 0 and below 1 is a 0 that `is_fraction`, whose meaning depends on the sensor's kind.
+// A number above 0 and below 1 is a 0 that `is_fraction`, whose meaning depends on the sensor's
+// kind.
 pub data Reading { at: Second, value: Int?, is_fraction: Bool = false }
 pub Reading is Json { omits_defaults = true }
 
@@ -126,7 +128,9 @@ pub fn Sensor.gaps_between_lines(self) -> List<Span> {
   var gaps = List<Span>()
   for i in 1..@readings.size {
     (from, to) = (@readings[i - 1].at, @readings[i].at)
-    if @readings[i - 1].value_as(@kind) is none or to - from > @patience { add_span(edit gaps, from, to) }
+    if @readings[i - 1].value_as(@kind) is none or to - from > @patience {
+      add_span(edit gaps, from, to)
+    }
   }
 
   gaps

@@ -248,3 +248,22 @@ test "a log that only starts late and stops early still goes straight to the que
   tab.click("Logs")
   expect tab.texts(css(".gaps")) == ["None", "15 min in 2 gaps", "None"]
 }
+
+test "a sensor's gaps aren't cut off, however long their text" {
+  set_time_limit(120s)
+  (count, minutes, shown) = each(
+    (32, 114 * 60 + 18, "114 h 18 min in 32 gaps"),
+    (1000, 8000 * 60 + 59, "8000 h 59 min in 1,000 gaps"),
+  )
+
+  // Every gap but the last is three hours long, and a minute comes before each.
+  times = List.filled_by(count, i => i * 181).flat_map(at => [at, at + 1]) + [minutes + count]
+  tab = open_logs(times.map(at => "{1_799_182_800 + at * minute},den motion,off").join("\n"))
+  expect tab.texts(css(".gaps")) == [shown]
+  for width in [1280, 1024] {
+    tab.resize(width, 800)
+    expect not tab.overflows_horizontally(css("td:has(.gaps)"))
+    (text, cell) = (tab.bounding_box(css(".gaps")), tab.bounding_box(css("td:has(.gaps)")))
+    expect text.x + text.width <= cell.x + cell.width
+  }
+}

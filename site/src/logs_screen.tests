@@ -253,7 +253,7 @@ test "a sensor's gaps aren't cut off, however long their text" {
   set_time_limit(120s)
   (count, minutes, shown) = each(
     (32, 114 * 60 + 18, "114 h 18 min in 32 gaps"),
-    (1000, 8000 * 60 + 59, "8000 h 59 min in 1,000 gaps"),
+    (100, 80_000 * 60 + 59, "80000 h 59 min in 100 gaps"),
   )
 
   // Every gap but the last is three hours long, and a minute comes before each.

@@ -1,0 +1,46 @@
+import test_tabs { BrowserTab, css }
+import ./den { open_den }
+
+with test_tabs
+
+fn count_shown(tab: BrowserTab) -> Text { tab.texts(css(".bulb-count")).join("") }
+
+test "the keyboard reaches every bulb's count, through one tab stop" {
+  set_time_limit(120s)
+  tab = open_den()
+  tab.press("y")
+  expect tab.count(css(`.bulb[tabindex="0"]`)) == 1
+  tab.focus(css(`.bulb[tabindex="0"]`))
+  for row, threshold in ["any", "200", "120", "70", "40", "20", "10", "5"] {
+    darkness = if row == 0 { "at any brightness" } else { "below {threshold} lux" }
+    for timeout in [1, 2, 3, 5, 7, 10, 15, 20, 30, 45] {
+      label =
+        "{timeout} min, {darkness}: breaks {if timeout < 10 { "1 verdict" } else { "0 verdicts" }}"
+      expect count_shown(tab) == label and tab.is_focused(css(`.bulb[tabindex="0"]`))
+      tab.press("right")
+    }
+
+    tab.press("home")
+    tab.press("down")
+  }
+
+  tab.press("up")
+  tab.press("end")
+  tab.press("left")
+  expect count_shown(tab) == "30 min, below 10 lux: breaks 0 verdicts"
+}
+
+test "a touch shows a bulb's count, which follows the verdicts" {
+  set_time_limit(120s)
+  tab = open_den()
+  tab.resize(360, 740)
+  bulb = css(".bulbs > :nth-child(2) > :nth-child(3)")
+  tab.tap(bulb)
+  expect count_shown(tab) == "2 min, below 200 lux: breaks 0 verdicts"
+  tab.tap("Yes, on")
+  expect count_shown(tab) == "2 min, below 200 lux: breaks 1 verdict"
+
+  // A bulb that has dimmed is drawn smaller, but is no harder to hit.
+  box = tab.bounding_box(bulb)
+  expect box.width >= 24.0 and box.height >= 24.0
+}

@@ -26,7 +26,8 @@ your browser. It's written in Stet, whose pages are experimental.
 Press **Try a sample week**, which comes with its owner's diary, or paste or drop your own logs.
 
 - **Questions.** Say whether the light should have been on, by the buttons or with Y, N and S.
-  Ctrl+Z undoes. A room of the sample settles in seven or eight answers.
+  Ctrl+Z undoes. A room of the sample settles in seven or eight answers. To see how many verdicts a
+  setting breaks, point at its bulb, touch it, or tab to the grid and use the arrow keys.
 - **Replay.** See a whole day under the old setting and the new, and judge any moment of it.
 - **Results.** Get each room's setting, its extra lit time, and the wishes that it can't grant. Say
   what the light is set to now, or the page assumes 2 minutes and 40 lux.

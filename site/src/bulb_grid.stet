@@ -1,19 +1,42 @@
 // The grid of settings, as bulbs that dim as they fall behind.
+import widgets/list_keys
 import ./advice { Score }
+import ./lamp { Setting }
 import ./room { Room }
 import ./sensor { minute }
 import ./words
 
 pub view BulbGrid(room: Room) {
-  timeouts = room.study.costs.timeouts()
+  // It's the setting that's kept, since the grid changes with the room and the setting in use.
+  var chosen: Setting? = none
 
-  <div class="bulbs" role="table" aria-label="Settings by threshold and timeout">
-    for i, row in room.advice.scores.chunks(timeouts.size).list().reversed() key i {
+  timeouts = room.study.costs.timeouts()
+  rows = room.advice.scores.chunks(timeouts.size).list().reversed()
+  picked = room.advice.scores.first_where(score => score.choice.setting == @chosen)
+  tab_stop = picked else rows[0][0]
+  row_count = rows.size
+
+  <small class="bulb-count" class.muted={picked is none}>
+    if picked is some(score) { {label_of(score)} } else { "Pick a bulb to see its count." }
+  </small>
+  <div class="bulbs" role="grid" aria-label="Settings by threshold and timeout">
+    for i, row in rows key i {
       <div role="row">
         <span role="rowheader">
           if row[0].choice.setting.threshold is some(lux) { "{lux}" } else { "any" }
         </span>
-        for j, score in row key j { <Bulb room={room} score={score}/> }
+        for j, score in row key j {
+          <Bulb
+            room={room}
+            score={score}
+            id="bulb-{i}-{j}"
+            tabindex={if score == tab_stop { 0 } else { -1 }}
+            aria-selected={score == picked}
+            on.focus={@chosen = score.choice.setting}
+            on.click={@chosen = score.choice.setting}
+            on.keydown={move_focus(event, i, j, row_count, timeouts.size)}
+          />
+        }
       </div>
     }
     <div role="row">
@@ -28,17 +51,37 @@ pub view BulbGrid(room: Room) {
   <p class="axes"><span>"↑ Threshold, in lux"</span> <span>"Timeout, in minutes →"</span></p>
 }
 
-view Bulb(room: Room, score: Score) {
+// Home and End keep to the row.
+fn move_focus(event: KeyEvent, row: Size, column: Size, rows: Size, columns: Size) {
+  if list_keys.move_for(event.key, :row) is some(move) {
+    Window.focus(
+      "bulb-{row}-{list_keys.item_after(move, column, columns, :stop, _ => true) else column}"
+    )
+  } else if list_keys.move_for(event.key, :column) is some(move) {
+    Window.focus("bulb-{list_keys.item_after(move, row, rows, :stop, _ => true) else row}-{column}")
+  } else {
+    return
+  }
+
+  event.prevent_default()
+}
+
+fn label_of(score: Score) -> Text {
+  "{words.setting(score.choice.setting)}: breaks {words.verdicts(score.broken)}"
+}
+
+view Bulb(room: Room, score: Score, ...span) {
   lag = score.broken - room.advice.broken.size
-  label = "{words.setting(score.choice.setting)}: breaks {words.verdicts(score.broken)}"
+  label = label_of(score)
 
   <span
-    role="cell"
+    role="gridcell"
     class="bulb"
     class.leader={lag == 0}
     class.runner-up={lag == 1}
     class.best={room.verdict_count() > 0 and score.choice == room.advice.best}
     aria-label={label}
     data-tip={label}
+    ...
   ></span>
 }

@@ -123,7 +123,7 @@ view SensorTable() {
     data_table.column("room", "Room"),
     data_table.column("kind", "Kind"),
     data_table.column("patience", "Longest silence"),
-    data_table.column("gap_seconds", "Gaps", width: 220, cell_class: "wrap"),
+    data_table.column("gap_seconds", "Gaps", cell_class: "wrap"),
     data_table.actions_column("Actions"),
   ]
   live table = data_table.table(rows_of(home.sensors), row => row.name, @columns, is_paged: false)

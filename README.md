@@ -10,17 +10,6 @@ your browser. It's written in Stet, whose pages are experimental.
     stet test           # needs Node 22.15 or later, and Chromium
     stet release        # writes the site to site/dist
 
-## Open questions
-
-1. **Should the time between two pasted logs always be a gap?** Today it's a silence like any other.
-   So with a limit of 24 h, the 18 hours between two evenings' logs are taken for an empty room.
-   Calling it a gap would also cut up a log of changes that's pasted a day at a time.
-2. **Should a line whose time can't be read start a gap?** Today it's reported and left out, so the
-   line before it speaks for that time, even if the lost one said "on".
-3. **Should one dark sensor be enough while another has a gap?** Today the room's brightness is then
-   unknown, and a verdict may be listed as unchecked though the working sensor would settle it.
-4. **Should other loggers' habits be read, or warned of?** Today `contact: true` is an open door, though some loggers mean a shut one. None of these gets a warning.
-
 ## Using it
 
 Press **Try a sample week**, which comes with its owner's diary, or paste or drop your own logs.
@@ -72,8 +61,7 @@ log may run forward or backward, which is told from most of a sensor's lines.
   and a gap in any of them hides its brightness.
 - If a motion sensor has no "off" line, in any wording, each line of motion counts for its own
   second, and then means stillness until its next line. Its limit and "unavailable" make gaps as
-  usual, and Logs says that it's read this way. One "off" among its saved lines brings back the
-  usual reading, for all of them.
+  usual, and Logs says that it's read this way.
 - A door only surely opens where it's seen to go from shut to open. If it's open on its first line,
   or after a gap, it may have been opened earlier, so the timeout that follows is in doubt.
 - The grid has timeouts of 1, 2, 3, 5, 7, 10, 15, 20, 30 and 45 minutes, and thresholds of 5, 10,
@@ -100,6 +88,21 @@ log may run forward or backward, which is told from most of a sensor's lines.
   it counts in full.
 - Brightness is taken as it was logged. If a sensor can see the lamp, the replay sees that too.
 
+## Limits
+
+- A log of under a day is scaled up to 24 hours, so one busy evening overstates the hours a day.
+- The time between two pasted logs is a silence like any other. So with a limit of 24 h, the 18
+  hours between two evenings' logs count as an empty room.
+- A line whose time can't be read, as with AM or PM, is reported and left out, and starts no gap.
+  The line before it speaks for that time, even if the lost one said "on".
+- A gap in one of two brightness sensors hides the room's brightness, so a verdict may be listed as
+  unchecked though the working sensor would settle it.
+- `contact: true` is read as an open door, though some loggers mean a shut one.
+- One "off" among a motion sensor's saved lines brings back the usual reading for all of them, so
+  each line of motion then holds until the next. A word that can't be read isn't an "off".
+- Saved logs aren't read again. If an earlier version misread an empty last cell, "1,200", 0.7 or
+  "PM", paste the log again, and remove any sensor that got a wrong name.
+
 ## Its rules
 
 **Proved,** from a room's sensors and verdicts up to the numbers and lists that the screens are
@@ -120,9 +123,10 @@ given. A proof says nothing about a call that panics, as on an overflow.
 - A room that has something to decide, and isn't patchy, is settled just when every question that
   divides its leading settings has a yes or a no (`Room`).
 - The replay is given every second of the logs, with just the activity, brightness and gaps that
-  the lines give it (`Timeline.new`, against evidence.stet).
-- A gap is never treated as an empty room. A room is only called still while every one of its
-  motion sensors vouches for that and no door has a gap (`Timeline.new`). When a verdict is judged,
+  the lines give it (`Timeline.new`, against evidence.stet). That includes sensors that never say
+  "off", and the gap at a line that's marked as between 0 and 1. Marking it is only tested.
+- A gap is never treated as an empty room. A room is only called still while none of its motion
+  sensors or doors has a gap, or shows activity (`Timeline.new`). When a verdict is judged,
   the light is only called on or off if it would have been so whatever happened in the gaps
   (`light_at` and `gaps_never_decide`, against truth.stet). No question is about a moment in a gap,
   or one where some setting's light is in doubt (`find_questions`).
@@ -158,7 +162,8 @@ given. A proof says nothing about a call that panics, as on an overflow.
 - The chart's lanes, which are compared with a slow replay of each second. Its generated logs have
   doors, several sensors of a kind that report at their own times, and several lines in a second.
   The same replay checks the timeline, the light and the lit hours, apart from their proofs.
-- Each sensor's gaps under Logs, which are compared with a count of each hour.
+- Each sensor's gaps under Logs, which are compared with a count of each hour, and when the notice
+  has its button or mentions the 72 h limit.
 - The order of the grid's rows and columns, all the wording, and that the screens and the report
   show the proved numbers and lists.
 
@@ -175,7 +180,8 @@ against `evidence`, `truth`, `extremes` and `usable`, which go second by second 
 the longer lemmas are in site/src/proofs. The state is in `home`, `answers` and `nav`. The rest is
 wording, the sample and the views.
 
-It uses Stet's look, icons, tabs, dialog, toasts, tooltips, shortcuts, uploads, data_table and undo.
-It leaves three parts that might have fit. The grid of bulbs isn't a data_table, since it's a
-picture with nothing to sort. The chart isn't zoomable, which would stretch its labels, and has a
-close-up below it instead. The paste box isn't a code_view field, since logs have no syntax to color.
+It uses Stet's look, icons, tabs, dialog, toasts, tooltips, shortcuts, list_keys, uploads, data_table
+and undo. It leaves three parts that might have fit. The grid of bulbs isn't a data_table, since
+it's a picture with nothing to sort. The chart isn't zoomable, which would stretch its labels, and
+has a close-up below it instead. The paste box isn't a code_view field, since logs have no syntax to
+color.

@@ -79,6 +79,7 @@ test "skips alone get no recommendation, and keys give no verdicts here" {
 
 // A 10-minute timeout lights the loft for 3 × 11 minutes in six hours, which is 96 more a day.
 test "the total adds up the rooms that have verdicts" {
+  set_time_limit(120s)
   tab = open_den("{den_log.replace("den", "loft")}\n{den_log.replace("den", "shed")}")
   press_each(tab, "y n y n n")
   tab.click("Next room: Loft")

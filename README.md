@@ -23,10 +23,10 @@ Press **Try a sample week**, which comes with its owner's diary, or paste or dro
 - **Logs.** Correct a sensor's room or kind, and say how long it may be silent. A room's verdicts
   follow its last motion sensor, and you're asked first if that would mix up two rooms.
 
-If too little of a room's logs can be used, Questions, Results, Logs and the report say how much, and
-name the sensors that have gaps. First logs with such a *patchy* room open on Logs, and the total
-leaves the room out. If a longest silence of 24 h would close one of those gaps, even in part, the
-notice has the button **These sensors only report changes**. It raises each shorter limit of the
+If too little of a room's logs can be used, Questions, Results, Logs and the report say how much,
+and name the sensors that have gaps. First logs with such a *patchy* room open on Logs, and the
+total leaves the room out. If a longest silence of 24 h would close one of those gaps, even in part,
+the notice has the button **These sensors only report changes**. It raises each shorter limit of the
 room's sensors in use to 24 h, and Logs can put them back. The notice warns that hours cut out of a
 log would then count as an empty room. If it has no button, but a limit of 72 h would close a gap,
 it says that Logs offers that. No limit is ever raised unasked.
@@ -180,8 +180,8 @@ against `evidence`, `truth`, `extremes` and `usable`, which go second by second 
 the longer lemmas are in site/src/proofs. The state is in `home`, `answers` and `nav`. The rest is
 wording, the sample and the views.
 
-It uses Stet's look, icons, tabs, dialog, toasts, tooltips, shortcuts, list_keys, uploads, data_table
-and undo. It leaves three parts that might have fit. The grid of bulbs isn't a data_table, since
-it's a picture with nothing to sort. The chart isn't zoomable, which would stretch its labels, and
-has a close-up below it instead. The paste box isn't a code_view field, since logs have no syntax to
-color.
+It uses Stet's look, icons, tabs, dialog, toasts, tooltips, shortcuts, list_keys, uploads,
+data_table and undo. It leaves three parts that might have fit. The grid of bulbs isn't a
+data_table, since it's a picture with nothing to sort. The chart isn't zoomable, which would stretch
+its labels, and has a close-up below it instead. The paste box isn't a code_view field, since logs
+have no syntax to color.

@@ -113,7 +113,8 @@ pub spec fn logs_reach(sensors: [Sensor], at: Int) -> Bool {
       and (any last: Int { at < last and has_line_at(sensors, last) }))
 }
 
-// A second is logged if it's between two lines, unless it's in a gap, a day or more after any line.
+// A second is logged if it's between two lines, unless it's in a gap and no line is under a day
+// old.
 pub spec fn is_logged_at(sensors: [Sensor], at: Int) -> Bool {
   any earlier: Int {
     has_line_at(sensors, earlier) and any later: Int {

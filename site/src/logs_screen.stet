@@ -143,7 +143,8 @@ view SensorCell(row: SensorRow, field: Str) {
       if row.never_says_off {
         <div class="never-off">
           <small>
-            "It never says “off”, so each line of motion counts for one second, and then means stillness."
+            "It never says “off”, so each line of motion counts for one second, and then means "
+            "stillness."
           </small>
         </div>
       }

@@ -66,18 +66,7 @@ pub proof fn first_day_is_logged(sensors: [Sensor], first: Int, last: Int) {
   require has_line_at(sensors, first) and has_line_at(sensors, last)
   claim logged_before(sensors, calendar_end) >= min(last - first, day)
 
-  if first < last {
-    logged_evenly(sensors, first, min(last, first + day), true)
-    logged_time_grows(sensors, min(last, first + day), calendar_end)
-  }
-}
-
-proof fn logged_time_grows(sensors: [Sensor], from: Int, to: Int) {
-  require 0 <= from <= to
-  decreases to - from
-  claim logged_before(sensors, from) <= logged_before(sensors, to)
-
-  if from < to { logged_time_grows(sensors, from, to - 1) }
+  if first < last { logged_evenly(sensors, first, min(last, first + day), true) }
 }
 
 proof fn gapless_time_is_logged(stretches: [Stretch], sensors: [Sensor], end: Int) {

@@ -258,7 +258,12 @@ test "a sensor's gaps aren't cut off, however long their text" {
 
   // Every gap but the last is three hours long, and a minute comes before each.
   times = List.filled_by(count, i => i * 181).flat_map(at => [at, at + 1]) + [minutes + count]
-  tab = open_logs(times.map(at => "{1_799_182_800 + at * minute},den motion,off").join("\n"))
+  tab = open_tab("/")
+  tab.paste(
+    "Sensor logs",
+    times.map(at => "{1_799_182_800 + at * minute},den motion,off").join("\n"),
+  )
+  tab.click("Add these logs")
   expect tab.texts(css(".gaps")) == [shown]
   for width in [1280, 1024] {
     tab.resize(width, 800)

@@ -20,8 +20,12 @@ Press **Try a sample week**, which comes with its owner's diary, or paste or dro
 - **Replay.** See a whole day under the old setting and the new, and judge any moment of it.
 - **Results.** Get each room's setting, its extra lit time, and the wishes that it can't grant. Say
   what the light is set to now, or the page assumes 2 minutes and 40 lux.
-- **Logs.** Correct a sensor's room or kind, and say how long it may be silent. A room's verdicts
-  follow its last motion sensor, and you're asked first if that would mix up two rooms.
+- **Logs.** Correct a sensor's room or kind, and say how long it may be silent. A room's verdicts,
+  setting in use and night hours follow its last motion sensor, and you're asked first if that would
+  mix up two rooms.
+
+One setting can't serve both a reader and a cat, so Questions and Results can give a room *night
+hours*, such as 23:00 to 07:00. Its day and its night then each get a setting.
 
 If too little of a room's logs can be used, Questions, Results, Logs and the report say how much,
 and name the sensors that have gaps. First logs with such a *patchy* room open on Logs, and the
@@ -88,8 +92,35 @@ log may run forward or backward, which is told from most of a sensor's lines.
   it counts in full.
 - Brightness is taken as it was logged. If a sensor can see the lamp, the replay sees that too.
 
+## Day and night
+
+- A room has no night hours at first. A moment is night if the device's clock then shows a time from
+  the start up to, but not including, the end. All else is day. The hours needn't cross midnight,
+  and equal times are refused. Changing them loses no answer. When two rooms become one, the room
+  that stays keeps its hours, or takes the other's if it has none.
+- Day and night are the room's two *parts*. Each gets a setting from the grid, by the verdicts on
+  its own moments, and ties go by its own lit time. The setting in use is one setting for all hours,
+  and a part with no yes or no keeps it.
+- The night has one more choice, *stays off*, whose light is off even in a gap. It's recommended
+  only if it breaks fewer verdicts than every other choice.
+- One queue asks about both parts, and judges a moment by how it divides the leaders of its own
+  part, "stays off" included. The grid of bulbs turns to the part of each new question, and can be
+  switched to the other.
+- "Stays off" takes one more yes or no to settle, since someone may get up at night. That's about
+  the start of the longest unbroken activity that begins at night, where the setting in use has the
+  light on and no gap leaves any setting's in doubt. Of equals it takes the latest.
+- The counts, and the lists of broken and unchecked verdicts, cover both parts. A wish is
+  impossible, or clashes, within its own part. In a room with no night hours, a "no" that every
+  setting breaks suggests them.
+- Usable time and patchiness don't depend on night hours. Each usable second counts under its own
+  part's setting, and the sum is rounded once.
+- The charts shade the night. The brightness lane has a scale in lux, and a line at the threshold in
+  use, if there is one.
+
 ## Limits
 
+- Each part is replayed as if its setting had been in force all along, and the light changes over at
+  the switch. Real lights may differ for one timeout after a switch.
 - A log of under a day is scaled up to 24 hours, so one busy evening overstates the hours a day.
 - The time between two pasted logs is a silence like any other. So with a limit of 24 h, the 18
   hours between two evenings' logs count as an empty room.

@@ -5,7 +5,8 @@ import ./verdict { Outcome, Verdict, breaks, keeps, leaves_unchecked }
 
 part proofs/advice
 
-// One cell of the grid. `changes` is how many of its two numbers differ from those in use.
+// One way to set a part of the day, and how long it's lit in that part. `changes` is how many of
+// its two numbers differ from those in use.
 pub data Choice { setting: Setting, lit_seconds: Int, changes: Int = 2 }
 pub type Grid = List<Choice> where not it.is_empty()
 

@@ -2,11 +2,12 @@
 import ./advice { Choice, Grid }
 import ./evidence { has_line_at }
 import ./lamp { Lamp, Setting, Timeout }
+import ./night { Nights, Part, no_nights }
 import ./sensor { Sensor, day, minute }
 import ./timeline { Stretch, Timeline, first_day_is_logged, gapless_seconds }
 import ./usable {
-  all_timers_through, are_lamps_at, boundary, counts_through, is_in_doubt, is_lamp_at, lit_before,
-  usable_before,
+  all_timers_through, are_lamps_at, boundary, counts_through, is_in_doubt, is_lamp_at,
+  lit_at_night_before, lit_before, usable_before,
 }
 
 const usual_minutes = [1, 2, 3, 5, 7, 10, 15, 20, 30, 45]
@@ -89,88 +90,103 @@ fn settings_around(current: Setting) -> List<Setting> {
   })
 }
 
+// `changes` is how many of the setting's two numbers differ from those in use. `night_seconds` are
+// those of its `lit_seconds` that are at night.
+pub data Cell { setting: Setting, changes: Int, lit_seconds: Int, night_seconds: Int }
+
 // The lit seconds of each setting are out of the same `counted_seconds`, which are those of the
 // room's `logged_seconds` that can be used.
 pub type Costs {
-  pub readonly grid: Grid,
+  pub readonly grid: List<Cell>,
   pub readonly counted_seconds: Int,
   pub readonly logged_seconds: Int,
 }
-  claim every choice in @grid { 0 <= choice.lit_seconds <= @counted_seconds }
+  claim every cell in @grid {
+    0 <= cell.night_seconds <= cell.lit_seconds <= @counted_seconds
+  }
   claim @counted_seconds <= @logged_seconds
-  claim any choice in @grid { choice.changes == 0 }
+  claim any cell in @grid { cell.changes == 0 }
 
 // Whether each of the counts is what a count of the timeline's seconds, one by one, comes to.
-pub spec fn Costs.are_counted_from(self, timeline: Timeline) -> Bool {
-  settings = @grid.map(choice => choice.setting)
+pub spec fn Costs.are_counted_from(self, timeline: Timeline, nights: Nights) -> Bool {
+  settings = @grid.map(cell => cell.setting)
   @logged_seconds == timeline.logged_seconds
     and @counted_seconds == usable_before(timeline, settings, timeline.end())
-    and every choice in @grid {
-      choice.lit_seconds == lit_before(timeline, settings, choice.setting, timeline.end())
+    and every cell in @grid {
+      cell.lit_seconds == lit_before(timeline, settings, cell.setting, timeline.end())
+        and cell.night_seconds
+          == lit_at_night_before(timeline, settings, cell.setting, nights, timeline.end())
     }
 }
 
 // Without any brightness in the logs, no threshold can be replayed, so only timeouts are tried.
-pub fn measure(timeline: Timeline, current: Setting) -> Costs {
+pub fn measure(timeline: Timeline, current: Setting, nights: Nights = no_nights) -> Costs {
   claim every setting: Setting {
-    (any choice in result.grid { choice.setting == setting })
-      == is_in_grid(setting, current, timeline)
+    (any cell in result.grid { cell.setting == setting }) == is_in_grid(setting, current, timeline)
   }
 
-  claim every choice in result.grid {
-    (choice.changes == 0) == (choice.setting == as_replayed(current, timeline))
-      and choice.changes == differences(choice.setting, as_replayed(current, timeline))
+  claim every cell in result.grid {
+    (cell.changes == 0) == (cell.setting == as_replayed(current, timeline))
+      and cell.changes == differences(cell.setting, as_replayed(current, timeline))
   }
 
-  claim result.are_counted_from(timeline)
+  claim result.are_counted_from(timeline, nights)
 
   // No gap is ever counted, as an empty room or as anything else.
   claim result.counted_seconds <= gapless_seconds(timeline.stretches)
 
   settings = settings_around(current)
-  if timeline.has_brightness() { return measure_each(timeline, settings, current) }
+  if timeline.has_brightness() { return measure_each(timeline, settings, current, nights) }
   timeouts_only = settings.filter(setting => setting.threshold is none)
-  measure_each(timeline, timeouts_only, Setting { ..current, threshold: none })
+  measure_each(timeline, timeouts_only, Setting { ..current, threshold: none }, nights)
 }
 
 // A gap is left out of the count, and so is the time after it until every setting's timer is known
 // again. Counting that time as unlit would treat the gap as an empty room.
-fn measure_each(timeline: Timeline, settings: [Setting], current: Setting) -> Costs {
+fn measure_each(
+  timeline: Timeline,
+  settings: [Setting],
+  current: Setting,
+  nights: Nights,
+) -> Costs {
   proved require settings.has(current)
-  claim result.grid.map(choice => choice.setting) == settings
-  claim every choice in result.grid { choice.changes == differences(choice.setting, current) }
-  claim result.are_counted_from(timeline)
+  claim result.grid.map(cell => cell.setting) == settings
+  claim every cell in result.grid { cell.changes == differences(cell.setting, current) }
+  claim result.are_counted_from(timeline, nights)
   claim result.counted_seconds <= gapless_seconds(timeline.stretches)
 
-  var grid = settings.map(setting => Choice {
+  var grid = settings.map(setting => Cell {
     setting,
     lit_seconds: 0,
+    night_seconds: 0,
     changes: [setting.timeout != current.timeout, setting.threshold != current.threshold].count(
       it => it
     ),
   })
 
   start = timeline.extent()?.from else 0
-  var lamps = grid.map(choice => Lamp(choice.setting, start)), counted_seconds = 0
+  var lamps = grid.map(cell => Lamp(cell.setting, start)), counted_seconds = 0
   for n, stretch in timeline.stretches {
     // The lamps have the two extremes' timers, and the counts are right as far as this stretch.
     invariant are_lamps_at(lamps, timeline, settings, boundary(timeline, n))
     invariant counted_seconds == usable_before(timeline, settings, boundary(timeline, n))
     invariant counted_seconds <= gapless_seconds(timeline.stretches[..n])
-    invariant grid.size == settings.size and every i, choice in grid {
-      choice.setting == settings[i]
-        and choice.changes == differences(choice.setting, current)
-        and choice.lit_seconds == lit_before(timeline, settings, settings[i], boundary(timeline, n))
-        and 0 <= choice.lit_seconds <= counted_seconds
+    invariant grid.size == settings.size and every i, cell in grid {
+      cell.setting == settings[i]
+        and cell.changes == differences(cell.setting, current)
+        and cell.lit_seconds == lit_before(timeline, settings, settings[i], boundary(timeline, n))
+        and cell.night_seconds
+          == lit_at_night_before(timeline, settings, settings[i], nights, boundary(timeline, n))
+        and 0 <= cell.night_seconds <= cell.lit_seconds <= counted_seconds
     }
 
     proof all_timers_through(timeline, settings, n)
-    for i, choice in grid {
+    for i, cell in grid {
       invariant lamps.size == settings.size and every j, lamp in lamps {
         is_lamp_at(lamp, timeline, settings[j], if j < i { stretch.to } else { stretch.from })
       }
 
-      lamps[i].advance(choice.setting, stretch)
+      lamps[i].advance(cell.setting, stretch)
     }
 
     if stretch.has_gap or stretch.activity == :unknown {
@@ -182,7 +198,9 @@ fn measure_each(timeline: Timeline, settings: [Setting], current: Setting) -> Co
     proof counts_through(timeline, settings, lamps, n, from, stretch.to)
     counted_seconds += stretch.to - from
     for i, lamp in lamps {
-      grid[i].lit_seconds += lamp.surely_until.clamp(from, stretch.to) - from
+      lit_until = lamp.surely_until.clamp(from, stretch.to)
+      grid[i].lit_seconds += lit_until - from
+      grid[i].night_seconds += nights.seconds_between(from, lit_until)
     }
   }
 
@@ -205,35 +223,41 @@ fn end_of_doubt(lamps: [Lamp], stretch: Stretch) -> Int {
 pub fn Costs.is_patchy(self) -> Bool { 4 * @counted_seconds < 3 * @logged_seconds }
 
 // Turns lit seconds into minutes a day, to the nearest minute. It's none if too little was counted.
-pub fn Costs.minutes_a_day(self, choice: Choice) -> Int? {
+pub fn Costs.minutes_a_day(self, lit_seconds: Int) -> Int? {
   claim (result is none) == (@counted_seconds == 0 or 4 * @counted_seconds < 3 * @logged_seconds)
-  claim if result is some(minutes) and choice.lit_seconds >= 0 {
+  claim if result is some(minutes) and lit_seconds >= 0 {
     -@counted_seconds
-      <= 2 * (minutes * @counted_seconds - choice.lit_seconds * 24 * 60)
+      <= 2 * (minutes * @counted_seconds - lit_seconds * 24 * 60)
       <= @counted_seconds
   }
 
   if @counted_seconds == 0 or @is_patchy() { return none }
-  (choice.lit_seconds * (day / minute) + @counted_seconds / 2) / @counted_seconds
+  (lit_seconds * (day / minute) + @counted_seconds / 2) / @counted_seconds
 }
 
 // However long the light burned `unseen`, in the time that wasn't counted, a figure that's given is
 // within six hours a day of the truth, and a minute for rounding.
-pub proof fn hours_are_never_far_out(costs: Costs, choice: Choice, unseen: Int) {
-  require costs.grid.has(choice)
+pub proof fn hours_are_never_far_out(costs: Costs, lit_seconds: Int, unseen: Int) {
+  require 0 <= lit_seconds <= costs.counted_seconds
   require 0 <= unseen <= costs.logged_seconds - costs.counted_seconds
-  claim if costs.minutes_a_day(choice) is some(minutes) {
+  claim if costs.minutes_a_day(lit_seconds) is some(minutes) {
     (minutes - 361) * costs.logged_seconds
-      <= (choice.lit_seconds + unseen) * 24 * 60
+      <= (lit_seconds + unseen) * 24 * 60
       <= (minutes + 361) * costs.logged_seconds
   }
 }
 
 // A sliver of the logs never speaks for the day, however logged time is counted. Hours a day rest
 // on at least 18 hours, or on three quarters of the time between any two lines.
-pub proof fn hours_need_most_of_a_day(sensors: [Sensor], current: Setting, first: Int, last: Int) {
+pub proof fn hours_need_most_of_a_day(
+  sensors: [Sensor],
+  current: Setting,
+  nights: Nights,
+  first: Int,
+  last: Int,
+) {
   require has_line_at(sensors, first) and has_line_at(sensors, last)
-  claim if measure(Timeline(sensors), current) returns costs {
+  claim if measure(Timeline(sensors), current, nights) returns costs {
     costs.is_patchy() or 4 * costs.counted_seconds >= 3 * min(last - first, day)
   }
 
@@ -243,18 +267,32 @@ pub proof fn hours_need_most_of_a_day(sensors: [Sensor], current: Setting, first
 // The columns of the grid, from the shortest.
 pub fn Costs.timeouts(self) -> List<Timeout> { timeouts(@current().setting) }
 
-pub fn Costs.current(self) -> Choice {
+pub fn Costs.current(self) -> Cell {
   claim @grid.has(result) and result.changes == 0
 
-  @grid.first_where(choice => choice.changes == 0) else panic("the grid has the setting in use")
+  @grid.first_where(cell => cell.changes == 0) else panic("the grid has the setting in use")
 }
 
-// How many more minutes a day a choice is lit than the setting in use. A saving is negative.
-pub fn Costs.extra_minutes(self, choice: Choice) -> Int? {
-  claim (result is none) == (@minutes_a_day(choice) is none)
-  claim if result is some(extra) and @minutes_a_day(@current()) is some(now) {
-    @minutes_a_day(choice) == now + extra
+// What a part can be set to, in the grid's order.
+pub fn Costs.choices(self, part: Part) -> Grid {
+  @grid.map(cell => Choice {
+    setting: cell.setting,
+    changes: cell.changes,
+    lit_seconds: if part == :day {
+      cell.lit_seconds - cell.night_seconds
+    } else {
+      cell.night_seconds
+    },
+  })
+}
+
+// How many more minutes a day some lit seconds come to than those of the setting in use. A saving
+// is negative.
+pub fn Costs.extra_minutes(self, lit_seconds: Int) -> Int? {
+  claim (result is none) == (@minutes_a_day(lit_seconds) is none)
+  claim if result is some(extra) and @minutes_a_day(@current().lit_seconds) is some(now) {
+    @minutes_a_day(lit_seconds) == now + extra
   }
 
-  (try @minutes_a_day(choice)) - (try @minutes_a_day(@current()))
+  (try @minutes_a_day(lit_seconds)) - (try @minutes_a_day(@current().lit_seconds))
 }

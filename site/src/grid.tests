@@ -1,5 +1,6 @@
 import ./fixtures { Layout, Sketch, Step, logged, offline, plain_gap, plain_timers, sensors_of }
-import ./sensor { hour }
+import ./night { NightHours }
+import ./sensor { Span, hour }
 
 const one_minute = Setting { timeout: 60, threshold: none }
 
@@ -29,9 +30,9 @@ test "a gap doesn't water down the hours a day" {
   lines = [(0, 0), (3000, 1), (3060, 0), (45_900, offline), (each(45_901, 57_600), 0)]
   costs = measure(Timeline([logged(:motion, lines)]), one_minute)
   expect costs.counted_seconds == 43_200
-  expect costs.minutes_a_day(costs.current()) == 2 * 2
+  expect costs.minutes_a_day(costs.current().lit_seconds) == 2 * 2
   longest = costs.grid[9]
-  expect costs.extra_minutes(longest) == 44 * 2
+  expect costs.extra_minutes(longest.lit_seconds) == 44 * 2
 }
 
 test "nor does a gap of a month, after logs that are long enough" {
@@ -39,7 +40,7 @@ test "nor does a gap of a month, after logs that are long enough" {
   end = 2700 + 4 * day
   lines = [(0, 0), (3000, 1), (3420, 0), (2 * day, 0), (end, offline), (end + 30 * day, 0)]
   costs = measure(Timeline([logged(:motion, lines, patience: 3 * day)]), one_minute)
-  expect costs.minutes_a_day(costs.current()) == 2
+  expect costs.minutes_a_day(costs.current().lit_seconds) == 2
 }
 
 test "under three quarters of the logged time gives no hours a day" {
@@ -47,7 +48,8 @@ test "under three quarters of the logged time gives no hours a day" {
   lines = [(0, 0), (3000, 1), (3060, 0), (offline_at, offline), (end, 0)]
   costs = measure(Timeline([logged(:motion, lines)]), one_minute)
   expect costs.counted_seconds == offline_at - 2700 and costs.is_patchy()
-  expect costs.minutes_a_day(costs.current()) is none and costs.extra_minutes(costs.grid[9]) is none
+  expect costs.minutes_a_day(costs.current().lit_seconds) is none
+    and costs.extra_minutes(costs.grid[9].lit_seconds) is none
 }
 
 test "two long logs aren't patchy, though they're over a week apart" {
@@ -59,7 +61,7 @@ test "two long logs aren't patchy, though they're over a week apart" {
 
 test "with no logs, there are no hours to give" {
   costs = measure(Timeline([]), one_minute)
-  expect costs.extra_minutes(costs.grid[0]) is none
+  expect costs.extra_minutes(costs.grid[0].lit_seconds) is none
 }
 
 test "the hours match a count of each second" (steps: List<Step>, layout: Layout) {
@@ -70,10 +72,20 @@ test "the hours match a count of each second" (steps: List<Step>, layout: Layout
     short[at].0 == short[at].1 and long[at].0 == long[at].1 and not plain_gap(sensors, at)
   })
 
-  costs = measure_each(Timeline(sensors), settings, settings[0])
+  // This clock goes round in twelve seconds, of which the first four and the last are night.
+  hours = NightHours { from: 11, to: 4 }
+  nights =
+    Nights(hours, List.filled_by(short.size, at => Span { from: at, to: at + 1 }), at => at % 12)
+  at_night = counted.filter(at => at % 12 is 0..=3 | 11)
+  costs = measure_each(Timeline(sensors), settings, settings[0], nights)
   expect costs.counted_seconds == counted.size
   expect costs.grid[0].lit_seconds == counted.count(at => short[at].0 > 0)
   expect costs.grid[1].lit_seconds == counted.count(at => long[at].0 > 0)
+  for i, timers in [short, long] {
+    lit_at_night = at_night.count(at => timers[at].0 > 0)
+    expect costs.choices(:night)[i].lit_seconds == lit_at_night
+    expect costs.choices(:day)[i].lit_seconds == costs.grid[i].lit_seconds - lit_at_night
+  }
 }
 
 test "a room with no brightness sensor only tries the timeouts" {

@@ -26,8 +26,8 @@ spec fn is_fair(question: Question, timeline: Timeline, costs: Costs) -> Bool {
     stretch.from <= question.at < stretch.to and not stretch.has_gap
   })
     and question.is_lit.size == costs.grid.size
-    and every i, choice in costs.grid {
-      light_between_extremes(timeline, choice.setting, question.at)
+    and every i, cell in costs.grid {
+      light_between_extremes(timeline, cell.setting, question.at)
         == (if question.is_lit[i] { :on } else { :off })
     }
 }
@@ -60,10 +60,10 @@ pub fn find_questions(timeline: Timeline, costs: Costs) -> List<Question> {
 // do.
 fn disputes(timeline: Timeline, costs: Costs) -> Map<List<Light>, List<Span>> {
   start = timeline.extent()?.from else 0
-  var lamps = costs.grid.map(choice => Lamp(choice.setting, start))
+  var lamps = costs.grid.map(cell => Lamp(cell.setting, start))
   var spans = Map<List<Light>, List<Span>>()
   for stretch in timeline.stretches {
-    for i, choice in costs.grid { lamps[i].advance(choice.setting, stretch) }
+    for i, cell in costs.grid { lamps[i].advance(cell.setting, stretch) }
     if stretch.has_gap { continue }
     var from = stretch.from
     while from < stretch.to {
@@ -107,7 +107,7 @@ fn question_for(candidate: Candidate, timeline: Timeline, costs: Costs) -> Quest
 
   at = candidate.at
   if (try timeline.stretch_at(at)).has_gap { return none }
-  lights = costs.grid.map(choice => light_at(timeline, choice.setting, at))
+  lights = costs.grid.map(cell => light_at(timeline, cell.setting, at))
   if lights.has(:unknown) { return none }
   Question { at, occasion: candidate.occasion, is_lit: lights.map(light => light == :on) }
 }
@@ -121,7 +121,7 @@ fn loneliest_stray(timeline: Timeline, costs: Costs) -> Question? {
     quiet = min(stillness_at(at - 1, timeline), stillness_at(burst.to, timeline))
     if quiet < longest_quiet or burst.to - at > longest_stray { continue }
     lux = timeline.stretch_at(at)?.lux
-    if not costs.grid.all(choice => choice.setting.is_surely_dark(lux)) { continue }
+    if not costs.grid.all(cell => cell.setting.is_surely_dark(lux)) { continue }
     loneliest = question_for(Candidate { at, occasion: :stray }, timeline, costs) else continue
     longest_quiet = quiet
   }

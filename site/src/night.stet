@@ -94,3 +94,17 @@ pub fn Nights.part_at(self, at: Int) -> Part {
 
   @run_from(at, at).0
 }
+
+// How many of the seconds from one time up to another are night.
+pub fn Nights.seconds_between(self, from: Int, to: Int) -> Int {
+  claim result == range_list(from, to).count(at => @has(at))
+
+  var at = from, total = 0
+  while at < to {
+    (part, end) = @run_from(at, to)
+    if part == :night { total += end - at }
+    at = end
+  }
+
+  total
+}

@@ -1,7 +1,6 @@
 // The setting for each room, what it costs, and the wishes that it doesn't grant.
 import browser
 import icons { Icon }
-import ./advice { Choice }
 import ./grid { Costs }
 import ./home
 import ./nav
@@ -69,18 +68,29 @@ view Recommendation(room: Room) {
       <div><dt>"Comes on"</dt><dd>{words.darkness(best.setting.threshold)}</dd></div>
       <div><dt>"Extra lit time"</dt><dd>{report.cost(room)}</dd></div>
     </dl>
-    <LitBar label="As set now" costs={costs} choice={costs.current()} longest={longest}/>
-    <LitBar label="Recommended" costs={costs} choice={best} longest={longest} class="advised"/>
+    <LitBar
+      label="As set now"
+      costs={costs}
+      lit_seconds={costs.current().lit_seconds}
+      longest={longest}
+    />
+    <LitBar
+      label="Recommended"
+      costs={costs}
+      lit_seconds={best.lit_seconds}
+      longest={longest}
+      class="advised"
+    />
     if not room.is_patchy() { <small class="muted">{report.basis(room)}</small> }
     <CurrentSetting room={room}/>
   </div>
 }
 
-view LitBar(label: Str, costs: Costs, choice: Choice, longest: Int, ...div) {
-  minutes = costs.minutes_a_day(choice) else return
+view LitBar(label: Str, costs: Costs, lit_seconds: Int, longest: Int, ...div) {
+  minutes = costs.minutes_a_day(lit_seconds) else return
   <div class="lit-bar" ...>
     <span>"{label} "</span>
-    <i style.width="{100 * choice.lit_seconds / max(longest, 1)}%"></i>
+    <i style.width="{100 * lit_seconds / max(longest, 1)}%"></i>
     <span>"{words.minutes(minutes)} a day"</span>
   </div>
 }

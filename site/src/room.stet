@@ -55,13 +55,13 @@ pub type Room {
     == (is_decided(@study.questions, @verdicts, @advice.lags()) and not @study.costs.is_patchy())
 
   // Its advice is about its own verdicts, and is never left over from earlier ones.
-  claim advise(@study.timeline, @study.costs.grid, @verdicts) returns _
-  claim @advice == advise(@study.timeline, @study.costs.grid, @verdicts)
+  claim advise(@study.timeline, @study.costs.choices(:day), @verdicts) returns _
+  claim @advice == advise(@study.timeline, @study.costs.choices(:day), @verdicts)
 
 pub fn Room.new(name: Str, study: Frozen<Study>, verdicts: [Verdict]) -> Room {
   claim result.name == name and result.study == study and result.verdicts == verdicts
 
-  advice = advise(study.timeline, study.costs.grid, verdicts)
+  advice = advise(study.timeline, study.costs.choices(:day), verdicts)
   queue = Queue(study.questions, verdicts, advice.lags(), is_patchy: study.costs.is_patchy())
   Room { name, study, verdicts, queue, advice }
 }
@@ -75,7 +75,7 @@ pub proof fn no_listed_setting_does_better(
 ) {
   require is_in_grid(other, current, timeline) or other == as_replayed(current, timeline)
   claim if measure(timeline, current) returns costs {
-    if advise(timeline, costs.grid, verdicts) returns advice {
+    if advise(timeline, costs.choices(:day), verdicts) returns advice {
       is_in_grid(advice.best.setting, current, timeline)
         and advice.broken.size <= verdicts.count(verdict => breaks(timeline, other, verdict))
     }
@@ -108,12 +108,11 @@ pub fn Room.broken_as_set(self) -> Int {
   claim result
     == @verdicts.count(verdict => breaks(@study.timeline, @study.costs.current().setting, verdict))
 
-  current = @study.costs.current()
-  @advice.scores.first_where(it => it.choice == current)?.broken
-    else panic("every choice has a score")
+  current = @study.costs.current().setting
+  @verdicts.count(verdict => verdict.outcome(@study.timeline, current) == :broken)
 }
 
-pub fn Room.extra_minutes(self) -> Int? { @study.costs.extra_minutes(@advice.best) }
+pub fn Room.extra_minutes(self) -> Int? { @study.costs.extra_minutes(@advice.best.lit_seconds) }
 
 pub fn Room.leader_count(self) -> Int { @advice.lags().count(lag => lag == 0) }
 
@@ -140,7 +139,7 @@ pub proof fn skips_change_no_count(a: Room, b: Room) {
   prove b.verdicts.count(it => it.answer != :skipped)
     == b.verdicts.filter(it => it.answer != :skipped).size
 
-  skips_count_for_nothing(a.study.timeline, a.study.costs.grid, a.verdicts, b.verdicts)
+  skips_count_for_nothing(a.study.timeline, a.study.costs.choices(:day), a.verdicts, b.verdicts)
 }
 
 // Nor do they change whether it's called settled.

@@ -1,5 +1,4 @@
 // Adds up the extra lit time of the rooms that have verdicts, apart from the patchy ones.
-import ./advice { Choice }
 import ./room { Room, differ_only_in_skips, skips_change_no_count }
 
 // `extra_minutes` is none if no room is counted, or if one that is has no time to measure.
@@ -11,17 +10,17 @@ spec fn is_left_out(room: Room) -> Bool {
 
 spec fn is_counted(room: Room) -> Bool { room.is_judged() and not is_left_out(room) }
 
-spec fn minutes_of(room: Room, choice: Choice) -> Int {
+spec fn minutes_of(room: Room, lit_seconds: Int) -> Int {
   counted = room.study.costs.counted_seconds
-  if counted <= 0 { 0 } else { (choice.lit_seconds * 24 * 60 + counted / 2) / counted }
+  if counted <= 0 { 0 } else { (lit_seconds * 24 * 60 + counted / 2) / counted }
 }
 
 spec fn share_of(room: Room) -> Int {
   opaque
 
-  in_use = room.study.costs.grid.first_where(choice => choice.changes == 0) else return 0
+  in_use = room.study.costs.grid.first_where(cell => cell.changes == 0) else return 0
   if is_counted(room) {
-    minutes_of(room, room.advice.best) - minutes_of(room, in_use)
+    minutes_of(room, room.advice.best.lit_seconds) - minutes_of(room, in_use.lit_seconds)
   } else {
     0
   }

@@ -4,6 +4,7 @@ import ./extremes {
   busy_lasts_longer, light_between_extremes, stretch_over, timer, timer_within, timers_through,
 }
 import ./lamp { Lamp, Setting, light_at }
+import ./night { Nights }
 import ./timeline { Stretch, Timeline }
 
 part proofs/usable
@@ -29,6 +30,20 @@ pub spec fn usable_before(timeline: Timeline, settings: [Setting], end: Int) -> 
 pub spec fn lit_before(timeline: Timeline, settings: [Setting], setting: Setting, end: Int) -> Int {
   range_list(timeline.start(), end).count(at => {
     is_usable(timeline, settings, at) and light_between_extremes(timeline, setting, at) == :on
+  })
+}
+
+pub spec fn lit_at_night_before(
+  timeline: Timeline,
+  settings: [Setting],
+  setting: Setting,
+  nights: Nights,
+  end: Int,
+) -> Int {
+  range_list(timeline.start(), end).count(at => {
+    nights.has(at)
+      and is_usable(timeline, settings, at)
+      and light_between_extremes(timeline, setting, at) == :on
   })
 }
 

@@ -45,3 +45,25 @@ test "no setting keeps the hall dark for the cat" {
 test "no room of the sample is patchy" {
   expect not study_of(each("Hall", "Kitchen", "Study")).costs.is_patchy()
 }
+
+// These were written down before there were night hours. Times are seconds into the week.
+test "a room with no night hours gets the questions, setting and figures that it always did" {
+  (name, found, asked, timeout, threshold, extra) = each<(Text, Int, List<Int>, Int, Int, Int)>(
+    ("Study", 314, [488_971, 574_828, 575_877, 593_588, 597_071, 598_730, 599_480], 20, 120, 219),
+    ("Kitchen", 261, [460_728, 547_139, 565_915, 586_307, 586_459, 586_838, 586_988], 5, 70, 38),
+    (
+      "Hall",
+      189,
+      [96_311, 144_828, 464_361, 551_557, 577_483, 600_136, 600_226, 600_496],
+      2,
+      20,
+      -4,
+    ),
+  )
+
+  answered = ask_walter(name)
+  expect answered.study.questions.size == found
+  expect answered.verdicts.map(verdict => verdict.at - start) == asked
+  expect answered.advice.best.setting == Setting { timeout: timeout * minute, threshold }
+  expect answered.extra_minutes() == extra and answered.kept_count() == 7
+}

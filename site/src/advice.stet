@@ -1,5 +1,5 @@
 // Chooses the setting to recommend, and explains the verdicts that it breaks.
-import ./lamp { Setting }
+import ./lamp { Mode, stays_off }
 import ./timeline { Timeline }
 import ./verdict { Outcome, Verdict, breaks, keeps, leaves_unchecked }
 
@@ -7,7 +7,7 @@ part proofs/advice
 
 // One way to set a part of the day, and how long it's lit in that part. `changes` is how many of
 // its two numbers differ from those in use.
-pub data Choice { setting: Setting, lit_seconds: Int, changes: Int = 2 }
+pub data Choice { mode: Mode, lit_seconds: Int, changes: Int = 2 }
 pub type Grid = List<Choice> where not it.is_empty()
 
 pub data Score { choice: Choice, broken: Int, unchecked: Int }
@@ -21,6 +21,7 @@ pub data Advice {
 
 // The order that README.md gives for settings that break equally many verdicts.
 spec fn wins_tie(a: Choice, a_unchecked: Int, b: Choice, b_unchecked: Int) -> Bool {
+  if (a.mode == stays_off) != (b.mode == stays_off) { return b.mode == stays_off }
   if a_unchecked != b_unchecked { return a_unchecked < b_unchecked }
   if (a.changes > 0) != (b.changes > 0) { return b.changes > 0 }
   if a.lit_seconds != b.lit_seconds { return a.lit_seconds < b.lit_seconds }
@@ -31,22 +32,22 @@ pub fn advise(timeline: Timeline, grid: Grid, verdicts: [Verdict]) -> Advice {
   // The recommended setting breaks no more verdicts than any other in the grid.
   claim grid.has(result.best)
   claim every other in grid {
-    result.broken.size <= verdicts.count(verdict => breaks(timeline, other.setting, verdict))
+    result.broken.size <= verdicts.count(verdict => breaks(timeline, other.mode, verdict))
   }
 
   // Every verdict that it breaks is listed, and no other.
-  claim result.broken == verdicts.filter(verdict => breaks(timeline, result.best.setting, verdict))
+  claim result.broken == verdicts.filter(verdict => breaks(timeline, result.best.mode, verdict))
 
   // So is every verdict that a gap leaves in doubt.
   claim result.unchecked
-    == verdicts.filter(verdict => leaves_unchecked(timeline, result.best.setting, verdict))
+    == verdicts.filter(verdict => leaves_unchecked(timeline, result.best.mode, verdict))
 
   // Every setting of the grid has its true score, and no other has one.
   claim result.scores.map(score => score.choice) == grid
   claim every score in result.scores {
-    score.broken == verdicts.count(verdict => breaks(timeline, score.choice.setting, verdict))
+    score.broken == verdicts.count(verdict => breaks(timeline, score.choice.mode, verdict))
       and score.unchecked
-        == verdicts.count(verdict => leaves_unchecked(timeline, score.choice.setting, verdict))
+        == verdicts.count(verdict => leaves_unchecked(timeline, score.choice.mode, verdict))
   }
 
   claim every score in result.scores {
@@ -56,8 +57,15 @@ pub fn advise(timeline: Timeline, grid: Grid, verdicts: [Verdict]) -> Advice {
 
   // Nobody is left in the dark, or lit against their wish, if some setting would have spared them.
   claim every other in grid {
-    if (every verdict in verdicts { not breaks(timeline, other.setting, verdict) }) {
-      every verdict in verdicts { not breaks(timeline, result.best.setting, verdict) }
+    if (every verdict in verdicts { not breaks(timeline, other.mode, verdict) }) {
+      every verdict in verdicts { not breaks(timeline, result.best.mode, verdict) }
+    }
+  }
+
+  // The light only stays off if every setting would break more verdicts.
+  claim every other in grid {
+    if result.best.mode == stays_off and other.mode != stays_off {
+      result.broken.size < verdicts.count(verdict => breaks(timeline, other.mode, verdict))
     }
   }
 
@@ -74,16 +82,16 @@ pub proof fn skips_count_for_nothing(timeline: Timeline, grid: Grid, a: [Verdict
 fn weigh(timeline: Timeline, grid: Grid, wishes: [Verdict]) -> Advice {
   claim grid.has(result.best)
   claim result.scores.map(score => score.choice) == grid
-  claim result.broken == wishes.filter(it => breaks(timeline, result.best.setting, it))
+  claim result.broken == wishes.filter(it => breaks(timeline, result.best.mode, it))
   claim every other in grid {
-    result.broken.size <= wishes.filter(it => breaks(timeline, other.setting, it)).size
+    result.broken.size <= wishes.filter(it => breaks(timeline, other.mode, it)).size
   }
 
-  claim result.unchecked == wishes.filter(it => leaves_unchecked(timeline, result.best.setting, it))
+  claim result.unchecked == wishes.filter(it => leaves_unchecked(timeline, result.best.mode, it))
   claim every score in result.scores {
-    score.broken == wishes.filter(it => breaks(timeline, score.choice.setting, it)).size
+    score.broken == wishes.filter(it => breaks(timeline, score.choice.mode, it)).size
       and score.unchecked
-        == wishes.filter(it => leaves_unchecked(timeline, score.choice.setting, it)).size
+        == wishes.filter(it => leaves_unchecked(timeline, score.choice.mode, it)).size
   }
 
   claim every score in result.scores {
@@ -93,34 +101,31 @@ fn weigh(timeline: Timeline, grid: Grid, wishes: [Verdict]) -> Advice {
 
   scores = grid.map(choice => Score {
     choice,
-    broken: having(:broken, timeline, choice.setting, wishes).size,
-    unchecked: having(:unchecked, timeline, choice.setting, wishes).size,
+    broken: having(:broken, timeline, choice.mode, wishes).size,
+    unchecked: having(:unchecked, timeline, choice.mode, wishes).size,
   })
 
   best = scores.min_by(rank)?.choice else panic("a grid isn't empty")
-  broken = having(:broken, timeline, best.setting, wishes)
-  Advice { best, broken, unchecked: having(:unchecked, timeline, best.setting, wishes), scores }
+  broken = having(:broken, timeline, best.mode, wishes)
+  Advice { best, broken, unchecked: having(:unchecked, timeline, best.mode, wishes), scores }
 }
 
-// A tie goes to the setting that surely keeps the most, then to the one in use, then to the one
-// that burns least, and then to the one that changes least.
-fn rank(score: Score) -> (Int, Int, Bool, Int, Int) {
+// Staying off loses every tie, since darkness is worse than a wasted light. Otherwise a tie goes to
+// the setting that surely keeps the most, then to the one in use, then to the one that burns least,
+// and then to the one that changes least.
+fn rank(score: Score) -> (Int, Bool, Int, Bool, Int, Int) {
   choice = score.choice
-  (score.broken, score.unchecked, choice.changes > 0, choice.lit_seconds, choice.changes)
+  is_off = choice.mode == stays_off
+  (score.broken, is_off, score.unchecked, choice.changes > 0, choice.lit_seconds, choice.changes)
 }
 
-fn having(
-  outcome: Outcome,
-  timeline: Timeline,
-  setting: Setting,
-  wishes: [Verdict],
-) -> List<Verdict> {
-  claim if outcome == :broken { result == wishes.filter(it => breaks(timeline, setting, it)) }
+fn having(outcome: Outcome, timeline: Timeline, mode: Mode, wishes: [Verdict]) -> List<Verdict> {
+  claim if outcome == :broken { result == wishes.filter(it => breaks(timeline, mode, it)) }
   claim if outcome == :unchecked {
-    result == wishes.filter(it => leaves_unchecked(timeline, setting, it))
+    result == wishes.filter(it => leaves_unchecked(timeline, mode, it))
   }
 
-  wishes.filter(wish => wish.outcome(timeline, setting) == outcome)
+  wishes.filter(wish => wish.outcome(timeline, mode) == outcome)
 }
 
 // How many more verdicts each setting of the grid breaks than the recommended one does.
@@ -131,25 +136,25 @@ pub fn Advice.lags(self) -> List<Int> { @scores.map(score => score.broken - @bro
 pub type Reason = impossible | clashes(Verdict) | outweighed
 
 spec fn Advice.is_clash(self, broken: Verdict, rival: Verdict, timeline: Timeline) -> Bool {
-  keeps(timeline, @best.setting, rival) and every score in @scores {
-    breaks(timeline, score.choice.setting, broken) or breaks(timeline, score.choice.setting, rival)
+  keeps(timeline, @best.mode, rival) and every score in @scores {
+    breaks(timeline, score.choice.mode, broken) or breaks(timeline, score.choice.mode, rival)
   }
 }
 
 pub fn Advice.reason_for(self, broken: Verdict, timeline: Timeline, verdicts: [Verdict]) -> Reason {
   claim (result == :impossible)
-    == (every score in @scores { breaks(timeline, score.choice.setting, broken) })
+    == (every score in @scores { breaks(timeline, score.choice.mode, broken) })
   claim if result is :clashes(rival) { verdicts.has(rival) and @is_clash(broken, rival, timeline) }
   claim if result == :outweighed {
     every rival in verdicts { not @is_clash(broken, rival, timeline) }
   }
 
-  settings = @scores.map(score => score.choice.setting)
-  hopes = settings.filter(setting => broken.outcome(timeline, setting) != :broken)
+  modes = @scores.map(score => score.choice.mode)
+  hopes = modes.filter(mode => broken.outcome(timeline, mode) != :broken)
   if hopes.is_empty() { return :impossible }
   for rival in verdicts {
-    if rival.outcome(timeline, @best.setting) != :kept { continue }
-    if hopes.all(setting => rival.outcome(timeline, setting) == :broken) { return :clashes(rival) }
+    if rival.outcome(timeline, @best.mode) != :kept { continue }
+    if hopes.all(mode => rival.outcome(timeline, mode) == :broken) { return :clashes(rival) }
   }
 
   :outweighed

@@ -1,4 +1,5 @@
 import ./fixtures { logged, offline }
+import ./lamp { Setting }
 import ./verdict { Answer, merged, set_answer }
 
 // Motion ends at 1000, 2000 and 3000, and the sensor is offline from 4000 to 5000.
@@ -9,7 +10,7 @@ fn room() -> Timeline {
 
 fn grid(current: Int = 0) -> Grid {
   [300, 60, 120].map(timeout => Choice {
-    setting: Setting { timeout, threshold: none },
+    mode: Setting { timeout, threshold: none },
     lit_seconds: timeout,
     changes: if timeout == current { 0 } else { 1 },
   })
@@ -19,9 +20,9 @@ fn said(at: Int, answer: Answer) -> Verdict { Verdict { at, answer } }
 
 test "a tie goes to the setting in use, or else to the cheapest" {
   verdicts = [said(1090, :on)]
-  expect advise(room(), grid(), verdicts).best.setting.timeout == 120
-  expect advise(room(), grid(current: 60), verdicts).best.setting.timeout == 120
-  expect advise(room(), grid(current: 300), verdicts).best.setting.timeout == 300
+  expect advise(room(), grid(), verdicts).best.mode?.timeout == 120
+  expect advise(room(), grid(current: 60), verdicts).best.mode?.timeout == 120
+  expect advise(room(), grid(current: 300), verdicts).best.mode?.timeout == 300
 }
 
 test "two verdicts outvote one, which is listed with a verdict that it clashes with" {
@@ -41,7 +42,7 @@ test "a wish is outweighed when the settings that keep it break different others
   bursts = [990, 1990, 2990, 3100].flat_map(at => [(at, 1), (at + 10, 0)])
   timeline = Timeline([logged(:motion, [(0, 0), (6000, 0)] + bursts), lux])
   choices = [(60, 10), (300, 10), (60, 100)].map(((timeout, threshold)) => Choice {
-    setting: Setting { timeout, threshold },
+    mode: Setting { timeout, threshold },
     lit_seconds: 0,
   })
 
@@ -58,7 +59,25 @@ test "a verdict in a gap is neither kept nor broken" {
 }
 
 test "a setting that surely keeps a verdict beats one that a gap lets off" {
-  expect advise(room(), grid(current: 300), [said(5200, :off)]).best.setting.timeout == 60
+  expect advise(room(), grid(current: 300), [said(5200, :off)]).best.mode?.timeout == 60
+}
+
+fn night_grid() -> Grid {
+  grid(current: 120) + [Choice { mode: stays_off, lit_seconds: 0 }]
+}
+
+test "staying off wins only if it breaks the fewest verdicts, and is off even in a gap" {
+  (cat, gap, reader) = (said(995, :off), said(4500, :off), said(1030, :on))
+  expect advise(room(), night_grid(), [gap]).best.mode?.timeout == 120
+  expect advise(room(), night_grid(), [cat, reader]).best.mode?.timeout == 120
+  advice = advise(room(), night_grid(), [cat, gap])
+  expect advice.best.mode == stays_off and advice.broken.is_empty() and advice.unchecked.is_empty()
+}
+
+test "a no isn't impossible where the light can stay off" {
+  verdicts = [said(995, :off), said(1030, :on)]
+  advice = advise(room(), night_grid(), verdicts)
+  expect advice.reason_for(verdicts[0], room(), verdicts) == :clashes(verdicts[1])
 }
 
 test "a second answer replaces the first" {

@@ -1,18 +1,18 @@
 // The grid of settings, as bulbs that dim as they fall behind.
 import widgets/list_keys
 import ./advice { Score }
-import ./lamp { Setting }
+import ./lamp { Mode }
 import ./room { Room }
 import ./sensor { minute }
 import ./words
 
 pub view BulbGrid(room: Room) {
   // It's the setting that's kept, since the grid changes with the room and the setting in use.
-  var chosen: Setting? = none
+  var chosen: Mode? = none
 
   timeouts = room.study.costs.timeouts()
   rows = room.advice.scores.chunks(timeouts.size).list().reversed()
-  picked = room.advice.scores.first_where(score => score.choice.setting == @chosen)
+  picked = room.advice.scores.first_where(score => some(score.choice.mode) == @chosen)
   tab_stop = picked else rows[0][0]
   row_count = rows.size
 
@@ -23,7 +23,7 @@ pub view BulbGrid(room: Room) {
     for i, row in rows key i {
       <div role="row">
         <span role="rowheader">
-          if row[0].choice.setting.threshold is some(lux) { "{lux}" } else { "any" }
+          if row[0].choice.mode?.threshold is some(lux) { "{lux}" } else { "any" }
         </span>
         for j, score in row key j {
           <Bulb
@@ -32,8 +32,8 @@ pub view BulbGrid(room: Room) {
             id="bulb-{i}-{j}"
             tabindex={if score == tab_stop { 0 } else { -1 }}
             aria-selected={score == picked}
-            on.focus={@chosen = score.choice.setting}
-            on.click={@chosen = score.choice.setting}
+            on.focus={@chosen = some(score.choice.mode)}
+            on.click={@chosen = some(score.choice.mode)}
             on.keydown={move_focus(event, i, j, row_count, timeouts.size)}
           />
         }
@@ -67,7 +67,7 @@ fn move_focus(event: KeyEvent, row: Size, column: Size, rows: Size, columns: Siz
 }
 
 fn label_of(score: Score) -> Text {
-  "{words.setting(score.choice.setting)}: breaks {words.verdicts(score.broken)}"
+  "{words.mode(score.choice.mode)}: breaks {words.verdicts(score.broken)}"
 }
 
 view Bulb(room: Room, score: Score, ...span) {

@@ -1,7 +1,7 @@
 // The settings that are tried, and how long each would have kept the light on.
 import ./advice { Choice, Grid }
 import ./evidence { has_line_at }
-import ./lamp { Lamp, Setting, Timeout }
+import ./lamp { Lamp, Setting, Timeout, stays_off }
 import ./night { Nights, Part, no_nights }
 import ./sensor { Sensor, day, minute }
 import ./timeline { Stretch, Timeline, first_day_is_logged, gapless_seconds }
@@ -273,10 +273,10 @@ pub fn Costs.current(self) -> Cell {
   @grid.first_where(cell => cell.changes == 0) else panic("the grid has the setting in use")
 }
 
-// What a part can be set to, in the grid's order.
+// What a part can be set to, in the grid's order. The night has one more choice, which comes last.
 pub fn Costs.choices(self, part: Part) -> Grid {
-  @grid.map(cell => Choice {
-    setting: cell.setting,
+  settings = @grid.map(cell => Choice {
+    mode: cell.setting,
     changes: cell.changes,
     lit_seconds: if part == :day {
       cell.lit_seconds - cell.night_seconds
@@ -284,6 +284,8 @@ pub fn Costs.choices(self, part: Part) -> Grid {
       cell.night_seconds
     },
   })
+
+  if part == :day { settings } else { settings + [Choice { mode: stays_off, lit_seconds: 0 }] }
 }
 
 // How many more minutes a day some lit seconds come to than those of the setting in use. A saving

@@ -14,6 +14,10 @@ pub type Timeout = Int where 1 <= it <= day
 pub data Setting { timeout: Timeout, threshold: Int? }
 pub Setting is Json
 
+// What a part of the day can be set to. With no setting, the light stays off.
+pub type Mode = Setting?
+pub const stays_off: Mode = none
+
 pub type Light = on | off | unknown
 
 pub fn Setting.is_surely_dark(self, lux: Int?) -> Bool {
@@ -79,6 +83,14 @@ pub fn light_at(timeline: Timeline, setting: Setting, at: Int) -> Light {
 
   lamp = lamp_at(timeline, setting, at) else return :unknown
   lamp.light(at)
+}
+
+// A light that stays off is off even in a gap.
+pub fn light_in_mode(timeline: Timeline, mode: Mode, at: Int) -> Light {
+  claim result
+    == (if mode is some(setting) { light_between_extremes(timeline, setting, at) } else { :off })
+
+  light_at(timeline, mode else return :off, at)
 }
 
 // The lamp once it has been through the stretch that has this second.

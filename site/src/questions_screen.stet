@@ -46,7 +46,7 @@ view Standings(room: Room) {
       if room.verdict_count() == 0 {
         "Each bulb is a setting. Your verdicts dim the ones that get it wrong."
       } else {
-        "Best so far: " <b>{words.setting(room.advice.best.setting)}</b>
+        "Best so far: " <b>{words.mode(room.advice.best.mode)}</b>
         ". It breaks {room.advice.broken.size} of {words.verdicts(room.verdict_count())}."
       }
     </p>
@@ -121,7 +121,7 @@ view Progress(room: Room) {
       </p>
     }
     :narrowing | :settled => {
-      <h2>"Settled on {words.setting(room.advice.best.setting)}"</h2>
+      <h2>"Settled on {words.mode(room.advice.best.mode)}"</h2>
       <p>
         "After {words.verdicts(room.verdict_count())}, nothing in the queue divides the leaders. "
         "If you weren't sure of an answer, more questions can outvote it."

@@ -83,7 +83,7 @@ view VerdictTable(room: Room) {
   live rows = room.verdicts.map(verdict => VerdictRow {
     at: verdict.at,
     answer: verdict.answer,
-    outcome: verdict.outcome(room.study.timeline, room.advice.best.setting),
+    outcome: verdict.outcome(room.study.timeline, room.advice.best.mode),
   })
 
   live columns = [

@@ -120,7 +120,7 @@ fn lines_of(room: Room) -> List<Text> {
 
   caveat = if room.queue.stage == :settled { "" } else { " (not settled yet)" }
   [
-    "{room.name}: {words.setting(room.advice.best.setting)}{caveat}",
+    "{room.name}: {words.mode(room.advice.best.mode)}{caveat}",
     "Compared with: {words.setting(room.study.costs.current().setting)}",
     "Extra lit time: {cost(room)}",
     notice else basis(room),

@@ -3,6 +3,7 @@ import browser
 import icons { Icon }
 import ./grid { Costs }
 import ./home
+import ./lamp { Mode }
 import ./nav
 import ./patchy_notice { PatchyNotice }
 import ./report
@@ -64,8 +65,7 @@ view Recommendation(room: Room) {
 
   <div class="stack">
     <dl class="figures">
-      <div><dt>"Motion timeout"</dt><dd>{words.exact_length(best.setting.timeout)}</dd></div>
-      <div><dt>"Comes on"</dt><dd>{words.darkness(best.setting.threshold)}</dd></div>
+      <ModeFigures mode={best.mode}/>
       <div><dt>"Extra lit time"</dt><dd>{report.cost(room)}</dd></div>
     </dl>
     <LitBar
@@ -86,6 +86,15 @@ view Recommendation(room: Room) {
   </div>
 }
 
+view ModeFigures(mode: Mode) {
+  if mode is some(setting) {
+    <div><dt>"Motion timeout"</dt><dd>{words.exact_length(setting.timeout)}</dd></div>
+    <div><dt>"Comes on"</dt><dd>{words.darkness(setting.threshold)}</dd></div>
+  } else {
+    <div><dt>"The light"</dt><dd>"stays off"</dd></div>
+  }
+}
+
 view LitBar(label: Str, costs: Costs, lit_seconds: Int, longest: Int, ...div) {
   minutes = costs.minutes_a_day(lit_seconds) else return
   <div class="lit-bar" ...>
@@ -99,7 +108,7 @@ view Wishes(room: Room) {
   <div class="stack wishes">
     <div class="pips" aria-hidden="true">
       for verdict in room.verdicts if verdict.answer != :skipped {
-        outcome = verdict.outcome(room.study.timeline, room.advice.best.setting)
+        outcome = verdict.outcome(room.study.timeline, room.advice.best.mode)
         <span class="pip-{outcome.name}" data-tip="{report.wish(verdict)}: {outcome.name}">
           <Icon name={if verdict.answer == :on { icons.lightbulb } else { icons.moon }}/>
         </span>

@@ -76,7 +76,8 @@ pub proof fn no_listed_setting_does_better(
   require is_in_grid(other, current, timeline) or other == as_replayed(current, timeline)
   claim if measure(timeline, current) returns costs {
     if advise(timeline, costs.choices(:day), verdicts) returns advice {
-      is_in_grid(advice.best.setting, current, timeline)
+      advice.best.mode is some(best)
+        and is_in_grid(best, current, timeline)
         and advice.broken.size <= verdicts.count(verdict => breaks(timeline, other, verdict))
     }
   }
@@ -97,9 +98,9 @@ pub fn Room.verdict_count(self) -> Int {
 
 // How many verdicts the recommended setting surely keeps.
 pub fn Room.kept_count(self) -> Int {
-  claim result == @verdicts.count(verdict => keeps(@study.timeline, @advice.best.setting, verdict))
+  claim result == @verdicts.count(verdict => keeps(@study.timeline, @advice.best.mode, verdict))
 
-  proof each_counts_once(@study.timeline, @advice.best.setting, @verdicts)
+  proof each_counts_once(@study.timeline, @advice.best.mode, @verdicts)
   @verdict_count() - @advice.broken.size - @advice.unchecked.size
 }
 

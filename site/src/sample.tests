@@ -27,12 +27,12 @@ test "a few questions find the setting that someone has in mind" {
   study = study_of("Study")
   wanted = Setting { timeout: each(1, 7, 45) * minute, threshold: each(some(40), some(200), none) }
   settled = interview(study, at => light_at(study.timeline, wanted, at) == :on)
-  expect settled.advice.best.setting == wanted and settled.verdicts.size <= 9
+  expect settled.advice.best.mode == wanted and settled.verdicts.size <= 9
   expect settled.queue.stage == :settled
 }
 
 test "the study's light outlasts Walter's longest stillness, of 19 minutes" {
-  expect ask_walter("Study").advice.best.setting.timeout == 20 * minute
+  expect ask_walter("Study").advice.best.mode?.timeout == 20 * minute
 }
 
 test "no setting keeps the hall dark for the cat" {
@@ -64,6 +64,6 @@ test "a room with no night hours gets the questions, setting and figures that it
   answered = ask_walter(name)
   expect answered.study.questions.size == found
   expect answered.verdicts.map(verdict => verdict.at - start) == asked
-  expect answered.advice.best.setting == Setting { timeout: timeout * minute, threshold }
+  expect answered.advice.best.mode == Setting { timeout: timeout * minute, threshold }
   expect answered.extra_minutes() == extra and answered.kept_count() == 7
 }

@@ -1,5 +1,5 @@
 // Works out what each lane of the chart shows within a window of time.
-import ./lamp { Setting, lamp_at }
+import ./lamp { Mode, lamp_at }
 import ./sensor { Sensor, Span, add_span }
 import ./timeline { Timeline, spans_where }
 
@@ -26,7 +26,8 @@ pub fn brightness_gaps(timeline: Timeline, window: Span) -> List<Span> {
   all_but(spans_where(timeline.within(window), stretch => stretch.lux is not none), window)
 }
 
-pub fn light(timeline: Timeline, setting: Setting, window: Span) -> Trace {
+pub fn light(timeline: Timeline, mode: Mode, window: Span) -> Trace {
+  setting = mode else return Trace { marks: [], gaps: [] }
   stretches = timeline.within(window)
   var lamp = lamp_at(timeline, setting, stretches.first()?.from else window.from)
     else return Trace { marks: [], gaps: [window] }

@@ -1,4 +1,5 @@
 import ./fixtures { Layout, Step, plain_activity, plain_gap, plain_light, plain_lux, sensors_of }
+import ./lamp { Setting }
 
 fn covers(spans: [Span], at: Int) -> Bool { spans.any(span => span.from <= at < span.to) }
 

@@ -2,7 +2,7 @@
 import json { Json }
 import ./evidence { activity_at, is_lux_at, logs_reach }
 import ./extremes { lit_by_activity, out_after_stillness }
-import ./lamp { Light, Setting, light_at }
+import ./lamp { Light, Mode, Setting, light_in_mode }
 import ./sensor { Second, Sensor }
 import ./timeline { Timeline }
 
@@ -21,38 +21,38 @@ table outcome_of(answer: Answer, light: Light) -> Outcome {
   _        | _        => :broken
 }
 
-pub fn Verdict.outcome(self, timeline: Timeline, setting: Setting) -> Outcome {
-  claim (result == :kept) == keeps(timeline, setting, self)
-  claim (result == :broken) == breaks(timeline, setting, self)
-  claim (result == :unchecked) == leaves_unchecked(timeline, setting, self)
+pub fn Verdict.outcome(self, timeline: Timeline, mode: Mode) -> Outcome {
+  claim (result == :kept) == keeps(timeline, mode, self)
+  claim (result == :broken) == breaks(timeline, mode, self)
+  claim (result == :unchecked) == leaves_unchecked(timeline, mode, self)
 
-  outcome_of(@answer, light_at(timeline, setting, @at))
+  outcome_of(@answer, light_in_mode(timeline, mode, @at))
 }
 
 // The claims use these three, so that they don't rest on the table above.
-pub spec fn breaks(timeline: Timeline, setting: Setting, verdict: Verdict) -> Bool {
-  light = light_at(timeline, setting, verdict.at)
+pub spec fn breaks(timeline: Timeline, mode: Mode, verdict: Verdict) -> Bool {
+  light = light_in_mode(timeline, mode, verdict.at)
   (verdict.answer == :on and light == :off) or (verdict.answer == :off and light == :on)
 }
 
-pub spec fn keeps(timeline: Timeline, setting: Setting, verdict: Verdict) -> Bool {
-  light = light_at(timeline, setting, verdict.at)
+pub spec fn keeps(timeline: Timeline, mode: Mode, verdict: Verdict) -> Bool {
+  light = light_in_mode(timeline, mode, verdict.at)
   (verdict.answer == :on and light == :on) or (verdict.answer == :off and light == :off)
 }
 
-pub spec fn leaves_unchecked(timeline: Timeline, setting: Setting, verdict: Verdict) -> Bool {
-  verdict.answer != :skipped and light_at(timeline, setting, verdict.at) == :unknown
+pub spec fn leaves_unchecked(timeline: Timeline, mode: Mode, verdict: Verdict) -> Bool {
+  verdict.answer != :skipped and light_in_mode(timeline, mode, verdict.at) == :unknown
 }
 
 // Each yes or no is kept, broken or unchecked, and only one of those.
-pub proof fn each_counts_once(timeline: Timeline, setting: Setting, verdicts: [Verdict]) {
+pub proof fn each_counts_once(timeline: Timeline, mode: Mode, verdicts: [Verdict]) {
   claim verdicts.count(it => it.answer is :on | :off)
-    == verdicts.count(it => keeps(timeline, setting, it))
-      + verdicts.filter(it => breaks(timeline, setting, it)).size
-      + verdicts.filter(it => leaves_unchecked(timeline, setting, it)).size
+    == verdicts.count(it => keeps(timeline, mode, it))
+      + verdicts.filter(it => breaks(timeline, mode, it)).size
+      + verdicts.filter(it => leaves_unchecked(timeline, mode, it)).size
 
   if verdicts.size > 0 {
-    each_counts_once(timeline, setting, verdicts[..verdicts.size - 1])
+    each_counts_once(timeline, mode, verdicts[..verdicts.size - 1])
   }
 }
 

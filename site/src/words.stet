@@ -1,5 +1,5 @@
 // Puts lengths of time, settings and moments into words.
-import ./lamp { Setting }
+import ./lamp { Mode, Setting }
 import ./sensor { minute }
 import ./timeline { Timeline }
 
@@ -25,6 +25,8 @@ pub fn darkness(threshold: Int?) -> Text {
 }
 
 pub fn setting(it: Setting) -> Text { "{exact_length(it.timeout)}, {darkness(it.threshold)}" }
+
+pub fn mode(it: Mode) -> Text { it.map(setting) else "stays off" }
 
 pub fn verdicts(count: Int) -> Text { count.with_noun("verdict", "verdicts") }
 

@@ -2,6 +2,7 @@
 import ./extremes { light_between_extremes }
 import ./grid { Costs }
 import ./lamp { Lamp, Light, light_at }
+import ./night { Nights, Part, no_nights }
 import ./sensor { Span, add_span, minute }
 import ./timeline { Timeline, spans_where }
 
@@ -15,29 +16,43 @@ const quiet_around_stray = 30 * minute
 // `stray` is a lone flicker of activity that lights every setting, as a cat's would.
 pub type Occasion = movement | lull | hush | stray
 
-// `is_lit` has an entry for each setting of the grid.
-pub data Question { key at: Int, occasion: Occasion, is_lit: List<Bool> }
+// `is_lit` has an entry for each choice of the question's part. The one question that
+// `confirms_off` needs a yes or a no before the night settles on staying off.
+pub data Question {
+  key at: Int,
+  occasion: Occasion,
+  is_lit: List<Bool>,
+  part: Part = :day,
+  confirms_off: Bool = false,
+}
 
 data Candidate { at: Int, occasion: Occasion }
 
-// Whether a question is outside the gaps, and has each setting's light just as it surely was.
-spec fn is_fair(question: Question, timeline: Timeline, costs: Costs) -> Bool {
+// Whether a question is outside the gaps, and has each choice's light just as it surely was.
+spec fn is_fair(question: Question, timeline: Timeline, costs: Costs, nights: Nights) -> Bool {
   (any stretch in timeline.stretches {
     stretch.from <= question.at < stretch.to and not stretch.has_gap
   })
-    and question.is_lit.size == costs.grid.size
+    and (question.part == :night) == nights.has(question.at)
+    and question.is_lit.size == costs.grid.size + Int(question.part == :night)
+    and (question.part == :day or not question.is_lit[costs.grid.size])
     and every i, cell in costs.grid {
       light_between_extremes(timeline, cell.setting, question.at)
         == (if question.is_lit[i] { :on } else { :off })
     }
 }
 
-pub fn find_questions(timeline: Timeline, costs: Costs) -> List<Question> {
-  claim every question in result { is_fair(question, timeline, costs) }
+pub fn find_questions(
+  timeline: Timeline,
+  costs: Costs,
+  nights: Nights = no_nights,
+) -> List<Question> {
+  claim every question in result { is_fair(question, timeline, costs, nights) }
 
   longest_timeout = costs.timeouts().max() else panic("the grid has a column")
   var questions = List<Question>()
-  for _, spans in disputes(timeline, costs) {
+  disputed = disputes(timeline, costs, nights)
+  for _, spans in disputed {
     var found = Map<Occasion, Int>()
 
     // The latest moments are taken first, since they're the easiest to remember.
@@ -47,18 +62,29 @@ pub fn find_questions(timeline: Timeline, costs: Costs) -> List<Question> {
       if alike == most_alike { continue }
       alike += 1
       questions.push(
-        question_for(candidate, timeline, costs) else panic("a dispute is in no doubt")
+        question_for(candidate, timeline, costs, nights) else panic("a dispute is in no doubt")
       )
     }
   }
 
-  if loneliest_stray(timeline, costs) is some(stray) { questions.push(stray) }
+  if loneliest_stray(timeline, costs, nights) is some(stray) {
+    // At night it divides the settings from staying off, so it may be there already.
+    questions.retain(question => question.at != stray.at)
+    questions.push(stray)
+  }
+
+  if likeliest_rising(timeline, costs, nights, disputed) is some(rising) {
+    occasion = questions.first_where(question => question.at == rising.at)?.occasion else :movement
+    questions.retain(question => question.at != rising.at)
+    questions.push(Question { ..rising, occasion, confirms_off: true })
+  }
+
   questions
 }
 
-// Each way in which the settings' lights surely differ, with the spans outside the gaps when they
-// do.
-fn disputes(timeline: Timeline, costs: Costs) -> Map<List<Light>, List<Span>> {
+// Each way in which the lights of a part's choices surely differ, with the spans outside the gaps
+// when they do.
+fn disputes(timeline: Timeline, costs: Costs, nights: Nights) -> Map<List<Light>, List<Span>> {
   start = timeline.extent()?.from else 0
   var lamps = costs.grid.map(cell => Lamp(cell.setting, start))
   var spans = Map<List<Light>, List<Span>>()
@@ -67,8 +93,8 @@ fn disputes(timeline: Timeline, costs: Costs) -> Map<List<Light>, List<Span>> {
     if stretch.has_gap { continue }
     var from = stretch.from
     while from < stretch.to {
-      lights = lamps.map(lamp => lamp.light(from))
-      to = next_change(lamps, from, stretch.to)
+      (part, to) = nights.run_from(from, next_change(lamps, from, stretch.to))
+      lights = with_staying_off(lamps.map(lamp => lamp.light(from)), part)
       if lights.has(:on) and lights.has(:off) and not lights.has(:unknown) {
         add_span(edit spans.get_or_insert(lights, []), from, to)
       }
@@ -78,6 +104,11 @@ fn disputes(timeline: Timeline, costs: Costs) -> Map<List<Light>, List<Span>> {
   }
 
   spans
+}
+
+fn with_staying_off(take lights: List<Light>, part: Part) -> List<Light> {
+  if part == :night { lights.push(:off) }
+  lights
 }
 
 // When the next timer runs out, or `end` if that's sooner.
@@ -102,18 +133,24 @@ fn candidate_in(span: Span, timeline: Timeline, longest_timeout: Int) -> Candida
 fn is_active(at: Int, timeline: Timeline) -> Bool { timeline.stretch_at(at)?.activity == :active }
 
 // Nobody is asked about a moment in a gap, or one where a gap leaves some setting's light in doubt.
-fn question_for(candidate: Candidate, timeline: Timeline, costs: Costs) -> Question? {
-  claim if result is some(question) { is_fair(question, timeline, costs) }
+fn question_for(
+  candidate: Candidate,
+  timeline: Timeline,
+  costs: Costs,
+  nights: Nights,
+) -> Question? {
+  claim if result is some(question) { is_fair(question, timeline, costs, nights) }
 
   at = candidate.at
   if (try timeline.stretch_at(at)).has_gap { return none }
-  lights = costs.grid.map(cell => light_at(timeline, cell.setting, at))
+  part = nights.part_at(at)
+  lights = with_staying_off(costs.grid.map(cell => light_at(timeline, cell.setting, at)), part)
   if lights.has(:unknown) { return none }
-  Question { at, occasion: candidate.occasion, is_lit: lights.map(light => light == :on) }
+  Question { at, occasion: candidate.occasion, is_lit: lights.map(light => light == :on), part }
 }
 
-fn loneliest_stray(timeline: Timeline, costs: Costs) -> Question? {
-  claim if result is some(question) { is_fair(question, timeline, costs) }
+fn loneliest_stray(timeline: Timeline, costs: Costs, nights: Nights) -> Question? {
+  claim if result is some(question) { is_fair(question, timeline, costs, nights) }
 
   var loneliest: Question? = none, longest_quiet = quiet_around_stray
   for burst in spans_where(timeline.stretches, stretch => stretch.activity == :active) {
@@ -122,11 +159,42 @@ fn loneliest_stray(timeline: Timeline, costs: Costs) -> Question? {
     if quiet < longest_quiet or burst.to - at > longest_stray { continue }
     lux = timeline.stretch_at(at)?.lux
     if not costs.grid.all(cell => cell.setting.is_surely_dark(lux)) { continue }
-    loneliest = question_for(Candidate { at, occasion: :stray }, timeline, costs) else continue
+    loneliest =
+      question_for(Candidate { at, occasion: :stray }, timeline, costs, nights) else continue
     longest_quiet = quiet
   }
 
   loneliest
+}
+
+// If someone gets up at night, it's likely to be its longest activity. This is the start of that,
+// among those that light the setting in use and can be asked about.
+fn likeliest_rising(
+  timeline: Timeline,
+  costs: Costs,
+  nights: Nights,
+  disputed: Map<List<Light>, List<Span>>,
+) -> Question? {
+  claim if result is some(question) { is_fair(question, timeline, costs, nights) }
+
+  // At night, any lit moment that can be asked about is in dispute with staying off.
+  in_use = costs.grid.find(costs.current()) else panic("the grid has the setting in use")
+  var lit = List<Span>()
+  for lights, spans in disputed {
+    if lights[in_use] == :on {
+      lit.extend(spans.filter(it => nights.part_at(it.from) == :night))
+    }
+  }
+
+  lit.sort_by(span => span.from)
+  bursts = spans_where(timeline.stretches, stretch => stretch.activity == :active).filter(burst => {
+    lit.get(lit.partition_point(it => it.to <= burst.from)) is some(span)
+      and span.from <= burst.from
+  })
+
+  longest = try bursts.max_by(burst => (burst.to - burst.from, burst.from))
+  question_for(Candidate { at: longest.from, occasion: :movement }, timeline, costs, nights)
+    else panic("a dispute is in no doubt")
 }
 
 fn stillness_at(at: Int, timeline: Timeline) -> Int {

@@ -1,14 +1,21 @@
 import ./fixtures { State, logged, offline }
 import ./grid { measure }
 import ./lamp { Setting, light_at }
+import ./night { NightHours }
 import ./sensor { day }
 
 fn questions_of(motion: [(Int, Int)], lux: Int = 0) -> List<Question> {
   questions_in(Timeline([logged(:motion, motion), logged(:brightness, [(0, lux), (80_000, lux)])]))
 }
 
-fn questions_in(timeline: Timeline) -> List<Question> {
-  find_questions(timeline, measure(timeline, Setting { timeout: 60, threshold: 20 }))
+const in_use = Setting { timeout: 60, threshold: 20 }
+
+fn questions_in(timeline: Timeline, nights: Nights = no_nights) -> List<Question> {
+  find_questions(timeline, measure(timeline, in_use, nights), nights)
+}
+
+fn nightly(from: Int, to: Int, days: Int = 1) -> Nights {
+  Nights(NightHours { from, to }, [Span { from: 0, to: days * day }], at => at)
 }
 
 fn outline(questions: [Question]) -> List<(Int, Occasion, Int)> {
@@ -53,7 +60,30 @@ test "months that are never dark, nor still for long, take no time to search" {
   motion =
     List.filled_by(days * day / period, i => i * period).flat_map(at => [(at, 1), (at + 60, 0)])
   lux = List.filled_by(days + 1, i => (i * day, level))
-  expect questions_in(Timeline([logged(:motion, motion), logged(:brightness, lux)])).is_empty()
+  timeline = Timeline([logged(:motion, motion), logged(:brightness, lux)])
+  expect questions_in(timeline, each(no_nights, nightly(0, 30_000, days))).is_empty()
+}
+
+fn night_questions(motion: [(Int, Int)], lux: [(Int, Int)]) -> List<Question> {
+  timeline = Timeline([logged(:motion, motion), logged(:brightness, lux)])
+  questions_in(timeline, nightly(5000, 30_000))
+}
+
+test "a stray at night is asked about once, and may be the one that confirms staying off" {
+  questions = night_questions([(0, 0), (9000, 1), (9010, 0), (20_000, 0)], [(0, 0), (20_000, 0)])
+  [cat] = questions.filter(it => it.at == 9000) else panic("it's there once")
+  expect cat.occasion == :stray and cat.confirms_off and cat.is_lit.size == 81
+}
+
+// The longer ones begin before the night, in daylight, in a gap of the brightness, and after it.
+test "staying off is confirmed at the latest of the longest activities that light the night" {
+  bursts = [
+    (4900, 900), (9000, 60), (12_000, 60), (15_000, 30), (18_000, 99), (21_000, 99), (30_000, 99),
+  ]
+  motion = bursts.flat_map(((at, length)) => [(at, 1), (at + length, 0)])
+  lux = [(0, 0), (17_000, 50), (20_000, offline), (22_000, 0), (40_000, 0)]
+  questions = night_questions([(0, 0)] + motion + [(40_000, 0)], lux)
+  expect questions.filter(it => it.confirms_off).map(it => it.at) == [12_000]
 }
 
 const beat = 30
@@ -63,8 +93,7 @@ type Beats = Int where 1 <= it <= 100
 type Level = Int where 0 <= it < 6
 type Evening = List<(Beats, State, Level)> where it.size <= 12
 
-// Every line and timeout is a whole number of beats, so nothing changes in between.
-test "each way in which the settings ever disagree has a question" (evening: Evening) {
+fn timeline_of(evening: Evening) -> Timeline {
   var motion: List<(Int, Int)> = [(0, 0)], lux: List<(Int, Int)> = [(0, 300)], at = 90 * beat
   for (beats, state, level) in evening {
     motion.push((at, state))
@@ -72,15 +101,54 @@ test "each way in which the settings ever disagree has a question" (evening: Eve
     at += beats * beat
   }
 
-  timeline = Timeline([logged(:motion, motion + [(at, 0)]), logged(:brightness, lux + [(at, 1)])])
-  grid = measure(timeline, Setting { timeout: 60, threshold: 20 }).grid
-  questions = questions_in(timeline)
-  for second in 0..at by beat {
-    lights = grid.map(choice => light_at(timeline, choice.setting, second))
-    if timeline.stretch_at(second)?.has_gap == true or lights.has(:unknown) { continue }
-    is_lit = lights.map(light => light == :on)
+  Timeline([logged(:motion, motion + [(at, 0)]), logged(:brightness, lux + [(at, 1)])])
+}
+
+// Which settings have the light on, or none if the moment can't be asked about.
+fn plain_lights(timeline: Timeline, costs: Costs, at: Int) -> List<Bool>? {
+  lights = costs.grid.map(cell => light_at(timeline, cell.setting, at))
+  if timeline.stretch_at(at)?.has_gap == true or lights.has(:unknown) { return none }
+  lights.map(light => light == :on)
+}
+
+// Every line, timeout and switch is a whole number of beats, so nothing changes in between.
+test "each way in which a part's choices ever disagree has a question" (
+  evening: Evening,
+  dusk: Beats,
+) {
+  timeline = timeline_of(evening)
+  (from, to) = ((80 + dusk) * beat, 300 * beat)
+  has_night = each(false, true)
+  questions = questions_in(timeline, if has_night { nightly(from, to) } else { no_nights })
+  costs = measure(timeline, in_use)
+  for second in 0..(timeline.extent()?.to else 0) by beat {
+    var is_lit = plain_lights(timeline, costs, second) else continue
+    if has_night and from <= second < to { is_lit.push(false) }
     if is_lit.has(true) and is_lit.has(false) { expect questions.any(it => it.is_lit == is_lit) }
   }
 
   expect Set.of(questions.map(it => it.at)).size == questions.size
+}
+
+test "the question that confirms staying off matches a replay of each activity" (
+  evening: Evening,
+  dusk: Beats,
+) {
+  timeline = timeline_of(evening)
+  (from, to) = ((80 + dusk) * beat, 600 * beat)
+  costs = measure(timeline, in_use)
+  var expected = List<Int>(), longest = 0
+  for second in from..to by beat {
+    if not is_active(second, timeline) or is_active(second - 1, timeline) { continue }
+    if plain_lights(timeline, costs, second) is none { continue }
+    var length = 0
+    while is_active(second + length, timeline) { length += 1 }
+    if light_at(timeline, in_use, second) == :on and length >= longest {
+      expected = [second]
+      longest = length
+    }
+  }
+
+  expect questions_in(timeline, nightly(from, to)).filter(it => it.confirms_off).map(it => it.at)
+    == expected
 }

@@ -5,11 +5,18 @@ import ./verdict { Verdict }
 
 const nearness = 30 * minute
 
-// It's `stuck` when the only moments that could tell the leaders apart have been skipped. It's
-// `unsure` when no question divides them, but the logs are too patchy for that to settle anything.
+// It's `stuck` when the only moments that could settle the room have been skipped. It's `unsure`
+// when no more answers are needed, but the logs are too patchy for that to settle anything.
 pub type Stage = nothing_to_ask | narrowing | stuck | unsure | settled
 
 pub data Queue { stage: Stage, waiting: List<Question> }
+
+// How many more verdicts each choice of a part breaks than its best does. The leaders have 0.
+pub data Race { day_lags: List<Int>, night_lags: List<Int> = [], is_off_best: Bool = false }
+
+fn Race.lags_for(self, question: Question) -> [Int] {
+  if question.part == :day { @day_lags } else { @night_lags }
+}
 
 // A stray is asked about even in a room that's settled, since it may be a wish that no setting
 // satisfies.
@@ -26,33 +33,39 @@ spec fn divides(question: Question, lags: [Int], most_lag: Int) -> Bool {
     and has_leader_with(question, lags, false, most_lag)
 }
 
-// Whether there's something to decide, and each question that divides the leaders has a yes or a
-// no. A stray lights every setting, so it decides nothing.
-pub spec fn is_decided(questions: [Question], verdicts: [Verdict], lags: [Int]) -> Bool {
-  (any question in questions { question.occasion != :stray }) and every question in questions {
-    if divides(question, lags, 0) {
-      any verdict in verdicts { verdict.at == question.at and verdict.answer is :on | :off }
-    }
-  }
+spec fn must_be_answered(question: Question, race: Race) -> Bool {
+  (question.part == :day and divides(question, race.day_lags, 0))
+    or (question.part == :night and divides(question, race.night_lags, 0))
+    or (question.confirms_off and race.is_off_best)
 }
 
-// `lags` says how many more verdicts each setting breaks than the best. The leaders have 0.
+// Whether there's something to decide, and each question that must be answered has a yes or a no. A
+// stray lights every setting, so by day it decides nothing.
+pub spec fn is_decided(questions: [Question], verdicts: [Verdict], race: Race) -> Bool {
+  (any question in questions { question.occasion != :stray or question.part == :night })
+    and every question in questions {
+      if must_be_answered(question, race) {
+        any verdict in verdicts { verdict.at == question.at and verdict.answer is :on | :off }
+      }
+    }
+}
+
 pub fn Queue.new(
   questions: [Question],
   verdicts: [Verdict],
-  lags: [Int],
+  race: Race,
   is_patchy: Bool = false,
 ) -> Queue {
-  claim (result.stage == :settled) == (is_decided(questions, verdicts, lags) and not is_patchy)
-  claim (result.stage == :unsure) == (is_decided(questions, verdicts, lags) and is_patchy)
+  claim (result.stage == :settled) == (is_decided(questions, verdicts, race) and not is_patchy)
+  claim (result.stage == :unsure) == (is_decided(questions, verdicts, race) and is_patchy)
 
   answered = Set.of(verdicts.map(it => Int(it.at)))
-  waiting = questions.filter(it => not answered.has(it.at)).sorted_by(it => urgency(it, lags))
-  stage: Stage = if questions.all(it => it.occasion == :stray) {
+  waiting = questions.filter(it => not answered.has(it.at)).sorted_by(it => urgency(it, race))
+  stage: Stage = if questions.all(it => it.occasion == :stray and it.part == :day) {
     :nothing_to_ask
-  } else if waiting.any(it => dissent(it, lags, 0) > 0) {
+  } else if waiting.any(it => is_needed(it, race)) {
     :narrowing
-  } else if questions.any(it => dissent(it, lags, 0) > 0 and not is_judged(it, verdicts)) {
+  } else if questions.any(it => is_needed(it, race) and not is_judged(it, verdicts)) {
     :stuck
   } else if is_patchy {
     :unsure
@@ -62,6 +75,12 @@ pub fn Queue.new(
 
   skipped = verdicts.filter(verdict => verdict.answer == :skipped).map(verdict => Int(verdict.at))
   Queue { stage, waiting: spread_out(waiting, skipped) }
+}
+
+fn is_needed(question: Question, race: Race) -> Bool {
+  claim result == must_be_answered(question, race)
+
+  dissent(question, race.lags_for(question), 0) > 0 or (question.confirms_off and race.is_off_best)
 }
 
 fn is_judged(question: Question, verdicts: [Verdict]) -> Bool {
@@ -84,12 +103,29 @@ fn spread_out(questions: [Question], take covered: List<Int>) -> List<Question> 
   front + back
 }
 
-// The question that splits the leaders most evenly comes first. When they all agree, a stray is
-// next, and then the questions that could give the runners-up another chance.
-fn urgency(question: Question, lags: [Int]) -> (Int, Bool, Int, Bool, Int) {
+// The question that splits its part's leaders most evenly comes first. When they all agree, the one
+// that confirms staying off is next if that's best, then a stray, and then the questions that could
+// give the runners-up another chance.
+fn urgency(question: Question, race: Race) -> (Int, Bool, Bool, Int, Bool, Int) {
+  lags = race.lags_for(question)
   split = dissent(question, lags, 0)
   wider_split = if split > 0 { 0 } else { dissent(question, lags, 1) }
-  (-split, question.occasion != :stray, -wider_split, question.occasion == :hush, -question.at)
+
+  // The confirmation is kept for last among its equals, so that it's one more answer.
+  can_wait = if race.is_off_best {
+    not question.confirms_off
+  } else {
+    question.confirms_off and split > 0
+  }
+
+  (
+    -split,
+    can_wait,
+    question.occasion != :stray,
+    -wider_split,
+    question.occasion == :hush,
+    -question.at,
+  )
 }
 
 // The size of the smaller side, among the settings that lag by no more than `most_lag`.

@@ -7,39 +7,78 @@ fn asked(at: Int, lights: Str, occasion: Occasion = :lull) -> Question {
   Question { at: at * hour, occasion, is_lit: lights.bytes.map(letter => letter == 'y') }
 }
 
+fn by_day(day_lags: [Int]) -> Race { Race { day_lags } }
+
 fn order(queue: Queue) -> List<Int> { queue.waiting.map(question => question.at / hour) }
 
 test "the most even split among the leaders comes first" {
   questions = [asked(1, "ynnn"), asked(2, "yynn"), asked(3, "yyyn"), asked(4, "yyyy", :stray)]
-  expect order(Queue(questions, [], [0, 0, 0, 0])) == [2, 3, 1, 4]
-  expect order(Queue(questions, [Verdict { at: 2 * hour, answer: :on }], [0, 0, 1, 1])) == [1, 4, 3]
+  expect order(Queue(questions, [], by_day([0, 0, 0, 0]))) == [2, 3, 1, 4]
+  expect order(Queue(questions, [Verdict { at: 2 * hour, answer: :on }], by_day([0, 0, 1, 1])))
+    == [1, 4, 3]
 }
 
 test "of two equal splits, the one where someone may be sitting still comes first" {
-  expect order(Queue([asked(2, "yn", :hush), asked(1, "yn")], [], [0, 0])) == [1, 2]
+  expect order(Queue([asked(2, "yn", :hush), asked(1, "yn")], [], by_day([0, 0]))) == [1, 2]
 }
 
 test "a room is settled when its leaders agree, and not by skipping what divides them" {
   questions = [asked(1, "yyn")]
-  expect Queue(questions, [], [0, 0, 0]).stage == :narrowing
-  expect Queue(questions, [], [0, 0, 1]).stage == :settled
-  expect Queue(questions, [Verdict { at: hour, answer: :skipped }], [0, 0, 0]).stage == :stuck
-  expect Queue([], [], [0, 0, 0]).stage == :nothing_to_ask
+  expect Queue(questions, [], by_day([0, 0, 0])).stage == :narrowing
+  expect Queue(questions, [], by_day([0, 0, 1])).stage == :settled
+  expect Queue(questions, [Verdict { at: hour, answer: :skipped }], by_day([0, 0, 0])).stage
+    == :stuck
+  expect Queue([], [], by_day([0, 0, 0])).stage == :nothing_to_ask
 }
 
 test "a skip isn't followed by a moment just after it" {
   questions = [Question { ..asked(1, "yynn"), at: hour + minute }, asked(2, "ynnn")]
-  expect order(Queue(questions, [], [0, 0, 0, 0])) == [1, 2]
-  expect order(Queue(questions, [Verdict { at: hour, answer: :skipped }], [0, 0, 0, 0])) == [2, 1]
+  expect order(Queue(questions, [], by_day([0, 0, 0, 0]))) == [1, 2]
+  expect order(Queue(questions, [Verdict { at: hour, answer: :skipped }], by_day([0, 0, 0, 0])))
+    == [2, 1]
 }
 
 test "a stray is asked about until it's answered or skipped, and has no say in the stage" {
   (others, stage) =
     each<(List<Question>, Stage)>(([asked(1, "yyn")], :settled), ([], :nothing_to_ask))
   questions = others + [asked(2, "yyy", :stray)]
-  unasked = Queue(questions, [], [0, 0, 1])
+  unasked = Queue(questions, [], by_day([0, 0, 1]))
   expect unasked.stage == stage and unasked.is_asking() and order(unasked)[0] == 2
   answer = each(Answer.off, Answer.skipped)
-  answered = Queue(questions, [Verdict { at: 2 * hour, answer }], [0, 0, 1])
+  answered = Queue(questions, [Verdict { at: 2 * hour, answer }], by_day([0, 0, 1]))
   expect answered.stage == stage and not answered.is_asking()
+}
+
+// The last letter is for staying off.
+fn at_night(at: Int, lights: Str, confirms_off: Bool = false) -> Question {
+  Question { ..asked(at, lights), part: :night, confirms_off }
+}
+
+test "a moment is judged by the leaders of its own part, and staying off is one of them" {
+  questions = [asked(1, "ynn"), at_night(2, "yynn"), at_night(3, "yyyn")]
+  expect order(Queue(questions, [], Race { day_lags: [0, 0, 0], night_lags: [0, 0, 0, 0] }))
+    == [2, 3, 1]
+  (day_lags, night_lags, stage) = each<(List<Int>, List<Int>, Stage)>(
+    ([0, 0, 1], [0, 0, 1, 1], :narrowing),
+    ([1, 0, 0], [0, 0, 1, 0], :narrowing),
+    ([1, 0, 0], [0, 0, 1, 1], :settled),
+  )
+
+  expect Queue(questions, [], Race { day_lags, night_lags }).stage == stage
+}
+
+test "staying off takes one more yes or no, which a skip isn't" {
+  questions = [at_night(1, "yyn"), at_night(2, "yyn"), at_night(3, "yyn", confirms_off: true)]
+  expect order(Queue(questions, [], Race { day_lags: [0, 0], night_lags: [0, 0, 0] })) == [2, 1, 3]
+  race = Race { day_lags: [0, 0], night_lags: [1, 1, 0], is_off_best: true }
+  first = Verdict { at: 2 * hour, answer: :off }
+  unconfirmed = Queue(questions, [first], race)
+  expect unconfirmed.stage == :narrowing and order(unconfirmed) == [3, 1]
+  (answer, is_patchy, stage) = each<(Answer, Bool, Stage)>(
+    (:skipped, false, :stuck),
+    (:off, false, :settled),
+    (:off, true, :unsure),
+  )
+
+  expect Queue(questions, [first, Verdict { at: 3 * hour, answer }], race, is_patchy).stage == stage
 }

@@ -3,7 +3,7 @@ import ./advice { Advice, advise, skips_count_for_nothing }
 import ./grid { Costs, as_replayed, is_in_grid, measure }
 import ./lamp { Setting }
 import ./moments { Question, find_questions }
-import ./queue { Queue, is_decided }
+import ./queue { Queue, Race, is_decided }
 import ./sensor { Sensor, day, minute }
 import ./timeline { Timeline }
 import ./verdict { Answer, Verdict, breaks, each_counts_once, keeps }
@@ -52,7 +52,7 @@ pub type Room {
 
   // Otherwise it's settled just when its own verdicts decide between its leading settings.
   claim (@queue.stage == :settled)
-    == (is_decided(@study.questions, @verdicts, @advice.lags()) and not @study.costs.is_patchy())
+    == (is_decided(@study.questions, @verdicts, Race { day_lags: @advice.lags() }) and not @study.costs.is_patchy())
 
   // Its advice is about its own verdicts, and is never left over from earlier ones.
   claim advise(@study.timeline, @study.costs.choices(:day), @verdicts) returns _
@@ -62,7 +62,7 @@ pub fn Room.new(name: Str, study: Frozen<Study>, verdicts: [Verdict]) -> Room {
   claim result.name == name and result.study == study and result.verdicts == verdicts
 
   advice = advise(study.timeline, study.costs.choices(:day), verdicts)
-  queue = Queue(study.questions, verdicts, advice.lags(), is_patchy: study.costs.is_patchy())
+  queue = Queue(study.questions, verdicts, Race { day_lags: advice.lags() }, is_patchy: study.costs.is_patchy())
   Room { name, study, verdicts, queue, advice }
 }
 

@@ -74,7 +74,7 @@ pub fn Queue.new(
   }
 
   skipped = verdicts.filter(verdict => verdict.answer == :skipped).map(verdict => Int(verdict.at))
-  Queue { stage, waiting: spread_out(waiting, skipped) }
+  Queue { stage, waiting: spread_out(waiting, skipped, race) }
 }
 
 fn is_needed(question: Question, race: Race) -> Bool {
@@ -88,11 +88,13 @@ fn is_judged(question: Question, verdicts: [Verdict]) -> Bool {
 }
 
 // Someone who can't remember a moment won't remember the minute after it either. So a question goes
-// to the back if it's near one that was skipped, or near one that's ahead of it.
-fn spread_out(questions: [Question], take covered: List<Int>) -> List<Question> {
+// to the back if it's near one that was skipped, or near one that's ahead of it. The one that
+// confirms staying off keeps its place when it's due, since no other can stand in for it.
+fn spread_out(questions: [Question], take covered: List<Int>, race: Race) -> List<Question> {
   var front = List<Question>(), back = List<Question>()
   for question in questions {
-    if covered.any(at => (at - question.at).abs() < nearness) {
+    is_due = question.confirms_off and race.is_off_best
+    if not is_due and covered.any(at => (at - question.at).abs() < nearness) {
       back.push(question)
     } else {
       front.push(question)

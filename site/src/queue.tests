@@ -74,6 +74,8 @@ test "staying off takes one more yes or no, which a skip isn't" {
   first = Verdict { at: 2 * hour, answer: :off }
   unconfirmed = Queue(questions, [first], race)
   expect unconfirmed.stage == :narrowing and order(unconfirmed) == [3, 1]
+  expect order(Queue(questions, [first, Verdict { at: 3 * hour + minute, answer: :skipped }], race))
+    == [3, 1]
   (answer, is_patchy, stage) = each<(Answer, Bool, Stage)>(
     (:skipped, false, :stuck),
     (:off, false, :settled),

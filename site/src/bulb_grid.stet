@@ -11,8 +11,8 @@ pub view BulbGrid(room: Room) {
   var chosen: Mode? = none
 
   timeouts = room.study.costs.timeouts()
-  rows = room.advice.scores.chunks(timeouts.size).list().reversed()
-  picked = room.advice.scores.first_where(score => some(score.choice.mode) == @chosen)
+  rows = room.advice(:day).scores.chunks(timeouts.size).list().reversed()
+  picked = room.advice(:day).scores.first_where(score => some(score.choice.mode) == @chosen)
   tab_stop = picked else rows[0][0]
   row_count = rows.size
 
@@ -71,7 +71,7 @@ fn label_of(score: Score) -> Text {
 }
 
 view Bulb(room: Room, score: Score, ...span) {
-  lag = score.broken - room.advice.broken.size
+  lag = score.broken - room.advice(:day).broken.size
   label = label_of(score)
 
   <span
@@ -79,7 +79,7 @@ view Bulb(room: Room, score: Score, ...span) {
     class="bulb"
     class.leader={lag == 0}
     class.runner-up={lag == 1}
-    class.best={room.verdict_count() > 0 and score.choice == room.advice.best}
+    class.best={room.verdict_count() > 0 and score.choice == room.advice(:day).best}
     aria-label={label}
     data-tip={label}
     ...

@@ -33,7 +33,7 @@ pub view Chart(room: Room, window: Span, at: Int, is_replay: Bool) {
     </Lane>
     if is_replay and room.verdict_count() > 0 {
       <Lane label="Recommended" window={window} at={at} class="advised">
-        <Bars lane={traces.light(timeline, room.advice.best.mode, window)} window={window}/>
+        <Bars lane={traces.light(timeline, room.mode(:day), window)} window={window}/>
       </Lane>
     }
     if is_replay {

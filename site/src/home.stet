@@ -26,11 +26,15 @@ pub live sensors =
 live room_names = Map.of(@sensors.filter(it => it.kind == :motion), it => (it.room, true)).keys()
 
 live studies = @room_names.map(name => {
-  (name, Frozen.of(Study(@sensors.filter(it => it.room == name), setting_of(name))))
+  (
+    name,
+    Frozen.of(Study(@sensors.filter(it => it.room == name), setting_of(name), none, clock.on_wall)),
+  )
 })
 
-pub live rooms =
-  @studies.map(((name, study)) => Room(name, study, answers.by_room.get(name) else []))
+pub live rooms = @studies.map(
+  ((name, study)) => Room(name, study, answers.by_room.get(name) else [], clock.on_wall)
+)
 
 pub live has_patchy_room = @rooms.any(it => it.is_patchy())
 

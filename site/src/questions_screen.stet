@@ -39,15 +39,15 @@ pub view QuestionsScreen(room: Room) {
 view Standings(room: Room) {
   <section class="card stack">
     <h2 class="running">
-      "{room.leader_count()} of {room.advice.scores.size} settings in the lead"
+      "{room.leader_count(:day)} of {room.advice(:day).scores.size} settings in the lead"
     </h2>
     <BulbGrid room={room}/>
     <p class="standing">
       if room.verdict_count() == 0 {
         "Each bulb is a setting. Your verdicts dim the ones that get it wrong."
       } else {
-        "Best so far: " <b>{words.mode(room.advice.best.mode)}</b>
-        ". It breaks {room.advice.broken.size} of {words.verdicts(room.verdict_count())}."
+        "Best so far: " <b>{words.mode(room.mode(:day))}</b>
+        ". It breaks {room.broken().size} of {words.verdicts(room.verdict_count())}."
       }
     </p>
     if @asking is not none and not room.queue.is_asking() {
@@ -73,7 +73,7 @@ view Upcoming(room: Room) {
 }
 
 fn split_of(question: Question, room: Room) -> Text {
-  (lit, unlit) = sides(question, room.advice.lags())
+  (lit, unlit) = sides(question, room.advice(question.part).lags())
   if lit > 0 and unlit > 0 { "{lit} on, {unlit} off" } else { "a double check" }
 }
 
@@ -111,7 +111,7 @@ view Progress(room: Room) {
     }
     :stuck => {
       <h2>"Only skipped moments can decide"</h2>
-      <p>"A skip counts for nothing, so {room.leader_count()} settings are still level."</p>
+      <p>"A skip counts for nothing, so {room.leader_count(:day)} settings are still level."</p>
     }
     :unsure => {
       <h2>"These logs are too patchy to be sure"</h2>
@@ -121,7 +121,7 @@ view Progress(room: Room) {
       </p>
     }
     :narrowing | :settled => {
-      <h2>"Settled on {words.mode(room.advice.best.mode)}"</h2>
+      <h2>"Settled on {words.mode(room.mode(:day))}"</h2>
       <p>
         "After {words.verdicts(room.verdict_count())}, nothing in the queue divides the leaders. "
         "If you weren't sure of an answer, more questions can outvote it."

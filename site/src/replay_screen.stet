@@ -83,7 +83,7 @@ view VerdictTable(room: Room) {
   live rows = room.verdicts.map(verdict => VerdictRow {
     at: verdict.at,
     answer: verdict.answer,
-    outcome: verdict.outcome(room.study.timeline, room.advice.best.mode),
+    outcome: room.outcome_of(verdict),
   })
 
   live columns = [

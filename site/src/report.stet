@@ -65,18 +65,18 @@ pub proof fn skips_change_no_sentence(a: Room, b: Room) {
 
 pub data Regret { key at: Int, wish: Text, why: Text }
 
-// Every verdict that the recommended setting breaks, and then those that can't be checked.
+// Every verdict that the recommended settings break, and then those that can't be checked.
 pub fn regrets(room: Room) -> List<Regret> {
-  spec listed = room.advice.broken + room.advice.unchecked
+  spec listed = room.broken() + room.unchecked()
   claim result.size == listed.size and every i, verdict in listed { result[i].at == verdict.at }
 
   in_doubt = "It can't be checked, because of a gap in the logs."
   var all = List<Regret>()
-  for it in room.advice.broken {
+  for it in room.broken() {
     all.push(Regret { at: it.at, wish: wish(it), why: why_broken(it, room) })
   }
 
-  for it in room.advice.unchecked {
+  for it in room.unchecked() {
     all.push(Regret { at: it.at, wish: wish(it), why: in_doubt })
   }
 
@@ -88,7 +88,8 @@ pub fn wish(verdict: Verdict) -> Text {
 }
 
 fn why_broken(verdict: Verdict, room: Room) -> Text {
-  match room.advice.reason_for(verdict, room.study.timeline, room.verdicts) {
+  part = room.part_of(verdict)
+  match room.advice(part).reason_for(verdict, room.study.timeline, room.verdicts_in(part)) {
     :impossible => "No setting satisfies this. {remedy(verdict, room)}"
     :clashes(rival) => "No setting satisfies both this and “{wish(rival)}”."
     :outweighed => "Any setting that keeps this breaks another verdict instead."
@@ -120,7 +121,7 @@ fn lines_of(room: Room) -> List<Text> {
 
   caveat = if room.queue.stage == :settled { "" } else { " (not settled yet)" }
   [
-    "{room.name}: {words.mode(room.advice.best.mode)}{caveat}",
+    "{room.name}: {words.mode(room.mode(:day))}{caveat}",
     "Compared with: {words.setting(room.study.costs.current().setting)}",
     "Extra lit time: {cost(room)}",
     notice else basis(room),

@@ -60,12 +60,12 @@ view RoomResult(room: Room) {
 }
 
 view Recommendation(room: Room) {
-  (best, costs) = (room.advice.best, room.study.costs)
-  longest = max(best.lit_seconds, costs.current().lit_seconds)
+  (lit_seconds, costs) = (room.lit_seconds(), room.study.costs)
+  longest = max(lit_seconds, costs.current().lit_seconds)
 
   <div class="stack">
     <dl class="figures">
-      <ModeFigures mode={best.mode}/>
+      <ModeFigures mode={room.mode(:day)}/>
       <div><dt>"Extra lit time"</dt><dd>{report.cost(room)}</dd></div>
     </dl>
     <LitBar
@@ -77,7 +77,7 @@ view Recommendation(room: Room) {
     <LitBar
       label="Recommended"
       costs={costs}
-      lit_seconds={best.lit_seconds}
+      lit_seconds={lit_seconds}
       longest={longest}
       class="advised"
     />
@@ -108,7 +108,7 @@ view Wishes(room: Room) {
   <div class="stack wishes">
     <div class="pips" aria-hidden="true">
       for verdict in room.verdicts if verdict.answer != :skipped {
-        outcome = verdict.outcome(room.study.timeline, room.advice.best.mode)
+        outcome = room.outcome_of(verdict)
         <span class="pip-{outcome.name}" data-tip="{report.wish(verdict)}: {outcome.name}">
           <Icon name={if verdict.answer == :on { icons.lightbulb } else { icons.moon }}/>
         </span>

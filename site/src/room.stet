@@ -1,19 +1,22 @@
 // Puts together all that the page knows about a room.
 import ./advice { Advice, advise, skips_count_for_nothing }
 import ./grid { Costs, as_replayed, is_in_grid, measure }
-import ./lamp { Setting }
+import ./lamp { Mode, Setting, stays_off }
 import ./moments { Question, find_questions }
+import ./night { NightHours, Nights, Part, no_nights }
 import ./queue { Queue, Race, is_decided }
 import ./sensor { Sensor, day, minute }
-import ./timeline { Timeline }
-import ./verdict { Answer, Verdict, breaks, each_counts_once, keeps }
+import ./timeline { Timeline, spans_where }
+import ./verdict { Answer, Outcome, Verdict, breaks, keeps, leaves_unchecked }
 
 // What a room is taken to be set to, until its owner says otherwise.
 pub const assumed_setting = Setting { timeout: 2 * minute, threshold: 40 }
 
-// The slow part, which doesn't depend on any verdict.
+// The slow part, which doesn't depend on any verdict. It only has the `nights` outside the gaps.
 pub data Study {
   timeline: Timeline,
+  night_hours: NightHours?,
+  nights: Nights,
   costs: Costs,
   questions: List<Question>,
   sensors_with_gaps: List<Text>,
@@ -21,16 +24,26 @@ pub data Study {
   needs_three_silent_days: Bool,
 }
 
-pub fn Study.new(sensors: [Sensor], current: Setting) -> Study {
+pub fn Study.new(
+  sensors: [Sensor],
+  current: Setting,
+  night_hours: NightHours?,
+  on_wall: fn(Int) -> Int,
+) -> Study {
   claim result.timeline == Timeline(sensors)
-  claim result.costs == measure(result.timeline, current)
+  claim result.costs == measure(result.timeline, current, result.nights)
+  claim result.night_hours == night_hours
+  claim if night_hours is none { result.nights == no_nights }
 
   timeline = Timeline(sensors)
-  costs = measure(timeline, current)
+  nights = Nights(night_hours, spans_where(timeline.stretches, it => not it.has_gap), on_wall)
+  costs = measure(timeline, current, nights)
   with_gaps = sensors.filter(it => it.kind != :unused and not it.gaps_in_room(sensors).is_empty())
   Study {
-    questions: find_questions(timeline, costs),
+    questions: find_questions(timeline, costs, nights),
     timeline,
+    night_hours,
+    nights,
     costs,
     sensors_with_gaps: with_gaps.map(sensor => sensor.name),
     needs_silent_day: with_gaps.any(sensor => sensor.needs_silence_of(day)),
@@ -38,11 +51,14 @@ pub fn Study.new(sensors: [Sensor], current: Setting) -> Study {
   }
 }
 
+// `night_moments` are those of its verdicts that are at night, in a gap or not.
 pub type Room {
   pub readonly key name: Text,
   pub readonly study: Frozen<Study>,
   pub readonly verdicts: List<Verdict>,
-  pub readonly advice: Advice,
+  night_moments: Set<Int>,
+  day_advice: Advice,
+  night_advice: Advice,
   pub readonly queue: Queue,
 }
   // No room is settled on less than three quarters of its logged time.
@@ -50,20 +66,83 @@ pub type Room {
     4 * @study.costs.counted_seconds >= 3 * @study.costs.logged_seconds
   }
 
-  // Otherwise it's settled just when its own verdicts decide between its leading settings.
+  // Otherwise it's settled just when its own verdicts decide between each part's leading choices.
   claim (@queue.stage == :settled)
-    == (is_decided(@study.questions, @verdicts, Race { day_lags: @advice.lags() }) and not @study.costs.is_patchy())
+    == (is_decided(@study.questions, @verdicts, race_of(@day_advice, @night_advice))
+      and not @study.costs.is_patchy())
 
-  // Its advice is about its own verdicts, and is never left over from earlier ones.
-  claim advise(@study.timeline, @study.costs.choices(:day), @verdicts) returns _
-  claim @advice == advise(@study.timeline, @study.costs.choices(:day), @verdicts)
+  // Each part's advice is about that part's verdicts, and is never left over from earlier ones.
+  claim advise_on(:day, @study, @verdicts, @night_moments) returns _
+  claim advise_on(:night, @study, @verdicts, @night_moments) returns _
+  claim @day_advice == advise_on(:day, @study, @verdicts, @night_moments)
+  claim @night_advice == advise_on(:night, @study, @verdicts, @night_moments)
+  claim if @study.night_hours is none { @night_moments.is_empty() }
 
-pub fn Room.new(name: Str, study: Frozen<Study>, verdicts: [Verdict]) -> Room {
+pub fn Room.new(
+  name: Str,
+  study: Frozen<Study>,
+  verdicts: [Verdict],
+  on_wall: fn(Int) -> Int,
+) -> Room {
   claim result.name == name and result.study == study and result.verdicts == verdicts
 
-  advice = advise(study.timeline, study.costs.choices(:day), verdicts)
-  queue = Queue(study.questions, verdicts, Race { day_lags: advice.lags() }, is_patchy: study.costs.is_patchy())
-  Room { name, study, verdicts, queue, advice }
+  var night_moments = Set<Int>()
+  if study.night_hours is some(hours) {
+    night_moments = Set.of(verdicts.map(it => Int(it.at)).filter(at => hours.has(on_wall(at))))
+  }
+
+  day_advice = advise_on(:day, study, verdicts, night_moments)
+  night_advice = advise_on(:night, study, verdicts, night_moments)
+  race = race_of(day_advice, night_advice)
+  queue = Queue(study.questions, verdicts, race, is_patchy: study.costs.is_patchy())
+  Room { name, study, verdicts, night_moments, day_advice, night_advice, queue }
+}
+
+fn advise_on(part: Part, study: Study, verdicts: [Verdict], night_moments: Set<Int>) -> Advice {
+  own = verdicts.filter(verdict => night_moments.has(verdict.at) == (part == :night))
+  advise(study.timeline, study.costs.choices(part), own)
+}
+
+fn race_of(by_day: Advice, by_night: Advice) -> Race {
+  Race {
+    day_lags: by_day.lags(),
+    night_lags: by_night.lags(),
+    is_off_best: by_night.best.mode == stays_off,
+  }
+}
+
+pub fn Room.has_night(self) -> Bool { @study.night_hours is not none }
+
+pub fn Room.part_of(self, verdict: Verdict) -> Part {
+  if @night_moments.has(verdict.at) { :night } else { :day }
+}
+
+pub fn Room.verdicts_in(self, part: Part) -> List<Verdict> {
+  @verdicts.filter(verdict => @part_of(verdict) == part)
+}
+
+pub fn Room.advice(self, part: Part) -> read Advice {
+  if part == :day { @day_advice } else { @night_advice }
+}
+
+// What's recommended for a part.
+pub fn Room.mode(self, part: Part) -> Mode { @advice(part).best.mode }
+
+// Whether what's recommended for a verdict's own part does as it wishes.
+pub fn Room.outcome_of(self, verdict: Verdict) -> Outcome {
+  verdict.outcome(@study.timeline, @mode(@part_of(verdict)))
+}
+
+pub fn Room.broken(self) -> List<Verdict> {
+  claim result == @verdicts.filter(it => breaks(@study.timeline, @mode(@part_of(it)), it))
+
+  @verdicts.filter(verdict => @outcome_of(verdict) == :broken)
+}
+
+pub fn Room.unchecked(self) -> List<Verdict> {
+  claim result == @verdicts.filter(it => leaves_unchecked(@study.timeline, @mode(@part_of(it)), it))
+
+  @verdicts.filter(verdict => @outcome_of(verdict) == :unchecked)
 }
 
 // No setting that README.md lists does better than the advice, and nor does changing nothing.
@@ -96,12 +175,12 @@ pub fn Room.verdict_count(self) -> Int {
   @verdicts.count(verdict => verdict.answer != :skipped)
 }
 
-// How many verdicts the recommended setting surely keeps.
+// How many verdicts the recommended settings surely keep.
 pub fn Room.kept_count(self) -> Int {
-  claim result == @verdicts.count(verdict => keeps(@study.timeline, @advice.best.mode, verdict))
+  claim result
+    == @verdicts.count(verdict => keeps(@study.timeline, @mode(@part_of(verdict)), verdict))
 
-  proof each_counts_once(@study.timeline, @advice.best.mode, @verdicts)
-  @verdict_count() - @advice.broken.size - @advice.unchecked.size
+  @verdicts.count(verdict => @outcome_of(verdict) == :kept)
 }
 
 // How many verdicts the setting in use breaks.
@@ -113,9 +192,14 @@ pub fn Room.broken_as_set(self) -> Int {
   @verdicts.count(verdict => verdict.outcome(@study.timeline, current) == :broken)
 }
 
-pub fn Room.extra_minutes(self) -> Int? { @study.costs.extra_minutes(@advice.best.lit_seconds) }
+// How long the recommended settings are lit, each in its own part.
+pub fn Room.lit_seconds(self) -> Int {
+  @day_advice.best.lit_seconds + @night_advice.best.lit_seconds
+}
 
-pub fn Room.leader_count(self) -> Int { @advice.lags().count(lag => lag == 0) }
+pub fn Room.extra_minutes(self) -> Int? { @study.costs.extra_minutes(@lit_seconds()) }
+
+pub fn Room.leader_count(self, part: Part) -> Int { @advice(part).lags().count(lag => lag == 0) }
 
 pub fn Room.answer_at(self, at: Int) -> Answer? {
   @verdicts.first_where(verdict => verdict.at == at)?.answer
@@ -126,21 +210,38 @@ pub spec fn differ_only_in_skips(a: Room, b: Room) -> Bool {
     and a.study == b.study
     and a.verdicts.filter(it => it.answer != :skipped)
       == b.verdicts.filter(it => it.answer != :skipped)
+    and every it in a.verdicts { it.answer == :skipped or a.part_of(it) == b.part_of(it) }
 }
 
 // Skips change neither a room's advice, nor any count of its verdicts.
 pub proof fn skips_change_no_count(a: Room, b: Room) {
   require differ_only_in_skips(a, b)
-  claim a.advice == b.advice and a.is_judged() == b.is_judged()
+  claim every part: Part {
+    a.advice(part) == b.advice(part) and a.leader_count(part) == b.leader_count(part)
+  }
+
+  claim a.broken() == b.broken() and a.unchecked() == b.unchecked()
+  claim a.is_judged() == b.is_judged()
   claim a.verdict_count() == b.verdict_count() and a.kept_count() == b.kept_count()
-  claim a.broken_as_set() == b.broken_as_set() and a.leader_count() == b.leader_count()
+  claim a.broken_as_set() == b.broken_as_set()
 
   prove a.verdicts.count(it => it.answer != :skipped)
     == a.verdicts.filter(it => it.answer != :skipped).size
   prove b.verdicts.count(it => it.answer != :skipped)
     == b.verdicts.filter(it => it.answer != :skipped).size
 
-  skips_count_for_nothing(a.study.timeline, a.study.costs.choices(:day), a.verdicts, b.verdicts)
+  skips_count_for_nothing(
+    a.study.timeline,
+    a.study.costs.choices(:day),
+    a.verdicts_in(:day),
+    b.verdicts_in(:day),
+  )
+  skips_count_for_nothing(
+    a.study.timeline,
+    a.study.costs.choices(:night),
+    a.verdicts_in(:night),
+    b.verdicts_in(:night),
+  )
 }
 
 // Nor do they change whether it's called settled.

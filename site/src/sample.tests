@@ -1,45 +1,54 @@
 import ./lamp { Setting, light_at }
+import ./night { NightHours }
 import ./room { Room, Study, assumed_setting }
 import ./verdict { Verdict, set_answer }
 
-fn study_of(name: Str) -> Frozen<Study> {
+fn study_of(name: Str, night_hours: NightHours? = none) -> Frozen<Study> {
   log = read_log(log_text(), _ => 0)
   expect log.problems.is_empty()
-  Frozen.of(Study(log.sensors.filter(sensor => sensor.room == name), assumed_setting))
+  Frozen.of(
+    Study(log.sensors.filter(sensor => sensor.room == name), assumed_setting, night_hours, at => at)
+  )
 }
 
 // Answers until the page stops asking.
 fn interview(study: Frozen<Study>, wants_light: fn(Int) -> Bool) -> Room {
   var verdicts = List<Verdict>()
   loop {
-    so_far = Room("", study, verdicts)
+    so_far = Room("", study, verdicts, at => at)
     if not so_far.queue.is_asking() { return so_far }
     at = so_far.queue.waiting[0].at
     set_answer(edit verdicts, at, if wants_light(at) { :on } else { :off })
   }
 }
 
-fn ask_walter(name: Str) -> Room {
-  interview(study_of(name), at => diary(name, at)?.wants_light == true)
+fn ask_walter(name: Str, night_hours: NightHours? = none) -> Room {
+  interview(study_of(name, night_hours), at => diary(name, at)?.wants_light == true)
 }
 
 test "a few questions find the setting that someone has in mind" {
   study = study_of("Study")
   wanted = Setting { timeout: each(1, 7, 45) * minute, threshold: each(some(40), some(200), none) }
   settled = interview(study, at => light_at(study.timeline, wanted, at) == :on)
-  expect settled.advice.best.mode == wanted and settled.verdicts.size <= 9
+  expect settled.mode(:day) == wanted and settled.verdicts.size <= 9
   expect settled.queue.stage == :settled
 }
 
 test "the study's light outlasts Walter's longest stillness, of 19 minutes" {
-  expect ask_walter("Study").advice.best.mode?.timeout == 20 * minute
+  expect ask_walter("Study").mode(:day)?.timeout == 20 * minute
 }
 
 test "no setting keeps the hall dark for the cat" {
   hall = ask_walter("Hall")
-  [cat] = hall.advice.broken else panic("one verdict is broken")
+  [cat] = hall.broken() else panic("one verdict is broken")
   expect diary("Hall", cat.at)?.text == "Fast asleep. That was the cat."
-  expect hall.advice.reason_for(cat, hall.study.timeline, hall.verdicts) == :impossible
+  expect hall.advice(:day).reason_for(cat, hall.study.timeline, hall.verdicts) == :impossible
+}
+
+test "with night hours, the hall stays off for the cat" {
+  hall = ask_walter("Hall", NightHours { from: 23 * hour, to: 7 * hour })
+  expect hall.queue.stage == :settled and hall.mode(:night) is none and hall.broken().is_empty()
+  expect hall.verdicts.count(verdict => diary("Hall", verdict.at)?.is_cat == true) >= 2
 }
 
 test "no room of the sample is patchy" {
@@ -64,6 +73,6 @@ test "a room with no night hours gets the questions, setting and figures that it
   answered = ask_walter(name)
   expect answered.study.questions.size == found
   expect answered.verdicts.map(verdict => verdict.at - start) == asked
-  expect answered.advice.best.mode == Setting { timeout: timeout * minute, threshold }
+  expect answered.mode(:day) == Setting { timeout: timeout * minute, threshold }
   expect answered.extra_minutes() == extra and answered.kept_count() == 7
 }

@@ -1,0 +1,104 @@
+// Drawn rooms with night hours, against a replay of every pair of choices.
+import ./fixtures { State, logged, offline }
+import ./lamp { Light, lamp_at, light_at }
+import ./sensor { hour }
+import ./verdict { set_answer }
+
+// Every line, timeout, switch and verdict is on a whole minute, so nothing changes in between.
+type Wait = Int where 1 <= it <= 25
+type Level = Int where 0 <= it < 4
+type Minute = Int where 40 <= it < 160
+type Lines = List<(Wait, State, Level)> where it.size <= 8
+type Wishes = List<(Minute, Answer)> where it.size <= 8
+
+data Story { lines: Lines, wishes: Wishes, dusk: Minute, dawn: Minute }
+
+const levels = [1, 7, 150, offline]
+
+fn Story.sensors(self) -> List<Sensor> {
+  var motion: List<(Int, Int)> = [(0, 0)], lux: List<(Int, Int)> = [(0, 1)], at = 45 * minute
+  for (wait, state, level) in @lines {
+    at += wait * minute
+    motion.push((at, state))
+    lux.push((at, levels[level]))
+  }
+
+  [logged(:motion, motion + [(5 * hour, 0)]), logged(:brightness, lux + [(5 * hour, 1)])]
+}
+
+fn Story.hours(self) -> NightHours? {
+  if @dusk == @dawn { none } else { NightHours { from: @dusk * minute, to: @dawn * minute } }
+}
+
+fn Story.is_night(self, at: Int) -> Bool {
+  (dusk, dawn) = (@dusk * minute, @dawn * minute)
+  if dusk <= dawn { dusk <= at < dawn } else { not (dawn <= at < dusk) }
+}
+
+fn Story.verdicts(self) -> List<Verdict> {
+  var verdicts = List<Verdict>()
+  for (at, answer) in @wishes { set_answer(edit verdicts, at * minute, answer) }
+  verdicts
+}
+
+fn Story.room(self, hours: NightHours?, verdicts: [Verdict]) -> Room {
+  Room("", Frozen.of(Study(@sensors(), assumed_setting, hours, at => at)), verdicts, at => at)
+}
+
+fn plain_light(timeline: Timeline, mode: Mode, at: Int) -> Light {
+  if mode is some(setting) { light_at(timeline, setting, at) } else { :off }
+}
+
+fn is_against(verdict: Verdict, light: Light) -> Bool {
+  (verdict.answer, light) is (:on, :off) | (:off, :on)
+}
+
+test "no other pair breaks fewer verdicts, and all that are broken are listed" (story: Story) {
+  (verdicts, timeline) = (story.verdicts(), Timeline(story.sensors()))
+  (split, whole) = (story.room(story.hours(), verdicts), story.room(none, verdicts))
+  expect split.broken() == verdicts.filter(it => {
+    is_against(
+      it,
+      plain_light(timeline, split.mode(if story.is_night(it.at) { :night } else { :day }), it.at),
+    )
+  })
+
+  settings = whole.study.costs.grid.map(cell => some(cell.setting))
+  (by_day, by_night) =
+    (verdicts.filter(it => not story.is_night(it.at)), verdicts.filter(it => story.is_night(it.at)))
+  day_counts =
+    settings.map(mode => by_day.count(it => is_against(it, plain_light(timeline, mode, it.at))))
+  night_counts =
+    settings.map(mode => by_night.count(it => is_against(it, plain_light(timeline, mode, it.at))))
+  (off_count, on_count) = (by_night.count(it => it.answer == :on), night_counts.min() else 0)
+  expect split.broken().size == (day_counts.min() else 0) + min(off_count, on_count)
+  expect (split.mode(:night) == stays_off) == (off_count < on_count)
+  expect split.broken().size <= whole.broken().size
+}
+
+test "neither part's verdicts have any say in the other's setting" (story: Story) {
+  (verdicts, part) = (story.verdicts(), each(Part.day, Part.night))
+  own = verdicts.filter(it => story.is_night(it.at) == (part == :night))
+  (full, alone) = (story.room(story.hours(), verdicts), story.room(story.hours(), own))
+  expect full.mode(part) == alone.mode(part)
+  expect alone.mode(if part == :day { :night } else { :day }) == assumed_setting
+}
+
+test "each usable minute counts under its own part's setting" (story: Story) {
+  (split, whole) = (story.room(story.hours(), story.verdicts()), story.room(none, []))
+  (timeline, costs) = (whole.study.timeline, whole.study.costs)
+  expect split.study.costs.counted_seconds == costs.counted_seconds
+  expect split.is_patchy() == whole.is_patchy()
+  var lit = 0
+  for at in 0..5 * hour by minute {
+    mode = split.mode(if story.is_night(at) { :night } else { :day })
+    if plain_light(timeline, mode, at) != :on or timeline.stretch_at(at)?.has_gap == true {
+      continue
+    }
+
+    lamps = costs.grid.filter_map(cell => lamp_at(timeline, cell.setting, at))
+    if lamps.all(it => it.maybe_until <= at or it.maybe_until == it.surely_until) { lit += minute }
+  }
+
+  expect split.lit_seconds() == lit
+}

@@ -1,7 +1,8 @@
 // Shows times as the wall clock of this device would have.
 import locale
 import time
-import ./sensor { Span, day, hour, minute }
+import ./sensor { Span, day, minute }
+import ./words
 
 const quarter = 15 * minute
 
@@ -20,10 +21,7 @@ pub fn on_wall(at: Int) -> Int { at + (locale.utc_offset(moment(at)) else 0s).ms
 
 pub fn from_wall(wall: Int) -> Int { wall - offset_on_wall(wall) }
 
-pub fn time_of_day(at: Int) -> Text {
-  seconds = on_wall(at).floor_mod(day)
-  "{(seconds / hour).zero_pad(2)}:{(seconds % hour / minute).zero_pad(2)}"
-}
+pub fn time_of_day(at: Int) -> Text { words.time_of_day(on_wall(at).floor_mod(day)) }
 
 pub fn date(at: Int) -> Text {
   weekday = locale.moment_date(moment(at), :short_weekday)

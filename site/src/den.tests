@@ -62,3 +62,32 @@ pub fn bars(tab: BrowserTab, selector: Str) -> List<Text> {
     "{tab.attribute(bar, "x") else ""}+{tab.attribute(bar, "width") else ""}"
   })
 }
+
+// Someone sits still from 20:01 to 20:13, and the cat comes by twice. 24 hours count.
+pub const night_log = """
+  2027-01-05 11:15, den motion, off
+  2027-01-05 20:00, den motion, on
+  2027-01-05 20:01, den motion, off
+  2027-01-05 20:13, den motion, on
+  2027-01-05 20:14, den motion, off
+  2027-01-06 02:00, den motion, on
+  2027-01-06 02:01, den motion, off
+  2027-01-06 02:13, den motion, on
+  2027-01-06 02:14, den motion, off
+  2027-01-06 12:00, den motion, off
+  """
+
+// Every sensor may be silent for 24 hours. It ends on Results, and the den has no night hours yet.
+pub fn open_night(more_lines: Str = "") -> BrowserTab {
+  tab = open_logs("{night_log}\n{more_lines}")
+  tab.click("Results")
+  tab.click("These sensors only report changes")
+  tab
+}
+
+pub fn set_night(tab: BrowserTab, from: Str = "23:00", to: Str = "07:00", room: Str = "Den") {
+  tab.click(css(`.night-hours [aria-label$="for ` + room + `"]`))
+  tab.type("Night starts", from)
+  tab.type("Night ends", to)
+  tab.click("Save")
+}

@@ -5,12 +5,14 @@ import ./clock
 import ./lamp { Setting }
 import ./log { read_log }
 import ./nav
+import ./night { NightHours }
 import ./room { Room, Study, assumed_setting }
 import ./sample
 import ./sensor { Kind, Sensor }
 
 live saved_sensors = storage.records<Sensor>("sensors")
 live saved_settings = storage.slot("settings", Map<Text, Setting>(), area: :unsent)
+live saved_night_hours = storage.slot("night-hours", Map<Text, NightHours>(), area: :unsent)
 live saved_is_sample = storage.slot("is-sample", false, area: :unsent)
 
 pub live is_loading = @saved_sensors.is_loading
@@ -28,7 +30,14 @@ live room_names = Map.of(@sensors.filter(it => it.kind == :motion), it => (it.ro
 live studies = @room_names.map(name => {
   (
     name,
-    Frozen.of(Study(@sensors.filter(it => it.room == name), setting_of(name), none, clock.on_wall)),
+    Frozen.of(
+      Study(
+        @sensors.filter(it => it.room == name),
+        setting_of(name),
+        night_hours_of(name),
+        clock.on_wall,
+      )
+    ),
   )
 })
 
@@ -80,7 +89,9 @@ pub fn is_merger(move: Move) -> Bool {
 }
 
 fn has_work(room: Str) -> Bool {
-  has_setting(room) or not (answers.by_room.get(room) else []).is_empty()
+  has_setting(room)
+    or night_hours_of(room) is not none
+    or not (answers.by_room.get(room) else []).is_empty()
 }
 
 pub fn move_sensor(name: Str, typed: Str) {
@@ -88,11 +99,13 @@ pub fn move_sensor(name: Str, typed: Str) {
   @saved_sensors.change(name, it => it.room = to)
   if not is_whole_room { return }
   answers.move_all(from, to)
-  @saved_settings.change(settings => {
-    if settings.swap_remove(from) is some(setting) and not settings.has(to) {
-      settings[to] = setting
-    }
-  })
+  @saved_settings.change(it => hand_over(edit it, from, to))
+  @saved_night_hours.change(it => hand_over(edit it, from, to))
+}
+
+// The room that stays keeps what it has.
+fn hand_over<T>(edit by_room: Map<Text, T>, from: Str, to: Str) {
+  if by_room.swap_remove(from) is some(moved) and not by_room.has(to) { by_room[to] = moved }
 }
 
 // With the last sensor gone, nothing may be left to leak into the next logs.
@@ -108,6 +121,14 @@ pub fn setting_of(room: Str) -> Setting { @saved_settings.value.get(room) else a
 
 pub fn set_current(room: Str, setting: Setting) { @saved_settings.change(it => it[room] = setting) }
 
+fn night_hours_of(room: Str) -> NightHours? { @saved_night_hours.value.get(room) }
+
+pub fn set_night_hours(room: Str, hours: NightHours) {
+  @saved_night_hours.change(it => it[room] = hours)
+}
+
+pub fn remove_night_hours(room: Str) { @saved_night_hours.change(it => _ = it.swap_remove(room)) }
+
 pub fn load_sample() {
   add_logs(read_log(sample.log_text(), clock.offset_on_wall).sensors)
   @saved_is_sample.set(true)
@@ -118,5 +139,6 @@ pub fn forget_everything() {
   for name in @saved_sensors.all.keys() { @saved_sensors.remove(name) }
   @saved_is_sample.set(false)
   @saved_settings.set(Map())
+  @saved_night_hours.set(Map())
   answers.forget_all()
 }

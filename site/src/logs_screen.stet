@@ -54,7 +54,7 @@ action move(name: Text, typed: Text) {
     is_agreed = await dialog.confirm(
       "Make {plan.from} part of {plan.to}?",
       detail: "Their verdicts are put together, and can't be parted again."
-        + " Where the two differ, {plan.to} keeps its verdict and its setting.",
+        + " Where the two differ, {plan.to} keeps its verdict, its setting and its night hours.",
       accept: "Join them",
       is_destructive: true,
     )

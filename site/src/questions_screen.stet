@@ -6,6 +6,7 @@ import ./clock
 import ./home
 import ./moments { Question }
 import ./nav
+import ./night_form { NightSetting }
 import ./patchy_notice { PatchyNotice }
 import ./question_card { QuestionCard }
 import ./queue { sides }
@@ -50,6 +51,7 @@ view Standings(room: Room) {
         ". It breaks {room.broken().size} of {words.verdicts(room.verdict_count())}."
       }
     </p>
+    <NightSetting room={room}/>
     if @asking is not none and not room.queue.is_asking() {
       <button on.click={@going_on.swap_remove(room.name)}>"That's enough questions"</button>
     }

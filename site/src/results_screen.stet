@@ -5,6 +5,7 @@ import ./grid { Costs }
 import ./home
 import ./lamp { Mode }
 import ./nav
+import ./night_form { NightSetting }
 import ./patchy_notice { PatchyNotice }
 import ./report
 import ./room { Room }
@@ -50,6 +51,7 @@ view RoomResult(room: Room) {
     if room.verdict_count() == 0 {
       <p>"There's nothing to recommend until you've given a verdict."</p>
       <CurrentSetting room={room}/>
+      <NightSetting room={room}/>
     } else {
       <div class="halves">
         <Recommendation room={room}/>
@@ -83,6 +85,7 @@ view Recommendation(room: Room) {
     />
     if not room.is_patchy() { <small class="muted">{report.basis(room)}</small> }
     <CurrentSetting room={room}/>
+    <NightSetting room={room}/>
   </div>
 }
 

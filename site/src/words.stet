@@ -1,6 +1,7 @@
 // Puts lengths of time, settings and moments into words.
 import ./lamp { Mode, Setting }
-import ./sensor { minute }
+import ./night { NightHours, TimeOfDay }
+import ./sensor { hour, minute }
 import ./timeline { Timeline }
 
 // Beyond ten minutes, the seconds are dropped.
@@ -19,6 +20,12 @@ pub fn minutes(count: Int) -> Text {
   if hours == 0 { return "{rest} min" }
   if rest == 0 { "{hours} h" } else { "{hours} h {rest} min" }
 }
+
+pub fn time_of_day(seconds: TimeOfDay) -> Text {
+  "{(seconds / hour).zero_pad(2)}:{(seconds % hour / minute).zero_pad(2)}"
+}
+
+pub fn night_hours(it: NightHours) -> Text { "{time_of_day(it.from)} to {time_of_day(it.to)}" }
 
 pub fn darkness(threshold: Int?) -> Text {
   if threshold is some(lux) { "below {lux} lux" } else { "at any brightness" }

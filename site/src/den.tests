@@ -91,3 +91,19 @@ pub fn set_night(tab: BrowserTab, from: Str = "23:00", to: Str = "07:00", room: 
   tab.type("Night ends", to)
   tab.click("Save")
 }
+
+// Gives verdicts under Replay, such as "yes 20:12, no 02:00". Evenings are on January 5.
+pub fn judge_night(tab: BrowserTab, verdicts: Str) {
+  tab.click("Replay")
+  for verdict in verdicts.split(',') {
+    [answer, time_of_day] = verdict.words().list() else panic("it's an answer and a time")
+    (date, button) = if time_of_day >= "12:00" {
+      ("Jan 5", "Day before")
+    } else {
+      ("Jan 6", "Day after")
+    }
+
+    if not tab.has_text(css(".when"), date) { tab.click(button) }
+    judge(tab, time_of_day, if answer == "yes" { "Yes, on" } else { "No, off" })
+  }
+}

@@ -3,7 +3,10 @@ import json { Json }
 import ./sensor { Span, add_span, day }
 
 // A room with no night hours is all day.
-pub type Part = day | night
+pub table Part | label: Str {
+  day          | "Day"
+  night        | "Night"
+}
 
 // Seconds since midnight, on the wall clock.
 pub type TimeOfDay = Int where 0 <= it < day

@@ -1,9 +1,25 @@
 // The sentences of a room's result, which both the screen and the downloaded report use.
 import ./clock
+import ./night { Part }
 import ./room { Room, differ_only_in_skips, skips_change_no_count }
 import ./total { Total }
 import ./verdict { Verdict }
 import ./words
+
+pub fn recommendation(room: Room) -> Text {
+  by_day = words.mode(room.mode(:day))
+  if room.has_night() {
+    "{by_day} by day; {words.mode(room.mode(:night))} at night"
+  } else {
+    by_day
+  }
+}
+
+// Only a part with no yes or no has one.
+pub fn unjudged(room: Room, part: Part) -> Text? {
+  if room.verdicts_in(part).any(verdict => verdict.answer != :skipped) { return none }
+  "The {part.name} has no verdicts, so it keeps the setting in use."
+}
 
 pub fn cost(room: Room) -> Text { extra_time(room.extra_minutes()) }
 
@@ -115,16 +131,34 @@ pub fn text_of(rooms: [Room]) -> Text {
 fn lines_of(room: Room) -> List<Text> {
   notice = warning(room).map(it => "{it.headline} {it.detail}")
   if room.verdict_count() == 0 {
-    heading = "{room.name}: no verdicts yet"
-    return if notice is some(line) { [heading, line] } else { [heading] }
+    heading = ["{room.name}: no verdicts yet"] + night_lines(room)
+    return if notice is some(line) { heading + [line] } else { heading }
   }
 
   caveat = if room.queue.stage == :settled { "" } else { " (not settled yet)" }
-  [
-    "{room.name}: {words.mode(room.mode(:day))}{caveat}",
-    "Compared with: {words.setting(room.study.costs.current().setting)}",
-    "Extra lit time: {cost(room)}",
-    notice else basis(room),
-    tally(room),
-  ] + regrets(room).map(regret => "- {regret.wish}. {regret.why}")
+  ["{room.name}: {recommendation(room)}{caveat}"]
+    + night_lines(room)
+    + [
+      "Compared with: {words.setting(room.study.costs.current().setting)}",
+      "Extra lit time: {cost(room)}",
+      notice else basis(room),
+      tally(room),
+    ]
+    + regrets(room).map(regret => "- {regret.wish}. {regret.why}")
+}
+
+fn night_lines(room: Room) -> List<Text> {
+  hours = room.study.night_hours else return []
+  var lines: List<Text> = ["Night hours: {words.night_hours(hours)}"]
+  lines.append(Part.all.filter_map(part => unjudged(room, part)))
+  costs = room.study.costs
+  if room.verdict_count() > 0
+      and costs.minutes_a_day(costs.current().lit_seconds) is some(now)
+      and costs.minutes_a_day(room.lit_seconds()) is some(advised) {
+    lines.push(
+      "Lit time: {words.minutes(now)} a day as set now, and {words.minutes(advised)} as recommended"
+    )
+  }
+
+  lines
 }

@@ -7,7 +7,11 @@ h2 { font: 600 1.6rem var(--font-heading); }
 .figures { display: flex; flex-wrap: wrap; gap: 0.5rem 2.5rem; margin: 0 0 0.5rem; }
 .figures dt { color: var(--muted-foreground); font-weight: 400; }
 .figures dd { margin: 0; color: var(--lamplight); font: 600 1.9rem/1.2 var(--font-heading); }
-.figures div:last-child dd { color: var(--foreground); }
+.figures .cost dd { color: var(--foreground); }
+
+.part { padding-bottom: 0.6rem; border-bottom: 1px solid var(--border); }
+.part h3 { display: flex; gap: 0.4rem; align-items: center; margin-bottom: 0.25rem; }
+.part .figures { margin: 0; }
 
 .lit-bar { display: grid; grid-template-columns: 7.5rem 1fr 8.5rem; align-items: center; }
 .lit-bar :last-child { text-align: end; }

@@ -5,6 +5,7 @@ import ./grid { Costs }
 import ./home
 import ./lamp { Mode }
 import ./nav
+import ./night { Part, TimeOfDay }
 import ./night_form { NightSetting }
 import ./patchy_notice { PatchyNotice }
 import ./report
@@ -50,6 +51,9 @@ view RoomResult(room: Room) {
     <PatchyNotice room={room}/>
     if room.verdict_count() == 0 {
       <p>"There's nothing to recommend until you've given a verdict."</p>
+      if room.has_night() {
+        <p>"Until then, day and night both keep the setting in use."</p>
+      }
       <CurrentSetting room={room}/>
       <NightSetting room={room}/>
     } else {
@@ -66,9 +70,13 @@ view Recommendation(room: Room) {
   longest = max(lit_seconds, costs.current().lit_seconds)
 
   <div class="stack">
+    if room.study.night_hours is some(hours) {
+      <PartFigures room={room} part={:day} from={hours.to} to={hours.from}/>
+      <PartFigures room={room} part={:night} from={hours.from} to={hours.to}/>
+    }
     <dl class="figures">
-      <ModeFigures mode={room.mode(:day)}/>
-      <div><dt>"Extra lit time"</dt><dd>{report.cost(room)}</dd></div>
+      if not room.has_night() { <ModeFigures mode={room.mode(:day)}/> }
+      <div class="cost"><dt>"Extra lit time"</dt><dd>{report.cost(room)}</dd></div>
     </dl>
     <LitBar
       label="As set now"
@@ -86,6 +94,17 @@ view Recommendation(room: Room) {
     if not room.is_patchy() { <small class="muted">{report.basis(room)}</small> }
     <CurrentSetting room={room}/>
     <NightSetting room={room}/>
+  </div>
+}
+
+view PartFigures(room: Room, part: Part, from: TimeOfDay, to: TimeOfDay) {
+  <div class="part">
+    <h3>
+      <Icon name={if part == :day { icons.sun } else { icons.moon }}/>
+      "{part.label}, {words.time_of_day(from)} to {words.time_of_day(to)}"
+    </h3>
+    <dl class="figures"><ModeFigures mode={room.mode(part)}/></dl>
+    if report.unjudged(room, part) is some(line) { <p class="muted">{line}</p> }
   </div>
 }
 

@@ -1,0 +1,176 @@
+// Rooms with night hours, from the verdicts to Results and the report.
+import test_tabs { BrowserTab, css, open_blank_tab }
+import ./den { advice_shown, judge, judge_night, open_night, set_night }
+
+// Replay needs a real browser, which can be slow to start, so these tests get more time.
+with test_tabs
+
+const reader_and_cat = "yes 20:12, no 02:00, no 02:12"
+const any_lux = "at any brightness"
+
+fn night_judged(verdicts: Str, more_lines: Str = "") -> BrowserTab {
+  tab = open_night(more_lines)
+  set_night(tab)
+  judge_night(tab, verdicts)
+  tab
+}
+
+fn expect_lit(tab: BrowserTab, as_set: Int, advised: Int) {
+  expect tab.texts(css(".lit-bar"))
+    == ["As set now {as_set} min a day", "Recommended {advised} min a day"]
+}
+
+fn keeps(tab: BrowserTab, kept: Int, given: Int) -> Bool {
+  tab.is_visible("It keeps {kept} of your {given} verdicts, and no setting breaks fewer.")
+}
+
+fn report_of(tab: BrowserTab) -> List<Text> {
+  tab.click("Download the report")
+  (tab.downloads().last()?.text() else "").lines().map(line => "{line.trim()}")
+}
+
+fn expect_both_served(tab: BrowserTab) {
+  expect advice_shown(tab) == ["15 min", any_lux, "stays off", "+17 min a day"] and keeps(tab, 3, 3)
+  expect_lit(tab, 12, 29)
+}
+
+test "night hours serve both the reader and the cat, until they're removed" {
+  set_time_limit(180s)
+  tab = open_night()
+  judge_night(tab, reader_and_cat)
+  first = advice_shown(tab)
+  expect first[..3] == ["2 min", any_lux, "None"] and keeps(tab, 1, 3)
+  set_night(tab)
+  expect_both_served(tab)
+  expect tab.texts(css(".part h3")) == ["Day, 07:00 to 23:00", "Night, 23:00 to 07:00"]
+  expect report_of(tab) == [
+    "Den: 15 min, at any brightness by day; stays off at night (not settled yet)",
+    "Night hours: 23:00 to 07:00",
+    "Lit time: 12 min a day as set now, and 29 min as recommended",
+    "Compared with: 2 min, at any brightness",
+    "Extra lit time: +17 min a day",
+    "Measured over 24 h of logs. That leaves out 45 min that a gap, or the start of the logs, puts in doubt.",
+    "It keeps 3 of your 3 verdicts, and no setting breaks fewer.",
+  ]
+
+  tab.reload()
+  expect_both_served(tab)
+  tab.click("Logs")
+  tab.type("Room of den motion", "Snug")
+  tab.press("enter")
+  expect_both_served(tab)
+  set_night(tab, "01:00", "05:00", room: "Snug")
+  expect_both_served(tab)
+  set_night(tab, "05:00", "05:00", room: "Snug")
+  tab.click("Cancel")
+  expect_both_served(tab)
+  expect tab.texts(css(".part h3")) == ["Day, 05:00 to 01:00", "Night, 01:00 to 05:00"]
+  tab.click("Change night hours for Snug")
+  tab.click("Remove")
+  expect advice_shown(tab) == first and keeps(tab, 1, 3)
+}
+
+test "a night with no verdicts keeps the setting in use, and staying off loses a tie" {
+  set_time_limit(180s)
+  tab = night_judged("yes 20:12")
+  unjudged = "The night has no verdicts, so it keeps the setting in use."
+  expect advice_shown(tab) == ["15 min", any_lux, "2 min", any_lux, "+23 min a day"]
+  expect tab.texts(css(".part p")) == [unjudged] and report_of(tab).has(unjudged)
+  expect_lit(tab, 12, 35)
+  judge_night(tab, "no 02:00, yes 02:04")
+  expect tab.texts(css(".badge")) == ["on, kept", "off, broken", "on, kept"]
+  expect advice_shown(tab) == [
+    "15 min",
+    any_lux,
+    "5 min",
+    any_lux,
+    "+29 min a day",
+    "Light off, Wed Jan 6, 02:00. No setting satisfies both this and “Light on, Wed Jan 6, 02:04”.",
+  ]
+  expect tab.count(css(".part p")) == 0 and tab.count(css(".pip-kept")) == 2
+  expect_lit(tab, 12, 41)
+}
+
+test "a room with night hours and no verdicts says that both parts keep the setting in use" {
+  set_time_limit(180s)
+  tab = open_night()
+  set_night(tab)
+  expect tab.is_visible("Until then, day and night both keep the setting in use.")
+  expect report_of(tab) == [
+    "Den: no verdicts yet",
+    "Night hours: 23:00 to 07:00",
+    "The day has no verdicts, so it keeps the setting in use.",
+    "The night has no verdicts, so it keeps the setting in use.",
+  ]
+}
+
+test "a threshold that keeps the night dark beats staying off" {
+  set_time_limit(180s)
+  lux = ["05 11:15", "06 01:00", "06 12:00"].map(at => "2027-01-{at}, den lux, 7")
+  tab = night_judged(reader_and_cat, lux.join("\n"))
+  expect advice_shown(tab) == ["15 min", "below 40 lux", "2 min", "below 5 lux", "+17 min a day"]
+  expect_lit(tab, 12, 29)
+}
+
+test "the night has its first second, and the day has the night's end" {
+  set_time_limit(180s)
+  tab = open_night()
+  set_night(tab, "20:12", "02:12")
+  judge_night(tab, "yes 20:12, no 02:12")
+  expect advice_shown(tab) == ["2 min", any_lux, "15 min", any_lux, "+23 min a day"]
+  expect keeps(tab, 2, 2)
+  expect_lit(tab, 12, 35)
+}
+
+test "a no in a gap is unchecked under a setting, and kept by staying off" {
+  set_time_limit(180s)
+  tab = open_night("2027-01-06 04:00, den motion, unavailable\n2027-01-06 05:00, den motion, off")
+  judge_night(tab, "yes 20:12, no 04:30")
+  tab.click("Results")
+  expect tab.has_text(css(".result"), "Measured over 22 h 15 min of logs.")
+  set_night(tab)
+  expect tab.has_text(css(".result"), "Measured over 22 h 15 min of logs.")
+  expect advice_shown(tab) == [
+    "15 min",
+    any_lux,
+    "2 min",
+    any_lux,
+    "+25 min a day",
+    "Light off, Wed Jan 6, 04:30. It can't be checked, because of a gap in the logs.",
+  ]
+  expect_lit(tab, 13, 38)
+  judge_night(tab, "no 02:00")
+  expect advice_shown(tab) == ["15 min", any_lux, "stays off", "+18 min a day"] and keeps(tab, 3, 3)
+  expect_lit(tab, 13, 31)
+}
+
+test "the night follows the device's clock when that goes forward" {
+  set_time_limit(180s)
+  lines = [
+    "26T12:00:00Z off", "27T06:30:00Z on", "27T06:31:00Z off", "28T06:30:00Z on",
+    "28T06:31:00Z off", "28T12:00:00Z off",
+  ]
+  tab = open_blank_tab()
+  tab.set_time_zone("Europe/London")
+  tab.visit("/")
+  tab.type(
+    "Sensor logs",
+    lines.map(line => "2027-03-{line.replace(" ", ", den motion, ")}").join("\n"),
+  )
+  tab.click("Add these logs")
+  tab.click("These sensors only report changes")
+  tab.click("Results")
+  set_night(tab)
+  tab.click("Replay")
+  judge(tab, "07:30", "No, off")
+  tab.click("Day before")
+  judge(tab, "06:30", "No, off")
+  expect advice_shown(tab) == [
+    "2 min",
+    any_lux,
+    "stays off",
+    "−1 min a day",
+    "Light off, Sun Mar 28, 07:30. No setting satisfies this. The sensor saw activity, and there is no brightness log to tell day from night.",
+  ]
+  expect keeps(tab, 1, 2)
+}

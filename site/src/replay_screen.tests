@@ -63,7 +63,7 @@ test "the results and the report list every verdict that's broken or unchecked, 
   tab.click("Results")
   listed: List<Text> = [
     "Light on, Tue Jan 5, 21:30. No setting satisfies this. The sensor had seen nobody for too long, so try moving it.",
-    "Light off, Tue Jan 5, 22:00. No setting satisfies this. The sensor saw activity in the dark. If that was a pet, try aiming it higher.",
+    "Light off, Tue Jan 5, 22:00. No setting satisfies this. The sensor saw activity in the dark. If that was a pet, try aiming it higher. Or set night hours, when the light can stay off.",
     "Light on, Tue Jan 5, 23:05. It can't be checked, because of a gap in the logs.",
     "Light off, Tue Jan 5, 23:06. It can't be checked, because of a gap in the logs.",
   ]

@@ -106,7 +106,7 @@ pub fn wish(verdict: Verdict) -> Text {
 fn why_broken(verdict: Verdict, room: Room) -> Text {
   part = room.part_of(verdict)
   match room.advice(part).reason_for(verdict, room.study.timeline, room.verdicts_in(part)) {
-    :impossible => "No setting satisfies this. {remedy(verdict, room)}"
+    :impossible => "No setting satisfies this. {remedy(verdict, room)}{suggestion(verdict, room)}"
     :clashes(rival) => "No setting satisfies both this and “{wish(rival)}”."
     :outweighed => "Any setting that keeps this breaks another verdict instead."
   }
@@ -122,6 +122,11 @@ fn remedy(verdict: Verdict, room: Room) -> Str {
   }
 
   "The sensor saw activity in the dark. If that was a pet, try aiming it higher."
+}
+
+fn suggestion(verdict: Verdict, room: Room) -> Str {
+  if verdict.answer == :on or room.has_night() { return "" }
+  " Or set night hours, when the light can stay off."
 }
 
 pub fn text_of(rooms: [Room]) -> Text {

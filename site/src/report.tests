@@ -39,7 +39,14 @@ test "night hours serve both the reader and the cat, until they're removed" {
   tab = open_night()
   judge_night(tab, reader_and_cat)
   first = advice_shown(tab)
-  expect first[..3] == ["2 min", any_lux, "None"] and keeps(tab, 1, 3)
+  expect keeps(tab, 1, 3)
+    and first == [
+      "2 min",
+      any_lux,
+      "None",
+      "Light on, Tue Jan 5, 20:12. No setting satisfies both this and “Light off, Wed Jan 6, 02:12”.",
+      "Light off, Wed Jan 6, 02:00. No setting satisfies this. The sensor saw activity, and there is no brightness log to tell day from night. Or set night hours, when the light can stay off.",
+    ]
   set_night(tab)
   expect_both_served(tab)
   expect tab.texts(css(".part h3")) == ["Day, 07:00 to 23:00", "Night, 23:00 to 07:00"]

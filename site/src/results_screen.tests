@@ -23,7 +23,7 @@ test "the result has the setting, its cost and each verdict that it breaks" {
   expect tab.count(css(".pip-kept")) == 4 and tab.count(css(".pip-broken")) == 1
   expect tab.texts(css(".regrets li")) == [
     "Light off, Tue Jan 5, 22:00. No setting satisfies this. The sensor saw activity in the dark."
-      + " If that was a pet, try aiming it higher.",
+      + " If that was a pet, try aiming it higher. Or set night hours, when the light can stay off.",
   ]
 }
 

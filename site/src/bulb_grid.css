@@ -15,6 +15,7 @@
 
 /* The whole cell takes a touch, however small its bulb is drawn. */
 .bulb { display: grid; place-items: center; width: 100%; height: 1.55rem; border-radius: 0.3rem; }
+.bulb.off { display: flex; gap: 0.6rem; padding-inline: 0.35rem; }
 .bulb[aria-selected="true"] { background: var(--accent); box-shadow: inset 0 0 0 1px var(--input); }
 
 .bulb::before {

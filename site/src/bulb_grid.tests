@@ -1,5 +1,5 @@
 import test_tabs { BrowserTab, css }
-import ./den { open_den }
+import ./den { open_den, set_night }
 
 with test_tabs
 
@@ -43,4 +43,39 @@ test "a touch shows a bulb's count, which follows the verdicts" {
   // A bulb that has dimmed is drawn smaller, but is no harder to hit.
   box = tab.bounding_box(bulb)
   expect box.width >= 24.0 and box.height >= 24.0
+}
+
+// The den's first question is about 19:09.
+test "the bulbs show the part that's asked about, and can be switched until the next question" {
+  set_time_limit(120s)
+  tab = open_den()
+  expect tab.count(css(".segmented")) == 0
+  set_night(tab, "18:00", "21:30")
+  expect tab.is_visible("Den · Tue Jan 5, 19:09")
+  expect tab.texts(css(".running")) == ["Night: 81 of 81 settings in the lead"]
+  tab.click("Day")
+  expect tab.texts(css(".running")) == ["Day: 80 of 80 settings in the lead"]
+  expect tab.count(css(".bulb")) == 80 and tab.attribute("Day", "aria-pressed") == "true"
+  tab.click("Night")
+  tab.press("y")
+  expect tab.is_visible("Den · Tue Jan 5, 22:09")
+  expect tab.texts(css(".running")) == ["Day: 80 of 80 settings in the lead"]
+  tab.click("Night")
+  expect tab.texts(css(".running")) == ["Night: 40 of 81 settings in the lead"]
+  expect tab.count(css(".leader")) == 40
+  expect tab.attribute(css(".best"), "aria-label") == "10 min, below 40 lux: breaks 0 verdicts"
+}
+
+test "staying off has a bulb, which the arrow keys reach from any column" {
+  set_time_limit(120s)
+  tab = open_den()
+  set_night(tab, "18:00", "21:30")
+  tab.press("y")
+  tab.click("Night")
+  tab.focus(css("#bulb-7-4"))
+  tab.press("down")
+  expect count_shown(tab) == "stays off: breaks 1 verdict" and tab.is_focused(css(".off"))
+  tab.press("right")
+  tab.press("up")
+  expect count_shown(tab) == "1 min, below 5 lux: breaks 1 verdict"
 }

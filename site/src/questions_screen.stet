@@ -6,10 +6,12 @@ import ./clock
 import ./home
 import ./moments { Question }
 import ./nav
+import ./night { Part }
 import ./night_form { NightSetting }
 import ./patchy_notice { PatchyNotice }
 import ./question_card { QuestionCard }
 import ./queue { sides }
+import ./report
 import ./room { Room }
 import ./words
 
@@ -18,13 +20,15 @@ const queue_shown = 4
 // The rooms whose owner asked for more questions than it took to settle them.
 var going_on = Set<Text>()
 
-// The moment that's being asked about, if any.
-pub live asking: Int? = if home.chosen_room is some(room)
+// The question that's being asked, if any.
+live asked: Question? = if home.chosen_room is some(room)
     and (room.queue.is_asking() or @going_on.has(room.name)) {
-  room.queue.waiting.first()?.at
+  room.queue.waiting.first()
 } else {
   none
 }
+
+pub live asking: Int? = @asked?.at
 
 pub view QuestionsScreen(room: Room) {
   <PatchyNotice room={room}/>
@@ -38,16 +42,35 @@ pub view QuestionsScreen(room: Room) {
 }
 
 view Standings(room: Room) {
+  var switched_to: Part? = none
+
+  // Each new question turns the bulbs back to its own part.
+  task follow_question {
+    restart on room.name, @asking
+
+    @switched_to = none
+  }
+
+  part = if room.has_night() { @switched_to else @asked?.part else :day } else { Part.day }
+
   <section class="card stack">
+    if room.has_night() {
+      <div class="segmented" role="group" aria-label="Part that the bulbs show">
+        for it in Part.all {
+          <button aria-pressed={it == part} on.click={@switched_to = it}>{it.label}</button>
+        }
+      </div>
+    }
     <h2 class="running">
-      "{room.leader_count(:day)} of {room.advice(:day).scores.size} settings in the lead"
+      if room.has_night() { "{part.label}: " }
+      "{room.leader_count(part)} of {room.advice(part).scores.size} settings in the lead"
     </h2>
-    <BulbGrid room={room}/>
+    <BulbGrid room={room} part={part}/>
     <p class="standing">
       if room.verdict_count() == 0 {
         "Each bulb is a setting. Your verdicts dim the ones that get it wrong."
       } else {
-        "Best so far: " <b>{words.mode(room.mode(:day))}</b>
+        "Best so far: " <b>{report.recommendation(room)}</b>
         ". It breaks {room.broken().size} of {words.verdicts(room.verdict_count())}."
       }
     </p>
@@ -123,7 +146,7 @@ view Progress(room: Room) {
       </p>
     }
     :narrowing | :settled => {
-      <h2>"Settled on {words.mode(room.mode(:day))}"</h2>
+      <h2>"Settled on {report.recommendation(room)}"</h2>
       <p>
         "After {words.verdicts(room.verdict_count())}, nothing in the queue divides the leaders. "
         "If you weren't sure of an answer, more questions can outvote it."

@@ -74,6 +74,12 @@ view Standings(room: Room) {
         ". It breaks {room.broken().size} of {words.verdicts(room.verdict_count())}."
       }
     </p>
+    if room.unconfirmed_at() is some(at) {
+      <p class="unconfirmed muted">
+        "Someone may get up at night, so staying off needs a yes or a no about the night's longest "
+        "activity, on {clock.date_and_time(at)}."
+      </p>
+    }
     <NightSetting room={room}/>
     if @asking is not none and not room.queue.is_asking() {
       <button on.click={@going_on.swap_remove(room.name)}>"That's enough questions"</button>
@@ -136,7 +142,16 @@ view Progress(room: Room) {
     }
     :stuck => {
       <h2>"Only skipped moments can decide"</h2>
-      <p>"A skip counts for nothing, so {room.leader_count(:day)} settings are still level."</p>
+      <p>
+        "A skip counts for nothing, so "
+        if room.unconfirmed_at() is not none {
+          "the night can't settle on staying off."
+        } else if room.has_night() {
+          "some settings are still level."
+        } else {
+          "{room.leader_count(:day)} settings are still level."
+        }
+      </p>
     }
     :unsure => {
       <h2>"These logs are too patchy to be sure"</h2>

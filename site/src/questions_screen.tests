@@ -1,5 +1,5 @@
 import test_tabs { BrowserTab, css, open_tab }
-import ./den { open_den, press_each }
+import ./den { advice_shown, judge_night, open_den, open_night, press_each, set_night }
 
 with test_tabs
 
@@ -97,4 +97,63 @@ test "each room of the sample has its own verdicts, and Undo goes back to the ro
   expect tab.is_visible("80 of 80 settings in the lead")
   tab.click("Undo")
   expect tab.has_text(css(".when"), "Study")
+}
+
+test "staying off takes one more yes or no, about the night's longest activity" {
+  set_time_limit(180s)
+  tab = open_night("2027-01-06 05:00, den motion, on\n2027-01-06 05:04, den motion, off")
+  set_night(tab)
+  judge_night(tab, "yes 20:12, no 20:31, no 02:00")
+  (by_day, off) = ("15 min, at any brightness by day", "stays off at night")
+  tab.click("Questions")
+  expect standing(tab)[1] == "Best so far: {by_day}; {off}. It breaks 0 of 3 verdicts."
+  expect tab.is_visible("Den · Wed Jan 6, 05:00") and tab.has_text(css(".unconfirmed"), "05:00")
+  tab.click("Skip")
+  expect tab.is_visible("A skip counts for nothing, so the night can't settle on staying off.")
+  expect advice_shown(tab)[..3] == ["15 min", "at any brightness", "stays off"]
+  expect tab.is_visible("Not settled yet")
+  tab.click("Questions")
+  tab.click("Bring back skipped moments")
+  tab.click("No, off")
+  expect tab.is_visible("Settled on {by_day}; {off}") and tab.count(css(".unconfirmed")) == 0
+  tab.click("Results")
+  expect tab.is_visible("Settled")
+  expect tab.texts(css(".lit-bar")) == ["As set now 18 min a day", "Recommended 29 min a day"]
+  tab.click("Questions")
+  tab.click("Undo")
+  tab.click("Yes, on")
+  expect advice_shown(tab)[..4] == ["15 min", "at any brightness", "2 min", "at any brightness"]
+  expect tab.is_visible("Not settled yet")
+  expect tab.texts(css(".lit-bar"))[1] == "Recommended 41 min a day"
+}
+
+test "skipping everything decides neither part" {
+  set_time_limit(120s)
+  tab = open_den()
+  set_night(tab, "21:30", "07:00")
+  while tab.is_visible("Skip") { tab.press("s") }
+  expect tab.is_visible("A skip counts for nothing, so some settings are still level.")
+}
+
+// The extra minutes are those that sample.tests has for rooms with no night hours.
+test "by the diary, the sample's hall stays off at night, and its other rooms are as they were" {
+  set_time_limit(240s)
+  tab = open_tab("/")
+  tab.click("Try a sample week")
+  tab.click("Hall")
+  set_night(tab, room: "Hall")
+  for name in ["Hall", "Kitchen", "Study"] {
+    tab.click(css(".rooms button", text: name))
+    while tab.is_visible("Skip") {
+      tab.press(if tab.has_text(css(".diary"), "Too dim to see by.") { "y" } else { "n" })
+    }
+  }
+
+  expect advice_shown(tab) == [
+    "2 min", "below 20 lux", "stays off", "−6 min a day",
+    "5 min", "below 70 lux", "+38 min a day",
+    "20 min", "below 120 lux", "+3 h 39 min a day",
+  ]
+  expect tab.texts(css(".badge")) == ["Settled", "Settled", "Settled"]
+  expect tab.texts(css(".total")) == ["Extra lit time over 3 rooms: +4 h 11 min a day"]
 }

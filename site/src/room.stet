@@ -201,6 +201,13 @@ pub fn Room.extra_minutes(self) -> Int? { @study.costs.extra_minutes(@lit_second
 
 pub fn Room.leader_count(self, part: Part) -> Int { @advice(part).lags().count(lag => lag == 0) }
 
+// The moment that still needs a yes or a no before the night can settle on staying off.
+pub fn Room.unconfirmed_at(self) -> Int? {
+  if @mode(:night) != stays_off { return none }
+  at = try @study.questions.first_where(question => question.confirms_off)?.at
+  if @answer_at(at) is some(:on | :off) { none } else { at }
+}
+
 pub fn Room.answer_at(self, at: Int) -> Answer? {
   @verdicts.first_where(verdict => verdict.at == at)?.answer
 }

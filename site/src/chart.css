@@ -1,6 +1,7 @@
 .chart {
   position: relative;
   --unknown: #a8586e;
+  --night: #6478ff38;
   display: grid;
   grid-template-columns: 6rem minmax(0, 1fr);
   gap: 3px 0.5rem;
@@ -26,18 +27,26 @@ svg * { vector-effect: non-scaling-stroke; }
 .level { fill: currentColor; shape-rendering: crispEdges; }
 .now { stroke: var(--foreground); }
 
-.ticks { position: relative; height: 1.4rem; }
+.ticks { position: relative; grid-column: 2; height: 1.4rem; }
 .ticks span { position: absolute; translate: -50% 0; }
 
-.legend::before {
+/* The keys are above the lanes, where they can't be taken for the name of an axis. */
+.keys { display: flex; flex-wrap: wrap; grid-column: 1 / -1; gap: 0 1rem; justify-content: end; margin: 0; }
+
+.keys span::before {
   content: "";
   display: inline-block;
   width: 0.7rem;
   height: 0.7rem;
   margin-right: 0.35rem;
   border-radius: 2px;
-  background: var(--unknown);
-  opacity: 0.5;
 }
 
-.picker { position: absolute; inset: 0; grid-column: 2 / 3; cursor: crosshair; }
+.key-unknown::before { background: var(--unknown); opacity: 0.5; }
+.key-night::before { background: var(--night); outline: 1px solid var(--night); }
+
+.picker, .nights { position: absolute; inset: 0; grid-area: 2 / 2 / auto / 3; }
+.picker { cursor: crosshair; }
+.nights { bottom: calc(1.4rem + 3px); }
+.nights svg { height: 100%; background: none; }
+.night { fill: var(--night); }

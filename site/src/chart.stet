@@ -2,17 +2,26 @@
 import ./clock
 import ./home
 import ./nav
+import ./night { Nights }
 import ./room { Room }
 import ./scene { daylight }
 import ./sensor { Span, hour, minute }
 import ./timeline { Timeline }
 import ./traces { Trace }
+import ./words
 
 // Only a replay shows the recommended setting, which would sway the answer to a question.
 pub view Chart(room: Room, window: Span, at: Int, is_replay: Bool) {
   timeline = room.study.timeline
+  nights = Nights(room.study.night_hours, [window], clock.on_wall)
 
   <figure class="chart" aria-label="The logs from {clock.date_and_time(window.from)}">
+    <figcaption class="keys">
+      <span class="key-unknown">"Unknown"</span>
+      if room.study.night_hours is some(hours) {
+        <span class="key-night">"Night, {words.night_hours(hours)}"</span>
+      }
+    </figcaption>
     <Lane label="Activity" window={window} at={at} class="activity">
       <Bars lane={traces.activity(timeline, window)} window={window}/>
     </Lane>
@@ -33,9 +42,13 @@ pub view Chart(room: Room, window: Span, at: Int, is_replay: Bool) {
     </Lane>
     if is_replay and room.verdict_count() > 0 {
       <Lane label="Recommended" window={window} at={at} class="advised">
-        <Bars lane={traces.light(timeline, room.mode(:day), window)} window={window}/>
+        <Bars
+          lane={traces.light_by_part(timeline, room.mode(:day), room.mode(:night), nights, window)}
+          window={window}
+        />
       </Lane>
     }
+    <NightShade nights={nights} window={window}/>
     if is_replay {
       <div
         class="picker"
@@ -75,6 +88,17 @@ view Bars(lane: Trace, window: Span) {
   }
 }
 
+// It lies over all the lanes.
+view NightShade(nights: Nights, window: Span) {
+  <div class="nights">
+    <svg viewBox="0 0 {window.to - window.from} 1" preserveAspectRatio="none" aria-hidden="true">
+      for span in nights.spans key span.from {
+        <rect class="night" x={span.from - window.from} width={span.to - span.from} height="1"/>
+      }
+    </svg>
+  </div>
+}
+
 view DoorLane(room: Str, window: Span, at: Int) {
   live doors = home.sensors.filter(sensor => sensor.room == room and sensor.kind == :door)
 
@@ -109,7 +133,6 @@ view Ticks(window: Span) {
   length = window.to - window.from
   interval = if length > 6 * hour { 4 * hour } else { 30 * minute }
 
-  <span class="lane-label legend">"Unknown"</span>
   <div class="ticks">
     for at in clock.round_times(window, interval) {
       <span style.left="{100.0 * F64(at - window.from) / F64(length)}%">

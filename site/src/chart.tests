@@ -1,5 +1,5 @@
 import test_tabs { css }
-import ./den { bars, open_den }
+import ./den { bars, judge_night, open_den, open_night, set_night }
 
 with test_tabs
 
@@ -12,7 +12,7 @@ test "the lanes show the logs and the light around the moment" {
   expect tab.attribute(css(".level[x='0']"), "height") == "1"
   expect tab.attribute(css(".level[x='2430']"), "height") == "0.08"
   expect tab.texts(css(".ticks span")) == ["18:30", "19:00", "19:30"]
-  expect tab.count(css(".gap")) == 0
+  expect tab.count(css(".gap")) == 0 and tab.count(css(".night")) == 0
 }
 
 test "doors and other rooms have lanes, and their gaps show" {
@@ -30,4 +30,18 @@ test "doors and other rooms have lanes, and their gaps show" {
   expect bars(tab, ".activity .gap") == ["5910+90"] and bars(tab, ".as-set .gap") == ["5910+90"]
   expect bars(tab, ".elsewhere .mark") == ["630+120"]
   expect bars(tab, ".elsewhere .gap") == ["0+630", "4230+1770"]
+}
+
+test "the night is shaded, and the recommended light changes over at each switch" {
+  set_time_limit(180s)
+  tab = open_night()
+  set_night(tab, "20:12", "02:12")
+  judge_night(tab, "no 02:12, yes 20:12")
+  expect bars(tab, ".day .advised .mark") == ["72000+180", "72720+1020"]
+  expect bars(tab, ".day .night") == ["0+7920", "72720+13680"]
+  expect bars(tab, ".question .night") == ["3000+3000"]
+  expect tab.texts(css(".day .keys span")) == ["Unknown", "Night, 20:12 to 02:12"]
+  tab.click("Day after")
+  expect bars(tab, ".day .advised .mark") == ["7200+720", "7980+180"]
+  expect bars(tab, ".day .as-set .mark") == ["7200+180", "7980+180"]
 }

@@ -1,5 +1,6 @@
 // Works out what each lane of the chart shows within a window of time.
 import ./lamp { Mode, lamp_at }
+import ./night { Nights }
 import ./sensor { Sensor, Span, add_span }
 import ./timeline { Timeline, spans_where }
 
@@ -41,6 +42,26 @@ pub fn light(timeline: Timeline, mode: Mode, window: Span) -> Trace {
   }
 
   Trace { marks, gaps: all_but(known, window) }
+}
+
+// Each part is replayed as if its mode had been in force all along, and they change over at once.
+pub fn light_by_part(
+  timeline: Timeline,
+  by_day: Mode,
+  by_night: Mode,
+  nights: Nights,
+  window: Span,
+) -> Trace {
+  var whole = Trace { marks: [], gaps: [] }, from = window.from
+  while from < window.to {
+    (part, to) = nights.run_from(from, window.to)
+    piece = light(timeline, if part == :day { by_day } else { by_night }, Span { from, to })
+    for mark in piece.marks { add_span(edit whole.marks, mark.from, mark.to) }
+    for gap in piece.gaps { add_span(edit whole.gaps, gap.from, gap.to) }
+    from = to
+  }
+
+  whole
 }
 
 // The gaps are found from what's known, so that the time beyond the logs is one of them.

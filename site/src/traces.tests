@@ -1,5 +1,6 @@
 import ./fixtures { Layout, Step, plain_activity, plain_gap, plain_light, plain_lux, sensors_of }
-import ./lamp { Setting }
+import ./lamp { Setting, stays_off }
+import ./night { NightHours }
 
 fn covers(spans: [Span], at: Int) -> Bool { spans.any(span => span.from <= at < span.to) }
 
@@ -15,6 +16,31 @@ test "the light's lane matches a replay of each second" (
   for at in window.from..window.to {
     expect covers(lane.marks, at) == (expected.get(at) == :on)
     expect covers(lane.gaps, at) == ((expected.get(at) else :unknown) == :unknown)
+  }
+}
+
+test "the recommended lane matches a replay of each second's own part" (
+  steps: List<Step>,
+  layout: Layout,
+  start: u8,
+) {
+  sensors = each(sensors_of(steps), layout.sensors())
+  (by_day, long) = (Setting { timeout: 2, threshold: 2 }, Setting { timeout: 6, threshold: none })
+  (by_night, window) = (each(some(long), stays_off), Span { from: start % 20, to: start % 20 + 30 })
+  nights = Nights(NightHours { from: 15, to: 25 }, [window], at => at)
+  lane = light_by_part(Timeline(sensors), by_day, by_night, nights, window)
+  (day_lights, night_lights) = (plain_light(sensors, by_day), plain_light(sensors, long))
+  for at in window.from..window.to {
+    expected = if not (15 <= at < 25) {
+      day_lights.get(at) else :unknown
+    } else if by_night == stays_off {
+      :off
+    } else {
+      night_lights.get(at) else :unknown
+    }
+
+    expect covers(lane.marks, at) == (expected == :on)
+    expect covers(lane.gaps, at) == (expected == :unknown)
   }
 }
 

@@ -1,5 +1,5 @@
 import test_tabs { css, open_tab }
-import ./den { open_den }
+import ./den { open_den, set_night }
 
 with test_tabs
 
@@ -12,6 +12,20 @@ test "every screen fits a phone" {
     tab.click(step)
     expect not tab.overflows_horizontally(css("html"))
   }
+}
+
+test "so does a room with night hours, and their form" {
+  set_time_limit(120s)
+  tab = open_tab("/")
+  tab.resize(360, 740)
+  tab.click("Try a sample week")
+  set_night(tab, room: "Study")
+  for step in ["Night", "Yes, on", "Replay", "Results", "Change night hours for Study"] {
+    tab.click(step)
+    expect not tab.overflows_horizontally(css("html"))
+  }
+
+  expect not tab.overflows_horizontally(css("dialog[open]"))
 }
 
 test "logs that are half pasted outlast a look at another screen" {

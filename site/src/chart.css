@@ -17,7 +17,7 @@ svg * { vector-effect: non-scaling-stroke; }
 .activity { color: #6fd3c3; }
 .door { color: #c9a7ff; }
 .elsewhere { color: #8590b5; }
-.brightness { height: 2.4rem; color: #5f8fc9; }
+.brightness { height: 3.6rem; color: #5f8fc9; }
 .as-set { color: #b08f4a; }
 .advised { color: #ffc857; }
 
@@ -25,7 +25,13 @@ svg * { vector-effect: non-scaling-stroke; }
 .mark { fill: currentColor; stroke: currentColor; stroke-width: 2; }
 .gap { fill: var(--unknown); stroke: var(--unknown); opacity: 0.5; }
 .level { fill: currentColor; shape-rendering: crispEdges; }
+.threshold { stroke: var(--lamplight); stroke-dasharray: 5 4; }
 .now { stroke: var(--foreground); }
+
+.scaled { position: relative; display: grid; grid-column: 1 / -1; grid-template-columns: subgrid; align-items: center; }
+.scaled .lane-label { max-width: 4.5rem; line-height: 1.2; }
+.scale { position: absolute; inset: 0; grid-column: 1 / 2; font-size: 0.7rem; line-height: 1; }
+.scale span { position: absolute; right: -0.25rem; translate: 0 50%; }
 
 .ticks { position: relative; grid-column: 2; height: 1.4rem; }
 .ticks span { position: absolute; translate: -50% 0; }
@@ -44,6 +50,7 @@ svg * { vector-effect: non-scaling-stroke; }
 
 .key-unknown::before { background: var(--unknown); opacity: 0.5; }
 .key-night::before { background: var(--night); outline: 1px solid var(--night); }
+.keys .key-threshold::before { width: 1rem; height: 0; border-top: 1px dashed var(--lamplight); vertical-align: middle; }
 
 .picker, .nights { position: absolute; inset: 0; grid-area: 2 / 2 / auto / 3; }
 .picker { cursor: crosshair; }

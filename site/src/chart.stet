@@ -4,7 +4,6 @@ import ./home
 import ./nav
 import ./night { Nights }
 import ./room { Room }
-import ./scene { daylight }
 import ./sensor { Span, hour, minute }
 import ./timeline { Timeline }
 import ./traces { Trace }
@@ -13,6 +12,7 @@ import ./words
 // Only a replay shows the recommended setting, which would sway the answer to a question.
 pub view Chart(room: Room, window: Span, at: Int, is_replay: Bool) {
   timeline = room.study.timeline
+  in_use = room.study.costs.current().setting
   nights = Nights(room.study.night_hours, [window], clock.on_wall)
 
   <figure class="chart" aria-label="The logs from {clock.date_and_time(window.from)}">
@@ -20,6 +20,9 @@ pub view Chart(room: Room, window: Span, at: Int, is_replay: Bool) {
       <span class="key-unknown">"Unknown"</span>
       if room.study.night_hours is some(hours) {
         <span class="key-night">"Night, {words.night_hours(hours)}"</span>
+      }
+      if in_use.threshold is some(lux) {
+        <span class="key-threshold">"Threshold in use, {lux} lux"</span>
       }
     </figcaption>
     <Lane label="Activity" window={window} at={at} class="activity">
@@ -33,12 +36,9 @@ pub view Chart(room: Room, window: Span, at: Int, is_replay: Bool) {
         }
       </Lane>
     }
-    <BrightnessLane timeline={timeline} window={window} at={at}/>
+    <BrightnessLane timeline={timeline} threshold={in_use.threshold} window={window} at={at}/>
     <Lane label="Light, as set" window={window} at={at} class="as-set">
-      <Bars
-        lane={traces.light(timeline, room.study.costs.current().setting, window)}
-        window={window}
-      />
+      <Bars lane={traces.light(timeline, in_use, window)} window={window}/>
     </Lane>
     if is_replay and room.verdict_count() > 0 {
       <Lane label="Recommended" window={window} at={at} class="advised">
@@ -110,24 +110,41 @@ view DoorLane(room: Str, window: Span, at: Int) {
   </Lane>
 }
 
-view BrightnessLane(timeline: Timeline, window: Span, at: Int) {
-  <Lane label="Brightness" window={window} at={at} class="brightness">
-    <Bars
-      lane={Trace { marks: [], gaps: traces.brightness_gaps(timeline, window) }}
-      window={window}
-    />
-    for stretch in timeline.within(window) key stretch.from {
-      height = 0.08 + 0.92 * daylight(stretch.lux else continue)
-      <rect
-        class="level"
-        x={stretch.from - window.from}
-        width={stretch.to - stretch.from}
-        y={1.0 - height}
-        height={height}
+view BrightnessLane(timeline: Timeline, threshold: Int?, window: Span, at: Int) {
+  // The top of the lane is full daylight, unless the threshold needs more room.
+  top = max(400.0, 2.0 * F64(threshold else 0))
+
+  <div class="scaled">
+    <Lane label="Brightness, in lux" window={window} at={at} class="brightness">
+      <Bars
+        lane={Trace { marks: [], gaps: traces.brightness_gaps(timeline, window) }}
+        window={window}
       />
-    }
-  </Lane>
+      for stretch in timeline.within(window) key stretch.from {
+        height = height_of(stretch.lux else continue, top)
+        <rect
+          class="level"
+          x={stretch.from - window.from}
+          width={stretch.to - stretch.from}
+          y={1.0 - height}
+          height={height}
+        />
+      }
+      if threshold is some(lux) {
+        y = 1.0 - height_of(lux, top)
+        <line class="threshold" x1="0" x2={window.to - window.from} y1={y} y2={y}/>
+      }
+    </Lane>
+    <div class="scale" aria-hidden="true">
+      for lux in [1, 10, 100, 1000] if F64(lux) <= top {
+        <span style.bottom="{100.0 * height_of(lux, top)}%">"{lux}"</span>
+      }
+    </div>
+  </div>
 }
+
+// The eye sees brightness by its logarithm. Darkness still gets a sliver, to tell it from a gap.
+fn height_of(lux: Int, top: F64) -> F64 { 0.08 + 0.92 * min(F64(max(lux, 1)).ln() / top.ln(), 1.0) }
 
 view Ticks(window: Span) {
   length = window.to - window.from

@@ -1,4 +1,4 @@
-import test_tabs { css }
+import test_tabs { BrowserTab, css }
 import ./den { bars, judge_night, open_den, open_night, set_night }
 
 with test_tabs
@@ -44,4 +44,31 @@ test "the night is shaded, and the recommended light changes over at each switch
   tab.click("Day after")
   expect bars(tab, ".day .advised .mark") == ["7200+720", "7980+180"]
   expect bars(tab, ".day .as-set .mark") == ["7200+180", "7980+180"]
+}
+
+fn height_in_lane(tab: BrowserTab, selector: Str) -> F64 {
+  (lane, box) = (tab.bounding_box(css(".brightness")), tab.bounding_box(css(selector)))
+  (lane.y + lane.height - box.y - box.height / 2.0) / lane.height
+}
+
+// It's 400 lux until 19:00.
+test "the line at the threshold in use agrees with the scale and the bars" {
+  set_time_limit(180s)
+  tab = open_den()
+  expect tab.texts(css(".keys span")) == ["Unknown", "Threshold in use, 40 lux"]
+  (lux, scale) = each(("100", "1 10 100"), ("1000", "1 10 100 1000"))
+  set_threshold(tab, lux)
+  expect tab.texts(css(".scale span")).join(" ") == scale
+  expect (height_in_lane(tab, ".threshold") - height_in_lane(tab, ".scale :last-child")).abs()
+    < 0.02
+  set_threshold(tab, "400")
+  expect tab.attribute(css(".threshold"), "y1") == tab.attribute(css(".level[x='0']"), "y")
+  set_threshold(tab, "")
+  expect tab.count(css(".threshold, .key-threshold")) == 0
+}
+
+fn set_threshold(tab: BrowserTab, lux: Str) {
+  tab.click("Change what Den is set to")
+  tab.type("Threshold in lux", lux)
+  tab.click("Save")
 }

@@ -2,7 +2,7 @@
 import ./sensor { day, hour }
 
 // The eye sees brightness by its logarithm, and 400 lux looks like full day indoors.
-pub fn daylight(lux: Int) -> F64 { (F64(max(lux, 1)).ln() / 400.0.ln()).clamp(0.0, 1.0) }
+fn daylight(lux: Int) -> F64 { (F64(max(lux, 1)).ln() / 400.0.ln()).clamp(0.0, 1.0) }
 
 // If the brightness isn't known, the blind is down.
 pub view Scene(wall_time: Int, lux: Int?, has_cat: Bool = false) {

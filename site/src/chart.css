@@ -36,6 +36,11 @@ svg * { vector-effect: non-scaling-stroke; }
 .ticks { position: relative; grid-column: 2; height: 1.4rem; }
 .ticks span { position: absolute; translate: -50% 0; }
 
+/* A whole day's times would run together on a phone. */
+@media (max-width: 30rem) {
+  .ticks:has(:nth-child(5)) span:nth-child(even) { display: none; }
+}
+
 /* The keys are above the lanes, where they can't be taken for the name of an axis. */
 .keys { display: flex; flex-wrap: wrap; grid-column: 1 / -1; gap: 0 1rem; justify-content: end; margin: 0; }
 

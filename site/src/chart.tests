@@ -72,3 +72,12 @@ fn set_threshold(tab: BrowserTab, lux: Str) {
   tab.type("Threshold in lux", lux)
   tab.click("Save")
 }
+
+test "a whole day's times don't run together on a phone" {
+  set_time_limit(120s)
+  tab = open_den()
+  tab.click("Replay")
+  expect tab.texts(css(".day .ticks span")).size == 5
+  tab.resize(360, 740)
+  expect tab.texts(css(".day .ticks span")) == ["04:00", "12:00", "20:00"]
+}

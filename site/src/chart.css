@@ -28,7 +28,14 @@ svg * { vector-effect: non-scaling-stroke; }
 .threshold { stroke: var(--lamplight); stroke-dasharray: 5 4; }
 .now { stroke: var(--foreground); }
 
-.scaled { position: relative; display: grid; grid-column: 1 / -1; grid-template-columns: subgrid; align-items: center; }
+.scaled {
+  position: relative;
+  display: grid;
+  grid-column: 1 / -1;
+  grid-template-columns: subgrid;
+  align-items: center;
+}
+
 .scaled .lane-label { max-width: 4.5rem; line-height: 1.2; }
 .scale { position: absolute; inset: 0; grid-column: 1 / 2; font-size: 0.7rem; line-height: 1; }
 .scale span { position: absolute; right: -0.25rem; translate: 0 50%; }
@@ -42,7 +49,14 @@ svg * { vector-effect: non-scaling-stroke; }
 }
 
 /* The keys are above the lanes, where they can't be taken for the name of an axis. */
-.keys { display: flex; flex-wrap: wrap; grid-column: 1 / -1; gap: 0 1rem; justify-content: end; margin: 0; }
+.keys {
+  display: flex;
+  flex-wrap: wrap;
+  grid-column: 1 / -1;
+  gap: 0 1rem;
+  justify-content: end;
+  margin: 0;
+}
 
 .keys span::before {
   content: "";
@@ -55,7 +69,13 @@ svg * { vector-effect: non-scaling-stroke; }
 
 .key-unknown::before { background: var(--unknown); opacity: 0.5; }
 .key-night::before { background: var(--night); outline: 1px solid var(--night); }
-.keys .key-threshold::before { width: 1rem; height: 0; border-top: 1px dashed var(--lamplight); vertical-align: middle; }
+
+.keys .key-threshold::before {
+  width: 1rem;
+  height: 0;
+  border-top: 1px dashed var(--lamplight);
+  vertical-align: middle;
+}
 
 .picker, .nights { position: absolute; inset: 0; grid-area: 2 / 2 / auto / 3; }
 .picker { cursor: crosshair; }

@@ -69,9 +69,8 @@ fn rows_of(scores: [Score], columns: Int) -> List<List<Score>> {
 // Home and End keep to the row.
 fn move_focus(event: KeyEvent, row: Size, column: Size, row_sizes: [Int]) {
   if list_keys.move_for(event.key, :row) is some(move) {
-    Window.focus(
-      "bulb-{row}-{list_keys.item_after(move, column, row_sizes[row], :stop, _ => true) else column}"
-    )
+    next = list_keys.item_after(move, column, row_sizes[row], :stop, _ => true) else column
+    Window.focus("bulb-{row}-{next}")
   } else if list_keys.move_for(event.key, :column) is some(move) {
     next = list_keys.item_after(move, row, row_sizes.size, :stop, _ => true) else row
     Window.focus("bulb-{next}-{min(column, row_sizes[next] - 1)}")

@@ -1,13 +1,13 @@
 // The settings that are tried, and how long each would have kept the light on.
 import ./advice { Choice, Grid }
 import ./evidence { has_line_at }
-import ./lamp { Lamp, Setting, Timeout, stays_off }
+import ./lamp { Lamp, Mode, Setting, Timeout, stays_off }
 import ./night { Nights, Part, no_nights }
 import ./sensor { Sensor, day, minute }
 import ./timeline { Stretch, Timeline, first_day_is_logged, gapless_seconds }
 import ./usable {
   all_timers_through, are_lamps_at, boundary, counts_through, is_in_doubt, is_lamp_at,
-  lit_at_night_before, lit_before, usable_before,
+  lit_at_night_before, lit_before, nights_count_through, usable_before,
 }
 
 const usual_minutes = [1, 2, 3, 5, 7, 10, 15, 20, 30, 45]
@@ -113,10 +113,19 @@ pub spec fn Costs.are_counted_from(self, timeline: Timeline, nights: Nights) -> 
   @logged_seconds == timeline.logged_seconds
     and @counted_seconds == usable_before(timeline, settings, timeline.end())
     and every cell in @grid {
-      cell.lit_seconds == lit_before(timeline, settings, cell.setting, timeline.end())
-        and cell.night_seconds
-          == lit_at_night_before(timeline, settings, cell.setting, nights, timeline.end())
+      is_counted_to(cell, timeline, settings, nights, timeline.end())
     }
+}
+
+spec fn is_counted_to(
+  cell: Cell,
+  timeline: Timeline,
+  settings: [Setting],
+  nights: Nights,
+  end: Int,
+) -> Bool {
+  cell.lit_seconds == lit_before(timeline, settings, cell.setting, end)
+    and cell.night_seconds == lit_at_night_before(timeline, settings, cell.setting, nights, end)
 }
 
 // Without any brightness in the logs, no threshold can be replayed, so only timeouts are tried.
@@ -174,9 +183,7 @@ fn measure_each(
     invariant grid.size == settings.size and every i, cell in grid {
       cell.setting == settings[i]
         and cell.changes == differences(cell.setting, current)
-        and cell.lit_seconds == lit_before(timeline, settings, settings[i], boundary(timeline, n))
-        and cell.night_seconds
-          == lit_at_night_before(timeline, settings, settings[i], nights, boundary(timeline, n))
+        and is_counted_to(cell, timeline, settings, nights, boundary(timeline, n))
         and 0 <= cell.night_seconds <= cell.lit_seconds <= counted_seconds
     }
 
@@ -191,13 +198,29 @@ fn measure_each(
 
     if stretch.has_gap or stretch.activity == :unknown {
       proof counts_through(timeline, settings, lamps, n, stretch.to, stretch.to)
+      proof nights_count_through(timeline, settings, nights, lamps, n, stretch.to, stretch.to)
       continue
     }
 
     from = end_of_doubt(lamps, stretch)
     proof counts_through(timeline, settings, lamps, n, from, stretch.to)
+    proof nights_count_through(timeline, settings, nights, lamps, n, from, stretch.to)
     counted_seconds += stretch.to - from
     for i, lamp in lamps {
+      invariant grid.size == settings.size and every j, cell in grid {
+        is_counted_to(
+          cell,
+          timeline,
+          settings,
+          nights,
+          if j < i { stretch.to } else { stretch.from },
+        )
+          and cell.setting == settings[j]
+          and cell.changes == differences(cell.setting, current)
+          and 0 <= cell.night_seconds <= cell.lit_seconds
+          and cell.lit_seconds <= counted_seconds - (if j < i { 0 } else { stretch.to - from })
+      }
+
       lit_until = lamp.surely_until.clamp(from, stretch.to)
       grid[i].lit_seconds += lit_until - from
       grid[i].night_seconds += nights.seconds_between(from, lit_until)
@@ -273,8 +296,37 @@ pub fn Costs.current(self) -> Cell {
   @grid.first_where(cell => cell.changes == 0) else panic("the grid has the setting in use")
 }
 
+pub spec fn Costs.offers(self, part: Part, mode: Mode) -> Bool {
+  if mode is some(setting) {
+    any cell in @grid { cell.setting == setting }
+  } else {
+    part == :night
+  }
+}
+
 // What a part can be set to, in the grid's order. The night has one more choice, which comes last.
 pub fn Costs.choices(self, part: Part) -> Grid {
+  claim every mode: Mode {
+    (any choice in result { choice.mode == mode }) == @offers(part, mode)
+  }
+
+  claim every choice in result {
+    if choice.mode == stays_off {
+      choice.lit_seconds == 0
+    } else {
+      any cell in @grid {
+        choice.mode == cell.setting
+          and choice.changes == cell.changes
+          and choice.lit_seconds
+            == (if part == :night {
+              cell.night_seconds
+            } else {
+              cell.lit_seconds - cell.night_seconds
+            })
+      }
+    }
+  }
+
   settings = @grid.map(cell => Choice {
     mode: cell.setting,
     changes: cell.changes,

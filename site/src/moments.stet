@@ -30,6 +30,8 @@ data Candidate { at: Int, occasion: Occasion }
 
 // Whether a question is outside the gaps, and has each choice's light just as it surely was.
 spec fn is_fair(question: Question, timeline: Timeline, costs: Costs, nights: Nights) -> Bool {
+  opaque
+
   (any stretch in timeline.stretches {
     stretch.from <= question.at < stretch.to and not stretch.has_gap
   })
@@ -53,10 +55,14 @@ pub fn find_questions(
   var questions = List<Question>()
   disputed = disputes(timeline, costs, nights)
   for _, spans in disputed {
+    invariant every question in questions { is_fair(question, timeline, costs, nights) }
+
     var found = Map<Occasion, Int>()
 
     // The latest moments are taken first, since they're the easiest to remember.
     for span in reverse spans {
+      invariant every question in questions { is_fair(question, timeline, costs, nights) }
+
       candidate = candidate_in(span, timeline, longest_timeout)
       edit alike = found.get_or_insert(candidate.occasion, 0)
       if alike == most_alike { continue }
@@ -76,7 +82,9 @@ pub fn find_questions(
   if likeliest_rising(timeline, costs, nights, disputed) is some(rising) {
     occasion = questions.first_where(question => question.at == rising.at)?.occasion else :movement
     questions.retain(question => question.at != rising.at)
-    questions.push(Question { ..rising, occasion, confirms_off: true })
+    confirmation = Question { ..rising, occasion, confirms_off: true }
+    prove is_fair(confirmation, timeline, costs, nights)
+    questions.push(confirmation)
   }
 
   questions

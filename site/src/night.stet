@@ -98,9 +98,14 @@ pub fn Nights.part_at(self, at: Int) -> Part {
   @run_from(at, at).0
 }
 
+pub spec fn Nights.count_between(self, from: Int, to: Int) -> Int {
+  range_list(from, to).count(at => @has(at))
+}
+
 // How many of the seconds from one time up to another are night.
 pub fn Nights.seconds_between(self, from: Int, to: Int) -> Int {
-  claim result == range_list(from, to).count(at => @has(at))
+  claim result == @count_between(from, to)
+  claim 0 <= result <= max(to - from, 0)
 
   var at = from, total = 0
   while at < to {

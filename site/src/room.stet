@@ -7,7 +7,10 @@ import ./night { NightHours, Nights, Part, no_nights }
 import ./queue { Queue, Race, is_decided }
 import ./sensor { Sensor, day, minute }
 import ./timeline { Timeline, spans_where }
+import ./usable { lit_by_part_before, parts_add_up }
 import ./verdict { Answer, Outcome, Verdict, breaks, keeps, leaves_unchecked }
+
+part proofs/room
 
 // What a room is taken to be set to, until its owner says otherwise.
 pub const assumed_setting = Setting { timeout: 2 * minute, threshold: 40 }
@@ -70,6 +73,13 @@ pub type Room {
   claim (@queue.stage == :settled)
     == (is_decided(@study.questions, @verdicts, race_of(@day_advice, @night_advice))
       and not @study.costs.is_patchy())
+
+  // Whoever may get up at night is asked before the light is settled on staying off.
+  claim every question in @study.questions {
+    if question.confirms_off and @night_advice.best.mode == stays_off and @queue.stage == :settled {
+      any verdict in @verdicts { verdict.at == question.at and verdict.answer is :on | :off }
+    }
+  }
 
   // Each part's advice is about that part's verdicts, and is never left over from earlier ones.
   claim advise_on(:day, @study, @verdicts, @night_moments) returns _
@@ -145,20 +155,131 @@ pub fn Room.unchecked(self) -> List<Verdict> {
   @verdicts.filter(verdict => @outcome_of(verdict) == :unchecked)
 }
 
-// No setting that README.md lists does better than the advice, and nor does changing nothing.
+// Whether the room's grid and lit times are those of its own logs and this setting in use.
+spec fn Room.is_set_to(self, current: Setting) -> Bool {
+  measure(@study.timeline, current, @study.nights) returns _
+    and @study.costs == measure(@study.timeline, current, @study.nights)
+}
+
+spec fn is_listed(setting: Setting, current: Setting, timeline: Timeline) -> Bool {
+  is_in_grid(setting, current, timeline) or setting == as_replayed(current, timeline)
+}
+
+spec fn Room.broken_under(self, by_day: Mode, by_night: Mode) -> Int {
+  @verdicts.count(
+    it => breaks(@study.timeline, if @part_of(it) == :day { by_day } else { by_night }, it)
+  )
+}
+
+// No pair of choices that README.md lists does better than the advice, and nor does changing
+// nothing.
 pub proof fn no_listed_setting_does_better(
+  room: Room,
+  current: Setting,
+  by_day: Setting,
+  by_night: Mode,
+) {
+  spec timeline = room.study.timeline
+
+  require room.is_set_to(current) and is_listed(by_day, current, timeline)
+  require if by_night is some(setting) { is_listed(setting, current, timeline) }
+
+  claim room.mode(:day) is some(best) and is_in_grid(best, current, timeline)
+  claim if room.mode(:night) is some(best) { is_in_grid(best, current, timeline) }
+  claim room.broken().size <= room.broken_under(by_day, by_night)
+
+  no_pair_does_better(room, by_day, by_night)
+}
+
+// Night hours never make the advice break more verdicts.
+pub proof fn night_hours_never_break_more(split: Room, whole: Room, current: Setting) {
+  require split.is_set_to(current) and whole.is_set_to(current) and not whole.has_night()
+  require split.study.timeline == whole.study.timeline and split.verdicts == whole.verdicts
+  claim split.broken().size <= whole.broken().size
+
+  is_advised(whole, :day)
+  no_pair_does_better(split, whole.mode(:day), whole.mode(:day))
+  one_mode_breaks(split, whole.mode(:day))
+  without_night_hours_all_is_day(whole)
+  prove whole.advice(:day).broken.size
+    == whole.verdicts.count(it => breaks(whole.study.timeline, whole.mode(:day), it))
+}
+
+// Nor do they change how much of the logs can be used, or so whether a room is patchy.
+pub proof fn night_hours_change_no_usable_time(
   timeline: Timeline,
   current: Setting,
-  verdicts: [Verdict],
-  other: Setting,
+  nights: Nights,
 ) {
-  require is_in_grid(other, current, timeline) or other == as_replayed(current, timeline)
-  claim if measure(timeline, current) returns costs {
-    if advise(timeline, costs.choices(:day), verdicts) returns advice {
-      advice.best.mode is some(best)
-        and is_in_grid(best, current, timeline)
-        and advice.broken.size <= verdicts.count(verdict => breaks(timeline, other, verdict))
+  claim if measure(timeline, current, nights) returns split {
+    if measure(timeline, current) returns whole {
+      split.counted_seconds == whole.counted_seconds
+        and split.logged_seconds == whole.logged_seconds
     }
+  }
+}
+
+// A verdict about one part never changes the other's advice.
+pub proof fn each_part_decides_alone(a: Room, b: Room, part: Part) {
+  require a.study == b.study and a.verdicts_in(part) == b.verdicts_in(part)
+  claim a.advice(part) == b.advice(part)
+
+  is_advised(a, part)
+  is_advised(b, part)
+}
+
+// With no night hours, one setting is chosen by all the verdicts.
+pub proof fn without_night_hours_all_is_day(room: Room) {
+  require not room.has_night()
+  claim room.verdicts_in(:day) == room.verdicts and room.broken() == room.advice(:day).broken
+
+  is_advised(room, :day)
+}
+
+// Nobody is left in the dark all night if some setting would have broken no more of its verdicts.
+pub proof fn staying_off_is_a_last_resort(room: Room, current: Setting, other: Setting) {
+  spec timeline = room.study.timeline
+
+  require room.is_set_to(current) and is_listed(other, current, timeline)
+  require room.mode(:night) == stays_off
+
+  claim room.verdicts_in(:night).count(it => it.answer == :on)
+    < room.verdicts_in(:night).count(it => breaks(timeline, other, it))
+
+  prove room.study.costs.offers(:night, other)
+  off_breaks_fewer(room, other)
+}
+
+// A part with no yes or no keeps the setting in use.
+pub proof fn silence_changes_no_setting(room: Room, current: Setting, part: Part) {
+  require room.is_set_to(current)
+  require every verdict in room.verdicts_in(part) { verdict.answer == :skipped }
+  claim room.mode(part) == as_replayed(current, room.study.timeline)
+
+  in_use_wins_silence(room, part)
+}
+
+// Each usable second counts under what's recommended for its own part.
+pub proof fn each_second_counts_in_its_part(room: Room) {
+  spec (timeline, nights, costs) = (room.study.timeline, room.study.nights, room.study.costs)
+  spec settings = costs.grid.map(cell => cell.setting)
+
+  require costs.are_counted_from(timeline, nights)
+
+  claim room.lit_seconds() == lit_by_part_before(
+    timeline,
+    settings,
+    room.mode(:day),
+    room.mode(:night),
+    nights,
+    timeline.end(),
+  )
+  claim 0 <= room.lit_seconds() <= costs.counted_seconds
+
+  is_advised(room, :day)
+  is_advised(room, :night)
+  if room.mode(:day) is some(by_day) {
+    parts_add_up(timeline, settings, by_day, room.mode(:night), nights, timeline.end())
   }
 }
 
@@ -232,23 +353,9 @@ pub proof fn skips_change_no_count(a: Room, b: Room) {
   claim a.verdict_count() == b.verdict_count() and a.kept_count() == b.kept_count()
   claim a.broken_as_set() == b.broken_as_set()
 
-  prove a.verdicts.count(it => it.answer != :skipped)
-    == a.verdicts.filter(it => it.answer != :skipped).size
-  prove b.verdicts.count(it => it.answer != :skipped)
-    == b.verdicts.filter(it => it.answer != :skipped).size
-
-  skips_count_for_nothing(
-    a.study.timeline,
-    a.study.costs.choices(:day),
-    a.verdicts_in(:day),
-    b.verdicts_in(:day),
-  )
-  skips_count_for_nothing(
-    a.study.timeline,
-    a.study.costs.choices(:night),
-    a.verdicts_in(:night),
-    b.verdicts_in(:night),
-  )
+  skips_change_no_advice(a, b, :day)
+  skips_change_no_advice(a, b, :night)
+  skips_change_no_outcome(a, b)
 }
 
 // Nor do they change whether it's called settled.

@@ -20,7 +20,8 @@ spec fn share_of(room: Room) -> Int {
 
   in_use = room.study.costs.grid.first_where(cell => cell.changes == 0) else return 0
   if is_counted(room) {
-    minutes_of(room, room.lit_seconds()) - minutes_of(room, in_use.lit_seconds)
+    minutes_of(room, room.advice(:day).best.lit_seconds + room.advice(:night).best.lit_seconds)
+      - minutes_of(room, in_use.lit_seconds)
   } else {
     0
   }

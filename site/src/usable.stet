@@ -3,7 +3,7 @@
 import ./extremes {
   busy_lasts_longer, light_between_extremes, stretch_over, timer, timer_within, timers_through,
 }
-import ./lamp { Lamp, Setting, light_at }
+import ./lamp { Lamp, Mode, Setting, light_at }
 import ./night { Nights }
 import ./timeline { Stretch, Timeline }
 
@@ -43,6 +43,21 @@ pub spec fn lit_at_night_before(
   range_list(timeline.start(), end).count(at => {
     nights.has(at)
       and is_usable(timeline, settings, at)
+      and light_between_extremes(timeline, setting, at) == :on
+  })
+}
+
+pub spec fn lit_by_part_before(
+  timeline: Timeline,
+  settings: [Setting],
+  by_day: Mode,
+  by_night: Mode,
+  nights: Nights,
+  end: Int,
+) -> Int {
+  range_list(timeline.start(), end).count(at => {
+    is_usable(timeline, settings, at)
+      and (if nights.has(at) { by_night } else { by_day }) is some(setting)
       and light_between_extremes(timeline, setting, at) == :on
   })
 }

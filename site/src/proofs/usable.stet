@@ -72,6 +72,34 @@ pub proof fn counts_through(
   }
 }
 
+pub proof fn nights_count_through(
+  timeline: Timeline,
+  settings: [Setting],
+  nights: Nights,
+  lamps: [Lamp],
+  n: Int,
+  from: Int,
+  end: Int,
+) {
+  require 0 <= n < timeline.stretches.size
+  require timeline.stretches[n].from <= end <= timeline.stretches[n].to
+  require are_lamps_at(lamps, timeline, settings, timeline.stretches[n].to)
+  require is_usable_from(timeline.stretches[n], lamps, from)
+  decreases end - timeline.stretches[n].from
+
+  spec start = timeline.stretches[n].from
+  claim every i, setting in settings {
+    lit_at_night_before(timeline, settings, setting, nights, end)
+      == lit_at_night_before(timeline, settings, setting, nights, start)
+        + nights.count_between(from, max(from, min(lamps[i].surely_until, end)))
+  }
+
+  if end > start {
+    nights_count_through(timeline, settings, nights, lamps, n, from, end - 1)
+    second_counts(timeline, settings, lamps, n, from, end - 1)
+  }
+}
+
 proof fn second_counts(
   timeline: Timeline,
   settings: [Setting],
@@ -111,5 +139,33 @@ pub proof fn all_timers_through(timeline: Timeline, settings: [Setting], n: Int)
         == timer_within(timeline, setting, :busy, stretch, stretch.to)
   } by {
     timers_through(timeline, setting, n, stretch.to)
+  }
+}
+
+// The day's lit seconds under one setting and the night's under another are those of the pair.
+pub proof fn parts_add_up(
+  timeline: Timeline,
+  settings: [Setting],
+  by_day: Setting,
+  by_night: Mode,
+  nights: Nights,
+  end: Int,
+) {
+  decreases end - timeline.start()
+
+  spec lit = lit_by_part_before(timeline, settings, by_day, by_night, nights, end)
+  claim lit
+    == lit_before(timeline, settings, by_day, end)
+      - lit_at_night_before(timeline, settings, by_day, nights, end)
+      + (if by_night is some(setting) {
+        lit_at_night_before(timeline, settings, setting, nights, end)
+      } else {
+        0
+      })
+
+  claim 0 <= lit <= usable_before(timeline, settings, end)
+
+  if end > timeline.start() {
+    parts_add_up(timeline, settings, by_day, by_night, nights, end - 1)
   }
 }

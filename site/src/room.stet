@@ -109,8 +109,11 @@ pub fn Room.new(
 }
 
 fn advise_on(part: Part, study: Study, verdicts: [Verdict], night_moments: Set<Int>) -> Advice {
-  own = verdicts.filter(verdict => night_moments.has(verdict.at) == (part == :night))
-  advise(study.timeline, study.costs.choices(part), own)
+  advise(study.timeline, study.costs.choices(part), verdicts_of(part, verdicts, night_moments))
+}
+
+fn verdicts_of(part: Part, verdicts: [Verdict], night_moments: Set<Int>) -> List<Verdict> {
+  verdicts.filter(verdict => night_moments.has(verdict.at) == (part == :night))
 }
 
 fn race_of(by_day: Advice, by_night: Advice) -> Race {
@@ -128,7 +131,9 @@ pub fn Room.part_of(self, verdict: Verdict) -> Part {
 }
 
 pub fn Room.verdicts_in(self, part: Part) -> List<Verdict> {
-  @verdicts.filter(verdict => @part_of(verdict) == part)
+  claim result == @verdicts.filter(verdict => @part_of(verdict) == part)
+
+  verdicts_of(part, @verdicts, @night_moments)
 }
 
 pub fn Room.advice(self, part: Part) -> read Advice {
@@ -363,5 +368,9 @@ pub proof fn skips_settle_no_room(a: Room, b: Room) {
   require differ_only_in_skips(a, b)
   claim (a.queue.stage == :settled) == (b.queue.stage == :settled)
 
-  skips_change_no_count(a, b)
+  skips_change_no_advice(a, b, :day)
+  skips_change_no_advice(a, b, :night)
+  spec race = race_of(a.day_advice, a.night_advice)
+  prove race == race_of(b.day_advice, b.night_advice)
+  skips_decide_nothing(a.study.questions, a.verdicts, b.verdicts, race)
 }

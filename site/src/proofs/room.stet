@@ -10,12 +10,6 @@ proof fn is_advised(room: Room, part: Part) {
   claim room.advice(part)
     == advise(room.study.timeline, room.study.costs.choices(part), room.verdicts_in(part))
   claim room.study.costs.offers(part, room.mode(part))
-
-  filter_same(
-    room.verdicts,
-    it => room.part_of(it) == part,
-    it => room.night_moments.has(it.at) == (part == :night),
-  )
 }
 
 proof fn no_choice_does_better(room: Room, part: Part, other: Mode) {
@@ -174,4 +168,12 @@ proof fn in_use_wins_silence(room: Room, part: Part) {
   prove any score in advice.scores { score.choice.mode != stays_off and score.choice.changes == 0 }
   prove every score in advice.scores { score.broken == 0 and score.unchecked == 0 }
   prove advice.best.mode != stays_off and advice.best.changes <= 0
+}
+
+proof fn skips_decide_nothing(questions: [Question], a: [Verdict], b: [Verdict], race: Race) {
+  require a.filter(it => it.answer != :skipped) == b.filter(it => it.answer != :skipped)
+  claim is_decided(questions, a, race) == is_decided(questions, b, race)
+
+  prove every verdict in a { verdict.answer == :skipped or b.has(verdict) }
+  prove every verdict in b { verdict.answer == :skipped or a.has(verdict) }
 }

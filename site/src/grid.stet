@@ -207,20 +207,6 @@ fn measure_each(
     proof nights_count_through(timeline, settings, nights, lamps, n, from, stretch.to)
     counted_seconds += stretch.to - from
     for i, lamp in lamps {
-      invariant grid.size == settings.size and every j, cell in grid {
-        is_counted_to(
-          cell,
-          timeline,
-          settings,
-          nights,
-          if j < i { stretch.to } else { stretch.from },
-        )
-          and cell.setting == settings[j]
-          and cell.changes == differences(cell.setting, current)
-          and 0 <= cell.night_seconds <= cell.lit_seconds
-          and cell.lit_seconds <= counted_seconds - (if j < i { 0 } else { stretch.to - from })
-      }
-
       lit_until = lamp.surely_until.clamp(from, stretch.to)
       grid[i].lit_seconds += lit_until - from
       grid[i].night_seconds += nights.seconds_between(from, lit_until)

@@ -61,8 +61,6 @@ pub fn find_questions(
 
     // The latest moments are taken first, since they're the easiest to remember.
     for span in reverse spans {
-      invariant every question in questions { is_fair(question, timeline, costs, nights) }
-
       candidate = candidate_in(span, timeline, longest_timeout)
       edit alike = found.get_or_insert(candidate.occasion, 0)
       if alike == most_alike { continue }

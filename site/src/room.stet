@@ -206,8 +206,6 @@ pub proof fn night_hours_never_break_more(split: Room, whole: Room, current: Set
   no_pair_does_better(split, whole.mode(:day), whole.mode(:day))
   one_mode_breaks(split, whole.mode(:day))
   without_night_hours_all_is_day(whole)
-  prove whole.advice(:day).broken.size
-    == whole.verdicts.count(it => breaks(whole.study.timeline, whole.mode(:day), it))
 }
 
 // Nor do they change how much of the logs can be used, or so whether a room is patchy.
@@ -237,8 +235,6 @@ pub proof fn each_part_decides_alone(a: Room, b: Room, part: Part) {
 pub proof fn without_night_hours_all_is_day(room: Room) {
   require not room.has_night()
   claim room.verdicts_in(:day) == room.verdicts and room.broken() == room.advice(:day).broken
-
-  is_advised(room, :day)
 }
 
 // Nobody is left in the dark all night if some setting would have broken no more of its verdicts.
@@ -251,7 +247,6 @@ pub proof fn staying_off_is_a_last_resort(room: Room, current: Setting, other: S
   claim room.verdicts_in(:night).count(it => it.answer == :on)
     < room.verdicts_in(:night).count(it => breaks(timeline, other, it))
 
-  prove room.study.costs.offers(:night, other)
   off_breaks_fewer(room, other)
 }
 
@@ -371,6 +366,5 @@ pub proof fn skips_settle_no_room(a: Room, b: Room) {
   skips_change_no_advice(a, b, :day)
   skips_change_no_advice(a, b, :night)
   spec race = race_of(a.day_advice, a.night_advice)
-  prove race == race_of(b.day_advice, b.night_advice)
   skips_decide_nothing(a.study.questions, a.verdicts, b.verdicts, race)
 }

@@ -28,8 +28,14 @@ proof fn no_pair_does_better(room: Room, by_day: Mode, by_night: Mode) {
 
   is_advised(room, :day)
   is_advised(room, :night)
+
+  // The day's choice breaks the fewest of the day's verdicts,
   no_choice_does_better(room, :day, by_day)
+
+  // and the night's the fewest of the night's.
   no_choice_does_better(room, :night, by_night)
+
+  // What a pair breaks is the sum of the two.
   breaks_add_up(room, room.verdicts, by_day, by_night)
   breaks_add_up(room, room.verdicts, room.mode(:day), room.mode(:night))
   prove room.broken().size == room.broken_under(room.mode(:day), room.mode(:night))
@@ -57,7 +63,6 @@ proof fn skips_change_no_advice(a: Room, b: Room, part: Part) {
   is_advised(a, part)
   is_advised(b, part)
   filters_swap(a.verdicts, it => a.part_of(it) == part)
-  filters_swap(b.verdicts, it => b.part_of(it) == part)
   filter_same(
     a.verdicts.filter(it => it.answer != :skipped),
     it => a.part_of(it) == part,
@@ -88,7 +93,6 @@ proof fn skips_change_no_outcome(a: Room, b: Room) {
 
   spec timeline = a.study.timeline
   spec in_use = a.study.costs.current().setting
-  pass_alike(a.verdicts, b.verdicts, it => it.answer != :skipped, it => it.answer != :skipped)
   pass_alike(
     a.verdicts,
     b.verdicts,
@@ -175,5 +179,4 @@ proof fn skips_decide_nothing(questions: [Question], a: [Verdict], b: [Verdict],
   claim is_decided(questions, a, race) == is_decided(questions, b, race)
 
   prove every verdict in a { verdict.answer == :skipped or b.has(verdict) }
-  prove every verdict in b { verdict.answer == :skipped or a.has(verdict) }
 }

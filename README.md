@@ -10,13 +10,20 @@ your browser. It's written in Stet, whose pages are experimental.
     stet test           # needs Node 22.15 or later, and Chromium
     stet release        # writes the site to site/dist
 
+## Open questions
+
+- Should "stays off" ask a further question when its last one can't be put? If the night's longest
+  activity already has a yes or a no, as from Replay, that counts as the one more. If no activity
+  qualifies, there's nothing to ask. In both cases the room can settle without another answer.
+
 ## Using it
 
 Press **Try a sample week**, which comes with its owner's diary, or paste or drop your own logs.
 
 - **Questions.** Say whether the light should have been on, by the buttons or with Y, N and S.
-  Ctrl+Z undoes. A room of the sample settles in seven or eight answers. To see how many verdicts a
-  setting breaks, point at its bulb, touch it, or tab to the grid and use the arrow keys.
+  Ctrl+Z undoes. A room of the sample settles in seven or eight answers, or a few more with night
+  hours. To see how many verdicts a setting breaks, point at its bulb, touch it, or tab to the grid
+  and use the arrow keys.
 - **Replay.** See a whole day under the old setting and the new, and judge any moment of it.
 - **Results.** Get each room's setting, its extra lit time, and the wishes that it can't grant. Say
   what the light is set to now, or the page assumes 2 minutes and 40 lux.
@@ -108,7 +115,8 @@ log may run forward or backward, which is told from most of a sensor's lines.
   switched to the other.
 - "Stays off" takes one more yes or no to settle, since someone may get up at night. That's about
   the start of the longest unbroken activity that begins at night, where the setting in use has the
-  light on and no gap leaves any setting's in doubt. Of equals it takes the latest.
+  light on and no gap leaves any setting's in doubt. Of equals it takes the latest. The queue
+  keeps it for last among moments that divide the leaders as evenly, so it's usually still unasked.
 - The counts, and the lists of broken and unchecked verdicts, cover both parts. A wish is
   impossible, or clashes, within its own part. In a room with no night hours, a "no" that every
   setting breaks suggests them.
@@ -139,12 +147,20 @@ log may run forward or backward, which is told from most of a sensor's lines.
 **Proved,** from a room's sensors and verdicts up to the numbers and lists that the screens are
 given. A proof says nothing about a call that panics, as on an overflow.
 
-- The recommended setting breaks no more verdicts than any other in the grid, and ties go as above
-  (`advise`). The grid has just the settings above, with the one in use (`measure`), so none of
-  those does better (`no_listed_setting_does_better`).
-- The lists of broken and of unchecked verdicts have all of them and no others (`advise`,
-  `regrets`). A single wish is called impossible just when every setting in the grid breaks it.
+- Each part's recommendation breaks no more of its verdicts than any other choice, and ties go as
+  above (`advise`). The grid has just the settings above, with the one in use (`measure`), and no
+  pair of a day setting and a night choice does better (`no_listed_setting_does_better`). So night
+  hours never make the advice break more (`night_hours_never_break_more`).
+- A verdict about one part never changes the other's setting (`each_part_decides_alone`). A part
+  with no yes or no keeps the setting in use (`silence_changes_no_setting`). With no night hours,
+  all the verdicts choose one setting (`without_night_hours_all_is_day`). Telling from the clock
+  which moments are night is only tested.
+- The night only stays off if every setting would break more of its verdicts
+  (`staying_off_is_a_last_resort`).
+- The lists of broken and of unchecked verdicts have all of them and no others, in both parts
+  (`Room`, `regrets`). A single wish is called impossible just when every choice breaks it.
   Otherwise it's said to clash just when some kept wish can't be had with it (`Advice.reason_for`).
+  That it's weighed within its own part is only tested.
 - The counts of verdicts given, kept, broken by each setting and broken as it's set now are right
   (`Room`). The total adds up just the rooms that have a yes or a no and aren't patchy (`Total`).
 - Skipped moments count for nothing. They change neither the recommendation, its lists, any
@@ -152,7 +168,8 @@ given. A proof says nothing about a call that panics, as on an overflow.
   `skips_change_no_total`), nor whether a room is settled (`skips_settle_no_room`). No skip erases a
   verdict when rooms become one (`merged`).
 - A room that has something to decide, and isn't patchy, is settled just when every question that
-  divides its leading settings has a yes or a no (`Room`).
+  divides its own part's leaders has a yes or a no, and so has the one that confirms "stays off" if
+  that's recommended (`Room`). Finding that one is only tested.
 - The replay is given every second of the logs, with just the activity, brightness and gaps that
   the lines give it (`Timeline.new`, against evidence.stet). That includes sensors that never say
   "off", and the gap at a line that's marked as between 0 and 1. Marking it is only tested.
@@ -167,10 +184,12 @@ given. A proof says nothing about a call that panics, as on an overflow.
   always breaks a "no" if the room is known to be dark, and a whole timeout of stillness always
   breaks a "yes" (`activity_breaks_off`, `stillness_breaks_on`).
 - Logged, usable and lit time are what a count of each second comes to. Usable time has no gap, and
-  no second at which a setting's light is in doubt (`measure`, against usable.stet).
+  no second at which a setting's light is in doubt (`measure`, against usable.stet). Night hours
+  don't change it (`night_hours_change_no_usable_time`), and each of its seconds counts under its
+  own part's recommendation (`each_second_counts_in_its_part`).
 - A patchy room is never settled (`Room`) and gets no hours a day, while any other room gets them,
   to the nearest minute, if some of its time can be used (`Costs.minutes_a_day`). However the light
-  burned in the logged time that's left out, a setting's hours are out by at most 6 h 1 min a day
+  burned in the logged time that's left out, the hours are out by at most 6 h 1 min a day
   (`hours_are_never_far_out`). That's of the logged time, which has only a day of a longer gap.
 - A room that gets hours a day has at least 18 hours that can be used, or three quarters of all the
   time from its first line to its last (`hours_need_most_of_a_day`).
@@ -186,9 +205,15 @@ given. A proof says nothing about a call that panics, as on an overflow.
 - Reading the logs' text into sensors, and the order of a sensor's lines within one second. The hour
   that repeats when the clocks go back is only noticed if a sensor's own times step back. The Home
   Assistant format was tried on made-up files, and not on a real export.
-- That each room is given its own sensors, verdicts and setting in use, and all saving and Undo.
-- That each way in which the settings surely disagree outside the gaps has a question, which is
-  compared with a replay of generated evenings. Only a few recent moments of each way are asked.
+- That each room is given its own sensors, verdicts, setting in use and night hours, and all saving
+  and Undo.
+- Which moments are night, which is compared with a look at a made-up clock that changes, and tried
+  in London's zone. It assumes that no zone's clocks change twice in a day.
+- That each way in which a part's choices surely disagree outside the gaps has a question, and which
+  one confirms "stays off". Both are compared with a replay of generated evenings. Only a few recent
+  moments of each way are asked.
+- That a room with no night hours gets the questions that it got before there were any, which is
+  checked on the sample's three rooms.
 - The order of the questions, and which settings count as leading.
 - The chart's lanes, which are compared with a slow replay of each second. Its generated logs have
   doors, several sensors of a kind that report at their own times, and several lines in a second.
@@ -199,20 +224,21 @@ given. A proof says nothing about a call that panics, as on an overflow.
   show the proved numbers and lists.
 
 **Checked as it runs:** that a saved sensor's lines are in order, and that times and timeouts are in
-range, when they're read back. So is any index or sum that isn't proved safe. The search for
-questions isn't proved, so each moment that it finds is checked against the proved replay, which is
-what keeps the questions out of the gaps.
+range and night hours aren't equal, when they're read back. So is any index or sum that isn't proved
+safe. The search for questions isn't proved, so each moment that it finds is checked against the
+proved replay, which is what keeps the questions out of the gaps.
 
 ## The code
 
-In site/src, the rules have no vars or views: `log_line`, `log`, `sensor`, `timeline`, `lamp`,
-`verdict`, `grid`, `advice`, `moments`, `queue`, `room`, `total` and `traces`. They're proved
-against `evidence`, `truth`, `extremes` and `usable`, which go second by second and never run, and
-the longer lemmas are in site/src/proofs. The state is in `home`, `answers` and `nav`. The rest is
-wording, the sample and the views.
+In site/src, the rules have no vars or views: `log_line`, `log`, `sensor`, `timeline`, `night`,
+`lamp`, `verdict`, `grid`, `advice`, `moments`, `queue`, `room`, `total` and `traces`. They're
+proved against `evidence`, `truth`, `extremes` and `usable`, which go second by second and never
+run, and the longer lemmas are in site/src/proofs. The state is in `home`, `answers` and `nav`. The
+rest is wording, the sample and the views.
 
 It uses Stet's look, icons, tabs, dialog, toasts, tooltips, shortcuts, list_keys, uploads,
 data_table and undo. It leaves three parts that might have fit. The grid of bulbs isn't a
 data_table, since it's a picture with nothing to sort. The chart isn't zoomable, which would stretch
 its labels, and has a close-up below it instead. The paste box isn't a code_view field, since logs
-have no syntax to color.
+have no syntax to color. The switch between day and night is the look's segmented buttons, and not
+tabs, since each new question moves it.

@@ -44,6 +44,18 @@ pub spec fn leaves_unchecked(timeline: Timeline, mode: Mode, verdict: Verdict) -
   verdict.answer != :skipped and light_in_mode(timeline, mode, verdict.at) == :unknown
 }
 
+// Each yes or no is kept, broken or unchecked, and only one of those.
+pub proof fn each_counts_once(timeline: Timeline, mode: Mode, verdicts: [Verdict]) {
+  claim verdicts.count(it => it.answer is :on | :off)
+    == verdicts.count(it => keeps(timeline, mode, it))
+      + verdicts.filter(it => breaks(timeline, mode, it)).size
+      + verdicts.filter(it => leaves_unchecked(timeline, mode, it)).size
+
+  if verdicts.size > 0 {
+    each_counts_once(timeline, mode, verdicts[..verdicts.size - 1])
+  }
+}
+
 // A light that came on for the cat isn't let off: activity in known darkness breaks a "no".
 pub proof fn activity_breaks_off(sensors: [Sensor], setting: Setting, at: Second, lux: Int?) {
   require logs_reach(sensors, at)

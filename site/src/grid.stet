@@ -206,10 +206,11 @@ fn measure_each(
     proof counts_through(timeline, settings, lamps, n, from, stretch.to)
     proof nights_count_through(timeline, settings, nights, lamps, n, from, stretch.to)
     counted_seconds += stretch.to - from
+    run = nights.run_from(from, stretch.to)
     for i, lamp in lamps {
       lit_until = lamp.surely_until.clamp(from, stretch.to)
       grid[i].lit_seconds += lit_until - from
-      grid[i].night_seconds += nights.seconds_between(from, lit_until)
+      grid[i].night_seconds += nights.seconds_between(from, lit_until, run)
     }
   }
 

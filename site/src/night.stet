@@ -102,10 +102,17 @@ pub spec fn Nights.count_between(self, from: Int, to: Int) -> Int {
   range_list(from, to).count(at => @has(at))
 }
 
-// How many of the seconds from one time up to another are night.
-pub fn Nights.seconds_between(self, from: Int, to: Int) -> Int {
+// How many of the seconds from one time up to another are night. Most spans end within the `run`
+// that they start in, which a caller with many of them can look up once.
+pub fn Nights.seconds_between(self, from: Int, to: Int, run: (Part, Int)) -> Int {
+  proved require from <= to
+  proved require every second in from..run.1 { @has(second) == (run.0 == :night) }
   claim result == @count_between(from, to)
   claim 0 <= result <= max(to - from, 0)
+
+  if to <= run.1 {
+    return if run.0 == :night { to - from } else { 0 }
+  }
 
   var at = from, total = 0
   while at < to {

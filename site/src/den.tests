@@ -107,3 +107,20 @@ pub fn judge_night(tab: BrowserTab, verdicts: Str) {
     judge(tab, time_of_day, if answer == "yes" { "Yes, on" } else { "No, off" })
   }
 }
+
+pub fn night_judged(verdicts: Str, more_lines: Str = "") -> BrowserTab {
+  tab = open_night(more_lines)
+  set_night(tab)
+  judge_night(tab, verdicts)
+  tab
+}
+
+pub fn expect_lit(tab: BrowserTab, as_set: Int, advised: Int) {
+  expect tab.texts(css(".lit-bar"))
+    == ["As set now {as_set} min a day", "Recommended {advised} min a day"]
+}
+
+pub fn report_of(tab: BrowserTab) -> List<Text> {
+  tab.click("Download the report")
+  (tab.downloads().last()?.text() else "").lines().map(line => "{line.trim()}")
+}

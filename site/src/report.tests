@@ -1,6 +1,8 @@
 // Rooms with night hours, from the verdicts to Results and the report.
 import test_tabs { BrowserTab, css, open_blank_tab }
-import ./den { advice_shown, judge, judge_night, open_night, set_night }
+import ./den {
+  advice_shown, expect_lit, judge, judge_night, night_judged, open_night, report_of, set_night,
+}
 
 // Replay needs a real browser, which can be slow to start, so these tests get more time.
 with test_tabs
@@ -8,25 +10,8 @@ with test_tabs
 const reader_and_cat = "yes 20:12, no 02:00, no 02:12"
 const any_lux = "at any brightness"
 
-fn night_judged(verdicts: Str, more_lines: Str = "") -> BrowserTab {
-  tab = open_night(more_lines)
-  set_night(tab)
-  judge_night(tab, verdicts)
-  tab
-}
-
-fn expect_lit(tab: BrowserTab, as_set: Int, advised: Int) {
-  expect tab.texts(css(".lit-bar"))
-    == ["As set now {as_set} min a day", "Recommended {advised} min a day"]
-}
-
 fn keeps(tab: BrowserTab, kept: Int, given: Int) -> Bool {
   tab.is_visible("It keeps {kept} of your {given} verdicts, and no setting breaks fewer.")
-}
-
-fn report_of(tab: BrowserTab) -> List<Text> {
-  tab.click("Download the report")
-  (tab.downloads().last()?.text() else "").lines().map(line => "{line.trim()}")
 }
 
 fn expect_both_served(tab: BrowserTab) {

@@ -29,7 +29,7 @@ pub data Question {
 data Candidate { at: Int, occasion: Occasion }
 
 // Whether a question is outside the gaps, and has each choice's light just as it surely was.
-spec fn is_fair(question: Question, timeline: Timeline, costs: Costs, nights: Nights) -> Bool {
+pub spec fn is_fair(question: Question, timeline: Timeline, costs: Costs, nights: Nights) -> Bool {
   opaque
 
   (any stretch in timeline.stretches {

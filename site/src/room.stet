@@ -2,7 +2,7 @@
 import ./advice { Advice, advise, skips_count_for_nothing }
 import ./grid { Costs, as_replayed, is_in_grid, measure }
 import ./lamp { Mode, Setting, stays_off }
-import ./moments { Question, find_questions }
+import ./moments { Question, find_questions, is_fair }
 import ./night { NightHours, Nights, Part, no_nights }
 import ./queue { Queue, Race, is_decided }
 import ./sensor { Sensor, day, minute }
@@ -16,16 +16,17 @@ part proofs/room
 pub const assumed_setting = Setting { timeout: 2 * minute, threshold: 40 }
 
 // The slow part, which doesn't depend on any verdict. It only has the `nights` outside the gaps.
-pub data Study {
-  timeline: Timeline,
-  night_hours: NightHours?,
-  nights: Nights,
-  costs: Costs,
-  questions: List<Question>,
-  sensors_with_gaps: List<Text>,
-  needs_silent_day: Bool,
-  needs_three_silent_days: Bool,
+pub type Study {
+  pub readonly timeline: Timeline,
+  pub readonly night_hours: NightHours?,
+  pub readonly nights: Nights,
+  pub readonly costs: Costs,
+  pub readonly questions: List<Question>,
+  pub readonly sensors_with_gaps: List<Text>,
+  pub readonly needs_silent_day: Bool,
+  pub readonly needs_three_silent_days: Bool,
 }
+  claim every question in @questions { is_fair(question, @timeline, @costs, @nights) }
 
 pub fn Study.new(
   sensors: [Sensor],
@@ -248,6 +249,27 @@ pub proof fn staying_off_is_a_last_resort(room: Room, current: Setting, other: S
     < room.verdicts_in(:night).count(it => breaks(timeline, other, it))
 
   off_breaks_fewer(room, other)
+}
+
+// Once the night has a yes, no answer to a question in the queue turns its setting into staying
+// off.
+pub proof fn no_answer_brings_darkness(
+  asked: Room,
+  answered: Room,
+  question: Question,
+  reply: Verdict,
+) {
+  spec so_far = asked.verdicts_in(:night)
+
+  require asked.mode(:night) != stays_off and any verdict in so_far { verdict.answer == :on }
+  require asked.queue.waiting.has(question) and reply.at == question.at
+  require answered.study == asked.study
+  require is_permutation(
+    answered.verdicts_in(:night),
+    if question.part == :night { so_far + [reply] } else { so_far },
+  )
+
+  claim answered.mode(:night) != stays_off
 }
 
 // A part with no yes or no keeps the setting in use.

@@ -102,3 +102,56 @@ test "each usable minute counts under its own part's setting" (story: Story) {
 
   expect split.lit_seconds() == lit
 }
+
+// Someone gets up as the night begins, and says yes to the light.
+fn Story.with_rising(self) -> Story {
+  lines: Lines = [(1, 1, 0), (4, 0, 0)] + @lines[..min(@lines.size, 6)]
+  Story { lines, wishes: @wishes[..min(@wishes.size, 7)] + [(46, :on)], dusk: 46, dawn: @dawn }
+}
+
+fn Room.with_answer(self, at: Int, answer: Answer) -> Room {
+  var verdicts = @verdicts
+  set_answer(edit verdicts, at, answer)
+  Room("", @study, verdicts, second => second)
+}
+
+// Each step says which of the waiting questions is answered, and how.
+type Replies = List<(u8, Answer)> where it.size <= 6
+
+test "once the night has a yes, no answer to a question turns its setting into staying off" (
+  drawn: Story,
+  replies: Replies,
+) {
+  story = drawn.with_rising()
+  var room = story.room(story.hours(), story.verdicts())
+  for (pick, answer) in replies + List.filled(12, (u8(0), Answer.off)) {
+    waiting = room.queue.waiting
+    if waiting.is_empty() { break }
+    next = room.with_answer(waiting[Int(pick) % waiting.size].at, answer)
+    expect next.mode(:night) != stays_off or room.mode(:night) == stays_off
+    room = next
+  }
+}
+
+test "only the night moments that light every leading setting go unasked, after a yes" (
+  drawn: Story,
+) {
+  story = each(drawn, drawn.with_rising())
+  (room, timeline) = (story.room(story.hours(), story.verdicts()), Timeline(story.sensors()))
+  by_night = story.verdicts().filter(it => story.is_night(it.at))
+  scores = room.study.costs.grid.map(cell => {
+    (cell.setting, by_night.count(it => is_against(it, light_at(timeline, cell.setting, it.at))))
+  })
+
+  (yeses, fewest) = (by_night.count(it => it.answer == :on), scores.map(it => it.1).min() else 0)
+  leaders = scores.filter(it => it.1 == fewest).map(it => it.0)
+  expected = room.study.questions.map(it => it.at).filter(at => {
+    is_withheld = yeses > 0
+      and fewest <= yeses
+      and story.is_night(at)
+      and leaders.all(setting => light_at(timeline, setting, at) == :on)
+    not is_withheld and room.answer_at(at) is none
+  })
+
+  expect room.queue.waiting.map(it => it.at).sorted() == expected.sorted()
+}

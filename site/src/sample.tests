@@ -76,3 +76,12 @@ test "a room with no night hours gets the questions, setting and figures that it
   expect answered.mode(:day) == Setting { timeout: timeout * minute, threshold }
   expect answered.extra_minutes() == extra and answered.kept_count() == 7
 }
+
+// These were written down before a yes at night held any question back.
+test "a room whose only yeses are by day gets the questions that it always did" {
+  hall = ask_walter("Hall", NightHours { from: 23 * hour, to: 7 * hour })
+  expect hall.verdicts.map(verdict => verdict.at - start) == [
+    96_311, 144_828, 464_361, 527_466, 527_570, 527_630, 527_990, 551_557, 577_483, 600_136,
+    600_226, 600_496,
+  ]
+}

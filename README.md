@@ -86,7 +86,8 @@ log may run forward or backward, which is told from most of a sensor's lines.
 - A verdict that a gap leaves in doubt is neither kept nor broken, and is listed as unchecked.
 - A skip is no verdict, and only takes its question out of the queue. When two rooms become one and
   both have answered for a moment, the room that stays keeps its answer, unless that's a skip.
-- A lone flicker of activity in the dark, such as the cat's, is asked about even in a settled room.
+- A lone flicker of activity in the dark, such as the cat's, is asked about even in a settled room,
+  unless a yes at night holds it back, as below.
 - A tie goes to the setting with the fewest unchecked verdicts, then to the one in use, then to the
   one that burns least, and then to the one that changes least.
 - Lit time is per 24 hours of logs, leaving out each gap and the doubt that follows it.
@@ -113,6 +114,11 @@ log may run forward or backward, which is told from most of a sensor's lines.
 - One queue asks about both parts, and judges a moment by how it divides the leaders of its own
   part, "stays off" included. The grid of bulbs turns to the part of each new question, and can be
   switched to the other.
+- While the night has a yes, and a setting is recommended for it, the page *holds back* each night
+  moment at which every leading setting has the light on, since a no there could only be a vote for
+  darkness. "Stays off" isn't a setting here. Such a moment isn't asked about, even as the lone
+  flicker or after "Ask me more", nor listed as coming, and the room settles without it. It can
+  still be judged under Replay, where its verdict counts like any other.
 - "Stays off" takes one more yes or no to settle, since someone may get up at night. That's about
   the start of the longest unbroken activity that begins at night, where the setting in use has the
   light on and no gap leaves any setting's in doubt. Of equals it takes the latest. The queue
@@ -168,8 +174,12 @@ given. A proof says nothing about a call that panics, as on an overflow.
   `skips_change_no_total`), nor whether a room is settled (`skips_settle_no_room`). No skip erases a
   verdict when rooms become one (`merged`).
 - A room that has something to decide, and isn't patchy, is settled just when every question that
-  divides its own part's leaders has a yes or a no, and so has the one that confirms "stays off" if
-  that's recommended (`Room`). Finding that one is only tested.
+  divides its own part's leaders and isn't held back has a yes or a no, and so has the one that
+  confirms "stays off" if that's recommended (`Room`). Finding that one is only tested.
+- The queue has just the questions that were found, have no answer and aren't held back (`Room`).
+- Once the night has a yes, no answer to a question in the queue turns its setting into "stays off"
+  (`no_answer_brings_darkness`). That the answer is saved under its question's own part, and that
+  the screen only asks from the queue, is only tested.
 - The replay is given every second of the logs, with just the activity, brightness and gaps that
   the lines give it (`Timeline.new`, against evidence.stet). That includes sensors that never say
   "off", and the gap at a line that's marked as between 0 and 1. Marking it is only tested.
@@ -213,7 +223,8 @@ given. A proof says nothing about a call that panics, as on an overflow.
   one confirms "stays off". Both are compared with a replay of generated evenings. Only a few recent
   moments of each way are asked.
 - That a room with no night hours gets the questions that it got before there were any, which is
-  checked on the sample's three rooms.
+  checked on the sample's three rooms. That one with no yes at night gets them in the order that it
+  did before any was held back is checked on the sample's hall.
 - The order of the questions, and which settings count as leading.
 - The chart's lanes, which are compared with a slow replay of each second. Its generated logs have
   doors, several sensors of a kind that report at their own times, and several lines in a second.

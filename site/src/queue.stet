@@ -11,15 +11,21 @@ pub type Stage = nothing_to_ask | narrowing | stuck | unsure | settled
 
 pub data Queue { stage: Stage, waiting: List<Question> }
 
-// How many more verdicts each choice of a part breaks than its best does. The leaders have 0.
-pub data Race { day_lags: List<Int>, night_lags: List<Int> = [], is_off_best: Bool = false }
+// How many more verdicts each choice of a part breaks than its best does. The leaders have 0. The
+// night's last choice is staying off, and the others are settings.
+pub data Race {
+  day_lags: List<Int>,
+  night_lags: List<Int> = [],
+  is_off_best: Bool = false,
+  has_night_yes: Bool = false,
+}
 
 fn Race.lags_for(self, question: Question) -> [Int] {
   if question.part == :day { @day_lags } else { @night_lags }
 }
 
-// A stray is asked about even in a room that's settled, since it may be a wish that no setting
-// satisfies.
+// A stray that's waiting is asked about even in a room that's settled, since it may be a wish that
+// no setting satisfies.
 pub fn Queue.is_asking(self) -> Bool {
   @stage == :narrowing or @waiting.any(question => question.occasion == :stray)
 }
@@ -33,10 +39,22 @@ spec fn divides(question: Question, lags: [Int], most_lag: Int) -> Bool {
     and has_leader_with(question, lags, false, most_lag)
 }
 
+// Once someone wants light at night, and a setting is recommended, a moment that lights every
+// leading setting can't choose between them. A no there would only be a vote for darkness.
+pub spec fn must_not_be_asked(question: Question, race: Race) -> Bool {
+  question.part == :night
+    and race.has_night_yes
+    and not race.is_off_best
+    and every i in 0..race.night_lags.size - 1 {
+      race.night_lags[i] > 0 or question.is_lit.get(i) == true
+    }
+}
+
 spec fn must_be_answered(question: Question, race: Race) -> Bool {
-  (question.part == :day and divides(question, race.day_lags, 0))
-    or (question.part == :night and divides(question, race.night_lags, 0))
-    or (question.confirms_off and race.is_off_best)
+  not must_not_be_asked(question, race)
+    and ((question.part == :day and divides(question, race.day_lags, 0))
+      or (question.part == :night and divides(question, race.night_lags, 0))
+      or (question.confirms_off and race.is_off_best))
 }
 
 // Whether there's something to decide, and each question that must be answered has a yes or a no. A
@@ -50,6 +68,12 @@ pub spec fn is_decided(questions: [Question], verdicts: [Verdict], race: Race) -
     }
 }
 
+pub spec fn is_open(question: Question, all: [Question], verdicts: [Verdict], race: Race) -> Bool {
+  all.has(question)
+    and not must_not_be_asked(question, race)
+    and every verdict in verdicts { verdict.at != question.at }
+}
+
 pub fn Queue.new(
   questions: [Question],
   verdicts: [Verdict],
@@ -58,9 +82,14 @@ pub fn Queue.new(
 ) -> Queue {
   claim (result.stage == :settled) == (is_decided(questions, verdicts, race) and not is_patchy)
   claim (result.stage == :unsure) == (is_decided(questions, verdicts, race) and is_patchy)
+  claim every question: Question {
+    result.waiting.has(question) == is_open(question, questions, verdicts, race)
+  }
 
   answered = Set.of(verdicts.map(it => Int(it.at)))
-  waiting = questions.filter(it => not answered.has(it.at)).sorted_by(it => urgency(it, race))
+  waiting = questions
+    .filter(it => not answered.has(it.at) and not is_withheld(it, race))
+    .sorted_by(it => urgency(it, race))
   stage: Stage = if questions.all(it => it.occasion == :stray and it.part == :day) {
     :nothing_to_ask
   } else if waiting.any(it => is_needed(it, race)) {
@@ -80,7 +109,16 @@ pub fn Queue.new(
 fn is_needed(question: Question, race: Race) -> Bool {
   claim result == must_be_answered(question, race)
 
+  if is_withheld(question, race) { return false }
   dissent(question, race.lags_for(question), 0) > 0 or (question.confirms_off and race.is_off_best)
+}
+
+fn is_withheld(question: Question, race: Race) -> Bool {
+  claim result == must_not_be_asked(question, race)
+
+  if question.part == :day or not race.has_night_yes or race.is_off_best { return false }
+  (_, unlit) = sides(question, race.night_lags[..race.night_lags.size - 1])
+  unlit == 0
 }
 
 fn is_judged(question: Question, verdicts: [Verdict]) -> Bool {
@@ -91,8 +129,12 @@ fn is_judged(question: Question, verdicts: [Verdict]) -> Bool {
 // to the back if it's near one that was skipped, or near one that's ahead of it. The one that
 // confirms staying off keeps its place when it's due, since no other can stand in for it.
 fn spread_out(questions: [Question], take covered: List<Int>, race: Race) -> List<Question> {
+  claim every question: Question { result.has(question) == questions.has(question) }
+
   var front = List<Question>(), back = List<Question>()
-  for question in questions {
+  for i, question in questions {
+    invariant every it: Question { (front.has(it) or back.has(it)) == questions[..i].has(it) }
+
     is_due = question.confirms_off and race.is_off_best
     if not is_due and covered.any(at => (at - question.at).abs() < nearness) {
       back.push(question)

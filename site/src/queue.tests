@@ -84,3 +84,22 @@ test "staying off takes one more yes or no, which a skip isn't" {
 
   expect Queue(questions, [first, Verdict { at: 3 * hour, answer }], race, is_patchy).stage == stage
 }
+
+test "after a yes at night, a moment that lights every leading setting is neither asked nor missed" {
+  lit = [at_night(1, "yynn"), Question { ..at_night(2, "yyyn"), occasion: :stray }]
+  race = Race { day_lags: [0], night_lags: [0, 0, 1, 0], has_night_yes: true }
+  skips = each<List<Verdict>>([], [Verdict { at: hour, answer: :skipped }])
+  settled = Queue(lit, skips, race)
+  expect settled.stage == :settled and settled.waiting.is_empty() and not settled.is_asking()
+  divided = Queue(lit + [at_night(3, "ynyn"), at_night(4, "nnyn"), asked(5, "y")], skips, race)
+  expect divided.stage == :narrowing and order(divided) == [3, 4, 5]
+}
+
+test "it's asked if the night has no yes, or stays off in spite of one" {
+  race = each(
+    Race { day_lags: [0], night_lags: [0, 0, 0] },
+    Race { day_lags: [0], night_lags: [1, 1, 0], is_off_best: true, has_night_yes: true },
+  )
+
+  expect order(Queue([at_night(1, "yyn")], [], race)) == [1]
+}

@@ -1,10 +1,11 @@
 // Puts together all that the page knows about a room.
 import ./advice { Advice, advise, skips_count_for_nothing }
+import ./extremes { light_between_extremes }
 import ./grid { Costs, as_replayed, is_in_grid, measure }
-import ./lamp { Mode, Setting, stays_off }
+import ./lamp { Mode, Setting, light_in_mode, stays_off }
 import ./moments { Question, find_questions, is_fair }
 import ./night { NightHours, Nights, Part, no_nights }
-import ./queue { Queue, Race, is_decided }
+import ./queue { Queue, Race, is_decided, is_open, must_not_be_asked }
 import ./sensor { Sensor, day, minute }
 import ./timeline { Timeline, spans_where }
 import ./usable { lit_by_part_before, parts_add_up }
@@ -63,6 +64,7 @@ pub type Room {
   night_moments: Set<Int>,
   day_advice: Advice,
   night_advice: Advice,
+  race: Race,
   pub readonly queue: Queue,
 }
   // No room is settled on less than three quarters of its logged time.
@@ -72,8 +74,12 @@ pub type Room {
 
   // Otherwise it's settled just when its own verdicts decide between each part's leading choices.
   claim (@queue.stage == :settled)
-    == (is_decided(@study.questions, @verdicts, race_of(@day_advice, @night_advice))
-      and not @study.costs.is_patchy())
+    == (is_decided(@study.questions, @verdicts, @race) and not @study.costs.is_patchy())
+
+  // The queue has each question that has no answer, unless it could only be a vote for darkness.
+  claim every question: Question {
+    @queue.waiting.has(question) == is_open(question, @study.questions, @verdicts, @race)
+  }
 
   // Whoever may get up at night is asked before the light is settled on staying off.
   claim every question in @study.questions {
@@ -87,6 +93,12 @@ pub type Room {
   claim advise_on(:night, @study, @verdicts, @night_moments) returns _
   claim @day_advice == advise_on(:day, @study, @verdicts, @night_moments)
   claim @night_advice == advise_on(:night, @study, @verdicts, @night_moments)
+  claim race_of(
+    @day_advice,
+    @night_advice,
+    verdicts_of(:night, @verdicts, @night_moments),
+  ) returns _
+  claim @race == race_of(@day_advice, @night_advice, verdicts_of(:night, @verdicts, @night_moments))
   claim if @study.night_hours is none { @night_moments.is_empty() }
 
 pub fn Room.new(
@@ -104,9 +116,9 @@ pub fn Room.new(
 
   day_advice = advise_on(:day, study, verdicts, night_moments)
   night_advice = advise_on(:night, study, verdicts, night_moments)
-  race = race_of(day_advice, night_advice)
+  race = race_of(day_advice, night_advice, verdicts_of(:night, verdicts, night_moments))
   queue = Queue(study.questions, verdicts, race, is_patchy: study.costs.is_patchy())
-  Room { name, study, verdicts, night_moments, day_advice, night_advice, queue }
+  Room { name, study, verdicts, night_moments, day_advice, night_advice, race, queue }
 }
 
 fn advise_on(part: Part, study: Study, verdicts: [Verdict], night_moments: Set<Int>) -> Advice {
@@ -117,11 +129,12 @@ fn verdicts_of(part: Part, verdicts: [Verdict], night_moments: Set<Int>) -> List
   verdicts.filter(verdict => night_moments.has(verdict.at) == (part == :night))
 }
 
-fn race_of(by_day: Advice, by_night: Advice) -> Race {
+fn race_of(by_day: Advice, by_night: Advice, night_verdicts: [Verdict]) -> Race {
   Race {
     day_lags: by_day.lags(),
     night_lags: by_night.lags(),
     is_off_best: by_night.best.mode == stays_off,
+    has_night_yes: night_verdicts.any(verdict => verdict.answer == :on),
   }
 }
 
@@ -269,7 +282,26 @@ pub proof fn no_answer_brings_darkness(
     if question.part == :night { so_far + [reply] } else { so_far },
   )
 
+  // Replaying that moment doesn't panic.
+  require every cell in asked.study.costs.grid {
+    light_in_mode(asked.study.timeline, cell.setting, reply.at) returns _
+  }
+
   claim answered.mode(:night) != stays_off
+
+  // Some leading setting is dark at any night moment that's asked about,
+  is_advised(asked, :night)
+  a_leader_is_dark(asked, question)
+
+  // so the reply costs it no more than it costs staying off, which loses a tie.
+  spec added = if question.part == :night { [reply] } else { [] }
+  prove every cell in asked.study.costs.grid {
+    if is_dark_leader(asked, cell.setting, question) { answered.mode(:night) != stays_off }
+  } by {
+    if is_dark_leader(asked, cell.setting, question) {
+      dark_leader_stays_ahead(asked, answered, cell.setting, added)
+    }
+  }
 }
 
 // A part with no yes or no keeps the setting in use.
@@ -385,8 +417,6 @@ pub proof fn skips_settle_no_room(a: Room, b: Room) {
   require differ_only_in_skips(a, b)
   claim (a.queue.stage == :settled) == (b.queue.stage == :settled)
 
-  skips_change_no_advice(a, b, :day)
-  skips_change_no_advice(a, b, :night)
-  spec race = race_of(a.day_advice, a.night_advice)
-  skips_decide_nothing(a.study.questions, a.verdicts, b.verdicts, race)
+  skips_change_no_race(a, b)
+  skips_decide_nothing(a.study.questions, a.verdicts, b.verdicts, a.race)
 }

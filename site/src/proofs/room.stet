@@ -174,9 +174,107 @@ proof fn in_use_wins_silence(room: Room, part: Part) {
   prove advice.best.mode != stays_off and advice.best.changes <= 0
 }
 
+proof fn skips_change_no_race(a: Room, b: Room) {
+  require differ_only_in_skips(a, b)
+  claim a.race == b.race
+
+  skips_change_no_advice(a, b, :day)
+  skips_change_no_advice(a, b, :night)
+  pass_alike(
+    a.verdicts,
+    b.verdicts,
+    it => it.answer == :on and a.part_of(it) == :night,
+    it => it.answer == :on and b.part_of(it) == :night,
+  )
+  prove a.race.has_night_yes
+    == (a.verdicts.count(it => it.answer == :on and a.part_of(it) == :night) > 0)
+  prove b.race.has_night_yes
+    == (b.verdicts.count(it => it.answer == :on and b.part_of(it) == :night) > 0)
+}
+
 proof fn skips_decide_nothing(questions: [Question], a: [Verdict], b: [Verdict], race: Race) {
   require a.filter(it => it.answer != :skipped) == b.filter(it => it.answer != :skipped)
   claim is_decided(questions, a, race) == is_decided(questions, b, race)
 
   prove every verdict in a { verdict.answer == :skipped or b.has(verdict) }
+}
+
+spec fn night_breaks(room: Room, mode: Mode) -> Int {
+  room.verdicts_in(:night).count(it => breaks(room.study.timeline, mode, it))
+}
+
+// Whether a setting does as well as staying off, and has its light off if the question is at night.
+spec fn is_dark_leader(room: Room, setting: Setting, question: Question) -> Bool {
+  night_breaks(room, setting) <= night_breaks(room, stays_off)
+    and (question.part == :day
+      or light_between_extremes(room.study.timeline, setting, question.at) == :off)
+}
+
+proof fn a_leader_is_dark(room: Room, question: Question) {
+  spec costs = room.study.costs
+
+  require room.mode(:night) != stays_off and room.queue.waiting.has(question)
+  require any verdict in room.verdicts_in(:night) { verdict.answer == :on }
+
+  claim any cell in costs.grid { is_dark_leader(room, cell.setting, question) }
+
+  lags_follow_the_grid(room)
+  prove room.study.questions.has(question) and not must_not_be_asked(question, room.race)
+  prove room.race.has_night_yes and not room.race.is_off_best
+  unfold is_fair(question, room.study.timeline, costs, room.study.nights)
+  if question.part == :night {
+    prove any i in 0..costs.grid.size { room.race.night_lags[i] <= 0 and not question.is_lit[i] }
+  }
+}
+
+proof fn lags_follow_the_grid(room: Room) {
+  spec (grid, lags) = (room.study.costs.grid, room.race.night_lags)
+
+  claim lags.size == grid.size + 1
+  claim every i, cell in grid {
+    if lags[i] <= 0 {
+      night_breaks(room, cell.setting) <= night_breaks(room, stays_off)
+    }
+  }
+
+  claim if room.mode(:night) is some(best) {
+    any cell in grid {
+      cell.setting == best and night_breaks(room, cell.setting) <= night_breaks(room, stays_off)
+    }
+  }
+
+  spec (advice, choices) = (room.advice(:night), room.study.costs.choices(:night))
+  is_advised(room, :night)
+  no_choice_does_better(room, :night, stays_off)
+  prove advice.broken.size == night_breaks(room, room.mode(:night))
+  prove choices.size == grid.size + 1 and every i, cell in grid { choices[i].mode == cell.setting }
+  prove advice.scores.size == choices.size
+    and every i, cell in grid { advice.scores[i].choice.mode == cell.setting }
+
+  prove every i, cell in grid { advice.scores[i].broken == night_breaks(room, cell.setting) }
+}
+
+proof fn dark_leader_stays_ahead(asked: Room, answered: Room, leader: Setting, added: [Verdict]) {
+  spec (timeline, so_far) = (asked.study.timeline, asked.verdicts_in(:night))
+
+  require answered.study == asked.study and asked.study.costs.offers(:night, leader)
+  require is_permutation(answered.verdicts_in(:night), so_far + added)
+  require night_breaks(asked, leader) <= night_breaks(asked, stays_off)
+  require every it in added {
+    light_in_mode(timeline, leader, it.at) returns _
+      and light_between_extremes(timeline, leader, it.at) == :off
+  }
+
+  claim answered.mode(:night) != stays_off
+
+  count_same(added, it => breaks(timeline, leader, it), it => breaks(timeline, stays_off, it))
+  prove night_breaks(answered, leader) <= night_breaks(answered, stays_off)
+  if answered.mode(:night) == stays_off {
+    off_breaks_fewer(answered, leader)
+    count_same(
+      answered.verdicts_in(:night),
+      it => it.answer == :on,
+      it => breaks(timeline, stays_off, it),
+    )
+  }
 }

@@ -10,12 +10,6 @@ your browser. It's written in Stet, whose pages are experimental.
     stet test           # needs Node 22.15 or later, and Chromium
     stet release        # writes the site to site/dist
 
-## Open questions
-
-- Should "stays off" ask a further question when its last one can't be put? If the night's longest
-  activity already has a yes or a no, as from Replay, that counts as the one more. If no activity
-  qualifies, there's nothing to ask. In both cases the room can settle without another answer.
-
 ## Using it
 
 Press **Try a sample week**, which comes with its owner's diary, or paste or drop your own logs.
@@ -123,6 +117,8 @@ log may run forward or backward, which is told from most of a sensor's lines.
   the start of the longest unbroken activity that begins at night, where the setting in use has the
   light on and no gap leaves any setting's in doubt. Of equals it takes the latest. The queue
   keeps it for last among moments that divide the leaders as evenly, so it's usually still unasked.
+  If it already has a yes or a no, as from Replay, that counts as the one more. If no activity
+  qualifies, there's nothing to ask. In both cases the room can settle without another answer.
 - The counts, and the lists of broken and unchecked verdicts, cover both parts. A wish is
   impossible, or clashes, within its own part. In a room with no night hours, a "no" that every
   setting breaks suggests them.

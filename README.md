@@ -104,7 +104,9 @@ log may run forward or backward, which is told from most of a sensor's lines.
   its own moments, and ties go by its own lit time. The setting in use is one setting for all hours,
   and a part with no yes or no keeps it.
 - The night has one more choice, *stays off*, whose light is off even in a gap. It's recommended
-  only if it breaks fewer verdicts than every other choice.
+  only if it breaks fewer verdicts than every other choice. If it wins against a yes, it settles as
+  usual, but Results and the report warn beside it that it leaves someone in the dark. They name the
+  night's best setting, by the usual ties, as the other choice, even if that breaks the yes too.
 - One queue asks about both parts, and judges a moment by how it divides the leaders of its own
   part, "stays off" included. The grid of bulbs turns to the part of each new question, and can be
   switched to the other.
@@ -158,7 +160,9 @@ given. A proof says nothing about a call that panics, as on an overflow.
   all the verdicts choose one setting (`without_night_hours_all_is_day`). Telling from the clock
   which moments are night is only tested.
 - The night only stays off if every setting would break more of its verdicts
-  (`staying_off_is_a_last_resort`).
+  (`staying_off_is_a_last_resort`). It has a warning just when that breaks a yes
+  (`darkness_warning`), and no setting does better than the other choice, by the same ties
+  (`Room.instead_of_darkness`).
 - The lists of broken and of unchecked verdicts have all of them and no others, in both parts
   (`Room`, `regrets`). A single wish is called impossible just when every choice breaks it.
   Otherwise it's said to clash just when some kept wish can't be had with it (`Advice.reason_for`).

@@ -128,6 +128,22 @@ fn having(outcome: Outcome, timeline: Timeline, mode: Mode, wishes: [Verdict]) -
   wishes.filter(wish => wish.outcome(timeline, mode) == outcome)
 }
 
+// The setting that would be recommended if staying off weren't a choice.
+pub fn Advice.best_setting(self) -> Score? {
+  claim (result is none) == (every score in @scores { score.choice.mode == stays_off })
+  claim if result is some(best) { @scores.has(best) and best.choice.mode != stays_off }
+  claim every score in @scores {
+    if result is some(best) and score.choice.mode != stays_off { not beats(score, best) }
+  }
+
+  @scores.filter(score => score.choice.mode != stays_off).min_by(rank)
+}
+
+pub spec fn beats(a: Score, b: Score) -> Bool {
+  if a.broken != b.broken { return a.broken < b.broken }
+  wins_tie(a.choice, a.unchecked, b.choice, b.unchecked)
+}
+
 // How many more verdicts each setting of the grid breaks than the recommended one does.
 pub fn Advice.lags(self) -> List<Int> { @scores.map(score => score.broken - @broken.size) }
 

@@ -1,6 +1,6 @@
 // A night with both a cat and someone who gets up, from the questions to Results.
 import test_tabs { BrowserTab, css }
-import ./den { advice_shown, expect_lit, judge_night, night_judged }
+import ./den { advice_shown, expect_lit, judge_night, night_judged, report_of }
 
 // Replay needs a real browser, which can be slow to start, so these tests get more time.
 with test_tabs
@@ -35,6 +35,10 @@ fn is_settled_on(tab: BrowserTab, by_day: Str, at_night: Str) -> Bool {
   tab.is_visible("Settled on 15 min, {by_day} by day; {at_night} at night") and asked(tab) is none
 }
 
+fn has_no_warning(tab: BrowserTab) -> Bool {
+  tab.count(css(".darkness")) == 0 and not report_of(tab).any(line => line.contains("in the dark."))
+}
+
 test "after a yes at night, honest noes about the cat end in a short timeout" {
   set_time_limit(180s)
   tab = night_judged(reader_and_cat, rising)
@@ -53,6 +57,7 @@ test "after a yes at night, honest noes about the cat end in a short timeout" {
     "Light off, Wed Jan 6, 02:00. No setting satisfies both this and “Light on, Wed Jan 6, 05:00”.",
   ]
   expect_lit(tab, 18, 38)
+  expect has_no_warning(tab)
 }
 
 test "neither a lone flicker nor asking for more brings the cat back" {
@@ -76,10 +81,12 @@ test "with the yes taken back, the night is asked about as any other that stays 
   tab.click("Replay")
   tab.click("Take back Wed Jan 6, 05:00")
   expect advice_shown(tab)[2] == "stays off" and tab.is_visible("Not settled yet")
+  expect has_no_warning(tab)
   tab.click("Questions")
   expect asked(tab) == "05:00"
   tab.click("Skip")
   expect advice_shown(tab)[2] == "stays off" and tab.is_visible("Not settled yet")
+  expect has_no_warning(tab)
   tab.click("Questions")
   tab.click("Undo")
   expect asked(tab) == "05:00"
@@ -103,4 +110,30 @@ test "a flicker that divides the leading settings is still asked about" {
   expect is_settled_on(tab, "below 40 lux", "1 min, below {threshold} lux")
   tab.click("Results")
   expect_lit(tab, 21, minutes)
+}
+
+test "staying off against a yes is still settled, but warns and names the best setting" {
+  set_time_limit(240s)
+  tab = judged_after_rising("")
+  judge_night(tab, "no 02:13")
+  expect advice_shown(tab) == [
+    "15 min",
+    any_lux,
+    "stays off",
+    "+11 min a day",
+    "Light on, Wed Jan 6, 05:00. No setting satisfies both this and “Light off, Wed Jan 6, 02:00”.",
+  ]
+  expect tab.is_visible("Settled")
+  expect_lit(tab, 18, 29)
+  warning = "Staying off leaves someone in the dark. You said yes to the light at night."
+    + " The other choice is the night's best setting: 1 min, at any brightness."
+  expect tab.texts(css(".darkness")) == [warning]
+  expect report_of(tab)[..2] == ["Den: 15 min, {any_lux} by day; stays off at night", warning]
+  tab.resize(360, 740)
+  expect not tab.overflows_horizontally(css("html, .darkness"))
+  tab.click("Replay")
+  tab.click("Take back Wed Jan 6, 02:13")
+  expect advice_shown(tab)[..5] == ["15 min", any_lux, "1 min", any_lux, "+20 min a day"]
+  expect tab.is_visible("Settled") and has_no_warning(tab)
+  expect_lit(tab, 18, 38)
 }

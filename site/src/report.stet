@@ -1,5 +1,6 @@
 // The sentences of a room's result, which both the screen and the downloaded report use.
 import ./clock
+import ./lamp { stays_off }
 import ./night { Part }
 import ./room { Room, differ_only_in_skips, skips_change_no_count }
 import ./total { Total }
@@ -53,6 +54,20 @@ pub fn warning(room: Room) -> Warning? {
     headline: "{room.name} has patchy logs: {usable} can be used.",
     detail: "That's under three quarters, so the lit time is unknown and the setting may be wrong."
       + " {cause}",
+  }
+}
+
+// Only a night that stays off against a yes has one.
+pub fn darkness_warning(room: Room) -> Warning? {
+  // Nobody's wish for light is overruled by staying off without a word.
+  claim (result is not none)
+    == (room.mode(:night) == stays_off and any it in room.broken() { room.part_of(it) == :night })
+
+  other = try room.instead_of_darkness()
+  Warning {
+    headline: "Staying off leaves someone in the dark.",
+    detail: "You said yes to the light at night. The other choice is the night's best setting:"
+      + " {words.setting(other)}.",
   }
 }
 
@@ -154,7 +169,9 @@ fn lines_of(room: Room) -> List<Text> {
 
 fn night_lines(room: Room) -> List<Text> {
   hours = room.study.night_hours else return []
-  var lines: List<Text> = ["Night hours: {words.night_hours(hours)}"]
+  var lines = List<Text>()
+  if darkness_warning(room) is some(it) { lines.push("{it.headline} {it.detail}") }
+  lines.push("Night hours: {words.night_hours(hours)}")
   lines.append(Part.all.filter_map(part => unjudged(room, part)))
   costs = room.study.costs
   if room.verdict_count() > 0

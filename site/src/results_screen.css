@@ -13,6 +13,9 @@ h2 { font: 600 1.6rem var(--font-heading); }
 .part h3 { display: flex; gap: 0.4rem; align-items: center; margin-bottom: 0.25rem; }
 .part .figures { margin: 0; }
 
+.darkness { margin-block: 0.5rem 0.25rem; border: 1px solid var(--lamplight); font-size: 1rem; }
+.darkness strong { color: var(--lamplight); }
+
 .lit-bar { display: grid; grid-template-columns: 7.5rem 1fr 8.5rem; align-items: center; }
 .lit-bar :last-child { text-align: end; }
 .lit-bar i { height: 0.7rem; border-radius: 1rem; background: #6e7592; }

@@ -105,6 +105,11 @@ view PartFigures(room: Room, part: Part, from: TimeOfDay, to: TimeOfDay) {
     </h3>
     <dl class="figures"><ModeFigures mode={room.mode(part)}/></dl>
     if report.unjudged(room, part) is some(line) { <p class="muted">{line}</p> }
+    if part == :night and report.darkness_warning(room) is some(warning) {
+      <div class="alert warning darkness" role="alert">
+        <p><strong>{warning.headline}</strong> " {warning.detail}"</p>
+      </div>
+    }
   </div>
 }
 

@@ -1,5 +1,5 @@
 // Puts together all that the page knows about a room.
-import ./advice { Advice, advise, skips_count_for_nothing }
+import ./advice { Advice, advise, beats, skips_count_for_nothing }
 import ./extremes { light_between_extremes }
 import ./grid { Costs, as_replayed, is_in_grid, measure }
 import ./lamp { Mode, Setting, light_in_mode, stays_off }
@@ -381,6 +381,23 @@ pub fn Room.unconfirmed_at(self) -> Int? {
   if @mode(:night) != stays_off { return none }
   at = try @study.questions.first_where(question => question.confirms_off)?.at
   if @answer_at(at) is some(:on | :off) { none } else { at }
+}
+
+// The night's best setting, if staying off is recommended though someone wished for light.
+pub fn Room.instead_of_darkness(self) -> Setting? {
+  spec scores = @advice(:night).scores
+
+  claim (result is not none)
+    == (@mode(:night) == stays_off and any it in @verdicts_in(:night) { it.answer == :on })
+  claim if result is some(setting) {
+    any best in scores {
+      best.choice.mode == setting
+        and every other in scores { other.choice.mode == stays_off or not beats(other, best) }
+    }
+  }
+
+  if not (@race.is_off_best and @race.has_night_yes) { return none }
+  @night_advice.best_setting()?.choice.mode else panic("the grid has a setting")
 }
 
 pub fn Room.answer_at(self, at: Int) -> Answer? {

@@ -155,3 +155,18 @@ test "only the night moments that light every leading setting go unasked, after 
 
   expect room.queue.waiting.map(it => it.at).sorted() == expected.sorted()
 }
+
+test "the other choice to darkness is what the night would get if it couldn't stay off" (
+  drawn: Story,
+) {
+  story = each(drawn, drawn.with_rising())
+  var room = story.room(story.hours(), story.verdicts())
+  for at in [47, 48, 49] { room = room.with_answer(at * minute, :off) }
+  by_night = room.verdicts.filter(it => story.is_night(it.at))
+  if room.mode(:night) == stays_off and by_night.any(it => it.answer == :on) {
+    settings = room.study.costs.choices(:night).filter(it => it.mode != stays_off)
+    expect room.instead_of_darkness() == advise(room.study.timeline, settings, by_night).best.mode
+  } else {
+    expect room.instead_of_darkness() is none
+  }
+}

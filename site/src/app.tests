@@ -1,7 +1,9 @@
-import test_tabs { css, open_tab }
+import test_tabs { BrowserTab, css, open_tab }
 import ./den { open_den, set_night }
 
 with test_tabs
+
+const window_height = 640
 
 test "every screen fits a phone" {
   set_time_limit(120s)
@@ -50,4 +52,23 @@ test "clicking and typing at random breaks nothing" {
   set_time_limit(240s)
   extremes = "1970-01-01 00:00, attic motion, on\n9998-12-31 23:59:59, den motion, on"
   open_den(each("", extremes)).run_random_steps(80)
+}
+
+// The ring is drawn around whatever has the keyboard's focus.
+fn expect_small_ring(tab: BrowserTab) {
+  ring = tab.bounding_box(css(":focus-visible"))
+  expect ring.height < 100.0 and ring.width < 800.0
+  expect 0.0 <= ring.y and ring.y + ring.height <= F64(window_height)
+}
+
+test "a key after “Answer questions” rings something small, and not the whole screen" {
+  set_time_limit(120s)
+  tab = open_tab("/")
+  tab.resize(each(1280, 360), window_height)
+  tab.click("Try a sample week")
+  tab.click("Results")
+  tab.click("Answer questions about Study")
+  tab.press("n")
+  expect tab.has_text(css(".standing"), "of 1 verdict.")
+  expect_small_ring(tab)
 }

@@ -1,5 +1,5 @@
 import test_tabs { BrowserTab, css, open_tab }
-import ./den { open_den, set_night }
+import ./den { den_log, open_den, press_each, set_night }
 
 with test_tabs
 
@@ -71,4 +71,34 @@ test "a key after “Answer questions” rings something small, and not the whol
   tab.press("n")
   expect tab.has_text(css(".standing"), "of 1 verdict.")
   expect_small_ring(tab)
+}
+
+test "however the focus is lost, the keyboard finds it on something small" {
+  set_time_limit(240s)
+  tab = open_den(den_log.replace("den", "loft"))
+  tab.resize(1280, window_height)
+  tab.press_in("Questions", "tab")
+  expect_small_ring(tab)
+  tab.click(css(".circumstances"))
+  tab.press("s")
+  expect_small_ring(tab)
+  press_each(tab, "ctrl+z y n y n n")
+  expect_small_ring(tab)
+  for button in [
+    "Ask me more", "Skip", "That's enough questions", "Bring back skipped moments",
+    "See the results", "Light off, Tue Jan 5, 22:00", "Take back Tue Jan 5, 22:00", "Questions",
+    "No, off", "Next room: Loft", "Logs", "Go to the questions",
+  ] {
+    tab.press_in(button, "enter")
+    expect_small_ring(tab)
+  }
+}
+
+test "clicking and typing at random never leaves the focus on a whole screen" {
+  set_time_limit(240s)
+  tab = open_den()
+  for _ in 0..30 {
+    tab.run_random_steps(2)
+    expect tab.count(css(":focus:has(.card)")) == 0
+  }
 }

@@ -25,6 +25,9 @@ Press **Try a sample week**, which comes with its owner's diary, or paste or dro
   setting in use and night hours follow its last motion sensor, and you're asked first if that would
   mix up two rooms.
 
+When a button goes away with its screen or its card, or plain text is clicked, the keyboard's focus
+goes to the screen's first heading. A table that loses a row keeps the focus itself.
+
 One setting can't serve both a reader and a cat, so Questions and Results can give a room *night
 hours*, such as 23:00 to 07:00. Its day and its night then each get a setting.
 
@@ -232,7 +235,8 @@ given. A proof says nothing about a call that panics, as on an overflow.
 - Each sensor's gaps under Logs, which are compared with a count of each hour, and when the notice
   has its button or mentions the 72 h limit.
 - The order of the grid's rows and columns, all the wording, and that the screens and the report
-  show the proved numbers and lists.
+  show the proved numbers, lists and warning.
+- Where the keyboard's focus goes, in Chromium. That its ring is drawn was only seen in pictures.
 
 **Checked as it runs:** that a saved sensor's lines are in order, and that times and timeouts are in
 range and night hours aren't equal, when they're read back. So is any index or sum that isn't proved

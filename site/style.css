@@ -21,6 +21,17 @@
 .page { max-width: 76rem; margin: 0 auto; padding: 0 clamp(0.75rem, 3vw, 2rem) 3rem; }
 .screen { display: grid; grid-template-columns: minmax(0, 1fr); gap: 1.25rem; padding: 0; }
 
+/* The look draws no ring around a heading that code has given the focus. */
+.screen :is(h1, h2, .empty):focus-visible {
+  margin-inline: -0.4rem;
+  padding-inline: 0.4rem;
+  border-radius: 0.4rem;
+  outline: 2px solid var(--lamplight);
+  outline-offset: -1px;
+}
+
+.screen hgroup > :focus-visible { width: fit-content; }
+
 .masthead {
   display: flex;
   flex-wrap: wrap;

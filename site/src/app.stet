@@ -1,3 +1,4 @@
+import browser
 import icons { Icon }
 import site
 import widgets/dialog
@@ -42,6 +43,16 @@ fn run(shortcut: Shortcut) {
   }
 }
 
+// The panel gets the focus when a control in it goes away, or its text is clicked. A ring around
+// the whole screen shows nothing, so a heading takes the focus. Only the keyboard scrolls to it.
+fn focus_heading() {
+  // Moving the focus during a press would stop that press from selecting text.
+  panel = document.query_selector("#screens-panel:focus:not(:active)") else return
+  heading = panel.query_selector("h1, h2, .empty")?.as<HTMLElement>() else return
+  heading.tab_index = -1
+  heading.focus(prevent_scroll: not panel.matches(":focus-visible"))
+}
+
 view Page() {
   var listener = shortcuts.Listener()
 
@@ -69,7 +80,15 @@ view Page() {
       } else if home.sensors.is_empty() {
         <Welcome/>
       } else {
-        <tabs.Panel id="screens" class="screen"><CurrentScreen/></tabs.Panel>
+        <tabs.Panel
+          id="screens"
+          class="screen"
+          tabindex="-1"
+          on.focus={focus_heading()}
+          on.mouseup={focus_heading()}
+        >
+          <CurrentScreen/>
+        </tabs.Panel>
       }
     </main>
     <dialog.ConfirmDialog/>

@@ -66,10 +66,17 @@ test "a key after “Answer questions” rings something small, and not the whol
   tab = open_tab("/")
   tab.resize(each(1280, 360), window_height)
   tab.click("Try a sample week")
+
+  // With a verdict in each room, Results is long enough to scroll.
+  for name in ["Hall", "Kitchen", "Study"] {
+    tab.click(name)
+    tab.press("y")
+  }
+
   tab.click("Results")
   tab.click("Answer questions about Study")
   tab.press("n")
-  expect tab.has_text(css(".standing"), "of 1 verdict.")
+  expect tab.has_text(css(".standing"), "of 2 verdicts.")
   expect_small_ring(tab)
 }
 
@@ -85,13 +92,26 @@ test "however the focus is lost, the keyboard finds it on something small" {
   press_each(tab, "ctrl+z y n y n n")
   expect_small_ring(tab)
   for button in [
-    "Ask me more", "Skip", "That's enough questions", "Bring back skipped moments",
-    "See the results", "Light off, Tue Jan 5, 22:00", "Take back Tue Jan 5, 22:00", "Questions",
-    "No, off", "Next room: Loft", "Logs", "Go to the questions",
+    "Ask me more",
+    "Skip",
+    "That's enough questions",
+    "Bring back skipped moments",
+    "See the results",
+    "Light off, Tue Jan 5, 22:00",
+    "Questions",
+    "Next room: Loft",
+    "Logs",
+    "Go to the questions",
   ] {
     tab.press_in(button, "enter")
     expect_small_ring(tab)
   }
+
+  // A table that loses a row keeps the focus itself.
+  tab.click("Den")
+  tab.click("Replay")
+  tab.press_in("Take back Tue Jan 5, 22:00", "enter")
+  expect tab.count(css(".card :focus-visible")) == 1
 }
 
 test "clicking and typing at random never leaves the focus on a whole screen" {
@@ -101,4 +121,24 @@ test "clicking and typing at random never leaves the focus on a whole screen" {
     tab.run_random_steps(2)
     expect tab.count(css(":focus:has(.card)")) == 0
   }
+}
+
+test "text can still be selected and copied, and clicking it doesn't scroll" {
+  set_time_limit(120s)
+  tab = open_den()
+  tab.resize(360, 400)
+  text = css(".standing")
+  tab.point_at(text, 5.0, 10.0)
+  before = tab.bounding_box(text)
+  tab.pointer_down()
+  tab.pointer_up()
+  expect tab.bounding_box(text) == before
+  tab.point_at(text, 0.5, 10.0)
+  tab.pointer_down()
+  tab.point_at(text, 150.0, 10.0)
+  tab.pointer_up()
+  tab.press("ctrl+c")
+  tab.click("Logs")
+  tab.press_in("Sensor logs", "ctrl+v")
+  expect tab.value("Sensor logs").starts_with("Each bulb")
 }

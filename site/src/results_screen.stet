@@ -31,6 +31,12 @@ pub view ResultsScreen() {
   for room in home.rooms { <RoomResult room={room}/> }
 }
 
+// The question is at the top of its screen, and the room's button may be a long way down.
+fn answer_questions(room: Str) {
+  nav.ask_about(room)
+  Window.scroll("html", 0, 0)
+}
+
 view RoomResult(room: Room) {
   <section class="card stack result" aria-label={room.name}>
     <header class="row">
@@ -42,7 +48,7 @@ view RoomResult(room: Room) {
         <button
           class="end"
           aria-label="Answer questions about {room.name}"
-          on.click={nav.ask_about(room.name)}
+          on.click={answer_questions(room.name)}
         >
           "Answer questions"
         </button>

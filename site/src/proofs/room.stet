@@ -222,6 +222,8 @@ proof fn a_leader_is_dark(room: Room, question: Question) {
   prove room.study.questions.has(question) and not must_not_be_asked(question, room.race)
   prove room.race.has_night_yes and not room.race.is_off_best
   unfold is_fair(question, room.study.timeline, costs, room.study.nights)
+
+  // A night moment that isn't held back has a leading setting whose light is off.
   if question.part == :night {
     prove any i in 0..costs.grid.size { room.race.night_lags[i] <= 0 and not question.is_lit[i] }
   }
@@ -246,12 +248,9 @@ proof fn lags_follow_the_grid(room: Room) {
   spec (advice, choices) = (room.advice(:night), room.study.costs.choices(:night))
   is_advised(room, :night)
   no_choice_does_better(room, :night, stays_off)
-  prove advice.broken.size == night_breaks(room, room.mode(:night))
   prove choices.size == grid.size + 1 and every i, cell in grid { choices[i].mode == cell.setting }
   prove advice.scores.size == choices.size
     and every i, cell in grid { advice.scores[i].choice.mode == cell.setting }
-
-  prove every i, cell in grid { advice.scores[i].broken == night_breaks(room, cell.setting) }
 }
 
 proof fn dark_leader_stays_ahead(asked: Room, answered: Room, leader: Setting, added: [Verdict]) {

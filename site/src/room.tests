@@ -1,7 +1,8 @@
 // Drawn rooms with night hours, against a replay of every pair of choices.
+import random
 import ./fixtures { State, logged, offline }
 import ./lamp { Light, lamp_at, light_at }
-import ./sensor { hour }
+import ./sensor { Span, hour }
 import ./verdict { set_answer }
 
 // Every line, timeout, switch and verdict is on a whole minute, so nothing changes in between.
@@ -169,4 +170,33 @@ test "the other choice to darkness is what the night would get if it couldn't st
   } else {
     expect room.instead_of_darkness() is none
   }
+}
+
+// The cat comes by up to three times after 01:00, and on some nights someone gets up after 04:00.
+test "a week with a cat and someone who gets up ends with a short timeout" (seed: u8) {
+  (nights_up, week) = (each(3, 7), 7 * day)
+  var dice = random.new(seed), visits = List<Span>(), risings = List<Span>()
+  for midnight in 0..week by day {
+    var at = midnight + hour
+    for _ in 0..=dice.below(3) {
+      at += 3 * minute + dice.below(40 * minute)
+      visits.push(Span { from: at, to: at + 10 + dice.below(40) })
+    }
+
+    at = midnight + 4 * hour + dice.below(hour)
+    if risings.size < nights_up {
+      risings.push(Span { from: at, to: at + 120 + dice.below(180) })
+    }
+  }
+
+  motion = (visits + risings).flat_map(it => [(it.from, 1), (it.to, 0)])
+  sensors = [logged(:motion, [(0, 0)] + motion + [(week, 0)], 3 * day)]
+  study = Study(sensors, assumed_setting, NightHours { from: 23 * hour, to: 7 * hour }, at => at)
+  var room = Room("", Frozen.of(study), [], at => at)
+  while room.queue.is_asking() {
+    at = room.queue.waiting[0].at
+    room = room.with_answer(at, if risings.any(it => it.from <= at < it.to) { :on } else { :off })
+  }
+
+  expect room.queue.stage == :settled and room.mode(:night)?.timeout == minute
 }

@@ -19,8 +19,9 @@ Press **Try a sample week**, which comes with its owner's diary, or paste or dro
   hours. To see how many verdicts a setting breaks, point at its bulb, touch it, or tab to the grid
   and use the arrow keys.
 - **Replay.** See a whole day under the old setting and the new, and judge any moment of it.
-- **Results.** Get each room's setting, its extra lit time, and the wishes that it can't grant. Say
-  what the light is set to now, or the page assumes 2 minutes and 40 lux.
+- **Results.** Get each room's setting, its extra lit time, how often it would go out on someone,
+  and the wishes that it can't grant. Say what the light is set to now, or the page assumes 2
+  minutes and 40 lux.
 - **Logs.** Correct a sensor's room or kind, and say how long it may be silent. A room's verdicts,
   setting in use and night hours follow its last motion sensor, and you're asked first if that would
   mix up two rooms.
@@ -132,8 +133,24 @@ log may run forward or backward, which is told from most of a sensor's lines.
 - The charts shade the night. The brightness lane has a scale in lux, and a line at the threshold in
   use, if there is one.
 
+## Going out on someone
+
+- A *cut-out* is a second at which the light goes from on to off, with activity in that second or
+  less than 10 minutes later. Activity is motion or a door's opening, at any brightness. With night
+  hours, the light is that of each moment's own part, so the switch can cause a cut-out too.
+- For each room that has a yes or a no, patchy or not, Results and the report count the cut-outs as
+  it's set now and as recommended. The counts cover all the room's logs, aren't scaled to a day and
+  have no total. They change no recommendation, question, list or other figure.
+- If the recommendation has any, both give the day and time of the latest. On Results that's a link,
+  which opens Replay at that second.
+- Only what Replay shows is counted: the light is surely on, then surely off, and the activity is
+  sure too. A gap isn't taken for an empty room, so if one of the room's sensors has a gap, the line
+  adds that there may be more.
+
 ## Limits
 
+- A cut-out is only a sign that someone was there. A cat that comes back within 10 minutes counts
+  too, and someone who sits still for longer doesn't.
 - Each part is replayed as if its setting had been in force all along, and the light changes over at
   the switch. Real lights may differ for one timeout after a switch.
 - A log of under a day is scaled up to 24 hours, so one busy evening overstates the hours a day.

@@ -2,8 +2,8 @@
 import ./extremes { light_between_extremes, stretch_over }
 import ./lamp { Lamp, Light, Mode }
 import ./night { Nights }
-import ./sensor { Span, minute }
-import ./timeline { Stretch, Timeline }
+import ./sensor { Span, day, minute }
+import ./timeline { Timeline, spans_where }
 
 // Activity that comes this long after the light goes out is too late to count.
 const too_late = 10 * minute
@@ -74,4 +74,10 @@ fn first_lamp(mode: Mode, start: Int) -> Lamp {
 
 fn is_activity_coming(timeline: Timeline, at: Int) -> Bool {
   timeline.within(Span { from: at, to: at + too_late }).any(it => it.activity == :active)
+}
+
+// Where it matters which seconds are night, since a room's logs may be centuries apart. No timeout
+// is over a day, so nothing goes out on anyone in a stretch of over two days with no sure activity.
+pub fn spans_for_cut_outs(timeline: Timeline) -> List<Span> {
+  spans_where(timeline.stretches, it => it.activity == :active or it.to - it.from <= 2 * day)
 }

@@ -1,5 +1,6 @@
 // Puts together all that the page knows about a room.
 import ./advice { Advice, advise, beats, skips_count_for_nothing }
+import ./cut_outs { find_cut_outs, is_cut_out, spans_for_cut_outs }
 import ./extremes { light_between_extremes }
 import ./grid { Costs, as_replayed, is_in_grid, measure }
 import ./lamp { Mode, Setting, light_in_mode, stays_off }
@@ -17,10 +18,12 @@ part proofs/room
 pub const assumed_setting = Setting { timeout: 2 * minute, threshold: 40 }
 
 // The slow part, which doesn't depend on any verdict. It only has the `nights` outside the gaps.
+// The switch can cause a cut-out in a gap too, so those have their own `cut_out_nights`.
 pub type Study {
   pub readonly timeline: Timeline,
   pub readonly night_hours: NightHours?,
   pub readonly nights: Nights,
+  cut_out_nights: Nights,
   pub readonly costs: Costs,
   pub readonly questions: List<Question>,
   pub readonly sensors_with_gaps: List<Text>,
@@ -38,7 +41,9 @@ pub fn Study.new(
   claim result.timeline == Timeline(sensors)
   claim result.costs == measure(result.timeline, current, result.nights)
   claim result.night_hours == night_hours
-  claim if night_hours is none { result.nights == no_nights }
+  claim if night_hours is none {
+    result.nights == no_nights and result.cut_out_nights == no_nights
+  }
 
   timeline = Timeline(sensors)
   nights = Nights(night_hours, spans_where(timeline.stretches, it => not it.has_gap), on_wall)
@@ -49,6 +54,7 @@ pub fn Study.new(
     timeline,
     night_hours,
     nights,
+    cut_out_nights: Nights(night_hours, spans_for_cut_outs(timeline), on_wall),
     costs,
     sensors_with_gaps: with_gaps.map(sensor => sensor.name),
     needs_silent_day: with_gaps.any(sensor => sensor.needs_silence_of(day)),
@@ -373,6 +379,32 @@ pub fn Room.lit_seconds(self) -> Int {
 }
 
 pub fn Room.extra_minutes(self) -> Int? { @study.costs.extra_minutes(@lit_seconds()) }
+
+// When the recommended settings go out on someone, from the earliest.
+pub fn Room.cut_outs(self) -> List<Int> {
+  claim every at: Int {
+    result.has(at)
+      == is_cut_out(@study.timeline, @mode(:day), @mode(:night), @study.cut_out_nights, at)
+  }
+
+  claim every i in 1..result.size { result[i - 1] < result[i] }
+
+  find_cut_outs(@study.timeline, @mode(:day), @mode(:night), @study.cut_out_nights)
+}
+
+// The setting in use is one for all hours, so it has no switch.
+pub fn Room.cut_outs_as_set(self) -> List<Int> {
+  spec in_use = @study.costs.current().setting
+
+  claim every at: Int {
+    result.has(at) == is_cut_out(@study.timeline, in_use, in_use, no_nights, at)
+  }
+
+  claim every i in 1..result.size { result[i - 1] < result[i] }
+
+  current = @study.costs.current().setting
+  find_cut_outs(@study.timeline, current, current, no_nights)
+}
 
 pub fn Room.leader_count(self, part: Part) -> Int { @advice(part).lags().count(lag => lag == 0) }
 

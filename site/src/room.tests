@@ -200,3 +200,35 @@ test "a week with a cat and someone who gets up ends with a short timeout" (seed
 
   expect room.queue.stage == :settled and room.mode(:night)?.timeout == minute
 }
+
+fn Story.plain_cut_outs(self, by_day: Mode, by_night: Mode) -> List<Int> {
+  timeline = Timeline(@sensors())
+  minutes = List.filled_by(300, i => i * minute)
+  lights =
+    minutes.map(at => plain_light(timeline, if @is_night(at) { by_night } else { by_day }, at))
+  minutes.filter(at => {
+    lights.get(at / minute - 1) == :on and lights[at / minute] == :off and minutes.any(it => {
+      at <= it < at + 10 * minute and timeline.stretch_at(it)?.activity == :active
+    })
+  })
+}
+
+test "a room's cut-outs are those of each minute's own part, in a gap or not" (drawn: Story) {
+  story = each(drawn, drawn.with_rising())
+  room = story.room(story.hours(), story.verdicts())
+  in_use = room.study.costs.current().setting
+  expect room.cut_outs() == story.plain_cut_outs(room.mode(:day), room.mode(:night))
+  expect room.cut_outs_as_set() == story.plain_cut_outs(in_use, in_use)
+}
+
+// The light is on all day, and the night stays off, since the motion at 23:05 gets a no.
+test "the switch causes a cut-out in a gap of nearly a day, in logs that are centuries apart" {
+  (dusk, far) = (day + 23 * hour, 1_500_000 * day)
+  motion = [(0, 0), (dusk - day + 60, 1), (dusk - day + 60, offline), (dusk + 300, 1), (far, 0)]
+  hours = NightHours { from: 23 * hour, to: 7 * hour }
+  in_use = Setting { timeout: day, threshold: none }
+  study = Frozen.of(Study([logged(:motion, motion)], in_use, hours, at => at))
+  room = Room("", study, [Verdict { at: dusk + 300, answer: :off }], at => at)
+  expect room.mode(:night) == stays_off
+  expect room.cut_outs() == [dusk] and room.cut_outs_as_set() == []
+}

@@ -78,6 +78,33 @@ pub fn basis(room: Room) -> Text {
     + " that a gap, or the start of the logs, puts in doubt."
 }
 
+// One line in three pieces, since Results make a link of the recommendation's `latest` cut-out.
+pub data CutOutLine { opening: Text, latest: Int?, closing: Text }
+
+pub fn cut_out_line(room: Room) -> CutOutLine {
+  // It leads to a cut-out of the recommendation whenever there's one, and none is later.
+  claim (result.latest is none) == room.cut_outs().is_empty()
+  claim if result.latest is some(latest) {
+    room.cut_outs().has(latest) and every at in room.cut_outs() { at <= latest }
+  }
+
+  advised = room.cut_outs()
+  counts = "Goes out on someone: {words.times(room.cut_outs_as_set().size)} as set now,"
+    + " and {words.times(advised.size)} as recommended"
+  caveat = if room.study.sensors_with_gaps.is_empty() {
+    ""
+  } else {
+    ". Gaps in the logs may hide more."
+  }
+
+  latest = advised.last() else return CutOutLine { opening: counts, latest: none, closing: caveat }
+  CutOutLine { opening: "{counts} (latest: ", latest, closing: "){caveat}" }
+}
+
+fn CutOutLine.text(self) -> Text {
+  "{@opening}{@latest.map(clock.date_and_time) else ""}{@closing}"
+}
+
 pub fn tally(room: Room) -> Text {
   given = words.verdicts(room.verdict_count())
   "It keeps {room.kept_count()} of your {given}, and no setting breaks fewer."
@@ -162,6 +189,7 @@ fn lines_of(room: Room) -> List<Text> {
       "Compared with: {words.setting(room.study.costs.current().setting)}",
       "Extra lit time: {cost(room)}",
       notice else basis(room),
+      cut_out_line(room).text(),
       tally(room),
     ]
     + regrets(room).map(regret => "- {regret.wish}. {regret.why}")

@@ -42,6 +42,7 @@ test "night hours serve both the reader and the cat, until they're removed" {
     "Compared with: 2 min, at any brightness",
     "Extra lit time: +17 min a day",
     "Measured over 24 h of logs. That leaves out 45 min that a gap, or the start of the logs, puts in doubt.",
+    "Goes out on someone: never as set now, and never as recommended",
     "It keeps 3 of your 3 verdicts, and no setting breaks fewer.",
   ]
 

@@ -1,6 +1,7 @@
 // The setting for each room, what it costs, and the wishes that it doesn't grant.
 import browser
 import icons { Icon }
+import ./clock
 import ./grid { Costs }
 import ./home
 import ./lamp { Mode }
@@ -98,6 +99,7 @@ view Recommendation(room: Room) {
       class="advised"
     />
     if not room.is_patchy() { <small class="muted">{report.basis(room)}</small> }
+    <CutOuts room={room}/>
     <CurrentSetting room={room}/>
     <NightSetting room={room}/>
   </div>
@@ -134,6 +136,24 @@ view LitBar(label: Str, costs: Costs, lit_seconds: Int, longest: Int, ...div) {
     <span>"{label} "</span>
     <i style.width="{100 * lit_seconds / max(longest, 1)}%"></i>
     <span>"{words.minutes(minutes)} a day"</span>
+  </div>
+}
+
+view CutOuts(room: Room) {
+  line = report.cut_out_line(room)
+
+  <div class="cut-outs">
+    <p>
+      {line.opening}
+      if line.latest is some(at) {
+        <button class="link" on.click={nav.replay(room.name, at)}>{clock.date_and_time(at)}</button>
+      }
+      {line.closing}
+    </p>
+    <small class="muted">
+      "That's each time in the logs that the light goes out, and motion or a door's opening follows"
+      " in under 10 minutes."
+    </small>
   </div>
 }
 

@@ -35,6 +35,7 @@ test "the report says the same as the screen" {
     "  Compared with: 2 min, below 40 lux",
     "  Extra lit time: +2 h 24 min a day",
     "  Measured over 6 h of logs. That leaves out 45 min that a gap, or the start of the logs, puts in doubt.",
+    "  Goes out on someone: never as set now, and never as recommended",
     "  It keeps 4 of your 5 verdicts, and no setting breaks fewer.",
     "  - {tab.texts(css(".regrets li"))[0]}",
   ]

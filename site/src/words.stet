@@ -37,6 +37,12 @@ pub fn mode(it: Mode) -> Text { it.map(setting) else "stays off" }
 
 pub fn verdicts(count: Int) -> Text { count.with_noun("verdict", "verdicts") }
 
+pub table times(count: Int) -> Text {
+  0 => "never"
+  1 => "once"
+  else => "{count} times"
+}
+
 pub fn listed(names: [Text]) -> Text {
   [_, .., last] = names else return names.join("")
   "{names[..names.size - 1].join(", ")} and {last}"

@@ -21,6 +21,8 @@ h2 { font: 600 1.6rem var(--font-heading); }
 .lit-bar i { height: 0.7rem; border-radius: 1rem; background: #6e7592; }
 .lit-bar.advised i { background: var(--lamplight); }
 
+.halves .cut-outs { --gap: 0.15rem; }
+
 .wishes { padding: 1rem; border-radius: var(--radius); background: var(--well); }
 .wishes h3 { text-wrap: wrap; }
 

@@ -142,7 +142,7 @@ view LitBar(label: Str, costs: Costs, lit_seconds: Int, longest: Int, ...div) {
 view CutOuts(room: Room) {
   line = report.cut_out_line(room)
 
-  <div class="cut-outs">
+  <div class="stack cut-outs">
     <p>
       {line.opening}
       if line.latest is some(at) {

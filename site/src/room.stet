@@ -455,6 +455,7 @@ pub proof fn skips_change_no_count(a: Room, b: Room) {
   claim a.is_judged() == b.is_judged()
   claim a.verdict_count() == b.verdict_count() and a.kept_count() == b.kept_count()
   claim a.broken_as_set() == b.broken_as_set()
+  claim a.cut_outs() == b.cut_outs() and a.cut_outs_as_set() == b.cut_outs_as_set()
 
   skips_change_no_advice(a, b, :day)
   skips_change_no_advice(a, b, :night)

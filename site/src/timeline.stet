@@ -322,6 +322,12 @@ pub fn Timeline.extent(self) -> Span? {
 
 // The stretches that overlap a window, cut to fit it.
 pub fn Timeline.within(self, window: Span) -> List<Stretch> {
+  claim every activity: Activity {
+    result.any(it => it.activity == activity) == any it in @stretches {
+      it.activity == activity and window.from < it.to and it.from < window.to
+    }
+  }
+
   first = @stretches.partition_point(stretch => stretch.to <= window.from)
   end = @stretches.partition_point(stretch => stretch.from < window.to)
   @stretches[first..end].map(stretch => Stretch {

@@ -38,8 +38,8 @@ pub fn mode(it: Mode) -> Text { it.map(setting) else "stays off" }
 pub fn verdicts(count: Int) -> Text { count.with_noun("verdict", "verdicts") }
 
 pub table times(count: Int) -> Text {
-  0 => "never"
-  1 => "once"
+  0    => "never"
+  1    => "once"
   else => "{count} times"
 }
 

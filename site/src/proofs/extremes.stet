@@ -48,7 +48,7 @@ pub proof fn timers_through(timeline: Timeline, setting: Setting, i: Int, at: In
   if at - 1 > timeline.stretches[i].from { timers_through(timeline, setting, i, at - 1) }
 }
 
-proof fn stretch_follows_logs(sensors: [Sensor], timeline: Timeline, at: Int) {
+pub proof fn stretch_follows_logs(sensors: [Sensor], timeline: Timeline, at: Int) {
   require every stretch in timeline.stretches { is_faithful(stretch, sensors) }
   require timeline.start() <= at < timeline.end()
   claim stretch_over(timeline, at) is some(stretch)

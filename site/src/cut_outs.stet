@@ -69,6 +69,8 @@ pub fn find_cut_outs(
     invariant is_replayed_to(night_lamp, timeline, by_night, boundary(timeline, n))
     invariant was_on
       == (light_in_part(timeline, by_day, by_night, nights, boundary(timeline, n) - 1) == :on)
+
+    // Each cut-out before this stretch has been found.
     invariant are_found_before(found, timeline, by_day, by_night, nights, boundary(timeline, n))
 
     if by_day is some(setting) {
@@ -83,7 +85,6 @@ pub fn find_cut_outs(
 
     var at = stretch.from
     while at < stretch.to {
-      invariant stretch.from <= at <= stretch.to
       invariant was_on == (light_in_part(timeline, by_day, by_night, nights, at - 1) == :on)
       invariant are_found_before(found, timeline, by_day, by_night, nights, at)
 

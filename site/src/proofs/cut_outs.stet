@@ -28,8 +28,6 @@ proof fn none_outside_logs(timeline: Timeline, by_day: Mode, by_night: Mode, nig
   claim every at: Int {
     if is_cut_out(timeline, by_day, by_night, nights, at) { timeline.start() < at < timeline.end() }
   }
-
-  stretches_are_in_order(timeline)
 }
 
 proof fn lamp_tells_second(lamp: Lamp, timeline: Timeline, mode: Mode, n: Int, at: Int) {
@@ -38,7 +36,6 @@ proof fn lamp_tells_second(lamp: Lamp, timeline: Timeline, mode: Mode, n: Int, a
   require is_replayed_to(lamp, timeline, mode, timeline.stretches[n].to)
   claim light_under(timeline, mode, at) == lamp.light(at)
 
-  stretches_are_in_order(timeline)
   if mode is some(setting) {
     timers_through(timeline, setting, n, at + 1)
     timers_through(timeline, setting, n, timeline.stretches[n].to)
@@ -77,7 +74,6 @@ proof fn activity_is_in_a_stretch(timeline: Timeline, at: Int) {
   claim is_followed_by_activity(timeline, at)
     == any it in timeline.stretches { it.activity == :active and at < it.to and it.from < at + 600 }
 
-  stretches_are_in_order(timeline)
   prove every it in timeline.stretches {
     if at < it.to { stretch_over(timeline, max(at, it.from)) == it }
   }

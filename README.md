@@ -223,6 +223,13 @@ given. A proof says nothing about a call that panics, as on an overflow.
   (`hours_are_never_far_out`). That's of the logged time, which has only a day of a longer gap.
 - A room that gets hours a day has at least 18 hours that can be used, or three quarters of all the
   time from its first line to its last (`hours_need_most_of_a_day`).
+- A room's cut-outs, as set and as recommended, are just the seconds that the rule above gives, each
+  once (`Room.cut_outs`, `Room.cut_outs_as_set`), and skips change none (`skips_change_no_count`).
+  At each, the replay has the light surely on and then surely off, and the sensors' lines show the
+  activity (`no_gap_is_a_cut_out`). Under one setting, someone who moves in the dark, is still until
+  the light is out and moves again in under 10 minutes is always counted (`no_reader_is_missed`).
+  The line is given the recommendation's latest, whenever it has any (`cut_out_line`). That the
+  search is told of every night that matters, in the gaps too, is only tested.
 - Lines that are added to a sensor only replace those of the same second (`Sensor.with_readings`).
   No chosen file takes the place of another (`add_file`).
 - The notice's button changes nothing of a sensor but its limit, and only raises that to 24 h, if
@@ -249,6 +256,8 @@ given. A proof says nothing about a call that panics, as on an overflow.
 - The chart's lanes, which are compared with a slow replay of each second. Its generated logs have
   doors, several sensors of a kind that report at their own times, and several lines in a second.
   The same replay checks the timeline, the light and the lit hours, apart from their proofs.
+- That Replay's lanes show each cut-out that's counted, which is compared on generated logs, and
+  that the link opens Replay at the latest. The cut-outs are also compared with the slow replay.
 - Each sensor's gaps under Logs, which are compared with a count of each hour, and when the notice
   has its button or mentions the 72 h limit.
 - The order of the grid's rows and columns, all the wording, and that the screens and the report
@@ -263,10 +272,10 @@ proved replay, which is what keeps the questions out of the gaps.
 ## The code
 
 In site/src, the rules have no vars or views: `log_line`, `log`, `sensor`, `timeline`, `night`,
-`lamp`, `verdict`, `grid`, `advice`, `moments`, `queue`, `room`, `total` and `traces`. They're
-proved against `evidence`, `truth`, `extremes` and `usable`, which go second by second and never
-run, and the longer lemmas are in site/src/proofs. The state is in `home`, `answers` and `nav`. The
-rest is wording, the sample and the views.
+`lamp`, `verdict`, `grid`, `advice`, `moments`, `queue`, `cut_outs`, `room`, `total` and `traces`.
+They're proved against `evidence`, `truth`, `extremes` and `usable`, which go second by second and
+never run, and the longer lemmas are in site/src/proofs. The state is in `home`, `answers` and
+`nav`. The rest is wording, the sample and the views.
 
 It uses Stet's look, icons, tabs, dialog, toasts, tooltips, shortcuts, list_keys, uploads,
 data_table and undo. It leaves three parts that might have fit. The grid of bulbs isn't a

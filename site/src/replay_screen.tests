@@ -71,7 +71,9 @@ test "the results and the report list every verdict that's broken or unchecked, 
   tally = "It keeps 1 of your 5 verdicts, and no setting breaks fewer."
   expect tab.texts(css(".regrets li")) == listed
   expect tab.is_visible(tally) and tab.is_visible("As it's set now, the light breaks 3 verdicts.")
+  cut_outs = "Goes out on someone: never as set now, and once as recommended"
+    + " (latest: Tue Jan 5, 19:11). Gaps in the logs may hide more."
   tab.click("Download the report")
   expect tab.downloads()[0].text().lines()[4..].map(line => "{line.trim()}")
-    == [tally] + listed.map(line => "- {line}")
+    == [cut_outs, tally] + listed.map(line => "- {line}")
 }

@@ -168,72 +168,101 @@ log may run forward or backward, which is told from most of a sensor's lines.
 
 ## Its rules
 
-**Proved,** from a room's sensors and verdicts up to the numbers and lists that the screens are
-given. A proof says nothing about a call that panics, as on an overflow.
+**Proved.** The proofs start from a room's sensors and verdicts, and end at the numbers and lists
+that the screens are given. They say nothing about a call that panics, as on an overflow. They
+rest on three jobs that are only tested:
 
-- Each part's recommendation breaks no more of its verdicts than any other choice, and ties go as
-  above (`advise`). The grid has just the settings above, with the one in use (`measure`), and no
-  pair of a day setting and a night choice does better (`no_listed_setting_does_better`). So night
-  hours never make the advice break more (`night_hours_never_break_more`).
-- A verdict about one part never changes the other's setting (`each_part_decides_alone`). A part
-  with no yes or no keeps the setting in use (`silence_changes_no_setting`). With no night hours,
-  all the verdicts choose one setting (`without_night_hours_all_is_day`). Telling from the clock
-  which moments are night is only tested.
+- *Reading the logs' text.* A line that's left out, or filed under a wrong name, starts no gap for
+  its sensor, so that time can still count as an empty room. REVIEWS.md has known cases.
+- *Telling from the clock which moments are night.*
+- *Finding the questions, and which settings lead.* A room is settled by the questions that were
+  found, so one that was missed could let it settle too soon.
+
+The recommendation:
+
+- No choice breaks fewer of a part's verdicts than its recommendation, and ties go as above
+  (`advise`). The grid has just the settings above, and the one in use (`measure`).
+- No other pair of a day setting and a night choice breaks fewer (`no_listed_setting_does_better`).
+  So night hours never make the advice break more (`night_hours_never_break_more`).
+- A verdict about one part never changes the other's setting (`each_part_decides_alone`). With no
+  night hours, all the verdicts choose one setting (`without_night_hours_all_is_day`).
+- A part with no yes or no keeps the setting in use (`silence_changes_no_setting`). If the room's
+  brightness is never known, that setting has no threshold, here and in each figure "as set now".
 - The night only stays off if every setting would break more of its verdicts
-  (`staying_off_is_a_last_resort`). It has a warning just when that breaks a yes
-  (`darkness_warning`), and no setting does better than the other choice, by the same ties
+  (`staying_off_is_a_last_resort`). There's a warning just when that breaks a yes
+  (`darkness_warning`), and the other choice is the night's best setting
   (`Room.instead_of_darkness`).
-- The lists of broken and of unchecked verdicts have all of them and no others, in both parts
-  (`Room`, `regrets`). A single wish is called impossible just when every choice breaks it.
-  Otherwise it's said to clash just when some kept wish can't be had with it (`Advice.reason_for`).
-  That it's weighed within its own part is only tested.
-- The counts of verdicts given, kept, broken by each setting and broken as it's set now are right
-  (`Room`). The total adds up just the rooms that have a yes or a no and aren't patchy (`Total`).
-- Skipped moments count for nothing. They change neither the recommendation, its lists, any
-  setting's score, those counts nor the total (`skips_count_for_nothing`, `skips_change_no_count`,
-  `skips_change_no_total`), nor whether a room is settled (`skips_settle_no_room`). No skip erases a
-  verdict when rooms become one (`merged`).
-- A room that has something to decide, and isn't patchy, is settled just when every question that
-  divides its own part's leaders and isn't held back has a yes or a no, and so has the one that
-  confirms "stays off" if that's recommended (`Room`). Finding that one is only tested.
-- The queue has just the questions that were found, have no answer and aren't held back (`Room`).
+- Every broken or unchecked verdict is listed, and no other (`Room`, `regrets`). The counts of
+  verdicts given, kept and broken are right, for each setting and as it's set now (`Room`).
+- A broken wish is called impossible just when every choice breaks it. Otherwise it's said to clash
+  just when no choice could grant it along with some wish that's kept (`Advice.reason_for`). That
+  it's compared with its own part's wishes is only tested.
+
+Questions and skips:
+
+- Skipped moments count for nothing. The same yeses and noes give the same recommendation, lists,
+  counts and total, whatever else was skipped (`skips_count_for_nothing`, `skips_change_no_count`,
+  `skips_change_no_total`). Nor does a skip change whether a room is settled
+  (`skips_settle_no_room`).
+- No skip erases a verdict when rooms become one (`merged`). Under Replay, though, Skip replaces the
+  yes or no that its moment had.
+- The queue has just the questions that have no answer and aren't held back (`Room`).
+- A room that has something to decide, and isn't patchy, is settled just when each question that
+  matters has a yes or a no (`Room`). A question matters if it divides its part's leading choices
+  and isn't held back, or if it's the one more that "stays off" needs.
 - Once the night has a yes, no answer to a question in the queue turns its setting into "stays off"
   (`no_answer_brings_darkness`). That the answer is saved under its question's own part, and that
   the screen only asks from the queue, is only tested.
-- The replay is given every second of the logs, with just the activity, brightness and gaps that
-  the lines give it (`Timeline.new`, against evidence.stet). That includes sensors that never say
-  "off", and the gap at a line that's marked as between 0 and 1. Marking it is only tested.
+
+Gaps:
+
+- The replay has every second of the logs, with just the activity, brightness and gaps that the
+  sensors' lines give it, even for a sensor that never says "off" (`Timeline.new`, against
+  evidence.stet).
 - A gap is never treated as an empty room. A room is only called still while none of its motion
-  sensors or doors has a gap, or shows activity (`Timeline.new`). When a verdict is judged,
-  the light is only called on or off if it would have been so whatever happened in the gaps
-  (`light_at` and `gaps_never_decide`, against truth.stet). No question is about a moment in a gap,
-  or one where some setting's light is in doubt (`find_questions`).
-- Nor is a gap an excuse. Within the logs, the light is only called unknown where it would be on if
-  the gaps had been dark and busy, and off if they'd been bright and empty (`light_at`, against
-  extremes.stet). Here a gap in one brightness sensor counts as a gap in all the room's. So activity
-  always breaks a "no" if the room is known to be dark, and a whole timeout of stillness always
+  sensors or doors has a gap or shows activity (`Timeline.new`). A silence within a sensor's limit
+  isn't a gap, even if the sensor had stopped working.
+- The light is only called on or off if it would have been so whatever happened in the gaps
+  (`light_at` and `gaps_never_decide`, against truth.stet).
+- Within the logs, it's only called unknown if dark, busy gaps would have had it on, and bright,
+  empty ones off (`light_at`, against extremes.stet). A gap in one brightness sensor counts as a gap
+  in all the room's.
+- So under any setting, activity in known darkness breaks a "no", and a whole timeout of stillness
   breaks a "yes" (`activity_breaks_off`, `stillness_breaks_on`).
-- Logged, usable and lit time are what a count of each second comes to. Usable time has no gap, and
-  no second at which a setting's light is in doubt (`measure`, against usable.stet). Night hours
-  don't change it (`night_hours_change_no_usable_time`), and each of its seconds counts under its
-  own part's recommendation (`each_second_counts_in_its_part`).
-- A patchy room is never settled (`Room`) and gets no hours a day, while any other room gets them,
-  to the nearest minute, if some of its time can be used (`Costs.minutes_a_day`). However the light
-  burned in the logged time that's left out, the hours are out by at most 6 h 1 min a day
-  (`hours_are_never_far_out`). That's of the logged time, which has only a day of a longer gap.
-- A room that gets hours a day has at least 18 hours that can be used, or three quarters of all the
-  time from its first line to its last (`hours_need_most_of_a_day`).
-- A room's cut-outs, as set and as recommended, are just the seconds that the rule above gives, each
-  once (`Room.cut_outs`, `Room.cut_outs_as_set`), and skips change none (`skips_change_no_count`).
-  At each, the replay has the light surely on and then surely off, and the sensors' lines show the
-  activity (`no_gap_is_a_cut_out`). Under one setting, someone who moves in the dark, is still until
-  the light is out and moves again in under 10 minutes is always counted (`no_reader_is_missed`).
-  The line is given the recommendation's latest, whenever it has any (`cut_out_line`). That the
-  search is told of every night that matters, in the gaps too, is only tested.
-- Lines that are added to a sensor only replace those of the same second (`Sensor.with_readings`).
-  No chosen file takes the place of another (`add_file`).
-- The notice's button changes nothing of a sensor but its limit, and only raises that to 24 h, if
-  the sensor is in use (`Sensor.allow_silent_day`). That it keeps to its own room is only tested.
+
+Lit time:
+
+- Logged, usable and lit time are right to the second. Usable time has no gap, and no second at
+  which any setting's light is in doubt (`measure`, against usable.stet).
+- Night hours don't change the usable time (`night_hours_change_no_usable_time`), and each of its
+  seconds counts under its own part's recommendation (`each_second_counts_in_its_part`).
+- A patchy room is never settled (`Room`), and gets no hours a day. Any other room with some usable
+  time gets them, to the nearest minute (`Costs.minutes_a_day`).
+- Hours a day rest on at least 18 usable hours, or on three quarters of the time from the room's
+  first line to its last (`hours_need_most_of_a_day`).
+- With gaps, hours a day are an estimate, and the proved bound is loose: they're within 6 h 1 min of
+  the true figure for the logged time (`hours_are_never_far_out`). Logged time has only 24 hours of
+  a longer gap, so the bound says nothing about the rest of one.
+- The total adds up just the rooms that have a yes or a no and aren't patchy (`Total`).
+
+Cut-outs:
+
+- A room's cut-outs, as set and as recommended, are just those that the rule above gives, each once
+  (`Room.cut_outs`, `Room.cut_outs_as_set`). The one that's named is the recommendation's latest
+  (`cut_out_line`).
+- None rests on a guess about a gap (`no_gap_is_a_cut_out`). So a gap can hide some, and the
+  sentence that says so is only tested.
+- Under one setting, someone who moves in the dark, sits still until the light is out, and moves
+  again in under 10 minutes is always counted, if the logs have no gap meanwhile
+  (`no_reader_is_missed`).
+
+Adding and correcting logs:
+
+- A sensor's new lines only replace its old lines of the same second (`Sensor.with_readings`).
+- Choosing a file never drops another from those waiting to be added (`add_file`). Once they're
+  added, sensors of the same name become one.
+- The notice's button only raises a sensor's limit to 24 h, and only if the sensor is in use
+  (`Sensor.allow_silent_day`). That it keeps to its own room is only tested.
 - Correcting a sensor's kind changes its limit only as above, and never raises it
   (`Sensor.set_kind`).
 
@@ -266,8 +295,9 @@ given. A proof says nothing about a call that panics, as on an overflow.
 
 **Checked as it runs:** that a saved sensor's lines are in order, and that times and timeouts are in
 range and night hours aren't equal, when they're read back. So is any index or sum that isn't proved
-safe. The search for questions isn't proved, so each moment that it finds is checked against the
-proved replay, which is what keeps the questions out of the gaps.
+safe. No question is about a moment in a gap, or one where some setting's light is in doubt. That's
+checked on every call, against the proved replay, since the search itself isn't proved
+(`find_questions`).
 
 ## The code
 

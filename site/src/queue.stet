@@ -74,6 +74,38 @@ pub spec fn is_open(question: Question, all: [Question], verdicts: [Verdict], ra
     and every verdict in verdicts { verdict.at != question.at }
 }
 
+spec fn is_near_skip(question: Question, verdicts: [Verdict]) -> Bool {
+  any verdict in verdicts {
+    verdict.answer == :skipped and -30 * minute < verdict.at - question.at < 30 * minute
+  }
+}
+
+// The questions that must be answered come first, and of those, the ones away from a skip. Then
+// comes a stray, and only then any other double check.
+spec fn may_precede(earlier: Question, later: Question, verdicts: [Verdict], race: Race) -> Bool {
+  if must_be_answered(later, race) {
+    must_be_answered(earlier, race)
+      and (is_near_skip(later, verdicts) or not is_near_skip(earlier, verdicts))
+  } else {
+    later.occasion != :stray or earlier.occasion == :stray or must_be_answered(earlier, race)
+  }
+}
+
+pub spec fn Queue.is_in_order(self, verdicts: [Verdict], race: Race) -> Bool {
+  every later in 0..@waiting.size {
+    every earlier in 0..later {
+      may_precede(@waiting[earlier], @waiting[later], verdicts, race)
+    }
+  }
+}
+
+// Whoever hasn't asked for more is only kept answering by a question that's needed, or by a stray.
+pub spec fn Queue.wastes_no_answer(self, race: Race) -> Bool {
+  if @is_asking() {
+    @waiting.first() is some(next) and (must_be_answered(next, race) or next.occasion == :stray)
+  }
+}
+
 pub fn Queue.new(
   questions: [Question],
   verdicts: [Verdict],
@@ -85,6 +117,8 @@ pub fn Queue.new(
   claim every question: Question {
     result.waiting.has(question) == is_open(question, questions, verdicts, race)
   }
+
+  claim result.is_in_order(verdicts, race) and result.wastes_no_answer(race)
 
   answered = Set.of(verdicts.map(it => Int(it.at)))
   waiting = questions

@@ -103,3 +103,45 @@ test "it's asked if the night has no yes, or stays off in spite of one" {
 
   expect order(Queue([at_night(1, "yyn")], [], race)) == [1]
 }
+
+// Moments are ten minutes apart, so that many are near each other, or near a skip.
+type Lag = Int where 0 <= it <= 2
+data Drawn { occasion: Occasion, is_lit: [Bool; 3], is_night: Bool, answer: Answer? }
+
+data Round {
+  moments: List<Drawn>,
+  confirming: u8,
+  day_lags: [Lag; 3],
+  night_lags: [Lag; 3],
+  is_off_best: Bool,
+  has_night_yes: Bool,
+}
+
+fn Round.questions(self) -> List<Question> {
+  List.filled_by(@moments.size, i => Question {
+    at: i * 10 * minute,
+    occasion: @moments[i].occasion,
+    is_lit: copy @moments[i].is_lit[..],
+    part: if @moments[i].is_night { :night } else { :day },
+    confirms_off: @moments[i].is_night and i == Int(@confirming) % @moments.size,
+  })
+}
+
+fn Round.verdicts(self) -> List<Verdict> {
+  @questions().filter_map(it => Verdict { at: it.at, answer: try @moments[it.at / 600].answer })
+}
+
+fn Round.race(self) -> Race {
+  Race {
+    day_lags: @day_lags.map(lag => Int(lag)),
+    night_lags: @night_lags.map(lag => Int(lag)),
+    is_off_best: @is_off_best,
+    has_night_yes: @has_night_yes,
+  }
+}
+
+test "with no skips, the next question is the most urgent of all" (round: Round) {
+  (verdicts, race) = (round.verdicts().filter(it => it.answer != :skipped), round.race())
+  waiting = Queue(round.questions(), verdicts, race).waiting
+  expect waiting.first() == waiting.min_by(it => urgency(it, race))
+}

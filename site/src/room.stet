@@ -87,6 +87,9 @@ pub type Room {
     @queue.waiting.has(question) == is_open(question, @study.questions, @verdicts, @race)
   }
 
+  // No skip lets a question that can decide nothing get ahead of one that the room needs.
+  claim @queue.is_in_order(@verdicts, @race) and @queue.wastes_no_answer(@race)
+
   // Whoever may get up at night is asked before the light is settled on staying off.
   claim every question in @study.questions {
     if question.confirms_off and @night_advice.best.mode == stays_off and @queue.stage == :settled {

@@ -86,6 +86,10 @@ log may run forward or backward, which is told from most of a sensor's lines.
   both have answered for a moment, the room that stays keeps its answer, unless that's a skip.
 - A lone flicker of activity in the dark, such as the cat's, is asked about even in a settled room,
   unless a yes at night holds it back, as below.
+- The questions that a room needs in order to settle come first, then a waiting flicker, and only
+  then any other double check. That holds however near a skip they are, by day and by night, and in
+  the list of what's coming. Among the needed ones, those that are at least 30 minutes from every
+  skip come first.
 - A tie goes to the setting with the fewest unchecked verdicts, then to the one in use, then to the
   one that burns least, and then to the one that changes least.
 - Lit time is per 24 hours of logs, leaving out each gap and the doubt that follows it.
@@ -207,6 +211,9 @@ Questions and skips:
 - No skip erases a verdict when rooms become one (`merged`). Under Replay, though, Skip replaces the
   yes or no that its moment had.
 - The queue has just the questions that have no answer and aren't held back (`Room`).
+- Whatever was skipped, the queue has the questions that matter first, and of those the ones away
+  from a skip, then the flicker, and then the rest. Until you ask for more, its next question is
+  one that matters or the flicker (`Room`).
 - A room that has something to decide, and isn't patchy, is settled just when each question that
   matters has a yes or a no (`Room`). A question matters if it divides its part's leading choices
   and isn't held back, or if it's the one more that "stays off" needs.
@@ -281,7 +288,7 @@ Adding and correcting logs:
 - That a room with no night hours gets the questions that it got before there were any, which is
   checked on the sample's three rooms. That one with no yes at night gets them in the order that it
   did before any was held back is checked on the sample's hall.
-- The order of the questions, and which settings count as leading.
+- The rest of the questions' order, and which settings count as leading.
 - The chart's lanes, which are compared with a slow replay of each second. Its generated logs have
   doors, several sensors of a kind that report at their own times, and several lines in a second.
   The same replay checks the timeline, the light and the lit hours, apart from their proofs.

@@ -91,10 +91,10 @@ spec fn may_precede(earlier: Question, later: Question, verdicts: [Verdict], rac
   }
 }
 
-pub spec fn Queue.is_in_order(self, verdicts: [Verdict], race: Race) -> Bool {
-  every later in 0..@waiting.size {
+pub spec fn is_in_order(waiting: [Question], verdicts: [Verdict], race: Race) -> Bool {
+  every later in 0..waiting.size {
     every earlier in 0..later {
-      may_precede(@waiting[earlier], @waiting[later], verdicts, race)
+      may_precede(waiting[earlier], waiting[later], verdicts, race)
     }
   }
 }
@@ -118,7 +118,8 @@ pub fn Queue.new(
     result.waiting.has(question) == is_open(question, questions, verdicts, race)
   }
 
-  claim result.is_in_order(verdicts, race) and result.wastes_no_answer(race)
+  claim is_in_order(result.waiting, verdicts, race)
+  claim result.wastes_no_answer(race)
 
   answered = Set.of(verdicts.map(it => Int(it.at)))
   waiting = questions
@@ -136,8 +137,24 @@ pub fn Queue.new(
     :settled
   }
 
+  Queue { stage, waiting: in_order(waiting, verdicts, race) }
+}
+
+fn in_order(by_urgency: [Question], verdicts: [Verdict], race: Race) -> List<Question> {
+  claim every question: Question { result.has(question) == by_urgency.has(question) }
+  claim is_in_order(result, verdicts, race)
+
   skipped = verdicts.filter(verdict => verdict.answer == :skipped).map(verdict => Int(verdict.at))
-  Queue { stage, waiting: spread_out(waiting, skipped, race) }
+  spread_out(by_urgency, skipped, race).sorted_by(it => (rank(it, race), is_near(it, skipped)))
+}
+
+// Nearness only orders the questions of one rank.
+fn rank(question: Question, race: Race) -> Int {
+  if is_needed(question, race) { 0 } else if question.occasion == :stray { 1 } else { 2 }
+}
+
+fn is_near(question: Question, moments: [Int]) -> Bool {
+  moments.any(at => (at - question.at).abs() < nearness)
 }
 
 fn is_needed(question: Question, race: Race) -> Bool {
@@ -170,7 +187,7 @@ fn spread_out(questions: [Question], take covered: List<Int>, race: Race) -> Lis
     invariant every it: Question { (front.has(it) or back.has(it)) == questions[..i].has(it) }
 
     is_due = question.confirms_off and race.is_off_best
-    if not is_due and covered.any(at => (at - question.at).abs() < nearness) {
+    if not is_due and is_near(question, covered) {
       back.push(question)
     } else {
       front.push(question)

@@ -38,6 +38,14 @@ test "a skip isn't followed by a moment just after it" {
     == [2, 1]
 }
 
+test "a needed question that's near a skip follows the other needed ones, and nothing else" {
+  near_skip = Question { ..asked(1, "yynn"), at: hour + minute }
+  crowded = Question { ..asked(3, "ynnn"), at: 3 * hour - minute }
+  questions = [asked(5, "yyyy"), asked(4, "yyyy", :stray), asked(3, "ynnn"), crowded, near_skip]
+  expect order(Queue(questions, [Verdict { at: hour, answer: :skipped }], by_day([0, 0, 0, 0])))
+    == [3, 2, 1, 4, 5]
+}
+
 test "a stray is asked about until it's answered or skipped, and has no say in the stage" {
   (others, stage) =
     each<(List<Question>, Stage)>(([asked(1, "yyn")], :settled), ([], :nothing_to_ask))

@@ -6,7 +6,7 @@ import ./grid { Costs, as_replayed, is_in_grid, measure }
 import ./lamp { Mode, Setting, light_in_mode, stays_off }
 import ./moments { Question, find_questions, is_fair }
 import ./night { NightHours, Nights, Part, no_nights }
-import ./queue { Queue, Race, is_decided, is_open, must_not_be_asked }
+import ./queue { Queue, Race, is_decided, is_in_order, is_open, must_not_be_asked }
 import ./sensor { Sensor, day, minute }
 import ./timeline { Timeline, spans_where }
 import ./usable { lit_by_part_before, parts_add_up }
@@ -88,7 +88,7 @@ pub type Room {
   }
 
   // No skip lets a question that can decide nothing get ahead of one that the room needs.
-  claim @queue.is_in_order(@verdicts, @race) and @queue.wastes_no_answer(@race)
+  claim is_in_order(@queue.waiting, @verdicts, @race) and @queue.wastes_no_answer(@race)
 
   // Whoever may get up at night is asked before the light is settled on staying off.
   claim every question in @study.questions {

@@ -3,7 +3,7 @@ import storage
 import ./answers
 import ./clock
 import ./lamp { Setting }
-import ./log { read_log }
+import ./log { Log, read_log, sensors_to_save }
 import ./nav
 import ./night { NightHours }
 import ./room { Room, Study, assumed_setting }
@@ -49,12 +49,9 @@ pub live has_patchy_room = @rooms.any(it => it.is_patchy())
 
 pub live chosen_room: Room? = @rooms.first_where(it => it.name == nav.room_name) else @rooms.first()
 
-pub fn add_logs(added: [Sensor]) {
+pub fn add_logs(logs: [Log]) {
   if @is_sample { forget_everything() }
-  for sensor in added {
-    merged = @saved_sensors.all.get(sensor.name).map(known => known.with_readings(sensor.readings))
-    @saved_sensors.set(sensor.name, merged else sensor)
-  }
+  for name, sensor in sensors_to_save(logs, @saved_sensors.all) { @saved_sensors.set(name, sensor) }
 }
 
 pub fn set_kind(name: Str, kind: Kind) { @saved_sensors.change(name, it => it.set_kind(kind)) }
@@ -130,7 +127,7 @@ pub fn set_night_hours(room: Str, hours: NightHours) {
 pub fn remove_night_hours(room: Str) { @saved_night_hours.change(it => _ = it.swap_remove(room)) }
 
 pub fn load_sample() {
-  add_logs(read_log(sample.log_text(), clock.offset_on_wall).sensors)
+  add_logs([read_log(sample.log_text(), clock.offset_on_wall)])
   @saved_is_sample.set(true)
   nav.ask_about("Study")
 }

@@ -97,6 +97,26 @@ fn runs_backward(lines: [Written]) -> Bool {
   backward > forward
 }
 
+// The sensors to save when these logs are added. Those of the same name become one.
+pub fn sensors_to_save(logs: [Log], saved: Map<Text, Sensor>) -> Map<Text, Sensor> {
+  // No log undoes what its owner has said about a sensor.
+  claim every name, sensor in result {
+    if saved.get(name) is some(known) {
+      sensor.kind == known.kind and sensor.room == known.room and sensor.patience == known.patience
+    }
+  }
+
+  var sensors = Map<Text, Sensor>()
+  for log in logs {
+    for sensor in log.sensors {
+      known: read Sensor? = sensors.get(sensor.name) else saved.get(sensor.name)
+      sensors[sensor.name] = known?.with_readings(sensor.readings) else sensor
+    }
+  }
+
+  sensors
+}
+
 fn kind_of(word: Str) -> Kind? {
   match word {
     "motion" | "movement" | "occupancy" | "presence" | "pir" => :motion

@@ -173,3 +173,38 @@ test "a number between 0 and 1 is a gap for motion or a door, and is otherwise r
   expect Timeline([sensor]) == Timeline([meant])
   expect sensor.gaps_between_lines() == meant.gaps_between_lines()
 }
+
+table Wording | cell: Str     | is_above_one: Bool | is_off: Bool {
+  on          | "detected"    | false              | false
+  one         | "1.0"         | false              | false
+  just_over   | "1,5"         | true               | false
+  strength    | "200"         | true               | false
+  off         | "Clear"       | false              | true
+  zero        | "0.0"         | false              | true
+  fraction    | "0.4"         | false              | false
+  unavailable | "unavailable" | false              | false
+  unreadable  | "-70"         | false              | false
+}
+
+type Source = Int where 0 <= it < 3
+type Reports = List<(Wording, Source)> where 1 <= it.size <= 5
+
+// The sensor's lines are shared out among three files, each of which has another sensor too.
+test "a new sensor is only used for activity if its lines could mean that" (
+  reports: Reports,
+  guessed: Kind,
+  saved_as: Kind?,
+) {
+  name = "sensor.den_{guessed.name}_lqi"
+  var files: List<Text> = ["0", "1", "255"].map(it => "{nine};den pir;{it}")
+  for i, (wording, source) in reports { files[source].add("\n{nine + i};{name};{wording.cell}") }
+  var saved = Map<Text, Sensor>()
+  if saved_as is some(kind) { saved[name] = Sensor(name, "Den", kind) }
+
+  is_measure = reports.any(it => it.0.is_above_one) and not reports.any(it => it.0.is_off)
+  as_new = if is_measure and guessed != :brightness { Kind.unused } else { guessed }
+  sensors = sensors_to_save(files.map(text => in_utc(text)), saved)
+  expect sensors.get(name)?.kind == (saved_as else as_new)
+  expect sensors.get(name)?.readings.size == reports.size
+  expect sensors.get("den pir")?.kind == :motion
+}

@@ -39,7 +39,8 @@ var attachments = List<Attachment>()
 
 pub view PasteForm(on.add) {
   live pasted = read_log(@text, clock.offset_on_wall)
-  live found = @pasted.sensors + @attachments.flat_map(attachment => attachment.log.sensors)
+  live logs = [@pasted] + @attachments.map(attachment => attachment.log)
+  live is_empty = @logs.all(log => log.sensors.is_empty())
 
   action attach(file: File) {
     queue if running
@@ -52,8 +53,8 @@ pub view PasteForm(on.add) {
   }
 
   fn add() {
-    if @found.is_empty() { return }
-    home.add_logs(@found)
+    if @is_empty { return }
+    home.add_logs(@logs)
     @text = ""
     @attachments = []
     on.add()
@@ -87,7 +88,7 @@ pub view PasteForm(on.add) {
       </Findings>
     }
     <div class="row">
-      <button class.primary={not @found.is_empty()} disabled={@found.is_empty() or attach.running}>
+      <button class.primary={not @is_empty} disabled={@is_empty or attach.running}>
         if home.is_sample { "Replace the sample with these" } else { "Add these logs" }
       </button>
       <uploads.FileButton class="ghost" on.files={for file in value { attach(file) }}>

@@ -60,6 +60,10 @@ log may run forward or backward, which is told from most of a sensor's lines.
   after it. Where commas part the cells, a number that has one needs quotes.
 - For a motion sensor or a door, a number above 0 and below 1 starts a gap, also if the sensor is
   given that kind later. As a brightness it's rounded down, like any other.
+- A sensor's room and kind are guessed from its name. A new one that would be motion or a door
+  starts as not used if it has a number above 1, and no "off" in any wording, 0 included. That goes
+  by all the lines that are added together, pasted or in files. The form names such sensors before
+  you add them. Logs can change the kind, and a saved sensor keeps its own.
 
 ## How it decides
 
@@ -164,6 +168,10 @@ log may run forward or backward, which is told from most of a sensor's lines.
   The line before it speaks for that time, even if the lost one said "on".
 - A gap in one of two brightness sensors hides the room's brightness, so a verdict may be listed as
   unchecked though the working sensor would settle it.
+- Numbers can't always tell a motion sensor from its device's other readings. A signal's strength
+  that is ever 0, or never above 1, is still taken for motion, and so is one that was saved as that.
+  A real motion sensor that only ever says 255 starts as not used. A value that can't be read, such
+  as "1,200", counts as neither a number nor an "off".
 - `contact: true` is read as an open door, though some loggers mean a shut one.
 - One "off" among a motion sensor's saved lines brings back the usual reading for all of them, so
   each line of motion then holds until the next. A word that can't be read isn't an "off".
@@ -268,6 +276,8 @@ Adding and correcting logs:
 - A sensor's new lines only replace its old lines of the same second (`Sensor.with_readings`).
 - Choosing a file never drops another from those waiting to be added (`add_file`). Once they're
   added, sensors of the same name become one.
+- Adding logs never changes a saved sensor's room, kind or limit (`sensors_to_save`). New logs
+  replace the sample, though. Which new sensors start as not used is only tested.
 - The notice's button only raises a sensor's limit to 24 h, and only if the sensor is in use
   (`Sensor.allow_silent_day`). That it keeps to its own room is only tested.
 - Correcting a sensor's kind changes its limit only as above, and never raises it

@@ -3,7 +3,7 @@ import storage
 import ./answers
 import ./clock
 import ./lamp { Setting }
-import ./log { Log, read_log, sensors_to_save }
+import ./log { Log, read_log, sensors_to_save, set_aside }
 import ./nav
 import ./night { NightHours }
 import ./room { Room, Study, assumed_setting }
@@ -52,6 +52,11 @@ pub live chosen_room: Room? = @rooms.first_where(it => it.name == nav.room_name)
 pub fn add_logs(logs: [Log]) {
   if @is_sample { forget_everything() }
   for name, sensor in sensors_to_save(logs, @saved_sensors.all) { @saved_sensors.set(name, sensor) }
+}
+
+// New logs erase the sample, so none of its sensors counts as saved.
+pub fn would_set_aside(logs: [Log]) -> List<Text> {
+  if @is_sample { set_aside(logs, Map()) } else { set_aside(logs, @saved_sensors.all) }
 }
 
 pub fn set_kind(name: Str, kind: Kind) { @saved_sensors.change(name, it => it.set_kind(kind)) }

@@ -1,5 +1,5 @@
 // Turns pasted logs into sensors, and guesses from each one's name what and where it is.
-import ./log_line { read_line }
+import ./log_line { Value, read_line }
 import ./sensor { Kind, Reading, Second, Sensor, hour, minute }
 
 pub table Fault | advice: Str {
@@ -9,11 +9,13 @@ pub table Fault | advice: Str {
 }
 
 pub data Problem { key line_number: Int, text: Text, fault: Fault }
-pub data Log { sensors: List<Sensor>, problems: List<Problem> }
+
+// `above_one` names the sensors that have a number above 1, which rounding may have hidden.
+pub data Log { sensors: List<Sensor>, above_one: Set<Text>, problems: List<Problem> }
 
 // A line's time, and the later one that it may mean in the hour that repeats when the clocks go
 // back.
-data Written { at: Second, or_later: Second, value: Int?, is_fraction: Bool }
+data Written { at: Second, or_later: Second, value: Value }
 
 // Clocks only change on the quarter hour, so one offset does for all of it.
 const offset_period = 15 * minute
@@ -34,7 +36,12 @@ pub fn read_log(text: Str, offset_at: fn(Int) -> Int) -> Log {
     problems.push(Problem { line_number: index + 1, text: line.first_bytes(80), fault })
   }
 
-  Log { sensors: written.map((name, lines) => sensor_of(name, lines)), problems }
+  var above_one = Set<Text>()
+  for name, lines in written {
+    if lines.any(line => line.value is :above_one(_)) { above_one.add(name) }
+  }
+
+  Log { sensors: written.map((name, lines) => sensor_of(name, lines)), above_one, problems }
 }
 
 fn add_line(
@@ -58,14 +65,7 @@ fn add_line(
     (Second.of(first), Second.of(max(first, second))) else return :no_time
 
   // Dropping a line that can't be read would let the line before it speak for that time.
-  value: Int? = match entry.value {
-    :known(number) => number
-    :fraction => 0
-    :offline | :ambiguous | :unreadable => none
-  }
-
-  is_fraction = entry.value == :fraction
-  written.get_or_insert(entry.sensor, []).push(Written { at, or_later, value, is_fraction })
+  written.get_or_insert(entry.sensor, []).push(Written { at, or_later, value: entry.value })
   if entry.value is :ambiguous | :unreadable { :odd_value } else { none }
 }
 
@@ -78,8 +78,12 @@ fn sensor_of(name: Str, take lines: List<Written>) -> Sensor {
     is_repeat = readings.last() is some(last) and line.at < last.at <= line.or_later
     readings.push(Reading {
       at: if is_repeat { line.or_later } else { line.at },
-      value: line.value,
-      is_fraction: line.is_fraction,
+      value: match line.value {
+        :known(number) | :above_one(number) => number
+        :fraction => 0
+        :offline | :ambiguous | :unreadable => none
+      },
+      is_fraction: line.value == :fraction,
     })
   }
 
@@ -97,6 +101,25 @@ fn runs_backward(lines: [Written]) -> Bool {
   backward > forward
 }
 
+// The new sensors that are named like motion or a door, but seem to measure something else, such as
+// a signal's strength. They have a number above 1, and none of these logs has them say "off".
+pub fn set_aside(logs: [Log], saved: Map<Text, Sensor>) -> List<Text> {
+  claim every name in result { not saved.has(name) }
+
+  var suspects = Set<Text>(), with_off = Set<Text>()
+  for log in logs {
+    for sensor in log.sensors {
+      if sensor.kind is not :motion | :door { continue }
+      if log.above_one.has(sensor.name) { suspects.add(sensor.name) }
+      if sensor.readings.any(it => it.value == 0 and not it.is_fraction) {
+        with_off.add(sensor.name)
+      }
+    }
+  }
+
+  suspects.keys().filter(name => not with_off.has(name) and not saved.has(name))
+}
+
 // The sensors to save when these logs are added. Those of the same name become one.
 pub fn sensors_to_save(logs: [Log], saved: Map<Text, Sensor>) -> Map<Text, Sensor> {
   // No log undoes what its owner has said about a sensor.
@@ -112,6 +135,10 @@ pub fn sensors_to_save(logs: [Log], saved: Map<Text, Sensor>) -> Map<Text, Senso
       known: read Sensor? = sensors.get(sensor.name) else saved.get(sensor.name)
       sensors[sensor.name] = known?.with_readings(sensor.readings) else sensor
     }
+  }
+
+  for name in set_aside(logs, saved) {
+    if edit sensors.get(name) is some(sensor) { sensor.set_kind(:unused) }
   }
 
   sensors

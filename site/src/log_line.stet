@@ -6,9 +6,9 @@ import ./log { identify }
 // A time with no offset is `on_wall`, in seconds as if the wall clock showed UTC.
 pub type Stamp = exact(Int) | on_wall(Int)
 
-// A `fraction` is above 0 and below 1. An `ambiguous` value is a number such as "1,200", whose
-// comma may mark thousands or decimals.
-pub type Value = known(Int) | fraction | offline | ambiguous | unreadable
+// A `known` value is 0 or 1, and a `fraction` is between them. An `ambiguous` value is a number
+// such as "1,200", whose comma may mark thousands or decimals.
+pub type Value = known(Int) | above_one(Int) | fraction | offline | ambiguous | unreadable
 pub data Entry { stamp: Stamp, sensor: Text, value: Value }
 pub type Line = entry(Entry) | heading | no_time | no_sensor
 
@@ -117,5 +117,7 @@ fn read_number(word: Str) -> Value {
   }
 
   if 0.0 < number < 1.0 { return :fraction }
-  if number >= 0.0 and number.floor().to_int() is some(whole) { :known(whole) } else { :unreadable }
+  if number < 0.0 { return :unreadable }
+  whole = number.floor().to_int() else return :unreadable
+  if number > 1.0 { :above_one(whole) } else { :known(whole) }
 }

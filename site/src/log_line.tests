@@ -17,8 +17,8 @@ table Name    | cells: List<Text> {
 table Written | cells: List<Text> | value: Value {
   word        | ["ON"]            | :known(1)
   zero        | ["0"]             | :known(0)
-  with_unit   | ["19 lx"]         | :known(19)
-  unit_apart  | ["19", "lx"]      | :known(19)
+  with_unit   | ["19 lx"]         | :above_one(19)
+  unit_apart  | ["19", "lx"]      | :above_one(19)
   unavailable | ["unavailable"]   | :offline
   empty       | [""]              | :offline
 }
@@ -43,7 +43,7 @@ test "empty cells at a line's end change neither its sensor nor its value" (
 test "the last filled cell is part of the name, unless it's a value that can be read" {
   (rest, sensor, value) = each(
     ("den, motion, 0ff,", "den motion 0ff", Value.offline),
-    ("den, lux, 19, lux,", "den lux", Value.known(19)),
+    ("den, lux, 19, lux,", "den lux", Value.above_one(19)),
     ("bedroom, 2, lux,", "bedroom 2 lux", Value.offline),
   )
 

@@ -6,4 +6,4 @@ textarea {
   font: 0.85rem/1.6 ui-monospace, monospace;
 }
 
-.problems { margin: 0.5rem 0 0; font-size: 0.9rem; overflow-wrap: anywhere; }
+.problems, .set-aside { margin: 0.5rem 0 0; font-size: 0.9rem; overflow-wrap: anywhere; }

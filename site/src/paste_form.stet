@@ -87,6 +87,7 @@ pub view PasteForm(on.add) {
         </button>
       </Findings>
     }
+    <SetAside names={home.would_set_aside(@logs)}/>
     <div class="row">
       <button class.primary={not @is_empty} disabled={@is_empty or attach.running}>
         if home.is_sample { "Replace the sample with these" } else { "Add these logs" }
@@ -121,5 +122,19 @@ view Findings(source: Str, log: Log, children: view()) {
         }
       </ul>
     }
+  </div>
+}
+
+view SetAside(names: [Text]) {
+  if names.is_empty() { return }
+
+  <div class="set-aside warning" role="status">
+    <p>
+      "A sensor that has a number above 1 and never says “off” may be a signal's strength, and not "
+      "motion or a door. So these start as not used, which you can change under Logs:"
+    </p>
+    <ul>
+      for name in names { <li><code>{name}</code></li> }
+    </ul>
   </div>
 }

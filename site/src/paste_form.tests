@@ -48,3 +48,13 @@ test "two files of the same name, from different folders, are both read" {
   tab.click("Add these logs")
   expect tab.texts(css(".rooms button")) == ["Den", "Loft"]
 }
+
+test "a sensor is only set aside if none of the logs being added has it say off" {
+  set_time_limit(120s)
+  tab = open_tab("/")
+  tab.type("Sensor logs", "1799182800,den motion,255\n1799182800,den door,2")
+  expect tab.texts(css(".set-aside li")) == ["den motion", "den door"]
+  tab.add_file("den.csv", "text/csv", "1799182860,den motion,0".bytes)
+  tab.drop_files("Sensor logs", ["den.csv"])
+  expect tab.texts(css(".set-aside li")) == ["den door"]
+}

@@ -216,3 +216,30 @@ test "a sensor that only says on or 1 is still motion, and one that says 200 lux
     == ["motion", "motion", "brightness"]
   expect tab.count(css(".never-off")) == 2
 }
+
+// The line goes among those of `one_movement`, and has to start a gap until 20:30.
+fn expect_gap_from(line: Str, line_number: Int) {
+  var lines = one_movement.lines().map(it => "{it}")
+  lines.insert(line_number - 1, line)
+  tab = paste(lines.join("\n"))
+  expect tab.texts(css(".problems li"))
+    == ["Line {line_number} has a value that can't be read, so it starts a gap: {line}"]
+  tab.click("Add these logs")
+  expect gaps_shown(tab) == ["1 h 20 min in 1 gap"]
+  tab.click("Replay")
+  judge(tab, "20:00", "Yes, on")
+  expect advice_shown(tab)[3..] == ["Light on, Tue Jan 5, 20:00. {unchecked}"]
+  expect tab.is_visible("Den has patchy logs: 2 h 10 min of 5 h can be used.")
+}
+
+test "a line that has lost its value isn't an empty room" {
+  set_time_limit(240s)
+  (line, line_number) = each(
+    ("2027-01-05 19:10 den motion", 4),
+    ("2027-01-05 19:10:00, den, motion", 4),
+    ("2027-01-05 19:10, den motion", 4),
+    ("2027-01-05 19:10 den motion", 1),
+  )
+
+  expect_gap_from(line, line_number)
+}

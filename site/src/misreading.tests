@@ -1,0 +1,60 @@
+// A drawn sensor's log has one odd line, and has to be read as if that were written plainly.
+import ./log { Log, read_log }
+
+table Separator | mark: Str {
+  space         | " "
+  comma         | ","
+  padded_comma  | " , "
+  semicolon     | ";"
+  tab           | "\t"
+}
+
+table Name    | words: Str {
+  one_word    | "sensor.den_motion"
+  two_words   | "den motion"
+  longer      | "den motion battery"
+  with_not    | "do not disturb"
+  with_number | "bedroom 2 lux"
+  ends_in_lux | "hall illuminance sensor lux"
+  brightness  | "den lux"
+  of_no_kind  | "study light"
+}
+
+type Place = Int where 0 <= it <= 3
+
+// How the odd line is written, and where it goes among the sensor's three others.
+data Layout { name: Name, separator: Separator, is_name_split: Bool, is_time_last: Bool, at: Place }
+
+const odd_time = "2027-01-05 19:10"
+
+fn Layout.line(self, ending: [Text]) -> Text {
+  mark = @separator.mark
+  name: Text = if @is_name_split { @name.words.replace(" ", mark) } else { @name.words }
+  cells: List<Text> = [name] + ending
+  if @is_time_last {
+    "{cells.join(mark)}{mark}{odd_time}"
+  } else {
+    "{odd_time}{mark}{cells.join(mark)}"
+  }
+}
+
+// Every other name has a line too, so that one which is only alike can't take the odd line.
+fn Layout.log_with(self, line: Str) -> Log {
+  var lines = ["17:00", "19:00", "20:30"].map(it => "2027-01-05 {it};{@name.words};1")
+  lines.insert(@at, line)
+  others = Name.all.filter(it => it != @name).map(it => "2027-01-05 18:00;{it.words};0")
+  read_log((lines + others).join("\n"), _ => 0)
+}
+
+fn Layout.expect_read_as(self, line: Str, value: Str, is_reported: Bool) {
+  (log, plain) = (@log_with(line), @log_with("{odd_time};{@name.words};{value}"))
+  expect log.sensors == plain.sensors and log.above_one == plain.above_one
+  expect log.problems.map(it => (it.line_number, it.fault))
+    == (if is_reported { [(@at + 1, :odd_value)] } else { [] })
+}
+
+test "a line with only a time and a sensor's name is reported, and is a gap of that sensor" (
+  layout: Layout,
+) {
+  layout.expect_read_as(layout.line([]), "unavailable", is_reported: true)
+}

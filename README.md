@@ -55,6 +55,9 @@ log may run forward or backward, which is told from most of a sensor's lines.
   "unavailable" and its like included. A number and its unit may be two cells, as in `12, lx,`.
   Otherwise the value is empty, and starts a gap for the sensor that the filled cells name. So in
   `den, motion, 2,` the 2 is the value, even if it was meant as part of the name.
+- A line has lost its value if it doesn't end in one that can be read, and has only a time and the
+  name of a sensor that has other lines in the same paste or file. It's reported, and starts a gap
+  for that sensor, whatever parts its cells.
 - "12,5" and "1.200" are decimals. A number with a comma and then exactly three digits, such as
   "1,200", could mean either thing, so it's reported and starts a gap, with or without empty cells
   after it. Where commas part the cells, a number that has one needs quotes.
@@ -166,6 +169,9 @@ log may run forward or backward, which is told from most of a sensor's lines.
   hours between two evenings' logs count as an empty room.
 - A line whose time can't be read, as with AM or PM, is reported and left out, and starts no gap.
   The line before it speaks for that time, even if the lost one said "on".
+- A lost value isn't noticed as such if its sensor has no other line in that paste or file, even if
+  the sensor is saved. The line is reported, but starts no gap for it. Nor is one noticed if the
+  name ends in what could be a value, as in `den motion 2`, which is read as a 2 from `den motion`.
 - A gap in one of two brightness sensors hides the room's brightness, so a verdict may be listed as
   unchecked though the working sensor would settle it.
 - Numbers can't always tell a motion sensor from its device's other readings. A signal's strength

@@ -1,5 +1,5 @@
 // Turns pasted logs into sensors, and guesses from each one's name what and where it is.
-import ./log_line { Value, read_line }
+import ./log_line { Line, Value, read_line, sensors_in }
 import ./sensor { Kind, Reading, Second, Sensor, hour, minute }
 
 pub table Fault | advice: Str {
@@ -22,36 +22,39 @@ const offset_period = 15 * minute
 
 // `offset_at` gives how many seconds the wall clock is ahead of UTC when it shows a time.
 pub fn read_log(text: Str, offset_at: fn(Int) -> Int) -> Log {
+  texts = text.lines().map(it => (it.strip_prefix("\u{feff}") else it).trim_start())
+  lines = texts.map(it => read_line(it))
+  names = sensors_in(lines)
   var written = Map<Text, List<Written>>(), problems = List<Problem>(), offsets = Map<Int, Int>()
-  for index, untrimmed in text.lines() {
-    line = (untrimmed.strip_prefix("\u{feff}") else untrimmed).trim_start()
-    if line.is_blank() or line.starts_with("#") { continue }
-    fault = add_line(edit written, line, wall => {
+  for index, line in lines {
+    fault = add_line(edit written, line, names, wall => {
       period = wall.floor_div(offset_period)
       offset = offsets.get(period) else offset_at(wall)
       offsets[period] = offset
       offset
     }) else continue
 
-    problems.push(Problem { line_number: index + 1, text: line.first_bytes(80), fault })
+    problems.push(Problem { line_number: index + 1, text: texts[index].first_bytes(80), fault })
   }
 
   var above_one = Set<Text>()
-  for name, lines in written {
-    if lines.any(line => line.value is :above_one(_)) { above_one.add(name) }
+  for name, own in written {
+    if own.any(line => line.value is :above_one(_)) { above_one.add(name) }
   }
 
-  Log { sensors: written.map((name, lines) => sensor_of(name, lines)), above_one, problems }
+  Log { sensors: written.map((name, own) => sensor_of(name, own)), above_one, problems }
 }
 
 fn add_line(
   edit written: Map<Text, List<Written>>,
-  line: Str,
+  line: Line,
+  names: Set<Text>,
   offset_at: fn(Int) -> Int,
 ) -> Fault? {
-  entry = match read_line(line) {
+  entry = match line {
     :entry(found) => found
-    :heading => return none
+    :unsure(unsure) => unsure.entry_among(names) else return :no_sensor
+    :remark => return none
     :no_time => return :no_time
     :no_sensor => return :no_sensor
   }

@@ -208,3 +208,17 @@ test "a new sensor is only used for activity if its lines could mean that" (
   expect sensors.get(name)?.readings.size == reports.size
   expect sensors.get("den pir")?.kind == :motion
 }
+
+test "a name that's alone on its line needs other lines, whose values needn't be readable" {
+  (lines, sensors, faults) = each<(List<Text>, List<Text>, List<Text>)>(
+    ([" den motion", " den motion ???"], ["den motion"], ["odd_value", "odd_value"]),
+    ([" den motion", " den motion", " den lux 4"], ["den", "den lux"], ["odd_value", "odd_value"]),
+    ([",den motion", " den lux 4"], ["den lux"], ["no_sensor"]),
+    ([" den motion on", " den motion", ",den"], ["den motion"], ["odd_value", "no_sensor"]),
+    ([" den pir 2 on", " den pir 2"], ["den pir 2", "den pir"], []),
+  )
+
+  log = in_utc(lines.map(it => "{nine}{it}").join("\n"))
+  expect log.sensors.map(it => it.name) == sensors
+  expect log.problems.map(it => "{it.fault.name}") == faults
+}

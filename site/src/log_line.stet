@@ -10,11 +10,18 @@ pub type Stamp = exact(Int) | on_wall(Int)
 // such as "1,200", whose comma may mark thousands or decimals.
 pub type Value = known(Int) | above_one(Int) | fraction | offline | ambiguous | unreadable
 pub data Entry { stamp: Stamp, sensor: Text, value: Value }
-pub type Line = entry(Entry) | heading | no_time | no_sensor
+
+// A line that doesn't end in a value that can be read may have lost its value. It has if one of
+// these `names` is a sensor with other lines, and if not, it's read as `otherwise`.
+pub data Unsure { stamp: Stamp, names: List<Text>, otherwise: Entry? }
+
+// A `remark` is a blank line, a comment or a row of headings.
+pub type Line = entry(Entry) | unsure(Unsure) | remark | no_time | no_sensor
 
 const time_headings = ["time", "timestamp", "date", "datetime", "last_changed", "last_updated"]
 
 pub fn read_line(line: Str) -> Line {
+  if line.is_blank() or line.starts_with("#") { return :remark }
   cells = join_date_and_time(cells_of(line))
   for i, cell in cells {
     stamp = read_stamp(cell) else continue
@@ -23,14 +30,48 @@ pub fn read_line(line: Str) -> Line {
     // Home Assistant puts the time third, and may have other columns after it.
     var rest: List<Text> = if i >= 2 { copy cells[..i] } else { cells[..i] + cells[i + 1..] }
     if i < 2 and rest.last() == "" { drop_padding(edit rest, after: i) }
-    if ends_in_unit(rest) { _ = rest.pop() }
-    value = rest.pop() else return :no_sensor
-    sensor = rest.join(" ")
-    if sensor.is_blank() { return :no_sensor }
-    return :entry(Entry { stamp, sensor, value: read_value(value) })
+    return read_cells(stamp, rest)
   }
 
-  if cells.any(cell => time_headings.has(cell.lower_ascii())) { :heading } else { :no_time }
+  if cells.any(cell => time_headings.has(cell.lower_ascii())) { :remark } else { :no_time }
+}
+
+// The cells are those of a sensor's name, its value and any unit.
+fn read_cells(stamp: Stamp, cells: [Text]) -> Line {
+  if cells.is_empty() { return :no_sensor }
+  value_at = cells.size - (if ends_in_unit(cells) { 2 } else { 1 })
+  sensor = cells[..value_at].join(" ")
+  entry: Entry? = if sensor.is_blank() {
+    none
+  } else {
+    Entry { stamp, sensor, value: read_value(cells[value_at]) }
+  }
+
+  if not ends_in_value(cells) {
+    return :unsure(Unsure { stamp, names: [cells.join(" ")], otherwise: entry })
+  }
+
+  :entry(entry else return :no_sensor)
+}
+
+pub fn Unsure.entry_among(self, sensors: Set<Text>) -> Entry? {
+  sensor = @names.first_where(name => sensors.has(name)) else return @otherwise
+  Entry { stamp: @stamp, sensor, value: :unreadable }
+}
+
+// The names of a log's sensors, even of those that have no value that can be read.
+pub fn sensors_in(lines: [Line]) -> Set<Text> {
+  var sure = Set<Text>()
+  for line in lines {
+    if line is :entry(entry) { sure.add(entry.sensor) }
+  }
+
+  var all = sure
+  for line in lines {
+    if line is :unsure(unsure) and unsure.entry_among(sure) is some(entry) { all.add(entry.sensor) }
+  }
+
+  all
 }
 
 fn starts_with_am_or_pm(cells: [Text]) -> Bool {

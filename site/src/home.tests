@@ -243,3 +243,37 @@ test "a line that has lost its value isn't an empty room" {
 
   expect_gap_from(line, line_number)
 }
+
+const detections = """
+  2027-01-05 18:00 den motion detected
+  2027-01-05 18:01 den motion not detected
+  2027-01-05 19:00 den motion not detected
+  2027-01-05 19:05 den motion not detected
+  2027-01-05 20:00 den motion detected
+  2027-01-05 20:01 den motion not detected
+  """
+
+test "not detected is stillness" {
+  set_time_limit(240s)
+  tab = paste(
+    each(
+      "{detections}",
+      detections.replace("not detected", "Not Occupied"),
+      detections.replace(" den motion ", ", den motion, "),
+    )
+  )
+
+  expect tab.is_visible("Pasted: 6 readings from 1 sensor.") and tab.count(css(".problems")) == 0
+  tab.click("Add these logs")
+  expect gaps_shown(tab) == ["None"]
+  tab.click("Replay")
+  judge(tab, "19:00", "No, off")
+  expect outcomes(tab) == ["off, kept"]
+  tab.click("Results")
+  expect report_of(tab).has("Goes out on someone: never as set now, and never as recommended")
+}
+
+test "not available is a gap" {
+  set_time_limit(120s)
+  expect_gap_from("2027-01-05 19:10 den motion not available", 4)
+}

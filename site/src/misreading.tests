@@ -58,3 +58,32 @@ test "a line with only a time and a sensor's name is reported, and is a gap of t
 ) {
   layout.expect_read_as(layout.line([]), "unavailable", is_reported: true)
 }
+
+table Negated | word: Str      | is_off: Bool {
+  detected    | "detected"     | true
+  occupied    | "OCCUPIED"     | true
+  open        | "Open"         | true
+  on          | "on"           | true
+  available   | "available"    | false
+  clear       | "clear"        | false
+  unknown     | "unknown"      | false
+  one         | "1"            | false
+  twice       | "not detected" | false
+  nothing     | ""             | false
+}
+
+// "not" has a cell of its own, or shares the value's or the name's. An empty cell may end the line.
+test "a not before a word for on means off, and before anything else is a reported gap" (
+  layout: Layout,
+  negated: Negated,
+  is_padded: Bool,
+) {
+  (mark, no) = (layout.separator.mark, each("not", "NOT", "Not"))
+  (before, after) = each((mark, mark), (mark, " "), (mark, "  "), (" ", mark))
+  line = layout.line(["@"]).replace("{mark}@", "{before}{no}{after}{negated.word}")
+  layout.expect_read_as(
+    if is_padded { "{line}{mark}" } else { line },
+    if negated.is_off { "off" } else { "unavailable" },
+    is_reported: not negated.is_off,
+  )
+}

@@ -58,6 +58,10 @@ log may run forward or backward, which is told from most of a sensor's lines.
 - A line has lost its value if it doesn't end in one that can be read, and has only a time and the
   name of a sensor that has other lines in the same paste or file. It's reported, and starts a gap
   for that sensor, whatever parts its cells.
+- The word "not" just before a value is part of that value, in any capitals and whatever parts the
+  cells. Before a word for on, such as "detected" or "occupied", it means off. Before anything else,
+  the line is reported and starts a gap. Other values of two words need to be in one cell, or the
+  first word is taken for part of the name.
 - "12,5" and "1.200" are decimals. A number with a comma and then exactly three digits, such as
   "1,200", could mean either thing, so it's reported and starts a gap, with or without empty cells
   after it. Where commas part the cells, a number that has one needs quotes.

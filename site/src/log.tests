@@ -174,16 +174,17 @@ test "a number between 0 and 1 is a gap for motion or a door, and is otherwise r
   expect sensor.gaps_between_lines() == meant.gaps_between_lines()
 }
 
-table Wording | cell: Str     | is_above_one: Bool | is_off: Bool {
-  on          | "detected"    | false              | false
-  one         | "1.0"         | false              | false
-  just_over   | "1,5"         | true               | false
-  strength    | "200"         | true               | false
-  off         | "Clear"       | false              | true
-  zero        | "0.0"         | false              | true
-  fraction    | "0.4"         | false              | false
-  unavailable | "unavailable" | false              | false
-  unreadable  | "-70"         | false              | false
+table Wording | cell: Str      | is_above_one: Bool | is_off: Bool {
+  on          | "detected"     | false              | false
+  one         | "1.0"          | false              | false
+  just_over   | "1,5"          | true               | false
+  strength    | "200"          | true               | false
+  off         | "Clear"        | false              | true
+  denied      | "not detected" | false              | true
+  zero        | "0.0"          | false              | true
+  fraction    | "0.4"          | false              | false
+  unavailable | "unavailable"  | false              | false
+  unreadable  | "-70"          | false              | false
 }
 
 type Source = Int where 0 <= it < 3

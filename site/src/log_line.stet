@@ -18,6 +18,7 @@ pub data Unsure { stamp: Stamp, names: List<Text>, otherwise: Entry? }
 // A `remark` is a blank line, a comment or a row of headings.
 pub type Line = entry(Entry) | unsure(Unsure) | remark | no_time | no_sensor
 
+const on_words = ["on", "true", "open", "opened", "detected", "active", "occupied"]
 const time_headings = ["time", "timestamp", "date", "datetime", "last_changed", "last_updated"]
 
 pub fn read_line(line: Str) -> Line {
@@ -39,12 +40,11 @@ pub fn read_line(line: Str) -> Line {
 // The cells are those of a sensor's name, its value and any unit.
 fn read_cells(stamp: Stamp, cells: [Text]) -> Line {
   if cells.is_empty() { return :no_sensor }
-  value_at = cells.size - (if ends_in_unit(cells) { 2 } else { 1 })
-  sensor = cells[..value_at].join(" ")
+  (sensor, written) = name_and_value(cells[..cells.size - Int(ends_in_unit(cells))])
   entry: Entry? = if sensor.is_blank() {
     none
   } else {
-    Entry { stamp, sensor, value: read_value(cells[value_at]) }
+    Entry { stamp, sensor, value: read_value(written) }
   }
 
   if not ends_in_value(cells) {
@@ -52,6 +52,17 @@ fn read_cells(stamp: Stamp, cells: [Text]) -> Line {
   }
 
   :entry(entry else return :no_sensor)
+}
+
+// The value is the last cell, and any "not" just before it.
+fn name_and_value(cells: [Text]) -> (Text, Text) {
+  var name = cells[..cells.size - 1].join(" "), value = cells[cells.size - 1]
+  while name.words().list().last() is some(word) and word.equals_no_case_ascii("not") {
+    name = "{name[..name.trim_end().size - word.size].trim_end()}"
+    value = "not {value}"
+  }
+
+  (name, value)
 }
 
 pub fn Unsure.entry_among(self, sensors: Set<Text>) -> Entry? {
@@ -84,16 +95,23 @@ fn starts_with_am_or_pm(cells: [Text]) -> Bool {
 // The first `after` cells were ahead of the time.
 fn drop_padding(edit cells: List<Text>, after: Int) {
   filled = cells.find_last_where(cell => not cell.is_empty()) else return
-  has_value = filled >= after and ends_in_value(cells[..filled + 1])
+  own = cells[..filled + 1]
+  has_value = filled >= after and (ends_in_value(own) or ends_in_denial(own))
   cells.truncate(if has_value { filled + 1 } else { filled + 2 })
 }
 
 fn ends_in_value(cells: [Text]) -> Bool {
   last = cells[cells.size - 1]
-  if not ends_in_unit(cells) { return read_value(last) != :unreadable }
+  if not ends_in_unit(cells) { return read_value(name_and_value(cells).1) != :unreadable }
 
   // In "bedroom, 2, lux," it's no unit, since the sensor would have no kind without it.
   last == "lx" or identify(cells[..cells.size - 2].join(" ")).kind == :brightness
+}
+
+// Such as "not available", which can't be read but is no part of the name.
+fn ends_in_denial(cells: [Text]) -> Bool {
+  (name, value) = name_and_value(cells)
+  not name.is_blank() and value.lower_ascii().starts_with("not ")
 }
 
 fn ends_in_unit(cells: [Text]) -> Bool {
@@ -141,8 +159,9 @@ fn read_stamp(cell: Str) -> Stamp? {
 
 fn read_value(cell: Str) -> Value {
   word = cell.lower_ascii()
+  if on_words.has(word) { return :known(1) }
+  if word.strip_prefix("not ") is some(denied) and on_words.has(denied.trim()) { return :known(0) }
   match word {
-    "on" | "true" | "open" | "opened" | "detected" | "active" | "occupied" => :known(1)
     "off" | "false" | "closed" | "shut" | "clear" | "inactive" | "unoccupied" => :known(0)
     "" | "unavailable" | "unknown" | "offline" | "none" | "null" => :offline
     else => read_number(word)

@@ -12,6 +12,7 @@ table Name    | cells: List<Text> {
   two_cells   | ["den", "motion"]
   with_number | ["bedroom", "2", "lux"]
   with_on     | ["door", "on", "landing"]
+  with_knot   | ["not", "a", "knot"]
 }
 
 table Written | cells: List<Text> | value: Value {

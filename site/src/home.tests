@@ -277,3 +277,45 @@ test "not available is a gap" {
   set_time_limit(120s)
   expect_gap_from("2027-01-05 19:10 den motion not available", 4)
 }
+
+fn with_units(line_7_ending: Str) -> Text {
+  """
+    2027-01-05 17:00;den motion;off
+    2027-01-05 19:00;den motion;on
+    2027-01-05 19:01;den motion;off
+    2027-01-05 21:00;den motion;off
+    2027-01-05 17:00;den lux;300;lx
+    2027-01-05 18:00;den lux;300;lx
+    2027-01-05 18:50;den lux;{line_7_ending}
+    2027-01-05 19:30;den lux;12;lx
+    2027-01-05 21:00;den lux;12;lx
+    """
+}
+
+test "a brightness that's missing before its unit is a gap of its own sensor" {
+  set_time_limit(240s)
+  (ending, is_reported) = each(("unavailable;lx", false), (";lx", false), ("???;lx", true))
+  tab = paste(with_units(ending))
+  problem = "Line 7 has a value that can't be read, so it starts a gap:"
+    + " 2027-01-05 18:50;den lux;{ending}"
+  expect tab.texts(css(".problems li")) == (if is_reported { [problem] } else { [] })
+  tab.click("Add these logs")
+  expect gaps_shown(tab) == ["None", "40 min in 1 gap"]
+  tab.click("Replay")
+  judge(tab, "19:00", "Yes, on")
+  tab.click("Results")
+  expect tab.is_visible("Den has patchy logs: 2 h 19 min of 4 h can be used.")
+}
+
+test "a decimal comma before a unit, or a capital in it, is read as usual" {
+  set_time_limit(240s)
+  tab = paste(with_units(each("12,5;lx", "12;Lux")))
+  expect tab.count(css(".problems")) == 0
+  tab.click("Add these logs")
+  expect gaps_shown(tab) == ["None", "None"]
+  tab.click("Replay")
+  judge(tab, "19:00", "Yes, on")
+  expect tab.has_text(css(".circumstances"), "at 12 lux")
+  expect advice_shown(tab)[..2] == ["2 min", "below 40 lux"]
+  expect report_of(tab).any(line => line.contains("over 3 h 15 min of logs"))
+}

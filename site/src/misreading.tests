@@ -20,6 +20,8 @@ table Name    | words: Str {
   of_no_kind  | "study light"
 }
 
+fn Name.is_brightness(self) -> Bool { self is :with_number | :ends_in_lux | :brightness }
+
 type Place = Int where 0 <= it <= 3
 
 // How the odd line is written, and where it goes among the sensor's three others.
@@ -86,4 +88,46 @@ test "a not before a word for on means off, and before anything else is a report
     if negated.is_off { "off" } else { "unavailable" },
     is_reported: not negated.is_off,
   )
+}
+
+table Measured | cell: Str       | is_reported: Bool {
+  whole        | "12"            | false
+  with_point   | "12.5"          | false
+  with_comma   | "12,5"          | false
+  fraction     | "0.4"           | false
+  unavailable  | "Unavailable"   | false
+  empty        | ""              | false
+  ambiguous    | "1,200"         | true
+  negative     | "-1"            | true
+  unreadable   | "???"           | true
+  denied       | "not available" | true
+}
+
+// "study light" isn't guessed to be brightness, but its owner can make it that.
+test "a unit after a value changes nothing, whatever the value" (
+  layout: Layout,
+  measured: Measured,
+  is_padded: Bool,
+) {
+  (mark, unit) = (layout.separator.mark, each("lx", "lux", "LX", "Lux"))
+  cell = measured.cell
+
+  // Spaces can't part an empty cell, and README.md rules them out beside a number with a comma.
+  if (mark == " " and cell.is_empty()) or (mark.has(' ') and cell.has(',')) { return }
+  line = layout.line([if mark == "," and cell.has(',') { "\"{cell}\"" } else { cell }, unit])
+
+  // Before empty cells, "lux" is part of a name that would have no kind without it.
+  can_pad = layout.name.is_brightness() or unit.size == 2
+  layout.expect_read_as(
+    if is_padded and can_pad { "{line}{mark}" } else { line },
+    cell,
+    measured.is_reported,
+  )
+}
+
+test "a line that has lost its value, but not its unit, is a gap of its sensor" (layout: Layout) {
+  unit = each("lx", "lux", "LX", "Lux")
+  if not layout.name.is_brightness() { return }
+  line = layout.line([unit]) + each("", layout.separator.mark)
+  layout.expect_read_as(line, "unavailable", is_reported: true)
 }

@@ -51,10 +51,14 @@ log may run forward or backward, which is told from most of a sensor's lines.
 
 - Times are on the 24-hour clock. A line whose time is followed by the word AM or PM, in either case
   and with or without dots, is reported as having no time, and left out.
+- After a brightness sensor's value, a last cell of "lx" or "lux", in any capitals, changes nothing.
+  The line is read as it would be without that cell. The same goes for any other sensor, since Logs
+  can make it a brightness sensor.
 - Empty cells at a line's end are ignored if the last filled one is a value that can be read,
-  "unavailable" and its like included. A number and its unit may be two cells, as in `12, lx,`.
-  Otherwise the value is empty, and starts a gap for the sensor that the filled cells name. So in
-  `den, motion, 2,` the 2 is the value, even if it was meant as part of the name.
+  "unavailable" and its like included, or a value with a "not", or a unit, as in `12, lx,`. There
+  "lux" is only a unit if the name says brightness without it. Otherwise the value is empty, and
+  starts a gap for the sensor that the filled cells name. So in `den, motion, 2,` the 2 is the
+  value, even if it was meant as part of the name.
 - A line has lost its value if it doesn't end in one that can be read, and has only a time and the
   name of a sensor that has other lines in the same paste or file. It's reported, and starts a gap
   for that sensor, whatever parts its cells.

@@ -223,3 +223,15 @@ test "a name that's alone on its line needs other lines, whose values needn't be
   expect log.sensors.map(it => it.name) == sensors
   expect log.problems.map(it => "{it.fault.name}") == faults
 }
+
+test "a unit is read by its own line, in a log that has no other" {
+  (written, value) = each<(Text, Int?)>(
+    (";den lux;12;;lx", 12),
+    (" den lux unavailable LUX", none),
+    (";den lux;???;lux;", none),
+    (" den lux lx", none),
+  )
+
+  expect in_utc("{nine}{written}").sensors.map(it => it.name) == ["den lux"]
+  expect values("{nine}{written}") == [value]
+}

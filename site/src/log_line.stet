@@ -2,6 +2,7 @@
 import csv
 import zone
 import ./log { identify }
+import ./sensor { Kind }
 
 // A time with no offset is `on_wall`, in seconds as if the wall clock showed UTC.
 pub type Stamp = exact(Int) | on_wall(Int)
@@ -11,9 +12,10 @@ pub type Stamp = exact(Int) | on_wall(Int)
 pub type Value = known(Int) | above_one(Int) | fraction | offline | ambiguous | unreadable
 pub data Entry { stamp: Stamp, sensor: Text, value: Value }
 
-// A line that doesn't end in a value that can be read may have lost its value. It has if one of
-// these `names` is a sensor with other lines, and if not, it's read as `otherwise`.
-pub data Unsure { stamp: Stamp, names: List<Text>, otherwise: Entry? }
+// A line that doesn't end in a value that can be read may have lost its value, and be all name.
+// It's the first of these `gaps` whose sensor has other lines, and is read as `otherwise` if none
+// has.
+pub data Unsure { gaps: List<Entry>, otherwise: Entry? }
 
 // A `remark` is a blank line, a comment or a row of headings.
 pub type Line = entry(Entry) | unsure(Unsure) | remark | no_time | no_sensor
@@ -29,45 +31,44 @@ pub fn read_line(line: Str) -> Line {
     if starts_with_am_or_pm(cells[i + 1..]) { return :no_time }
 
     // Home Assistant puts the time third, and may have other columns after it.
-    var rest: List<Text> = if i >= 2 { copy cells[..i] } else { cells[..i] + cells[i + 1..] }
-    if i < 2 and rest.last() == "" { drop_padding(edit rest, after: i) }
-    return read_cells(stamp, rest)
+    rest: List<Text> = if i >= 2 { copy cells[..i] } else { cells[..i] + cells[i + 1..] }
+    return read_cells(stamp, rest, time_at: i)
   }
 
   if cells.any(cell => time_headings.has(cell.lower_ascii())) { :remark } else { :no_time }
 }
 
 // The cells are those of a sensor's name, its value and any unit.
-fn read_cells(stamp: Stamp, cells: [Text]) -> Line {
-  if cells.is_empty() { return :no_sensor }
-  (sensor, written) = name_and_value(cells[..cells.size - Int(ends_in_unit(cells))])
-  entry: Entry? = if sensor.is_blank() {
-    none
-  } else {
-    Entry { stamp, sensor, value: read_value(written) }
+fn read_cells(stamp: Stamp, padded: [Text], time_at: Int) -> Line {
+  if padded.is_empty() { return :no_sensor }
+  cells = without_padding(padded, time_at)
+  has_unit = ends_in_value_and_unit(cells)
+  before_unit = if has_unit { cells[..cells.size - 1] } else { padded }
+  entry = entry_of(stamp, if has_unit { without_padding(before_unit, time_at) } else { cells })
+  found: Entry? = if entry.sensor.is_blank() { none } else { entry }
+  if entry.value != :unreadable and (not has_unit or ends_in_sure_unit(cells)) {
+    return :entry(found else return :no_sensor)
   }
 
-  if not ends_in_value(cells) {
-    return :unsure(Unsure { stamp, names: [cells.join(" ")], otherwise: entry })
-  }
-
-  :entry(entry else return :no_sensor)
+  var gaps: List<Entry> = [as_all_name(stamp, padded)]
+  if has_unit and entry.value == :unreadable { gaps.push(as_all_name(stamp, before_unit)) }
+  :unsure(Unsure { gaps, otherwise: found })
 }
 
-// The value is the last cell, and any "not" just before it.
-fn name_and_value(cells: [Text]) -> (Text, Text) {
-  var name = cells[..cells.size - 1].join(" "), value = cells[cells.size - 1]
-  while name.words().list().last() is some(word) and word.equals_no_case_ascii("not") {
-    name = "{name[..name.trim_end().size - word.size].trim_end()}"
-    value = "not {value}"
-  }
+fn entry_of(stamp: Stamp, cells: [Text]) -> Entry {
+  (sensor, value) = name_and_value(cells)
+  Entry { stamp, sensor, value: read_value(value) }
+}
 
-  (name, value)
+// How a line reads if its filled cells are all name. An empty cell after them is a value as usual.
+fn as_all_name(stamp: Stamp, cells: [Text]) -> Entry {
+  size = cells.find_last_where(cell => not cell.is_empty()).map(last => last + 1) else 0
+  if size < cells.size { return entry_of(stamp, cells[..size + 1]) }
+  Entry { stamp, sensor: cells.join(" "), value: :unreadable }
 }
 
 pub fn Unsure.entry_among(self, sensors: Set<Text>) -> Entry? {
-  sensor = @names.first_where(name => sensors.has(name)) else return @otherwise
-  Entry { stamp: @stamp, sensor, value: :unreadable }
+  @gaps.first_where(gap => sensors.has(gap.sensor)) else @otherwise
 }
 
 // The names of a log's sensors, even of those that have no value that can be read.
@@ -91,33 +92,52 @@ fn starts_with_am_or_pm(cells: [Text]) -> Bool {
   word.lower_ascii() is "am" | "pm" | "a.m." | "p.m."
 }
 
-// Drops the empty cells at a line's end. If no value comes before them, one stays as the value.
-// The first `after` cells were ahead of the time.
-fn drop_padding(edit cells: List<Text>, after: Int) {
-  filled = cells.find_last_where(cell => not cell.is_empty()) else return
-  own = cells[..filled + 1]
-  has_value = filled >= after and (ends_in_value(own) or ends_in_denial(own))
-  cells.truncate(if has_value { filled + 1 } else { filled + 2 })
+// The value is the last cell, and any "not" just before it.
+fn name_and_value(cells: [Text]) -> (Text, Text) {
+  joined = cells[..cells.size - 1].join(" ")
+  var name: Str = joined, nots = 0
+  loop {
+    (before, last) = name.trim_end().cut_last(' ')
+    if not (last else before).equals_no_case_ascii("not") { break }
+    name = if last is none { "" } else { before.trim_end() }
+    nots += 1
+  }
+
+  (name, "not ".repeat(nots) + cells[cells.size - 1])
 }
 
+// Leaves out the empty cells at a line's end. If no value comes before them, one stays as the
+// value. The first `time_at` cells were ahead of the time, so none of those is at the end.
+fn without_padding(cells: [Text], time_at: Int) -> [Text] {
+  if time_at >= 2 or cells.last() != "" { return cells }
+  filled = cells.find_last_where(cell => not cell.is_empty()) else return cells
+  has_value = filled >= time_at and ends_in_value(cells[..filled + 1])
+  cells[..if has_value { filled + 1 } else { filled + 2 }]
+}
+
+// A value that can't be read is only told from the end of a name by its unit, or by its "not".
 fn ends_in_value(cells: [Text]) -> Bool {
-  last = cells[cells.size - 1]
-  if not ends_in_unit(cells) { return read_value(name_and_value(cells).1) != :unreadable }
-
-  // In "bedroom, 2, lux," it's no unit, since the sensor would have no kind without it.
-  last == "lx" or identify(cells[..cells.size - 2].join(" ")).kind == :brightness
-}
-
-// Such as "not available", which can't be read but is no part of the name.
-fn ends_in_denial(cells: [Text]) -> Bool {
   (name, value) = name_and_value(cells)
-  not name.is_blank() and value.lower_ascii().starts_with("not ")
+  read_value(value) != :unreadable
+    or (not name.is_blank()
+      and (value.lower_ascii().starts_with("not ") or ends_in_sure_unit(cells)))
 }
 
-fn ends_in_unit(cells: [Text]) -> Bool {
-  cells is [_, .., number, "lx" | "lux"]
-    and (number.to_float() is not none or read_number(number) == :ambiguous)
+// In "bedroom, 2, lux" it may be no unit, since the sensor would have no kind without it.
+fn ends_in_sure_unit(cells: [Text]) -> Bool {
+  last = cells[cells.size - 1].lower_ascii()
+  last == "lx" or (last == "lux" and kind_named(cells[..cells.size - 1]) == :brightness)
 }
+
+// In "den, lux, lx" there's no value, since the sensor would be of another kind without that cell.
+fn ends_in_value_and_unit(cells: [Text]) -> Bool {
+  cells is [_, .., value, unit]
+    and unit.lower_ascii() is "lx" | "lux"
+    and (read_value(value) != :unreadable
+      or kind_named(cells[..cells.size - 2]) == kind_named(cells[..cells.size - 1]))
+}
+
+fn kind_named(cells: [Text]) -> Kind { identify(cells.join(" ")).kind }
 
 // Each line chooses its own separator, since logs from several sources may be pasted together.
 fn cells_of(line: Str) -> List<Text> {

@@ -131,3 +131,13 @@ test "a line that has lost its value, but not its unit, is a gap of its sensor" 
   line = layout.line([unit]) + each("", layout.separator.mark)
   layout.expect_read_as(line, "unavailable", is_reported: true)
 }
+
+test "a not or a lux that's part of a name stays there, whatever the value" (
+  layout: Layout,
+  is_padded: Bool,
+) {
+  cell = each("on", "0", "12", "unavailable", "")
+  if layout.separator == :space and cell.is_empty() { return }
+  line = layout.line([cell]) + layout.separator.mark.repeat(Int(is_padded))
+  layout.expect_read_as(line, cell, is_reported: false)
+}

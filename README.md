@@ -18,7 +18,8 @@ Press **Try a sample week**, which comes with its owner's diary, or paste or dro
   Ctrl+Z undoes. A room of the sample settles in seven or eight answers, or a few more with night
   hours. To see how many verdicts a setting breaks, point at its bulb, touch it, or tab to the grid
   and use the arrow keys.
-- **Replay.** See a whole day under the old setting and the new, and judge any moment of it.
+- **Replay.** See a whole day under the old setting and the new, and judge any moment of it
+  that's within the logs.
 - **Results.** Get each room's setting, its extra lit time, how often it would go out on someone,
   and the wishes that it can't grant. Say what the light is set to now, or the page assumes 2
   minutes and 40 lux.
@@ -40,7 +41,8 @@ room's sensors in use to 24 h, and Logs can put them back. The notice warns that
 log would then count as an empty room. If it has no button, but a limit of 72 h would close a gap,
 it says that Logs offers that. No limit is ever raised unasked.
 
-A line needs a time, a sensor and a value, with commas, semicolons, tabs or spaces between them.
+A line needs a time, a sensor and a value, with commas, semicolons, tabs or spaces between them. Its
+cells are parted by tabs if it has any, or else by semicolons, or else by commas, or else by spaces.
 
     2027-01-05 21:14:03, study, motion, on
     binary_sensor.study_door,off,2027-01-05T21:15:00.000Z
@@ -68,7 +70,8 @@ log may run forward or backward, which is told from most of a sensor's lines.
   first word is taken for part of the name.
 - "12,5" and "1.200" are decimals. A number with a comma and then exactly three digits, such as
   "1,200", could mean either thing, so it's reported and starts a gap, with or without empty cells
-  after it. Where commas part the cells, a number that has one needs quotes.
+  after it. Where commas part the cells, a number that has one needs quotes, with no space before
+  them. Where spaces part them, it can't have one.
 - For a motion sensor or a door, a number above 0 and below 1 starts a gap, also if the sensor is
   given that kind later. As a brightness it's rounded down, like any other.
 - A sensor's room and kind are guessed from its name. A new one that would be motion or a door
@@ -97,8 +100,9 @@ log may run forward or backward, which is told from most of a sensor's lines.
   A sensor that isn't used is no part of its room. A door with a limit of 24 hours goes back to 2 if
   you make it another kind, and a sensor that you make a door keeps its limit.
 - A verdict that a gap leaves in doubt is neither kept nor broken, and is listed as unchecked.
-- A skip is no verdict, and only takes its question out of the queue. When two rooms become one and
-  both have answered for a moment, the room that stays keeps its answer, unless that's a skip.
+- A skip is no verdict. It takes its question out of the queue, and those near it wait longer. Under
+  Replay it replaces any yes or no that its moment had. When two rooms become one and both have
+  answered for a moment, the room that stays keeps its answer, unless that's a skip.
 - A lone flicker of activity in the dark, such as the cat's, is asked about even in a settled room,
   unless a yes at night holds it back, as below.
 - The questions that a room needs in order to settle come first, then a waiting flicker, and only
@@ -177,6 +181,18 @@ log may run forward or backward, which is told from most of a sensor's lines.
   hours between two evenings' logs count as an empty room.
 - A line whose time can't be read, as with AM or PM, is reported and left out, and starts no gap.
   The line before it speaks for that time, even if the lost one said "on".
+- So is a line that mixes its separators, and it's said to have no time. That's a number with a
+  comma where spaces part the cells (`den lux 12,5`), a space before a quote (`den lux, "12,5"`),
+  or a tab at the end of a line with commas.
+- An extra cell ends up in the sensor's name, and isn't reported. So `21:14:03 +0100 den motion on`
+  is read in the device's zone, in a room called "+0100 den", and a first column of row numbers
+  makes a sensor of each line.
+- A file has to be UTF-8. One in UTF-16, or in Latin-1 with a name such as "Küche", "isn't a text
+  file". Save it as UTF-8, or paste it.
+- Sensors of the same name become one that can't be parted, even if each file was for another room.
+  The later file's lines replace the earlier's of the same second, without a word.
+- When the clocks go back, a line in the second pass of the repeated hour is put an hour early,
+  unless it has an offset or its sensor's own times step back.
 - A lost value isn't noticed as such if its sensor has no other line in that paste or file, even if
   the sensor is saved. The line is reported, but starts no gap for it. Nor is one noticed if the
   name ends in what could be a value, as in `den motion 2`, which is read as a 2 from `den motion`.
@@ -189,8 +205,23 @@ log may run forward or backward, which is told from most of a sensor's lines.
 - `contact: true` is read as an open door, though some loggers mean a shut one.
 - One "off" among a motion sensor's saved lines brings back the usual reading for all of them, so
   each line of motion then holds until the next. A word that can't be read isn't an "off".
-- Saved logs aren't read again. If an earlier version misread an empty last cell, "1,200", 0.7 or
-  "PM", paste the log again, and remove any sensor that got a wrong name.
+- Saved logs aren't read again. If an earlier version misread an empty last cell, "1,200", 0.7,
+  "PM", a lost value, a "not" or a unit, paste the log again, and remove any sensor that got a wrong
+  name.
+- A brightness sensor that sees the lamp, and reports in the motion's own second, makes a dark room
+  bright. A yes there then gets "at any brightness".
+- Renaming a room by its motion sensor leaves its brightness sensors and doors behind, without a
+  word. Until you move them too, the room is replayed without them, and may settle differently.
+- Only a few recent moments of each kind are asked. So "Only skipped moments can decide" may show
+  though a verdict under Replay, on an earlier moment like them, would settle the room.
+- Skip under Replay erases that moment's yes or no, and so can change the advice. Undo brings it
+  back.
+- A question is about one second, and no screen shows which. Typing its time under Replay adds a
+  second answer in the same minute, and the old one can win. To change an answer, pick it in the
+  table there.
+- A time that's typed past the logs' end is judged as their last second.
+- With a year of eight rooms, adding the logs, each reload and each change of a limit or of night
+  hours freezes the page for about 20 s.
 
 ## Its rules
 
@@ -199,7 +230,7 @@ that the screens are given. They say nothing about a call that panics, as on an 
 rest on three jobs that are only tested:
 
 - *Reading the logs' text.* A line that's left out, or filed under a wrong name, starts no gap for
-  its sensor, so that time can still count as an empty room. REVIEWS.md has known cases.
+  its sensor, so that time can still count as an empty room. Limits has the known cases.
 - *Telling from the clock which moments are night.*
 - *Finding the questions, and which settings lead.* A room is settled by the questions that were
   found, so one that was missed could let it settle too soon.
@@ -299,9 +330,9 @@ Adding and correcting logs:
 
 **Only tested:**
 
-- Reading the logs' text into sensors, and the order of a sensor's lines within one second. The hour
-  that repeats when the clocks go back is only noticed if a sensor's own times step back. The Home
-  Assistant format was tried on made-up files, and not on a real export.
+- Reading the logs' text into sensors, and the order of a sensor's lines within one second. Drawn
+  lines with a lost value, a "not" or a unit are compared with the same lines written plainly. The
+  Home Assistant format was tried on made-up files, and not on a real export.
 - That each room is given its own sensors, verdicts, setting in use and night hours, and all saving
   and Undo.
 - Which moments are night, which is compared with a look at a made-up clock that changes, and tried

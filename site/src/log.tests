@@ -235,3 +235,9 @@ test "a unit is read by its own line, in a log that has no other" {
   expect in_utc("{nine}{written}").sensors.map(it => it.name) == ["den lux"]
   expect values("{nine}{written}") == [value]
 }
+
+test "a name that has a not in its cells keeps a line whose value is empty" {
+  (ending, problems) = each(("disturb;", 0), ("disturb;;lx", 0), ("disturb not;", 1))
+  log = in_utc("{nine};do not disturb;on\n{nine + 1};do;not;{ending}")
+  expect log.sensors.map(it => it.name) == ["do not disturb"] and log.problems.size == problems
+}

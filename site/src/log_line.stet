@@ -1,4 +1,5 @@
-// Reads one line of a pasted log, which has a time, a sensor's name and a value.
+// Reads a line of a pasted log, which has a time, a sensor's name and a value. Where one may have
+// lost its value, the log's other lines decide.
 import csv
 import zone
 import ./log { identify }

@@ -174,6 +174,8 @@ log may run forward or backward, which is told from most of a sensor's lines.
 
 - A cut-out is only a sign that someone was there. A cat that comes back within 10 minutes counts
   too, and someone who sits still for longer doesn't.
+- The end of the logs can hide a cut-out, without a word. If they end less than 10 minutes after the
+  light goes out, and no sensor has a gap, the line doesn't add that there may be more.
 - Each part is replayed as if its setting had been in force all along, and the light changes over at
   the switch. Real lights may differ for one timeout after a switch.
 - A log of under a day is scaled up to 24 hours, so one busy evening overstates the hours a day.
@@ -191,6 +193,8 @@ log may run forward or backward, which is told from most of a sensor's lines.
   file". Save it as UTF-8, or paste it.
 - Sensors of the same name become one that can't be parted, even if each file was for another room.
   The later file's lines replace the earlier's of the same second, without a word.
+- Names that differ only in their capitals, such as `den motion` and `Den Motion`, are two sensors
+  in one room. Each has a gap wherever only the other has lines.
 - When the clocks go back, a line in the second pass of the repeated hour is put an hour early,
   unless it has an offset or its sensor's own times step back.
 - A lost value isn't noticed as such if its sensor has no other line in that paste or file, even if
@@ -214,6 +218,8 @@ log may run forward or backward, which is told from most of a sensor's lines.
   word. Until you move them too, the room is replayed without them, and may settle differently.
 - Only a few recent moments of each kind are asked. So "Only skipped moments can decide" may show
   though a verdict under Replay, on an earlier moment like them, would settle the room.
+- The list of what's coming can call the question that "stays off" needs "a double check", though
+  the room won't settle without it.
 - Skip under Replay erases that moment's yes or no, and so can change the advice. Undo brings it
   back.
 - A question is about one second, and no screen shows which. Typing its time under Replay adds a

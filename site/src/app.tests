@@ -1,5 +1,6 @@
 import test_tabs { BrowserTab, css, open_tab }
-import ./den { den_log, open_den, press_each, set_night }
+import ./den { den_log }
+import ./page_helpers { open_den, press_each, set_night }
 
 with test_tabs
 

@@ -1,5 +1,5 @@
 import test_tabs { BrowserTab, css }
-import ./den { open_den, set_night }
+import ./page_helpers { open_den, set_night }
 
 with test_tabs
 

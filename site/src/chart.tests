@@ -1,5 +1,5 @@
 import test_tabs { BrowserTab, css }
-import ./den { bars, judge_night, open_den, open_night, set_night }
+import ./page_helpers { bars, judge_night, open_den, open_night, set_night }
 
 with test_tabs
 

@@ -1,6 +1,6 @@
 // A night with both a cat and someone who gets up, from the questions to Results.
 import test_tabs { BrowserTab, css }
-import ./den { advice_shown, expect_lit, judge_night, night_judged, report_of }
+import ./page_helpers { advice_shown, expect_lit, judge_night, night_judged, report_of }
 
 // Replay needs a real browser, which can be slow to start, so these tests get more time.
 with test_tabs

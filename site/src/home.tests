@@ -1,6 +1,7 @@
 // Logs from loggers with other habits, from the paste box to the results.
 import test_tabs { BrowserTab, css, open_tab }
-import ./den { advice_shown, judge, loft_log, open_logs, report_of }
+import ./den { loft_log }
+import ./page_helpers { advice_shown, judge, open_logs, report_of }
 
 // Logs and Replay need a real browser, which can be slow to start, so these tests get more time.
 with test_tabs

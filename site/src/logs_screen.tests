@@ -1,5 +1,6 @@
 import test_tabs { BrowserTab, css, open_tab }
-import ./den { den_log, loft_log, open_den, open_logs }
+import ./den { den_log, loft_log }
+import ./page_helpers { open_den, open_logs }
 import ./fixtures { Sketch, plain_hours, plain_value }
 
 // The table needs a real browser, which can be slow to start, so these tests get more time.

@@ -1,5 +1,6 @@
 import test_tabs { BrowserTab, css, open_tab }
-import ./den { den_log, loft_log, open_den, press_each, set_night }
+import ./den { den_log, loft_log }
+import ./page_helpers { open_den, press_each, set_night }
 
 // Logs needs a real browser, which can be slow to start, so the tests that open it get more time.
 with test_tabs

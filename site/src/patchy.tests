@@ -1,6 +1,7 @@
 // What the screens and the report say about a room when too little of its logs can be used.
 import test_tabs { BrowserTab, css, open_tab }
-import ./den { judge, loft_log, open_den, open_logs, press_each }
+import ./den { loft_log }
+import ./page_helpers { judge, open_den, open_logs, press_each }
 
 // Logs and Replay need a real browser, which can be slow to start, so these tests get more time.
 with test_tabs

@@ -1,5 +1,5 @@
 import test_tabs { BrowserTab, css, open_tab }
-import ./den { advice_shown, judge_night, open_den, open_night, press_each, set_night }
+import ./page_helpers { advice_shown, judge_night, open_den, open_night, press_each, set_night }
 
 with test_tabs
 

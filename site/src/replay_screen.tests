@@ -1,5 +1,5 @@
 import test_tabs { css }
-import ./den { bars, judge, open_den }
+import ./page_helpers { bars, judge, open_den }
 
 // The table needs a real browser, which can be slow to start, so these tests get more time.
 with test_tabs

@@ -1,6 +1,6 @@
 // Rooms with night hours, from the verdicts to Results and the report.
 import test_tabs { BrowserTab, css, open_blank_tab }
-import ./den {
+import ./page_helpers {
   advice_shown, expect_lit, judge, judge_night, night_judged, open_night, report_of, set_night,
 }
 

@@ -1,6 +1,7 @@
 import json
 import test_tabs { BrowserTab, css }
-import ./den { den_log, loft_log, open_den, open_logs, press_each }
+import ./den { den_log, loft_log }
+import ./page_helpers { open_den, open_logs, press_each }
 import ./lamp { Setting }
 
 with test_tabs

@@ -1,6 +1,6 @@
 // What's asked after a skip, until the room settles.
 import test_tabs { BrowserTab, css, open_tab }
-import ./den { open_logs }
+import ./page_helpers { open_logs }
 
 with test_tabs
 

@@ -1,0 +1,86 @@
+// The steps that the page tests share, and ways to read back what the page shows.
+import test_tabs { BrowserTab, css, open_tab }
+import ./den { den_log, night_log }
+
+pub fn open_den(more_lines: Str = "") -> BrowserTab { open_logs("{den_log}\n{more_lines}") }
+
+pub fn open_logs(text: Str) -> BrowserTab {
+  tab = open_tab("/")
+  tab.type("Sensor logs", text)
+  tab.click("Add these logs")
+  tab
+}
+
+pub fn press_each(tab: BrowserTab, keys: Str) {
+  for key in keys.words() { tab.press(key) }
+}
+
+// Gives a verdict on the day that Replay is showing.
+pub fn judge(tab: BrowserTab, time_of_day: Str, button: Str) {
+  tab.type("Time", time_of_day)
+  tab.press("enter")
+  tab.click(button)
+}
+
+// The recommended timeout, threshold and cost, and then each verdict that's broken or unchecked.
+pub fn advice_shown(tab: BrowserTab) -> List<Text> {
+  tab.click("Results")
+  tab.texts(css("dd, .regrets li"))
+}
+
+// Where each bar of a chart starts and how long it is, in seconds.
+pub fn bars(tab: BrowserTab, selector: Str) -> List<Text> {
+  (_, kind) = selector.cut_last(' ')
+  List.filled_by(tab.count(css(selector)), i => {
+    bar = css("{selector}:nth-child({i + 1} of {kind else "*"})")
+    "{tab.attribute(bar, "x") else ""}+{tab.attribute(bar, "width") else ""}"
+  })
+}
+
+// Every sensor may be silent for 24 hours. It ends on Results, and the den has no night hours yet.
+pub fn open_night(more_lines: Str = "") -> BrowserTab {
+  tab = open_logs("{night_log}\n{more_lines}")
+  tab.click("Results")
+  tab.click("These sensors only report changes")
+  tab
+}
+
+pub fn set_night(tab: BrowserTab, from: Str = "23:00", to: Str = "07:00", room: Str = "Den") {
+  tab.click(css(`.night-hours [aria-label$="for ` + room + `"]`))
+  tab.type("Night starts", from)
+  tab.type("Night ends", to)
+  tab.click("Save")
+}
+
+// Gives verdicts under Replay, such as "yes 20:12, no 02:00". Evenings are on January 5.
+pub fn judge_night(tab: BrowserTab, verdicts: Str) {
+  tab.click("Replay")
+  for verdict in verdicts.split(',') {
+    [answer, time_of_day] = verdict.words().list() else panic("it's an answer and a time")
+    (date, button) = if time_of_day >= "12:00" {
+      ("Jan 5", "Day before")
+    } else {
+      ("Jan 6", "Day after")
+    }
+
+    if not tab.has_text(css(".when"), date) { tab.click(button) }
+    judge(tab, time_of_day, if answer == "yes" { "Yes, on" } else { "No, off" })
+  }
+}
+
+pub fn night_judged(verdicts: Str, more_lines: Str = "") -> BrowserTab {
+  tab = open_night(more_lines)
+  set_night(tab)
+  judge_night(tab, verdicts)
+  tab
+}
+
+pub fn expect_lit(tab: BrowserTab, as_set: Int, advised: Int) {
+  expect tab.texts(css(".lit-bar"))
+    == ["As set now {as_set} min a day", "Recommended {advised} min a day"]
+}
+
+pub fn report_of(tab: BrowserTab) -> List<Text> {
+  tab.click("Download the report")
+  (tab.downloads().last()?.text() else "").lines().map(line => "{line.trim()}")
+}

@@ -1,5 +1,6 @@
 import test_tabs { BrowserTab, css }
-import ./page_helpers { bars, judge_night, open_den, open_night, set_night }
+import ./den { night_log }
+import ./page_helpers { bars, change_setting, judge_night, open_den, open_sparse, set_night }
 
 with test_tabs
 
@@ -34,7 +35,7 @@ test "doors and other rooms have lanes, and their gaps show" {
 
 test "the night is shaded, and the recommended light changes over at each switch" {
   set_time_limit(180s)
-  tab = open_night()
+  tab = open_sparse(night_log)
   set_night(tab, "20:12", "02:12")
   judge_night(tab, "no 02:12, yes 20:12")
   expect bars(tab, ".day .advised .mark") == ["72000+180", "72720+1020"]
@@ -57,20 +58,14 @@ test "the line at the threshold in use agrees with the scale and the bars" {
   tab = open_den()
   expect tab.texts(css(".keys span")) == ["Unknown", "Threshold in use, 40 lux"]
   (lux, scale) = each(("100", "1 10 100"), ("1000", "1 10 100 1000"))
-  set_threshold(tab, lux)
+  change_setting(tab, threshold: lux)
   expect tab.texts(css(".scale span")).join(" ") == scale
   expect (height_in_lane(tab, ".threshold") - height_in_lane(tab, ".scale :last-child")).abs()
     < 0.02
-  set_threshold(tab, "400")
+  change_setting(tab, threshold: "400")
   expect tab.attribute(css(".threshold"), "y1") == tab.attribute(css(".level[x='0']"), "y")
-  set_threshold(tab, "")
+  change_setting(tab, threshold: "")
   expect tab.count(css(".threshold, .key-threshold")) == 0
-}
-
-fn set_threshold(tab: BrowserTab, lux: Str) {
-  tab.click("Change what Den is set to")
-  tab.type("Threshold in lux", lux)
-  tab.click("Save")
 }
 
 test "a whole day's times don't run together on a phone" {

@@ -1,13 +1,10 @@
-import test_tabs { css, open_blank_tab }
+import test_tabs { css }
 import ./den { den_log }
+import ./page_helpers { open_logs_in }
 
 test "times are shown on the device's clock" with test_tabs {
   (log, shown) = each((den_log, "19:09"), (den_log.replace(", den", "Z, den"), "14:09"))
-  tab = open_blank_tab()
-  tab.set_time_zone("America/New_York")
-  tab.visit("/")
-  tab.type("Sensor logs", log)
-  tab.click("Add these logs")
+  tab = open_logs_in("America/New_York", log)
   expect tab.texts(css(".when")) == ["Den · Tue Jan 5, {shown}"]
 }
 
@@ -15,10 +12,6 @@ test "times are shown on the device's clock" with test_tabs {
 test "the hour that repeats is found in the device's zone" with test_tabs {
   set_time_limit(120s)
   lines = ["02:10, pir, off", "01:10, pir, unavailable", "01:50, pir, off", "00:50, pir, off"]
-  tab = open_blank_tab()
-  tab.set_time_zone("America/New_York")
-  tab.visit("/")
-  tab.type("Sensor logs", lines.map(line => "2026-11-01 {line}").join("\n"))
-  tab.click("Add these logs")
+  tab = open_logs_in("America/New_York", lines.map(line => "2026-11-01 {line}").join("\n"))
   expect tab.texts(css(".gaps")) == ["1 h in 1 gap"]
 }

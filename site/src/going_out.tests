@@ -1,7 +1,9 @@
 // How often the light goes out on someone, from the verdicts to Results and the report.
 import test_tabs { BrowserTab, css }
 import ./den { loft_log }
-import ./page_helpers { advice_shown, judge, judge_night, open_logs, report_of, set_night }
+import ./page_helpers {
+  advice_shown, change_setting, judge, judge_night, open_logs, open_sparse, report_of, set_night,
+}
 
 // Replay needs a real browser, which can be slow to start, so these tests get more time.
 with test_tabs
@@ -29,16 +31,8 @@ const reading_log = """
 
 const link = css(".cut-outs button")
 
-// Every sensor may be silent for 24 hours. It ends on Results.
-fn open_reading(log: Str = reading_log) -> BrowserTab {
-  tab = open_logs(log)
-  tab.click("Results")
-  tab.click("These sensors only report changes")
-  tab
-}
-
 fn after_a_yes(more_lines: Str = "") -> BrowserTab {
-  tab = open_reading("{reading_log}\n{more_lines}")
+  tab = open_sparse("{reading_log}\n{more_lines}")
   judge_night(tab, "yes 20:19")
   tab
 }
@@ -65,7 +59,7 @@ fn expect_counts(
 
 test "a skip gets no line, and a yes gets both counts and the latest, even on a phone" {
   set_time_limit(180s)
-  tab = open_reading()
+  tab = open_sparse(reading_log)
   tab.click("Replay")
   tab.click("Day before")
   judge(tab, "20:19", "Skip")
@@ -98,7 +92,7 @@ test "a yes at the link cures it, and Undo brings the link back" {
 test "the link opens its own room, at the very second" {
   set_time_limit(180s)
   attic = loft_log.replace("loft", "attic")
-  tab = open_reading("{attic}\n{reading_log.replace("22:51:00", "22:51:40")}")
+  tab = open_sparse("{attic}\n{reading_log.replace("22:51:00", "22:51:40")}")
   tab.click("Replay")
   tab.click("Den")
   judge_night(tab, "yes 20:19")
@@ -136,19 +130,13 @@ test "a light that the brightness kept off doesn't go out, but motion in brightn
   expect_counts(tab, "3 times", "2 times", "Tue Jan 5, 23:01")
 }
 
-fn set_timeout(tab: BrowserTab, minutes: Str) {
-  tab.click("Change what Den is set to")
-  tab.type("Timeout in minutes", minutes)
-  tab.click("Save")
-}
-
 test "motion just as the timeout ends keeps the light on" {
   set_time_limit(180s)
   tab = after_a_yes()
-  set_timeout(tab, "11")
+  change_setting(tab, timeout: "11")
   expect advice_shown(tab)[0] == "11 min"
   expect_counts(tab, "2 times", "2 times", "Tue Jan 5, 20:34")
-  set_timeout(tab, "12")
+  change_setting(tab, timeout: "12")
   expect_counts(tab, "never", "never")
 }
 

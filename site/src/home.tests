@@ -1,7 +1,7 @@
 // Logs from loggers with other habits, from the paste box to the results.
 import test_tabs { BrowserTab, css, open_tab }
 import ./den { loft_log }
-import ./page_helpers { advice_shown, judge, open_logs, report_of }
+import ./page_helpers { advice_shown, judge, open_logs, paste, report_of }
 
 // Logs and Replay need a real browser, which can be slow to start, so these tests get more time.
 with test_tabs
@@ -18,12 +18,6 @@ const movements_log = """
   """
 
 fn den_visit() -> Text { loft_log.replace("loft", "den") }
-
-fn paste(text: Str) -> BrowserTab {
-  tab = open_tab("/")
-  tab.type("Sensor logs", text)
-  tab
-}
 
 fn judged_at(text: Str, time_of_day: Str, button: Str) -> BrowserTab {
   tab = open_logs(text)
@@ -170,7 +164,6 @@ fn outcomes(tab: BrowserTab) -> List<Text> {
 test "a motion sensor's signal strength isn't taken for motion, unless its owner says so" {
   set_time_limit(240s)
   alone = judged_at(one_movement, "20:00", "No, off")
-  alone.click("Results")
   expected = report_of(alone)
   alone.close()
 
@@ -182,7 +175,6 @@ test "a motion sensor's signal strength isn't taken for motion, unless its owner
   tab.click("Replay")
   judge(tab, "20:00", "No, off")
   expect outcomes(tab) == ["off, kept"]
-  tab.click("Results")
   expect report_of(tab) == expected and expected.any(it => it.contains("over 4 h 15 min of logs"))
 
   tab.click("Logs")
@@ -270,7 +262,6 @@ test "not detected is stillness" {
   tab.click("Replay")
   judge(tab, "19:00", "No, off")
   expect outcomes(tab) == ["off, kept"]
-  tab.click("Results")
   expect report_of(tab).has("Goes out on someone: never as set now, and never as recommended")
 }
 

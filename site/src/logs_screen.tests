@@ -1,7 +1,7 @@
 import test_tabs { BrowserTab, css, open_tab }
 import ./den { den_log, loft_log }
-import ./page_helpers { open_den, open_logs }
 import ./fixtures { Sketch, plain_hours, plain_value }
+import ./page_helpers { change_setting, move_to, open_den, open_logs }
 
 // The table needs a real browser, which can be slow to start, so these tests get more time.
 with test_tabs
@@ -11,11 +11,6 @@ fn judged_den() -> BrowserTab {
   tab.press("y")
   tab.click("Logs")
   tab
-}
-
-fn move_to(tab: BrowserTab, name: Str, room: Str) {
-  tab.type("Room of {name}", room)
-  tab.press("enter")
 }
 
 test "a log that's pasted again counts once, and keeps its verdicts" {
@@ -64,9 +59,7 @@ test "verdicts and the setting follow a room that's renamed, however its new nam
   set_time_limit(120s)
   tab = judged_den()
   tab.click("Results")
-  tab.click("Change what Den is set to")
-  tab.type("Timeout in minutes", "5")
-  tab.click("Save")
+  change_setting(tab, timeout: "5")
   tab.click("Logs")
   move_to(tab, "den motion", " ")
   expect tab.value("Room of den motion") == "Den"
@@ -115,8 +108,7 @@ fn do_work(tab: BrowserTab, room: Str, work: Work) {
   tab.click("Questions")
   tab.click(css(".rooms button", text: room))
   if work == :verdict { return tab.press("y") }
-  tab.click("Change what {room} is set to")
-  tab.click("Save")
+  change_setting(tab, room: room)
 }
 
 // A loft with no motion sensor isn't shown, but its verdicts are still saved.

@@ -1,6 +1,6 @@
 import test_tabs { BrowserTab, css, open_tab }
 import ./den { den_log, loft_log }
-import ./page_helpers { open_den, press_each, set_night }
+import ./page_helpers { move_to, open_den, press_each, set_night }
 
 // Logs needs a real browser, which can be slow to start, so the tests that open it get more time.
 with test_tabs
@@ -61,8 +61,7 @@ test "joining two rooms asks first, and the one that stays keeps its hours or ta
   kept = each("22:00", "21:00")
   if kept == "21:00" { set_night(tab, kept, "06:00", room: "Loft") }
   tab.click("Logs")
-  tab.type("Room of den motion", "Loft")
-  tab.press("enter")
+  move_to(tab, "den motion", "Loft")
   tab.click("Join them")
   tab.click("Results")
   expect hours_shown(tab) == ["Night hours are {kept} to 06:00. Change"]

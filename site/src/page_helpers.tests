@@ -1,11 +1,26 @@
 // The steps that the page tests share, and ways to read back what the page shows.
-import test_tabs { BrowserTab, css, open_tab }
+import test_tabs { BrowserTab, css, open_blank_tab, open_tab }
 import ./den { den_log, night_log }
 
 pub fn open_den(more_lines: Str = "") -> BrowserTab { open_logs("{den_log}\n{more_lines}") }
 
-pub fn open_logs(text: Str) -> BrowserTab {
+// It stops before the logs are added.
+pub fn paste(text: Str) -> BrowserTab {
   tab = open_tab("/")
+  tab.type("Sensor logs", text)
+  tab
+}
+
+pub fn open_logs(text: Str) -> BrowserTab {
+  tab = paste(text)
+  tab.click("Add these logs")
+  tab
+}
+
+pub fn open_logs_in(zone: Str, text: Str) -> BrowserTab {
+  tab = open_blank_tab()
+  tab.set_time_zone(zone)
+  tab.visit("/")
   tab.type("Sensor logs", text)
   tab.click("Add these logs")
   tab
@@ -37,12 +52,30 @@ pub fn bars(tab: BrowserTab, selector: Str) -> List<Text> {
   })
 }
 
-// Every sensor may be silent for 24 hours. It ends on Results, and the den has no night hours yet.
-pub fn open_night(more_lines: Str = "") -> BrowserTab {
-  tab = open_logs("{night_log}\n{more_lines}")
+// Every sensor may be silent for 24 hours. It ends on Results, and the room has no night hours yet.
+pub fn open_sparse(text: Str) -> BrowserTab {
+  tab = open_logs(text)
   tab.click("Results")
   tab.click("These sensors only report changes")
   tab
+}
+
+// Types minutes or lux into the form for the setting in use, and saves it.
+pub fn change_setting(
+  tab: BrowserTab,
+  timeout: Str? = none,
+  threshold: Str? = none,
+  room: Str = "Den",
+) {
+  tab.click("Change what {room} is set to")
+  if timeout is some(minutes) { tab.type("Timeout in minutes", minutes) }
+  if threshold is some(lux) { tab.type("Threshold in lux", lux) }
+  tab.click("Save")
+}
+
+pub fn move_to(tab: BrowserTab, name: Str, room: Str) {
+  tab.type("Room of {name}", room)
+  tab.press("enter")
 }
 
 pub fn set_night(tab: BrowserTab, from: Str = "23:00", to: Str = "07:00", room: Str = "Den") {
@@ -69,7 +102,7 @@ pub fn judge_night(tab: BrowserTab, verdicts: Str) {
 }
 
 pub fn night_judged(verdicts: Str, more_lines: Str = "") -> BrowserTab {
-  tab = open_night(more_lines)
+  tab = open_sparse("{night_log}\n{more_lines}")
   set_night(tab)
   judge_night(tab, verdicts)
   tab
@@ -80,7 +113,14 @@ pub fn expect_lit(tab: BrowserTab, as_set: Int, advised: Int) {
     == ["As set now {as_set} min a day", "Recommended {advised} min a day"]
 }
 
-pub fn report_of(tab: BrowserTab) -> List<Text> {
+// It ends on Results.
+pub fn download_report(tab: BrowserTab) -> Text {
+  tab.click("Results")
   tab.click("Download the report")
-  (tab.downloads().last()?.text() else "").lines().map(line => "{line.trim()}")
+  tab.downloads().last()?.text() else panic("the report was downloaded")
+}
+
+// The report's lines, without their indents.
+pub fn report_of(tab: BrowserTab) -> List<Text> {
+  download_report(tab).lines().map(line => "{line.trim()}")
 }

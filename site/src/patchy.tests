@@ -1,7 +1,7 @@
 // What the screens and the report say about a room when too little of its logs can be used.
 import test_tabs { BrowserTab, css, open_tab }
 import ./den { loft_log }
-import ./page_helpers { judge, open_den, open_logs, press_each }
+import ./page_helpers { judge, open_den, open_logs, press_each, report_of }
 
 // Logs and Replay need a real browser, which can be slow to start, so these tests get more time.
 with test_tabs
@@ -28,12 +28,6 @@ fn judge_loft(tab: BrowserTab) {
   tab.click(css(".rooms button", text: "Loft"))
   judge(tab, "18:05", "Yes, on")
   tab.click("Results")
-}
-
-fn report_of(tab: BrowserTab) -> List<Text> {
-  tab.click("Results")
-  tab.click("Download the report")
-  tab.downloads()[0].text().lines().map(line => "{line.trim()}")
 }
 
 fn limit_in_hours(tab: BrowserTab, name: Str) -> Int? {

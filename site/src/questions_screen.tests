@@ -1,5 +1,6 @@
 import test_tabs { BrowserTab, css, open_tab }
-import ./page_helpers { advice_shown, judge_night, open_den, open_night, press_each, set_night }
+import ./den { night_log }
+import ./page_helpers { advice_shown, judge_night, open_den, open_sparse, press_each, set_night }
 
 with test_tabs
 
@@ -101,7 +102,9 @@ test "each room of the sample has its own verdicts, and Undo goes back to the ro
 
 test "staying off takes one more yes or no, about the night's longest activity" {
   set_time_limit(180s)
-  tab = open_night("2027-01-06 05:00, den motion, on\n2027-01-06 05:04, den motion, off")
+  tab = open_sparse(
+    "{night_log}\n2027-01-06 05:00, den motion, on\n2027-01-06 05:04, den motion, off"
+  )
   set_night(tab)
   judge_night(tab, "yes 20:12, no 20:31, no 02:00")
   (by_day, off) = ("15 min, at any brightness by day", "stays off at night")

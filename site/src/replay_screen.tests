@@ -1,5 +1,5 @@
 import test_tabs { css }
-import ./page_helpers { bars, judge, open_den }
+import ./page_helpers { bars, judge, open_den, report_of }
 
 // The table needs a real browser, which can be slow to start, so these tests get more time.
 with test_tabs
@@ -73,7 +73,5 @@ test "the results and the report list every verdict that's broken or unchecked, 
   expect tab.is_visible(tally) and tab.is_visible("As it's set now, the light breaks 3 verdicts.")
   cut_outs = "Goes out on someone: never as set now, and once as recommended"
     + " (latest: Tue Jan 5, 19:11). Gaps in the logs may hide more."
-  tab.click("Download the report")
-  expect tab.downloads()[0].text().lines()[4..].map(line => "{line.trim()}")
-    == [cut_outs, tally] + listed.map(line => "- {line}")
+  expect report_of(tab)[4..] == [cut_outs, tally] + listed.map(line => "- {line}")
 }

@@ -1,7 +1,9 @@
 // Rooms with night hours, from the verdicts to Results and the report.
-import test_tabs { BrowserTab, css, open_blank_tab }
+import test_tabs { BrowserTab, css }
+import ./den { night_log }
 import ./page_helpers {
-  advice_shown, expect_lit, judge, judge_night, night_judged, open_night, report_of, set_night,
+  advice_shown, expect_lit, judge, judge_night, move_to, night_judged, open_logs_in, open_sparse,
+  report_of, set_night,
 }
 
 // Replay needs a real browser, which can be slow to start, so these tests get more time.
@@ -21,7 +23,7 @@ fn expect_both_served(tab: BrowserTab) {
 
 test "night hours serve both the reader and the cat, until they're removed" {
   set_time_limit(180s)
-  tab = open_night()
+  tab = open_sparse(night_log)
   judge_night(tab, reader_and_cat)
   first = advice_shown(tab)
   expect keeps(tab, 1, 3)
@@ -49,8 +51,7 @@ test "night hours serve both the reader and the cat, until they're removed" {
   tab.reload()
   expect_both_served(tab)
   tab.click("Logs")
-  tab.type("Room of den motion", "Snug")
-  tab.press("enter")
+  move_to(tab, "den motion", "Snug")
   expect_both_served(tab)
   set_night(tab, "01:00", "05:00", room: "Snug")
   expect_both_served(tab)
@@ -86,7 +87,7 @@ test "a night with no verdicts keeps the setting in use, and staying off loses a
 
 test "a room with night hours and no verdicts says that both parts keep the setting in use" {
   set_time_limit(180s)
-  tab = open_night()
+  tab = open_sparse(night_log)
   set_night(tab)
   expect tab.is_visible("Until then, day and night both keep the setting in use.")
   expect report_of(tab) == [
@@ -107,7 +108,7 @@ test "a threshold that keeps the night dark beats staying off" {
 
 test "the night has its first second, and the day has the night's end" {
   set_time_limit(180s)
-  tab = open_night()
+  tab = open_sparse(night_log)
   set_night(tab, "20:12", "02:12")
   judge_night(tab, "yes 20:12, no 02:12")
   expect advice_shown(tab) == ["2 min", any_lux, "15 min", any_lux, "+23 min a day"]
@@ -117,7 +118,9 @@ test "the night has its first second, and the day has the night's end" {
 
 test "a no in a gap is unchecked under a setting, and kept by staying off" {
   set_time_limit(180s)
-  tab = open_night("2027-01-06 04:00, den motion, unavailable\n2027-01-06 05:00, den motion, off")
+  tab = open_sparse(
+    "{night_log}\n2027-01-06 04:00, den motion, unavailable\n2027-01-06 05:00, den motion, off"
+  )
   judge_night(tab, "yes 20:12, no 04:30")
   tab.click("Results")
   expect tab.has_text(css(".result"), "Measured over 22 h 15 min of logs.")
@@ -143,14 +146,10 @@ test "the night follows the device's clock when that goes forward" {
     "26T12:00:00Z off", "27T06:30:00Z on", "27T06:31:00Z off", "28T06:30:00Z on",
     "28T06:31:00Z off", "28T12:00:00Z off",
   ]
-  tab = open_blank_tab()
-  tab.set_time_zone("Europe/London")
-  tab.visit("/")
-  tab.type(
-    "Sensor logs",
+  tab = open_logs_in(
+    "Europe/London",
     lines.map(line => "2027-03-{line.replace(" ", ", den motion, ")}").join("\n"),
   )
-  tab.click("Add these logs")
   tab.click("These sensors only report changes")
   tab.click("Results")
   set_night(tab)

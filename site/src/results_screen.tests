@@ -1,8 +1,8 @@
 import json
 import test_tabs { BrowserTab, css }
 import ./den { den_log, loft_log }
-import ./page_helpers { open_den, open_logs, press_each }
 import ./lamp { Setting }
+import ./page_helpers { change_setting, download_report, open_den, open_logs, press_each }
 
 with test_tabs
 
@@ -30,8 +30,7 @@ test "the result has the setting, its cost and each verdict that it breaks" {
 
 test "the report says the same as the screen" {
   tab = settled_den()
-  tab.click("Download the report")
-  expect tab.downloads()[0].text().lines() == [
+  expect download_report(tab).lines() == [
     "Den: 15 min, below 40 lux",
     "  Compared with: 2 min, below 40 lux",
     "  Extra lit time: +2 h 24 min a day",
@@ -44,10 +43,7 @@ test "the report says the same as the screen" {
 
 test "a longer timeout in use turns the cost into a saving" {
   tab = settled_den()
-  tab.click("Change what Den is set to")
-  tab.type("Timeout in minutes", "25.5")
-  tab.type("Threshold in lux", "")
-  tab.click("Save")
+  change_setting(tab, timeout: "25.5", threshold: "")
   tab.reload()
   tab.click("Results")
   expect tab.texts(css(".current"))
@@ -57,11 +53,11 @@ test "a longer timeout in use turns the cost into a saving" {
 
 test "a setting that's wrong or canceled isn't saved" {
   tab = settled_den()
-  tab.click("Change what Den is set to")
-  (field, typed) =
-    each(("Timeout in minutes", ""), ("Timeout in minutes", "0"), ("Threshold in lux", "dim"))
-  tab.type(field, typed)
-  tab.click("Save")
+  each(
+    change_setting(tab, timeout: ""),
+    change_setting(tab, timeout: "0"),
+    change_setting(tab, threshold: "dim"),
+  )
   tab.click("Cancel")
   expect tab.texts(css(".current"))
     == ["The light is assumed to be set to 2 min, below 40 lux. Change"]
@@ -90,10 +86,9 @@ test "the total adds up the rooms that have verdicts" {
   expect tab.texts(css(".total")) == ["Extra lit time over 2 rooms: +4 h a day"]
 }
 
-fn screen_and_report(tab: BrowserTab) -> (Text, Text?) {
-  tab.click("Results")
-  tab.click("Download the report")
-  (tab.screen(), tab.downloads().last()?.text())
+fn screen_and_report(tab: BrowserTab) -> (Text, Text) {
+  report = download_report(tab)
+  (tab.screen(), report)
 }
 
 test "skips change nothing in the results, their total or the report" {
@@ -129,15 +124,11 @@ test "skipping the cat's visit doesn't change whether the room is called settled
 test "changing the timeout while there's no brightness keeps the threshold that was given" {
   set_time_limit(120s)
   tab = open_den()
-  tab.click("Change what Den is set to")
-  tab.type("Threshold in lux", "25")
-  tab.click("Save")
+  change_setting(tab, threshold: "25")
   tab.click("Logs")
   tab.type("Kind of den lux", "Not used")
   tab.click("Results")
-  tab.click("Change what Den is set to")
-  tab.type("Timeout in minutes", "5")
-  tab.click("Save")
+  change_setting(tab, timeout: "5")
   tab.click("Logs")
   tab.type("Kind of den lux", "Brightness")
   tab.click("Results")
@@ -151,7 +142,6 @@ test "saving the dialog as it opens changes nothing, whatever sensors the room h
   saved = json.encode(Map.of(["Loft"], name => (name, Setting { timeout, threshold })))
   tab.click("Results")
   tab.store(:unsent, "settings", saved)
-  tab.click("Change what Loft is set to")
-  tab.click("Save")
+  change_setting(tab, room: "Loft")
   expect tab.stored(:unsent, "settings") == saved and not tab.is_visible("Save")
 }

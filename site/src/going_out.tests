@@ -1,9 +1,7 @@
 // How often the light goes out on someone, from the verdicts to Results and the report.
 import test_tabs { BrowserTab, css }
 import ./den { loft_log }
-import ./page_helpers {
-  advice_shown, change_setting, judge, judge_night, open_logs, open_sparse, report_of, set_night,
-}
+import ./page_helpers { advice_shown, change_setting, judge, judge_night, open_logs, open_sparse, report_of, set_night }
 
 // Replay needs a real browser, which can be slow to start, so these tests get more time.
 with test_tabs

@@ -1,6 +1,6 @@
 // The steps that the page tests share, and ways to read back what the page shows.
 import test_tabs { BrowserTab, css, open_blank_tab, open_tab }
-import ./den { den_log, night_log }
+import ./den { den_log }
 
 pub fn open_den(more_lines: Str = "") -> BrowserTab { open_logs("{den_log}\n{more_lines}") }
 
@@ -99,18 +99,6 @@ pub fn judge_night(tab: BrowserTab, verdicts: Str) {
     if not tab.has_text(css(".when"), date) { tab.click(button) }
     judge(tab, time_of_day, if answer == "yes" { "Yes, on" } else { "No, off" })
   }
-}
-
-pub fn night_judged(verdicts: Str, more_lines: Str = "") -> BrowserTab {
-  tab = open_sparse("{night_log}\n{more_lines}")
-  set_night(tab)
-  judge_night(tab, verdicts)
-  tab
-}
-
-pub fn expect_lit(tab: BrowserTab, as_set: Int, advised: Int) {
-  expect tab.texts(css(".lit-bar"))
-    == ["As set now {as_set} min a day", "Recommended {advised} min a day"]
 }
 
 // It ends on Results.

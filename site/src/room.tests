@@ -46,7 +46,7 @@ fn Story.room(self, hours: NightHours?, verdicts: [Verdict]) -> Room {
   Room("", Frozen.of(Study(@sensors(), assumed_setting, hours, at => at)), verdicts, at => at)
 }
 
-fn plain_light(timeline: Timeline, mode: Mode, at: Int) -> Light {
+fn light_under(timeline: Timeline, mode: Mode, at: Int) -> Light {
   if mode is some(setting) { light_at(timeline, setting, at) } else { :off }
 }
 
@@ -60,7 +60,7 @@ test "no other pair breaks fewer verdicts, and all that are broken are listed" (
   expect split.broken() == verdicts.filter(it => {
     is_against(
       it,
-      plain_light(timeline, split.mode(if story.is_night(it.at) { :night } else { :day }), it.at),
+      light_under(timeline, split.mode(if story.is_night(it.at) { :night } else { :day }), it.at),
     )
   })
 
@@ -68,9 +68,9 @@ test "no other pair breaks fewer verdicts, and all that are broken are listed" (
   (by_day, by_night) =
     (verdicts.filter(it => not story.is_night(it.at)), verdicts.filter(it => story.is_night(it.at)))
   day_counts =
-    settings.map(mode => by_day.count(it => is_against(it, plain_light(timeline, mode, it.at))))
+    settings.map(mode => by_day.count(it => is_against(it, light_under(timeline, mode, it.at))))
   night_counts =
-    settings.map(mode => by_night.count(it => is_against(it, plain_light(timeline, mode, it.at))))
+    settings.map(mode => by_night.count(it => is_against(it, light_under(timeline, mode, it.at))))
   (off_count, on_count) = (by_night.count(it => it.answer == :on), night_counts.min() else 0)
   expect split.broken().size == (day_counts.min() else 0) + min(off_count, on_count)
   expect (split.mode(:night) == stays_off) == (off_count < on_count)
@@ -93,7 +93,7 @@ test "each usable minute counts under its own part's setting" (story: Story) {
   var lit = 0
   for at in 0..5 * hour by minute {
     mode = split.mode(if story.is_night(at) { :night } else { :day })
-    if plain_light(timeline, mode, at) != :on or timeline.stretch_at(at)?.has_gap == true {
+    if light_under(timeline, mode, at) != :on or timeline.stretch_at(at)?.has_gap == true {
       continue
     }
 
@@ -205,7 +205,7 @@ fn Story.plain_cut_outs(self, by_day: Mode, by_night: Mode) -> List<Int> {
   timeline = Timeline(@sensors())
   minutes = List.filled_by(300, i => i * minute)
   lights =
-    minutes.map(at => plain_light(timeline, if @is_night(at) { by_night } else { by_day }, at))
+    minutes.map(at => light_under(timeline, if @is_night(at) { by_night } else { by_day }, at))
   minutes.filter(at => {
     lights.get(at / minute - 1) == :on and lights[at / minute] == :off and minutes.any(it => {
       at <= it < at + 10 * minute and timeline.stretch_at(it)?.activity == :active

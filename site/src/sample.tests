@@ -55,8 +55,8 @@ test "no room of the sample is patchy" {
   expect not study_of(each("Hall", "Kitchen", "Study")).costs.is_patchy()
 }
 
-// These were written down before there were night hours. Times are seconds into the week.
-test "a room with no night hours gets the questions, setting and figures that it always did" {
+// Times are seconds into the week.
+test "by the diary, each room settles after seven or eight questions, on these figures" {
   (name, found, asked, timeout, threshold, extra) = each<(Text, Int, List<Int>, Int, Int, Int)>(
     ("Study", 314, [488_971, 574_828, 575_877, 593_588, 597_071, 598_730, 599_480], 20, 120, 219),
     ("Kitchen", 261, [460_728, 547_139, 565_915, 586_307, 586_459, 586_838, 586_988], 5, 70, 38),
@@ -77,8 +77,7 @@ test "a room with no night hours gets the questions, setting and figures that it
   expect answered.extra_minutes() == extra and answered.kept_count() == 7
 }
 
-// These were written down before a yes at night held any question back.
-test "a room whose only yeses are by day gets the questions that it always did" {
+test "the hall's night has no yes, so none of its questions is held back" {
   hall = ask_walter("Hall", NightHours { from: 23 * hour, to: 7 * hour })
   expect hall.verdicts.map(verdict => verdict.at - start) == [
     96_311, 144_828, 464_361, 527_466, 527_570, 527_630, 527_990, 551_557, 577_483, 600_136,

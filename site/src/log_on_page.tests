@@ -1,4 +1,5 @@
-// Logs from loggers with other habits, from the paste box to the results.
+// Logs from loggers with other habits, from the paste box to the results. log.tests has the reading
+// itself, with no page.
 import test_tabs { BrowserTab, css, open_tab }
 import ./den { loft_log }
 import ./page_helpers { advice_shown, judge, open_logs, paste, report_of }

@@ -40,3 +40,12 @@ pub const night_log = """
   2027-01-06 02:14, den motion, off
   2027-01-06 12:00, den motion, off
   """
+
+// Five hours, of which the first 45 minutes are in doubt.
+pub const one_movement = """
+  2027-01-05 17:00 den motion off
+  2027-01-05 19:00 den motion on
+  2027-01-05 19:01 den motion off
+  2027-01-05 20:30 den motion off
+  2027-01-05 22:00 den motion off
+  """

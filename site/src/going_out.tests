@@ -1,7 +1,10 @@
 // How often the light goes out on someone, from the verdicts to Results and the report.
 import test_tabs { BrowserTab, css }
 import ./den { loft_log }
-import ./page_helpers { advice_shown, change_setting, judge, judge_night, open_logs, open_sparse, report_of, set_night }
+import ./page_helpers {
+  advice_shown, change_setting, judge, judge_night, judged_at, open_logs, open_sparse, report_of,
+  set_night,
+}
 
 // Replay needs a real browser, which can be slow to start, so these tests get more time.
 with test_tabs
@@ -148,4 +151,17 @@ test "a patchy room gets its counts too, and a word that gaps may hide more" {
   expect tab.has_text(css(".result"), "Den has patchy logs")
   judge_night(tab, "yes 23:01")
   expect_counts(tab, "4 times", "never", ending: caveat)
+}
+
+test "the logs' end can hide a cut-out, with no word that there may be more" {
+  set_time_limit(180s)
+  last = each("off", "on")
+  lines = ["15:00 off", "17:00 off", "19:00 on", "19:01 off", "19:08 {last}"]
+  log = lines.map(it => "2027-01-05 {it.replace(" ", " den motion ")}").join("\n")
+  tab = judged_at(log, "19:00", "Yes, on")
+  if last == "off" {
+    expect_counts(tab, "never", "never")
+  } else {
+    expect_counts(tab, "once", "once", "Tue Jan 5, 19:03")
+  }
 }

@@ -1,8 +1,10 @@
 // Logs from loggers with other habits, from the paste box to the results. log.tests has the reading
 // itself, with no page.
 import test_tabs { BrowserTab, css, open_tab }
-import ./den { loft_log }
-import ./page_helpers { advice_shown, judge, open_logs, paste, report_of }
+import ./den { loft_log, one_movement }
+import ./page_helpers {
+  advice_shown, gaps_shown, judge, judged_at, open_logs, outcomes, paste, report_of,
+}
 
 // Logs and Replay need a real browser, which can be slow to start, so these tests get more time.
 with test_tabs
@@ -19,18 +21,6 @@ const movements_log = """
   """
 
 fn den_visit() -> Text { loft_log.replace("loft", "den") }
-
-fn judged_at(text: Str, time_of_day: Str, button: Str) -> BrowserTab {
-  tab = open_logs(text)
-  tab.click("Replay")
-  judge(tab, time_of_day, button)
-  tab
-}
-
-fn gaps_shown(tab: BrowserTab) -> List<Text> {
-  tab.click("Logs")
-  tab.texts(css(".gaps"))
-}
 
 fn judged_movements(text: Str) -> BrowserTab {
   tab = judged_at(text, "18:11", "Yes, on")
@@ -144,22 +134,8 @@ test "PM doesn't end up in a sensor's name" {
   expect tab.is_visible("Pasted: 4 readings from 1 sensor.")
 }
 
-const one_movement = """
-  2027-01-05 17:00 den motion off
-  2027-01-05 19:00 den motion on
-  2027-01-05 19:01 den motion off
-  2027-01-05 20:30 den motion off
-  2027-01-05 22:00 den motion off
-  """
-
 fn signal_strength() -> Text {
   ["17", "18", "20", "22"].map(it => "2027-01-05 {it}:00 sensor.den_motion_lqi 200").join("\n")
-}
-
-// What became of each verdict, such as "off, kept".
-fn outcomes(tab: BrowserTab) -> List<Text> {
-  tab.click("Replay")
-  tab.texts(css("td .badge"))
 }
 
 test "a motion sensor's signal strength isn't taken for motion, unless its owner says so" {
@@ -211,11 +187,16 @@ test "a sensor that only says on or 1 is still motion, and one that says 200 lux
   expect tab.count(css(".never-off")) == 2
 }
 
-// The line goes among those of `one_movement`, and has to start a gap until 20:30.
-fn expect_gap_from(line: Str, line_number: Int) {
+// The line goes among those of `one_movement`.
+fn paste_with(line: Str, line_number: Int) -> BrowserTab {
   var lines = one_movement.lines().map(it => "{it}")
   lines.insert(line_number - 1, line)
-  tab = paste(lines.join("\n"))
+  paste(lines.join("\n"))
+}
+
+// The line has to start a gap until 20:30.
+fn expect_gap_from(line: Str, line_number: Int) {
+  tab = paste_with(line, line_number)
   expect tab.texts(css(".problems li"))
     == ["Line {line_number} has a value that can't be read, so it starts a gap: {line}"]
   tab.click("Add these logs")
@@ -269,6 +250,45 @@ test "not detected is stillness" {
 test "not available is a gap" {
   set_time_limit(120s)
   expect_gap_from("2027-01-05 19:10 den motion not available", 4)
+}
+
+test "a value of several words is a gap if it's in one cell" {
+  set_time_limit(120s)
+  expect_gap_from("2027-01-05 19:10;den motion;not yet detected", 4)
+}
+
+test "cells that aren't known for a value or a unit end up in the name, unreported" {
+  set_time_limit(240s)
+  (rest, name) = each(
+    (" den motion not yet detected", "den motion not yet"),
+    (";study light;12;lux", "study light"),
+    (";study light;12;lux;", "study light 12 lux"),
+  )
+
+  tab = paste_with("2027-01-05 19:10{rest}", 4)
+  expect tab.is_visible("Pasted: 6 readings from 2 sensors.") and tab.count(css(".problems")) == 0
+  tab.click("Add these logs")
+  tab.click("Logs")
+  expect tab.is_visible("Kind of den motion") and tab.is_visible("Kind of {name}")
+}
+
+test "a decimal comma loses its line if spaces part the cells, and starts no gap" {
+  set_time_limit(120s)
+  line = "2027-01-05 19:10 den lux 12,5"
+  tab = paste_with(line, 4)
+  expect tab.texts(css(".problems li"))
+    == ["Line 4 has no time such as 2027-01-05 21:14:00, so it's left out: {line}"]
+  tab.click("Add these logs")
+  expect gaps_shown(tab) == ["None"]
+}
+
+test "names that differ in their capitals are two sensors of one room" {
+  set_time_limit(120s)
+  lines = ["17:00", "18:30"].map(at => "2027-01-05 {at} Den Motion off")
+  tab = open_logs("{one_movement}\n{lines.join("\n")}")
+  expect gaps_shown(tab) == ["3 h 30 min in 1 gap", "None"]
+  expect tab.value("Room of Den Motion") == "Den" and tab.value("Room of den motion") == "Den"
+  expect tab.is_visible("Den has patchy logs: 45 min of 5 h can be used.")
 }
 
 fn with_units(line_7_ending: Str) -> Text {

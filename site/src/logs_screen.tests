@@ -1,7 +1,9 @@
 import test_tabs { BrowserTab, css, open_tab }
-import ./den { den_log, loft_log }
+import ./den { den_log, loft_log, one_movement }
 import ./fixtures { Sketch, plain_hours, plain_value }
-import ./page_helpers { change_setting, move_to, open_den, open_logs }
+import ./page_helpers {
+  advice_shown, change_setting, judged_at, move_to, open_den, open_logs, report_of,
+}
 
 // The table needs a real browser, which can be slow to start, so these tests get more time.
 with test_tabs
@@ -68,6 +70,20 @@ test "verdicts and the setting follow a room that's renamed, however its new nam
   tab.click("Questions")
   expect tab.has_text(css(".when"), "Snug") and tab.is_visible("40 of 80 settings in the lead")
   expect tab.texts(css(".current")) == ["The light is set now to 5 min, below 40 lux. Change"]
+}
+
+test "a room that's renamed leaves its brightness behind, until that's moved too" {
+  set_time_limit(120s)
+  lux = ["17:00", "19:00", "20:30", "22:00"].map(at => "2027-01-05 {at} den lux 12")
+  tab = judged_at("{one_movement}\n{lux.join("\n")}", "19:05", "Yes, on")
+  expect advice_shown(tab)[..2] == ["5 min", "below 40 lux"]
+  tab.click("Logs")
+  move_to(tab, "den motion", "Study")
+  expect tab.value("Room of den lux") == "Den"
+  expect report_of(tab)[0].starts_with("Study: 5 min, at any brightness")
+  tab.click("Logs")
+  move_to(tab, "den lux", "Study")
+  expect report_of(tab)[0].starts_with("Study: 5 min, below 40 lux")
 }
 
 test "when two rooms become one, a skip doesn't erase the other's verdict" {

@@ -1,7 +1,9 @@
 // Rooms with night hours, from the questions to Results and the report.
 import test_tabs { BrowserTab, css }
 import ./den { night_log }
-import ./page_helpers { advice_shown, judge, judge_night, move_to, open_logs_in, open_sparse, report_of, set_night }
+import ./page_helpers {
+  advice_shown, judge, judge_night, move_to, open_logs_in, open_sparse, report_of, set_night,
+}
 
 // Replay needs a real browser, which can be slow to start, so these tests get more time.
 with test_tabs

@@ -112,3 +112,23 @@ pub fn download_report(tab: BrowserTab) -> Text {
 pub fn report_of(tab: BrowserTab) -> List<Text> {
   download_report(tab).lines().map(line => "{line.trim()}")
 }
+
+// It ends on Replay.
+pub fn judged_at(text: Str, time_of_day: Str, button: Str) -> BrowserTab {
+  tab = open_logs(text)
+  tab.click("Replay")
+  judge(tab, time_of_day, button)
+  tab
+}
+
+// It ends on Logs.
+pub fn gaps_shown(tab: BrowserTab) -> List<Text> {
+  tab.click("Logs")
+  tab.texts(css(".gaps"))
+}
+
+// What became of each verdict, such as "off, kept".
+pub fn outcomes(tab: BrowserTab) -> List<Text> {
+  tab.click("Replay")
+  tab.texts(css("td .badge"))
+}

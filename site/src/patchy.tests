@@ -1,7 +1,7 @@
 // What the screens and the report say about a room when too little of its logs can be used.
 import test_tabs { BrowserTab, css, open_tab }
 import ./den { loft_log }
-import ./page_helpers { judge, open_den, open_logs, press_each, report_of }
+import ./page_helpers { gaps_shown, judge, open_den, open_logs, press_each, report_of }
 
 // Logs and Replay need a real browser, which can be slow to start, so these tests get more time.
 with test_tabs
@@ -247,4 +247,24 @@ test "the 72 h limit is only mentioned once the button has nothing left to do" {
   expect not tab.is_visible(hint)
   tab.click(offer)
   expect tab.is_visible(hint) and not tab.is_visible(offer)
+}
+
+test "the report leaves out all of a month's gap, though it's only a day of logged time" {
+  set_time_limit(120s)
+  tab = open_logs("""
+    2027-01-05 00:00 den motion off
+    2027-01-05 19:00 den motion on
+    2027-01-05 19:01 den motion off
+    2027-01-08 00:00 den motion off
+    2027-02-05 00:00 den motion off
+    2027-02-07 00:00 den motion off
+    """)
+  tab.type("Longest silence of den motion", "72 h")
+  expect gaps_shown(tab) == ["672 h in 1 gap"] and headlines(tab).is_empty()
+  tab.click("Replay")
+  judge(tab, "19:40", "Yes, on")
+  report = report_of(tab)
+  expect report[0] == "Den: 45 min, at any brightness"
+    and report[2] == "Extra lit time: +8 min a day"
+  expect report[3].starts_with("Measured over 118 h 30 min of logs. That leaves out 673 h 30 min ")
 }

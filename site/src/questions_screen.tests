@@ -171,6 +171,7 @@ test "staying off takes one more yes or no, about the night's longest activity" 
   tab.click("Questions")
   expect standing(tab)[1] == "Best so far: {by_day}; {off}. It breaks 0 of 3 verdicts."
   expect tab.is_visible("Den · Wed Jan 6, 05:00") and tab.has_text(css(".unconfirmed"), "05:00")
+  expect splits(tab)[0] == "a double check"
   tab.click("Skip")
   expect tab.is_visible("A skip counts for nothing, so the night can't settle on staying off.")
   expect advice_shown(tab)[..3] == ["15 min", "at any brightness", "stays off"]

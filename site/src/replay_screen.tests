@@ -1,5 +1,6 @@
 import test_tabs { css }
-import ./page_helpers { bars, judge, open_den, report_of }
+import ./den { one_movement }
+import ./page_helpers { advice_shown, bars, judge, judged_at, open_den, outcomes, report_of }
 
 // The table needs a real browser, which can be slow to start, so these tests get more time.
 with test_tabs
@@ -74,4 +75,25 @@ test "the results and the report list every verdict that's broken or unchecked, 
   cut_outs = "Goes out on someone: never as set now, and once as recommended"
     + " (latest: Tue Jan 5, 19:11). Gaps in the logs may hide more."
   expect report_of(tab)[4..] == [cut_outs, tally] + listed.map(line => "- {line}")
+}
+
+test "Skip erases a moment's yes, and Undo brings it back" {
+  set_time_limit(120s)
+  tab = judged_at(one_movement, "19:05", "Yes, on")
+  expect advice_shown(tab) == ["5 min", "at any brightness", "+17 min a day"]
+  report = report_of(tab)
+  tab.click("Replay")
+  judge(tab, "19:05", "Skip")
+  expect outcomes(tab) == ["skipped"] and report_of(tab) == ["Den: no verdicts yet"]
+  tab.click("Replay")
+  tab.click("Undo")
+  expect report_of(tab) == report
+}
+
+test "a time that's typed past the logs' end is judged as their last second" {
+  set_time_limit(120s)
+  tab = judged_at(one_movement, "23:30", "Yes, on")
+  expect tab.is_visible("Den · Tue Jan 5, 21:59")
+  expect report_of(tab)
+    .any(line => line.starts_with("- Light on, Tue Jan 5, 21:59. No setting satisfies this."))
 }

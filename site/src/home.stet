@@ -1,9 +1,10 @@
 // What's saved about the home, and the rooms that are worked out from it.
 import storage
+import ./adding { sensors_to_save, set_aside }
 import ./answers
 import ./clock
 import ./lamp { Setting }
-import ./log { Log, read_log, sensors_to_save, set_aside }
+import ./log { Log, read_log }
 import ./nav
 import ./night { NightHours }
 import ./room { Room, Study, assumed_setting }

@@ -1,6 +1,8 @@
-// Turns pasted logs into sensors, and guesses from each one's name what and where it is.
+// Turns a log's text into sensors, each with its lines in order, and reports the lines that went
+// wrong.
 import ./log_line { Line, Value, read_line, sensors_in }
-import ./sensor { Kind, Reading, Second, Sensor, hour, minute }
+import ./sensor { Reading, Second, Sensor, hour, minute }
+import ./sensor_name { guess_kind, guess_room }
 
 pub table Fault | advice: Str {
   no_time       | "has no time such as 2027-01-05 21:14:00, so it's left out"
@@ -90,7 +92,7 @@ fn sensor_of(name: Str, take lines: List<Written>) -> Sensor {
     })
   }
 
-  identify(name).with_readings(readings)
+  Sensor(name, guess_room(name), guess_kind(name)).with_readings(readings)
 }
 
 // It goes by most of the steps, since several logs may have been pasted in any order.
@@ -102,88 +104,4 @@ fn runs_backward(lines: [Written]) -> Bool {
   }
 
   backward > forward
-}
-
-// The new sensors that are named like motion or a door, but seem to measure something else, such as
-// a signal's strength. They have a number above 1, and none of these logs has them say "off".
-pub fn set_aside(logs: [Log], saved: Map<Text, Sensor>) -> List<Text> {
-  claim every name in result { not saved.has(name) }
-
-  var suspects = Set<Text>(), with_off = Set<Text>()
-  for log in logs {
-    for sensor in log.sensors {
-      if sensor.kind is not :motion | :door { continue }
-      if log.above_one.has(sensor.name) { suspects.add(sensor.name) }
-      if sensor.readings.any(it => it.value == 0 and not it.is_fraction) {
-        with_off.add(sensor.name)
-      }
-    }
-  }
-
-  suspects.keys().filter(name => not with_off.has(name) and not saved.has(name))
-}
-
-// The sensors to save when these logs are added. Those of the same name become one.
-pub fn sensors_to_save(logs: [Log], saved: Map<Text, Sensor>) -> Map<Text, Sensor> {
-  // No log undoes what its owner has said about a sensor.
-  claim every name, sensor in result {
-    if saved.get(name) is some(known) {
-      sensor.kind == known.kind and sensor.room == known.room and sensor.patience == known.patience
-    }
-  }
-
-  var sensors = Map<Text, Sensor>()
-  for log in logs {
-    for sensor in log.sensors {
-      known: read Sensor? = sensors.get(sensor.name) else saved.get(sensor.name)
-      sensors[sensor.name] = known?.with_readings(sensor.readings) else sensor
-    }
-  }
-
-  for name in set_aside(logs, saved) {
-    if edit sensors.get(name) is some(sensor) { sensor.set_kind(:unused) }
-  }
-
-  sensors
-}
-
-fn kind_of(word: Str) -> Kind? {
-  match word {
-    "motion" | "movement" | "occupancy" | "presence" | "pir" => :motion
-    "door" | "contact" | "opening" => :door
-    "brightness" | "lux" | "illuminance" | "illumination" | "luminance" => :brightness
-    "battery" | "temperature" | "humidity" | "voltage" | "linkquality" | "tamper" => :unused
-    else => none
-  }
-}
-
-// In "sensor.hall_motion_illuminance", the room comes before the first word that names a kind, and
-// the last such word is the kind.
-pub fn identify(name: Str) -> Sensor {
-  words = words_of(name)
-  kinds = words.filter_map(word => kind_of(word))
-  first = words.find_where(word => kind_of(word) is not none) else words.size
-  place = if first > 0 {
-    words[..first].join(" ")
-  } else {
-    words.filter(it => kind_of(it) is none).join(" ")
-  }
-
-  Sensor(
-    name,
-    if place.is_empty() { "Home" } else { capitalized(place) },
-    kinds.last() else :unused,
-  )
-}
-
-fn words_of(name: Str) -> List<Text> {
-  var spaced = name.lower_ascii()
-  for mark in ["_", ".", "/", "-", ":"] { spaced = spaced.replace(mark, " ") }
-  spaced = spaced.replace("light level", "lux")
-  spaced.words().list().filter(word => word != "sensor" and word != "binary").map(word => "{word}")
-}
-
-fn capitalized(words: Str) -> Text {
-  initial = words.first_bytes(1)
-  initial.upper_ascii() + words[initial.size..]
 }

@@ -3,6 +3,7 @@
 import json
 import time
 import ./log_line { Entry, Stamp }
+import ./sensor { Kind }
 import ./timeline { Timeline }
 
 // This is 2027-01-05 21:00:00 in UTC.
@@ -440,50 +441,4 @@ test "a log reads the same forward or backward, and with its days in either orde
   if each(false, true) { pieces.reverse() }
   text = pieces.map(lines => lines.join("\n")).join("\n")
   expect read_log(text, wall => if wall < nine { hour } else { 0 }).sensors[0].readings == readings
-}
-
-test "a name tells the room and the kind" {
-  names = [
-    "sensor.living_room_motion_sensor_light_level", "sensor.hall_motion_battery", "door", "sun.sun",
-    "île pir",
-  ]
-
-  expect names.map(identify).map(it => "{it.room} {it.kind.name}")
-    == ["Living room brightness", "Hall unused", "Home door", "Sun sun unused", "île motion"]
-}
-
-table Wording | cell: Str      | is_above_one: Bool | is_off: Bool {
-  on          | "detected"     | false              | false
-  one         | "1.0"          | false              | false
-  just_over   | "1,5"          | true               | false
-  strength    | "200"          | true               | false
-  off         | "Clear"        | false              | true
-  denied      | "not detected" | false              | true
-  zero        | "0.0"          | false              | true
-  fraction    | "0.4"          | false              | false
-  unavailable | "unavailable"  | false              | false
-  unreadable  | "-70"          | false              | false
-}
-
-type Source = Int where 0 <= it < 3
-type Reports = List<(Wording, Source)> where 1 <= it.size <= 5
-
-// The sensor's lines are shared out among three files, each of which has another sensor too.
-test "a new sensor is only used for activity if its lines could mean that" (
-  reports: Reports,
-  guessed: Kind,
-  saved_as: Kind?,
-) {
-  name = "sensor.den_{guessed.name}_lqi"
-  var files: List<Text> = ["0", "1", "255"].map(it => "{nine};den pir;{it}")
-  for i, (wording, source) in reports { files[source].add("\n{nine + i};{name};{wording.cell}") }
-  var saved = Map<Text, Sensor>()
-  if saved_as is some(kind) { saved[name] = Sensor(name, "Den", kind) }
-
-  is_measure = reports.any(it => it.0.is_above_one) and not reports.any(it => it.0.is_off)
-  as_new = if is_measure and guessed != :brightness { Kind.unused } else { guessed }
-  sensors = sensors_to_save(files.map(text => in_utc(text)), saved)
-  expect sensors.get(name)?.kind == (saved_as else as_new)
-  expect sensors.get(name)?.readings.size == reports.size
-  expect sensors.get("den pir")?.kind == :motion
 }

@@ -2,8 +2,8 @@
 // lost its value, the log's other lines decide.
 import csv
 import zone
-import ./log { identify }
 import ./sensor { Kind }
+import ./sensor_name { guess_kind }
 
 // A time with no offset is `on_wall`, in seconds as if the wall clock showed UTC.
 pub type Stamp = exact(Int) | on_wall(Int)
@@ -138,7 +138,7 @@ fn ends_in_value_and_unit(cells: [Text]) -> Bool {
       or kind_named(cells[..cells.size - 2]) == kind_named(cells[..cells.size - 1]))
 }
 
-fn kind_named(cells: [Text]) -> Kind { identify(cells.join(" ")).kind }
+fn kind_named(cells: [Text]) -> Kind { guess_kind(cells.join(" ")) }
 
 // Each line chooses its own separator, since logs from several sources may be pasted together.
 fn cells_of(line: Str) -> List<Text> {

@@ -1,6 +1,6 @@
 // Logs from loggers with other habits, from the paste box to the results. log.tests has the reading
 // itself, with no page.
-import test_tabs { BrowserTab, css, open_tab }
+import test_tabs { BrowserTab, css }
 import ./den { loft_log, one_movement }
 import ./page_helpers {
   advice_shown, gaps_shown, judge, judged_at, open_logs, outcomes, paste, report_of,
@@ -132,59 +132,6 @@ test "PM doesn't end up in a sensor's name" {
     "Line 6 has no time such as 2027-01-05 21:14:00, so it's left out: {lines[1]}",
   ]
   expect tab.is_visible("Pasted: 4 readings from 1 sensor.")
-}
-
-fn signal_strength() -> Text {
-  ["17", "18", "20", "22"].map(it => "2027-01-05 {it}:00 sensor.den_motion_lqi 200").join("\n")
-}
-
-test "a motion sensor's signal strength isn't taken for motion, unless its owner says so" {
-  set_time_limit(240s)
-  alone = judged_at(one_movement, "20:00", "No, off")
-  expected = report_of(alone)
-  alone.close()
-
-  tab = open_tab("/", browser: "other")
-  tab.type("Sensor logs", "{one_movement}\n{signal_strength()}")
-  expect tab.texts(css(".set-aside li")) == ["sensor.den_motion_lqi"]
-  tab.click("Add these logs")
-  expect tab.value("Kind of sensor.den_motion_lqi") == "unused"
-  tab.click("Replay")
-  judge(tab, "20:00", "No, off")
-  expect outcomes(tab) == ["off, kept"]
-  expect report_of(tab) == expected and expected.any(it => it.contains("over 4 h 15 min of logs"))
-
-  tab.click("Logs")
-  tab.type("Kind of sensor.den_motion_lqi", "Motion")
-  expect outcomes(tab) == ["off, broken"]
-  tab.reload()
-  tab.click("Logs")
-  tab.type("Sensor logs", signal_strength())
-  expect tab.count(css(".set-aside")) == 0
-  tab.click("Add these logs")
-  expect tab.value("Kind of sensor.den_motion_lqi") == "motion"
-}
-
-test "a sensor that says 255 and 0 is still a motion sensor" {
-  set_time_limit(120s)
-  tab = paste(one_movement.replace(" on", " 255").replace(" off", " 0"))
-  expect tab.count(css(".set-aside, .problems")) == 0
-  tab.click("Add these logs")
-  tab.click("Replay")
-  judge(tab, "19:00", "Yes, on")
-  expect outcomes(tab) == ["on, kept"]
-}
-
-test "a sensor that only says on or 1 is still motion, and one that says 200 lux is brightness" {
-  set_time_limit(120s)
-  lines = ["den motion on", "loft motion 1", "den lux 200"]
-  tab = paste(lines.flat_map(it => ["2027-01-05 17:00 {it}", "2027-01-05 19:00 {it}"]).join("\n"))
-  expect tab.count(css(".set-aside, .problems")) == 0
-  tab.click("Add these logs")
-  tab.click("Logs")
-  expect ["den motion", "loft motion", "den lux"].map(it => tab.value("Kind of {it}"))
-    == ["motion", "motion", "brightness"]
-  expect tab.count(css(".never-off")) == 2
 }
 
 // The line goes among those of `one_movement`.

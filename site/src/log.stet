@@ -1,6 +1,7 @@
 // Turns a log's text into sensors, each with its lines in order, and reports the lines that went
 // wrong.
-import ./log_line { Line, Value, read_line, sensors_in }
+import ./log_line { Line, read_line, sensors_in }
+import ./log_value { Value }
 import ./sensor { Reading, Second, Sensor, hour, minute }
 import ./sensor_name { guess_kind, guess_room }
 
@@ -83,11 +84,7 @@ fn sensor_of(name: Str, take lines: List<Written>) -> Sensor {
     is_repeat = readings.last() is some(last) and line.at < last.at <= line.or_later
     readings.push(Reading {
       at: if is_repeat { line.or_later } else { line.at },
-      value: match line.value {
-        :known(number) | :above_one(number) => number
-        :fraction => 0
-        :offline | :ambiguous | :unreadable => none
-      },
+      value: line.value.number(),
       is_fraction: line.value == :fraction,
     })
   }

@@ -107,7 +107,7 @@ test "a time that's followed by AM or PM is never read, wherever it is in the li
 test "a name that only has those letters in it is read as usual" {
   sensor = each("amber motion", "pm25", "pam motion", "den pm")
   expect read_line(each("{time_cell} {sensor} on", "{time_cell}, {sensor}, on"))
-    == :entry(Entry { stamp, sensor, value: :known(1) })
+    == :entry(Entry { stamp, sensor, value: :one })
 }
 
 // Values.
@@ -188,8 +188,8 @@ test "a number between 0 and 1 is a gap for motion or a door, and is otherwise r
 // Where the name ends.
 
 table Ending  | cells: List<Text> | value: Value {
-  word        | ["ON"]            | :known(1)
-  zero        | ["0"]             | :known(0)
+  word        | ["ON"]            | :one
+  zero        | ["0"]             | :zero
   with_unit   | ["19 lx"]         | :above_one(19)
   unit_apart  | ["19", "lx"]      | :above_one(19)
   unavailable | ["unavailable"]   | :offline

@@ -2,15 +2,13 @@
 // lost its value, the log's other lines decide.
 import csv
 import zone
+import ./log_value { Value, read_value }
 import ./sensor { Kind }
 import ./sensor_name { guess_kind }
 
 // A time with no offset is `on_wall`, in seconds as if the wall clock showed UTC.
 pub type Stamp = exact(Int) | on_wall(Int)
 
-// A `known` value is 0 or 1, and a `fraction` is between them. An `ambiguous` value is a number
-// such as "1,200", whose comma may mark thousands or decimals.
-pub type Value = known(Int) | above_one(Int) | fraction | offline | ambiguous | unreadable
 pub data Entry { stamp: Stamp, sensor: Text, value: Value }
 
 // A line that doesn't end in a value that can be read may have lost its value, and be all name.
@@ -21,7 +19,6 @@ pub data Unsure { gaps: List<Entry>, otherwise: Entry? }
 // A `remark` is a blank line, a comment or a row of headings.
 pub type Line = entry(Entry) | unsure(Unsure) | remark | no_time | no_sensor
 
-const on_words = ["on", "true", "open", "opened", "detected", "active", "occupied"]
 const time_headings = ["time", "timestamp", "date", "datetime", "last_changed", "last_updated"]
 
 pub fn read_line(line: Str) -> Line {
@@ -176,29 +173,4 @@ fn read_stamp(cell: Str) -> Stamp? {
   local = parsed.local_time()
   seconds = local.date.at(local.time).ms().floor_div(1000)
   if parsed.offset is some(offset) { :exact(seconds - offset) } else { :on_wall(seconds) }
-}
-
-fn read_value(cell: Str) -> Value {
-  word = cell.lower_ascii()
-  if on_words.has(word) { return :known(1) }
-  if word.strip_prefix("not ") is some(denied) and on_words.has(denied.trim()) { return :known(0) }
-  match word {
-    "off" | "false" | "closed" | "shut" | "clear" | "inactive" | "unoccupied" => :known(0)
-    "" | "unavailable" | "unknown" | "offline" | "none" | "null" => :offline
-    else => read_number(word)
-  }
-}
-
-// Above 1, rounding down loses nothing, since every threshold is a whole number.
-fn read_number(word: Str) -> Value {
-  digits = (word.strip_suffix("lx") else word.strip_suffix("lux") else word).trim()
-  number = digits.replace(",", ".").to_float() else return :unreadable
-  if digits.cut(',') is (_, some(rest)) and rest.size == 3 and rest.parse_digits(10) is not none {
-    return :ambiguous
-  }
-
-  if 0.0 < number < 1.0 { return :fraction }
-  if number < 0.0 { return :unreadable }
-  whole = number.floor().to_int() else return :unreadable
-  if number > 1.0 { :above_one(whole) } else { :known(whole) }
 }

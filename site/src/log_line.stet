@@ -2,9 +2,8 @@
 // lost its value, the log's other lines decide.
 import csv
 import zone
-import ./log_value { Value, read_value }
-import ./sensor { Kind }
-import ./sensor_name { guess_kind }
+import ./log_value { Value }
+import ./name_and_value { Split, Splits, split }
 
 // A time with no offset is `on_wall`, in seconds as if the wall clock showed UTC.
 pub type Stamp = exact(Int) | on_wall(Int)
@@ -30,39 +29,21 @@ pub fn read_line(line: Str) -> Line {
 
     // Home Assistant puts the time third, and may have other columns after it.
     rest: List<Text> = if i >= 2 { copy cells[..i] } else { cells[..i] + cells[i + 1..] }
-    return read_cells(stamp, rest, time_at: i)
+    return if rest.is_empty() { :no_sensor } else { line_of(stamp, split(rest, time_at: i)) }
   }
 
   if cells.any(cell => time_headings.has(cell.lower_ascii())) { :remark } else { :no_time }
 }
 
-// The cells are those of a sensor's name, its value and any unit.
-fn read_cells(stamp: Stamp, padded: [Text], time_at: Int) -> Line {
-  if padded.is_empty() { return :no_sensor }
-  cells = without_padding(padded, time_at)
-  has_unit = ends_in_value_and_unit(cells)
-  before_unit = if has_unit { cells[..cells.size - 1] } else { padded }
-  entry = entry_of(stamp, if has_unit { without_padding(before_unit, time_at) } else { cells })
-  found: Entry? = if entry.sensor.is_blank() { none } else { entry }
-  if entry.value != :unreadable and (not has_unit or ends_in_sure_unit(cells)) {
-    return :entry(found else return :no_sensor)
-  }
-
-  var gaps: List<Entry> = [as_all_name(stamp, padded)]
-  if has_unit and entry.value == :unreadable { gaps.push(as_all_name(stamp, before_unit)) }
-  :unsure(Unsure { gaps, otherwise: found })
+fn line_of(stamp: Stamp, splits: Splits) -> Line {
+  Splits { usual, if_lost } = splits
+  found: Entry? = if usual.name.is_blank() { none } else { entry_of(stamp, usual) }
+  if if_lost.is_empty() { return :entry(found else return :no_sensor) }
+  :unsure(Unsure { gaps: if_lost.map(it => entry_of(stamp, it)), otherwise: found })
 }
 
-fn entry_of(stamp: Stamp, cells: [Text]) -> Entry {
-  (sensor, value) = name_and_value(cells)
-  Entry { stamp, sensor, value: read_value(value) }
-}
-
-// How a line reads if its filled cells are all name. An empty cell after them is a value as usual.
-fn as_all_name(stamp: Stamp, cells: [Text]) -> Entry {
-  size = cells.find_last_where(cell => not cell.is_empty()).map(last => last + 1) else 0
-  if size < cells.size { return entry_of(stamp, cells[..size + 1]) }
-  Entry { stamp, sensor: cells.join(" "), value: :unreadable }
+fn entry_of(stamp: Stamp, it: Split) -> Entry {
+  Entry { stamp, sensor: it.name, value: it.value }
 }
 
 pub fn Unsure.entry_among(self, sensors: Set<Text>) -> Entry? {
@@ -89,53 +70,6 @@ fn starts_with_am_or_pm(cells: [Text]) -> Bool {
   (word, _) = next.cut(' ')
   word.lower_ascii() is "am" | "pm" | "a.m." | "p.m."
 }
-
-// The value is the last cell, and any "not" just before it.
-fn name_and_value(cells: [Text]) -> (Text, Text) {
-  joined = cells[..cells.size - 1].join(" ")
-  var name: Str = joined, nots = 0
-  loop {
-    (before, last) = name.trim_end().cut_last(' ')
-    if not (last else before).equals_no_case_ascii("not") { break }
-    name = if last is none { "" } else { before.trim_end() }
-    nots += 1
-  }
-
-  (name, "not ".repeat(nots) + cells[cells.size - 1])
-}
-
-// Leaves out the empty cells at a line's end. If no value comes before them, one stays as the
-// value. The first `time_at` cells were ahead of the time, so none of those is at the end.
-fn without_padding(cells: [Text], time_at: Int) -> [Text] {
-  if time_at >= 2 or cells.last() != "" { return cells }
-  filled = cells.find_last_where(cell => not cell.is_empty()) else return cells
-  has_value = filled >= time_at and ends_in_value(cells[..filled + 1])
-  cells[..if has_value { filled + 1 } else { filled + 2 }]
-}
-
-// A value that can't be read is only told from the end of a name by its unit, or by its "not".
-fn ends_in_value(cells: [Text]) -> Bool {
-  (name, value) = name_and_value(cells)
-  read_value(value) != :unreadable
-    or (not name.is_blank()
-      and (value.lower_ascii().starts_with("not ") or ends_in_sure_unit(cells)))
-}
-
-// In "bedroom, 2, lux" it may be no unit, since the sensor would have no kind without it.
-fn ends_in_sure_unit(cells: [Text]) -> Bool {
-  last = cells[cells.size - 1].lower_ascii()
-  last == "lx" or (last == "lux" and kind_named(cells[..cells.size - 1]) == :brightness)
-}
-
-// In "den, lux, lx" there's no value, since the sensor would be of another kind without that cell.
-fn ends_in_value_and_unit(cells: [Text]) -> Bool {
-  cells is [_, .., value, unit]
-    and unit.lower_ascii() is "lx" | "lux"
-    and (read_value(value) != :unreadable
-      or kind_named(cells[..cells.size - 2]) == kind_named(cells[..cells.size - 1]))
-}
-
-fn kind_named(cells: [Text]) -> Kind { guess_kind(cells.join(" ")) }
 
 // Each line chooses its own separator, since logs from several sources may be pasted together.
 fn cells_of(line: Str) -> List<Text> {

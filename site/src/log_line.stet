@@ -42,9 +42,7 @@ fn line_of(stamp: Stamp, splits: Splits) -> Line {
   :unsure(Unsure { gaps: if_lost.map(it => entry_of(stamp, it)), otherwise: found })
 }
 
-fn entry_of(stamp: Stamp, it: Split) -> Entry {
-  Entry { stamp, sensor: it.name, value: it.value }
-}
+fn entry_of(stamp: Stamp, it: Split) -> Entry { Entry { stamp, sensor: it.name, value: it.value } }
 
 pub fn Unsure.entry_among(self, sensors: Set<Text>) -> Entry? {
   @gaps.first_where(gap => sensors.has(gap.sensor)) else @otherwise

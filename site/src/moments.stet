@@ -9,12 +9,12 @@ import ./timeline { Timeline, spans_where }
 // Moments that are alike tell the settings apart in the same way, so a few of each will do.
 const most_alike = 4
 
-const longest_stray = 2 * minute
-const quiet_around_stray = 30 * minute
+const longest_flicker = 2 * minute
+const quiet_around_flicker = 30 * minute
 
 // In a `lull` the activity came back within the longest timeout, and in a `hush` it didn't. A
-// `stray` is a lone flicker of activity that lights every setting, as a cat's would.
-pub type Occasion = movement | lull | hush | stray
+// `flicker` is a lone moment of activity that lights every setting, as a cat's would.
+pub type Occasion = movement | lull | hush | flicker
 
 // `is_lit` has an entry for each choice of the question's part. The one question that
 // `confirms_off` needs a yes or a no before the night settles on staying off.
@@ -71,10 +71,10 @@ pub fn find_questions(
     }
   }
 
-  if loneliest_stray(timeline, costs, nights) is some(stray) {
+  if loneliest_flicker(timeline, costs, nights) is some(flicker) {
     // At night it divides the settings from staying off, so it may be there already.
-    questions.retain(question => question.at != stray.at)
-    questions.push(stray)
+    questions.retain(question => question.at != flicker.at)
+    questions.push(flicker)
   }
 
   if likeliest_rising(timeline, costs, nights, disputed) is some(rising) {
@@ -155,18 +155,18 @@ fn question_for(
   Question { at, occasion: candidate.occasion, is_lit: lights.map(light => light == :on), part }
 }
 
-fn loneliest_stray(timeline: Timeline, costs: Costs, nights: Nights) -> Question? {
+fn loneliest_flicker(timeline: Timeline, costs: Costs, nights: Nights) -> Question? {
   claim if result is some(question) { is_fair(question, timeline, costs, nights) }
 
-  var loneliest: Question? = none, longest_quiet = quiet_around_stray
+  var loneliest: Question? = none, longest_quiet = quiet_around_flicker
   for burst in spans_where(timeline.stretches, stretch => stretch.activity == :active) {
     at = burst.from
     quiet = min(stillness_at(at - 1, timeline), stillness_at(burst.to, timeline))
-    if quiet < longest_quiet or burst.to - at > longest_stray { continue }
+    if quiet < longest_quiet or burst.to - at > longest_flicker { continue }
     lux = timeline.stretch_at(at)?.lux
     if not costs.grid.all(cell => cell.setting.is_surely_dark(lux)) { continue }
     loneliest =
-      question_for(Candidate { at, occasion: :stray }, timeline, costs, nights) else continue
+      question_for(Candidate { at, occasion: :flicker }, timeline, costs, nights) else continue
     longest_quiet = quiet
   }
 

@@ -38,8 +38,8 @@ test "nothing is asked in a gap, or while it leaves a light in doubt" {
 
 test "a lone flicker in the dark is asked about, unless it's only a gap that makes it look lone" {
   flicker = [(9000, 1), (9010, 0), (20_000, 0)]
-  expect outline(questions_of([(0, 0)] + flicker)).has((9000, :stray, 80))
-  expect questions_of([(0, offline)] + flicker).all(it => it.occasion != :stray)
+  expect outline(questions_of([(0, 0)] + flicker)).has((9000, :flicker, 80))
+  expect questions_of([(0, offline)] + flicker).all(it => it.occasion != :flicker)
 }
 
 test "of many moments that are alike, the latest are kept" {
@@ -69,10 +69,10 @@ fn night_questions(motion: [(Int, Int)], lux: [(Int, Int)]) -> List<Question> {
   questions_in(timeline, nightly(5000, 30_000))
 }
 
-test "a stray at night is asked about once, and may be the one that confirms staying off" {
+test "a flicker at night is asked about once, and may be the one that confirms staying off" {
   questions = night_questions([(0, 0), (9000, 1), (9010, 0), (20_000, 0)], [(0, 0), (20_000, 0)])
   [cat] = questions.filter(it => it.at == 9000) else panic("it's there once")
-  expect cat.occasion == :stray and cat.confirms_off and cat.is_lit.size == 81
+  expect cat.occasion == :flicker and cat.confirms_off and cat.is_lit.size == 81
 }
 
 // The longer ones begin before the night, in daylight, in a gap of the brightness, and after it.

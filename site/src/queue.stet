@@ -24,10 +24,10 @@ fn Race.lags_for(self, question: Question) -> [Int] {
   if question.part == :day { @day_lags } else { @night_lags }
 }
 
-// A stray that's waiting is asked about even in a room that's settled, since it may be a wish that
-// no setting satisfies.
+// A flicker that's waiting is asked about even in a room that's settled, since it may be a wish
+// that no setting satisfies.
 pub fn Queue.is_asking(self) -> Bool {
-  @stage == :narrowing or @waiting.any(question => question.occasion == :stray)
+  @stage == :narrowing or @waiting.any(question => question.occasion == :flicker)
 }
 
 spec fn has_leader_with(question: Question, lags: [Int], is_lit: Bool, most_lag: Int) -> Bool {
@@ -41,7 +41,7 @@ spec fn divides(question: Question, lags: [Int], most_lag: Int) -> Bool {
 
 // Once someone wants light at night, and a setting is recommended, a moment that lights every
 // leading setting can't choose between them. A no there would only be a vote for darkness.
-pub spec fn must_not_be_asked(question: Question, race: Race) -> Bool {
+pub spec fn must_be_held_back(question: Question, race: Race) -> Bool {
   question.part == :night
     and race.has_night_yes
     and not race.is_off_best
@@ -51,16 +51,16 @@ pub spec fn must_not_be_asked(question: Question, race: Race) -> Bool {
 }
 
 spec fn must_be_answered(question: Question, race: Race) -> Bool {
-  not must_not_be_asked(question, race)
+  not must_be_held_back(question, race)
     and ((question.part == :day and divides(question, race.day_lags, 0))
       or (question.part == :night and divides(question, race.night_lags, 0))
       or (question.confirms_off and race.is_off_best))
 }
 
 // Whether there's something to decide, and each question that must be answered has a yes or a no. A
-// stray lights every setting, so by day it decides nothing.
+// flicker lights every setting, so by day it decides nothing.
 pub spec fn is_decided(questions: [Question], verdicts: [Verdict], race: Race) -> Bool {
-  (any question in questions { question.occasion != :stray or question.part == :night })
+  (any question in questions { question.occasion != :flicker or question.part == :night })
     and every question in questions {
       if must_be_answered(question, race) {
         any verdict in verdicts { verdict.at == question.at and verdict.answer is :on | :off }
@@ -70,7 +70,7 @@ pub spec fn is_decided(questions: [Question], verdicts: [Verdict], race: Race) -
 
 pub spec fn is_open(question: Question, all: [Question], verdicts: [Verdict], race: Race) -> Bool {
   all.has(question)
-    and not must_not_be_asked(question, race)
+    and not must_be_held_back(question, race)
     and every verdict in verdicts { verdict.at != question.at }
 }
 
@@ -81,13 +81,13 @@ spec fn is_near_skip(question: Question, verdicts: [Verdict]) -> Bool {
 }
 
 // The questions that must be answered come first, and of those, the ones away from a skip. Then
-// comes a stray, and only then any other double check.
+// comes a flicker, and only then any other double check.
 spec fn may_precede(earlier: Question, later: Question, verdicts: [Verdict], race: Race) -> Bool {
   if must_be_answered(later, race) {
     must_be_answered(earlier, race)
       and (is_near_skip(later, verdicts) or not is_near_skip(earlier, verdicts))
   } else {
-    later.occasion != :stray or earlier.occasion == :stray or must_be_answered(earlier, race)
+    later.occasion != :flicker or earlier.occasion == :flicker or must_be_answered(earlier, race)
   }
 }
 
@@ -99,10 +99,11 @@ pub spec fn is_in_order(waiting: [Question], verdicts: [Verdict], race: Race) ->
   }
 }
 
-// Whoever hasn't asked for more is only kept answering by a question that's needed, or by a stray.
+// Whoever hasn't asked for more is only kept answering by a question that's needed, or by a
+// flicker.
 pub spec fn Queue.wastes_no_answer(self, race: Race) -> Bool {
   if @is_asking() {
-    @waiting.first() is some(next) and (must_be_answered(next, race) or next.occasion == :stray)
+    @waiting.first() is some(next) and (must_be_answered(next, race) or next.occasion == :flicker)
   }
 }
 
@@ -123,9 +124,9 @@ pub fn Queue.new(
 
   answered = Set.of(verdicts.map(it => Int(it.at)))
   waiting = questions
-    .filter(it => not answered.has(it.at) and not is_withheld(it, race))
+    .filter(it => not answered.has(it.at) and not is_held_back(it, race))
     .sorted_by(it => urgency(it, race))
-  stage: Stage = if questions.all(it => it.occasion == :stray and it.part == :day) {
+  stage: Stage = if questions.all(it => it.occasion == :flicker and it.part == :day) {
     :nothing_to_ask
   } else if waiting.any(it => is_needed(it, race)) {
     :narrowing
@@ -150,7 +151,7 @@ fn in_order(by_urgency: [Question], verdicts: [Verdict], race: Race) -> List<Que
 
 // Nearness only orders the questions of one rank.
 fn rank(question: Question, race: Race) -> Int {
-  if is_needed(question, race) { 0 } else if question.occasion == :stray { 1 } else { 2 }
+  if is_needed(question, race) { 0 } else if question.occasion == :flicker { 1 } else { 2 }
 }
 
 fn is_near(question: Question, moments: [Int]) -> Bool {
@@ -160,12 +161,12 @@ fn is_near(question: Question, moments: [Int]) -> Bool {
 fn is_needed(question: Question, race: Race) -> Bool {
   claim result == must_be_answered(question, race)
 
-  if is_withheld(question, race) { return false }
+  if is_held_back(question, race) { return false }
   dissent(question, race.lags_for(question), 0) > 0 or (question.confirms_off and race.is_off_best)
 }
 
-fn is_withheld(question: Question, race: Race) -> Bool {
-  claim result == must_not_be_asked(question, race)
+fn is_held_back(question: Question, race: Race) -> Bool {
+  claim result == must_be_held_back(question, race)
 
   if question.part == :day or not race.has_night_yes or race.is_off_best { return false }
   (_, unlit) = sides(question, race.night_lags[..race.night_lags.size - 1])
@@ -199,8 +200,8 @@ fn spread_out(questions: [Question], take covered: List<Int>, race: Race) -> Lis
 }
 
 // The question that splits its part's leaders most evenly comes first. When they all agree, the one
-// that confirms staying off is next if that's best, then a stray, and then the questions that could
-// give the runners-up another chance.
+// that confirms staying off is next if that's best, then a flicker, and then the questions that
+// could give the runners-up another chance.
 fn urgency(question: Question, race: Race) -> (Int, Bool, Bool, Int, Bool, Int) {
   lags = race.lags_for(question)
   split = dissent(question, lags, 0)
@@ -216,7 +217,7 @@ fn urgency(question: Question, race: Race) -> (Int, Bool, Bool, Int, Bool, Int) 
   (
     -split,
     can_wait,
-    question.occasion != :stray,
+    question.occasion != :flicker,
     -wider_split,
     question.occasion == :hush,
     -question.at,

@@ -12,7 +12,7 @@ fn by_day(day_lags: [Int]) -> Race { Race { day_lags } }
 fn order(queue: Queue) -> List<Int> { queue.waiting.map(question => question.at / hour) }
 
 test "the most even split among the leaders comes first" {
-  questions = [asked(1, "ynnn"), asked(2, "yynn"), asked(3, "yyyn"), asked(4, "yyyy", :stray)]
+  questions = [asked(1, "ynnn"), asked(2, "yynn"), asked(3, "yyyn"), asked(4, "yyyy", :flicker)]
   expect order(Queue(questions, [], by_day([0, 0, 0, 0]))) == [2, 3, 1, 4]
   expect order(Queue(questions, [Verdict { at: 2 * hour, answer: :on }], by_day([0, 0, 1, 1])))
     == [1, 4, 3]
@@ -41,15 +41,15 @@ test "a skip isn't followed by a moment just after it" {
 test "a needed question that's near a skip follows the other needed ones, and nothing else" {
   near_skip = Question { ..asked(1, "yynn"), at: hour + minute }
   crowded = Question { ..asked(3, "ynnn"), at: 3 * hour - minute }
-  questions = [asked(5, "yyyy"), asked(4, "yyyy", :stray), asked(3, "ynnn"), crowded, near_skip]
+  questions = [asked(5, "yyyy"), asked(4, "yyyy", :flicker), asked(3, "ynnn"), crowded, near_skip]
   expect order(Queue(questions, [Verdict { at: hour, answer: :skipped }], by_day([0, 0, 0, 0])))
     == [3, 2, 1, 4, 5]
 }
 
-test "a stray is asked about until it's answered or skipped, and has no say in the stage" {
+test "a flicker is asked about until it's answered or skipped, and has no say in the stage" {
   (others, stage) =
     each<(List<Question>, Stage)>(([asked(1, "yyn")], :settled), ([], :nothing_to_ask))
-  questions = others + [asked(2, "yyy", :stray)]
+  questions = others + [asked(2, "yyy", :flicker)]
   unasked = Queue(questions, [], by_day([0, 0, 1]))
   expect unasked.stage == stage and unasked.is_asking() and order(unasked)[0] == 2
   answer = each(Answer.off, Answer.skipped)
@@ -94,7 +94,7 @@ test "staying off takes one more yes or no, which a skip isn't" {
 }
 
 test "after a yes at night, a moment that lights every leading setting is neither asked nor missed" {
-  lit = [at_night(1, "yynn"), Question { ..at_night(2, "yyyn"), occasion: :stray }]
+  lit = [at_night(1, "yynn"), Question { ..at_night(2, "yyyn"), occasion: :flicker }]
   race = Race { day_lags: [0], night_lags: [0, 0, 1, 0], has_night_yes: true }
   skips = each<List<Verdict>>([], [Verdict { at: hour, answer: :skipped }])
   settled = Queue(lit, skips, race)

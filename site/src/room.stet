@@ -6,7 +6,7 @@ import ./grid { Costs, as_replayed, is_in_grid, measure }
 import ./lamp { Mode, Setting, light_in_mode, stays_off }
 import ./moments { Question, find_questions, is_fair }
 import ./night { NightHours, Nights, Part, no_nights }
-import ./queue { Queue, Race, is_decided, is_in_order, is_open, must_not_be_asked }
+import ./queue { Queue, Race, is_decided, is_in_order, is_open, must_be_held_back }
 import ./sensor { Sensor, day, minute }
 import ./timeline { Timeline, spans_where }
 import ./usable { lit_by_part_before, parts_add_up }

@@ -147,11 +147,11 @@ test "only the night moments that light every leading setting go unasked, after 
   (yeses, fewest) = (by_night.count(it => it.answer == :on), scores.map(it => it.1).min() else 0)
   leaders = scores.filter(it => it.1 == fewest).map(it => it.0)
   expected = room.study.questions.map(it => it.at).filter(at => {
-    is_withheld = yeses > 0
+    is_held_back = yeses > 0
       and fewest <= yeses
       and story.is_night(at)
       and leaders.all(setting => light_at(timeline, setting, at) == :on)
-    not is_withheld and room.answer_at(at) is none
+    not is_held_back and room.answer_at(at) is none
   })
 
   expect room.queue.waiting.map(it => it.at).sorted() == expected.sorted()

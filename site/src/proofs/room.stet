@@ -219,7 +219,7 @@ proof fn a_leader_is_dark(room: Room, question: Question) {
   claim any cell in costs.grid { is_dark_leader(room, cell.setting, question) }
 
   lags_follow_the_grid(room)
-  prove room.study.questions.has(question) and not must_not_be_asked(question, room.race)
+  prove room.study.questions.has(question) and not must_be_held_back(question, room.race)
   prove room.race.has_night_yes and not room.race.is_off_best
   unfold is_fair(question, room.study.timeline, costs, room.study.nights)
 

@@ -123,12 +123,10 @@ pub fn Queue.new(
   claim result.wastes_no_answer(race)
 
   answered = Set.of(verdicts.map(it => Int(it.at)))
-  waiting = questions
-    .filter(it => not answered.has(it.at) and not is_held_back(it, race))
-    .sorted_by(it => urgency(it, race))
+  open = questions.filter(it => not answered.has(it.at) and not is_held_back(it, race))
   stage: Stage = if questions.all(it => it.occasion == :flicker and it.part == :day) {
     :nothing_to_ask
-  } else if waiting.any(it => is_needed(it, race)) {
+  } else if open.any(it => is_needed(it, race)) {
     :narrowing
   } else if questions.any(it => is_needed(it, race) and not is_judged(it, verdicts)) {
     :stuck
@@ -138,31 +136,108 @@ pub fn Queue.new(
     :settled
   }
 
-  Queue { stage, waiting: in_order(waiting, verdicts, race) }
+  Queue { stage, waiting: in_order(open, verdicts, race) }
 }
 
-fn in_order(by_urgency: [Question], verdicts: [Verdict], race: Race) -> List<Question> {
-  claim every question: Question { result.has(question) == by_urgency.has(question) }
+// The queue is sorted by this. Places are compared field by field and the lesser goes first, so
+// false comes before true, and a field only orders the questions that tie on those above it.
+data Place {
+  // The questions that the room needs, then a flicker, and then any other double check.
+  rank: Int,
+  // Someone who can't remember a moment won't remember the minute after it either.
+  is_near_skip: Bool,
+  // It's near a skip, or near a more urgent question of any rank that isn't crowded itself.
+  is_crowded: Bool,
+  // How many questions have a lesser `Urgency`.
+  more_urgent: Int,
+}
+
+Place is Ordered
+
+// It's compared in the same way, so a number is negated where more of it goes first.
+data Urgency {
+  // The question that splits its part's leaders most evenly comes first.
+  minus_split: Int,
+  // The one that confirms staying off leads its equals when it's due. Until then it's kept for last
+  // among those that split the leaders as evenly, so that it's one more answer.
+  can_wait: Bool,
+  is_no_flicker: Bool,
+  // If the leaders all agree, this is how evenly it splits them and the runners-up together.
+  minus_wider_split: Int,
+  // Nobody came back after a hush, so it's less likely that someone was sitting still.
+  is_hush: Bool,
+  // The latest moments are the easiest to remember.
+  minus_time: Int,
+}
+
+Urgency is Ordered
+
+// Crowding depends on the more urgent questions, so the places are worked out from the most urgent
+// down, and then sorted.
+fn in_order(questions: [Question], verdicts: [Verdict], race: Race) -> List<Question> {
+  claim every question: Question { result.has(question) == questions.has(question) }
   claim is_in_order(result, verdicts, race)
 
   skipped = verdicts.filter(verdict => verdict.answer == :skipped).map(verdict => Int(verdict.at))
-  spread_out(by_urgency, skipped, race).sorted_by(it => (rank(it, race), is_near(it, skipped)))
+  by_urgency = questions.sorted_by(it => urgency(it, race))
+  var covered = copy skipped, placed = List<(Place, Question)>()
+  for more_urgent, question in by_urgency {
+    invariant placed.map(it => it.1) == by_urgency[..more_urgent]
+    invariant every it in placed {
+      it.0.rank == rank(it.1, race) and it.0.is_near_skip == is_near(it.1, skipped)
+    }
+
+    // No other question can stand in for one that's due.
+    is_crowded = not is_due(question, race) and is_near(question, covered)
+    if not is_crowded { covered.push(question.at) }
+    place = Place {
+      rank: rank(question, race),
+      is_near_skip: is_near(question, skipped),
+      is_crowded,
+      more_urgent,
+    }
+
+    placed.push((place, question))
+  }
+
+  placed.sort_by(it => it.0)
+  prove every it in placed { it.0.is_near_skip == is_near_skip(it.1, verdicts) }
+  placed.map(it => it.1)
 }
 
-// Nearness only orders the questions of one rank.
 fn rank(question: Question, race: Race) -> Int {
   if is_needed(question, race) { 0 } else if question.occasion == :flicker { 1 } else { 2 }
+}
+
+fn urgency(question: Question, race: Race) -> Urgency {
+  lags = race.lags_for(question)
+  split = dissent(question, lags, 0)
+  Urgency {
+    minus_split: -split,
+    can_wait: if race.is_off_best {
+      not question.confirms_off
+    } else {
+      question.confirms_off and split > 0
+    },
+    is_no_flicker: question.occasion != :flicker,
+    minus_wider_split: if split > 0 { 0 } else { -dissent(question, lags, 1) },
+    is_hush: question.occasion == :hush,
+    minus_time: -question.at,
+  }
 }
 
 fn is_near(question: Question, moments: [Int]) -> Bool {
   moments.any(at => (at - question.at).abs() < nearness)
 }
 
+// The question that confirms staying off is due while that's the night's best choice.
+fn is_due(question: Question, race: Race) -> Bool { question.confirms_off and race.is_off_best }
+
 fn is_needed(question: Question, race: Race) -> Bool {
   claim result == must_be_answered(question, race)
 
   if is_held_back(question, race) { return false }
-  dissent(question, race.lags_for(question), 0) > 0 or (question.confirms_off and race.is_off_best)
+  dissent(question, race.lags_for(question), 0) > 0 or is_due(question, race)
 }
 
 fn is_held_back(question: Question, race: Race) -> Bool {
@@ -175,53 +250,6 @@ fn is_held_back(question: Question, race: Race) -> Bool {
 
 fn is_judged(question: Question, verdicts: [Verdict]) -> Bool {
   verdicts.any(verdict => verdict.at == question.at and verdict.answer != :skipped)
-}
-
-// Someone who can't remember a moment won't remember the minute after it either. So a question goes
-// to the back if it's near one that was skipped, or near one that's ahead of it. The one that
-// confirms staying off keeps its place when it's due, since no other can stand in for it.
-fn spread_out(questions: [Question], take covered: List<Int>, race: Race) -> List<Question> {
-  claim every question: Question { result.has(question) == questions.has(question) }
-
-  var front = List<Question>(), back = List<Question>()
-  for i, question in questions {
-    invariant every it: Question { (front.has(it) or back.has(it)) == questions[..i].has(it) }
-
-    is_due = question.confirms_off and race.is_off_best
-    if not is_due and is_near(question, covered) {
-      back.push(question)
-    } else {
-      front.push(question)
-      covered.push(question.at)
-    }
-  }
-
-  front + back
-}
-
-// The question that splits its part's leaders most evenly comes first. When they all agree, the one
-// that confirms staying off is next if that's best, then a flicker, and then the questions that
-// could give the runners-up another chance.
-fn urgency(question: Question, race: Race) -> (Int, Bool, Bool, Int, Bool, Int) {
-  lags = race.lags_for(question)
-  split = dissent(question, lags, 0)
-  wider_split = if split > 0 { 0 } else { dissent(question, lags, 1) }
-
-  // The confirmation is kept for last among its equals, so that it's one more answer.
-  can_wait = if race.is_off_best {
-    not question.confirms_off
-  } else {
-    question.confirms_off and split > 0
-  }
-
-  (
-    -split,
-    can_wait,
-    question.occasion != :flicker,
-    -wider_split,
-    question.occasion == :hush,
-    -question.at,
-  )
 }
 
 // The size of the smaller side, among the settings that lag by no more than `most_lag`.

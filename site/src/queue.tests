@@ -46,6 +46,14 @@ test "a needed question that's near a skip follows the other needed ones, and no
     == [3, 2, 1, 4, 5]
 }
 
+test "a question that's near a more urgent one of any rank goes to the back of its own" {
+  crowded = Question { ..asked(3, "yyyy"), at: 3 * hour + minute }
+  questions = [asked(1, "yyyy"), crowded, asked(4, "yyyy")]
+  expect order(Queue(questions, [], by_day([0, 0, 0, 0]))) == [4, 3, 1]
+  needed = Question { ..asked(3, "yynn"), at: 3 * hour - minute }
+  expect order(Queue(questions + [needed], [], by_day([0, 0, 0, 0]))) == [2, 4, 1, 3]
+}
+
 test "a flicker is asked about until it's answered or skipped, and has no say in the stage" {
   (others, stage) =
     each<(List<Question>, Stage)>(([asked(1, "yyn")], :settled), ([], :nothing_to_ask))

@@ -274,6 +274,20 @@ pub proof fn hours_need_most_of_a_day(
   first_day_is_logged(sensors, first, last)
 }
 
+// Night hours don't change how much of the logs can be used, or so whether a room is patchy.
+pub proof fn night_hours_change_no_usable_time(
+  timeline: Timeline,
+  current: Setting,
+  nights: Nights,
+) {
+  claim if measure(timeline, current, nights) returns split {
+    if measure(timeline, current) returns whole {
+      split.counted_seconds == whole.counted_seconds
+        and split.logged_seconds == whole.logged_seconds
+    }
+  }
+}
+
 // The columns of the grid, from the shortest.
 pub fn Costs.timeouts(self) -> List<Timeout> { timeouts(@current().setting) }
 

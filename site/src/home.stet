@@ -7,9 +7,10 @@ import ./lamp { Setting }
 import ./log { Log, read_log }
 import ./nav
 import ./night { NightHours }
-import ./room { Room, Study, assumed_setting }
+import ./room { Room, assumed_setting }
 import ./sample
 import ./sensor { Kind, Sensor }
+import ./study { Study }
 
 live saved_sensors = storage.records<Sensor>("sensors")
 live saved_settings = storage.slot("settings", Map<Text, Setting>(), area: :unsent)

@@ -2,7 +2,8 @@
 import random
 import ./fixtures { State, logged, offline }
 import ./lamp { Light, lamp_at, light_at }
-import ./sensor { Span, hour }
+import ./night { NightHours }
+import ./sensor { Sensor, Span, day, hour }
 import ./verdict { set_answer }
 
 // Every line, timeout, switch and verdict is on a whole minute, so nothing changes in between.

@@ -1,6 +1,7 @@
 import ./lamp { Setting, light_at }
 import ./night { NightHours }
-import ./room { Room, Study, assumed_setting }
+import ./room { Room, assumed_setting }
+import ./study { Study }
 import ./verdict { Verdict, set_answer }
 
 fn study_of(name: Str, night_hours: NightHours? = none) -> Frozen<Study> {

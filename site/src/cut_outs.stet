@@ -7,7 +7,7 @@ import ./extremes {
 import ./lamp { Lamp, Light, Mode, Setting, light_in_mode }
 import ./night { Nights }
 import ./sensor { Sensor, Span, day, minute }
-import ./timeline { Timeline, is_faithful, spans_where }
+import ./timeline { Stretch, Timeline, is_faithful }
 import ./usable { boundary, is_lamp_at }
 
 part proofs/cut_outs
@@ -159,8 +159,8 @@ pub proof fn no_reader_is_missed(
   out_after_stillness(sensors, timeline, setting, moved + 1, out + 1)
 }
 
-// Where it matters which seconds are night, since a room's logs may be centuries apart. No timeout
-// is over a day, so nothing goes out on anyone in a stretch of over two days with no sure activity.
-pub fn spans_for_cut_outs(timeline: Timeline) -> List<Span> {
-  spans_where(timeline.stretches, it => it.activity == :active or it.to - it.from <= 2 * day)
+// No timeout is over a day, so nothing goes out on anyone in a stretch of over two days with no
+// sure activity. In any other it can, even in a gap, since the switch can put the light out there.
+pub fn can_have_cut_out(stretch: Stretch) -> Bool {
+  stretch.activity == :active or stretch.to - stretch.from <= 2 * day
 }

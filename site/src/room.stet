@@ -20,7 +20,7 @@ part proofs/room
 // What a room is taken to be set to, until its owner says otherwise.
 pub const assumed_setting = Setting { timeout: 2 * minute, threshold: 40 }
 
-// `night_moments` are those of its verdicts that are at night, in a gap or not.
+// study.stet says what `night_moments` are for, and why the study's `nights` won't do.
 pub type Room {
   pub readonly key name: Text,
   pub readonly study: Frozen<Study>,
@@ -181,13 +181,12 @@ pub fn Room.extra_minutes(self) -> Int? { @study.costs.extra_minutes(@lit_second
 // When the recommended settings go out on someone, from the earliest.
 pub fn Room.cut_outs(self) -> List<Int> {
   claim every at: Int {
-    result.has(at)
-      == is_cut_out(@study.timeline, @mode(:day), @mode(:night), @study.cut_out_nights, at)
+    result.has(at) == is_cut_out(@study.timeline, @mode(:day), @mode(:night), @study.nights, at)
   }
 
   claim every i in 1..result.size { result[i - 1] < result[i] }
 
-  find_cut_outs(@study.timeline, @mode(:day), @mode(:night), @study.cut_out_nights)
+  find_cut_outs(@study.timeline, @mode(:day), @mode(:night), @study.nights)
 }
 
 // The setting in use is one for all hours, so it has no switch.

@@ -233,3 +233,11 @@ test "the switch causes a cut-out in a gap of nearly a day, in logs that are cen
   expect room.mode(:night) == stays_off
   expect room.cut_outs() == [dusk] and room.cut_outs_as_set() == []
 }
+
+test "a silence of over two days that's no gap has its nights too" {
+  lines = [(0, 0), (2 * hour, 1), (2 * hour + minute, 0), (3 * day, 0)]
+  hours = NightHours { from: 23 * hour, to: 7 * hour }
+  study = Study([logged(:motion, lines, 3 * day)], assumed_setting, hours, at => at)
+  expect study.costs.current().night_seconds == 3 * minute
+  expect not study.questions.is_empty() and study.questions.all(it => it.part == :night)
+}

@@ -1,5 +1,5 @@
 // The slow part of what the page knows about a room, which doesn't depend on any verdict.
-import ./cut_outs { spans_for_cut_outs }
+import ./cut_outs { can_have_cut_out }
 import ./grid { Costs, measure }
 import ./lamp { Setting }
 import ./moments { Question, find_questions, is_fair }
@@ -7,13 +7,19 @@ import ./night { NightHours, Nights, no_nights }
 import ./sensor { Sensor, day }
 import ./timeline { Timeline, spans_where }
 
-// It only has the `nights` outside the gaps.
-// The switch can cause a cut-out in a gap too, so those have their own `cut_out_nights`.
+// Whether a moment is night comes from the `night_hours` and the device's clock. The rules have no
+// clock, so the answer is kept for them, and it takes two shapes since logs may be centuries apart:
+//
+// - `nights` serves questions, lit time and cut-outs. It's right in all the logs but their longest
+//   gaps, where none of those can be. There, and beyond the logs, it says day.
+// - `Room.night_moments` serves verdicts, which can be anywhere. It's right for just the moments
+//   that have one, so ask it through `Room.part_of`.
+//
+// For any other time, make a `Nights` for that window, as the chart does.
 pub type Study {
   pub readonly timeline: Timeline,
   pub readonly night_hours: NightHours?,
   pub readonly nights: Nights,
-  pub readonly cut_out_nights: Nights,
   pub readonly costs: Costs,
   pub readonly questions: List<Question>,
   pub readonly sensors_with_gaps: List<Text>,
@@ -31,12 +37,11 @@ pub fn Study.new(
   claim result.timeline == Timeline(sensors)
   claim result.costs == measure(result.timeline, current, result.nights)
   claim result.night_hours == night_hours
-  claim if night_hours is none {
-    result.nights == no_nights and result.cut_out_nights == no_nights
-  }
+  claim if night_hours is none { result.nights == no_nights }
 
   timeline = Timeline(sensors)
-  nights = Nights(night_hours, spans_where(timeline.stretches, it => not it.has_gap), on_wall)
+  windows = spans_where(timeline.stretches, it => not it.has_gap or can_have_cut_out(it))
+  nights = Nights(night_hours, windows, on_wall)
   costs = measure(timeline, current, nights)
   with_gaps = sensors.filter(it => it.kind != :unused and not it.gaps_in_room(sensors).is_empty())
   Study {
@@ -44,7 +49,6 @@ pub fn Study.new(
     timeline,
     night_hours,
     nights,
-    cut_out_nights: Nights(night_hours, spans_for_cut_outs(timeline), on_wall),
     costs,
     sensors_with_gaps: with_gaps.map(sensor => sensor.name),
     needs_silent_day: with_gaps.any(sensor => sensor.needs_silence_of(day)),

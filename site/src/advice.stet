@@ -7,7 +7,7 @@ part proofs/advice
 
 // One way to set a part of the day, and how long it's lit in that part. `changes` is how many of
 // its two numbers differ from those in use.
-pub data Choice { mode: Mode, lit_seconds: Int, changes: Int = 2 }
+pub data Choice { mode: Mode, lit_seconds: Int, changes: Int }
 pub type Grid = List<Choice> where not it.is_empty()
 
 pub data Score { choice: Choice, broken: Int, unchecked: Int }

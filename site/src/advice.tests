@@ -44,6 +44,7 @@ test "a wish is outweighed when the settings that keep it break different others
   choices = [(60, 10), (300, 10), (60, 100)].map(((timeout, threshold)) => Choice {
     mode: Setting { timeout, threshold },
     lit_seconds: 0,
+    changes: 2,
   })
 
   verdicts = [said(1090, :off), said(1995, :off), said(3105, :on)]
@@ -63,7 +64,7 @@ test "a setting that surely keeps a verdict beats one that a gap lets off" {
 }
 
 fn night_grid() -> Grid {
-  grid(current: 120) + [Choice { mode: stays_off, lit_seconds: 0 }]
+  grid(current: 120) + [Choice { mode: stays_off, lit_seconds: 0, changes: 2 }]
 }
 
 test "staying off wins only if it breaks the fewest verdicts, and is off even in a gap" {

@@ -129,7 +129,7 @@ spec fn is_counted_to(
 }
 
 // Without any brightness in the logs, no threshold can be replayed, so only timeouts are tried.
-pub fn measure(timeline: Timeline, current: Setting, nights: Nights = no_nights) -> Costs {
+pub fn measure(timeline: Timeline, current: Setting, nights: Nights) -> Costs {
   claim every setting: Setting {
     (any cell in result.grid { cell.setting == setting }) == is_in_grid(setting, current, timeline)
   }
@@ -281,7 +281,7 @@ pub proof fn night_hours_change_no_usable_time(
   nights: Nights,
 ) {
   claim if measure(timeline, current, nights) returns split {
-    if measure(timeline, current) returns whole {
+    if measure(timeline, current, no_nights) returns whole {
       split.counted_seconds == whole.counted_seconds
         and split.logged_seconds == whole.logged_seconds
     }
@@ -338,7 +338,10 @@ pub fn Costs.choices(self, part: Part) -> Grid {
     },
   })
 
-  if part == :day { settings } else { settings + [Choice { mode: stays_off, lit_seconds: 0 }] }
+  if part == :day { return settings }
+
+  // Staying off has neither the timeout nor the threshold in use, so it changes both.
+  settings + [Choice { mode: stays_off, lit_seconds: 0, changes: 2 }]
 }
 
 // How many more minutes a day some lit seconds come to than those of the setting in use. A saving

@@ -13,7 +13,7 @@ test "an unusual setting in use adds a row and a column" {
 
 test "each setting comes once, row by row, with both axes in order" (current: Setting) {
   lux = logged(:brightness, [(0, 5), (9, 5)])
-  costs = measure(Timeline([logged(:motion, [(0, 0), (9, 0)]), lux]), current)
+  costs = measure(Timeline([logged(:motion, [(0, 0), (9, 0)]), lux]), current, no_nights)
   places = costs.grid.map(
     it => (it.setting.threshold is none, it.setting.threshold else 0, Int(it.setting.timeout))
   )
@@ -28,7 +28,7 @@ test "each setting comes once, row by row, with both axes in order" (current: Se
 test "a gap doesn't water down the hours a day" {
   // The first 45 minutes are in doubt, which leaves 12 hours with one minute of motion.
   lines = [(0, 0), (3000, 1), (3060, 0), (45_900, offline), (each(45_901, 57_600), 0)]
-  costs = measure(Timeline([logged(:motion, lines)]), one_minute)
+  costs = measure(Timeline([logged(:motion, lines)]), one_minute, no_nights)
   expect costs.counted_seconds == 43_200
   expect costs.minutes_a_day(costs.current().lit_seconds) == 2 * 2
   longest = costs.grid[9]
@@ -39,14 +39,14 @@ test "nor does a gap of a month, after logs that are long enough" {
   // That leaves four days, with seven minutes of motion.
   end = 2700 + 4 * day
   lines = [(0, 0), (3000, 1), (3420, 0), (2 * day, 0), (end, offline), (end + 30 * day, 0)]
-  costs = measure(Timeline([logged(:motion, lines, patience: 3 * day)]), one_minute)
+  costs = measure(Timeline([logged(:motion, lines, patience: 3 * day)]), one_minute, no_nights)
   expect costs.minutes_a_day(costs.current().lit_seconds) == 2
 }
 
 test "under three quarters of the logged time gives no hours a day" {
   (offline_at, end) = each((6300, 6301), (6300, 50_000), (45_900, 57_601), (45_900, 200_000))
   lines = [(0, 0), (3000, 1), (3060, 0), (offline_at, offline), (end, 0)]
-  costs = measure(Timeline([logged(:motion, lines)]), one_minute)
+  costs = measure(Timeline([logged(:motion, lines)]), one_minute, no_nights)
   expect costs.counted_seconds == offline_at - 2700 and costs.is_patchy()
   expect costs.minutes_a_day(costs.current().lit_seconds) is none
     and costs.extra_minutes(costs.grid[9].lit_seconds) is none
@@ -54,13 +54,13 @@ test "under three quarters of the logged time gives no hours a day" {
 
 test "two long logs aren't patchy, though they're over a week apart" {
   lines = [0, 10 * day].flat_map(start => List.filled_by(49, i => (start + i * hour, 0)))
-  costs = measure(Timeline([logged(:motion, lines, patience: 2 * hour)]), one_minute)
+  costs = measure(Timeline([logged(:motion, lines, patience: 2 * hour)]), one_minute, no_nights)
   expect costs.counted_seconds == 94 * hour + 30 * minute and costs.logged_seconds == 120 * hour
   expect not costs.is_patchy()
 }
 
 test "with no logs, there are no hours to give" {
-  costs = measure(Timeline([]), one_minute)
+  costs = measure(Timeline([]), one_minute, no_nights)
   expect costs.extra_minutes(costs.grid[0].lit_seconds) is none
 }
 
@@ -89,15 +89,18 @@ test "the hours match a count of each second" (steps: List<Step>, layout: Layout
 }
 
 test "a room with no brightness sensor only tries the timeouts" {
-  costs =
-    measure(Timeline([logged(:motion, [(0, 0), (9, 0)])]), Setting { timeout: 60, threshold: 20 })
+  costs = measure(
+    Timeline([logged(:motion, [(0, 0), (9, 0)])]),
+    Setting { timeout: 60, threshold: 20 },
+    no_nights,
+  )
   expect costs.grid.size == 10 and costs.current().setting == one_minute
 }
 
 test "no more is lit than was counted, and no more is counted than was logged" (
   sketches: List<Sketch>,
 ) {
-  costs = measure(Timeline(sketches.map(sketch => sketch.sensor())), one_minute)
+  costs = measure(Timeline(sketches.map(sketch => sketch.sensor())), one_minute, no_nights)
   expect costs.grid.all(it => 0 <= it.lit_seconds <= costs.counted_seconds <= costs.logged_seconds)
 }
 
@@ -111,7 +114,8 @@ test "a patchy room stays patchy when a gap between its logs gets longer" (
   var was_patchy = false
   for wait in [3 * hour, day, day + 1, 30 * day] {
     moved = more_lines.map(((at, value)) => (at - more_lines[0].0 + end + wait, value))
-    costs = measure(Timeline([logged(:motion, lines + moved, patience: 2 * hour)]), one_minute)
+    costs =
+      measure(Timeline([logged(:motion, lines + moved, patience: 2 * hour)]), one_minute, no_nights)
     expect costs.is_patchy() or not was_patchy
     was_patchy = costs.is_patchy()
   }

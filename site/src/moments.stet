@@ -2,7 +2,7 @@
 import ./extremes { light_between_extremes }
 import ./grid { Costs }
 import ./lamp { Lamp, Light, light_at }
-import ./night { Nights, Part, no_nights }
+import ./night { Nights, Part }
 import ./sensor { Span, add_span, minute }
 import ./timeline { Timeline, spans_where }
 
@@ -44,11 +44,7 @@ pub spec fn is_fair(question: Question, timeline: Timeline, costs: Costs, nights
     }
 }
 
-pub fn find_questions(
-  timeline: Timeline,
-  costs: Costs,
-  nights: Nights = no_nights,
-) -> List<Question> {
+pub fn find_questions(timeline: Timeline, costs: Costs, nights: Nights) -> List<Question> {
   claim every question in result { is_fair(question, timeline, costs, nights) }
 
   longest_timeout = costs.timeouts().max() else panic("the grid has a column")

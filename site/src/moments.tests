@@ -1,7 +1,7 @@
 import ./fixtures { State, logged, offline }
 import ./grid { measure }
 import ./lamp { Setting, light_at }
-import ./night { NightHours }
+import ./night { NightHours, no_nights }
 import ./sensor { day }
 
 fn questions_of(motion: [(Int, Int)], lux: Int = 0) -> List<Question> {
@@ -120,7 +120,7 @@ test "each way in which a part's choices ever disagree has a question" (
   (from, to) = ((80 + dusk) * beat, 300 * beat)
   has_night = each(false, true)
   questions = questions_in(timeline, if has_night { nightly(from, to) } else { no_nights })
-  costs = measure(timeline, in_use)
+  costs = measure(timeline, in_use, no_nights)
   for second in 0..(timeline.extent()?.to else 0) by beat {
     var is_lit = plain_lights(timeline, costs, second) else continue
     if has_night and from <= second < to { is_lit.push(false) }
@@ -136,7 +136,7 @@ test "the question that confirms staying off matches a replay of each activity" 
 ) {
   timeline = timeline_of(evening)
   (from, to) = ((80 + dusk) * beat, 600 * beat)
-  costs = measure(timeline, in_use)
+  costs = measure(timeline, in_use, no_nights)
   var expected = List<Int>(), longest = 0
   for second in from..to by beat {
     if not is_active(second, timeline) or is_active(second - 1, timeline) { continue }

@@ -35,8 +35,8 @@ pub fn replay(room: Str, at: Int) {
 
 // Replays the nearest moment that the room's logs reach.
 pub fn pick(room: Room, at: Int) {
-  logged = room.study.timeline.extent() else return
-  replay(room.name, at.clamp(logged.from, logged.to - 1))
+  extent = room.study.timeline.extent() else return
+  replay(room.name, at.clamp(extent.from, extent.to - 1))
 }
 
 // Until a moment is picked, it's the room's latest activity.

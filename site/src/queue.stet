@@ -13,12 +13,7 @@ pub data Queue { stage: Stage, waiting: List<Question> }
 
 // How many more verdicts each choice of a part breaks than its best does. The leaders have 0. The
 // night's last choice is staying off, and the others are settings.
-pub data Race {
-  day_lags: List<Int>,
-  night_lags: List<Int> = [],
-  is_off_best: Bool = false,
-  has_night_yes: Bool = false,
-}
+pub data Race { day_lags: List<Int>, night_lags: List<Int>, is_off_best: Bool, has_night_yes: Bool }
 
 fn Race.lags_for(self, question: Question) -> [Int] {
   if question.part == :day { @day_lags } else { @night_lags }
@@ -107,12 +102,7 @@ pub spec fn Queue.wastes_no_answer(self, race: Race) -> Bool {
   }
 }
 
-pub fn Queue.new(
-  questions: [Question],
-  verdicts: [Verdict],
-  race: Race,
-  is_patchy: Bool = false,
-) -> Queue {
+pub fn Queue.new(questions: [Question], verdicts: [Verdict], race: Race, is_patchy: Bool) -> Queue {
   claim (result.stage == :settled) == (is_decided(questions, verdicts, race) and not is_patchy)
   claim (result.stage == :unsure) == (is_decided(questions, verdicts, race) and is_patchy)
   claim every question: Question {

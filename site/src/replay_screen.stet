@@ -41,14 +41,14 @@ view Replay(room: Room, at: Int) {
 }
 
 view TimeFields(room: Room, at: Int) {
-  logged = room.study.timeline.extent() else return
+  extent = room.study.timeline.extent() else return
   (today, wall) = (clock.day_around(at), clock.on_wall(at))
 
   <div class="row end">
     <button
       class="icon"
       aria-label="Day before"
-      disabled={today.from <= logged.from}
+      disabled={today.from <= extent.from}
       on.click={nav.pick(room, clock.from_wall(wall - day))}
     >
       <Icon name={icons.chevron_left}/>
@@ -57,7 +57,7 @@ view TimeFields(room: Room, at: Int) {
     <button
       class="icon"
       aria-label="Day after"
-      disabled={today.to >= logged.to}
+      disabled={today.to >= extent.to}
       on.click={nav.pick(room, clock.from_wall(wall + day))}
     >
       <Icon name={icons.chevron_right}/>

@@ -73,8 +73,10 @@ pub fn darkness_warning(room: Room) -> Warning? {
 
 pub fn basis(room: Room) -> Text {
   counted = room.study.costs.counted_seconds
-  logged = room.study.timeline.extent().map(span => span.to - span.from) else 0
-  "Measured over {words.length(counted)} of logs. That leaves out {words.length(logged - counted)}"
+
+  // It can be more than the logged time, which counts only a day of a long gap.
+  extent = room.study.timeline.extent().map(span => span.to - span.from) else 0
+  "Measured over {words.length(counted)} of logs. That leaves out {words.length(extent - counted)}"
     + " that a gap, or the start of the logs, puts in doubt."
 }
 

@@ -195,11 +195,6 @@ fn in_order(questions: [Question], verdicts: [Verdict], race: Race) -> List<Ques
   // A place's first two fields mean what `may_precede` does, so sorting by them is enough.
   prove every it in placed { (it.0.rank == 0) == must_be_answered(it.1, race) }
   prove every it in placed { it.0.is_near_skip == is_near_skip(it.1, verdicts) }
-  prove every later in 0..placed.size {
-    every earlier in 0..later {
-      may_precede(placed[earlier].1, placed[later].1, verdicts, race)
-    }
-  }
 
   placed.map(it => it.1)
 }

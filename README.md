@@ -224,7 +224,8 @@ These four rules are applied in turn, in any capitals and whatever parts the cel
 ### The questions
 
 - No question is about a moment in a gap, or one where some setting's light is in doubt. That's
-  checked on every call, against the proved replay, since the search itself isn't proved.
+  checked on every call, against the proved replay, since the search itself isn't proved
+  (`find_questions`).
 - The queue has just the questions that have no answer or skip, and aren't *held back*, as Day and
   night says [`Room`].
 - A question is *needed* if it divides the leaders and isn't held back, or if it's the one more that

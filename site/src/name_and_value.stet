@@ -25,7 +25,7 @@ pub fn split(cells: [Text], time_at: Int) -> Splits {
   Splits { usual, if_lost }
 }
 
-// Rule 1: a unit after a value is left out.
+// Rule 1: a unit after a value is left out, unless an empty cell after it is the value by rule 2.
 fn without_unit(cells: [Text], time_at: Int) -> ([Text], Unit) {
   filled = filled_part(cells)
   unit = unit_at_end(filled)

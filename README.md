@@ -338,6 +338,8 @@ hours*, such as 23:00 to 07:00. Its day and its night are then two *parts*.
 - An extra cell ends up in the sensor's name, and isn't reported. So `21:14:03 +0100 den motion on`
   is read in the device's zone, in a room called "+0100 den", and a first column of row numbers
   makes a sensor of each line.
+- An empty cell between a name and its value, as in `den lux;;12`, leaves a space at the end of the
+  name, and isn't reported. That makes a second sensor, so Logs seems to list `den lux` twice.
 - A lost value isn't noticed as such if its sensor has no other line in that paste or file, even if
   the sensor is saved. The line is reported, but starts no gap for it. Nor is one noticed if the
   name ends in what could be a value, as in `den motion 2`, which is read as a 2 from `den motion`.

@@ -238,6 +238,28 @@ test "names that differ in their capitals are two sensors of one room" {
   expect tab.is_visible("Den has patchy logs: 45 min of 5 h can be used.")
 }
 
+test "an empty cell between a name and its value makes a second sensor" {
+  set_time_limit(120s)
+  log = """
+    2027-01-05 17:00;den motion;off
+    2027-01-05 19:00;den motion;on
+    2027-01-05 19:01;den motion;off
+    2027-01-05 17:00;den lux;12
+    2027-01-05 18:00;den lux;;12
+    2027-01-05 19:01;den lux;12
+    """
+
+  tab = paste(log)
+  expect tab.is_visible("Pasted: 6 readings from 3 sensors.") and tab.count(css(".problems")) == 0
+  tab.click("Add these logs")
+  tab.click("Logs")
+  expect tab.texts(css("td:has(.coverage)")) == [
+    "den motion 3 readings, Tue Jan 5 to Tue Jan 5",
+    "den lux 2 readings, Tue Jan 5 to Tue Jan 5",
+    "den lux 1 reading",
+  ]
+}
+
 fn with_units(line_7_ending: Str) -> Text {
   """
     2027-01-05 17:00;den motion;off

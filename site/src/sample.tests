@@ -2,7 +2,7 @@ import ./lamp { Setting, light_at }
 import ./night { NightHours }
 import ./room { Room, assumed_setting }
 import ./study { Study }
-import ./verdict { Verdict, set_answer }
+import ./verdict { Answer, Verdict, set_answer }
 
 fn study_of(name: Str, night_hours: NightHours? = none) -> Frozen<Study> {
   log = read_log(log_text(), _ => 0)
@@ -76,6 +76,38 @@ test "by the diary, each room settles after seven or eight questions, on these f
   expect answered.verdicts.map(verdict => verdict.at - start) == asked
   expect answered.mode(:day) == Setting { timeout: timeout * minute, threshold }
   expect answered.extra_minutes() == extra and answered.kept_count() == 7
+}
+
+// The seconds into the week that are asked about, in turn. After `first`, the diary answers.
+fn moments_asked(name: Str, first: [Answer]) -> List<Int> {
+  study = study_of(name)
+  var verdicts = List<Verdict>(), asked = List<Int>()
+  loop {
+    queue = Room("", study, verdicts, at => at).queue
+    if not queue.is_asking() { return asked }
+    at = queue.waiting[0].at
+    by_diary: Answer = if diary(name, at)?.wants_light == true { :on } else { :off }
+    set_answer(edit verdicts, at, first.get(asked.size) else by_diary)
+    asked.push(at - start)
+  }
+}
+
+test "by the diary, each room asks in this order" {
+  expect moments_asked("Study", [])
+    == [597_071, 575_877, 488_971, 574_828, 593_588, 599_480, 598_730]
+  expect moments_asked("Kitchen", [])
+    == [547_139, 565_915, 460_728, 586_988, 586_459, 586_307, 586_838]
+  expect moments_asked("Hall", [])
+    == [464_361, 577_483, 551_557, 600_496, 600_226, 144_828, 600_136, 96_311]
+}
+
+test "after a yes and four skips, a room asks in this order" {
+  first = [Answer.on, :skipped, :skipped, :skipped, :skipped]
+  expect moments_asked("Study", first)
+    == [597_071, 575_877, 315_891, 313_234, 143_389, 593_588, 574_066, 599_480, 598_730, 575_848]
+  expect moments_asked("Hall", first) == [
+    464_361, 600_496, 578_173, 552_247, 545_070, 527_990, 33_377, 33_047, 527_720, 292_390, 96_311,
+  ]
 }
 
 test "the hall's night has no yes, so none of its questions is held back" {

@@ -1,5 +1,5 @@
-// A den with up to a year of visits, and so with thousands of questions.
-import time
+// A den with up to a year of visits, and so with thousands of questions. test/answer-cost.sh
+// calls the functions here that are `pub`.
 import ./log { read_log }
 import ./night { NightHours }
 import ./room { Room, assumed_setting }
@@ -23,6 +23,12 @@ pub fn study_of(visits: [Visit]) -> Frozen<Study> {
 
   night_hours = NightHours { from: 23 * hour, to: 7 * hour }
   Frozen.of(Study(read_log(text, _ => 0).sensors, assumed_setting, night_hours, it => it))
+}
+
+pub fn room_after(den: Frozen<Study>, answers: [Answer]) -> Room {
+  var verdicts = List<Verdict>()
+  for i, answer in answers { set_answer(edit verdicts, den.questions[i].at, answer) }
+  Room("Den", den, verdicts, it => it)
 }
 
 test "a year of visits is asked about in this order" {

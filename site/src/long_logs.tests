@@ -1,5 +1,6 @@
 // A den with up to a year of visits, and so with thousands of questions. test/answer-cost.sh
 // calls the functions here that are `pub`.
+import random
 import ./log { read_log }
 import ./night { NightHours }
 import ./room { Room, assumed_setting }
@@ -12,6 +13,11 @@ pub data Visit { wait: Int, lux: Int }
 
 pub fn year_of_visits() -> List<Visit> {
   List.filled_by(20_000, i => Visit { wait: 60 + (i + 1) * 7919 % 2941, lux: (i + 1) * 37 % 301 })
+}
+
+pub fn drawn_visits(count: Size) -> List<Visit> {
+  var rng = random.new(u64(count))
+  List.filled_by(count, _ => Visit { wait: 60 + rng.below(2941), lux: rng.below(301) })
 }
 
 pub fn study_of(visits: [Visit]) -> Frozen<Study> {

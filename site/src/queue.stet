@@ -163,16 +163,17 @@ data Urgency {
 Urgency is Ordered
 
 // Crowding depends on the more urgent questions, so the places are worked out from the most urgent
-// down, and then sorted.
-fn in_order(questions: [Question], verdicts: [Verdict], race: Race) -> List<Question> {
-  claim every question: Question { result.has(question) == questions.has(question) }
+// down, and then sorted. A year has thousands of questions, so they're taken and not copied.
+fn in_order(take questions: List<Question>, verdicts: [Verdict], race: Race) -> List<Question> {
+  claim every question: Question { result.has(question) == (old questions).has(question) }
   claim is_in_order(result, verdicts, race)
 
   skipped = verdicts.filter(verdict => verdict.answer == :skipped).map(verdict => Int(verdict.at))
   by_urgency = questions.sorted_by(it => urgency(it, race))
+  spec in_turn = by_urgency
   var covered = copy skipped, placed = List<(Place, Question)>()
-  for more_urgent, question in by_urgency {
-    invariant placed.map(it => it.1) == by_urgency[..more_urgent]
+  for more_urgent, question in take by_urgency {
+    invariant placed.map(it => it.1) == in_turn[..more_urgent]
     invariant every it in placed {
       it.0.rank == rank(it.1, race) and it.0.is_near_skip == is_near(it.1, skipped)
     }
@@ -196,7 +197,9 @@ fn in_order(questions: [Question], verdicts: [Verdict], race: Race) -> List<Ques
   prove every it in placed { (it.0.rank == 0) == must_be_answered(it.1, race) }
   prove every it in placed { it.0.is_near_skip == is_near_skip(it.1, verdicts) }
 
-  placed.map(it => it.1)
+  var waiting = List<Question>()
+  for (_, question) in take placed { waiting.push(question) }
+  waiting
 }
 
 fn rank(question: Question, race: Race) -> Int {

@@ -398,9 +398,9 @@ hours*, such as 23:00 to 07:00. Its day and its night are then two *parts*.
 
 ## For programmers
 
-    stet prove      # proves the claims
-    stet test       # needs Chromium too
-    stet release    # writes the site to site/dist
+    stet prove             # proves the claims
+    stet test --scripts    # needs Chromium too
+    stet release           # writes the site to site/dist
 
 ### The code
 
@@ -442,7 +442,10 @@ drawn sensors and the slow replay in `fixtures`. readme.tests follows the exampl
   London's zone. It assumes that no zone's clocks change twice in a day.
 - A replay of generated evenings checks that each way in which a part's choices surely disagree
   outside the gaps has a question, and which one confirms "stays off". The sample's tests list the
-  very moments that each room asks about.
+  very moments that each room asks about, in order, and long_logs.tests does so for a year's first
+  ten.
+- Each answer sorts every room's questions again, and a year can have 25,000. test/answer-cost.sh
+  limits the memory and the work for each question. It doesn't time a browser, or cover the views.
 - Where the keyboard's focus goes is tested in Chromium. That its ring is drawn was only seen in
   pictures.
 

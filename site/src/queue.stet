@@ -168,11 +168,12 @@ fn in_order(take questions: List<Question>, verdicts: [Verdict], race: Race) -> 
   claim every question: Question { result.has(question) == (old questions).has(question) }
   claim is_in_order(result, verdicts, race)
 
-  skipped = verdicts.filter(verdict => verdict.answer == :skipped).map(verdict => Int(verdict.at))
+  skipped = verdicts.filter(it => it.answer == :skipped).map(it => Int(it.at)).sorted()
   by_urgency = questions.sorted_by(it => urgency(it, race))
   spec in_turn = by_urgency
   var covered = copy skipped, placed = List<(Place, Question)>()
   for more_urgent, question in take by_urgency {
+    invariant covered.is_sorted()
     invariant placed.map(it => it.1) == in_turn[..more_urgent]
     invariant every it in placed {
       it.0.rank == rank(it.1, race) and it.0.is_near_skip == is_near(it.1, skipped)
@@ -180,7 +181,10 @@ fn in_order(take questions: List<Question>, verdicts: [Verdict], race: Race) -> 
 
     // No other question can stand in for one that's due.
     is_crowded = not is_due(question, race) and is_near(question, covered)
-    if not is_crowded { covered.push(question.at) }
+    if not is_crowded {
+      covered.insert(covered.partition_point(at => at < question.at), question.at)
+    }
+
     place = Place {
       rank: rank(question, race),
       is_near_skip: is_near(question, skipped),
@@ -197,9 +201,16 @@ fn in_order(take questions: List<Question>, verdicts: [Verdict], race: Race) -> 
   prove every it in placed { (it.0.rank == 0) == must_be_answered(it.1, race) }
   prove every it in placed { it.0.is_near_skip == is_near_skip(it.1, verdicts) }
 
-  var waiting = List<Question>()
-  for (_, question) in take placed { waiting.push(question) }
-  waiting
+  without_places(placed)
+}
+
+// `map` would copy each question.
+fn without_places(take placed: List<(Place, Question)>) -> List<Question> {
+  claim result == (old placed).map(it => it.1)
+
+  var questions = List<Question>()
+  for (_, question) in take placed { questions.push(question) }
+  questions
 }
 
 fn rank(question: Question, race: Race) -> Int {
@@ -224,7 +235,11 @@ fn urgency(question: Question, race: Race) -> Urgency {
 }
 
 fn is_near(question: Question, moments: [Int]) -> Bool {
-  moments.any(at => (at - question.at).abs() < nearness)
+  proved require moments.is_sorted()
+  claim result == any at in moments { -nearness < at - question.at < nearness }
+
+  too_early = moments.partition_point(at => at <= question.at - nearness)
+  moments.get(too_early) is some(next) and next < question.at + nearness
 }
 
 // The question that confirms staying off is due while that's the night's best choice.

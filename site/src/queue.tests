@@ -63,6 +63,14 @@ test "a question that's near a more urgent one of any rank goes to the back of i
   expect order(queue_of(questions + [needed], [], by_day([0, 0, 0, 0]))) == [2, 4, 1, 3]
 }
 
+test "a question is crowded within half an hour of a more urgent one, on either side" {
+  (seconds, is_crowded) = each((-1800, false), (-1799, true), (1799, true), (1800, false))
+  nearby = Question { ..asked(5, "yynnnn"), at: 5 * hour + seconds }
+  urgent = [asked(9, "yyynnn", :hush), asked(5, "yyynnn"), asked(3, "yyynnn"), asked(7, "yyynnn")]
+  queue = queue_of([nearby, asked(1, "ynnnnn")] + urgent, [], by_day([0, 0, 0, 0, 0, 0]))
+  expect queue.waiting.find(nearby) == (if is_crowded { 5 } else { 4 })
+}
+
 test "a flicker is asked about until it's answered or skipped, and has no say in the stage" {
   (others, stage) =
     each<(List<Question>, Stage)>(([asked(1, "yyn")], :settled), ([], :nothing_to_ask))
